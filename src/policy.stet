@@ -1,0 +1,107 @@
+// A company's policy, and which of its clauses apply to an expense.
+import json { Json }
+import ./money { Money }
+import ./names { Name }
+
+pub type Clause = Text where not it.is_blank(), "can't be blank"
+
+// A night counts as the day on which it begins. A purchase is one day's spending at one merchant.
+pub type Period = day | purchase
+
+// The most that one person may spend on a category. With no city or grade, it's for all of them.
+pub data Limit {
+  clause: Clause,
+  category: Name,
+  city: Name? = none,
+  grade: Name? = none,
+  amount: Money,
+  per: Period = :day,
+  approver: Name? = none,  // who may approve spending more, if anyone
+}
+
+pub data Ban { clause: Clause, category: Name }
+
+// The clause for spending that no limit covers.
+pub data Unlisted { clause: Clause, approver: Name? = none }
+pub data Employee { name: Name, grade: Name }
+
+// A policy as the finance team writes it.
+pub data Rules {
+  employees: List<Employee>,
+  limits: List<Limit>,
+  unlisted: Unlisted,
+  forbidden: List<Ban> = [],
+}
+
+pub Rules is Json
+
+pub type InvalidPolicy = repeated_employee(Name) | clashing_limits(Clause, Clause)
+
+InvalidPolicy is Shown {
+  fn text(self) -> Text {
+    match self {
+      :repeated_employee(name) => "employee {name} is listed twice"
+      :clashing_limits(first, second) => "clauses {first} and {second} limit the same spending"
+    }
+  }
+}
+
+data Scope { category: Name, city: Name?, grade: Name?, per: Period }
+
+// Rules that have been checked, so that each question about them has one answer.
+pub type Policy { rules: Rules, grades: Map<Name, Name>, limits: Map<Scope, Limit> }
+
+pub fn Policy.new(take rules: Rules) -> Policy {
+  var grades = Map<Name, Name>(), limits = Map<Scope, Limit>()
+  for employee in rules.employees {
+    if grades.has(employee.name) { fail InvalidPolicy.repeated_employee(employee.name) }
+    grades[employee.name] = employee.grade
+  }
+
+  for limit in rules.limits {
+    scope = Scope { category: limit.category, city: limit.city, grade: limit.grade, per: limit.per }
+    if limits.get(scope) is some(first) {
+      fail InvalidPolicy.clashing_limits(first.clause, limit.clause)
+    }
+
+    limits[scope] = limit
+  }
+
+  Policy { rules, grades, limits }
+}
+
+// An unknown field is refused, since a misspelled "grade" would give a limit to everyone.
+pub fn Policy.from_json(source: [u8]) -> Policy { Policy(json.decode_strict<Rules>(source)) }
+
+pub fn Policy.is_employee(self, person: Name) -> Bool { @grades.has(person) }
+
+pub fn Policy.ban_on(self, category: Name) -> Ban? {
+  @rules.forbidden.first_where(ban => ban.category == category)
+}
+
+const guest_grade = Name("guest")
+
+// Returns the closest limit for each period that has one, or else a limit of zero.
+pub fn Policy.limits_on(self, person: Name, category: Name, city: Name) -> List<Limit> {
+  // No spending goes unlimited because the policy forgot it.
+  claim not result.is_empty()
+
+  grade = @grades.get(person) else guest_grade
+  found = Period.all.filter_map(per => @closest_limit(Scope { category, city, grade, per }))
+  if not found.is_empty() { return found }
+  [
+    Limit {
+      clause: @rules.unlisted.clause,
+      category,
+      amount: 0,
+      approver: @rules.unlisted.approver,
+    },
+  ]
+}
+
+fn Policy.closest_limit(self, scope: Scope) -> Limit? {
+  @limits.get(scope)
+    else @limits.get(Scope { ..scope, grade: none })
+    else @limits.get(Scope { ..scope, city: none })
+    else @limits.get(Scope { ..scope, city: none, grade: none })
+}

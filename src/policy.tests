@@ -1,0 +1,41 @@
+import ./samples { policy_json, sample_policy }
+
+fn clauses(person: Str, category: Str, city: Str) -> Text {
+  limits = sample_policy().limits_on(Name(person), Name(category), Name(city))
+  limits.map(limit => "{limit.clause}={limit.amount}").join(" ")
+}
+
+fn edited(from: Str, to: Str) -> Policy { Policy.from_json(policy_json.replace(from, to)) }
+
+test "city and grade together come first, then the city, then the grade" {
+  expect clauses("Eve", "Meals", "LONDON") == "3.4=110.00"
+  expect clauses("a client", "meals", "London") == "3.3=75.00"
+  expect clauses("a client", "meals", "Leeds") == "3.5=30.00"
+  expect clauses("eve", "meals", "Leeds") == "3.2=70.00"
+  expect clauses("ann", "meals", "Leeds") == "3.1=50.00"
+}
+
+test "a daily limit and a limit for each purchase both apply" {
+  expect clauses("ann", "taxi", "Leeds") == "5.1=60.00 5.2=40.00"
+}
+
+test "what no limit covers has a limit of zero" {
+  expect clauses("ann", "flowers", "Leeds") == "1.2=0.00"
+}
+
+test "a ban is found by its category" {
+  expect sample_policy().ban_on(Name("MiniBar"))?.clause == "7.2"
+  expect sample_policy().ban_on(Name("meals")) is none
+}
+
+test "a policy with two answers to one question is refused" {
+  expect edited(`"bob"`, `"Ann"`) fails InvalidPolicy.repeated_employee(_)
+  expect edited(`"purchase"`, `"day"`) fails InvalidPolicy.clashing_limits("5.1", "5.2")
+}
+
+test "a slip in a policy is refused" {
+  expect edited(`"city"`, `"town"`) fails json.Error { .. }
+  expect edited(`"amount": 50`, `"amount": -50`) fails json.Error { path: "limits[0].amount", .. }
+  expect edited(`"amount": 50`, `"amount": 50.001`) fails json.Error { .. }
+  expect edited(`"London"`, `" "`) fails json.Error { path: "limits[2].city", .. }
+}

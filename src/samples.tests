@@ -1,0 +1,6 @@
+// What the tests share.
+import ./policy { Policy }
+
+pub const policy_json: [u8] = embed "../examples/policy.json"
+
+pub fn sample_policy() -> Policy { Policy.from_json(policy_json) }
