@@ -31,17 +31,23 @@ pub data Rules {
   limits: List<Limit>,
   unlisted: Unlisted,
   forbidden: List<Ban> = [],
+  meal_categories: List<Name> = [Name("meals")],    // shared among those who ate
+  room_categories: List<Name> = [Name("lodging")],  // spread over a stay's nights
 }
 
 pub Rules is Json
 
-pub type InvalidPolicy = repeated_employee(Name) | clashing_limits(Clause, Clause)
+pub type InvalidPolicy =
+  | repeated_employee(Name)
+  | clashing_limits(Clause, Clause)
+  | room_limit_per_purchase(Clause)
 
 InvalidPolicy is Shown {
   fn text(self) -> Text {
     match self {
       :repeated_employee(name) => "employee {name} is listed twice"
       :clashing_limits(first, second) => "clauses {first} and {second} limit the same spending"
+      :room_limit_per_purchase(clause) => "clause {clause} limits rooms, so it must be per day"
     }
   }
 }
@@ -59,6 +65,11 @@ pub fn Policy.new(take rules: Rules) -> Policy {
   }
 
   for limit in rules.limits {
+    // Each night is judged by itself, so a limit that was meant for a stay would be given nightly.
+    if limit.per is :purchase and rules.room_categories.has(limit.category) {
+      fail InvalidPolicy.room_limit_per_purchase(limit.clause)
+    }
+
     scope = Scope { category: limit.category, city: limit.city, grade: limit.grade, per: limit.per }
     if limits.get(scope) is some(first) {
       fail InvalidPolicy.clashing_limits(first.clause, limit.clause)
@@ -74,6 +85,10 @@ pub fn Policy.new(take rules: Rules) -> Policy {
 pub fn Policy.from_json(source: [u8]) -> Policy { Policy(json.decode_strict<Rules>(source)) }
 
 pub fn Policy.is_employee(self, person: Name) -> Bool { @grades.has(person) }
+
+pub fn Policy.is_meal(self, category: Name) -> Bool { @rules.meal_categories.has(category) }
+
+pub fn Policy.is_room(self, category: Name) -> Bool { @rules.room_categories.has(category) }
 
 pub fn Policy.ban_on(self, category: Name) -> Ban? {
   @rules.forbidden.first_where(ban => ban.category == category)

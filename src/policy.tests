@@ -39,3 +39,7 @@ test "a slip in a policy is refused" {
   expect edited(`"amount": 50`, `"amount": 50.001`) fails json.Error { .. }
   expect edited(`"London"`, `" "`) fails json.Error { path: "limits[2].city", .. }
 }
+
+test "a room is limited by the night" {
+  expect edited(`"equipment"`, `"lodging"`) fails InvalidPolicy.room_limit_per_purchase("6.1")
+}

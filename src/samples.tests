@@ -1,7 +1,30 @@
 // What the tests share.
+import time { Date }
+import ./money { Money }
+import ./names { Name }
 import ./policy { Policy }
+import ./report { Line, Receipt, Stay }
 
 pub const policy_json: [u8] = embed "../examples/policy.json"
 pub const ann_json: [u8] = embed "../examples/ann.json"
 
 pub fn sample_policy() -> Policy { Policy.from_json(policy_json) }
+
+pub fn march(day: Int) -> Date { Date.of(2026, 3, day) else panic("not a day in March") }
+
+pub fn people(names: Str) -> List<Name> { names.words().map(name => Name(name)) }
+
+pub fn item(category: Str, amount: Money) -> Line { Line { category: Name(category), amount } }
+
+// A receipt from Leeds on March 1.
+pub fn bill(id: Str, merchant: Str, take lines: List<Line>) -> Receipt {
+  total = lines.sum(line => line.amount)
+  Receipt { id, date: march(1), merchant, city: Name("Leeds"), total, lines }
+}
+
+// A bill for three nights from March 1.
+pub fn hotel_bill(id: Str, take lines: List<Line>) -> Receipt {
+  stay = Stay { check_in: march(1), check_out: march(4) }
+  total = lines.sum(line => line.amount)
+  Receipt { id, date: march(4), merchant: "Hotel", city: Name("Leeds"), total, lines, stay }
+}

@@ -1,0 +1,32 @@
+import ./samples { bill, hotel_bill, item, march, people, sample_policy }
+
+// Lists the seats of the receipt's first line, if Ann paid.
+fn seats(receipt: Receipt) -> Text {
+  charge = charge_for(sample_policy(), Name("ann"), receipt, receipt.lines[0])
+  charge.seats.map(seat => "{seat.person}/{seat.day.day}").join(" ")
+}
+
+test "a meal is for those who ate" {
+  lunch = bill("1", "Cafe", [item("meals", 30)])
+  expect seats(lunch) == "ann/1"
+  expect seats(Receipt { ..lunch, attendees: people("eve Bob bob") }) == "bob/1 eve/1"
+  expect seats(Receipt { ..lunch, guests: people("kim") }) == "ann/1 kim/1"
+}
+
+test "naming attendees doesn't thin out anything but a meal" {
+  receipt = bill("1", "Shop", [item(each("equipment", "lodging"), 300)])
+  expect seats(Receipt { ..receipt, attendees: people("ann bob") }) == "ann/1"
+}
+
+test "a room is for each night of the stay, or for the one that it names" {
+  room = item("lodging", 300)
+  expect seats(hotel_bill("1", [room])) == "ann/1 ann/2 ann/3"
+  expect seats(hotel_bill("1", [Line { ..room, date: march(2) }])) == "ann/2"
+}
+
+test "a hotel's extra is for one day, and may have its own diners" {
+  dinner = item("meals", 120)
+  expect seats(hotel_bill("1", [dinner])) == "ann/4"
+  expect seats(hotel_bill("1", [Line { ..dinner, date: march(2), attendees: people("ann bob") }]))
+    == "ann/2 bob/2"
+}
