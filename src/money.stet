@@ -67,3 +67,18 @@ spec fn cents_before(cents: Int, seat: Int, seats: Int) -> Int {
 expect deal(100, 0, 3) == [33.34, 33.33, 33.33]
 expect deal(0.02, 0.02, 3) == [0.01, 0, 0.01]
 expect deal(0, 5, 2) == [0, 0]
+
+// A running total for each key.
+pub type Tally<K: Key + Owned + Copy> { totals: Map<K, Money> }
+
+pub fn Tally.new() -> Tally<K> { Tally { totals: Map() } }
+
+pub fn Tally.get(self, key: K) -> Money { @totals.get(key) else 0 }
+
+pub fn Tally.add(edit self, key: K, amount: Money) {
+  claim every other: K {
+    @get(other) == (old self).get(other) + if other == key { amount } else { 0 }
+  }
+
+  @totals[key] = @get(key) + amount
+}

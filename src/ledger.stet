@@ -1,0 +1,85 @@
+// Keeps track of what each person has spent. It's never told who paid.
+import ./charges { Charge, Seat }
+import ./money { Money, Tally, deal, portion }
+import ./names { Name }
+
+// One seat's part of a line, and what that seat had already spent in the same category.
+pub data Share { seat: Seat, amount: Money, earlier_that_day: Money, earlier_in_purchase: Money }
+
+pub type Ledger {
+  by_day: Tally<(Seat, Name)>,
+  by_purchase: Tally<(Seat, Name, Text)>,
+  by_charge: Tally<Charge>,
+}
+
+pub fn Ledger.new() -> Ledger {
+  Ledger { by_day: Tally.new(), by_purchase: Tally.new(), by_charge: Tally.new() }
+}
+
+pub fn Ledger.spent(self, seat: Seat, category: Name) -> Money { @by_day.get((seat, category)) }
+
+pub fn Ledger.spent_in_purchase(self, seat: Seat, charge: Charge) -> Money {
+  @by_purchase.get((seat, charge.category, charge.merchant))
+}
+
+pub fn Ledger.dealt(self, charge: Charge) -> Money { @by_charge.get(charge) }
+
+pub spec fn total_at(seat: Seat, shares: [Share]) -> Int {
+  shares.sum(share => if share.seat == seat { share.amount.units } else { 0 })
+}
+
+// Spreads an amount evenly over a charge's seats, and adds it to what each has spent.
+pub fn Ledger.spend(edit self, charge: Charge, amount: Money) -> List<Share> {
+  claim result.size == charge.seats.size and result.sum(share => share.amount) == amount
+  claim every at, share in result {
+    share.seat == charge.seats[at]
+      and share.amount == portion(amount, (old self).dealt(charge), at, charge.seats.size)
+      and share.earlier_that_day == (old self).spent(share.seat, charge.category)
+      and share.earlier_in_purchase == (old self).spent_in_purchase(share.seat, charge)
+  }
+
+  // Each person's day grows by their share, and nothing else does.
+  claim every seat: Seat, category: Name {
+    @spent(seat, category).units
+      == (old self).spent(seat, category).units
+        + if category == charge.category { total_at(seat, result) } else { 0 }
+  }
+
+  // The next piece of the same purchase starts where this one ended.
+  claim @dealt(charge) == (old self).dealt(charge) + amount
+  claim every share in result {
+    @spent(share.seat, charge.category) >= share.earlier_that_day + share.amount
+      and @spent_in_purchase(share.seat, charge) >= share.earlier_in_purchase + share.amount
+  }
+
+  shares = @shares_of(charge, amount)
+  @by_charge.add(charge, amount)
+  for at, share in shares {
+    invariant every seat: Seat {
+      @spent_in_purchase(seat, charge).units
+        == (old self).spent_in_purchase(seat, charge).units + total_at(seat, shares[..at])
+    }
+
+    @by_day.add((share.seat, charge.category), share.amount)
+    @by_purchase.add((share.seat, charge.category, charge.merchant), share.amount)
+  }
+
+  shares
+}
+
+fn Ledger.shares_of(self, charge: Charge, amount: Money) -> List<Share> {
+  portions = deal(amount, @dealt(charge), charge.seats.size)
+  var shares = List<Share>()
+  for at, seat in charge.seats {
+    invariant shares.sum(share => share.amount) == portions[..at].sum()
+
+    shares.push(Share {
+      seat,
+      amount: portions[at],
+      earlier_that_day: @spent(seat, charge.category),
+      earlier_in_purchase: @spent_in_purchase(seat, charge),
+    })
+  }
+
+  shares
+}

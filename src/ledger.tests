@@ -1,0 +1,25 @@
+import ./samples { march, people }
+
+fn meal(merchant: Str, diners: Str, day: Int = 1) -> Charge {
+  seats = people(diners).map(person => Seat { person, day: march(day) })
+  Charge { category: Name("meals"), merchant, city: Name("Leeds"), billed: march(day), seats }
+}
+
+test "a share remembers the day's spending, and the purchase's" {
+  var ledger = Ledger()
+  _ = ledger.spend(meal("cafe", "ann bob"), 30)
+  _ = ledger.spend(meal("diner", "bob"), 7)
+  _ = ledger.spend(meal("cafe", "bob", day: 2), 100)
+  _ = ledger.spend(Charge { ..meal("cafe", "bob"), category: Name("taxi") }, 100)
+  shares = ledger.spend(meal("cafe", "bob eve"), 10)
+  expect shares.map(share => share.amount) == [5, 5]
+  expect shares.map(share => share.earlier_that_day) == [22, 0]
+  expect shares.map(share => share.earlier_in_purchase) == [15, 0]
+}
+
+test "a meal that's split into single cents is still spread evenly" {
+  var ledger = Ledger()
+  dinner = meal("cafe", "ann bob eve")
+  for _ in 0..100 { _ = ledger.spend(dinner, 0.01) }
+  expect dinner.seats.map(seat => ledger.spent(seat, dinner.category)) == [0.34, 0.33, 0.33]
+}
