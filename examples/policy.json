@@ -21,5 +21,10 @@
   "forbidden": [
     {"clause": "7.1", "category": "alcohol"},
     {"clause": "7.2", "category": "minibar"}
+  ],
+  "thresholds": [
+    {"clause": "2.1", "above": 25, "needs": "receipt"},
+    {"clause": "2.2", "above": 1000, "needs": {"approval": "director"}},
+    {"clause": "6.2", "category": "equipment", "above": 150, "needs": {"approval": "it desk"}}
   ]
 }

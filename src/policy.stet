@@ -21,6 +21,15 @@ pub data Limit {
 
 pub data Ban { clause: Clause, category: Name }
 
+// The receipt itself, or an approval by a role such as "manager".
+pub type Evidence = receipt | approval(Name)
+
+pub Evidence is Json
+
+// A purchase of more than `above` needs evidence. With a category, only that part of the purchase
+// counts, and only that part waits.
+pub data Threshold { clause: Clause, category: Name? = none, above: Money, needs: Evidence }
+
 // The clause for spending that no limit covers.
 pub data Unlisted { clause: Clause, approver: Name? = none }
 pub data Employee { name: Name, grade: Name }
@@ -31,6 +40,7 @@ pub data Rules {
   limits: List<Limit>,
   unlisted: Unlisted,
   forbidden: List<Ban> = [],
+  thresholds: List<Threshold> = [],
   meal_categories: List<Name> = [Name("meals")],    // shared among those who ate
   room_categories: List<Name> = [Name("lodging")],  // spread over a stay's nights
 }
@@ -41,6 +51,7 @@ pub type InvalidPolicy =
   | repeated_employee(Name)
   | clashing_limits(Clause, Clause)
   | room_limit_per_purchase(Clause)
+  | unknown_category(Clause)
 
 InvalidPolicy is Shown {
   fn text(self) -> Text {
@@ -48,6 +59,7 @@ InvalidPolicy is Shown {
       :repeated_employee(name) => "employee {name} is listed twice"
       :clashing_limits(first, second) => "clauses {first} and {second} limit the same spending"
       :room_limit_per_purchase(clause) => "clause {clause} limits rooms, so it must be per day"
+      :unknown_category(clause) => "clause {clause} names a category that has no limit"
     }
   }
 }
@@ -78,6 +90,14 @@ pub fn Policy.new(take rules: Rules) -> Policy {
     limits[scope] = limit
   }
 
+  // A threshold with a misspelled category would never ask for its evidence.
+  for threshold in rules.thresholds {
+    category = threshold.category else continue
+    if not rules.limits.any(limit => limit.category == category) {
+      fail InvalidPolicy.unknown_category(threshold.clause)
+    }
+  }
+
   Policy { rules, grades, limits }
 }
 
@@ -92,6 +112,12 @@ pub fn Policy.is_room(self, category: Name) -> Bool { @rules.room_categories.has
 
 pub fn Policy.ban_on(self, category: Name) -> Ban? {
   @rules.forbidden.first_where(ban => ban.category == category)
+}
+
+pub fn Policy.thresholds_on(self, category: Name) -> List<Threshold> {
+  @rules.thresholds.filter(
+    threshold => threshold.category is none or threshold.category == category
+  )
 }
 
 const guest_grade = Name("guest")

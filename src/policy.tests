@@ -43,3 +43,10 @@ test "a slip in a policy is refused" {
 test "a room is limited by the night" {
   expect edited(`"equipment"`, `"lodging"`) fails InvalidPolicy.room_limit_per_purchase("6.1")
 }
+
+test "a threshold for a misspelled category is refused" {
+  expect edited(
+    `"equipment", "above"`,
+    `"equipmnet", "above"`,
+  ) fails InvalidPolicy.unknown_category("6.2")
+}

@@ -3,6 +3,7 @@ import json { Json }
 import time { Date }
 import ./money { Amount, Money }
 import ./names { Name }
+import ./policy { Evidence }
 
 // The employee is the one who paid.
 pub data Report { employee: Name, receipts: List<Receipt> }
@@ -14,6 +15,7 @@ pub data Receipt {
   city: Name,
   total: Money,
   lines: List<Line>,
+  evidence: List<Evidence> = [],
   attendees: List<Name> = [],  // every employee who ate. If it's empty, that's the one who paid
   guests: List<Name> = [],     // those who ate and aren't employees
   stay: Stay? = none,          // makes this a hotel bill
