@@ -1,0 +1,200 @@
+// Judges one line, once its shares and the evidence that it needs are known.
+import json { Json }
+import time { Date }
+import ./charges { Charge }
+import ./ledger { Share }
+import ./money { Money, Parts }
+import ./names { Name }
+import ./policy { Ban, Clause, Evidence, Limit, Period, Policy }
+import ./purchases { Demand }
+
+// These are in order of severity. A line gets the worst one that applies to any part of it.
+pub table Verdict   | label: Str {
+  allowed           | "allowed"
+  awaiting_evidence | "awaiting evidence"
+  over_limit        | "over the limit"
+  forbidden         | "forbidden"
+}
+
+pub data LineVerdict {
+  description: Text,
+  category: Name,
+  amount: Money,
+  verdict: Verdict,
+  parts: Parts,
+  clauses: List<Clause>,       // those of the findings, or else the limits that allow the line
+  cleared_by: List<Evidence>,  // together, these get all of it allowed. Empty if nothing would
+  findings: List<Finding>,
+  shares: List<JudgedShare>,
+}
+
+// One diner's or one night's part of a line. `covered` is what's payable once the evidence is in.
+pub data JudgedShare { person: Name, day: Date, amount: Money, covered: Money }
+
+pub type Finding = forbidden(Ban) | over_limit(Overage) | awaiting_evidence(Demand)
+
+pub data Overage { limit: Limit, person: Name, day: Date, excess: Money }
+
+pub Finding is Json { tag = :member("kind") }
+
+pub fn Finding.clause(self) -> Clause {
+  match self {
+    :forbidden(ban) => ban.clause
+    :over_limit(overage) => overage.limit.clause
+    :awaiting_evidence(demand) => demand.threshold.clause
+  }
+}
+
+pub fn Finding.cleared_by(self) -> Evidence? {
+  match self {
+    :forbidden(_) => none
+    :over_limit(overage) => :approval(try overage.limit.approver)
+    :awaiting_evidence(demand) => demand.threshold.needs
+  }
+}
+
+fn Finding.verdict(self) -> Verdict {
+  match self {
+    :forbidden(_) => :forbidden
+    :over_limit(_) => :over_limit
+    :awaiting_evidence(_) => :awaiting_evidence
+  }
+}
+
+// All that a line is judged by, apart from its shares.
+pub data Case { description: Text, charge: Charge, evidence: List<Evidence>, demands: List<Demand> }
+
+pub fn judge_line(policy: Policy, case: Case, shares: [Share]) -> LineVerdict {
+  spec is_complete = every demand in case.demands { case.evidence.has(demand.threshold.needs) }
+
+  claim result.amount == shares.sum(share => share.amount) and result.parts.add_up_to(result.amount)
+
+  // What's covered is allowed if the evidence is complete, and otherwise all of it waits.
+  claim result.parts.allowed + result.parts.pending == result.shares.sum(share => share.covered)
+  claim if is_complete { result.parts.pending == 0 } else { result.parts.allowed == 0 }
+  claim result.shares.size == shares.size
+  claim every at, share in shares {
+    result.shares[at].covered == covered_part(policy, case, share)
+  }
+
+  // No evidence or approval gets a forbidden line paid.
+  claim if policy.ban_on(case.charge.category) is not none { result.parts.refused == result.amount }
+
+  judged = shares.map(share => JudgedShare {
+    person: share.seat.person,
+    day: share.seat.day,
+    amount: share.amount,
+    covered: covered_part(policy, case, share),
+  })
+
+  amount = shares.sum(share => share.amount)
+  covered = judged.sum(share => share.covered)
+  unmet = case.demands.filter(demand => not case.evidence.has(demand.threshold.needs))
+  parts = if unmet.is_empty() {
+    Parts { allowed: covered, refused: amount - covered }
+  } else {
+    Parts { pending: covered, refused: amount - covered }
+  }
+
+  findings = findings_on(policy, case, shares, unmet)
+  LineVerdict {
+    description: case.description,
+    category: case.charge.category,
+    amount,
+    verdict: worst_verdict(findings),
+    parts,
+    clauses: clauses_behind(policy, case, findings),
+    cleared_by: evidence_to_clear(findings),
+    findings,
+    shares: judged,
+  }
+}
+
+pub fn covered_part(policy: Policy, case: Case, share: Share) -> Money {
+  claim result <= share.amount
+
+  if policy.ban_on(case.charge.category) is not none { return 0 }
+  within_limits(share, limits_for(policy, case, share.seat.person), case.evidence)
+}
+
+fn limits_for(policy: Policy, case: Case, person: Name) -> List<Limit> {
+  policy.limits_on(person, case.charge.category, case.charge.city)
+}
+
+fn within_limits(share: Share, limits: [Limit], evidence: [Evidence]) -> Money {
+  // Nobody is paid past a limit without its approval.
+  claim result <= share.amount
+  claim result == 0 or every limit in limits {
+    if binds(limit, evidence) { spent_before(share, limit) + result <= limit.amount }
+  }
+
+  // Nobody is refused a cent while all of their limits have room for it.
+  claim result == share.amount or any limit in limits {
+    binds(limit, evidence) and spent_before(share, limit) + result >= limit.amount
+  }
+
+  var within = share.amount
+  for limit in limits {
+    if not is_waived(limit, evidence) { within = min(within, room_under(limit, share)) }
+  }
+
+  within
+}
+
+spec fn binds(limit: Limit, evidence: [Evidence]) -> Bool {
+  not any given in evidence { given is :approval(role) and limit.approver == role }
+}
+
+spec fn spent_before(share: Share, limit: Limit) -> Money {
+  if limit.per is :day { share.earlier_that_day } else { share.earlier_in_purchase }
+}
+
+fn is_waived(limit: Limit, evidence: [Evidence]) -> Bool {
+  limit.approver is some(role) and evidence.has(:approval(role))
+}
+
+fn room_under(limit: Limit, share: Share) -> Money {
+  earlier = match limit.per {
+    :day => share.earlier_that_day
+    :purchase => share.earlier_in_purchase
+  }
+
+  max(limit.amount - earlier, 0)
+}
+
+fn findings_on(policy: Policy, case: Case, shares: [Share], unmet: [Demand]) -> List<Finding> {
+  if policy.ban_on(case.charge.category) is some(ban) { return [:forbidden(ban)] }
+  var findings = List<Finding>()
+  for share in shares {
+    for limit in limits_for(policy, case, share.seat.person) {
+      excess = share.amount - room_under(limit, share)
+      if excess <= 0 or is_waived(limit, case.evidence) { continue }
+      overage = Overage { limit, person: share.seat.person, day: share.seat.day, excess }
+      findings.push(:over_limit(overage))
+    }
+  }
+
+  // These are listed even if the limits leave nothing pending, so that an approval isn't followed
+  // by a new request.
+  for demand in unmet { findings.push(:awaiting_evidence(demand)) }
+  findings
+}
+
+fn worst_verdict(findings: [Finding]) -> Verdict {
+  findings.map(finding => finding.verdict()).max_by(verdict => Int(verdict)) else :allowed
+}
+
+fn clauses_behind(policy: Policy, case: Case, findings: [Finding]) -> List<Clause> {
+  if not findings.is_empty() {
+    return Set.of(findings.map(finding => finding.clause())).keys()
+  }
+
+  limits = case.charge.seats.flat_map(seat => limits_for(policy, case, seat.person))
+  Set.of(limits.map(limit => limit.clause)).keys()
+}
+
+fn evidence_to_clear(findings: [Finding]) -> List<Evidence> {
+  var needed = List<Evidence>()
+  for finding in findings { needed.push_unique(finding.cleared_by() else return []) }
+  needed
+}
