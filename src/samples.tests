@@ -3,7 +3,7 @@ import time { Date }
 import ./money { Money }
 import ./names { Name }
 import ./policy { Policy }
-import ./report { Line, Receipt, Stay }
+import ./report { Line, Receipt, Report, Stay }
 
 pub const policy_json: [u8] = embed "../examples/policy.json"
 pub const ann_json: [u8] = embed "../examples/ann.json"
@@ -27,4 +27,8 @@ pub fn hotel_bill(id: Str, take lines: List<Line>) -> Receipt {
   stay = Stay { check_in: march(1), check_out: march(4) }
   total = lines.sum(line => line.amount)
   Receipt { id, date: march(4), merchant: "Hotel", city: Name("Leeds"), total, lines, stay }
+}
+
+pub fn paid_by(employee: Str, take receipts: List<Receipt>) -> Report {
+  Report { employee: Name(employee), receipts }
 }

@@ -1,0 +1,75 @@
+// Refuses reports that don't fit the policy or one another.
+import ./money { Amount }
+import ./names { Name }
+import ./policy { Policy }
+import ./report { Receipt, Report }
+
+// `report` is a position in the list of reports, from 0.
+pub data InvalidReport { report: Size, receipt: Text?, problem: Problem }
+
+pub type Problem =
+  | unknown_employee(Name)
+  | guest_is_employee(Name)
+  | outside_stay(line_number: Int)
+  | repeated_receipt
+  | too_much_money
+
+InvalidReport is Shown {
+  fn text(self) -> Text {
+    reason: Text = match @problem {
+      :unknown_employee(name) => "{name} isn't one of the policy's employees"
+      :guest_is_employee(name) => "{name} is an employee, and belongs among the attendees"
+      :outside_stay(line_number) => "line {line_number} is dated outside the stay"
+      :repeated_receipt => "this employee has already used that id"
+      :too_much_money => "the receipts add up to more than can be counted"
+    }
+
+    if @receipt is some(id) { "receipt {id}: {reason}" } else { reason }
+  }
+}
+
+pub fn validate(policy: Policy, reports: [Report]) {
+  var seen = Set<(Name, Text)>(), total: Amount = 0
+  for at, report in reports {
+    if not policy.is_employee(report.employee) {
+      fail InvalidReport { report: at, receipt: none, problem: :unknown_employee(report.employee) }
+    }
+
+    for receipt in report.receipts {
+      {
+        if not seen.add((report.employee, receipt.id)) { fail Problem.repeated_receipt }
+
+        // Every sum that's made while judging is part of this one, so none of them can overflow.
+        total = total.checked_add(receipt.total) else fail Problem.too_much_money
+        validate_receipt(policy, receipt)
+      } catch problem {
+        fail InvalidReport { report: at, receipt: receipt.id, problem }
+      }
+    }
+  }
+}
+
+fn validate_receipt(policy: Policy, receipt: Receipt) {
+  validate_diners(policy, receipt.attendees, receipt.guests)
+  for at, line in receipt.lines {
+    validate_diners(policy, line.attendees, line.guests)
+    if receipt.stay is some(stay) and line.date is some(day) {
+      // The day of check-out has a breakfast, but no night.
+      is_extra_night = day == stay.check_out and policy.is_room(line.category)
+      if day < stay.check_in or day > stay.check_out or is_extra_night {
+        fail Problem.outside_stay(at + 1)
+      }
+    }
+  }
+}
+
+// Taking a misspelled attendee for a guest would keep the meal off the real one's limit.
+fn validate_diners(policy: Policy, attendees: [Name], guests: [Name]) {
+  for name in attendees {
+    if not policy.is_employee(name) { fail Problem.unknown_employee(name) }
+  }
+
+  for name in guests {
+    if policy.is_employee(name) { fail Problem.guest_is_employee(name) }
+  }
+}

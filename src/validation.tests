@@ -1,0 +1,43 @@
+import ./report { Line }
+import ./samples { bill, hotel_bill, item, march, paid_by, people, sample_policy }
+
+fn refusal(reports: [Report]) -> Text {
+  policy = sample_policy()
+  validate(policy, reports) catch e { return "{e.report}: {e}" }
+  "accepted"
+}
+
+fn refusal_of(receipt: Receipt) -> Text { refusal([paid_by("ann", [receipt])]) }
+
+fn lunch() -> Receipt { bill("L", "Cafe", [item("meals", 10)]) }
+
+test "payers and attendees are employees, and guests aren't" {
+  expect refusal([paid_by("kim", [])]) == "0: kim isn't one of the policy's employees"
+  expect refusal_of(Receipt { ..lunch(), attendees: people("ann bobb") })
+    == "0: receipt L: bobb isn't one of the policy's employees"
+  expect refusal_of(hotel_bill("H", [Line { ..item("meals", 10), guests: people("BOB") }]))
+    == "0: receipt H: bob is an employee, and belongs among the attendees"
+}
+
+test "a receipt can't be handed in twice" {
+  expect refusal([paid_by("ann", [lunch()]), paid_by("bob", [lunch()])]) == "accepted"
+  expect refusal([paid_by("ann", [lunch()]), paid_by("ann", [lunch()])])
+    == "1: receipt L: this employee has already used that id"
+}
+
+test "a hotel's lines fall within the stay" {
+  outside = "0: receipt H: line 1 is dated outside the stay"
+  eve_of_stay = march(1).plus_days(-1)
+  expect refusal_of(hotel_bill("H", [Line { ..item("meals", 1), date: eve_of_stay }])) == outside
+  expect refusal_of(hotel_bill("H", [Line { ..item("meals", 1), date: march(4) }])) == "accepted"
+  expect refusal_of(hotel_bill("H", [Line { ..item("meals", 1), date: march(5) }])) == outside
+  expect refusal_of(hotel_bill("H", [Line { ..item("lodging", 1), date: march(1) }])) == "accepted"
+  expect refusal_of(hotel_bill("H", [Line { ..item("lodging", 1), date: march(4) }])) == outside
+}
+
+test "a total that would overflow is refused" {
+  most = bill("M", "Cafe", [item("meals", Amount.units(Int.max_value()))])
+  expect refusal_of(most) == "accepted"
+  expect refusal([paid_by("ann", [most]), paid_by("bob", [lunch()])])
+    == "1: receipt L: the receipts add up to more than can be counted"
+}
