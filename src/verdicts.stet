@@ -62,7 +62,7 @@ fn Finding.verdict(self) -> Verdict {
 }
 
 // All that a line is judged by, apart from its shares.
-pub data Case { description: Text, charge: Charge, evidence: List<Evidence>, demands: List<Demand> }
+pub data Case { description: Str, charge: Charge, evidence: [Evidence], demands: List<Demand> }
 
 pub fn judge_line(policy: Policy, case: Case, shares: [Share]) -> LineVerdict {
   spec is_complete = every demand in case.demands { case.evidence.has(demand.threshold.needs) }

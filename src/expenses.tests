@@ -1,0 +1,81 @@
+import ./policy { Evidence }
+import ./samples { bill, hotel_bill, item, march, paid_by, people, sample_policy }
+
+fn with_receipt(receipt: Receipt) -> Receipt { Receipt { ..receipt, evidence: [:receipt] } }
+
+fn parts_of(reports: [Report]) -> List<Parts> {
+  judge(sample_policy(), reports).map(report => report.parts)
+}
+
+fn meal(id: Str, merchant: Str, amount: Money, attendees: Str = "") -> Receipt {
+  with_receipt(Receipt {
+    ..bill(id, merchant, [item("meals", amount)]),
+    attendees: people(attendees),
+  })
+}
+
+test "a dinner that Ann paid for uses up Bob's limit" {
+  dinner = paid_by("ann", [meal("1", "Bistro", 80, "ann bob")])
+  lunch = paid_by("bob", [meal("1", "Cafe", 25)])
+  expect parts_of([dinner, lunch]) == [Parts { allowed: 80 }, Parts { allowed: 10, refused: 15 }]
+  expect parts_of([lunch, dinner]) == [Parts { allowed: 25 }, Parts { allowed: 65, refused: 15 }]
+}
+
+test "each diner has the limit of their own grade, and can't lend it" {
+  dinner = Receipt { ..meal("1", "Bistro", 180, "ann eve"), guests: people("kim") }
+  line =
+    judge(sample_policy(), [paid_by(each("ann", "bob", "eve"), [dinner])])[0].receipts[0].lines[0]
+  expect line.shares.map(share => share.covered) == [50, 60, 30]
+  expect line.parts == Parts { allowed: 140, refused: 40 } and line.clauses == ["3.1", "3.5"]
+}
+
+test "a hotel bill is judged by its nights and its extras" {
+  breakfast = Line { ..item("meals", 20), date: march(2) }
+  hotel = with_receipt(hotel_bill("H", [item("lodging", 480), item("minibar", 12), breakfast]))
+  verdicts = judge(sample_policy(), [
+    paid_by("ann", [hotel, Receipt { ..meal("D", "Bistro", 45), date: march(2) }]),
+  ])
+  expect verdicts[0].receipts.map(receipt => receipt.id) == ["D", "H"]
+  expect verdicts[0].receipts[1].lines.map(line => line.parts) == [
+    Parts { allowed: 450, refused: 30 },
+    Parts { refused: 12 },
+    Parts { allowed: 5, refused: 15 },
+  ]
+}
+
+test "a cheap night doesn't pay for a dear one" {
+  cheap = Line { ..item("lodging", 100), date: march(1) }
+  dear = Line { ..item("lodging", 190), date: march(2) }
+  expect parts_of([paid_by("ann", [with_receipt(hotel_bill("H", [cheap, dear]))])])
+    == [Parts { allowed: 250, refused: 40 }]
+}
+
+test "a purchase in two receipts meets the limit and the thresholds of the whole" {
+  first = bill("1", "Gadget Barn", [item("equipment", 140)])
+  second = bill("2", "GADGET-BARN", [item("equipment", 140)])
+  verdicts = judge(sample_policy(), [paid_by("ann", [first]), paid_by("ann", [second])])
+  expect verdicts.map(report => report.parts)
+    == [Parts { pending: 140 }, Parts { pending: 60, refused: 80 }]
+  expect verdicts[0].receipts[0].lines[0].cleared_by
+    == [:receipt, Evidence.approval(Name("it desk"))]
+}
+
+test "a piece that's moved to the top of a report doesn't jump the queue" {
+  lunch = meal("L", "Bistro", 40)
+  verdicts =
+    judge(sample_policy(), [paid_by("ann", [meal("1", "Cafe", 30), lunch, meal("2", "Cafe", 5)])])
+  expect verdicts[0].receipts.map(receipt => "{receipt.id}={receipt.parts.allowed}")
+    == ["L=40.00", "1=10.00", "2=0.00"]
+}
+
+test "empty reports and receipts are judged" {
+  expect parts_of([]) == []
+  expect parts_of([paid_by("ann", []), paid_by("bob", [bill("1", "Cafe", [])])])
+    == [Parts {}, Parts {}]
+}
+
+test "the largest amount is judged to the cent" {
+  feast = meal("1", "Bistro", 92233720368547758.07, "ann bob")
+  expect parts_of([paid_by("ann", [feast])])
+    == [Parts { pending: 100, refused: 92233720368547658.07 }]
+}
