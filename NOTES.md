@@ -3,18 +3,18 @@
 ## Open questions
 SPEC.md is silent on these. Each has the answer that the program gives today.
 
-- **Who loses when several receipts share one limit?** The later one. Reports are taken in the
-  order given, so that a new report can't take the room of one that was already paid. Within a
-  report, receipts go by date, merchant and city, so that moving part of a purchase to the top
-  gains nothing.
-- **Is it "splitting" if the pieces name other diners, days, cities or categories?** No. Those are
-  different facts, and they're believed, as is the evidence that a report lists. So a hotel's
-  deposit and its balance, paid on different days, share the nightly limits but are two purchases.
+- **Who loses when several receipts share one limit?** Lines take their turns by date, merchant and
+  city, across all the reports, and not as they're listed. Otherwise moving a piece of a purchase
+  would get more of it allowed. So a new report can change the verdict on one that was already
+  paid, and the program doesn't track payments.
+- **Is it "splitting" if the pieces name other diners, days, cities, categories or evidence?** No.
+  Those are different facts, and they're believed. So a hotel's deposit and its balance, paid on
+  different days, share the nightly limits but are two purchases.
 - **What about spending that no limit covers?** Its limit is zero, under the policy's `unlisted`
   clause.
 - **What limit does a client at a meal have?** A daily limit of their own, at the grade `guest`.
-- **Does money that's refused or pending use up a limit?** Yes, since it was spent. So evidence for
-  one receipt never changes the verdict on another.
+- **Does money that's refused or pending use up a limit?** Yes, since it was spent. So does an
+  approved excess, except against the other pieces of its own purchase.
 - **Tax, tips, discounts, refunds and currencies?** Tax and tips are lines in the category that they
   were charged on. No amount may be negative, so a line is given net of its discount. Everything
   is in one currency.
@@ -25,12 +25,15 @@ SPEC.md is silent on these. Each has the answer that the program gives today.
 3. A meal counts against each attendee's daily limit, whoever paid.
 4. Nobody is paid beyond a limit without the approval that the limit names.
 5. Nothing forbidden is paid, and nothing is paid while evidence for it is missing.
-6. If I hand in what a line is said to need, I'm not asked for anything more.
+6. If I hand in what a line is said to need, that line is allowed.
 
 ## Other rules
 - An amount that equals a limit is within it, and one that equals a threshold needs no evidence.
 - Odd cents go to the earliest nights, and to the diners whose names sort first. The next line of
   the same purchase carries on where the last one stopped.
+- Among the pieces of one purchase, those whose evidence is complete use the limit first.
+- Rule 6 has one exception. If a line has fewer cents than diners or nights, new evidence can move
+  one of its odd cents to a diner or night that has no room for it.
 - Someone who eats in two cities on one day has one running total for that day. Each receipt
   compares it with the limit of its own city.
 - A category that's forbidden stays forbidden even if it has a limit too.

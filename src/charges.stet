@@ -9,8 +9,11 @@ pub data Seat { person: Name, day: Date }
 
 // All that a line's limits depend on, apart from its amount. It has no receipt id or description,
 // so the pieces of a split purchase have equal Charges.
-pub data Charge { category: Name, merchant: Text, city: Name, billed: Date, seats: List<Seat> }
+pub data Charge { billed: Date, merchant: Text, city: Name, category: Name, seats: List<Seat> }
   where not seats.is_empty()
+
+pub Seat is Ordered
+pub Charge is Ordered
 
 pub fn charge_for(policy: Policy, payer: Name, receipt: Receipt, line: Line) -> Charge {
   claim result.category == line.category and result.city == receipt.city

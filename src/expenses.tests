@@ -1,4 +1,5 @@
 import ./policy { Evidence }
+import ./report { Line }
 import ./samples { bill, hotel_bill, item, march, paid_by, people, sample_policy }
 
 fn with_receipt(receipt: Receipt) -> Receipt { Receipt { ..receipt, evidence: [:receipt] } }
@@ -18,7 +19,7 @@ test "a dinner that Ann paid for uses up Bob's limit" {
   dinner = paid_by("ann", [meal("1", "Bistro", 80, "ann bob")])
   lunch = paid_by("bob", [meal("1", "Cafe", 25)])
   expect parts_of([dinner, lunch]) == [Parts { allowed: 80 }, Parts { allowed: 10, refused: 15 }]
-  expect parts_of([lunch, dinner]) == [Parts { allowed: 25 }, Parts { allowed: 65, refused: 15 }]
+  expect parts_of([lunch, dinner]) == [Parts { allowed: 10, refused: 15 }, Parts { allowed: 80 }]
 }
 
 test "each diner has the limit of their own grade, and can't lend it" {
@@ -35,8 +36,8 @@ test "a hotel bill is judged by its nights and its extras" {
   verdicts = judge(sample_policy(), [
     paid_by("ann", [hotel, Receipt { ..meal("D", "Bistro", 45), date: march(2) }]),
   ])
-  expect verdicts[0].receipts.map(receipt => receipt.id) == ["D", "H"]
-  expect verdicts[0].receipts[1].lines.map(line => line.parts) == [
+  expect verdicts[0].receipts.map(receipt => receipt.id) == ["H", "D"]
+  expect verdicts[0].receipts[0].lines.map(line => line.parts) == [
     Parts { allowed: 450, refused: 30 },
     Parts { refused: 12 },
     Parts { allowed: 5, refused: 15 },
@@ -65,7 +66,36 @@ test "a piece that's moved to the top of a report doesn't jump the queue" {
   verdicts =
     judge(sample_policy(), [paid_by("ann", [meal("1", "Cafe", 30), lunch, meal("2", "Cafe", 5)])])
   expect verdicts[0].receipts.map(receipt => "{receipt.id}={receipt.parts.allowed}")
-    == ["L=40.00", "1=10.00", "2=0.00"]
+    == ["1=10.00", "L=40.00", "2=0.00"]
+}
+
+test "holding a cent back for a later report frees no room" {
+  london =
+    with_receipt(Receipt { ..bill("L", "Inn", [item("lodging", 40.01)]), city: Name("London") })
+  whole = parts_of([
+    paid_by("ann", [bill("1", "Inn", [item("lodging", 180.01)])]),
+    paid_by("ann", [london]),
+  ])
+  split = parts_of([
+    paid_by("ann", [bill("1", "Inn", [item("lodging", 180)])]),
+    paid_by("ann", [london]),
+    paid_by("ann", [bill("2", "Inn", [item("lodging", 0.01)])]),
+  ])
+  expect split.sum(parts => parts.allowed) == whole.sum(parts => parts.allowed)
+}
+
+test "the piece that has its receipt goes first, wherever it's listed" {
+  bare = paid_by("ann", [bill("1", "Cafe", [item("meals", 40)])])
+  shown = paid_by("ann", [meal("2", "Cafe", 40)])
+  expect parts_of([bare, shown]) == [Parts { pending: 10, refused: 30 }, Parts { allowed: 40 }]
+  expect parts_of([shown, bare]) == parts_of([bare, shown]).reversed()
+}
+
+test "an approved piece spares the rest of its purchase, but still uses up the day" {
+  approved = Receipt { ..meal("2", "Bistro", 30), evidence: [:receipt, :approval(Name("manager"))] }
+  report = paid_by("ann", [meal("1", "Bistro", 40), approved, meal("3", "Cafe", 5)])
+  expect judge(sample_policy(), [report])[0].receipts.map(receipt => receipt.parts.allowed)
+    == [40, 30, 0]
 }
 
 test "empty reports and receipts are judged" {

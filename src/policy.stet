@@ -26,6 +26,15 @@ pub type Evidence = receipt | approval(Name)
 
 pub Evidence is Json
 
+Evidence is Shown {
+  fn text(self) -> Text {
+    match self {
+      :receipt => "the receipt"
+      :approval(role) => "approval by {role}"
+    }
+  }
+}
+
 // A purchase of more than `above` needs evidence. With a category, only that part of the purchase
 // counts, and only that part waits.
 pub data Threshold { clause: Clause, category: Name? = none, above: Money, needs: Evidence }

@@ -1,9 +1,9 @@
 // Judges one line, once its shares and the evidence that it needs are known.
 import json { Json }
 import time { Date }
-import ./charges { Charge }
+import ./charges { Charge, Seat }
 import ./ledger { Share }
-import ./money { Money, Parts }
+import ./money { Amount, Money, Parts, Tally }
 import ./names { Name }
 import ./policy { Ban, Clause, Evidence, Limit, Period, Policy }
 import ./purchases { Demand }
@@ -62,7 +62,29 @@ fn Finding.verdict(self) -> Verdict {
 }
 
 // All that a line is judged by, apart from its shares.
-pub data Case { description: Str, charge: Charge, evidence: [Evidence], demands: List<Demand> }
+pub data Case {
+  description: Str,
+  charge: Charge,
+  evidence: [Evidence],
+  demands: [Demand],
+  excused: read Excused,
+}
+
+// What earlier pieces of the same charge spent with an approval, by the limit that it lifted.
+// If that counted against the later pieces, approving one would only push its excess onto the next.
+pub type Excused = Tally<(Seat, Period)>
+
+pub fn excuse(
+  edit excused: Excused,
+  policy: Policy,
+  charge: Charge,
+  evidence: [Evidence],
+  share: Share,
+) {
+  for limit in policy.limits_on(share.seat.person, charge.category, charge.city) {
+    if is_waived(limit, evidence) { excused.add((share.seat, limit.per), share.amount) }
+  }
+}
 
 pub fn judge_line(policy: Policy, case: Case, shares: [Share]) -> LineVerdict {
   spec is_complete = every demand in case.demands { case.evidence.has(demand.threshold.needs) }
@@ -114,28 +136,28 @@ pub fn covered_part(policy: Policy, case: Case, share: Share) -> Money {
   claim result <= share.amount
 
   if policy.ban_on(case.charge.category) is not none { return 0 }
-  within_limits(share, limits_for(policy, case, share.seat.person), case.evidence)
+  within_limits(share, limits_for(policy, case, share.seat.person), case)
 }
 
 fn limits_for(policy: Policy, case: Case, person: Name) -> List<Limit> {
   policy.limits_on(person, case.charge.category, case.charge.city)
 }
 
-fn within_limits(share: Share, limits: [Limit], evidence: [Evidence]) -> Money {
+fn within_limits(share: Share, limits: [Limit], case: Case) -> Money {
   // Nobody is paid past a limit without its approval.
   claim result <= share.amount
   claim result == 0 or every limit in limits {
-    if binds(limit, evidence) { spent_before(share, limit) + result <= limit.amount }
+    if binds(limit, case.evidence) { spent_before(share, limit, case) + result <= limit.amount }
   }
 
   // Nobody is refused a cent while all of their limits have room for it.
   claim result == share.amount or any limit in limits {
-    binds(limit, evidence) and spent_before(share, limit) + result >= limit.amount
+    binds(limit, case.evidence) and spent_before(share, limit, case) + result >= limit.amount
   }
 
   var within = share.amount
   for limit in limits {
-    if not is_waived(limit, evidence) { within = min(within, room_under(limit, share)) }
+    if not is_waived(limit, case.evidence) { within = min(within, room_under(limit, share, case)) }
   }
 
   within
@@ -145,21 +167,23 @@ spec fn binds(limit: Limit, evidence: [Evidence]) -> Bool {
   not any given in evidence { given is :approval(role) and limit.approver == role }
 }
 
-spec fn spent_before(share: Share, limit: Limit) -> Money {
-  if limit.per is :day { share.earlier_that_day } else { share.earlier_in_purchase }
+spec fn spent_before(share: Share, limit: Limit, case: Case) -> Amount {
+  spent = if limit.per is :day { share.earlier_that_day } else { share.earlier_in_purchase }
+  spent - case.excused.get((share.seat, limit.per))
 }
 
 fn is_waived(limit: Limit, evidence: [Evidence]) -> Bool {
   limit.approver is some(role) and evidence.has(:approval(role))
 }
 
-fn room_under(limit: Limit, share: Share) -> Money {
+fn room_under(limit: Limit, share: Share, case: Case) -> Money {
   earlier = match limit.per {
     :day => share.earlier_that_day
     :purchase => share.earlier_in_purchase
   }
 
-  max(limit.amount - earlier, 0)
+  used = earlier - case.excused.get((share.seat, limit.per))
+  max(limit.amount - used, 0)
 }
 
 fn findings_on(policy: Policy, case: Case, shares: [Share], unmet: [Demand]) -> List<Finding> {
@@ -167,7 +191,7 @@ fn findings_on(policy: Policy, case: Case, shares: [Share], unmet: [Demand]) -> 
   var findings = List<Finding>()
   for share in shares {
     for limit in limits_for(policy, case, share.seat.person) {
-      excess = share.amount - room_under(limit, share)
+      excess = share.amount - room_under(limit, share, case)
       if excess <= 0 or is_waived(limit, case.evidence) { continue }
       overage = Overage { limit, person: share.seat.person, day: share.seat.day, excess }
       findings.push(:over_limit(overage))

@@ -19,7 +19,8 @@ fn judged(category: Str, amount: Money, evidence: [Evidence], earlier: Money = 0
   threshold = Threshold { clause: "2.1", above: 0, needs: :receipt }
   demands: List<Demand> = [Demand { threshold, purchase_total: amount }]
   share = Share { seat, amount, earlier_that_day: earlier, earlier_in_purchase: 0 }
-  judge_line(sample_policy(), Case { description: "", charge, evidence, demands }, [share])
+  excused: Excused = Tally.new()
+  judge_line(sample_policy(), Case { description: "", charge, evidence, demands, excused }, [share])
 }
 
 test "a line at its limit is allowed, and cites that limit" {
