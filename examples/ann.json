@@ -4,6 +4,7 @@
     {
       "id": "A1", "date": "2026-11-02", "merchant": "Luigi's", "city": "London", "total": 138.00,
       "attendees": ["ann", "bob"],
+      "evidence": ["receipt"],
       "lines": [
         {"description": "Dinner for two", "category": "meals", "amount": 120.00},
         {"description": "Wine", "category": "alcohol", "amount": 18.00}

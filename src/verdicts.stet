@@ -33,7 +33,7 @@ pub data JudgedShare { person: Name, day: Date, amount: Money, covered: Money }
 
 pub type Finding = forbidden(Ban) | over_limit(Overage) | awaiting_evidence(Demand)
 
-pub data Overage { limit: Limit, person: Name, day: Date, excess: Money }
+pub data Overage { limit: Limit, person: Name, day: Date, already_spent: Amount, excess: Money }
 
 pub Finding is Json { tag = :member("kind") }
 
@@ -177,13 +177,16 @@ fn is_waived(limit: Limit, evidence: [Evidence]) -> Bool {
 }
 
 fn room_under(limit: Limit, share: Share, case: Case) -> Money {
+  max(limit.amount - used_of(limit, share, case), 0)
+}
+
+fn used_of(limit: Limit, share: Share, case: Case) -> Amount {
   earlier = match limit.per {
     :day => share.earlier_that_day
     :purchase => share.earlier_in_purchase
   }
 
-  used = earlier - case.excused.get((share.seat, limit.per))
-  max(limit.amount - used, 0)
+  earlier - case.excused.get((share.seat, limit.per))
 }
 
 fn findings_on(policy: Policy, case: Case, shares: [Share], unmet: [Demand]) -> List<Finding> {
@@ -193,7 +196,14 @@ fn findings_on(policy: Policy, case: Case, shares: [Share], unmet: [Demand]) -> 
     for limit in limits_for(policy, case, share.seat.person) {
       excess = share.amount - room_under(limit, share, case)
       if excess <= 0 or is_waived(limit, case.evidence) { continue }
-      overage = Overage { limit, person: share.seat.person, day: share.seat.day, excess }
+      overage = Overage {
+        limit,
+        person: share.seat.person,
+        day: share.seat.day,
+        already_spent: used_of(limit, share, case),
+        excess,
+      }
+
       findings.push(:over_limit(overage))
     }
   }
