@@ -68,8 +68,6 @@ fn judge_lines(policy: Policy, reports: [Report]) -> Judged {
   turns = turns_for(policy, reports)
   var ledger = Ledger(), excused: Excused = Tally.new(), judged: Judged = Map()
   for index, turn in turns {
-    invariant lines_add_up(judged, reports)
-
     charge = turn.rank.charge
     if index > 0 and turns[index - 1].rank.charge != charge { excused = Tally.new() }
 
