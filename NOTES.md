@@ -37,4 +37,5 @@ SPEC.md is silent on these. Each has the answer that the program gives today.
 - Someone who eats in two cities on one day has one running total for that day. Each receipt
   compares it with the limit of its own city.
 - A category that's forbidden stays forbidden even if it has a limit too.
+- A category that's listed for both meals and rooms is spread over its diners.
 - A diner who is named twice counts once.

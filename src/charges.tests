@@ -1,8 +1,10 @@
-import ./samples { bill, hotel_bill, item, march, people, sample_policy }
+import ./samples { bill, hotel_bill, item, march, people, sample_policy, sample_policy_with }
 
 // Lists the seats of the receipt's first line, if Ann paid.
-fn seats(receipt: Receipt) -> Text {
-  charge = charge_for(sample_policy(), Name("ann"), receipt, receipt.lines[0])
+fn seats(receipt: Receipt) -> Text { seats_under(sample_policy(), receipt) }
+
+fn seats_under(policy: Policy, receipt: Receipt) -> Text {
+  charge = charge_for(policy, Name("ann"), receipt, receipt.lines[0])
   charge.seats.map(seat => "{seat.person}/{seat.day.day}").join(" ")
 }
 
@@ -29,4 +31,28 @@ test "a hotel's extra is for one day, and may have its own diners" {
   expect seats(hotel_bill("1", [dinner])) == "ann/4"
   expect seats(hotel_bill("1", [Line { ..dinner, date: march(2), attendees: people("ann bob") }]))
     == "ann/2 bob/2"
+}
+
+// Ann's bill for three nights, on which she and Bob are the diners.
+fn shared_stay(category: Str) -> Receipt {
+  Receipt { ..hotel_bill("1", [item(category, 300)]), attendees: people("ann bob") }
+}
+
+test "the policy's own categories replace the usual ones for meals and rooms" {
+  policy = sample_policy_with(
+    `"meal_categories": ["Lunch", "snacks", "tea"], "room_categories": ["suite", "Cabin", "tent"]`
+  )
+  expect seats_under(policy, shared_stay(each("lunch", "snacks", "tea"))) == "ann/4 bob/4"
+  expect seats_under(policy, shared_stay(each("suite", "cabin", "tent"))) == "ann/1 ann/2 ann/3"
+  expect seats_under(policy, shared_stay(each("meals", "lodging"))) == "ann/4"
+}
+
+test "a policy may spread nothing" {
+  policy = sample_policy_with(`"meal_categories": [], "room_categories": []`)
+  expect seats_under(policy, shared_stay(each("meals", "lodging"))) == "ann/4"
+}
+
+test "a category that's both a meal and a room is spread over its diners" {
+  policy = sample_policy_with(`"meal_categories": ["board"], "room_categories": ["board"]`)
+  expect seats_under(policy, shared_stay("board")) == "ann/4 bob/4"
 }

@@ -1,4 +1,4 @@
-import ./samples { policy_json, sample_policy }
+import ./samples { policy_json, sample_policy, sample_policy_with }
 
 fn clauses(person: Str, category: Str, city: Str) -> Text {
   limits = sample_policy().limits_on(Name(person), Name(category), Name(city))
@@ -42,6 +42,9 @@ test "a slip in a policy is refused" {
 
 test "a room is limited by the night" {
   expect edited(`"equipment"`, `"lodging"`) fails InvalidPolicy.room_limit_per_purchase("6.1")
+  expect sample_policy_with(
+    `"room_categories": ["suite", "taxi"]`
+  ) fails InvalidPolicy.room_limit_per_purchase("5.2")
 }
 
 test "a threshold for a misspelled category is refused" {

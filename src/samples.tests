@@ -10,6 +10,13 @@ pub const ann_json: [u8] = embed "../examples/ann.json"
 
 pub fn sample_policy() -> Policy { Policy.from_json(policy_json) }
 
+// The sample policy, with more fields.
+pub fn sample_policy_with(fields: Str) -> Policy {
+  Policy.from_json(
+    policy_json.replace(`"unlisted"`, `FIELDS, "unlisted"`.replace("FIELDS", fields))
+  )
+}
+
 pub fn march(day: Int) -> Date { Date.of(2026, 3, day) else panic("not a day in March") }
 
 pub fn people(names: Str) -> List<Name> { names.words().map(name => Name(name)) }

@@ -1,5 +1,7 @@
 import ./report { Line }
-import ./samples { bill, hotel_bill, item, march, paid_by, people, sample_policy }
+import ./samples {
+  bill, hotel_bill, item, march, paid_by, people, sample_policy, sample_policy_with,
+}
 
 fn refusal(reports: [Report]) -> Text {
   policy = sample_policy()
@@ -10,6 +12,10 @@ fn refusal(reports: [Report]) -> Text {
 fn refusal_of(receipt: Receipt) -> Text { refusal([paid_by("ann", [receipt])]) }
 
 fn lunch() -> Receipt { bill("L", "Cafe", [item("meals", 10)]) }
+
+fn on_check_out(category: Str) -> List<Report> {
+  [paid_by("ann", [hotel_bill("H", [Line { ..item(category, 1), date: march(4) }])])]
+}
 
 test "payers and attendees are employees, and guests aren't" {
   expect refusal([paid_by("kim", [])]) == "0: kim isn't one of the policy's employees"
@@ -33,6 +39,16 @@ test "a hotel's lines fall within the stay" {
   expect refusal_of(hotel_bill("H", [Line { ..item("meals", 1), date: march(5) }])) == outside
   expect refusal_of(hotel_bill("H", [Line { ..item("lodging", 1), date: march(1) }])) == "accepted"
   expect refusal_of(hotel_bill("H", [Line { ..item("lodging", 1), date: march(4) }])) == outside
+}
+
+test "the day of check-out has no night in any of the policy's room categories" {
+  policy = sample_policy_with(`"room_categories": ["suite", "cabin"]`)
+  expect validate(policy, on_check_out(each("suite", "cabin"))) fails InvalidReport {
+    problem: :outside_stay(1),
+    ..,
+  }
+
+  expect validate(policy, on_check_out("lodging")) succeeds
 }
 
 test "a total that would overflow is refused" {
