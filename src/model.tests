@@ -1,0 +1,170 @@
+// A slow, plain judge. It reads the rules as they're written, and calls none of the library's code.
+import time { Date }
+import ./money { Amount, Parts }
+import ./names { Name }
+import ./policy { Clause, Evidence, Limit, Period, Rules, Threshold }
+import ./report { Line, Receipt, Report }
+import ./verdicts { JudgedShare }
+
+pub data Outcome { parts: Parts, shares: List<JudgedShare>, clauses: Set<Clause> }
+
+data Row { payer: Name, receipt: Receipt, line: Line, seats: List<(Name, Date)> }
+
+fn seats_of(rules: Rules, payer: Name, receipt: Receipt, line: Line) -> List<(Name, Date)> {
+  day = line.date else receipt.date
+  var seats = List<(Name, Date)>()
+  if rules.meal_categories.has(line.category) {
+    (attendees, guests) = if (line.attendees + line.guests).is_empty() {
+      (receipt.attendees, receipt.guests)
+    } else {
+      (line.attendees, line.guests)
+    }
+
+    for person in attendees + guests { seats.push_unique((person, day)) }
+    if attendees.is_empty() { seats.push((payer, day)) }
+  } else if rules.room_categories.has(line.category)
+      and line.date is none
+      and receipt.stay is some(stay) {
+    var night = stay.check_in
+    while night < stay.check_out {
+      seats.push((payer, night))
+      night = night.plus_days(1) else panic("the stay ends later")
+    }
+  } else {
+    seats.push((payer, day))
+  }
+
+  seats.sorted()
+}
+
+fn limits_of(rules: Rules, person: Name, row: Row) -> List<Limit> {
+  grade = rules.employees.first_where(employee => employee.name == person)?.grade else Name("guest")
+  fitting = rules.limits.filter(
+    limit => limit.category == row.line.category
+      and (limit.city else row.receipt.city) == row.receipt.city
+      and (limit.grade else grade) == grade
+  )
+  if fitting.is_empty() {
+    (clause, approver) = (rules.unlisted.clause, rules.unlisted.approver)
+    return [Limit { clause, category: row.line.category, amount: 0, approver }]
+  }
+
+  closest_first = fitting.sorted_by(limit => (limit.city is none, limit.grade is none))
+  Period.all.filter_map(per => closest_first.first_where(limit => limit.per == per))
+}
+
+fn Row.involves(self, person: Name) -> Bool {
+  @payer == person or @seats.any(seat => seat.0 == person)
+}
+
+fn Row.is_under(self, threshold: Threshold) -> Bool {
+  (threshold.category else @line.category) == @line.category
+}
+
+fn Row.unmet(self, rules: Rules, rows: [Row]) -> List<Threshold> {
+  rules.thresholds.filter(threshold => {
+    joined = rows.filter(
+      row => row.receipt.date == @receipt.date
+        and row.receipt.merchant == @receipt.merchant
+        and row.is_under(threshold)
+    )
+    is_passed = (@seats.map(seat => seat.0) + [@payer]).any(person => {
+      joined.filter(row => row.involves(person)).sum(row => row.line.amount) > threshold.above
+    })
+
+    @is_under(threshold) and is_passed and not @receipt.evidence.has(threshold.needs)
+  })
+}
+
+fn Row.charge(self) -> (Date, Text, Name, Name, List<(Name, Date)>) {
+  (@receipt.date, @receipt.merchant, @receipt.city, @line.category, @seats)
+}
+
+fn Row.papers(self) -> List<Text> { Set.of(@receipt.evidence).map(given => "{given}").sorted() }
+
+fn Row.lifts(self, limit: Limit) -> Bool {
+  limit.approver is some(role) and @receipt.evidence.has(Evidence.approval(role))
+}
+
+data Spent { row: read Row, seat: (Name, Date), cents: Int }
+
+// Returns how many of its cents fit under the limit.
+fn Spent.under(self, limit: Limit, history: [Spent]) -> Int {
+  if @row.lifts(limit) { return @cents }
+  used = history
+    .filter(past => past.seat == @seat and past.row.line.category == @row.line.category)
+    .filter(past => limit.per is :day or past.row.receipt.merchant == @row.receipt.merchant)
+    .filter(past => not (past.row.lifts(limit) and past.row.charge() == @row.charge()))
+    .sum(past => past.cents)
+  (limit.amount.units - used).clamp(0, @cents)
+}
+
+// Returns an outcome for each line, in the order that they're listed.
+pub fn model(rules: Rules, reports: [Report]) -> List<Outcome> {
+  var rows = List<Row>()
+  for report in reports {
+    for receipt in report.receipts {
+      for line in receipt.lines {
+        seats = seats_of(rules, report.employee, receipt, line)
+        rows.push(Row { payer: report.employee, receipt, line, seats })
+      }
+    }
+  }
+
+  unmet = rows.map(row => row.unmet(rules, rows))
+  order = List.filled_by(rows.size, at => at).sorted_by(at => {
+    row = rows[at]
+    (row.charge(), not unmet[at].is_empty(), -row.papers().size, row.papers(), row.payer)
+  })
+
+  var outcomes = Map<Int, Outcome>(), history = List<Spent>()
+  for at in order {
+    outcomes[at] = take_turn(rules, rows[at], unmet[at], edit history)
+  }
+
+  List.filled_by(rows.size, at => outcomes[at])
+}
+
+fn take_turn(rules: Rules, row: Row, unmet: [Threshold], edit history: List<Spent>) -> Outcome {
+  from row
+
+  dealt = history.filter(past => past.row.charge() == row.charge()).sum(past => past.cents)
+  var hands = List.filled(row.seats.size, 0)
+  for cent in dealt..dealt + row.line.amount.units { hands[cent % hands.size] += 1 }
+
+  ban = rules.forbidden.first_where(ban => ban.category == row.line.category)
+  var shares = List<JudgedShare>(), consulted = Set<Clause>()
+  var broken = Set.of(unmet.map(threshold => threshold.clause))
+  for at, (person, day) in row.seats {
+    spent = Spent { row, seat: (person, day), cents: hands[at] }
+    var covered = if ban is none { spent.cents } else { 0 }
+    for limit in limits_of(rules, person, row) {
+      fits = spent.under(limit, history)
+      covered = min(covered, fits)
+      consulted.add(limit.clause)
+      if fits < spent.cents { broken.add(limit.clause) }
+    }
+
+    amount = Amount.units(spent.cents)
+    shares.push(JudgedShare { person, day, amount, covered: Amount.units(covered) })
+    history.push(spent)
+  }
+
+  covered = shares.sum(share => share.covered)
+  refused = row.line.amount - covered
+  parts = if unmet.is_empty() {
+    Parts { allowed: covered, refused }
+  } else {
+    Parts { pending: covered, refused }
+  }
+
+  clauses = if ban is some(found) {
+    Set.of([found.clause])
+  } else if broken.is_empty() {
+    consulted
+  } else {
+    broken
+  }
+
+  Outcome { parts, shares, clauses }
+}
