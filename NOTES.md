@@ -34,6 +34,9 @@ SPEC.md is silent on these. Each has the answer that the program gives today.
 - Among the pieces of one purchase, those whose evidence is complete use the limit first.
 - Rule 6 has one exception. If a line has fewer cents than diners or nights, new evidence can move
   one of its odd cents to a diner or night that has no room for it.
+- New evidence can also move a line ahead of an approved piece of its purchase, and so move its odd
+  cents. If one of its shares fills a limit exactly, the line asks for that limit's approval along
+  with whatever else it needs (`no_cent_to_spare`), even though the cent may not move.
 - Someone who eats in two cities on one day has one running total for that day. Each receipt
   compares it with the limit of its own city.
 - A category that's forbidden stays forbidden even if it has a limit too.

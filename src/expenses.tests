@@ -1,6 +1,7 @@
 import ./policy { Evidence }
 import ./report { Line }
 import ./samples { bill, hotel_bill, item, march, paid_by, people, sample_policy }
+import ./statement { statement }
 
 fn with_receipt(receipt: Receipt) -> Receipt { Receipt { ..receipt, evidence: [:receipt] } }
 
@@ -96,6 +97,34 @@ test "an approved piece spares the rest of its purchase, but still uses up the d
   report = paid_by("ann", [meal("1", "Bistro", 40), approved, meal("3", "Cafe", 5)])
   expect judge(sample_policy(), [report])[0].receipts.map(receipt => receipt.parts.allowed)
     == [40, 30, 0]
+}
+
+// The second of two pieces of a dinner for Ann and Eve. The first has only a manager's approval.
+fn after_approved_piece(amount: Money, evidence: [Evidence]) -> ReportVerdict {
+  approved = Receipt {
+    ..meal("1", "Cafe", 10.01, "ann eve"),
+    evidence: [:approval(Name("manager"))],
+  }
+
+  rest = Receipt { ..meal("2", "Cafe", amount, "ann eve"), evidence }
+  judge(sample_policy(), [paid_by("ann", [approved, rest])])[0]
+}
+
+test "a line is told of the approval that its odd cent will need once its receipt is in" {
+  before = after_approved_piece(100.01, [])
+  line = before.receipts[1].lines[0]
+  expect line.verdict == :awaiting_evidence and line.parts == Parts { pending: 100.01 }
+  expect statement([before]).contains(
+    "[3.1] an odd cent could take ann over 50.00 a day on 2026-03-01: needs approval by manager"
+  )
+  expect after_approved_piece(100.01, [:receipt]).receipts[1].parts.refused == 0.01
+  expect after_approved_piece(100.01, line.cleared_by).receipts[1].parts
+    == Parts { allowed: 100.01 }
+}
+
+test "a line with a cent to spare needs only its receipt" {
+  expect after_approved_piece(99.99, []).receipts[1].lines[0].cleared_by == [:receipt]
+  expect after_approved_piece(99.99, [:receipt]).receipts[1].parts == Parts { allowed: 99.99 }
 }
 
 test "empty reports and receipts are judged" {

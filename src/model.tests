@@ -88,15 +88,30 @@ fn Row.lifts(self, limit: Limit) -> Bool {
 
 data Spent { row: read Row, seat: (Name, Date), cents: Int }
 
+fn Spent.is_excused_from(self, limit: Limit, later: Row) -> Bool {
+  @row.lifts(limit) and @row.charge() == later.charge()
+}
+
 // Returns how many of its cents fit under the limit.
 fn Spent.under(self, limit: Limit, history: [Spent]) -> Int {
   if @row.lifts(limit) { return @cents }
   used = history
     .filter(past => past.seat == @seat and past.row.line.category == @row.line.category)
     .filter(past => limit.per is :day or past.row.receipt.merchant == @row.receipt.merchant)
-    .filter(past => not (past.row.lifts(limit) and past.row.charge() == @row.charge()))
+    .filter(past => not past.is_excused_from(limit, @row))
     .sum(past => past.cents)
   (limit.amount.units - used).clamp(0, @cents)
+}
+
+// Whether this fills the limit exactly, behind an approved piece of the same shared purchase.
+fn Spent.is_at_risk(self, limit: Limit, history: [Spent]) -> Bool {
+  one_more = Spent { ..self, cents: @cents + 1 }
+  @row.seats.size > 1
+    and @cents > 0
+    and one_more.under(limit, history) == @cents
+    and history.any(
+      past => past.seat == @seat and past.cents > 0 and past.is_excused_from(limit, @row)
+    )
 }
 
 // Returns an outcome for each line, in the order that they're listed.
@@ -133,7 +148,7 @@ fn take_turn(rules: Rules, row: Row, unmet: [Threshold], edit history: List<Spen
   for cent in dealt..dealt + row.line.amount.units { hands[cent % hands.size] += 1 }
 
   ban = rules.forbidden.first_where(ban => ban.category == row.line.category)
-  var shares = List<JudgedShare>(), consulted = Set<Clause>()
+  var shares = List<JudgedShare>(), consulted = Set<Clause>(), at_risk = Set<Clause>()
   var broken = Set.of(unmet.map(threshold => threshold.clause))
   for at, (person, day) in row.seats {
     spent = Spent { row, seat: (person, day), cents: hands[at] }
@@ -143,6 +158,7 @@ fn take_turn(rules: Rules, row: Row, unmet: [Threshold], edit history: List<Spen
       covered = min(covered, fits)
       consulted.add(limit.clause)
       if fits < spent.cents { broken.add(limit.clause) }
+      if spent.is_at_risk(limit, history) { at_risk.add(limit.clause) }
     }
 
     amount = Amount.units(spent.cents)
@@ -163,7 +179,7 @@ fn take_turn(rules: Rules, row: Row, unmet: [Threshold], edit history: List<Spen
   } else if broken.is_empty() {
     consulted
   } else {
-    broken
+    broken.union(at_risk)
   }
 
   Outcome { parts, shares, clauses }

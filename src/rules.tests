@@ -5,8 +5,9 @@ import ./generated { Scene, Setting }
 import ./model { Outcome, model }
 import ./money { Amount, Parts }
 import ./names { Name }
-import ./policy { Policy, Rules }
+import ./policy { Evidence, Policy, Rules }
 import ./report { Line, Receipt, Report }
+import ./samples { bill, item, paid_by, people }
 import ./verdicts { LineVerdict, Verdict }
 
 fn judged_lines(rules: Rules, reports: [Report]) -> List<LineVerdict> {
@@ -43,7 +44,45 @@ test "a verdict matches its amounts, and cites a clause" (scene: Scene) {
 
 test "what's said to clear a line does clear it" (scene: Scene) {
   (rules, reports) = scene.under(each(Setting.all))
-  policy = Policy(rules)
+  expect_lines_to_clear(Policy(rules), reports)
+}
+
+const policy_in_cents = """
+  \{
+    "employees": [\{"name": "ann", "grade": "staff"}, \{"name": "eve", "grade": "executive"}],
+    "limits": [
+      \{"clause": "1", "category": "meals", "amount": 0.01, "approver": "manager"},
+      \{"clause": "2", "category": "meals", "grade": "executive", "amount": 0.02, "approver": "director"}
+    ],
+    "unlisted": \{"clause": "3"},
+    "thresholds": [\{"clause": "4", "above": 0.02, "needs": "receipt"}]
+  }
+  """
+
+// Returns a receipt for every amount up to six cents, with every choice of evidence.
+fn small_dinners(id: Str) -> List<Receipt> {
+  var choices: List<List<Evidence>> = [[]]
+  for given in [Evidence.receipt, :approval(Name("manager")), :approval(Name("director"))] {
+    choices += choices.map(others => others + [given])
+  }
+
+  choices.flat_map(evidence => List.filled_by(7, cents => Receipt {
+    ..bill(id, "Cafe", [item("meals", Amount.units(cents))]),
+    attendees: people("ann eve"),
+    evidence,
+  }))
+}
+
+test "either piece of every small shared meal is cleared by what it asks for" {
+  policy = Policy.from_json(policy_in_cents)
+  for first in small_dinners("1") {
+    for second in small_dinners("2") {
+      expect_lines_to_clear(policy, [paid_by("ann", [first, second])])
+    }
+  }
+}
+
+fn expect_lines_to_clear(policy: Policy, reports: [Report]) {
   for report_at, report in judge(policy, reports) {
     for receipt_at, receipt in report.receipts {
       for line_at, line in receipt.lines {

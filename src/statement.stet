@@ -2,6 +2,7 @@
 import printf
 import ./expenses { ReportVerdict }
 import ./money { Parts }
+import ./policy { Limit }
 import ./verdicts { Finding, LineVerdict }
 
 pub fn statement(reports: [ReportVerdict]) -> Text {
@@ -48,12 +49,16 @@ fn explain(finding: Finding) -> Text {
   match finding {
     :forbidden(ban) => "{ban.category} is forbidden"
     :over_limit(overage) => {
-      limit = "{overage.limit.amount} a {overage.limit.per.name}"
+      limit = describe_limit(overage.limit)
       var text = "{overage.person} is {overage.excess} over {limit} on {overage.day}"
       if overage.already_spent > 0 { text += ", with {overage.already_spent} already spent" }
       text
     }
     :awaiting_evidence(demand) =>
       "the purchase comes to {demand.purchase_total}, which is above {demand.threshold.above}"
+    :no_cent_to_spare(full) =>
+      "an odd cent could take {full.person} over {describe_limit(full.limit)} on {full.day}"
   }
 }
+
+fn describe_limit(limit: Limit) -> Text { "{limit.amount} a {limit.per.name}" }

@@ -31,9 +31,16 @@ pub data LineVerdict {
 // One diner's or one night's part of a line. `covered` is what's payable once the evidence is in.
 pub data JudgedShare { person: Name, day: Date, amount: Money, covered: Money }
 
-pub type Finding = forbidden(Ban) | over_limit(Overage) | awaiting_evidence(Demand)
+pub type Finding =
+  | forbidden(Ban)
+  | over_limit(Overage)
+  | awaiting_evidence(Demand)
+  | no_cent_to_spare(FullLimit)
 
 pub data Overage { limit: Limit, person: Name, day: Date, already_spent: Amount, excess: Money }
+
+// A limit that a share fills exactly, and could pass by an odd cent once other evidence is in.
+pub data FullLimit { limit: Limit, person: Name, day: Date }
 
 pub Finding is Json { tag = :member("kind") }
 
@@ -42,6 +49,7 @@ pub fn Finding.clause(self) -> Clause {
     :forbidden(ban) => ban.clause
     :over_limit(overage) => overage.limit.clause
     :awaiting_evidence(demand) => demand.threshold.clause
+    :no_cent_to_spare(full) => full.limit.clause
   }
 }
 
@@ -50,6 +58,7 @@ pub fn Finding.cleared_by(self) -> Evidence? {
     :forbidden(_) => none
     :over_limit(overage) => :approval(try overage.limit.approver)
     :awaiting_evidence(demand) => demand.threshold.needs
+    :no_cent_to_spare(full) => :approval(try full.limit.approver)
   }
 }
 
@@ -57,7 +66,7 @@ fn Finding.verdict(self) -> Verdict {
   match self {
     :forbidden(_) => :forbidden
     :over_limit(_) => :over_limit
-    :awaiting_evidence(_) => :awaiting_evidence
+    :awaiting_evidence(_) | :no_cent_to_spare(_) => :awaiting_evidence
   }
 }
 
@@ -211,6 +220,27 @@ fn findings_on(policy: Policy, case: Case, shares: [Share], unmet: [Demand]) -> 
   // These are listed even if the limits leave nothing pending, so that an approval isn't followed
   // by a new request.
   for demand in unmet { findings.push(:awaiting_evidence(demand)) }
+  if not findings.is_empty() { findings.append(limits_at_risk(policy, case, shares)) }
+  findings
+}
+
+// New evidence can move a line ahead of an approved piece of its purchase, which deals its odd
+// cents to other seats. Passing any other piece frees room for that cent, but an approved one took
+// none.
+fn limits_at_risk(policy: Policy, case: Case, shares: [Share]) -> List<Finding> {
+  var findings = List<Finding>()
+  if shares.size == 1 { return findings }
+  for share in shares {
+    for limit in limits_for(policy, case, share.seat.person) {
+      follows_approved_piece = case.excused.get((share.seat, limit.per)) > 0
+      is_full = share.amount > 0 and share.amount == room_under(limit, share, case)
+      if follows_approved_piece and is_full and not is_waived(limit, case.evidence) {
+        full = FullLimit { limit, person: share.seat.person, day: share.seat.day }
+        findings.push(:no_cent_to_spare(full))
+      }
+    }
+  }
+
   findings
 }
 
