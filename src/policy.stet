@@ -56,6 +56,45 @@ pub data Rules {
 
 pub Rules is Json
 
+pub spec fn Rules.grade_of(self, person: Name) -> Name {
+  @employees.first_where(employee => employee.name == person)?.grade else guest_grade
+}
+
+pub spec fn Rules.forbids(self, category: Name) -> Bool {
+  any ban in @forbidden { ban.category == category }
+}
+
+// The limit that a person has for one period: the closest that fits, or zero a day if none does.
+pub spec fn Rules.limit_for(self, person: Name, category: Name, city: Name, per: Period) -> Limit? {
+  opaque
+
+  grade = @grade_of(person)
+  if per is :day and not any limit in @limits { limit.fits(category, city, grade) } {
+    return Limit { clause: @unlisted.clause, category, amount: 0, approver: @unlisted.approver }
+  }
+
+  @limits.first_where(limit => limit.per == per and @is_closest(limit, category, city, grade))
+}
+
+spec fn Rules.is_closest(self, limit: Limit, category: Name, city: Name, grade: Name) -> Bool {
+  limit.fits(category, city, grade) and every other in @limits {
+    if other.per == limit.per and other.fits(category, city, grade) {
+      other.closeness() <= limit.closeness()
+    }
+  }
+}
+
+spec fn Limit.fits(self, category: Name, city: Name, grade: Name) -> Bool {
+  @category == category and (@city else city) == city and (@grade else grade) == grade
+}
+
+// Naming the city counts for more than naming the grade.
+spec fn Limit.closeness(self) -> Int {
+  (if @city is none { 0 } else { 2 }) + (if @grade is none { 0 } else { 1 })
+}
+
+pub spec fn Threshold.covers(self, category: Name) -> Bool { (@category else category) == category }
+
 pub type InvalidPolicy =
   | repeated_employee(Name)
   | clashing_limits(Clause, Clause)
@@ -75,10 +114,22 @@ InvalidPolicy is Shown {
 
 data Scope { category: Name, city: Name?, grade: Name?, per: Period }
 
+fn Limit.scope(self) -> Scope {
+  Scope { category: @category, city: @city, grade: @grade, per: @per }
+}
+
 // Rules that have been checked, so that each question about them has one answer.
-pub type Policy { rules: Rules, grades: Map<Name, Name>, limits: Map<Scope, Limit> }
+pub type Policy { pub readonly rules: Rules, grades: Map<Name, Name>, limits: Map<Scope, Limit> }
+  // The maps hold what the rules say, and nothing else.
+  claim every person: Name {
+    @grades.get(person) == @rules.employees.first_where(employee => employee.name == person)?.grade
+  }
+  claim every limit in @rules.limits { @limits.get(limit.scope()) == limit }
+  claim every scope, limit in @limits { limit.scope() == scope and @rules.limits.has(limit) }
 
 pub fn Policy.new(take rules: Rules) -> Policy {
+  claim if succeeds { result.rules == old rules }
+
   var grades = Map<Name, Name>(), limits = Map<Scope, Limit>()
   for employee in rules.employees {
     if grades.has(employee.name) { fail InvalidPolicy.repeated_employee(employee.name) }
@@ -91,7 +142,7 @@ pub fn Policy.new(take rules: Rules) -> Policy {
       fail InvalidPolicy.room_limit_per_purchase(limit.clause)
     }
 
-    scope = Scope { category: limit.category, city: limit.city, grade: limit.grade, per: limit.per }
+    scope = limit.scope()
     if limits.get(scope) is some(first) {
       fail InvalidPolicy.clashing_limits(first.clause, limit.clause)
     }
@@ -120,10 +171,15 @@ pub fn Policy.is_meal(self, category: Name) -> Bool { @rules.meal_categories.has
 pub fn Policy.is_room(self, category: Name) -> Bool { @rules.room_categories.has(category) }
 
 pub fn Policy.ban_on(self, category: Name) -> Ban? {
+  claim (result is not none) == @rules.forbids(category)
+  claim if result is some(ban) { ban.category == category and @rules.forbidden.has(ban) }
+
   @rules.forbidden.first_where(ban => ban.category == category)
 }
 
 pub fn Policy.thresholds_on(self, category: Name) -> List<Threshold> {
+  claim result == @rules.thresholds.filter(threshold => threshold.covers(category))
+
   @rules.thresholds.filter(
     threshold => threshold.category is none or threshold.category == category
   )
@@ -135,6 +191,14 @@ const guest_grade = Name("guest")
 pub fn Policy.limits_on(self, person: Name, category: Name, city: Name) -> List<Limit> {
   // No spending goes unlimited because the policy forgot it.
   claim not result.is_empty()
+  claim every limit in result { @rules.limit_for(person, category, city, limit.per) == limit }
+  claim every per: Period {
+    if @rules.limit_for(person, category, city, per) is some(limit) {
+      limit.per == per and result.has(limit)
+    }
+  }
+
+  claim result.all_distinct(limit => limit.per)
 
   grade = @grades.get(person) else guest_grade
   found = Period.all.filter_map(per => @closest_limit(Scope { category, city, grade, per }))
@@ -150,6 +214,21 @@ pub fn Policy.limits_on(self, person: Name, category: Name, city: Name) -> List<
 }
 
 fn Policy.closest_limit(self, scope: Scope) -> Limit? {
+  claim if scope.city is some(city) and scope.grade is some(grade) {
+    every limit in @rules.limits {
+      (result == limit)
+        == (limit.per == scope.per and @rules.is_closest(limit, scope.category, city, grade))
+    }
+  }
+
+  claim if scope.city is some(city) and scope.grade is some(grade) {
+    every limit in @rules.limits {
+      if limit.per == scope.per and limit.fits(scope.category, city, grade) { result is not none }
+    }
+  }
+
+  claim if result is some(limit) { @rules.limits.has(limit) }
+
   @limits.get(scope)
     else @limits.get(Scope { ..scope, grade: none })
     else @limits.get(Scope { ..scope, city: none })
