@@ -1,7 +1,7 @@
 // Sees through a line to the people and days that it was really for.
 import time { Date }
 import ./names { Name, merchant_key }
-import ./policy { Policy }
+import ./policy { Policy, Rules }
 import ./report { Line, Receipt, Stay }
 
 // One person on one day.
@@ -17,17 +17,12 @@ pub Charge is Ordered
 
 pub fn charge_for(policy: Policy, payer: Name, receipt: Receipt, line: Line) -> Charge {
   claim result.category == line.category and result.city == receipt.city
-
-  // Everyone at a meal has a seat on the day of that meal, whoever paid.
-  claim if policy.is_meal(line.category) {
-    every person: Name {
-      if attended(person, receipt, line) {
-        any seat in result.seats {
-          seat.person == person and seat.day == (line.date else receipt.date)
-        }
-      }
-    }
+  claim result.billed == receipt.date and result.merchant == merchant_key(receipt.merchant)
+  claim every seat: Seat {
+    result.seats.has(seat) == was_for(seat, policy.rules, payer, receipt, line)
   }
+
+  claim result.has_ordered_seats()
 
   day = line.date else receipt.date
   seats: List<Seat> = if policy.is_meal(line.category) {
@@ -47,12 +42,35 @@ pub fn charge_for(policy: Policy, payer: Name, receipt: Receipt, line: Line) -> 
   }
 }
 
-pub spec fn attended(person: Name, receipt: Receipt, line: Line) -> Bool {
-  if line.attendees.size + line.guests.size > 0 {
-    line.attendees.has(person) or line.guests.has(person)
-  } else {
-    receipt.attendees.has(person) or receipt.guests.has(person)
+// No seat is there twice, and their order doesn't depend on how a receipt lists them.
+pub spec fn Charge.has_ordered_seats(self) -> Bool {
+  every later in 0..@seats.size {
+    every at in 0..later { @seats[at] < @seats[later] }
   }
+}
+
+// A meal is for everyone who ate it, whoever paid. A room is for each night of the stay.
+pub spec fn was_for(seat: Seat, rules: Rules, payer: Name, receipt: Receipt, line: Line) -> Bool {
+  day = line.date else receipt.date
+  if rules.meal_categories.has(line.category) {
+    seat.day == day and attended(seat.person, payer, receipt, line)
+  } else if rules.room_categories.has(line.category)
+      and line.date is none
+      and receipt.stay is some(stay) {
+    seat.person == payer and stay.check_in <= seat.day < stay.check_out
+  } else {
+    seat.person == payer and seat.day == day
+  }
+}
+
+pub spec fn attended(person: Name, payer: Name, receipt: Receipt, line: Line) -> Bool {
+  (attendees, guests) = if line.attendees.size + line.guests.size > 0 {
+    (line.attendees, line.guests)
+  } else {
+    (receipt.attendees, receipt.guests)
+  }
+
+  attendees.has(person) or guests.has(person) or (attendees.is_empty() and person == payer)
 }
 
 fn diners(payer: Name, receipt: Receipt, line: Line) -> List<Name> {
@@ -70,6 +88,10 @@ fn party(payer: Name, attendees: [Name], guests: [Name]) -> List<Name> {
       == (attendees.has(person) or guests.has(person) or (attendees.is_empty() and person == payer))
   }
 
+  claim every later in 0..result.size {
+    every at in 0..later { result[at] < result[later] }
+  }
+
   var people = Set.of(attendees)
   if attendees.is_empty() { people.add(payer) }
   people.extend(guests)
@@ -77,5 +99,10 @@ fn party(payer: Name, attendees: [Name], guests: [Name]) -> List<Name> {
 }
 
 fn nights(stay: Stay) -> List<Date> {
+  claim every day: Date { result.has(day) == (stay.check_in <= day < stay.check_out) }
+  claim every later in 0..result.size {
+    every at in 0..later { result[at] < result[later] }
+  }
+
   stay.check_in.through(stay.check_out).filter(day => day != stay.check_out)
 }
