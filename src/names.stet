@@ -2,7 +2,7 @@
 import unicode
 
 // A person, city, grade, category or approver, without regard to case or spacing.
-pub type Name { key: Text }
+pub type Name { pub readonly key: Text }
 
 pub Name is Ordered
 

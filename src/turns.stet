@@ -1,11 +1,18 @@
 // Decides the order in which lines use up the limits that they share.
 import ./charges { Charge, charge_for }
+import ./money { Money }
 import ./names { Name }
-import ./policy { Policy }
-import ./purchases { Demand, Purchases }
-import ./report { Report }
+import ./policy { Evidence, Policy, Rules }
+import ./purchases { Demand, Purchase, Purchases, has_passed }
+import ./report { Line, Receipt, Report }
 
 pub data Position { report: Size, receipt: Size, line: Size }
+
+pub spec fn Position.is_in(self, reports: [Report]) -> Bool {
+  @report < reports.size
+    and @receipt < reports[@report].receipts.size
+    and @line < reports[@report].receipts[@receipt].lines.size
+}
 
 // Turns are sorted by these fields, in this order. Where a line is listed comes last, and only
 // decides between lines that are alike in all but their amounts. Otherwise a piece of a purchase
@@ -21,32 +28,203 @@ pub data Rank {
 
 Rank is Ordered
 
-pub data Turn { at: Position, rank: Rank, demands: List<Demand> }
+pub spec fn Rank.has(self, evidence: Evidence) -> Bool {
+  any name in @evidence_names { name.bytes == spelling(evidence) }
+}
 
-// Returns one turn for each line of the reports.
+spec fn spelling(evidence: Evidence) -> [u8] {
+  match evidence {
+    :receipt => "the receipt".bytes
+    :approval(role) => "approval by ".bytes + role.key.bytes
+  }
+}
+
+pub data Turn { at: Position, amount: Money, rank: Rank, demands: List<Demand> }
+
+// The turn has the facts and the amount of the line that it stands for.
+pub spec fn Turn.is_true_to(self, policy: Policy, reports: [Report]) -> Bool {
+  if not @at.is_in(reports) { return false }
+  payer = reports[@at.report].employee
+  receipt = reports[@at.report].receipts[@at.receipt]
+  line = receipt.lines[@at.line]
+  @amount == line.amount
+    and @rank.payer == payer
+    and @rank.charge == charge_for(policy, payer, receipt, line)
+    and @rank.charge.has_ordered_seats()
+    and @rank.evidence_names == names_of(receipt.evidence)
+    and @rank.evidence_rank == -@rank.evidence_names.size
+    and every evidence: Evidence { @rank.has(evidence) == receipt.evidence.has(evidence) }
+}
+
+pub spec fn are_in_order(turns: [Turn]) -> Bool { turns.sorted((a, b) => a.rank < b.rank) }
+
+// What all the lines of a purchase come to, in cents.
+pub spec fn purchase_total(turns: [Turn], purchase: Purchase) -> Int {
+  turns.sum(turn => if purchase.includes(turn.rank.payer, turn.rank.charge) {
+    turn.amount.units
+  } else {
+    0
+  })
+}
+
+pub spec fn lacks_evidence(rules: Rules, turns: [Turn], rank: Rank) -> Bool {
+  any threshold in rules.thresholds {
+    not rank.has(threshold.needs)
+      and has_passed(
+        threshold,
+        rank.payer,
+        rank.charge,
+        purchase => purchase_total(turns, purchase),
+      )
+  }
+}
+
+pub spec fn Turn.has_unmet_demand(self) -> Bool {
+  any demand in @demands { not @rank.has(demand.threshold.needs) }
+}
+
+pub spec fn has_each_line_once(turns: [Turn], reports: [Report]) -> Bool {
+  every at: Position {
+    turns.count(turn => turn.at == at) == if at.is_in(reports) { 1 } else { 0 }
+  }
+}
+
 pub fn turns_for(policy: Policy, reports: [Report]) -> List<Turn> {
-  var purchases = Purchases(), charges = List<(Position, Charge)>()
+  claim has_each_line_once(result, reports) and are_in_order(result)
+  claim every turn in result { turn.is_true_to(policy, reports) }
+
+  // A line waits just when a purchase that it's part of, in any report, needs evidence that it
+  // lacks.
+  claim every turn in result { turn.rank.is_waiting == turn.has_unmet_demand() }
+  claim every turn in result {
+    turn.rank.is_waiting == lacks_evidence(policy.rules, result, turn.rank)
+  }
+
+  var turns = listed_turns(policy, reports)
+  purchases = purchases_of(turns)
+  spec listed = turns
+  for at, edit turn in turns {
+    invariant turns.size == listed.size
+    invariant every i in at..turns.size { turns[i] == listed[i] }
+    invariant every i in 0..at {
+      turns[i].at == listed[i].at
+        and turns[i].amount == listed[i].amount
+        and turns[i].rank == Rank { ..listed[i].rank, is_waiting: turns[i].has_unmet_demand() }
+    }
+
+    invariant every i in 0..at {
+      turns[i].rank.is_waiting == lacks_evidence(policy.rules, listed, turns[i].rank)
+    }
+
+    evidence = reports[turn.at.report].receipts[turn.at.receipt].evidence
+    turn.demands = purchases.demands(policy, turn.rank.payer, turn.rank.charge)
+    turn.rank.is_waiting = turn.demands.any(demand => not evidence.has(demand.threshold.needs))
+  }
+
+  prove has_each_line_once(turns, reports)
+  prove every turn in turns { turn.is_true_to(policy, reports) }
+  prove every purchase: Purchase {
+    purchase_total(turns, purchase) == purchase_total(listed, purchase)
+  }
+
+  sort_by_rank(edit turns)
+  prove every purchase: Purchase {
+    purchase_total(turns, purchase) == purchase_total(listed, purchase)
+  }
+
+  turns
+}
+
+fn sort_by_rank(edit turns: [Turn]) {
+  claim is_permutation(turns, old turns) and are_in_order(turns)
+
+  prove is_strict_weak_order(turns, (a, b) => a.rank < b.rank)
+  turns.sort_with((a, b) => a.rank < b.rank)
+}
+
+fn purchases_of(turns: [Turn]) -> Purchases {
+  claim every purchase: Purchase {
+    result.total(purchase).units == purchase_total(turns, purchase)
+  }
+
+  var purchases = Purchases()
+  for turn in turns {
+    purchases.add(turn.rank.payer, turn.rank.charge, turn.amount)
+  }
+
+  purchases
+}
+
+// These have no demands yet, since those depend on the lines that come later.
+fn listed_turns(policy: Policy, reports: [Report]) -> List<Turn> {
+  claim has_each_line_once(result, reports)
+  claim every turn in result { turn.is_true_to(policy, reports) }
+
+  var turns = List<Turn>()
   for report_at, report in reports {
+    invariant every at: Position {
+      turns.count(turn => turn.at == at)
+        == if at.is_in(reports) and at.report < report_at { 1 } else { 0 }
+    }
+
     for receipt_at, receipt in report.receipts {
-      for line_at, line in receipt.lines {
-        charge = charge_for(policy, report.employee, receipt, line)
-        purchases.add(report.employee, charge, line.amount)
-        charges.push((Position { report: report_at, receipt: receipt_at, line: line_at }, charge))
+      invariant every at: Position {
+        turns.count(turn => turn.at == at)
+          == if at.is_in(reports) and (at.report, at.receipt) < (report_at, receipt_at) {
+            1
+          } else {
+            0
+          }
+      }
+
+      for line_at in 0..receipt.lines.size {
+        invariant every at: Position {
+          turns.count(turn => turn.at == at)
+            == if at.is_in(reports)
+                and (at.report, at.receipt, at.line) < (report_at, receipt_at, line_at) {
+                  1
+                } else {
+                  0
+                }
+        }
+
+        turns.push(turn_at(policy, reports, Position {
+          report: report_at,
+          receipt: receipt_at,
+          line: line_at,
+        }))
       }
     }
   }
 
-  var turns = List<Turn>()
-  for (at, charge) in take charges {
-    payer = reports[at.report].employee
-    evidence = Set.of(reports[at.report].receipts[at.receipt].evidence)
-    evidence_names = evidence.map(given => "{given}").sorted()
-    demands = purchases.demands(policy, payer, charge)
-    is_waiting = demands.any(demand => not evidence.has(demand.threshold.needs))
-    rank = Rank { charge, is_waiting, evidence_rank: -evidence.size, evidence_names, payer }
-    turns.push(Turn { at, rank, demands })
+  turns
+}
+
+fn turn_at(policy: Policy, reports: [Report], at: Position) -> Turn {
+  claim result.at == at and result.is_true_to(policy, reports)
+
+  payer = reports[at.report].employee
+  receipt = reports[at.report].receipts[at.receipt]
+  line = receipt.lines[at.line]
+  evidence_names = names_of(receipt.evidence)
+  rank = Rank {
+    charge: charge_for(policy, payer, receipt, line),
+    is_waiting: false,
+    evidence_rank: -evidence_names.size,
+    evidence_names,
+    payer,
   }
 
-  turns.sort_with((a, b) => a.rank < b.rank)
-  turns
+  Turn { at, amount: line.amount, rank, demands: [] }
+}
+
+fn names_of(evidence: [Evidence]) -> List<Text> {
+  claim every given: Evidence {
+    result.any(name => name.bytes == spelling(given)) == evidence.has(given)
+  }
+
+  var names = evidence.map(given => "{given}")
+  names.sort()
+  names.dedup()
+  names
 }
