@@ -1,14 +1,14 @@
 // The library's entry: judges expense reports against a policy.
 import json { Json }
 import time { Date }
-import ./ledger { Ledger }
-import ./money { Money, Parts, Tally }
+import ./judging { Judged, is_due, judge_lines, lines_add_up }
+import ./money { Money, Parts }
 import ./names { Name }
-import ./policy { Policy }
+import ./policy { Policy, Rules }
 import ./report { Receipt, Report }
-import ./turns { Position, turns_for }
+import ./turns { Position, Turn, turns_for }
 import ./validation { validate }
-import ./verdicts { Case, Excused, LineVerdict, excuse, judge_line }
+import ./verdicts { LineVerdict }
 
 pub data ReportVerdict { employee: Name, parts: Parts, receipts: List<ReceiptVerdict> }
 
@@ -30,9 +30,26 @@ pub fn judge(policy: Policy, reports: [Report]) -> List<ReportVerdict> {
     result.size == reports.size and every at, report in reports { result[at].accounts_for(report) }
   }
 
+  // Every line is paid just what it's owed, after the lines of all the reports that go before it.
+  claim if succeeds {
+    follows_turns(result, policy.rules, turns_for(policy, reports))
+  }
+
   validate(policy, reports)
   judged = judge_lines(policy, reports)
   List.filled_by(reports.size, at => report_verdict(reports, at, judged))
+}
+
+pub spec fn verdict_at(verdicts: [ReportVerdict], at: Position) -> LineVerdict? {
+  report = try verdicts.get(at.report)
+  receipt = try report.receipts.get(at.receipt)
+  receipt.lines.get(at.line)
+}
+
+pub spec fn follows_turns(verdicts: [ReportVerdict], rules: Rules, turns: [Turn]) -> Bool {
+  every index, turn in turns {
+    verdict_at(verdicts, turn.at) is some(verdict) and is_due(verdict, rules, turns[..index], turn)
+  }
 }
 
 // Every receipt comes back, with each cent of it and of its lines allowed, refused or pending.
@@ -48,45 +65,15 @@ pub spec fn ReceiptVerdict.accounts_for(self, receipt: Receipt) -> Bool {
     and every at, line in receipt.lines { @lines[at].parts.add_up_to(line.amount) }
 }
 
-type Judged = Map<Position, LineVerdict>
-
-spec fn lines_add_up(judged: Judged, reports: [Report]) -> Bool {
-  every at, verdict in judged {
-    amount_at(reports, at) is some(amount) and verdict.parts.add_up_to(amount)
-  }
-}
-
-spec fn amount_at(reports: [Report], at: Position) -> Money? {
-  report = try reports.get(at.report)
-  receipt = try report.receipts.get(at.receipt)
-  receipt.lines.get(at.line)?.amount
-}
-
-fn judge_lines(policy: Policy, reports: [Report]) -> Judged {
-  claim lines_add_up(result, reports)
-
-  turns = turns_for(policy, reports)
-  var ledger = Ledger(), excused: Excused = Tally.new(), judged: Judged = Map()
-  for index, turn in turns {
-    charge = turn.rank.charge
-    if index > 0 and turns[index - 1].rank.charge != charge { excused = Tally.new() }
-
-    receipt = reports[turn.at.report].receipts[turn.at.receipt]
-    evidence = receipt.evidence
-    line = receipt.lines[turn.at.line]
-    shares = ledger.spend(charge, line.amount)
-    case = Case { description: line.description, charge, evidence, demands: turn.demands, excused }
-    judged[turn.at] = judge_line(policy, case, shares)
-    for share in shares { excuse(edit excused, policy, charge, evidence, share) }
-  }
-
-  judged
-}
-
 fn report_verdict(reports: [Report], report_at: Size, judged: Judged) -> ReportVerdict {
   proved require report_at < reports.size, lines_add_up(judged, reports)
 
   claim result.accounts_for(reports[report_at])
+  claim every at: Position {
+    if at.report == report_at and at.is_in(reports) {
+      judged.get(at) == result.receipts[at.receipt].lines[at.line]
+    }
+  }
 
   report = reports[report_at]
   receipts =
@@ -106,11 +93,19 @@ fn receipt_verdict(
   proved require lines_add_up(judged, reports)
 
   claim result.accounts_for(reports[report_at].receipts[receipt_at])
+  claim every at: Position {
+    if at.report == report_at and at.receipt == receipt_at and at.is_in(reports) {
+      judged.get(at) == result.lines[at.line]
+    }
+  }
 
   receipt = reports[report_at].receipts[receipt_at]
   var lines = List<LineVerdict>(), parts = Parts {}
   for at in 0..receipt.lines.size {
     invariant parts.add_up_to(receipt.lines[..at].sum(done => done.amount))
+    invariant every line in 0..at {
+      judged.get(Position { report: report_at, receipt: receipt_at, line }) == lines[line]
+    }
 
     verdict = judged.get(Position { report: report_at, receipt: receipt_at, line: at })
       else panic("every line has had its turn")

@@ -45,8 +45,18 @@ pub fn Ledger.spend(edit self, charge: Charge, amount: Money) -> List<Share> {
         + if category == charge.category { total_at(seat, result) } else { 0 }
   }
 
+  claim every seat: Seat, other: Charge {
+    is_joined = other.category == charge.category and other.merchant == charge.merchant
+    @spent_in_purchase(seat, other).units
+      == (old self).spent_in_purchase(seat, other).units
+        + if is_joined { total_at(seat, result) } else { 0 }
+  }
+
   // The next piece of the same purchase starts where this one ended.
-  claim @dealt(charge) == (old self).dealt(charge) + amount
+  claim every other: Charge {
+    @dealt(other) == (old self).dealt(other) + if other == charge { amount } else { 0 }
+  }
+
   claim every share in result {
     @spent(share.seat, charge.category) >= share.earlier_that_day + share.amount
       and @spent_in_purchase(share.seat, charge) >= share.earlier_in_purchase + share.amount
@@ -55,9 +65,11 @@ pub fn Ledger.spend(edit self, charge: Charge, amount: Money) -> List<Share> {
   shares = @shares_of(charge, amount)
   @by_charge.add(charge, amount)
   for at, share in shares {
-    invariant every seat: Seat {
-      @spent_in_purchase(seat, charge).units
-        == (old self).spent_in_purchase(seat, charge).units + total_at(seat, shares[..at])
+    invariant every seat: Seat, other: Charge {
+      is_joined = other.category == charge.category and other.merchant == charge.merchant
+      @spent_in_purchase(seat, other).units
+        == (old self).spent_in_purchase(seat, other).units
+          + if is_joined { total_at(seat, shares[..at]) } else { 0 }
     }
 
     @by_day.add((share.seat, charge.category), share.amount)

@@ -2,10 +2,10 @@
 import json { Json }
 import time { Date }
 import ./charges { Charge, Seat }
-import ./ledger { Share }
+import ./ledger { Share, total_at }
 import ./money { Amount, Money, Parts, Tally }
 import ./names { Name }
-import ./policy { Ban, Clause, Evidence, Limit, Period, Policy }
+import ./policy { Ban, Clause, Evidence, Limit, Period, Policy, Rules }
 import ./purchases { Demand }
 
 // These are in order of severity. A line gets the worst one that applies to any part of it.
@@ -88,9 +88,52 @@ pub fn excuse(
   policy: Policy,
   charge: Charge,
   evidence: [Evidence],
+  shares: [Share],
+) {
+  claim every seat: Seat, per: Period {
+    limit = policy.rules.limit_for(seat.person, charge.category, charge.city, per)
+    is_lifted = limit is some(found) and not binds(found, evidence)
+    excused.get((seat, per)).units
+      == (old excused).get((seat, per)).units + if is_lifted { total_at(seat, shares) } else { 0 }
+  }
+
+  for at, share in shares {
+    invariant every seat: Seat, per: Period {
+      limit = policy.rules.limit_for(seat.person, charge.category, charge.city, per)
+      is_lifted = limit is some(found) and not binds(found, evidence)
+      excused.get((seat, per)).units
+        == (old excused).get((seat, per)).units
+          + if is_lifted { total_at(seat, shares[..at]) } else { 0 }
+    }
+
+    excuse_share(edit excused, policy, charge, evidence, share)
+  }
+}
+
+fn excuse_share(
+  edit excused: Excused,
+  policy: Policy,
+  charge: Charge,
+  evidence: [Evidence],
   share: Share,
 ) {
-  for limit in policy.limits_on(share.seat.person, charge.category, charge.city) {
+  claim every seat: Seat, per: Period {
+    limit = policy.rules.limit_for(seat.person, charge.category, charge.city, per)
+    is_lifted = limit is some(found) and not binds(found, evidence)
+    excused.get((seat, per))
+      == (old excused).get((seat, per))
+        + if is_lifted and seat == share.seat { share.amount } else { 0 }
+  }
+
+  limits = policy.limits_on(share.seat.person, charge.category, charge.city)
+  for at, limit in limits {
+    invariant every seat: Seat, per: Period {
+      is_lifted = any done in limits[..at] { done.per == per and not binds(done, evidence) }
+      excused.get((seat, per))
+        == (old excused).get((seat, per))
+          + if is_lifted and seat == share.seat { share.amount } else { 0 }
+    }
+
     if is_waived(limit, evidence) { excused.add((share.seat, limit.per), share.amount) }
   }
 }
@@ -106,6 +149,10 @@ pub fn judge_line(policy: Policy, case: Case, shares: [Share]) -> LineVerdict {
   claim result.shares.size == shares.size
   claim every at, share in shares {
     result.shares[at].covered == covered_part(policy, case, share)
+      and result.shares[at].covered.units == payable_part(policy.rules, case, share)
+      and result.shares[at].amount == share.amount
+      and result.shares[at].person == share.seat.person
+      and result.shares[at].day == share.seat.day
   }
 
   // No evidence or approval gets a forbidden line paid.
@@ -143,9 +190,23 @@ pub fn judge_line(policy: Policy, case: Case, shares: [Share]) -> LineVerdict {
 
 pub fn covered_part(policy: Policy, case: Case, share: Share) -> Money {
   claim result <= share.amount
+  claim result.units == payable_part(policy.rules, case, share)
 
   if policy.ban_on(case.charge.category) is not none { return 0 }
   within_limits(share, limits_for(policy, case, share.seat.person), case)
+}
+
+// In cents.
+pub spec fn payable_part(rules: Rules, case: Case, share: Share) -> Int {
+  if rules.forbids(case.charge.category) { return 0 }
+  min(part_under(rules, case, share, :day), part_under(rules, case, share, :purchase))
+}
+
+pub spec fn part_under(rules: Rules, case: Case, share: Share, per: Period) -> Int {
+  limit = rules.limit_for(share.seat.person, case.charge.category, case.charge.city, per)
+    else return share.amount.units
+  if not binds(limit, case.evidence) { return share.amount.units }
+  min(share.amount.units, max(limit.amount.units - spent_before(share, limit, case).units, 0))
 }
 
 fn limits_for(policy: Policy, case: Case, person: Name) -> List<Limit> {

@@ -1,0 +1,198 @@
+// Judges lines one after another, and keeps track of what the earlier ones have spent.
+import ./charges { Charge, Seat }
+import ./entitlement {
+  approved, dealt, fitting, hand, is_lifted, owed, owed_for_line, share_of, spent,
+}
+import ./ledger { Ledger, Share, total_at }
+import ./money { Money, Tally }
+import ./policy { Evidence, Period, Policy, Rules }
+import ./report { Report }
+import ./turns { Position, Rank, Turn, are_in_order, has_each_line_once, turns_for }
+import ./verdicts { Case, Excused, LineVerdict, excuse, judge_line, part_under, payable_part }
+
+// The verdict gives each seat its share, and pays just what's owed.
+pub spec fn is_due(verdict: LineVerdict, rules: Rules, earlier: [Turn], turn: Turn) -> Bool {
+  seats = turn.rank.charge.seats
+  payable = owed_for_line(rules, earlier, turn)
+  verdict.amount == turn.amount
+    and verdict.parts.add_up_to(turn.amount)
+    and verdict.parts.allowed.units == (if turn.rank.is_waiting { 0 } else { payable })
+    and verdict.parts.pending.units == (if turn.rank.is_waiting { payable } else { 0 })
+    and verdict.shares.size == seats.size
+    and every at, seat in seats {
+      share = verdict.shares[at]
+      share.person == seat.person
+        and share.day == seat.day
+        and share.amount.units == share_of(earlier, turn, seat)
+        and share.covered.units == owed(rules, earlier, turn, seat)
+    }
+}
+
+pub spec fn is_ledger_of(ledger: Ledger, turns: [Turn]) -> Bool {
+  (every charge: Charge { ledger.dealt(charge).units == dealt(turns, charge) })
+    and every seat: Seat, charge: Charge {
+      ledger.spent(seat, charge.category).units == spent(turns, seat, charge, :day)
+        and ledger.spent_in_purchase(seat, charge).units == spent(turns, seat, charge, :purchase)
+    }
+}
+
+pub spec fn is_excused_by(excused: Excused, rules: Rules, turns: [Turn], charge: Charge) -> Bool {
+  every seat: Seat, per: Period {
+    excused.get((seat, per)).units == approved(rules, turns, seat, charge, per)
+  }
+}
+
+spec fn are_shares_of(shares: [Share], earlier: [Turn], turn: Turn) -> Bool {
+  charge = turn.rank.charge
+  shares.size == charge.seats.size and every at, share in shares {
+    share.seat == charge.seats[at]
+      and share.amount.units == share_of(earlier, turn, share.seat)
+      and share.earlier_that_day.units == spent(earlier, share.seat, charge, :day)
+      and share.earlier_in_purchase.units == spent(earlier, share.seat, charge, :purchase)
+  }
+}
+
+pub type Judged = Map<Position, LineVerdict>
+
+pub spec fn are_due(judged: Judged, rules: Rules, turns: [Turn]) -> Bool {
+  every index, turn in turns {
+    judged.get(turn.at) is some(verdict) and is_due(verdict, rules, turns[..index], turn)
+  }
+}
+
+pub spec fn lines_add_up(judged: Judged, reports: [Report]) -> Bool {
+  every at, verdict in judged {
+    amount_at(reports, at) is some(amount) and verdict.parts.add_up_to(amount)
+  }
+}
+
+spec fn amount_at(reports: [Report], at: Position) -> Money? {
+  report = try reports.get(at.report)
+  receipt = try report.receipts.get(at.receipt)
+  receipt.lines.get(at.line)?.amount
+}
+
+pub fn judge_lines(policy: Policy, reports: [Report]) -> Judged {
+  claim lines_add_up(result, reports)
+  claim are_due(result, policy.rules, turns_for(policy, reports))
+
+  turns = turns_for(policy, reports)
+  proof positions_differ(turns, reports)
+  var books = Books { ledger: Ledger(), excused: Tally.new() }, judged: Judged = Map()
+  for index, turn in turns {
+    invariant is_ledger_of(books.ledger, turns[..index])
+    invariant index == 0
+      or is_excused_by(books.excused, policy.rules, turns[..index], turns[index - 1].rank.charge)
+    invariant lines_add_up(judged, reports)
+    invariant every done in 0..index {
+      judged.get(turns[done].at) is some(verdict)
+        and is_due(verdict, policy.rules, turns[..done], turns[done])
+    }
+
+    // The pieces of a charge take their turns together, so no later line needs what's dropped here.
+    if index == 0 or turns[index - 1].rank.charge != turn.rank.charge {
+      books.excused = Tally.new()
+      proof is_first_piece(turns, index)
+      prove every seat: Seat, per: Period {
+        approved(policy.rules, turns[..index], seat, turn.rank.charge, per) == 0
+      } by {
+        none_approved(policy.rules, turns[..index], seat, turn.rank.charge, per)
+      }
+    }
+
+    receipt = reports[turn.at.report].receipts[turn.at.receipt]
+    description = receipt.lines[turn.at.line].description
+    prove turn.is_true_to(policy, reports)
+    judged[turn.at] = books.take_turn(policy, turns[..index], turn, description, receipt.evidence)
+    prove turns[..index + 1] == turns[..index] + [turn]
+  }
+
+  judged
+}
+
+proof fn positions_differ(turns: [Turn], reports: [Report]) {
+  require has_each_line_once(turns, reports)
+
+  claim turns.all_distinct(turn => turn.at)
+}
+
+proof fn is_first_piece(turns: [Turn], index: Int) {
+  require are_in_order(turns), 0 <= index < turns.size
+  require index == 0 or turns[index - 1].rank.charge != turns[index].rank.charge
+
+  claim every past in 0..index { turns[past].rank.charge != turns[index].rank.charge } by {
+    prove turns[past].rank <= turns[index - 1].rank and turns[index - 1].rank <= turns[index].rank
+    stays_together(turns[past].rank, turns[index - 1].rank, turns[index].rank)
+  }
+}
+
+proof fn stays_together(a: Rank, b: Rank, c: Rank) {
+  require a <= b, b <= c
+
+  claim if a.charge == c.charge { b.charge == c.charge }
+}
+
+proof fn none_approved(rules: Rules, turns: [Turn], seat: Seat, charge: Charge, per: Period) {
+  require every turn in turns { turn.rank.charge != charge }
+
+  claim approved(rules, turns, seat, charge, per) == 0
+}
+
+data Books { ledger: Ledger, excused: Excused }
+
+// Only the claims read `earlier`.
+fn Books.take_turn(
+  edit self,
+  policy: Policy,
+  earlier: [Turn],
+  turn: Turn,
+  description: Str,
+  evidence: [Evidence],
+) -> LineVerdict {
+  proved require is_ledger_of(@ledger, earlier),
+    is_excused_by(@excused, policy.rules, earlier, turn.rank.charge)
+  proved require turn.rank.charge.has_ordered_seats(),
+    turn.rank.is_waiting == turn.has_unmet_demand()
+  proved require every given: Evidence { turn.rank.has(given) == evidence.has(given) }
+
+  claim is_due(result, policy.rules, earlier, turn)
+  claim is_ledger_of(@ledger, earlier + [turn])
+  claim is_excused_by(@excused, policy.rules, earlier + [turn], turn.rank.charge)
+
+  charge = turn.rank.charge
+  shares = spend(edit @ledger, earlier, turn)
+  case = Case { description, charge, evidence, demands: turn.demands, excused: @excused }
+  prove every share in shares {
+    payable_part(policy.rules, case, share) == owed(policy.rules, earlier, turn, share.seat)
+  } by {
+    prove part_under(policy.rules, case, share, :day)
+      == fitting(policy.rules, earlier, turn, share.seat, :day)
+    prove part_under(policy.rules, case, share, :purchase)
+      == fitting(policy.rules, earlier, turn, share.seat, :purchase)
+  }
+
+  verdict = judge_line(policy, case, shares)
+  prove every at, seat in charge.seats {
+    verdict.shares[at].covered.units == owed(policy.rules, earlier, turn, seat)
+  }
+
+  prove verdict.shares.sum(share => share.covered).units
+    == owed_for_line(policy.rules, earlier, turn)
+  excuse(edit @excused, policy, charge, evidence, shares)
+  verdict
+}
+
+fn spend(edit ledger: Ledger, earlier: [Turn], turn: Turn) -> List<Share> {
+  proved require is_ledger_of(ledger, earlier), turn.rank.charge.has_ordered_seats()
+
+  claim is_ledger_of(ledger, earlier + [turn]) and are_shares_of(result, earlier, turn)
+  claim result.sum(share => share.amount) == turn.amount
+  claim every seat: Seat { total_at(seat, result) == share_of(earlier, turn, seat) }
+
+  charge = turn.rank.charge
+  shares = ledger.spend(charge, turn.amount)
+  prove every at, seat in charge.seats { charge.seats.find(seat) == at }
+  prove are_shares_of(shares, earlier, turn)
+  prove every seat: Seat { total_at(seat, shares) == share_of(earlier, turn, seat) }
+  shares
+}
