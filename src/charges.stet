@@ -16,13 +16,7 @@ pub Seat is Ordered
 pub Charge is Ordered
 
 pub fn charge_for(policy: Policy, payer: Name, receipt: Receipt, line: Line) -> Charge {
-  claim result.category == line.category and result.city == receipt.city
-  claim result.billed == receipt.date and result.merchant == merchant_key(receipt.merchant)
-  claim every seat: Seat {
-    result.seats.has(seat) == was_for(seat, policy.rules, payer, receipt, line)
-  }
-
-  claim result.has_ordered_seats()
+  claim result.is_for(policy.rules, payer, receipt, line)
 
   day = line.date else receipt.date
   seats: List<Seat> = if policy.is_meal(line.category) {
@@ -40,6 +34,17 @@ pub fn charge_for(policy: Policy, payer: Name, receipt: Receipt, line: Line) -> 
     billed: receipt.date,
     seats,
   }
+}
+
+pub spec fn Charge.is_for(self, rules: Rules, payer: Name, receipt: Receipt, line: Line) -> Bool {
+  @billed == receipt.date
+    and @merchant == merchant_key(receipt.merchant)
+    and @city == receipt.city
+    and @category == line.category
+    and @has_ordered_seats()
+    and every seat: Seat {
+      @seats.has(seat) == was_for(seat, rules, payer, receipt, line)
+    }
 }
 
 // No seat is there twice, and their order doesn't depend on how a receipt lists them.

@@ -18,6 +18,8 @@ pub spec fn is_due(verdict: LineVerdict, rules: Rules, earlier: [Turn], turn: Tu
     and verdict.parts.add_up_to(turn.amount)
     and verdict.parts.allowed.units == (if turn.rank.is_waiting { 0 } else { payable })
     and verdict.parts.pending.units == (if turn.rank.is_waiting { payable } else { 0 })
+    and verdict.shares.sum(share => share.amount) == turn.amount
+    and verdict.shares.sum(share => share.covered).units == payable
     and verdict.shares.size == seats.size
     and every at, seat in seats {
       share = verdict.shares[at]

@@ -49,8 +49,7 @@ pub spec fn Turn.is_true_to(self, policy: Policy, reports: [Report]) -> Bool {
   line = receipt.lines[@at.line]
   @amount == line.amount
     and @rank.payer == payer
-    and @rank.charge == charge_for(policy, payer, receipt, line)
-    and @rank.charge.has_ordered_seats()
+    and @rank.charge.is_for(policy.rules, payer, receipt, line)
     and @rank.evidence_names == names_of(receipt.evidence)
     and @rank.evidence_rank == -@rank.evidence_names.size
     and every evidence: Evidence { @rank.has(evidence) == receipt.evidence.has(evidence) }

@@ -147,6 +147,7 @@ pub fn judge_line(policy: Policy, case: Case, shares: [Share]) -> LineVerdict {
   claim result.parts.allowed + result.parts.pending == result.shares.sum(share => share.covered)
   claim if is_complete { result.parts.pending == 0 } else { result.parts.allowed == 0 }
   claim result.shares.size == shares.size
+    and result.shares.sum(share => share.amount) == result.amount
   claim every at, share in shares {
     result.shares[at].covered == covered_part(policy, case, share)
       and result.shares[at].covered.units == payable_part(policy.rules, case, share)

@@ -1,0 +1,133 @@
+// The lemmas behind guarantees.stet.
+part of guarantees
+
+spec fn is_judged(verdicts: [ReportVerdict], rules: Rules, turns: [Turn]) -> Bool {
+  follows_turns(verdicts, rules, turns)
+    and every turn in turns { turn.rank.charge.has_ordered_seats() }
+}
+
+proof fn seat_totals(
+  verdicts: [ReportVerdict],
+  rules: Rules,
+  turns: [Turn],
+  index: Int,
+  seat: Seat,
+) {
+  require is_judged(verdicts, rules, turns), 0 <= index < turns.size
+
+  claim charged_to(seat, verdicts, turns[index]) == share_of(turns[..index], turns[index], seat)
+  claim covered_for(seat, verdicts, turns[index]) == owed(rules, turns[..index], turns[index], seat)
+}
+
+proof fn capped_total(
+  verdicts: [ReportVerdict],
+  rules: Rules,
+  turns: [Turn],
+  seat: Seat,
+  like: Charge,
+  per: Period,
+  cap: Money,
+) {
+  require is_judged(verdicts, rules, turns)
+
+  claim turns
+      .filter(turn => is_capped(rules, turn, seat, like, per, cap))
+      .sum(turn => covered_for(seat, verdicts, turn))
+    <= cap.units
+
+  if turns.last() is some(last) {
+    earlier = turns[..turns.size - 1]
+    capped_total(verdicts, rules, earlier, seat, like, per, cap)
+    seat_totals(verdicts, rules, turns, turns.size - 1, seat)
+    if is_capped(rules, last, seat, like, per, cap) {
+      covered_is_spent(verdicts, rules, earlier, seat, like, per, cap, last.rank.charge)
+    }
+  }
+}
+
+proof fn covered_is_spent(
+  verdicts: [ReportVerdict],
+  rules: Rules,
+  turns: [Turn],
+  seat: Seat,
+  like: Charge,
+  per: Period,
+  cap: Money,
+  next: Charge,
+) {
+  require is_judged(verdicts, rules, turns), share_a_limit(next, like, per)
+
+  claim turns
+      .filter(turn => is_capped(rules, turn, seat, like, per, cap))
+      .sum(turn => covered_for(seat, verdicts, turn))
+    <= spent(turns, seat, next, per) - approved(rules, turns, seat, next, per)
+
+  if not turns.is_empty() {
+    covered_is_spent(verdicts, rules, turns[..turns.size - 1], seat, like, per, cap, next)
+    seat_totals(verdicts, rules, turns, turns.size - 1, seat)
+  }
+}
+
+proof fn spent_is_charged(
+  verdicts: [ReportVerdict],
+  rules: Rules,
+  turns: [Turn],
+  seat: Seat,
+  like: Charge,
+  per: Period,
+) {
+  require is_judged(verdicts, rules, turns)
+
+  claim spent(turns, seat, like, per) == total_charged(verdicts, turns, seat, like, per)
+  claim approved(rules, turns, seat, like, per) >= 0
+
+  if not turns.is_empty() {
+    spent_is_charged(verdicts, rules, turns[..turns.size - 1], seat, like, per)
+    seat_totals(verdicts, rules, turns, turns.size - 1, seat)
+  }
+}
+
+proof fn refusal_has_cause(
+  verdicts: [ReportVerdict],
+  rules: Rules,
+  turns: [Turn],
+  index: Int,
+  seat: Seat,
+) {
+  require is_judged(verdicts, rules, turns), 0 <= index < turns.size
+
+  claim has_cause(verdicts, rules, turns, turns[index], seat)
+
+  charge = turns[index].rank.charge
+  seat_totals(verdicts, rules, turns, index, seat)
+  prove every per: Period {
+    approved(rules, turns[..index], seat, charge, per) >= 0
+      and spent(turns[..index], seat, charge, per) + share_of(turns[..index], turns[index], seat)
+        <= total_charged(verdicts, turns, seat, charge, per)
+  } by {
+    spent_is_charged(verdicts, rules, turns[..index], seat, charge, per)
+  }
+}
+
+proof fn due_shares_are_even(
+  verdict: LineVerdict,
+  rules: Rules,
+  earlier: [Turn],
+  turn: Turn,
+  seat: Seat,
+) {
+  require is_due(verdict, rules, earlier, turn), turn.rank.charge.has_ordered_seats()
+
+  claim is_spread_evenly(verdict, turn.amount)
+  claim verdict.shares.count(share => is_at(share, seat))
+    == if turn.rank.charge.seats.has(seat) { 1 } else { 0 }
+
+  seats = turn.rank.charge.seats
+  prove every other in seats {
+    turn.amount.units / seats.size
+      <= share_of(earlier, turn, other)
+      <= turn.amount.units / seats.size + 1
+  }
+
+  prove verdict.shares.count(share => is_at(share, seat)) == seats.count(other => other == seat)
+}
