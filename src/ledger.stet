@@ -57,11 +57,6 @@ pub fn Ledger.spend(edit self, charge: Charge, amount: Money) -> List<Share> {
     @dealt(other) == (old self).dealt(other) + if other == charge { amount } else { 0 }
   }
 
-  claim every share in result {
-    @spent(share.seat, charge.category) >= share.earlier_that_day + share.amount
-      and @spent_in_purchase(share.seat, charge) >= share.earlier_in_purchase + share.amount
-  }
-
   shares = @shares_of(charge, amount)
   @by_charge.add(charge, amount)
   for at, share in shares {

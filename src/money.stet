@@ -34,13 +34,6 @@ fn cents_at(total: Money, seat: Int, seats: Int) -> Int {
   total.units / seats + if seat < total.units % seats { 1 } else { 0 }
 }
 
-pub proof fn splitting_moves_no_cent(a: Money, b: Money, dealt: Money, seat: Int, seats: Int) {
-  require 0 <= seat < seats, (dealt + a + b).units <= Int.max_value()
-
-  claim portion(a, dealt, seat, seats) + portion(b, dealt + a, seat, seats)
-    == portion(a + b, dealt, seat, seats)
-}
-
 // Returns every seat's portion.
 pub fn deal(amount: Money, dealt: Money, seats: Int) -> List<Money> {
   require seats >= 1

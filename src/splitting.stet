@@ -1,69 +1,95 @@
-// Proves that splitting a line gains nothing, by making the calls that `judge` makes for each line.
-import ./ledger { Ledger, Share }
-import ./money { Money, splitting_moves_no_cent }
-import ./policy { Policy }
-import ./verdicts { Case, JudgedShare, covered_part, judge_line }
+// Proves that splitting a purchase changes nothing about what `judge` allows.
+part proofs/splitting
 
-// This holds whatever was spent before, so it holds again if the second piece is split in turn.
-pub fn splitting_gains_nothing(
+import ./charges { Charge, Seat, was_for }
+import ./entitlement { approved, dealt, fitting, owed, owed_for_line, share_of, spent }
+import ./expenses { ReportVerdict, follows_turns, judge, verdict_at }
+import ./names { Name, merchant_key }
+import ./policy { Evidence, Period, Policy, Rules }
+import ./purchases { Purchase }
+import ./report { Report }
+import ./turns { Rank, Turn, are_in_order, are_names_of, lacks_evidence, purchase_total, turns_for }
+
+// What the pieces of a split line have in common, on whichever receipts and reports they are.
+pub spec data Facts { payer: Name, charge: Charge, evidence_names: List<Text> }
+
+pub spec fn facts_of(rank: Rank) -> Facts {
+  Facts { payer: rank.payer, charge: rank.charge, evidence_names: rank.evidence_names }
+}
+
+// A line's facts don't depend on its amount or its description, on its receipt's id, total or other
+// lines, on the order of diners or evidence, or on where it's listed.
+pub proof fn pieces_have_the_same_facts(
   policy: Policy,
-  before: Ledger,
-  case: Case,
-  a: Money,
-  b: Money,
-) -> Bool {
-  claim result
+  whole: [Report],
+  split: [Report],
+  a: Turn,
+  b: Turn,
+) {
+  require a.is_true_to(policy, whole), b.is_true_to(policy, split)
 
-  var unsplit = copy before, split = copy before
-  whole_shares = unsplit.spend(case.charge, a + b)
-  first_shares = split.spend(case.charge, a)
-  second_shares = split.spend(case.charge, b)
+  payer = whole[a.at.report].employee
+  receipt = whole[a.at.report].receipts[a.at.receipt]
+  other = split[b.at.report].receipts[b.at.receipt]
+  line = receipt.lines[a.at.line]
+  piece = other.lines[b.at.line]
 
-  spec seats = case.charge.seats.size
-  prove every at in 0..seats {
-    is_split(whole_shares[at], first_shares[at], second_shares[at])
-  } by {
-    splitting_moves_no_cent(a, b, before.dealt(case.charge), at, seats)
+  require split[b.at.report].employee == payer, piece.category == line.category
+  require other.date == receipt.date, other.city == receipt.city
+  require merchant_key(other.merchant) == merchant_key(receipt.merchant)
+  require every given: Evidence { other.evidence.has(given) == receipt.evidence.has(given) }
+  require every seat: Seat {
+    was_for(seat, policy.rules, payer, other, piece)
+      == was_for(seat, policy.rules, payer, receipt, line)
   }
 
-  whole = judge_line(policy, case, whole_shares)
-  first = judge_line(policy, case, first_shares)
-  second = judge_line(policy, case, second_shares)
+  claim facts_of(b.rank) == facts_of(a.rank)
 
-  prove every at in 0..seats {
-    first.shares[at].covered + second.shares[at].covered <= whole.shares[at].covered
-  } by {
-    no_seat_gains(policy, case, whole_shares[at], first_shares[at], second_shares[at])
+  same_seats(a.rank.charge, b.rank.charge)
+  same_names(a.rank.evidence_names, b.rank.evidence_names, receipt.evidence, other.evidence)
+}
+
+// The cents that are asked for in lines with these facts.
+pub spec fn asked(turns: [Turn], facts: Facts) -> Int {
+  turns.sum(turn => if facts_of(turn.rank) == facts { turn.amount.units } else { 0 })
+}
+
+// The cents that are allowed of those lines.
+pub spec fn allowed(verdicts: [ReportVerdict], turns: [Turn], facts: Facts) -> Int {
+  turns.sum(turn => if facts_of(turn.rank) == facts { allowed_of(verdicts, turn) } else { 0 })
+}
+
+pub spec fn allowed_of(verdicts: [ReportVerdict], turn: Turn) -> Int {
+  verdict = verdict_at(verdicts, turn.at) else return 0
+  verdict.parts.allowed.units
+}
+
+// If two sets of reports ask for the same amounts on the same facts, they're allowed the same, no
+// matter how those amounts are cut into lines, or how the lines are put in receipts and reports.
+pub proof fn splitting_gains_nothing(policy: Policy, whole: [Report], split: [Report]) {
+  claim if judge(policy, whole) returns whole_verdicts
+      and turns_for(policy, whole) returns lines
+      and judge(policy, split) returns split_verdicts
+      and turns_for(policy, split) returns pieces
+      and every facts: Facts { asked(pieces, facts) == asked(lines, facts) } {
+    every facts: Facts {
+      allowed(split_verdicts, pieces, facts) == allowed(whole_verdicts, lines, facts)
+    }
   }
 
-  proof no_total_gains(whole.shares, first.shares, second.shares)
-
-  first.parts.allowed + second.parts.allowed <= whole.parts.allowed
-}
-
-spec fn is_split(whole: Share, first: Share, second: Share) -> Bool {
-  first.seat == whole.seat
-    and second.seat == whole.seat
-    and first.amount + second.amount == whole.amount
-    and first.earlier_that_day == whole.earlier_that_day
-    and first.earlier_in_purchase == whole.earlier_in_purchase
-    and second.earlier_that_day >= first.earlier_that_day + first.amount
-    and second.earlier_in_purchase >= first.earlier_in_purchase + first.amount
-}
-
-proof fn no_seat_gains(policy: Policy, case: Case, whole: Share, first: Share, second: Share) {
-  require is_split(whole, first, second)
-
-  claim covered_part(policy, case, first) + covered_part(policy, case, second)
-    <= covered_part(policy, case, whole)
-}
-
-proof fn no_total_gains(whole: [JudgedShare], first: [JudgedShare], second: [JudgedShare]) {
-  require first.size == whole.size, second.size == whole.size
-  require every at in 0..whole.size { first[at].covered + second[at].covered <= whole[at].covered }
-
-  claim first.sum(share => share.covered) + second.sum(share => share.covered)
-    <= whole.sum(share => share.covered)
-
-  if not whole.is_empty() { no_total_gains(whole[1..], first[1..], second[1..]) }
+  if judge(policy, whole) returns whole_verdicts
+      and turns_for(policy, whole) returns lines
+      and judge(policy, split) returns split_verdicts
+      and turns_for(policy, split) returns pieces
+      and every facts: Facts { asked(pieces, facts) == asked(lines, facts) } {
+    prove are_ranked(policy.rules, lines) and are_ranked(policy.rules, pieces)
+    ranks_have_same_totals(policy.rules, pieces, lines)
+    same_totals_are_alike(policy.rules, pieces, lines)
+    prove every facts: Facts {
+      allowed(split_verdicts, pieces, facts) == allowed(whole_verdicts, lines, facts)
+    } by {
+      allowed_is_paid(split_verdicts, policy.rules, pieces, facts)
+      allowed_is_paid(whole_verdicts, policy.rules, lines, facts)
+    }
+  }
 }

@@ -32,6 +32,19 @@ pub spec fn Rank.has(self, evidence: Evidence) -> Bool {
   any name in @evidence_names { name.bytes == spelling(evidence) }
 }
 
+// The names are sorted and none is repeated, so it doesn't matter how a receipt lists its evidence.
+pub spec fn are_names_of(names: [Text], evidence: [Evidence]) -> Bool {
+  (every later in 0..names.size {
+    every at in 0..later { names[at] < names[later] }
+  })
+    and (every name in names {
+      any given in evidence { name.bytes == spelling(given) }
+    })
+    and every given in evidence {
+      any name in names { name.bytes == spelling(given) }
+    }
+}
+
 spec fn spelling(evidence: Evidence) -> [u8] {
   match evidence {
     :receipt => "the receipt".bytes
@@ -50,7 +63,7 @@ pub spec fn Turn.is_true_to(self, policy: Policy, reports: [Report]) -> Bool {
   @amount == line.amount
     and @rank.payer == payer
     and @rank.charge.is_for(policy.rules, payer, receipt, line)
-    and @rank.evidence_names == names_of(receipt.evidence)
+    and are_names_of(@rank.evidence_names, receipt.evidence)
     and @rank.evidence_rank == -@rank.evidence_names.size
     and every evidence: Evidence { @rank.has(evidence) == receipt.evidence.has(evidence) }
 }
@@ -218,6 +231,7 @@ fn turn_at(policy: Policy, reports: [Report], at: Position) -> Turn {
 }
 
 fn names_of(evidence: [Evidence]) -> List<Text> {
+  claim are_names_of(result, evidence)
   claim every given: Evidence {
     result.any(name => name.bytes == spelling(given)) == evidence.has(given)
   }

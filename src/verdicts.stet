@@ -149,8 +149,7 @@ pub fn judge_line(policy: Policy, case: Case, shares: [Share]) -> LineVerdict {
   claim result.shares.size == shares.size
     and result.shares.sum(share => share.amount) == result.amount
   claim every at, share in shares {
-    result.shares[at].covered == covered_part(policy, case, share)
-      and result.shares[at].covered.units == payable_part(policy.rules, case, share)
+    result.shares[at].covered.units == payable_part(policy.rules, case, share)
       and result.shares[at].amount == share.amount
       and result.shares[at].person == share.seat.person
       and result.shares[at].day == share.seat.day

@@ -1,0 +1,279 @@
+// The lemmas behind splitting.stet. Lines with the same facts have the same rank, so they take
+// their turns together, and two such turns leave everything just as one turn for their sum would.
+part of splitting
+
+proof fn same_seats(a: Charge, b: Charge) {
+  require a.has_ordered_seats(), b.has_ordered_seats()
+  require every seat: Seat { a.seats.has(seat) == b.seats.has(seat) }
+
+  claim a.seats == b.seats
+
+  same_members_sorted(a.seats, b.seats, (x, y) => x < y)
+}
+
+proof fn same_names(a: [Text], b: [Text], a_evidence: [Evidence], b_evidence: [Evidence]) {
+  require are_names_of(a, a_evidence), are_names_of(b, b_evidence)
+  require every given: Evidence { a_evidence.has(given) == b_evidence.has(given) }
+
+  claim a == b
+
+  same_members_sorted(a, b, (x, y) => x < y)
+}
+
+spec fn are_ranked(rules: Rules, turns: [Turn]) -> Bool {
+  every turn in turns { is_ranked(rules, turns, turn.rank) }
+}
+
+spec fn is_ranked(rules: Rules, turns: [Turn], rank: Rank) -> Bool {
+  rank.evidence_rank == -rank.evidence_names.size
+    and rank.is_waiting == lacks_evidence(rules, turns, rank)
+}
+
+spec fn rank_total(turns: [Turn], rank: Rank) -> Int {
+  turns.sum(turn => if turn.rank == rank { turn.amount.units } else { 0 })
+}
+
+// The cents that are owed, and needn't wait, for lines with these facts.
+spec fn paid(rules: Rules, turns: [Turn], facts: Facts) -> Int {
+  last = turns.last() else return 0
+  earlier = turns[..turns.size - 1]
+  counts = facts_of(last.rank) == facts and not last.rank.is_waiting
+  paid(rules, earlier, facts) + if counts { owed_for_line(rules, earlier, last) } else { 0 }
+}
+
+proof fn allowed_is_paid(verdicts: [ReportVerdict], rules: Rules, turns: [Turn], facts: Facts) {
+  require follows_turns(verdicts, rules, turns)
+
+  claim allowed(verdicts, turns, facts) == paid(rules, turns, facts)
+
+  if not turns.is_empty() {
+    allowed_is_paid(verdicts, rules, turns[..turns.size - 1], facts)
+  }
+}
+
+proof fn purchases_have_same_totals(a: [Turn], b: [Turn], purchase: Purchase) {
+  require every facts: Facts { asked(a, facts) == asked(b, facts) }
+
+  decreases a.size + b.size
+  claim purchase_total(a, purchase) == purchase_total(b, purchase)
+
+  if (a.first() else b.first()) is some(first) {
+    facts = facts_of(first.rank)
+    set_aside(a, facts, purchase)
+    set_aside(b, facts, purchase)
+    purchases_have_same_totals(all_but(a, facts), all_but(b, facts), purchase)
+  }
+}
+
+spec fn all_but(turns: [Turn], facts: Facts) -> [Turn] {
+  turns.filter(turn => facts_of(turn.rank) != facts)
+}
+
+proof fn set_aside(turns: [Turn], facts: Facts, purchase: Purchase) {
+  claim purchase_total(turns, purchase)
+    == purchase_total(all_but(turns, facts), purchase)
+      + if purchase.includes(facts.payer, facts.charge) { asked(turns, facts) } else { 0 }
+  claim every other: Facts {
+    asked(all_but(turns, facts), other) == if other == facts { 0 } else { asked(turns, other) }
+  }
+}
+
+proof fn ranks_have_same_totals(rules: Rules, a: [Turn], b: [Turn]) {
+  require are_ranked(rules, a), are_ranked(rules, b)
+  require every facts: Facts { asked(a, facts) == asked(b, facts) }
+
+  claim every rank: Rank { rank_total(a, rank) == rank_total(b, rank) }
+
+  prove every purchase: Purchase { purchase_total(a, purchase) == purchase_total(b, purchase) } by {
+    purchases_have_same_totals(a, b, purchase)
+  }
+
+  prove every rank: Rank { rank_total(a, rank) == rank_total(b, rank) } by {
+    prove is_ranked(rules, a, rank) == is_ranked(rules, b, rank)
+    facts_give_rank(rules, a, rank)
+    facts_give_rank(rules, b, rank)
+  }
+}
+
+proof fn facts_give_rank(rules: Rules, turns: [Turn], rank: Rank) {
+  require are_ranked(rules, turns)
+
+  claim rank_total(turns, rank)
+    == if is_ranked(rules, turns, rank) { asked(turns, facts_of(rank)) } else { 0 }
+
+  prove every turn in turns {
+    (turn.rank == rank) == (facts_of(turn.rank) == facts_of(rank) and is_ranked(rules, turns, rank))
+  }
+}
+
+// The two lists pay the same, and would leave the same for any line that came after them.
+spec fn are_alike(rules: Rules, a: [Turn], b: [Turn]) -> Bool {
+  (every facts: Facts { paid(rules, a, facts) == paid(rules, b, facts) })
+    and (every charge: Charge { dealt(a, charge) == dealt(b, charge) })
+    and every seat: Seat, charge: Charge, per: Period {
+      spent(a, seat, charge, per) == spent(b, seat, charge, per)
+        and approved(rules, a, seat, charge, per) == approved(rules, b, seat, charge, per)
+    }
+}
+
+proof fn free_turn_changes_nothing(rules: Rules, earlier: [Turn], turn: Turn) {
+  require turn.amount == 0
+
+  claim are_alike(rules, earlier + [turn], earlier)
+
+  prove every seat: Seat {
+    share_of(earlier, turn, seat) == 0 and owed(rules, earlier, turn, seat) == 0
+  }
+}
+
+proof fn same_turn_keeps_alike(rules: Rules, a: [Turn], b: [Turn], x: Turn, y: Turn) {
+  require are_alike(rules, a, b), x.rank == y.rank, x.amount == y.amount
+
+  claim are_alike(rules, a + [x], b + [y])
+
+  prove every seat: Seat { share_of(a, x, seat) == share_of(b, y, seat) }
+  prove every seat: Seat { owed(rules, a, x, seat) == owed(rules, b, y, seat) }
+  prove owed_for_line(rules, a, x) == owed_for_line(rules, b, y)
+}
+
+proof fn pieces_are_like_the_whole(
+  rules: Rules,
+  earlier: [Turn],
+  first: Turn,
+  second: Turn,
+  whole: Turn,
+) {
+  require first.rank == whole.rank,
+    second.rank == whole.rank,
+    first.amount + second.amount == whole.amount
+
+  claim are_alike(rules, earlier + [first] + [second], earlier + [whole])
+
+  between = earlier + [first]
+  prove every seat: Seat {
+    share_of(earlier, first, seat) + share_of(between, second, seat)
+      == share_of(earlier, whole, seat)
+  }
+
+  prove every seat: Seat {
+    owed(rules, earlier, first, seat) + owed(rules, between, second, seat)
+      == owed(rules, earlier, whole, seat)
+  } by {
+    prove every per: Period {
+      spent(between, seat, whole.rank.charge, per)
+        == spent(earlier, seat, whole.rank.charge, per) + share_of(earlier, first, seat)
+    }
+  }
+
+  prove owed_for_line(rules, earlier, first) + owed_for_line(rules, between, second)
+    == owed_for_line(rules, earlier, whole)
+}
+
+// This works back from the end, and cuts whichever last turn is larger to match the other.
+proof fn same_totals_are_alike(rules: Rules, a: [Turn], b: [Turn]) {
+  require are_in_order(a), are_in_order(b)
+  require every rank: Rank { rank_total(a, rank) == rank_total(b, rank) }
+
+  decreases a.size + b.size
+  claim are_alike(rules, a, b)
+
+  if a.last() is some(x) and x.amount == 0 {
+    drop_last(a)
+    same_totals_are_alike(rules, a[..a.size - 1], b)
+    free_turn_changes_nothing(rules, a[..a.size - 1], x)
+  } else if b.last() is some(y) and y.amount == 0 {
+    drop_last(b)
+    same_totals_are_alike(rules, a, b[..b.size - 1])
+    free_turn_changes_nothing(rules, b[..b.size - 1], y)
+  } else if not a.is_empty() or not b.is_empty() {
+    last_ranks_match(a, b)
+    x = a[a.size - 1]
+    y = b[b.size - 1]
+    if x.amount >= y.amount {
+      shorten_both(a, b)
+      same_totals_are_alike(rules, shortened(a, y), b[..b.size - 1])
+      restore_both(rules, a, b)
+    } else {
+      shorten_both(b, a)
+      same_totals_are_alike(rules, shortened(b, x), a[..a.size - 1])
+      restore_both(rules, b, a)
+    }
+  }
+}
+
+proof fn drop_last(turns: [Turn]) {
+  require are_in_order(turns), not turns.is_empty()
+
+  last = turns[turns.size - 1]
+  earlier = turns[..turns.size - 1]
+  claim are_in_order(earlier) and earlier + [last] == turns
+  claim every rank: Rank {
+    rank_total(earlier, rank)
+      == rank_total(turns, rank) - if rank == last.rank { last.amount.units } else { 0 }
+  }
+}
+
+proof fn last_ranks_match(a: [Turn], b: [Turn]) {
+  require are_in_order(a), are_in_order(b), not a.is_empty() or not b.is_empty()
+  require every rank: Rank { rank_total(a, rank) == rank_total(b, rank) }
+  require a.is_empty() or a[a.size - 1].amount > 0, b.is_empty() or b[b.size - 1].amount > 0
+
+  claim not a.is_empty() and not b.is_empty() and a[a.size - 1].rank == b[b.size - 1].rank
+
+  if a.last() is some(x) {
+    prove rank_total(a, x.rank) > 0
+    is_at_most_last(b, x.rank)
+  }
+
+  if b.last() is some(y) {
+    prove rank_total(b, y.rank) > 0
+    is_at_most_last(a, y.rank)
+  }
+}
+
+proof fn is_at_most_last(turns: [Turn], rank: Rank) {
+  require are_in_order(turns), rank_total(turns, rank) > 0
+
+  claim not turns.is_empty() and rank <= turns[turns.size - 1].rank
+
+  prove any turn in turns { turn.rank == rank }
+}
+
+spec fn ends_with_more(a: [Turn], b: [Turn]) -> Bool {
+  a.last() is some(x) and b.last() is some(y) and x.rank == y.rank and x.amount >= y.amount
+}
+
+spec fn less(turn: Turn, piece: Turn) -> Turn {
+  Turn { ..turn, amount: max(turn.amount - piece.amount, 0) }
+}
+
+// The turns, with a piece's amount taken off the last one.
+spec fn shortened(turns: [Turn], piece: Turn) -> [Turn] {
+  last = turns.last() else return []
+  turns[..turns.size - 1] + [less(last, piece)]
+}
+
+proof fn shorten_both(a: [Turn], b: [Turn]) {
+  require are_in_order(a), are_in_order(b), ends_with_more(a, b)
+  require every rank: Rank { rank_total(a, rank) == rank_total(b, rank) }
+
+  short = shortened(a, b[b.size - 1])
+  claim are_in_order(short) and are_in_order(b[..b.size - 1])
+  claim every rank: Rank { rank_total(short, rank) == rank_total(b[..b.size - 1], rank) }
+
+  drop_last(a)
+  drop_last(b)
+  prove every at in 0..a.size { short[at].rank == a[at].rank }
+}
+
+proof fn restore_both(rules: Rules, a: [Turn], b: [Turn]) {
+  require ends_with_more(a, b), are_alike(rules, shortened(a, b[b.size - 1]), b[..b.size - 1])
+
+  claim are_alike(rules, a, b)
+
+  x = a[a.size - 1]
+  y = b[b.size - 1]
+  prove a[..a.size - 1] + [x] == a and b[..b.size - 1] + [y] == b
+  same_turn_keeps_alike(rules, shortened(a, y), b[..b.size - 1], y, y)
+  pieces_are_like_the_whole(rules, a[..a.size - 1], less(x, y), y, x)
+}
