@@ -53,14 +53,19 @@ pub spec fn follows_turns(verdicts: [ReportVerdict], rules: Rules, turns: [Turn]
 }
 
 // Every receipt comes back, with each cent of it and of its lines allowed, refused or pending.
+// A receipt's parts are those of its lines, and a report's are those of its receipts.
 pub spec fn ReportVerdict.accounts_for(self, report: Report) -> Bool {
-  @receipts.size == report.receipts.size
+  @employee == report.employee
+    and @parts.is_sum_of(@receipts.map(receipt => receipt.parts))
+    and @receipts.size == report.receipts.size
     and every at, receipt in report.receipts { @receipts[at].accounts_for(receipt) }
 }
 
 pub spec fn ReceiptVerdict.accounts_for(self, receipt: Receipt) -> Bool {
   @id == receipt.id
+    and @total == receipt.total
     and @parts.add_up_to(receipt.total)
+    and @parts.is_sum_of(@lines.map(line => line.parts))
     and @lines.size == receipt.lines.size
     and every at, line in receipt.lines { @lines[at].parts.add_up_to(line.amount) }
 }
@@ -79,7 +84,12 @@ fn report_verdict(reports: [Report], report_at: Size, judged: Judged) -> ReportV
   receipts =
     List.filled_by(report.receipts.size, at => receipt_verdict(reports, report_at, at, judged))
   var parts = Parts {}
-  for receipt in receipts { parts = parts.plus(receipt.parts) }
+  for at, receipt in receipts {
+    invariant parts.is_sum_of(receipts[..at].map(done => done.parts))
+
+    parts = parts.plus(receipt.parts)
+  }
+
   ReportVerdict { employee: report.employee, parts, receipts }
 }
 
@@ -103,6 +113,7 @@ fn receipt_verdict(
   var lines = List<LineVerdict>(), parts = Parts {}
   for at in 0..receipt.lines.size {
     invariant parts.add_up_to(receipt.lines[..at].sum(done => done.amount))
+    invariant parts.is_sum_of(lines.map(line => line.parts))
     invariant every line in 0..at {
       judged.get(Position { report: report_at, receipt: receipt_at, line }) == lines[line]
     }

@@ -8,13 +8,17 @@ import ./money { Money, Tally }
 import ./policy { Evidence, Period, Policy, Rules }
 import ./report { Report }
 import ./turns { Position, Rank, Turn, are_in_order, has_each_line_once, turns_for }
-import ./verdicts { Case, Excused, LineVerdict, excuse, judge_line, part_under, payable_part }
+import ./verdicts {
+  Case, Excused, LineVerdict, excuse, judge_line, part_under, payable_part, verdict_for,
+}
 
 // The verdict gives each seat its share, and pays just what's owed.
 pub spec fn is_due(verdict: LineVerdict, rules: Rules, earlier: [Turn], turn: Turn) -> Bool {
   seats = turn.rank.charge.seats
   payable = owed_for_line(rules, earlier, turn)
   verdict.amount == turn.amount
+    and verdict.verdict
+      == verdict_for(rules.forbids(turn.rank.charge.category), verdict.parts, turn.rank.is_waiting)
     and verdict.parts.add_up_to(turn.amount)
     and verdict.parts.allowed.units == (if turn.rank.is_waiting { 0 } else { payable })
     and verdict.parts.pending.units == (if turn.rank.is_waiting { payable } else { 0 })

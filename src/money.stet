@@ -8,6 +8,12 @@ pub data Parts { allowed: Money = 0, refused: Money = 0, pending: Money = 0 }
 
 pub spec fn Parts.add_up_to(self, total: Money) -> Bool { @allowed + @refused + @pending == total }
 
+pub spec fn Parts.is_sum_of(self, all: [Parts]) -> Bool {
+  @allowed == all.sum(parts => parts.allowed)
+    and @refused == all.sum(parts => parts.refused)
+    and @pending == all.sum(parts => parts.pending)
+}
+
 pub fn Parts.plus(self, other: Parts) -> Parts {
   Parts {
     allowed: @allowed + other.allowed,

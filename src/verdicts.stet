@@ -158,6 +158,9 @@ pub fn judge_line(policy: Policy, case: Case, shares: [Share]) -> LineVerdict {
   // No evidence or approval gets a forbidden line paid.
   claim if policy.ban_on(case.charge.category) is not none { result.parts.refused == result.amount }
 
+  claim result.verdict
+    == verdict_for(policy.rules.forbids(case.charge.category), result.parts, not is_complete)
+
   judged = shares.map(share => JudgedShare {
     person: share.seat.person,
     day: share.seat.day,
@@ -175,6 +178,13 @@ pub fn judge_line(policy: Policy, case: Case, shares: [Share]) -> LineVerdict {
   }
 
   findings = findings_on(policy, case, shares, unmet)
+  prove every at, share in shares {
+    judged[at].covered.units == payable_part(policy.rules, case, share)
+      and judged[at].covered <= share.amount
+  }
+
+  prove (covered < amount)
+    == any share in shares { payable_part(policy.rules, case, share) < share.amount.units }
   LineVerdict {
     description: case.description,
     category: case.charge.category,
@@ -188,7 +198,19 @@ pub fn judge_line(policy: Policy, case: Case, shares: [Share]) -> LineVerdict {
   }
 }
 
-pub fn covered_part(policy: Policy, case: Case, share: Share) -> Money {
+pub spec fn verdict_for(is_forbidden: Bool, parts: Parts, is_waiting: Bool) -> Verdict {
+  if is_forbidden {
+    :forbidden
+  } else if parts.refused > 0 {
+    :over_limit
+  } else if is_waiting {
+    :awaiting_evidence
+  } else {
+    :allowed
+  }
+}
+
+fn covered_part(policy: Policy, case: Case, share: Share) -> Money {
   claim result <= share.amount
   claim result.units == payable_part(policy.rules, case, share)
 
@@ -260,35 +282,57 @@ fn used_of(limit: Limit, share: Share, case: Case) -> Amount {
 }
 
 fn findings_on(policy: Policy, case: Case, shares: [Share], unmet: [Demand]) -> List<Finding> {
+  spec is_forbidden = policy.rules.forbids(case.charge.category)
+  spec is_over = any share in shares {
+    payable_part(policy.rules, case, share) < share.amount.units
+  }
+
+  claim result.any(finding => finding is :forbidden(_)) == is_forbidden
+  claim is_forbidden or result.any(finding => finding is :over_limit(_)) == is_over
+  claim is_forbidden or result.is_empty() == (unmet.is_empty() and not is_over)
+
   if policy.ban_on(case.charge.category) is some(ban) { return [:forbidden(ban)] }
   var findings = List<Finding>()
-  for share in shares {
-    for limit in limits_for(policy, case, share.seat.person) {
-      excess = share.amount - room_under(limit, share, case)
-      if excess <= 0 or is_waived(limit, case.evidence) { continue }
-      overage = Overage {
-        limit,
-        person: share.seat.person,
-        day: share.seat.day,
-        already_spent: used_of(limit, share, case),
-        excess,
-      }
+  for at, share in shares {
+    invariant every finding in findings { finding is :over_limit(_) }
+    invariant findings.is_empty()
+      == every done in shares[..at] { payable_part(policy.rules, case, done) == done.amount.units }
 
-      findings.push(:over_limit(overage))
-    }
+    for overage in overages(policy, case, share) { findings.push(:over_limit(overage)) }
   }
 
   // These are listed even if the limits leave nothing pending, so that an approval isn't followed
   // by a new request.
-  for demand in unmet { findings.push(:awaiting_evidence(demand)) }
+  findings.append(unmet.map(demand => Finding.awaiting_evidence(demand)))
+  prove findings.any(finding => finding is :over_limit(_)) == is_over
   if not findings.is_empty() { findings.append(limits_at_risk(policy, case, shares)) }
   findings
+}
+
+fn overages(policy: Policy, case: Case, share: Share) -> List<Overage> {
+  claim if not policy.rules.forbids(case.charge.category) {
+    result.is_empty() == (payable_part(policy.rules, case, share) == share.amount.units)
+  }
+
+  limits_for(policy, case, share.seat.person).filter_map(limit => {
+    excess = share.amount - room_under(limit, share, case)
+    if excess <= 0 or is_waived(limit, case.evidence) { return none }
+    Overage {
+      limit,
+      person: share.seat.person,
+      day: share.seat.day,
+      already_spent: used_of(limit, share, case),
+      excess,
+    }
+  })
 }
 
 // New evidence can move a line ahead of an approved piece of its purchase, which deals its odd
 // cents to other seats. Passing any other piece frees room for that cent, but an approved one took
 // none.
 fn limits_at_risk(policy: Policy, case: Case, shares: [Share]) -> List<Finding> {
+  claim every finding in result { finding is :no_cent_to_spare(_) }
+
   var findings = List<Finding>()
   if shares.size == 1 { return findings }
   for share in shares {
@@ -306,6 +350,17 @@ fn limits_at_risk(policy: Policy, case: Case, shares: [Share]) -> List<Finding> 
 }
 
 fn worst_verdict(findings: [Finding]) -> Verdict {
+  claim result
+    == if findings.any(finding => finding is :forbidden(_)) {
+      :forbidden
+    } else if findings.any(finding => finding is :over_limit(_)) {
+      :over_limit
+    } else if findings.is_empty() {
+      :allowed
+    } else {
+      :awaiting_evidence
+    }
+
   findings.map(finding => finding.verdict()).max_by(verdict => Int(verdict)) else :allowed
 }
 
