@@ -104,6 +104,14 @@ fn involved(payer: Name, charge: Charge) -> List<Name> {
   claim every person: Name { result.has(person) == is_involved(person, payer, charge) }
 
   var people = Set.of([payer])
-  for seat in charge.seats { people.add(seat.person) }
+  for at, seat in charge.seats {
+    invariant every person: Name {
+      people.has(person)
+        == (person == payer or any done in charge.seats[..at] { done.person == person })
+    }
+
+    people.add(seat.person)
+  }
+
   people.keys()
 }
