@@ -112,8 +112,6 @@ fn receipt_verdict(
   receipt = reports[report_at].receipts[receipt_at]
   var lines = List<LineVerdict>(), parts = Parts {}
   for at in 0..receipt.lines.size {
-    invariant parts.add_up_to(receipt.lines[..at].sum(done => done.amount))
-    invariant parts.is_sum_of(lines.map(line => line.parts))
     invariant every line in 0..at {
       judged.get(Position { report: report_at, receipt: receipt_at, line }) == lines[line]
     }

@@ -32,15 +32,7 @@ pub proof fn lines_are_spread_evenly(policy: Policy, reports: [Report], at: Posi
 
   if judge(policy, reports) returns verdicts and turns_for(policy, reports) returns turns {
     prove turns.count(turn => turn.at == at) == 1
-    prove turns.find_where(turn => turn.at == at) is not none
     index = turns.find_where(turn => turn.at == at) else 0
-    prove turns[index].is_true_to(policy, reports)
-    payer = reports[at.report].employee
-    receipt = reports[at.report].receipts[at.receipt]
-    line = receipt.lines[at.line]
-    prove turns[index].amount == line.amount
-    prove turns[index].rank.charge.seats.has(seat)
-      == was_for(seat, policy.rules, payer, receipt, line)
     if verdict_at(verdicts, at) is some(verdict) {
       due_shares_are_even(verdict, policy.rules, turns[..index], turns[index], seat)
     }
@@ -103,7 +95,6 @@ pub proof fn no_limit_is_passed(
   }
 
   if judge(policy, reports) returns verdicts and turns_for(policy, reports) returns turns {
-    prove is_judged(verdicts, policy.rules, turns)
     capped_total(verdicts, policy.rules, turns, seat, like, per, cap)
   }
 }

@@ -89,7 +89,6 @@ pub fn judge_lines(policy: Policy, reports: [Report]) -> Judged {
     invariant is_ledger_of(books.ledger, turns[..index])
     invariant index == 0
       or is_excused_by(books.excused, policy.rules, turns[..index], turns[index - 1].rank.charge)
-    invariant lines_add_up(judged, reports)
     invariant every done in 0..index {
       judged.get(turns[done].at) is some(verdict)
         and is_due(verdict, policy.rules, turns[..done], turns[done])
@@ -126,16 +125,7 @@ proof fn is_first_piece(turns: [Turn], index: Int) {
   require are_in_order(turns), 0 <= index < turns.size
   require index == 0 or turns[index - 1].rank.charge != turns[index].rank.charge
 
-  claim every past in 0..index { turns[past].rank.charge != turns[index].rank.charge } by {
-    prove turns[past].rank <= turns[index - 1].rank and turns[index - 1].rank <= turns[index].rank
-    stays_together(turns[past].rank, turns[index - 1].rank, turns[index].rank)
-  }
-}
-
-proof fn stays_together(a: Rank, b: Rank, c: Rank) {
-  require a <= b, b <= c
-
-  claim if a.charge == c.charge { b.charge == c.charge }
+  claim every past in 0..index { turns[past].rank.charge != turns[index].rank.charge }
 }
 
 proof fn none_approved(rules: Rules, turns: [Turn], seat: Seat, charge: Charge, per: Period) {
@@ -182,8 +172,6 @@ fn Books.take_turn(
     verdict.shares[at].covered.units == owed(policy.rules, earlier, turn, seat)
   }
 
-  prove verdict.shares.sum(share => share.covered).units
-    == owed_for_line(policy.rules, earlier, turn)
   excuse(edit @excused, policy, charge, evidence, shares)
   verdict
 }

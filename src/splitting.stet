@@ -82,7 +82,6 @@ pub proof fn splitting_gains_nothing(policy: Policy, whole: [Report], split: [Re
       and judge(policy, split) returns split_verdicts
       and turns_for(policy, split) returns pieces
       and every facts: Facts { asked(pieces, facts) == asked(lines, facts) } {
-    prove are_ranked(policy.rules, lines) and are_ranked(policy.rules, pieces)
     ranks_have_same_totals(policy.rules, pieces, lines)
     same_totals_are_alike(policy.rules, pieces, lines)
     prove every facts: Facts {

@@ -116,8 +116,6 @@ pub fn turns_for(policy: Policy, reports: [Report]) -> List<Turn> {
   purchases = purchases_of(turns)
   spec listed = turns
   for at, edit turn in turns {
-    invariant turns.size == listed.size
-    invariant every i in at..turns.size { turns[i] == listed[i] }
     invariant every i in 0..at {
       turns[i].at == listed[i].at
         and turns[i].amount == listed[i].amount

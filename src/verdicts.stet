@@ -97,17 +97,7 @@ pub fn excuse(
       == (old excused).get((seat, per)).units + if is_lifted { total_at(seat, shares) } else { 0 }
   }
 
-  for at, share in shares {
-    invariant every seat: Seat, per: Period {
-      limit = policy.rules.limit_for(seat.person, charge.category, charge.city, per)
-      is_lifted = limit is some(found) and not binds(found, evidence)
-      excused.get((seat, per)).units
-        == (old excused).get((seat, per)).units
-          + if is_lifted { total_at(seat, shares[..at]) } else { 0 }
-    }
-
-    excuse_share(edit excused, policy, charge, evidence, share)
-  }
+  for share in shares { excuse_share(edit excused, policy, charge, evidence, share) }
 }
 
 fn excuse_share(

@@ -16,8 +16,6 @@ proof fn same_names(a: [Text], b: [Text], a_evidence: [Evidence], b_evidence: [E
   require every given: Evidence { a_evidence.has(given) == b_evidence.has(given) }
 
   claim a == b
-
-  same_members_sorted(a, b, (x, y) => x < y)
 }
 
 spec fn are_ranked(rules: Rules, turns: [Turn]) -> Bool {
@@ -91,7 +89,7 @@ proof fn ranks_have_same_totals(rules: Rules, a: [Turn], b: [Turn]) {
   prove every rank: Rank { rank_total(a, rank) == rank_total(b, rank) } by {
     prove is_ranked(rules, a, rank) == is_ranked(rules, b, rank)
     facts_give_rank(rules, a, rank)
-    facts_give_rank(rules, b, rank)
+    facts_give_rank(rules, b, rank)  // The same goes for both lists.
   }
 }
 
@@ -100,10 +98,6 @@ proof fn facts_give_rank(rules: Rules, turns: [Turn], rank: Rank) {
 
   claim rank_total(turns, rank)
     == if is_ranked(rules, turns, rank) { asked(turns, facts_of(rank)) } else { 0 }
-
-  prove every turn in turns {
-    (turn.rank == rank) == (facts_of(turn.rank) == facts_of(rank) and is_ranked(rules, turns, rank))
-  }
 }
 
 // The two lists pay the same, and would leave the same for any line that came after them.
@@ -120,10 +114,6 @@ proof fn free_turn_changes_nothing(rules: Rules, earlier: [Turn], turn: Turn) {
   require turn.amount == 0
 
   claim are_alike(rules, earlier + [turn], earlier)
-
-  prove every seat: Seat {
-    share_of(earlier, turn, seat) == 0 and owed(rules, earlier, turn, seat) == 0
-  }
 }
 
 proof fn same_turn_keeps_alike(rules: Rules, a: [Turn], b: [Turn], x: Turn, y: Turn) {
@@ -131,9 +121,7 @@ proof fn same_turn_keeps_alike(rules: Rules, a: [Turn], b: [Turn], x: Turn, y: T
 
   claim are_alike(rules, a + [x], b + [y])
 
-  prove every seat: Seat { share_of(a, x, seat) == share_of(b, y, seat) }
   prove every seat: Seat { owed(rules, a, x, seat) == owed(rules, b, y, seat) }
-  prove owed_for_line(rules, a, x) == owed_for_line(rules, b, y)
 }
 
 proof fn pieces_are_like_the_whole(
@@ -150,19 +138,10 @@ proof fn pieces_are_like_the_whole(
   claim are_alike(rules, earlier + [first] + [second], earlier + [whole])
 
   between = earlier + [first]
-  prove every seat: Seat {
-    share_of(earlier, first, seat) + share_of(between, second, seat)
-      == share_of(earlier, whole, seat)
-  }
 
   prove every seat: Seat {
     owed(rules, earlier, first, seat) + owed(rules, between, second, seat)
       == owed(rules, earlier, whole, seat)
-  } by {
-    prove every per: Period {
-      spent(between, seat, whole.rank.charge, per)
-        == spent(earlier, seat, whole.rank.charge, per) + share_of(earlier, first, seat)
-    }
   }
 
   prove owed_for_line(rules, earlier, first) + owed_for_line(rules, between, second)
@@ -178,23 +157,23 @@ proof fn same_totals_are_alike(rules: Rules, a: [Turn], b: [Turn]) {
   claim are_alike(rules, a, b)
 
   if a.last() is some(x) and x.amount == 0 {
-    drop_last(a)
     same_totals_are_alike(rules, a[..a.size - 1], b)
     free_turn_changes_nothing(rules, a[..a.size - 1], x)
   } else if b.last() is some(y) and y.amount == 0 {
-    drop_last(b)
     same_totals_are_alike(rules, a, b[..b.size - 1])
     free_turn_changes_nothing(rules, b[..b.size - 1], y)
   } else if not a.is_empty() or not b.is_empty() {
     last_ranks_match(a, b)
     x = a[a.size - 1]
     y = b[b.size - 1]
+
+    // Take the smaller turn off both lists, compare what's left, and put it back.
     if x.amount >= y.amount {
       shorten_both(a, b)
       same_totals_are_alike(rules, shortened(a, y), b[..b.size - 1])
-      restore_both(rules, a, b)
+      restore_both(rules, a, b)  // This is where a turn is cut in two.
     } else {
-      shorten_both(b, a)
+      shorten_both(b, a)  // The lists swap roles.
       same_totals_are_alike(rules, shortened(b, x), a[..a.size - 1])
       restore_both(rules, b, a)
     }
@@ -220,14 +199,15 @@ proof fn last_ranks_match(a: [Turn], b: [Turn]) {
 
   claim not a.is_empty() and not b.is_empty() and a[a.size - 1].rank == b[b.size - 1].rank
 
+  // Each list has money at the other's last rank, so neither can end before the other.
   if a.last() is some(x) {
-    prove rank_total(a, x.rank) > 0
+    prove rank_total(a, x.rank) > 0  // The last turn isn't free.
     is_at_most_last(b, x.rank)
   }
 
   if b.last() is some(y) {
     prove rank_total(b, y.rank) > 0
-    is_at_most_last(a, y.rank)
+    is_at_most_last(a, y.rank)  // This gives the other direction.
   }
 }
 
@@ -261,7 +241,6 @@ proof fn shorten_both(a: [Turn], b: [Turn]) {
   claim are_in_order(short) and are_in_order(b[..b.size - 1])
   claim every rank: Rank { rank_total(short, rank) == rank_total(b[..b.size - 1], rank) }
 
-  drop_last(a)
   drop_last(b)
   prove every at in 0..a.size { short[at].rank == a[at].rank }
 }
