@@ -99,8 +99,8 @@ pub proof fn no_limit_is_passed(
   }
 }
 
-// A share that isn't forbidden is covered in full, unless its seat's shares come to more than one
-// of its limits.
+// A share that isn't forbidden is covered in full, unless all the shares at its seat together pass
+// a limit that the line has no approval for.
 pub proof fn nothing_is_refused_without_cause(policy: Policy, reports: [Report], seat: Seat) {
   claim if judge(policy, reports) returns verdicts and turns_for(policy, reports) returns turns {
     every turn in turns { has_cause(verdicts, policy.rules, turns, turn, seat) }

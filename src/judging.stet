@@ -1,8 +1,8 @@
 // Judges lines one after another, and keeps track of what the earlier ones have spent.
+part proofs/judging
+
 import ./charges { Charge, Seat }
-import ./entitlement {
-  approved, dealt, fitting, hand, is_lifted, owed, owed_for_line, share_of, spent,
-}
+import ./entitlement { approved, dealt, fitting, owed, owed_for_line, share_of, spent }
 import ./ledger { Ledger, Share, total_at }
 import ./money { Money, Tally }
 import ./policy { Evidence, Period, Policy, Rules }
@@ -113,25 +113,6 @@ pub fn judge_lines(policy: Policy, reports: [Report]) -> Judged {
   }
 
   judged
-}
-
-proof fn positions_differ(turns: [Turn], reports: [Report]) {
-  require has_each_line_once(turns, reports)
-
-  claim turns.all_distinct(turn => turn.at)
-}
-
-proof fn is_first_piece(turns: [Turn], index: Int) {
-  require are_in_order(turns), 0 <= index < turns.size
-  require index == 0 or turns[index - 1].rank.charge != turns[index].rank.charge
-
-  claim every past in 0..index { turns[past].rank.charge != turns[index].rank.charge }
-}
-
-proof fn none_approved(rules: Rules, turns: [Turn], seat: Seat, charge: Charge, per: Period) {
-  require every turn in turns { turn.rank.charge != charge }
-
-  claim approved(rules, turns, seat, charge, per) == 0
 }
 
 data Books { ledger: Ledger, excused: Excused }

@@ -52,7 +52,8 @@ const policy_in_cents = """
     "employees": [\{"name": "ann", "grade": "staff"}, \{"name": "eve", "grade": "executive"}],
     "limits": [
       \{"clause": "1", "category": "meals", "amount": 0.01, "approver": "manager"},
-      \{"clause": "2", "category": "meals", "grade": "executive", "amount": 0.02, "approver": "director"}
+      \{"clause": "2", "category": "meals", "grade": "executive", "amount": 0.02,
+        "approver": "director"}
     ],
     "unlisted": \{"clause": "3"},
     "thresholds": [\{"clause": "4", "above": 0.02, "needs": "receipt"}]

@@ -4,7 +4,7 @@ import ./money { Money }
 import ./names { Name }
 import ./policy { Evidence, Policy, Rules }
 import ./purchases { Demand, Purchase, Purchases, has_passed }
-import ./report { Line, Receipt, Report }
+import ./report { Report }
 
 pub data Position { report: Size, receipt: Size, line: Size }
 
@@ -172,42 +172,34 @@ fn listed_turns(policy: Policy, reports: [Report]) -> List<Turn> {
 
   var turns = List<Turn>()
   for report_at, report in reports {
-    invariant every at: Position {
-      turns.count(turn => turn.at == at)
-        == if at.is_in(reports) and at.report < report_at { 1 } else { 0 }
-    }
+    invariant has_lines_before(turns, reports, report_at, 0, 0)
 
     for receipt_at, receipt in report.receipts {
-      invariant every at: Position {
-        turns.count(turn => turn.at == at)
-          == if at.is_in(reports) and (at.report, at.receipt) < (report_at, receipt_at) {
-            1
-          } else {
-            0
-          }
-      }
+      invariant has_lines_before(turns, reports, report_at, receipt_at, 0)
 
       for line_at in 0..receipt.lines.size {
-        invariant every at: Position {
-          turns.count(turn => turn.at == at)
-            == if at.is_in(reports)
-                and (at.report, at.receipt, at.line) < (report_at, receipt_at, line_at) {
-                  1
-                } else {
-                  0
-                }
-        }
+        invariant has_lines_before(turns, reports, report_at, receipt_at, line_at)
 
-        turns.push(turn_at(policy, reports, Position {
-          report: report_at,
-          receipt: receipt_at,
-          line: line_at,
-        }))
+        at = Position { report: report_at, receipt: receipt_at, line: line_at }
+        turns.push(turn_at(policy, reports, at))
       }
     }
   }
 
   turns
+}
+
+spec fn has_lines_before(
+  turns: [Turn],
+  reports: [Report],
+  report: Int,
+  receipt: Int,
+  line: Int,
+) -> Bool {
+  every at: Position {
+    is_done = at.is_in(reports) and (at.report, at.receipt, at.line) < (report, receipt, line)
+    turns.count(turn => turn.at == at) == if is_done { 1 } else { 0 }
+  }
 }
 
 fn turn_at(policy: Policy, reports: [Report], at: Position) -> Turn {
