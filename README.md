@@ -64,14 +64,42 @@ the limits, but awaiting evidence). Its `verdict` is the worst that applies to a
 nothing would. src/verdicts.stet has the types.
 
 ## What's proved, and what's tested
-| Proved | Only tested |
-|-|-|
-| Every receipt comes back from `judge`, and its three parts add up to its total. So do each line's. | Reading, refusing and printing reports, and each report's grand total. |
-| Two pieces of a line, judged one after the other with the same facts and evidence, never get more allowed than the whole, whatever was spent before. | That pieces on other receipts or reports, or with the merchant spelled differently, are brought together. |
-| Everyone who's named at a meal gets a share, within a cent of an even one. A share adds to that person's spending for the day, and to nobody else's. | That the payer is the diner if none is named, and that all the reports use one ledger. |
-| A share is paid up to the room that's left under its limits, and past one only with that limit's approval. | Finding the limits, the order in which lines use them, and leaving a purchase's approved pieces out of what its other pieces have spent. |
-| A line whose ban was found is refused in full. None of a line is allowed while evidence that was demanded is missing. | Finding the bans and demands, the verdict and clauses that are shown, and that the listed evidence clears a line. |
+These are proved of what `judge` returns, for every policy and any reports:
 
-That no line is skipped is checked on every call. The tests include a plain model that's compared
-on generated reports, and a run of 40,000 receipts, which the program judges in about a second.
+- **Everything adds up.** Every receipt and line comes back, and its allowed, refused and pending
+  parts add up to its total. A receipt's parts are the sums of its lines', and a report's of its
+  receipts' (src/expenses.stet).
+- **Splitting gains nothing.** If two sets of reports ask for the same amounts on the same facts,
+  they're allowed the same, however those amounts are cut into lines, receipts and reports. A line's
+  facts are its payer, its receipt's date, merchant, city and evidence, its category, and its diners
+  or nights (src/splitting.stet).
+- **A meal counts against each diner, whoever paid.** A line has one share for each diner or night,
+  within a cent of an even one, and no others. Each share is covered up to the room that the same
+  person's earlier shares have left under their limits, in any report. An approved piece doesn't
+  count against the rest of its own purchase (src/entitlement.stet has the exact amount).
+- **No limit is passed without its approval.** On lines that lack it, what's covered for one person
+  never comes to more than their limit for a day or a purchase. That's the closest limit in the
+  policy, or zero if there's none. For a day in two cities, it's the higher of the two
+  (src/guarantees.stet, as are the next two).
+- **Nothing is refused without cause.** A share is only cut if it's forbidden, or if that person's
+  shares together pass a limit that the line has no approval for.
+- **Bans and thresholds hold.** A forbidden line is refused in full. None of a line is allowed while
+  its purchase, joined across all the reports, is above a threshold whose evidence its receipt
+  lacks. Otherwise none of it is pending.
+- **The verdict fits.** It's forbidden if the category is, or else over the limit if any is refused,
+  or else awaiting evidence if some is missing, or else allowed (src/judging.stet).
+
+The proofs are about calls that return, and start from a policy and reports that have been read.
+So these are only tested:
+
+- Reading and printing, which policies and reports are accepted or refused, and that nothing panics.
+- Which spellings are the same name or the same merchant.
+- That the evidence in `cleared_by` clears its line, and the clauses and findings that are shown.
+- That the order in which lines use a limit is the one in NOTES.md.
+
+That a receipt's lines add up to its total is checked at run time, as it's read or built.
+
+The tests generate reports and policies, with amounts on and beside each limit and threshold. They
+compare `judge` with a plain model, split the lines, and hand in the evidence that's asked for.
+A script runs 40,000 receipts, which the program judges in about a second.
 NOTES.md has the choices that were made where the specification is silent.
