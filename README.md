@@ -79,8 +79,8 @@ These are proved of what `judge` returns, for every policy and any reports:
   count against the rest of its own purchase (src/entitlement.stet has the exact amount).
 - **No limit is passed without its approval.** On lines that lack it, what's covered for one person
   never comes to more than their limit for a day or a purchase. That's the closest limit in the
-  policy, or zero if there's none. For a day in two cities, it's the higher of the two
-  (src/guarantees.stet, as are the next two).
+  policy, or zero a day if no limit of either kind applies. For a day in two cities, it's the higher
+  of the two (src/guarantees.stet, as are the next two).
 - **Nothing is refused without cause.** A share is only cut if it's forbidden, or if that person's
   shares together pass a limit that the line has no approval for.
 - **Bans and thresholds hold.** A forbidden line is refused in full. None of a line is allowed while
