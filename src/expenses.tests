@@ -62,6 +62,31 @@ test "a purchase in two receipts meets the limit and the thresholds of the whole
     == [:receipt, Evidence.approval(Name("it desk"))]
 }
 
+// Ann buys equipment for 140.00 from each, on one day. One purchase may only come to 200.00.
+fn two_shops(first: Str, second: Str) -> Parts {
+  receipts = [
+    bill("1", first, [item("equipment", 140)]),
+    bill("2", second, [item("equipment", 140)]),
+  ]
+  parts_of([paid_by("ann", receipts.map(receipt => with_receipt(receipt)))])[0]
+}
+
+test "a till that prints plain capitals doesn't split a purchase" {
+  (typed, printed) = each(
+    ("Føtex", "FOTEX"),
+    ("Łódź Tech", "LODZ TECH"),
+    ("Điện Máy Xanh", "DIEN MAY XANH"),
+    ("Kırtasiye", "KIRTASIYE"),
+    ("Hawaiʻi Audio", "HAWAI'I AUDIO"),
+  )
+  expect two_shops(typed, printed) == Parts { pending: 200, refused: 80 }
+}
+
+test "merchants whose names differ by a vowel or a consonant aren't joined" {
+  (first, second) = each(("काका", "कोको"), ("ร้านปู", "ร้านปี"), ("パンダ", "バンダ"))
+  expect two_shops(first, second) == Parts { allowed: 280 }
+}
+
 test "a piece that's moved to the top of a report doesn't jump the queue" {
   lunch = meal("L", "Bistro", 40)
   verdicts =
