@@ -1,0 +1,43 @@
+// Tries every character of a kind, since a few samples only speak for their own language.
+
+// The characters that \p{property} matches in a regular expression.
+fn chars_with(property: Str) -> List<Char> {
+  bounds = unicode.property_ranges(property) else panic("no such property")
+  var chars = List<Char>()
+  for range in bounds.chunks(2) {
+    for code in range[0]..=range[1] { chars.push(Char.of(u32(code)) else panic("not a character")) }
+  }
+
+  chars
+}
+
+// The letters whose key changes with their case.
+fn case_sensitive_letters(key: fn(Str) -> Text) -> List<Char> {
+  chars_with("Cased_Letter")
+    .filter(c => key("{c}") != key(unicode.upper("{c}")) or key("{c}") != key(unicode.lower("{c}")))
+}
+
+test "case never tells merchants apart" { expect case_sensitive_letters(merchant_key) == [] }
+
+test "spaces, punctuation and what can't be seen never tell merchants apart" {
+  chars = chars_with(each("White_Space", "Punctuation", "Default_Ignorable_Code_Point"))
+  expect chars.filter(c => merchant_key("a{c}b") != "ab") == []
+}
+
+test "every accented letter of Europe and Vietnam is a plain one in a merchant's name" {
+  letters = chars_with("Latin").filter(c => c is 'À'..='ž' | 'Ș'..='ț' | 'Ạ'..='ỹ')
+
+  // These are letters in their own right.
+  expect letters.filter(c => not merchant_key("{c}").is_ascii()) == ['Þ', 'þ', 'ĸ', 'Ŋ', 'ŋ']
+}
+
+test "every letter and vowel sign of these scripts tells merchants apart" {
+  alphabetic = Set.of(chars_with("Alphabetic"))
+  chars = chars_with(each("Devanagari", "Bengali", "Tamil", "Thai", "Khmer", "Myanmar"))
+  expect chars.filter(c => alphabetic.has(c) and merchant_key("a{c}") == "a") == []
+}
+
+test "no two kana are the same in a merchant's name" {
+  kana = chars_with("Katakana").filter(c => c is 'ァ'..='ヺ')
+  expect Set.of(kana.map(c => merchant_key("{c}"))).size == kana.size
+}
