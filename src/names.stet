@@ -1,4 +1,5 @@
 // Names as people type them. A rule that compared spellings could be dodged with another spelling.
+import text_search
 import unicode
 
 // A person, city, grade, category or approver, without regard to case or spacing.
@@ -22,14 +23,20 @@ pub Name is FromText {
 // For a name that's known not to be blank. Use `read` for one from outside.
 pub fn Name.new(text: Str) -> Name { Name.read(text) else panic("a name can't be blank") }
 
-// Tills print one merchant's name in many ways, so this keeps only its letters and digits.
+// Tills print one merchant's name in many ways, so this keeps only what spells it, without accents.
 pub fn merchant_key(merchant: Str) -> Text {
   var key = ""
-  for c in unicode.fold_full(unicode.nfkd(merchant)).chars {
-    if unicode.is_letter(c) or unicode.is_digit(c) { key.push_char(c) }
+  for c in text_search.fold(unicode.fold_full(unicode.nfkd(merchant))).chars {
+    if is_spelling(c) { key.push_char(c) }
   }
 
   key
+}
+
+// A mark that's left once the accents are gone is a vowel or a consonant, as in Hindi or Japanese.
+fn is_spelling(c: Char) -> Bool {
+  is_mark = unicode.category(c) is :nonspacing_mark | :spacing_mark
+  (unicode.is_letter(c) or unicode.is_digit(c) or is_mark) and not unicode.is_default_ignorable(c)
 }
 
 expect Name(" New\u{a0} YORK ") == Name("new york")

@@ -27,8 +27,8 @@ test "spaces, punctuation and what can't be seen never tell merchants apart" {
 test "every accented letter of Europe and Vietnam is a plain one in a merchant's name" {
   letters = chars_with("Latin").filter(c => c is 'À'..='ž' | 'Ș'..='ț' | 'Ạ'..='ỹ')
 
-  // These are letters in their own right.
-  expect letters.filter(c => not merchant_key("{c}").is_ascii()) == ['Þ', 'þ', 'ĸ', 'Ŋ', 'ŋ']
+  // Thorn is a letter in its own right.
+  expect letters.filter(c => not merchant_key("{c}").is_ascii()) == ['Þ', 'þ']
 }
 
 test "every letter and vowel sign of these scripts tells merchants apart" {
