@@ -1,7 +1,8 @@
 import ./policy { Evidence }
 import ./report { Line }
-import ./samples { bill, hotel_bill, item, march, paid_by, people, sample_policy }
+import ./samples { bill, hotel_bill, item, march, paid_by, people, policy_json, sample_policy }
 import ./statement { statement }
+import ./validation { InvalidReport }
 
 fn with_receipt(receipt: Receipt) -> Receipt { Receipt { ..receipt, evidence: [:receipt] } }
 
@@ -85,6 +86,27 @@ test "a till that prints plain capitals doesn't split a purchase" {
 test "merchants whose names differ by a vowel or a consonant aren't joined" {
   (first, second) = each(("काका", "कोको"), ("ร้านปู", "ร้านปี"), ("パンダ", "バンダ"))
   expect two_shops(first, second) == Parts { allowed: 280 }
+}
+
+test "a character that can't be seen doesn't get around a ban" {
+  evidence: List<Evidence> = [:receipt, :approval(Name("director"))]
+  wine = Receipt { ..bill("1", "Bar", [item("alco\u{ad}hol", 60)]), evidence }
+  expect parts_of([paid_by("ann", [wine])]) == [Parts { refused: 60 }]
+}
+
+test "a character that can't be seen doesn't make an employee a guest" {
+  dinner = Receipt { ..meal("1", "Bistro", 60), guests: people("bob\u{200b}") }
+  expect parts_of([paid_by("ann", [dinner])]) fails InvalidReport {
+    problem: :guest_is_employee(_),
+    ..,
+  }
+}
+
+test "a Turkish city has its limit in capitals too" {
+  (listed, printed) = each(("İzmir", "İZMİR"), ("İzmir", "izmir"), ("Diyarbakır", "DİYARBAKIR"))
+  policy = Policy.from_json(policy_json.replace("London", listed))
+  dinner = Receipt { ..meal("1", "Bistro", 75), city: Name(printed) }
+  expect judge(policy, [paid_by("ann", [dinner])])[0].parts == Parts { allowed: 75 }
 }
 
 test "a piece that's moved to the top of a report doesn't jump the queue" {
