@@ -41,3 +41,16 @@ test "no two kana are the same in a merchant's name" {
   kana = chars_with("Katakana").filter(c => c is 'ァ'..='ヺ')
   expect Set.of(kana.map(c => merchant_key("{c}"))).size == kana.size
 }
+
+test "case never tells names apart" {
+  expect case_sensitive_letters(text => Name(text).key) == []
+
+  // Turkish pairs these differently from every other language.
+  expect Name("İ") == Name("i") and Name("I") == Name("ı")
+}
+
+test "what can't be seen never tells names apart, and isn't a name" {
+  invisible = chars_with("Default_Ignorable_Code_Point")
+  expect invisible.filter(c => Name("{c}zoe{c}\u{308} {c} li{c}") != Name("Zoë Li")) == []
+  expect invisible.filter(c => Name.read("{c}") is not none) == []
+}
