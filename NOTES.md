@@ -42,3 +42,4 @@ SPEC.md is silent on these. Each has the answer that the program gives today.
 - A category that's forbidden stays forbidden even if it has a limit too.
 - A category that's listed for both meals and rooms is spread over its diners.
 - A diner who is named twice counts once.
+- The Turkish İ and ı both count as i in a name, and are printed as i.

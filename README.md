@@ -41,7 +41,8 @@ a `category`, an `amount` and perhaps a `description`. A receipt may also have:
 | `guests` | The names of the other diners. |
 | `stay` | A hotel's `check_in` and `check_out`. Its lines may have their own `date`, `attendees` and `guests`. With no date, a room is spread over all the nights, and an extra counts on the bill's date. |
 
-Names ignore case and extra spaces. A merchant's name also ignores accents, spaces and punctuation.
+Names ignore case, extra spaces and invisible characters. A merchant's name also ignores accents,
+spaces and punctuation.
 
 ## The library
 ```stet

@@ -2,7 +2,7 @@
 import text_search
 import unicode
 
-// A person, city, grade, category or approver, without regard to case or spacing.
+// A person, city, grade, category or approver, without regard to case, spacing or what's invisible.
 pub type Name { pub readonly key: Text }
 
 pub Name is Ordered
@@ -15,9 +15,24 @@ pub Name is FromText {
   misfit = "must be a name that isn't blank"
 
   fn read(text: Str) -> Name? {
-    key = unicode.words(unicode.name_key(text)).join(" ")
+    key = unicode.words(unicode.name_key(with_plain_i(visible(text)))).join(" ")
     if key.is_empty() { none } else { Name { key } }
   }
+}
+
+// Pasted text can hold soft hyphens and direction marks, which nobody who checks it would see.
+fn visible(text: Str) -> Text {
+  var seen = ""
+  for c in text.chars {
+    if not unicode.is_default_ignorable(c) { seen.push_char(c) }
+  }
+
+  seen
+}
+
+// Turkish pairs İ with i and I with ı, so case can only be ignored if all four are one letter.
+fn with_plain_i(text: Str) -> Text {
+  unicode.lower(unicode.nfc(text)).replace("ı", "i").replace("i\u{307}", "i")
 }
 
 // For a name that's known not to be blank. Use `read` for one from outside.
@@ -26,7 +41,7 @@ pub fn Name.new(text: Str) -> Name { Name.read(text) else panic("a name can't be
 // Tills print one merchant's name in many ways, so this keeps only what spells it, without accents.
 pub fn merchant_key(merchant: Str) -> Text {
   var key = ""
-  for c in text_search.fold(unicode.fold_full(unicode.nfkd(merchant))).chars {
+  for c in text_search.fold(unicode.fold_full(unicode.nfkd(visible(merchant)))).chars {
     if is_spelling(c) { key.push_char(c) }
   }
 
@@ -36,7 +51,7 @@ pub fn merchant_key(merchant: Str) -> Text {
 // A mark that's left once the accents are gone is a vowel or a consonant, as in Hindi or Japanese.
 fn is_spelling(c: Char) -> Bool {
   is_mark = unicode.category(c) is :nonspacing_mark | :spacing_mark
-  (unicode.is_letter(c) or unicode.is_digit(c) or is_mark) and not unicode.is_default_ignorable(c)
+  unicode.is_letter(c) or unicode.is_digit(c) or is_mark
 }
 
 expect Name(" New\u{a0} YORK ") == Name("new york")
