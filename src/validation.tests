@@ -1,4 +1,5 @@
-import ./report { Line }
+import time { Date }
+import ./report { Line, Stay }
 import ./samples {
   bill, hotel_bill, item, march, paid_by, people, sample_policy, sample_policy_with,
 }
@@ -39,6 +40,13 @@ test "a hotel's lines fall within the stay" {
   expect refusal_of(hotel_bill("H", [Line { ..item("meals", 1), date: march(5) }])) == outside
   expect refusal_of(hotel_bill("H", [Line { ..item("lodging", 1), date: march(1) }])) == "accepted"
   expect refusal_of(hotel_bill("H", [Line { ..item("lodging", 1), date: march(4) }])) == outside
+}
+
+test "a stay with a mistyped or open-ended year is refused" {
+  check_out = Date.parse(each("2062-03-04", "9999-12-31")) else panic("not a date")
+  stay = Stay { check_in: march(1), check_out }
+  expect refusal_of(Receipt { ..hotel_bill("H", [item("lodging", 900)]), stay })
+    == "0: receipt H: the stay is longer than the policy's max_nights, which is 366"
 }
 
 test "the day of check-out has no night in any of the policy's room categories" {
