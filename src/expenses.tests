@@ -1,6 +1,8 @@
 import ./policy { Evidence }
-import ./report { Line }
-import ./samples { bill, hotel_bill, item, march, paid_by, people, policy_json, sample_policy }
+import ./report { Line, Stay }
+import ./samples {
+  bill, hotel_bill, item, march, paid_by, people, policy_json, sample_policy, sample_policy_with,
+}
 import ./statement { statement }
 import ./validation { InvalidReport }
 
@@ -44,6 +46,23 @@ test "a hotel bill is judged by its nights and its extras" {
     Parts { refused: 12 },
     Parts { allowed: 5, refused: 15 },
   ]
+}
+
+type Nights = Int where 1 <= it <= 1000
+
+test "a room is spread over as many nights as the policy takes, and never more" (
+  max_nights: Nights,
+  drawn: Nights,
+) {
+  nights = each(drawn, max_nights, max_nights + 1)
+  stay = Stay { check_in: march(1), check_out: march(1).plus_days(nights) else panic("too late") }
+  reports = [paid_by("ann", [Receipt { ..hotel_bill("H", [item("lodging", 900)]), stay }])]
+  policy = sample_policy_with("\"max_nights\": {max_nights}")
+  if nights <= max_nights {
+    expect judge(policy, reports)[0].receipts[0].lines[0].shares.size == nights
+  } else {
+    expect judge(policy, reports) fails InvalidReport { receipt: "H", .. }
+  }
 }
 
 test "a cheap night doesn't pay for a dear one" {

@@ -52,6 +52,7 @@ pub data Rules {
   thresholds: List<Threshold> = [],
   meal_categories: List<Name> = [Name("meals")],    // shared among those who ate
   room_categories: List<Name> = [Name("lodging")],  // spread over a stay's nights
+  max_nights: Size = 366,                           // the longest stay on one bill
 }
 
 pub Rules is Json
