@@ -28,6 +28,7 @@ See [examples/policy.json](examples/policy.json). The first three fields are req
 | `forbidden` | A `clause` and a `category` that's never paid. |
 | `thresholds` | A `clause` by which a purchase `above` an amount `needs` `"receipt"` or `{"approval": ROLE}`. It may be for one `category`. |
 | `meal_categories`, `room_categories` | What's spread over diners, and over nights. By default, `["meals"]` and `["lodging"]`. |
+| `max_nights` | The longest stay on one bill. A report with a longer one is invalid. By default, 366. |
 
 ## A report
 See [examples/ann.json](examples/ann.json). It has the `employee` who paid, and their `receipts`.

@@ -37,6 +37,8 @@ pub data Line {
 pub data Stay { check_in: Date, check_out: Date }
   where check_in < check_out, "must end after it begins"
 
+pub fn Stay.night_count(self) -> Int { @check_out.day_number() - @check_in.day_number() }
+
 pub Report is Json
 
 // An unknown field is refused, since a misspelled "attendees" would hide who ate.

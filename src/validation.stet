@@ -11,6 +11,7 @@ pub type Problem =
   | unknown_employee(Name)
   | guest_is_employee(Name)
   | outside_stay(line_number: Int)
+  | stay_too_long(max_nights: Size)
   | repeated_receipt
   | too_much_money
 
@@ -20,6 +21,8 @@ InvalidReport is Shown {
       :unknown_employee(name) => "{name} isn't one of the policy's employees"
       :guest_is_employee(name) => "{name} is an employee, and belongs among the attendees"
       :outside_stay(line_number) => "line {line_number} is dated outside the stay"
+      :stay_too_long(max_nights) =>
+        "the stay is longer than the policy's max_nights, which is {max_nights}"
       :repeated_receipt => "this employee has already used that id"
       :too_much_money => "the receipts add up to more than can be counted"
     }
@@ -50,6 +53,11 @@ pub fn validate(policy: Policy, reports: [Report]) {
 }
 
 fn validate_receipt(policy: Policy, receipt: Receipt) {
+  // Each night takes time and memory, and a mistyped year would thin a room out to nothing.
+  if receipt.stay is some(stay) and stay.night_count() > policy.rules.max_nights {
+    fail Problem.stay_too_long(policy.rules.max_nights)
+  }
+
   validate_diners(policy, receipt.attendees, receipt.guests)
   for at, line in receipt.lines {
     validate_diners(policy, line.attendees, line.guests)
