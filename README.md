@@ -46,10 +46,9 @@ Names ignore case, extra spaces and invisible characters. A merchant's name also
 spaces and punctuation.
 
 ## The library
+Add it to your project with `stet add DIR finance/expenses`, where DIR is this folder.
 ```stet
-import ./expenses { judge }
-import ./policy { Policy }
-import ./report { Report }
+import finance/expenses { Policy, Report, judge }
 
 pub fn print_verdicts(policy_json: Str, report_json: Str) {
   verdicts = judge(Policy.from_json(policy_json), [Report.from_json(report_json)])
@@ -63,14 +62,14 @@ pub fn print_verdicts(policy_json: Str, report_json: Str) {
 A line's `parts` say how much is allowed, refused (forbidden or over a limit) and pending (within
 the limits, but awaiting evidence). Its `verdict` is the worst that applies to any part, and its
 `findings` give every reason. `cleared_by` lists what would get all of it allowed, and is empty if
-nothing would. src/verdicts.stet has the types.
+nothing would. expenses.stet lists the types.
 
 ## What's proved, and what's tested
 These are proved of what `judge` returns, for every policy and any reports:
 
 - **Everything adds up.** Every receipt and line comes back, and its allowed, refused and pending
   parts add up to its total. A receipt's parts are the sums of its lines', and a report's of its
-  receipts' (src/expenses.stet).
+  receipts' (expenses.stet).
 - **Splitting gains nothing.** If two sets of reports ask for the same amounts on the same facts,
   they're allowed the same, however those amounts are cut into lines, receipts and reports. A line's
   facts are its payer, its receipt's date, merchant, city and evidence, its category, and its diners

@@ -4,7 +4,7 @@ part proofs/guarantees
 
 import ./charges { Charge, Seat, was_for }
 import ./entitlement { approved, is_lifted, limit_at, owed, share_a_limit, share_of, spent }
-import ./expenses { ReportVerdict, follows_turns, judge, verdict_at }
+import ../expenses { ReportVerdict, follows_turns, judge, verdict_at }
 import ./judging { is_due }
 import ./money { Money }
 import ./policy { Period, Policy, Rules }

@@ -3,7 +3,7 @@ import cli
 import io
 import json
 import system
-import ./expenses { judge }
+import ../expenses { judge }
 import ./policy { Policy }
 import ./report { Report }
 import ./statement { statement }

@@ -1,5 +1,5 @@
 import server/scenarios { CommandResult, run_command, write_file }
-import ./expenses { ReportVerdict }
+import ../expenses { ReportVerdict }
 import ./samples { ann_json, policy_json, sample_policy }
 
 const bob_json: [u8] = embed "../examples/bob.json"

@@ -128,7 +128,7 @@ pub type Policy { pub readonly rules: Rules, grades: Map<Name, Name>, limits: Ma
   claim every limit in @rules.limits { @limits.get(limit.scope()) == limit }
   claim every scope, limit in @limits { limit.scope() == scope and @rules.limits.has(limit) }
 
-pub fn Policy.new(take rules: Rules) -> Policy {
+pub fn Policy.new(take rules: Rules) -> Policy fails InvalidPolicy {
   claim if succeeds { result.rules == old rules }
 
   var grades = Map<Name, Name>(), limits = Map<Scope, Limit>()
@@ -163,7 +163,9 @@ pub fn Policy.new(take rules: Rules) -> Policy {
 }
 
 // An unknown field is refused, since a misspelled "grade" would give a limit to everyone.
-pub fn Policy.from_json(source: [u8]) -> Policy { Policy(json.decode_strict<Rules>(source)) }
+pub fn Policy.from_json(source: [u8]) -> Policy fails InvalidPolicy | json.Error {
+  Policy(json.decode_strict<Rules>(source))
+}
 
 pub fn Policy.is_employee(self, person: Name) -> Bool { @grades.has(person) }
 

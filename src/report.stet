@@ -42,7 +42,9 @@ pub fn Stay.night_count(self) -> Int { @check_out.day_number() - @check_in.day_n
 pub Report is Json
 
 // An unknown field is refused, since a misspelled "attendees" would hide who ate.
-pub fn Report.from_json(source: [u8]) -> Report { json.decode_strict<Report>(source) }
+pub fn Report.from_json(source: [u8]) -> Report fails json.Error {
+  json.decode_strict<Report>(source)
+}
 
 pub fn Line.names_diners(self) -> Bool { not @attendees.is_empty() or not @guests.is_empty() }
 

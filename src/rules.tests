@@ -1,6 +1,6 @@
 // Tries the rules in NOTES.md on generated policies and reports.
 import time { Date }
-import ./expenses { judge }
+import ../expenses { judge }
 import ./generated { Scene, Setting }
 import ./model { Outcome, model }
 import ./money { Amount, Parts }

@@ -3,7 +3,7 @@ part proofs/splitting
 
 import ./charges { Charge, Seat, was_for }
 import ./entitlement { approved, dealt, fitting, owed, owed_for_line, share_of, spent }
-import ./expenses { ReportVerdict, follows_turns, judge, verdict_at }
+import ../expenses { ReportVerdict, follows_turns, judge, verdict_at }
 import ./names { Name, merchant_key }
 import ./policy { Evidence, Period, Policy, Rules }
 import ./purchases { Purchase }

@@ -1,6 +1,6 @@
 // Writes verdicts for a person to read.
 import printf
-import ./expenses { ReportVerdict }
+import ../expenses { ReportVerdict }
 import ./money { Parts }
 import ./policy { Limit }
 import ./verdicts { Finding, LineVerdict }

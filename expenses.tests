@@ -1,10 +1,10 @@
-import ./policy { Evidence }
-import ./report { Line, Stay }
-import ./samples {
+import ./src/policy { Evidence }
+import ./src/report { Line, Stay }
+import ./src/samples {
   bill, hotel_bill, item, march, paid_by, people, policy_json, sample_policy, sample_policy_with,
 }
-import ./statement { statement }
-import ./validation { InvalidReport }
+import ./src/statement { statement }
+import ./src/validation { InvalidReport }
 
 fn with_receipt(receipt: Receipt) -> Receipt { Receipt { ..receipt, evidence: [:receipt] } }
 

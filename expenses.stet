@@ -1,14 +1,50 @@
 // The library's entry: judges expense reports against a policy.
+pub module
+
 import json { Json }
 import time { Date }
-import ./judging { Judged, is_due, judge_lines, lines_add_up }
-import ./money { Money, Parts }
-import ./names { Name }
-import ./policy { Policy, Rules }
-import ./report { Receipt, Report }
-import ./turns { Position, Turn, turns_for }
-import ./validation { validate }
-import ./verdicts { LineVerdict }
+import ./src/judging { Judged, is_due, judge_lines, lines_add_up }
+import ./src/money
+import ./src/names
+import ./src/policy
+import ./src/purchases
+import ./src/report
+import ./src/turns { Position, Turn, turns_for }
+import ./src/validation { validate }
+import ./src/verdicts
+
+pub type Amount = money.Amount
+pub type Money = money.Money
+pub type Parts = money.Parts
+pub type Name = names.Name
+
+// What a caller hands in.
+pub type Ban = policy.Ban
+pub type Clause = policy.Clause
+pub type Employee = policy.Employee
+pub type Evidence = policy.Evidence
+pub type Limit = policy.Limit
+pub type Period = policy.Period
+pub type Policy = policy.Policy
+pub type Rules = policy.Rules
+pub type Threshold = policy.Threshold
+pub type Unlisted = policy.Unlisted
+pub type Line = report.Line
+pub type Receipt = report.Receipt
+pub type Report = report.Report
+pub type Stay = report.Stay
+
+// What comes back.
+pub type InvalidPolicy = policy.InvalidPolicy
+pub type Demand = purchases.Demand
+pub type InvalidReport = validation.InvalidReport
+pub type Problem = validation.Problem
+pub type Finding = verdicts.Finding
+pub type FullLimit = verdicts.FullLimit
+pub type JudgedShare = verdicts.JudgedShare
+pub type LineVerdict = verdicts.LineVerdict
+pub type Overage = verdicts.Overage
+pub type Verdict = verdicts.Verdict
 
 pub data ReportVerdict { employee: Name, parts: Parts, receipts: List<ReceiptVerdict> }
 
@@ -25,7 +61,7 @@ pub ReportVerdict is Json
 
 // Returns verdicts in the order of the reports, their receipts and their lines. A meal in one
 // report counts against the limits in another, so pass every report that covers the same days.
-pub fn judge(policy: Policy, reports: [Report]) -> List<ReportVerdict> {
+pub fn judge(policy: Policy, reports: [Report]) -> List<ReportVerdict> fails InvalidReport {
   claim if succeeds {
     result.size == reports.size and every at, report in reports { result[at].accounts_for(report) }
   }
@@ -40,13 +76,13 @@ pub fn judge(policy: Policy, reports: [Report]) -> List<ReportVerdict> {
   List.filled_by(reports.size, at => report_verdict(reports, at, judged))
 }
 
-pub spec fn verdict_at(verdicts: [ReportVerdict], at: Position) -> LineVerdict? {
+internal spec fn verdict_at(verdicts: [ReportVerdict], at: Position) -> LineVerdict? {
   report = try verdicts.get(at.report)
   receipt = try report.receipts.get(at.receipt)
   receipt.lines.get(at.line)
 }
 
-pub spec fn follows_turns(verdicts: [ReportVerdict], rules: Rules, turns: [Turn]) -> Bool {
+internal spec fn follows_turns(verdicts: [ReportVerdict], rules: Rules, turns: [Turn]) -> Bool {
   every index, turn in turns {
     verdict_at(verdicts, turn.at) is some(verdict) and is_due(verdict, rules, turns[..index], turn)
   }
@@ -54,14 +90,14 @@ pub spec fn follows_turns(verdicts: [ReportVerdict], rules: Rules, turns: [Turn]
 
 // Every receipt comes back, with each cent of it and of its lines allowed, refused or pending.
 // A receipt's parts are those of its lines, and a report's are those of its receipts.
-pub spec fn ReportVerdict.accounts_for(self, report: Report) -> Bool {
+internal spec fn ReportVerdict.accounts_for(self, report: Report) -> Bool {
   @employee == report.employee
     and @parts.is_sum_of(@receipts.map(receipt => receipt.parts))
     and @receipts.size == report.receipts.size
     and every at, receipt in report.receipts { @receipts[at].accounts_for(receipt) }
 }
 
-pub spec fn ReceiptVerdict.accounts_for(self, receipt: Receipt) -> Bool {
+internal spec fn ReceiptVerdict.accounts_for(self, receipt: Receipt) -> Bool {
   @id == receipt.id
     and @total == receipt.total
     and @parts.add_up_to(receipt.total)
