@@ -61,8 +61,8 @@ pub fn print_verdicts(policy_json: Str, report_json: Str) {
 ```
 A line's `parts` say how much is allowed, refused (forbidden or over a limit) and pending (within
 the limits, but awaiting evidence). Its `verdict` is the worst that applies to any part, and its
-`findings` give every reason. `cleared_by` lists what would get all of it allowed, and is empty if
-nothing would. expenses.stet lists the types.
+`findings` give every reason. `cleared_by` lists what would get all of it allowed. It's empty if
+the line is allowed, forbidden, or over a limit that has no approver. expenses.stet lists the types.
 
 ## What's proved, and what's tested
 These are proved of what `judge` returns, for every policy and any reports:
@@ -76,17 +76,19 @@ These are proved of what `judge` returns, for every policy and any reports:
   or nights (src/splitting.stet).
 - **A meal counts against each diner, whoever paid.** A line has one share for each diner or night,
   within a cent of an even one, and no others. Each share is covered up to the room that the same
-  person's earlier shares have left under their limits, in any report. An approved piece doesn't
-  count against the rest of its own purchase (src/entitlement.stet has the exact amount).
+  person's earlier shares have left under their limits, in any report. An approved line doesn't
+  count against others with the same date, merchant, city, and diners or nights
+  (src/entitlement.stet has the exact amount).
 - **No limit is passed without its approval.** On lines that lack it, what's covered for one person
   never comes to more than their limit for a day or a purchase. That's the closest limit in the
   policy, or zero a day if no limit of either kind applies. For a day in two cities, it's the higher
-  of the two (src/guarantees.stet, as are the next two).
+  of the two. On a hotel bill, each date has its own limit for a purchase (src/guarantees.stet, as
+  are the next two).
 - **Nothing is refused without cause.** A share is only cut if it's forbidden, or if that person's
   shares together pass a limit that the line has no approval for.
 - **Bans and thresholds hold.** A forbidden line is refused in full. None of a line is allowed while
   its purchase, joined across all the reports, is above a threshold whose evidence its receipt
-  lacks. Otherwise none of it is pending.
+  lacks. Otherwise none of it is pending. Lines are only joined if they share a payer or a diner.
 - **The verdict fits.** It's forbidden if the category is, or else over the limit if any is refused,
   or else awaiting evidence if some is missing, or else allowed (src/judging.stet).
 
@@ -95,12 +97,14 @@ So these are only tested:
 
 - Reading and printing, which policies and reports are accepted or refused, and that nothing panics.
 - Which spellings are the same name or the same merchant.
-- That the evidence in `cleared_by` clears its line, and the clauses and findings that are shown.
+- That the evidence in `cleared_by` clears its line, apart from the odd cents in NOTES.md.
+- The clauses and findings that are shown.
 - That the order in which lines use a limit is the one in NOTES.md.
 
 That a receipt's lines add up to its total is checked at run time, as it's read or built.
 
 The tests generate reports and policies, with amounts on and beside each limit and threshold. They
 compare `judge` with a plain model, split the lines, and hand in the evidence that's asked for.
-A script runs 40,000 receipts, which the program judges in about a second.
+A script runs 40,000 receipts, which the program judges in about a second. Another runs the
+example above from a new project.
 NOTES.md has the choices that were made where the specification is silent.
