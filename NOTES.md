@@ -9,12 +9,25 @@ SPEC.md is silent on these. Each has the answer that the program gives today.
   paid, and the program doesn't track payments.
 - **Is it "splitting" if the pieces name other diners, days, cities, categories or evidence?** No.
   Those are different facts, and they're believed. So a hotel's deposit and its balance, paid on
-  different days, share the nightly limits but are two purchases.
+  different days, share the nightly limits, but each meets a threshold by itself. A limit for a
+  purchase goes by each line's own date, so one hotel bill gets it once for each date that it names.
+- **Is it one purchase if two employees each pay half?** Only if it's a meal with a diner in common.
+- **Can one receipt be claimed twice?** Only an employee's own repeat of the very same id is
+  refused. If two diners both hand in the bill, both are paid, as far as their limits go.
+- **What if a name is misspelled?** An unknown payer or attendee is refused, as is a threshold's
+  unknown category. Nothing else is checked. "Zurich" doesn't get the limit for "Zürich", "wine"
+  isn't the forbidden "alcohol", and "Acme Ltd" isn't "Acme". If `meal_categories` leaves out the
+  policy's word for meals, attendees are ignored and the payer bears the whole meal.
+- **How much does an approval cover?** Any amount, on every line of its receipt.
+- **Can a room be shared, or booked for a colleague?** No. It counts against the payer, and its
+  attendees are ignored.
+- **How long can a stay be?** 366 nights, unless the policy sets `max_nights`.
 - **What about spending that no limit covers?** Its limit is zero, under the policy's `unlisted`
   clause.
 - **What limit does a client at a meal have?** A daily limit of their own, at the grade `guest`.
+  Guests with one name are one person in all the reports, even if that name is just "client".
 - **Does money that's refused or pending use up a limit?** Yes, since it was spent. So does an
-  approved excess, except against the other pieces of its own purchase.
+  approved line, except against pieces of its own purchase with the same city, and diners or nights.
 - **Tax, tips, discounts, refunds and currencies?** Tax and tips are lines in the category that they
   were charged on. No amount may be negative, so a line is given net of its discount. Everything
   is in one currency.
@@ -31,15 +44,18 @@ SPEC.md is silent on these. Each has the answer that the program gives today.
 - An amount that equals a limit is within it, and one that equals a threshold needs no evidence.
 - Odd cents go to the earliest nights, and to the diners whose names sort first. The next line of
   the same purchase carries on where the last one stopped.
-- Among the pieces of one purchase, those whose evidence is complete use the limit first.
+- Among pieces of one purchase with the same city, and diners or nights, those whose evidence is
+  complete use the limit first. So a receipt for one piece can move an excess onto another.
 - Rule 6 has one exception. If a line has fewer cents than diners or nights, new evidence can move
   one of its odd cents to a diner or night that has no room for it.
 - New evidence can also move a line ahead of an approved piece of its purchase, and so move its odd
   cents. If one of its shares fills a limit exactly, the line asks for that limit's approval along
-  with whatever else it needs (`no_cent_to_spare`), even though the cent may not move.
+  with whatever else it needs (`no_cent_to_spare`), even if no cent would move.
 - Someone who eats in two cities on one day has one running total for that day. Each receipt
   compares it with the limit of its own city.
 - A category that's forbidden stays forbidden even if it has a limit too.
 - A category that's listed for both meals and rooms is spread over its diners.
 - A diner who is named twice counts once.
+- A hotel line that names attendees or guests takes neither from its receipt.
+- Merchants whose names are blank, or only symbols, all count as one.
 - The Turkish İ and ı both count as i in a name, and are printed as i.
