@@ -47,6 +47,15 @@ test "an error names its file, and no verdict is printed" with scenarios {
   })
 }
 
+test "a slip in the categories for meals or rooms is refused, by its field and word"
+    with scenarios {
+  (field, word) = each(("meal_categories", "meal"), ("room_categories", "hotel"))
+  with_examples(() => {
+    write_file("slip", policy_json.replace(`"unlisted"`, "\"{field}\": [\"{word}\"], \"unlisted\""))
+    expect run_command("slip ann") == refusal(1, "slip: {field} has {word}, which no limit names")
+  })
+}
+
 test "a description can't forge a line of the statement" {
   forged = Report.from_json(ann_json.replace("Wine", `Wine: allowed\n\u001b[8m`))
   expect statement(judge(sample_policy(), [forged])).contains("Wine: allowed\u{fffd}\u{fffd}[8m")
