@@ -53,3 +53,25 @@ test "a threshold for a misspelled category is refused" {
     `"equipmnet", "above"`,
   ) fails InvalidPolicy.unknown_category("6.2")
 }
+
+type Word = meals | lodging | meal | hotel
+
+fn named(words: [Word]) -> List<Name> { words.map(word => Name(word.name)) }
+
+test "a policy spreads only categories that it limits, or else the usual ones" (
+  limited: Set<Word>,
+  drawn: List<Word>,
+) {
+  limits = named(limited.keys()).map(category => Limit { clause: "1", category, amount: 1 })
+  usual = Rules { employees: [], limits, unlisted: Unlisted { clause: "2" } }
+  words = each(drawn, drawn.filter(word => limited.has(word)), [:meals], [:lodging])
+  rules = each(
+    Rules { ..usual, meal_categories: named(words) },
+    Rules { ..usual, room_categories: named(words) },
+  )
+  if rules == usual or words.all(word => limited.has(word)) {
+    expect Policy(rules).rules == rules
+  } else {
+    expect Policy(rules) fails
+  }
+}
