@@ -14,8 +14,8 @@ SPEC.md is silent on these. Each has the answer that the program gives today.
 - **Is it one purchase if two employees each pay half?** Only if it's a meal with a diner in common.
 - **Can one receipt be claimed twice?** Only an employee's own repeat of the very same id is
   refused. If two diners both hand in the bill, both are paid, as far as their limits go.
-- **What if a name is misspelled?** An unknown payer or attendee is refused, as is a threshold's
-  unknown category. Nothing else is checked. "Zurich" doesn't get the limit for "Zürich", "wine"
+- **What if a name is misspelled?** An unknown payer or attendee is refused, as is an unknown
+  category in a threshold, `meal_categories` or `room_categories`. Nothing else is checked. "Zurich" doesn't get the limit for "Zürich", "wine"
   isn't the forbidden "alcohol", and "Acme Ltd" isn't "Acme". If `meal_categories` leaves out the
   policy's word for meals, attendees are ignored and the payer bears the whole meal.
 - **How much does an approval cover?** Any amount, on every line of its receipt.
@@ -54,6 +54,8 @@ SPEC.md is silent on these. Each has the answer that the program gives today.
 - Someone who eats in two cities on one day has one running total for that day. Each receipt
   compares it with the limit of its own city.
 - A category that's forbidden stays forbidden even if it has a limit too.
+- The default `meal_categories` or `room_categories` is valid even if it's written out. In a longer
+  list, "meals" or "lodging" needs a limit like any other category.
 - A category that's listed for both meals and rooms is spread over its diners.
 - A diner who is named twice counts once.
 - A hotel line that names attendees or guests takes neither from its receipt.

@@ -27,7 +27,7 @@ See [examples/policy.json](examples/policy.json). The first three fields are req
 | `unlisted` | The `clause`, and any `approver`, for spending that no limit covers. Its limit is zero. |
 | `forbidden` | A `clause` and a `category` that's never paid. |
 | `thresholds` | A `clause` by which a purchase `above` an amount `needs` `"receipt"` or `{"approval": ROLE}`. It may be for one `category`. |
-| `meal_categories`, `room_categories` | What's spread over diners, and over nights. By default, `["meals"]` and `["lodging"]`. |
+| `meal_categories`, `room_categories` | What's spread over diners, and over nights. By default, `["meals"]` and `["lodging"]`. Any other list may only have categories that a limit names. |
 | `max_nights` | The longest stay on one bill. A report with a longer one is invalid. By default, 366. |
 
 ## A report

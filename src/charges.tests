@@ -1,4 +1,6 @@
-import ./samples { bill, hotel_bill, item, march, people, sample_policy, sample_policy_with }
+import ./samples {
+  bill, hotel_bill, item, march, people, sample_policy, sample_policy_with, spreading,
+}
 
 // Lists the seats of the receipt's first line, if Ann paid.
 fn seats(receipt: Receipt) -> Text { seats_under(sample_policy(), receipt) }
@@ -39,9 +41,7 @@ fn shared_stay(category: Str) -> Receipt {
 }
 
 test "the policy's own categories replace the usual ones for meals and rooms" {
-  policy = sample_policy_with(
-    `"meal_categories": ["Lunch", "snacks", "tea"], "room_categories": ["suite", "Cabin", "tent"]`
-  )
+  policy = spreading("Lunch snacks tea", "suite Cabin tent")
   expect seats_under(policy, shared_stay(each("lunch", "snacks", "tea"))) == "ann/4 bob/4"
   expect seats_under(policy, shared_stay(each("suite", "cabin", "tent"))) == "ann/1 ann/2 ann/3"
   expect seats_under(policy, shared_stay(each("meals", "lodging"))) == "ann/4"
@@ -53,6 +53,6 @@ test "a policy may spread nothing" {
 }
 
 test "a category that's both a meal and a room is spread over its diners" {
-  policy = sample_policy_with(`"meal_categories": ["board"], "room_categories": ["board"]`)
+  policy = spreading("board", "board")
   expect seats_under(policy, shared_stay("board")) == "ann/4 bob/4"
 }

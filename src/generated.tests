@@ -78,9 +78,10 @@ fn drawn_rules(seed: u64) -> Rules {
     limits.push(Limit { ..scope, amount, approver: maybe(roles, edit rng) })
   }
 
+  limited = limits.map(limit => limit.category)
   thresholds = List.filled_by(rng.below(4), at => Threshold {
     clause: "threshold {at}",
-    category: maybe(limits.map(limit => limit.category), edit rng),
+    category: maybe(limited, edit rng),
     above: Amount.units(rng.below(40)),
     needs: maybe(roles, edit rng).map(role => Evidence.approval(role)) else :receipt,
   })
@@ -95,8 +96,8 @@ fn drawn_rules(seed: u64) -> Rules {
     forbidden: some_of(categories, 0.1, edit rng)
       .map(category => Ban { clause: "no {category}", category }),
     thresholds,
-    meal_categories,
-    room_categories,
+    meal_categories: meal_categories.filter(category => limited.has(category)),
+    room_categories: room_categories.filter(category => limited.has(category)),
   }
 }
 

@@ -43,6 +43,9 @@ pub data Threshold { clause: Clause, category: Name? = none, above: Money, needs
 pub data Unlisted { clause: Clause, approver: Name? = none }
 pub data Employee { name: Name, grade: Name }
 
+const usual_meals: List<Name> = [Name("meals")]
+const usual_rooms: List<Name> = [Name("lodging")]
+
 // A policy as the finance team writes it.
 pub data Rules {
   employees: List<Employee>,
@@ -50,9 +53,9 @@ pub data Rules {
   unlisted: Unlisted,
   forbidden: List<Ban> = [],
   thresholds: List<Threshold> = [],
-  meal_categories: List<Name> = [Name("meals")],    // shared among those who ate
-  room_categories: List<Name> = [Name("lodging")],  // spread over a stay's nights
-  max_nights: Size = 366,                           // the longest stay on one bill
+  meal_categories: List<Name> = usual_meals,  // shared among those who ate
+  room_categories: List<Name> = usual_rooms,  // spread over a stay's nights
+  max_nights: Size = 366,                     // the longest stay on one bill
 }
 
 pub Rules is Json
@@ -101,6 +104,7 @@ pub type InvalidPolicy =
   | clashing_limits(Clause, Clause)
   | room_limit_per_purchase(Clause)
   | unknown_category(Clause)
+  | unknown_spread_category(field: Text, category: Name)
 
 InvalidPolicy is Shown {
   fn text(self) -> Text {
@@ -109,6 +113,7 @@ InvalidPolicy is Shown {
       :clashing_limits(first, second) => "clauses {first} and {second} limit the same spending"
       :room_limit_per_purchase(clause) => "clause {clause} limits rooms, so it must be per day"
       :unknown_category(clause) => "clause {clause} names a category that has no limit"
+      :unknown_spread_category(field, category) => "{field} has {category}, which no limit names"
     }
   }
 }
@@ -154,12 +159,24 @@ pub fn Policy.new(take rules: Rules) -> Policy fails InvalidPolicy {
   // A threshold with a misspelled category would never ask for its evidence.
   for threshold in rules.thresholds {
     category = threshold.category else continue
-    if not rules.limits.any(limit => limit.category == category) {
-      fail InvalidPolicy.unknown_category(threshold.clause)
-    }
+    if not rules.has_limit_on(category) { fail InvalidPolicy.unknown_category(threshold.clause) }
   }
 
+  rules.check_spread("meal_categories", rules.meal_categories, usual_meals)
+  rules.check_spread("room_categories", rules.room_categories, usual_rooms)
   Policy { rules, grades, limits }
+}
+
+fn Rules.has_limit_on(self, category: Name) -> Bool {
+  @limits.any(limit => limit.category == category)
+}
+
+// A misspelled category would leave a whole meal on its payer, or a whole stay on one night.
+fn Rules.check_spread(self, field: Str, categories: [Name], usual: [Name]) {
+  if categories == usual { return }
+  if categories.first_where(category => not @has_limit_on(category)) is some(unknown) {
+    fail InvalidPolicy.unknown_spread_category(field, unknown)
+  }
 }
 
 // An unknown field is refused, since a misspelled "grade" would give a limit to everyone.

@@ -2,7 +2,7 @@
 import time { Date }
 import ./money { Money }
 import ./names { Name }
-import ./policy { Policy }
+import ./policy { Limit, Policy }
 import ./report { Line, Receipt, Report, Stay }
 
 pub const policy_json: [u8] = embed "../examples/policy.json"
@@ -15,6 +15,19 @@ pub fn sample_policy_with(fields: Str) -> Policy {
   Policy.from_json(
     policy_json.replace(`"unlisted"`, `FIELDS, "unlisted"`.replace("FIELDS", fields))
   )
+}
+
+// The sample policy with these categories for meals and rooms, and a limit on each.
+pub fn spreading(meals: Str, rooms: Str) -> Policy {
+  var rules = copy sample_policy().rules
+  rules.meal_categories = meals.words().map(word => Name(word))
+  rules.room_categories = rooms.words().map(word => Name(word))
+  for category in Set.of(rules.meal_categories + rules.room_categories) {
+    if rules.limits.any(limit => limit.category == category) { continue }
+    rules.limits.push(Limit { clause: "9", category, amount: 1 })
+  }
+
+  Policy(rules)
 }
 
 pub fn march(day: Int) -> Date { Date.of(2026, 3, day) else panic("not a day in March") }

@@ -1,7 +1,7 @@
 import time { Date }
 import ./report { Line, Stay }
 import ./samples {
-  bill, hotel_bill, item, march, paid_by, people, sample_policy, sample_policy_with,
+  bill, hotel_bill, item, march, paid_by, people, sample_policy, sample_policy_with, spreading,
 }
 
 fn refusal(reports: [Report]) -> Text {
@@ -50,7 +50,7 @@ test "a stay with a mistyped or open-ended year is refused" {
 }
 
 test "the day of check-out has no night in any of the policy's room categories" {
-  policy = sample_policy_with(`"room_categories": ["suite", "cabin"]`)
+  policy = spreading("meals", "suite cabin")
   expect validate(policy, on_check_out(each("suite", "cabin"))) fails InvalidReport {
     problem: :outside_stay(1),
     ..,
