@@ -128,6 +128,26 @@ test "a Turkish city has its limit in capitals too" {
   expect judge(policy, [paid_by("ann", [dinner])])[0].parts == Parts { allowed: 75 }
 }
 
+const zurich_limit = `{"clause": "3.9", "category": "meals", "city": "Zürich", "amount": 90}`
+
+fn with_limits(limits: Str) -> Policy {
+  Policy.from_json(policy_json.replace(`"limits": [`, "\"limits\": [{limits},"))
+}
+
+test "a city has its limit without its accent too" {
+  dinner = Receipt { ..meal("1", "Bistro", 80), city: Name("Zurich") }
+  line = judge(with_limits(zurich_limit), [paid_by("ann", [dinner])])[0].receipts[0].lines[0]
+  expect line.parts == Parts { allowed: 80 } and line.clauses == ["3.9"]
+}
+
+test "limits for two spellings of one city clash" {
+  repeated = zurich_limit.replace("3.9", "3.10").replace("Zürich", "ZURICH")
+  expect with_limits("{zurich_limit}, {repeated}") fails InvalidPolicy.clashing_limits(
+    "3.9",
+    "3.10",
+  )
+}
+
 test "a piece that's moved to the top of a report doesn't jump the queue" {
   lunch = meal("L", "Bistro", 40)
   verdicts =
