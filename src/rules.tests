@@ -1,4 +1,5 @@
 // Tries the rules in NOTES.md on generated policies and reports.
+import random
 import time { Date }
 import ../expenses { judge }
 import ./generated { Scene, Setting }
@@ -16,11 +17,14 @@ fn judged_lines(rules: Rules, reports: [Report]) -> List<LineVerdict> {
     .flat_map(receipt => receipt.lines)
 }
 
+fn outcomes(rules: Rules, reports: [Report]) -> List<Outcome> {
+  judged_lines(rules, reports)
+    .map(line => Outcome { parts: line.parts, shares: line.shares, clauses: Set.of(line.clauses) })
+}
+
 test "every line agrees with the model" (scene: Scene) {
   (rules, reports) = scene.under(each(Setting.all))
-  outcomes = judged_lines(rules, reports)
-    .map(line => Outcome { parts: line.parts, shares: line.shares, clauses: Set.of(line.clauses) })
-  expect outcomes == model(rules, reports)
+  expect outcomes(rules, reports) == model(rules, reports)
 }
 
 test "a verdict matches its amounts, and cites a clause" (scene: Scene) {
@@ -174,4 +178,27 @@ test "splitting changes what's allowed of no purchase" (scene: Scene, cuts: List
   var reports = copy whole
   for at, cut in cuts { cut.apply(edit reports, "piece {at}") }
   expect parts_by_purchase(policy, reports) == parts_by_purchase(policy, whole)
+}
+
+// Each bit of `way` changes one thing.
+fn respelled(city: Name, way: u8) -> Name {
+  var text = copy city.key
+  if (way & 1) != 0 { text = text.replace("o", "ø").replace("e", "é") }
+  if (way & 2) != 0 { text = text.replace("d", " d") }
+  if (way & 4) != 0 { text = "'{text.replace("l", "L-")}." }
+  Name(text)
+}
+
+test "how a city is spelled changes no line, on a receipt or in a limit" (scene: Scene, seed: u64) {
+  (rules, reports) = scene.under(each(Setting.all))
+  var rng = random.new(seed), other_rules = copy rules, other_reports = copy reports
+  for edit limit in other_rules.limits {
+    if limit.city is some(city) { limit.city = respelled(city, u8(rng.below(8))) }
+  }
+
+  for edit report in other_reports {
+    for edit receipt in report.receipts { receipt.city = respelled(receipt.city, u8(rng.below(8))) }
+  }
+
+  expect outcomes(other_rules, other_reports) == outcomes(rules, reports)
 }
