@@ -15,7 +15,7 @@ SPEC.md is silent on these. Each has the answer that the program gives today.
 - **Can one receipt be claimed twice?** Only an employee's own repeat of the very same id is
   refused. If two diners both hand in the bill, both are paid, as far as their limits go.
 - **What if a name is misspelled?** An unknown payer or attendee is refused, as is an unknown
-  category in a threshold, `meal_categories` or `room_categories`. Nothing else is checked. "Zurich" doesn't get the limit for "Zürich", "wine"
+  category in a threshold, `meal_categories` or `room_categories`. Nothing else is checked. "Zuerich" doesn't get the limit for "Zürich", "wine"
   isn't the forbidden "alcohol", and "Acme Ltd" isn't "Acme". If `meal_categories` leaves out the
   policy's word for meals, attendees are ignored and the payer bears the whole meal.
 - **How much does an approval cover?** Any amount, on every line of its receipt.
@@ -59,5 +59,6 @@ SPEC.md is silent on these. Each has the answer that the program gives today.
 - A category that's listed for both meals and rooms is spread over its diners.
 - A diner who is named twice counts once.
 - A hotel line that names attendees or guests takes neither from its receipt.
-- Merchants whose names are blank, or only symbols, all count as one.
+- Merchants whose names are blank, or only symbols, all count as one. So do cities whose names are
+  only symbols.
 - The Turkish İ and ı both count as i in a name, and are printed as i.

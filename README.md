@@ -42,8 +42,8 @@ a `category`, an `amount` and perhaps a `description`. A receipt may also have:
 | `guests` | The names of the other diners. |
 | `stay` | A hotel's `check_in` and `check_out`. Its lines may have their own `date`, `attendees` and `guests`. With no date, a room is spread over all the nights, and an extra counts on the bill's date. |
 
-Names ignore case, extra spaces and invisible characters. A merchant's name also ignores accents,
-spaces and punctuation.
+Names ignore case, extra spaces and invisible characters. A merchant's or a city's name also ignores
+accents, spaces and punctuation.
 
 ## The library
 Add it to your project with `stet add DIR finance/expenses`, where DIR is this folder.
@@ -96,7 +96,7 @@ The proofs are about calls that return, and start from a policy and reports that
 So these are only tested:
 
 - Reading and printing, which policies and reports are accepted or refused, and that nothing panics.
-- Which spellings are the same name or the same merchant.
+- Which spellings are the same name, merchant or city.
 - That the evidence in `cleared_by` clears its line, apart from the odd cents in NOTES.md.
 - The clauses and findings that are shown.
 - That the order in which lines use a limit is the one in NOTES.md.

@@ -16,6 +16,7 @@ import ./src/verdicts
 pub type Amount = money.Amount
 pub type Money = money.Money
 pub type Parts = money.Parts
+pub type City = names.City
 pub type Name = names.Name
 
 // What a caller hands in.

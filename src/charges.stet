@@ -1,6 +1,6 @@
 // Sees through a line to the people and days that it was really for.
 import time { Date }
-import ./names { Name, merchant_key }
+import ./names { City, Name, merchant_key }
 import ./policy { Policy, Rules }
 import ./report { Line, Receipt, Stay }
 
@@ -9,7 +9,7 @@ pub data Seat { person: Name, day: Date }
 
 // All that a line's limits depend on, apart from its amount. It has no receipt id or description,
 // so the pieces of a split purchase have equal Charges.
-pub data Charge { billed: Date, merchant: Text, city: Name, category: Name, seats: List<Seat> }
+pub data Charge { billed: Date, merchant: Text, city: City, category: Name, seats: List<Seat> }
   where not seats.is_empty()
 
 pub Seat is Ordered
@@ -30,7 +30,7 @@ pub fn charge_for(policy: Policy, payer: Name, receipt: Receipt, line: Line) -> 
   Charge {
     category: line.category,
     merchant: merchant_key(receipt.merchant),
-    city: receipt.city,
+    city: City(receipt.city),
     billed: receipt.date,
     seats,
   }
@@ -39,7 +39,7 @@ pub fn charge_for(policy: Policy, payer: Name, receipt: Receipt, line: Line) -> 
 pub spec fn Charge.is_for(self, rules: Rules, payer: Name, receipt: Receipt, line: Line) -> Bool {
   @billed == receipt.date
     and @merchant == merchant_key(receipt.merchant)
-    and @city == receipt.city
+    and @city == City(receipt.city)
     and @category == line.category
     and @has_ordered_seats()
     and every seat: Seat {

@@ -1,8 +1,9 @@
+import ./names { City }
 import ./samples { march, people }
 
 fn meal(merchant: Str, diners: Str, day: Int = 1) -> Charge {
   seats = people(diners).map(person => Seat { person, day: march(day) })
-  Charge { category: Name("meals"), merchant, city: Name("Leeds"), billed: march(day), seats }
+  Charge { category: Name("meals"), merchant, city: City(Name("Leeds")), billed: march(day), seats }
 }
 
 test "a share remembers the day's spending, and the purchase's" {

@@ -48,6 +48,13 @@ pub fn merchant_key(merchant: Str) -> Text {
   key
 }
 
+// What tells one city from another. Their names match as merchants' do.
+pub type City { key: Text }
+
+pub City is Ordered
+
+pub fn City.new(name: Name) -> City { City { key: merchant_key(name.key) } }
+
 // A mark that's left once the accents are gone is a vowel or a consonant, as in Hindi or Japanese.
 fn is_spelling(c: Char) -> Bool {
   is_mark = unicode.category(c) is :nonspacing_mark | :spacing_mark
@@ -61,3 +68,4 @@ expect Name.read(" \t") is none
 expect merchant_key("Joe’s Café") == merchant_key("JOES CAFE.")
 expect merchant_key("Pier 39") != merchant_key("Pier 17")
 expect merchant_key("すし 銀座") == "すし銀座"
+expect City(Name("St. Gallen")) == City(Name("ST-GALLEN"))

@@ -1,7 +1,7 @@
 // A company's policy, and which of its clauses apply to an expense.
 import json { Json }
 import ./money { Money }
-import ./names { Name }
+import ./names { City, Name }
 
 pub type Clause = Text where not it.is_blank(), "can't be blank"
 
@@ -18,6 +18,8 @@ pub data Limit {
   per: Period = :day,
   approver: Name? = none,  // who may approve spending more, if anyone
 }
+
+fn Limit.place(self) -> City? { City(try @city) }
 
 pub data Ban { clause: Clause, category: Name }
 
@@ -69,7 +71,7 @@ pub spec fn Rules.forbids(self, category: Name) -> Bool {
 }
 
 // The limit that a person has for one period: the closest that fits, or zero a day if none does.
-pub spec fn Rules.limit_for(self, person: Name, category: Name, city: Name, per: Period) -> Limit? {
+pub spec fn Rules.limit_for(self, person: Name, category: Name, city: City, per: Period) -> Limit? {
   opaque
 
   grade = @grade_of(person)
@@ -80,7 +82,7 @@ pub spec fn Rules.limit_for(self, person: Name, category: Name, city: Name, per:
   @limits.first_where(limit => limit.per == per and @is_closest(limit, category, city, grade))
 }
 
-spec fn Rules.is_closest(self, limit: Limit, category: Name, city: Name, grade: Name) -> Bool {
+spec fn Rules.is_closest(self, limit: Limit, category: Name, city: City, grade: Name) -> Bool {
   limit.fits(category, city, grade) and every other in @limits {
     if other.per == limit.per and other.fits(category, city, grade) {
       other.closeness() <= limit.closeness()
@@ -88,13 +90,13 @@ spec fn Rules.is_closest(self, limit: Limit, category: Name, city: Name, grade: 
   }
 }
 
-spec fn Limit.fits(self, category: Name, city: Name, grade: Name) -> Bool {
-  @category == category and (@city else city) == city and (@grade else grade) == grade
+spec fn Limit.fits(self, category: Name, city: City, grade: Name) -> Bool {
+  @category == category and (@place() else city) == city and (@grade else grade) == grade
 }
 
 // Naming the city counts for more than naming the grade.
 spec fn Limit.closeness(self) -> Int {
-  (if @city is none { 0 } else { 2 }) + (if @grade is none { 0 } else { 1 })
+  (if @place() is none { 0 } else { 2 }) + (if @grade is none { 0 } else { 1 })
 }
 
 pub spec fn Threshold.covers(self, category: Name) -> Bool { (@category else category) == category }
@@ -118,10 +120,10 @@ InvalidPolicy is Shown {
   }
 }
 
-data Scope { category: Name, city: Name?, grade: Name?, per: Period }
+data Scope { category: Name, city: City?, grade: Name?, per: Period }
 
-fn Limit.scope(self) -> Scope {
-  Scope { category: @category, city: @city, grade: @grade, per: @per }
+spec fn Limit.scope(self) -> Scope {
+  Scope { category: @category, city: @place(), grade: @grade, per: @per }
 }
 
 // Rules that have been checked, so that each question about them has one answer.
@@ -148,7 +150,13 @@ pub fn Policy.new(take rules: Rules) -> Policy fails InvalidPolicy {
       fail InvalidPolicy.room_limit_per_purchase(limit.clause)
     }
 
-    scope = limit.scope()
+    scope = Scope {
+      category: limit.category,
+      city: limit.place(),
+      grade: limit.grade,
+      per: limit.per,
+    }
+
     if limits.get(scope) is some(first) {
       fail InvalidPolicy.clashing_limits(first.clause, limit.clause)
     }
@@ -208,7 +216,7 @@ pub fn Policy.thresholds_on(self, category: Name) -> List<Threshold> {
 const guest_grade = Name("guest")
 
 // Returns the closest limit for each period that has one, or else a limit of zero.
-pub fn Policy.limits_on(self, person: Name, category: Name, city: Name) -> List<Limit> {
+pub fn Policy.limits_on(self, person: Name, category: Name, city: City) -> List<Limit> {
   // No spending goes unlimited because the policy forgot it.
   claim not result.is_empty()
   claim every limit in result { @rules.limit_for(person, category, city, limit.per) == limit }

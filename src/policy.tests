@@ -1,7 +1,7 @@
 import ./samples { policy_json, sample_policy, sample_policy_with }
 
 fn clauses(person: Str, category: Str, city: Str) -> Text {
-  limits = sample_policy().limits_on(Name(person), Name(category), Name(city))
+  limits = sample_policy().limits_on(Name(person), Name(category), City(Name(city)))
   limits.map(limit => "{limit.clause}={limit.amount}").join(" ")
 }
 

@@ -4,7 +4,7 @@ part proofs/splitting
 import ./charges { Charge, Seat, was_for }
 import ./entitlement { approved, dealt, fitting, owed, owed_for_line, share_of, spent }
 import ../expenses { ReportVerdict, follows_turns, judge, verdict_at }
-import ./names { Name, merchant_key }
+import ./names { City, Name, merchant_key }
 import ./policy { Evidence, Period, Policy, Rules }
 import ./purchases { Purchase }
 import ./report { Report }
@@ -35,7 +35,7 @@ pub proof fn pieces_have_the_same_facts(
   piece = other.lines[b.at.line]
 
   require split[b.at.report].employee == payer, piece.category == line.category
-  require other.date == receipt.date, other.city == receipt.city
+  require other.date == receipt.date, City(other.city) == City(receipt.city)
   require merchant_key(other.merchant) == merchant_key(receipt.merchant)
   require every given: Evidence { other.evidence.has(given) == receipt.evidence.has(given) }
   require every seat: Seat {

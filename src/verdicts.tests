@@ -1,4 +1,5 @@
 import ./charges { Seat }
+import ./names { City }
 import ./policy { Threshold }
 import ./samples { march, sample_policy }
 
@@ -11,7 +12,7 @@ fn judged(category: Str, amount: Money, evidence: [Evidence], earlier: Money = 0
   charge = Charge {
     category: Name(category),
     merchant: "shop",
-    city: Name("Leeds"),
+    city: City(Name("Leeds")),
     billed: march(1),
     seats: [seat],
   }
