@@ -6,10 +6,18 @@ import ./src/samples {
 import ./src/statement { statement }
 import ./src/validation { InvalidReport }
 
+const manager = Evidence.approval(Name("manager"))
+
 fn with_receipt(receipt: Receipt) -> Receipt { Receipt { ..receipt, evidence: [:receipt] } }
 
 fn parts_of(reports: [Report]) -> List<Parts> {
   judge(sample_policy(), reports).map(report => report.parts)
+}
+
+fn lines_of(reports: [Report]) -> List<LineVerdict> {
+  judge(sample_policy(), reports)
+    .flat_map(report => report.receipts)
+    .flat_map(receipt => receipt.lines)
 }
 
 fn meal(id: Str, merchant: Str, amount: Money, attendees: Str = "") -> Receipt {
@@ -211,6 +219,14 @@ test "a line is told of the approval that its odd cent will need once its receip
 test "a line with a cent to spare needs only its receipt" {
   expect after_approved_piece(99.99, []).receipts[1].lines[0].cleared_by == [:receipt]
   expect after_approved_piece(99.99, [:receipt]).receipts[1].parts == Parts { allowed: 99.99 }
+}
+
+test "a purchase that divides evenly needs no approval for an odd cent" {
+  approved = Receipt { ..meal("1", "Cafe", 20, "ann bob"), evidence: [:receipt, manager] }
+  bare = Receipt { ..meal("2", "Cafe", 100, "ann bob"), evidence: [] }
+  [first, second] = lines_of([paid_by("ann", [approved, bare])]) else panic("there are two lines")
+  expect first.verdict == :allowed and second.parts == Parts { pending: 100 }
+  expect second.clauses == ["2.1"] and second.cleared_by == [:receipt]
 }
 
 test "empty reports and receipts are judged" {
