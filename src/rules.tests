@@ -9,6 +9,7 @@ import ./names { Name }
 import ./policy { Evidence, Policy, Rules }
 import ./report { Line, Receipt, Report }
 import ./samples { bill, item, paid_by, people }
+import ./turns { Position }
 import ./verdicts { LineVerdict, Verdict }
 
 fn judged_lines(rules: Rules, reports: [Report]) -> List<LineVerdict> {
@@ -92,21 +93,35 @@ fn expect_lines_to_clear(policy: Policy, reports: [Report]) {
     for receipt_at, receipt in report.receipts {
       for line_at, line in receipt.lines {
         if line.cleared_by.is_empty() { continue }
-        var mended = copy reports
-        mended[report_at].receipts[receipt_at].evidence.extend(line.cleared_by)
-        after = judge(policy, mended)[report_at].receipts[receipt_at].lines[line_at]
+        at = Position { report: report_at, receipt: receipt_at, line: line_at }
+        after = handed_in(line.cleared_by, at, policy, reports)
 
         // This is the exception in NOTES.md: an odd cent may move to a seat that had no share.
         moved = List
-          .filled_by(line.shares.size, at => at)
+          .filled_by(line.shares.size, seat => seat)
           .count(
-            at => line.shares[at].amount == 0 and after.shares[at].covered < after.shares[at].amount
+            seat => line.shares[seat].amount == 0
+              and after.shares[seat].covered < after.shares[seat].amount
           )
         expect after.parts
           == Parts { allowed: line.amount - Amount.units(moved), refused: Amount.units(moved) }
+
+        // A line that's within its limits asks for more than its thresholds do only if it must.
+        missing = line.findings
+          .filter(finding => finding is :awaiting_evidence(_))
+          .filter_map(finding => finding.cleared_by())
+        if line.parts.refused == 0 and Set.of(line.cleared_by) != Set.of(missing) {
+          expect handed_in(missing, at, policy, reports).verdict == :over_limit
+        }
       }
     }
   }
+}
+
+fn handed_in(evidence: [Evidence], at: Position, policy: Policy, reports: [Report]) -> LineVerdict {
+  var mended = copy reports
+  mended[at.report].receipts[at.receipt].evidence.extend(evidence)
+  judge(policy, mended)[at.report].receipts[at.receipt].lines[at.line]
 }
 
 // Where the piece that's cut from a line goes.
