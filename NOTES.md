@@ -46,11 +46,9 @@ SPEC.md is silent on these. Each has the answer that the program gives today.
   the same purchase carries on where the last one stopped.
 - Among pieces of one purchase with the same city, and diners or nights, those whose evidence is
   complete use the limit first. So a receipt for one piece can move an excess onto another.
-- Rule 6 has one exception. If a line has fewer cents than diners or nights, new evidence can move
-  one of its odd cents to a diner or night that has no room for it.
-- New evidence can also move a line ahead of an approved piece of its purchase, and so move its odd
-  cents. If one of its shares fills a limit exactly, the line asks for that limit's approval along
-  with whatever else it needs (`no_cent_to_spare`), even if no cent would move.
+- New evidence can move a line ahead of other pieces of its purchase, and so move its odd cents. If
+  they would then pass a limit, the line asks for that limit's approval along with whatever else it
+  needs (`no_cent_to_spare`).
 - Someone who eats in two cities on one day has one running total for that day. Each receipt
   compares it with the limit of its own city.
 - A category that's forbidden stays forbidden even if it has a limit too.

@@ -97,7 +97,7 @@ So these are only tested:
 
 - Reading and printing, which policies and reports are accepted or refused, and that nothing panics.
 - Which spellings are the same name, merchant or city.
-- That the evidence in `cleared_by` clears its line, apart from the odd cents in NOTES.md.
+- That the evidence in `cleared_by` clears its line.
 - The clauses and findings that are shown.
 - That the order in which lines use a limit is the one in NOTES.md.
 

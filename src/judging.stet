@@ -6,6 +6,7 @@ import ./entitlement { approved, dealt, fitting, owed, owed_for_line, share_of, 
 import ./ledger { Ledger, Share, total_at }
 import ./money { Money, Tally }
 import ./policy { Evidence, Period, Policy, Rules }
+import ./rehearsals { findings_ahead }
 import ./report { Report }
 import ./turns { Position, Rank, Turn, are_in_order, has_each_line_once, turns_for }
 import ./verdicts {
@@ -112,7 +113,19 @@ pub fn judge_lines(policy: Policy, reports: [Report]) -> Judged {
     prove turns[..index + 1] == turns[..index] + [turn]
   }
 
+  look_ahead(edit judged, policy, reports, turns)
   judged
+}
+
+// Has each line ask at once for all that it will need. A line that's tried again has gained an
+// approval to ask for, or else asks for nothing, so this ends.
+fn look_ahead(edit judged: Judged, policy: Policy, reports: [Report], turns: [Turn]) {
+  var asking = Set.of(turns.map(turn => turn.at))
+  while not asking.is_empty() {
+    found = findings_ahead(policy, reports, turns, judged, asking)
+    for at, findings in found { judged[at].add_findings(findings) }
+    asking = Set.of(found.keys())
+  }
 }
 
 data Books { ledger: Ledger, excused: Excused }

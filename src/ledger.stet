@@ -24,6 +24,20 @@ pub fn Ledger.spent_in_purchase(self, seat: Seat, charge: Charge) -> Money {
 
 pub fn Ledger.dealt(self, charge: Charge) -> Money { @by_charge.get(charge) }
 
+// A copy of just what these charges draw on.
+pub fn Ledger.excerpt(self, charges: [Charge]) -> Ledger {
+  var part = Ledger()
+  for charge in charges {
+    part.by_charge.copy_total(charge, @by_charge)
+    for seat in charge.seats {
+      part.by_day.copy_total((seat, charge.category), @by_day)
+      part.by_purchase.copy_total((seat, charge.category, charge.merchant), @by_purchase)
+    }
+  }
+
+  part
+}
+
 pub spec fn total_at(seat: Seat, shares: [Share]) -> Int {
   shares.sum(share => if share.seat == seat { share.amount.units } else { 0 })
 }

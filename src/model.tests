@@ -6,7 +6,12 @@ import ./policy { Clause, Evidence, Limit, Period, Rules, Threshold }
 import ./report { Line, Receipt, Report }
 import ./verdicts { JudgedShare }
 
-pub data Outcome { parts: Parts, shares: List<JudgedShare>, clauses: Set<Clause> }
+pub data Outcome {
+  parts: Parts,
+  shares: List<JudgedShare>,
+  clauses: Set<Clause>,
+  needs: Set<Evidence>,
+}
 
 data Row { payer: Name, receipt: Receipt, line: Line, seats: List<(Name, Date)> }
 
@@ -103,17 +108,6 @@ fn Spent.under(self, limit: Limit, history: [Spent]) -> Int {
   (limit.amount.units - used).clamp(0, @cents)
 }
 
-// Whether this fills the limit exactly, behind an approved piece of the same shared purchase.
-fn Spent.is_at_risk(self, limit: Limit, history: [Spent]) -> Bool {
-  one_more = Spent { ..self, cents: @cents + 1 }
-  @row.seats.size > 1
-    and @cents > 0
-    and one_more.under(limit, history) == @cents
-    and history.any(
-      past => past.seat == @seat and past.cents > 0 and past.is_excused_from(limit, @row)
-    )
-}
-
 // Returns an outcome for each line, in the order that they're listed.
 pub fn model(rules: Rules, reports: [Report]) -> List<Outcome> {
   var rows = List<Row>()
@@ -126,6 +120,30 @@ pub fn model(rules: Rules, reports: [Report]) -> List<Outcome> {
     }
   }
 
+  now = outcomes_of(rules, rows)
+  List.filled_by(rows.size, at => with_later_needs(now[at], rules, rows, at))
+}
+
+// Hands in what the line needs and judges it again, until it needs no more.
+fn with_later_needs(take outcome: Outcome, rules: Rules, rows: [Row], at: Int) -> Outcome {
+  while not outcome.needs.is_empty() {
+    var mended = copy rows
+    for edit row in mended {
+      if row.payer == rows[at].payer and row.receipt.id == rows[at].receipt.id {
+        row.receipt.evidence.extend(outcome.needs.keys())
+      }
+    }
+
+    later = outcomes_of(rules, mended)[at]
+    if later.parts.refused == 0 { break }
+    outcome.clauses.add_all(later.clauses)
+    outcome.needs = if later.needs.is_empty() { Set() } else { outcome.needs.union(later.needs) }
+  }
+
+  outcome
+}
+
+fn outcomes_of(rules: Rules, rows: [Row]) -> List<Outcome> {
   unmet = rows.map(row => row.unmet(rules, rows))
   order = List.filled_by(rows.size, at => at).sorted_by(at => {
     row = rows[at]
@@ -148,8 +166,9 @@ fn take_turn(rules: Rules, row: Row, unmet: [Threshold], edit history: List<Spen
   for cent in dealt..dealt + row.line.amount.units { hands[cent % hands.size] += 1 }
 
   ban = rules.forbidden.first_where(ban => ban.category == row.line.category)
-  var shares = List<JudgedShare>(), consulted = Set<Clause>(), at_risk = Set<Clause>()
+  var shares = List<JudgedShare>(), consulted = Set<Clause>()
   var broken = Set.of(unmet.map(threshold => threshold.clause))
+  var needs: List<Evidence?> = unmet.map(threshold => threshold.needs)
   for at, (person, day) in row.seats {
     spent = Spent { row, seat: (person, day), cents: hands[at] }
     var covered = if ban is none { spent.cents } else { 0 }
@@ -157,8 +176,10 @@ fn take_turn(rules: Rules, row: Row, unmet: [Threshold], edit history: List<Spen
       fits = spent.under(limit, history)
       covered = min(covered, fits)
       consulted.add(limit.clause)
-      if fits < spent.cents { broken.add(limit.clause) }
-      if spent.is_at_risk(limit, history) { at_risk.add(limit.clause) }
+      if fits < spent.cents {
+        broken.add(limit.clause)
+        needs.push(limit.approver.map(role => Evidence.approval(role)))
+      }
     }
 
     amount = Amount.units(spent.cents)
@@ -179,8 +200,9 @@ fn take_turn(rules: Rules, row: Row, unmet: [Threshold], edit history: List<Spen
   } else if broken.is_empty() {
     consulted
   } else {
-    broken.union(at_risk)
+    broken
   }
 
-  Outcome { parts, shares, clauses }
+  if ban is not none or needs.has(none) { needs = [] }
+  Outcome { parts, shares, clauses, needs: Set.of(needs.filter_map(need => need)) }
 }

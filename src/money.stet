@@ -81,3 +81,5 @@ pub fn Tally.add(edit self, key: K, amount: Money) {
 
   @totals[key] = @get(key) + amount
 }
+
+pub fn Tally.copy_total(edit self, key: K, source: Tally<K>) { @totals[key] = source.get(key) }

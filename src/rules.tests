@@ -19,8 +19,12 @@ fn judged_lines(rules: Rules, reports: [Report]) -> List<LineVerdict> {
 }
 
 fn outcomes(rules: Rules, reports: [Report]) -> List<Outcome> {
-  judged_lines(rules, reports)
-    .map(line => Outcome { parts: line.parts, shares: line.shares, clauses: Set.of(line.clauses) })
+  judged_lines(rules, reports).map(line => Outcome {
+    parts: line.parts,
+    shares: line.shares,
+    clauses: Set.of(line.clauses),
+    needs: Set.of(line.cleared_by),
+  })
 }
 
 test "every line agrees with the model" (scene: Scene) {
@@ -95,16 +99,7 @@ fn expect_lines_to_clear(policy: Policy, reports: [Report]) {
         if line.cleared_by.is_empty() { continue }
         at = Position { report: report_at, receipt: receipt_at, line: line_at }
         after = handed_in(line.cleared_by, at, policy, reports)
-
-        // This is the exception in NOTES.md: an odd cent may move to a seat that had no share.
-        moved = List
-          .filled_by(line.shares.size, seat => seat)
-          .count(
-            seat => line.shares[seat].amount == 0
-              and after.shares[seat].covered < after.shares[seat].amount
-          )
-        expect after.parts
-          == Parts { allowed: line.amount - Amount.units(moved), refused: Amount.units(moved) }
+        expect after.verdict == :allowed and after.parts == Parts { allowed: line.amount }
 
         // A line that's within its limits asks for more than its thresholds do only if it must.
         missing = line.findings

@@ -14,6 +14,13 @@ pub spec fn Position.is_in(self, reports: [Report]) -> Bool {
     and @line < reports[@report].receipts[@receipt].lines.size
 }
 
+Position is Ordered
+
+// Whether two lines are on one receipt.
+pub fn Position.is_beside(self, other: Position) -> Bool {
+  @report == other.report and @receipt == other.receipt
+}
+
 // Turns are sorted by these fields, in this order. Where a line is listed comes last, and only
 // decides between lines that are alike in all but their amounts. Otherwise a piece of a purchase
 // could be split off and moved to the front.
@@ -53,6 +60,20 @@ spec fn spelling(evidence: Evidence) -> [u8] {
 }
 
 pub data Turn { at: Position, amount: Money, rank: Rank, demands: List<Demand> }
+
+pub fn Turn.goes_before(self, other: Turn) -> Bool {
+  if @rank == other.rank { @at < other.at } else { @rank < other.rank }
+}
+
+// The turn that this line would have if its receipt had this evidence.
+pub fn Turn.given(self, evidence: [Evidence]) -> Turn {
+  evidence_names = names_of(evidence)
+  is_waiting = @demands.any(demand => not evidence.has(demand.threshold.needs))
+  Turn {
+    ..self,
+    rank: Rank { ..@rank, is_waiting, evidence_rank: -evidence_names.size, evidence_names },
+  }
+}
 
 // The turn has the facts and the amount of the line that it stands for.
 pub spec fn Turn.is_true_to(self, policy: Policy, reports: [Report]) -> Bool {

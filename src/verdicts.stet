@@ -39,7 +39,7 @@ pub type Finding =
 
 pub data Overage { limit: Limit, person: Name, day: Date, already_spent: Amount, excess: Money }
 
-// A limit that a share fills exactly, and could pass by an odd cent once other evidence is in.
+// A limit that a share is within, but that odd cents would take it past once other evidence is in.
 pub data FullLimit { limit: Limit, person: Name, day: Date }
 
 pub Finding is Json { tag = :member("kind") }
@@ -188,6 +188,13 @@ pub fn judge_line(policy: Policy, case: Case, shares: [Share]) -> LineVerdict {
   }
 }
 
+// Adds reasons that don't change what's paid today.
+pub fn LineVerdict.add_findings(edit self, more: [Finding]) {
+  @findings.extend(more)
+  @clauses = clauses_of(@findings)
+  @cleared_by = evidence_to_clear(@findings)
+}
+
 pub spec fn verdict_for(is_forbidden: Bool, parts: Parts, is_waiting: Bool) -> Verdict {
   if is_forbidden {
     :forbidden
@@ -295,11 +302,10 @@ fn findings_on(policy: Policy, case: Case, shares: [Share], unmet: [Demand]) -> 
   // by a new request.
   findings.append(unmet.map(demand => Finding.awaiting_evidence(demand)))
   prove findings.any(finding => finding is :over_limit(_)) == is_over
-  if not findings.is_empty() { findings.append(limits_at_risk(policy, case, shares)) }
   findings
 }
 
-fn overages(policy: Policy, case: Case, share: Share) -> List<Overage> {
+pub fn overages(policy: Policy, case: Case, share: Share) -> List<Overage> {
   claim if not policy.rules.forbids(case.charge.category) {
     result.is_empty() == (payable_part(policy.rules, case, share) == share.amount.units)
   }
@@ -315,28 +321,6 @@ fn overages(policy: Policy, case: Case, share: Share) -> List<Overage> {
       excess,
     }
   })
-}
-
-// New evidence can move a line ahead of an approved piece of its purchase, which deals its odd
-// cents to other seats. Passing any other piece frees room for that cent, but an approved one took
-// none.
-fn limits_at_risk(policy: Policy, case: Case, shares: [Share]) -> List<Finding> {
-  claim every finding in result { finding is :no_cent_to_spare(_) }
-
-  var findings = List<Finding>()
-  if shares.size == 1 { return findings }
-  for share in shares {
-    for limit in limits_for(policy, case, share.seat.person) {
-      follows_approved_piece = case.excused.get((share.seat, limit.per)) > 0
-      is_full = share.amount > 0 and share.amount == room_under(limit, share, case)
-      if follows_approved_piece and is_full and not is_waived(limit, case.evidence) {
-        full = FullLimit { limit, person: share.seat.person, day: share.seat.day }
-        findings.push(:no_cent_to_spare(full))
-      }
-    }
-  }
-
-  findings
 }
 
 fn worst_verdict(findings: [Finding]) -> Verdict {
@@ -355,12 +339,13 @@ fn worst_verdict(findings: [Finding]) -> Verdict {
 }
 
 fn clauses_behind(policy: Policy, case: Case, findings: [Finding]) -> List<Clause> {
-  if not findings.is_empty() {
-    return Set.of(findings.map(finding => finding.clause())).keys()
-  }
-
+  if not findings.is_empty() { return clauses_of(findings) }
   limits = case.charge.seats.flat_map(seat => limits_for(policy, case, seat.person))
   Set.of(limits.map(limit => limit.clause)).keys()
+}
+
+fn clauses_of(findings: [Finding]) -> List<Clause> {
+  Set.of(findings.map(finding => finding.clause())).keys()
 }
 
 fn evidence_to_clear(findings: [Finding]) -> List<Evidence> {
