@@ -240,3 +240,75 @@ test "the largest amount is judged to the cent" {
   expect parts_of([paid_by("ann", [feast])])
     == [Parts { pending: 100, refused: 92233720368547658.07 }]
 }
+
+// A receipt of Ann's, with its paper, from a merchant that `under_either_name` will choose.
+fn spent_on(category: Str, amount: Money, city: Str = "Leeds") -> Receipt {
+  with_receipt(Receipt { ..bill("", "", [item(category, amount)]), city: Name(city) })
+}
+
+// Judges two receipts of one line each, with either from Alpha and the other from Zeta.
+fn under_either_name(first: Receipt, second: Receipt) -> List<Text> {
+  (one, other) = each(("Alpha", "Zeta"), ("Zeta", "Alpha"))
+  receipts = [
+    Receipt { ..first, id: "1", merchant: one },
+    Receipt { ..second, id: "2", merchant: other },
+  ]
+  summaries([paid_by("ann", receipts)])
+}
+
+// For each line: allowed/refused/pending, its clauses, and what clears it.
+fn summaries(reports: [Report]) -> List<Text> {
+  lines_of(reports).map(line => {
+    parts = "{line.parts.allowed}/{line.parts.refused}/{line.parts.pending}"
+    "{parts} [{line.clauses.join(", ")}] {line.cleared_by}"
+  })
+}
+
+test "an approved dinner's excess doesn't fall on lunch" {
+  dinner = Receipt { ..spent_on("meals", 100), evidence: [:receipt, manager] }
+  expect under_either_name(dinner, spent_on("meals", 20))
+    == ["100.00/0.00/0.00 [3.1] []", "20.00/0.00/0.00 [3.1] []"]
+}
+
+test "the meal that has its receipt goes first, at any merchant" {
+  bare = Receipt { ..spent_on("meals", 40), evidence: [] }
+  expect under_either_name(bare, spent_on("meals", 40)) == [
+    "0.00/30.00/10.00 [3.1, 2.1] [approval by manager, the receipt]",
+    "40.00/0.00/0.00 [3.1] []",
+  ]
+}
+
+test "what a limit for a purchase refuses uses none of the day" {
+  expect under_either_name(spent_on("taxi", 100), spent_on("taxi", 20))
+    == ["40.00/60.00/0.00 [5.1, 5.2] []", "20.00/0.00/0.00 [5.1, 5.2] []"]
+}
+
+test "a line allows for the daily limit that its whole receipt would meet once approved" {
+  rides = with_receipt(bill("1", "Cabs", [item("taxi", 50), item("taxi", 15)]))
+  expect summaries([paid_by("ann", [rides])])
+    == ["40.00/10.00/0.00 [5.2] [approval by manager]", "0.00/15.00/0.00 [5.1, 5.2] []"]
+}
+
+test "a day in two cities has the higher limit" {
+  expect under_either_name(spent_on("meals", 55, "London"), spent_on("meals", 15))
+    == ["55.00/0.00/0.00 [3.3] []", "15.00/0.00/0.00 [3.3] []"]
+}
+
+test "a line of nothing doesn't make a travel day" {
+  expect under_either_name(spent_on("meals", 0, "London"), spent_on("meals", 70))
+    == ["0.00/0.00/0.00 [3.1] []", "50.00/20.00/0.00 [3.1] [approval by manager]"]
+}
+
+test "a diner's travel raises their own limit, from any report" {
+  (one, other) = each(("Alpha", "Zeta"), ("Zeta", "Alpha"))
+  dinner = paid_by("ann", [meal("1", one, 140, "ann bob")])
+  snack = paid_by("bob", [Receipt { ..meal("1", other, 5), city: Name("London") }])
+  expect summaries([dinner, snack])
+    == ["120.00/20.00/0.00 [3.1] [approval by manager]", "5.00/0.00/0.00 [3.3] []"]
+}
+
+test "a travel day's line cites the higher limit, and keeps its own city's approver" {
+  snack = Receipt { ..meal("1", "Alpha", 5), city: Name("London") }
+  expect summaries([paid_by("eve", [snack, meal("2", "Zeta", 150)])])
+    == ["5.00/0.00/0.00 [3.4] []", "105.00/45.00/0.00 [3.4] [approval by director]"]
+}
