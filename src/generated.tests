@@ -50,17 +50,28 @@ data Filing { payer: Person, drafts: List<Draft> } where drafts.size <= 4
 
 pub type Scene { policy_seed: u64, filings: List<Filing> } where filings.size <= 3
 
-// The sample policy, or one that's drawn from the scene's seed.
-pub type Setting = sample | drawn
+// The sample policy, or one that's drawn from the scene's seed. In a crowded scene, every line is a
+// meal, so that many meet at one limit.
+pub type Setting = sample | drawn | crowded
 
 pub fn Scene.under(self, setting: Setting) -> (Rules, List<Report>) {
   (rules, step) = match setting {
     :sample => (json.decode<Rules>(policy_json), 10_00)
     :drawn => (drawn_rules(@policy_seed), 1)
+    :crowded => (Rules { ..drawn_rules(@policy_seed), meal_categories: [Name("meals")] }, 0)
+  }
+
+  var filings = copy @filings
+  if setting is :crowded {
+    for edit filing in filings {
+      for edit draft in filing.drafts {
+        for edit bought in draft.items { bought.category = :meals }
+      }
+    }
   }
 
   prices = Prices { rules, step }
-  (copy rules, List.filled_by(@filings.size, at => @filings[at].report("{at}", prices)))
+  (copy rules, List.filled_by(filings.size, at => filings[at].report("{at}", prices)))
 }
 
 // Its amounts are a few cents, so that ties and odd cents are common.

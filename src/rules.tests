@@ -212,3 +212,22 @@ test "how a city is spelled changes no line, on a receipt or in a limit" (scene:
 
   expect outcomes(other_rules, other_reports) == outcomes(rules, reports)
 }
+
+fn total_parts(policy: Policy, reports: [Report]) -> Parts {
+  var total = Parts {}
+  for report in judge(policy, reports) { total = total.plus(report.parts) }
+  total
+}
+
+test "renaming merchants changes no total" (scene: Scene) {
+  (rules, reports) = scene.under(each(Setting.all))
+  policy = Policy(rules)
+  var renamed = copy reports
+  for edit report in renamed {
+    for edit receipt in report.receipts {
+      receipt.merchant = if receipt.merchant == "Cafe" { "Zeta" } else { "Alpha" }
+    }
+  }
+
+  expect total_parts(policy, renamed) == total_parts(policy, reports)
+}
