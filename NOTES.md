@@ -44,8 +44,11 @@ SPEC.md is silent on these. Each has the answer that the program gives today.
 - An amount that equals a limit is within it, and one that equals a threshold needs no evidence.
 - Odd cents go to the earliest nights, and to the diners whose names sort first. The next line of
   the same purchase carries on where the last one stopped.
-- Among pieces of one purchase with the same city, and diners or nights, those whose evidence is
-  complete use the limit first. So a receipt for one piece can move an excess onto another.
+- First to use a limit are the lines whose evidence is complete, then those awaiting evidence. Last
+  come those that it can't stop, because they have its approval or their own city has no such limit.
+  So an approved meal's excess falls on it, and a receipt for one line can move an excess onto another.
+- Within each of those groups, lines go by date, merchant and city, across all the reports, and not
+  as they're listed. Among pieces of one purchase, those with more evidence go first.
 - New evidence can move a line ahead of other pieces of its purchase, and so move its odd cents. If
   they would then pass a limit, the line asks for that limit's approval along with whatever else it
   needs (`no_cent_to_spare`).

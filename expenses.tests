@@ -186,11 +186,11 @@ test "the piece that has its receipt goes first, wherever it's listed" {
   expect parts_of([shown, bare]) == parts_of([bare, shown]).reversed()
 }
 
-test "an approved piece spares the rest of its purchase, but still uses up the day" {
+test "an approved piece spares the rest of its purchase, and of the day" {
   approved = Receipt { ..meal("2", "Bistro", 30), evidence: [:receipt, :approval(Name("manager"))] }
   report = paid_by("ann", [meal("1", "Bistro", 40), approved, meal("3", "Cafe", 5)])
   expect judge(sample_policy(), [report])[0].receipts.map(receipt => receipt.parts.allowed)
-    == [40, 30, 0]
+    == [40, 30, 5]
 }
 
 // The second of two pieces of a dinner for Ann and Eve. The first has only a manager's approval.

@@ -32,23 +32,6 @@ pub spec fn share_a_limit(a: Charge, b: Charge, per: Period) -> Bool {
   a.category == b.category and (per is :day or a.merchant == b.merchant)
 }
 
-// The seat's shares of all the lines that draw on the same limit as the charge.
-pub spec fn spent(turns: [Turn], seat: Seat, charge: Charge, per: Period) -> Int {
-  last = turns.last() else return 0
-  earlier = turns[..turns.size - 1]
-  counts = share_a_limit(last.rank.charge, charge, per)
-  spent(earlier, seat, charge, per) + if counts { share_of(earlier, last, seat) } else { 0 }
-}
-
-// The part of `spent` that was on approved pieces of this very charge.
-pub spec fn approved(rules: Rules, turns: [Turn], seat: Seat, charge: Charge, per: Period) -> Int {
-  last = turns.last() else return 0
-  earlier = turns[..turns.size - 1]
-  counts = last.rank.charge == charge and is_lifted(rules, last.rank, seat, per)
-  approved(rules, earlier, seat, charge, per)
-    + if counts { share_of(earlier, last, seat) } else { 0 }
-}
-
 pub spec fn limit_at(rules: Rules, charge: Charge, seat: Seat, per: Period) -> Limit? {
   rules.limit_for(seat.person, charge.category, charge.city, per)
 }
@@ -59,14 +42,26 @@ pub spec fn is_lifted(rules: Rules, rank: Rank, seat: Seat, per: Period) -> Bool
     and rank.has(:approval(role))
 }
 
+// Whether the line has a limit for the period, and lacks the approval that would lift it.
+pub spec fn is_bound(rules: Rules, rank: Rank, seat: Seat, per: Period) -> Bool {
+  limit_at(rules, rank.charge, seat, per) is not none and not is_lifted(rules, rank, seat, per)
+}
+
+// What these lines have used of the limit that the charge draws on.
+pub spec fn spent(rules: Rules, turns: [Turn], seat: Seat, charge: Charge, per: Period) -> Int {
+  last = turns.last() else return 0
+  earlier = turns[..turns.size - 1]
+  counts = share_a_limit(last.rank.charge, charge, per) and is_bound(rules, last.rank, seat, per)
+  spent(rules, earlier, seat, charge, per) + if counts { share_of(earlier, last, seat) } else { 0 }
+}
+
 // How much of a seat's share fits under its limit for one period.
 pub spec fn fitting(rules: Rules, earlier: [Turn], turn: Turn, seat: Seat, per: Period) -> Int {
   charge = turn.rank.charge
   share = share_of(earlier, turn, seat)
   limit = limit_at(rules, charge, seat, per) else return share
   if is_lifted(rules, turn.rank, seat, per) { return share }
-  used = spent(earlier, seat, charge, per) - approved(rules, earlier, seat, charge, per)
-  min(share, max(limit.amount.units - used, 0))
+  min(share, max(limit.amount.units - spent(rules, earlier, seat, charge, per), 0))
 }
 
 // How much of a seat's share is payable, once the line's evidence is in.

@@ -3,7 +3,7 @@
 part proofs/guarantees
 
 import ./charges { Charge, Seat, was_for }
-import ./entitlement { approved, is_lifted, limit_at, owed, share_a_limit, share_of, spent }
+import ./entitlement { is_bound, is_lifted, limit_at, owed, share_a_limit, share_of, spent }
 import ../expenses { ReportVerdict, follows_turns, judge, verdict_at }
 import ./judging { is_due }
 import ./money { Money }
@@ -99,8 +99,8 @@ pub proof fn no_limit_is_passed(
   }
 }
 
-// A share that isn't forbidden is covered in full, unless all the shares at its seat together pass
-// a limit that the line has no approval for.
+// A share that isn't forbidden is covered in full, unless the shares that a limit can stop, of
+// which it's one, together pass that limit. So an approved line never costs another anything.
 pub proof fn nothing_is_refused_without_cause(policy: Policy, reports: [Report], seat: Seat) {
   claim if judge(policy, reports) returns verdicts and turns_for(policy, reports) returns turns {
     every turn in turns { has_cause(verdicts, policy.rules, turns, turn, seat) }
@@ -139,21 +139,25 @@ spec fn is_over(
 ) -> Bool {
   limit_at(rules, turn.rank.charge, seat, per) is some(limit)
     and not is_lifted(rules, turn.rank, seat, per)
-    and total_charged(verdicts, turns, seat, turn.rank.charge, per) > limit.amount.units
+    and total_charged(verdicts, rules, turns, seat, turn.rank.charge, per) > limit.amount.units
 }
 
 spec fn total_charged(
   verdicts: [ReportVerdict],
+  rules: Rules,
   turns: [Turn],
   seat: Seat,
   like: Charge,
   per: Period,
 ) -> Int {
-  turns.sum(turn => if share_a_limit(turn.rank.charge, like, per) {
-    charged_to(seat, verdicts, turn)
-  } else {
-    0
-  })
+  turns.sum(
+    turn => if share_a_limit(turn.rank.charge, like, per)
+        and is_bound(rules, turn.rank, seat, per) {
+      charged_to(seat, verdicts, turn)
+    } else {
+      0
+    }
+  )
 }
 
 // A forbidden line is refused in full. No cent is allowed while evidence is missing, or held back

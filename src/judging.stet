@@ -2,16 +2,15 @@
 part proofs/judging
 
 import ./charges { Charge, Seat }
-import ./entitlement { approved, dealt, fitting, owed, owed_for_line, share_of, spent }
-import ./ledger { Ledger, Share, total_at }
-import ./money { Money, Tally }
+import ./entitlement { dealt, is_bound, owed, owed_for_line, share_of, spent }
+import ./ledger { Ledger, Share, used_at }
+import ./money { Money }
 import ./policy { Evidence, Period, Policy, Rules }
 import ./rehearsals { findings_ahead }
 import ./report { Report }
-import ./turns { Position, Rank, Turn, are_in_order, has_each_line_once, turns_for }
-import ./verdicts {
-  Case, Excused, LineVerdict, excuse, judge_line, part_under, payable_part, verdict_for,
-}
+import ./terms { terms_for }
+import ./turns { Position, Turn, has_each_line_once, turns_for }
+import ./verdicts { Case, LineVerdict, judge_line, payable_part, verdict_for }
 
 // The verdict gives each seat its share, and pays just what's owed.
 pub spec fn is_due(verdict: LineVerdict, rules: Rules, earlier: [Turn], turn: Turn) -> Bool {
@@ -35,27 +34,22 @@ pub spec fn is_due(verdict: LineVerdict, rules: Rules, earlier: [Turn], turn: Tu
     }
 }
 
-pub spec fn is_ledger_of(ledger: Ledger, turns: [Turn]) -> Bool {
+pub spec fn is_ledger_of(ledger: Ledger, rules: Rules, turns: [Turn]) -> Bool {
   (every charge: Charge { ledger.dealt(charge).units == dealt(turns, charge) })
     and every seat: Seat, charge: Charge {
-      ledger.spent(seat, charge.category).units == spent(turns, seat, charge, :day)
-        and ledger.spent_in_purchase(seat, charge).units == spent(turns, seat, charge, :purchase)
+      ledger.spent(seat, charge.category).units == spent(rules, turns, seat, charge, :day)
+        and ledger.spent_in_purchase(seat, charge).units
+          == spent(rules, turns, seat, charge, :purchase)
     }
 }
 
-pub spec fn is_excused_by(excused: Excused, rules: Rules, turns: [Turn], charge: Charge) -> Bool {
-  every seat: Seat, per: Period {
-    excused.get((seat, per)).units == approved(rules, turns, seat, charge, per)
-  }
-}
-
-spec fn are_shares_of(shares: [Share], earlier: [Turn], turn: Turn) -> Bool {
+spec fn are_shares_of(shares: [Share], rules: Rules, earlier: [Turn], turn: Turn) -> Bool {
   charge = turn.rank.charge
   shares.size == charge.seats.size and every at, share in shares {
     share.seat == charge.seats[at]
       and share.amount.units == share_of(earlier, turn, share.seat)
-      and share.earlier_that_day.units == spent(earlier, share.seat, charge, :day)
-      and share.earlier_in_purchase.units == spent(earlier, share.seat, charge, :purchase)
+      and share.earlier_that_day.units == spent(rules, earlier, share.seat, charge, :day)
+      and share.earlier_in_purchase.units == spent(rules, earlier, share.seat, charge, :purchase)
   }
 }
 
@@ -85,31 +79,19 @@ pub fn judge_lines(policy: Policy, reports: [Report]) -> Judged {
 
   turns = turns_for(policy, reports)
   proof positions_differ(turns, reports)
-  var books = Books { ledger: Ledger(), excused: Tally.new() }, judged: Judged = Map()
+  var ledger = Ledger(), judged: Judged = Map()
   for index, turn in turns {
-    invariant is_ledger_of(books.ledger, turns[..index])
-    invariant index == 0
-      or is_excused_by(books.excused, policy.rules, turns[..index], turns[index - 1].rank.charge)
+    invariant is_ledger_of(ledger, policy.rules, turns[..index])
     invariant every done in 0..index {
       judged.get(turns[done].at) is some(verdict)
         and is_due(verdict, policy.rules, turns[..done], turns[done])
     }
 
-    // The pieces of a charge take their turns together, so no later line needs what's dropped here.
-    if index == 0 or turns[index - 1].rank.charge != turn.rank.charge {
-      books.excused = Tally.new()
-      proof is_first_piece(turns, index)
-      prove every seat: Seat, per: Period {
-        approved(policy.rules, turns[..index], seat, turn.rank.charge, per) == 0
-      } by {
-        none_approved(policy.rules, turns[..index], seat, turn.rank.charge, per)
-      }
-    }
-
     receipt = reports[turn.at.report].receipts[turn.at.receipt]
     description = receipt.lines[turn.at.line].description
     prove turn.is_true_to(policy, reports)
-    judged[turn.at] = books.take_turn(policy, turns[..index], turn, description, receipt.evidence)
+    judged[turn.at] =
+      take_turn(edit ledger, policy, turns[..index], turn, description, receipt.evidence)
     prove turns[..index + 1] == turns[..index] + [turn]
   }
 
@@ -128,37 +110,39 @@ fn look_ahead(edit judged: Judged, policy: Policy, reports: [Report], turns: [Tu
   }
 }
 
-data Books { ledger: Ledger, excused: Excused }
-
 // Only the claims read `earlier`.
-fn Books.take_turn(
-  edit self,
+fn take_turn(
+  edit ledger: Ledger,
   policy: Policy,
   earlier: [Turn],
   turn: Turn,
   description: Str,
   evidence: [Evidence],
 ) -> LineVerdict {
-  proved require is_ledger_of(@ledger, earlier),
-    is_excused_by(@excused, policy.rules, earlier, turn.rank.charge)
+  proved require is_ledger_of(ledger, policy.rules, earlier)
   proved require turn.rank.charge.has_ordered_seats(),
     turn.rank.is_waiting == turn.has_unmet_demand()
   proved require every given: Evidence { turn.rank.has(given) == evidence.has(given) }
 
   claim is_due(result, policy.rules, earlier, turn)
-  claim is_ledger_of(@ledger, earlier + [turn])
-  claim is_excused_by(@excused, policy.rules, earlier + [turn], turn.rank.charge)
+  claim is_ledger_of(ledger, policy.rules, earlier + [turn])
 
   charge = turn.rank.charge
-  shares = spend(edit @ledger, earlier, turn)
-  case = Case { description, charge, evidence, demands: turn.demands, excused: @excused }
+  shares = ledger.spend(charge, turn.amount, terms_for(policy, charge, evidence))
+  prove every at, seat in charge.seats { charge.seats.find(seat) == at }
+  prove are_shares_of(shares, policy.rules, earlier, turn)
+  prove every seat: Seat, per: Period {
+    used_at(seat, shares, per)
+      == if is_bound(policy.rules, turn.rank, seat, per) {
+        share_of(earlier, turn, seat)
+      } else {
+        0
+      }
+  }
+
+  case = Case { description, charge, evidence, demands: turn.demands }
   prove every share in shares {
     payable_part(policy.rules, case, share) == owed(policy.rules, earlier, turn, share.seat)
-  } by {
-    prove part_under(policy.rules, case, share, :day)
-      == fitting(policy.rules, earlier, turn, share.seat, :day)
-    prove part_under(policy.rules, case, share, :purchase)
-      == fitting(policy.rules, earlier, turn, share.seat, :purchase)
   }
 
   verdict = judge_line(policy, case, shares)
@@ -166,21 +150,5 @@ fn Books.take_turn(
     verdict.shares[at].covered.units == owed(policy.rules, earlier, turn, seat)
   }
 
-  excuse(edit @excused, policy, charge, evidence, shares)
   verdict
-}
-
-fn spend(edit ledger: Ledger, earlier: [Turn], turn: Turn) -> List<Share> {
-  proved require is_ledger_of(ledger, earlier), turn.rank.charge.has_ordered_seats()
-
-  claim is_ledger_of(ledger, earlier + [turn]) and are_shares_of(result, earlier, turn)
-  claim result.sum(share => share.amount) == turn.amount
-  claim every seat: Seat { total_at(seat, result) == share_of(earlier, turn, seat) }
-
-  charge = turn.rank.charge
-  shares = ledger.spend(charge, turn.amount)
-  prove every at, seat in charge.seats { charge.seats.find(seat) == at }
-  prove are_shares_of(shares, earlier, turn)
-  prove every seat: Seat { total_at(seat, shares) == share_of(earlier, turn, seat) }
-  shares
 }

@@ -1,10 +1,38 @@
-// Keeps track of what each person has spent. It's never told who paid.
+// Keeps track of how much of their limits each person has used. It's never told who paid.
 import ./charges { Charge, Seat }
 import ./money { Money, Tally, deal, portion }
 import ./names { Name }
+import ./policy { Period }
+import ./terms { Terms }
 
-// One seat's part of a line, and what that seat had already spent in the same category.
-pub data Share { seat: Seat, amount: Money, earlier_that_day: Money, earlier_in_purchase: Money }
+// One seat's part of a line, and what that seat had already used of its limits in the category.
+pub data Share {
+  seat: Seat,
+  amount: Money,
+  terms: Terms,
+  earlier_that_day: Money,
+  earlier_in_purchase: Money,
+}
+
+pub fn Share.earlier(self, per: Period) -> Money {
+  match per {
+    :day => @earlier_that_day
+    :purchase => @earlier_in_purchase
+  }
+}
+
+// Returns none if no limit for that period can stop the share.
+pub fn Share.room(self, per: Period) -> Money? {
+  limit = try @terms.limit(per)
+  max(limit.amount - @earlier(per), 0)
+}
+
+pub fn Share.within(self, per: Period) -> Money { min(@amount, @room(per) else @amount) }
+
+// How much this leaves less for the shares that come after it.
+pub fn Share.use_of(self, per: Period) -> Money {
+  if @terms.limit(per) is none { 0 } else { @amount }
+}
 
 pub type Ledger {
   by_day: Tally<(Seat, Name)>,
@@ -38,32 +66,35 @@ pub fn Ledger.excerpt(self, charges: [Charge]) -> Ledger {
   part
 }
 
-pub spec fn total_at(seat: Seat, shares: [Share]) -> Int {
-  shares.sum(share => if share.seat == seat { share.amount.units } else { 0 })
+pub spec fn used_at(seat: Seat, shares: [Share], per: Period) -> Int {
+  shares.sum(share => if share.seat == seat { share.use_of(per).units } else { 0 })
 }
 
 // Spreads an amount evenly over a charge's seats, and adds it to what each has spent.
-pub fn Ledger.spend(edit self, charge: Charge, amount: Money) -> List<Share> {
+pub fn Ledger.spend(edit self, charge: Charge, amount: Money, terms: [Terms]) -> List<Share> {
+  require terms.size == charge.seats.size
+
   claim result.size == charge.seats.size and result.sum(share => share.amount) == amount
   claim every at, share in result {
     share.seat == charge.seats[at]
       and share.amount == portion(amount, (old self).dealt(charge), at, charge.seats.size)
+      and share.terms == terms[at]
       and share.earlier_that_day == (old self).spent(share.seat, charge.category)
       and share.earlier_in_purchase == (old self).spent_in_purchase(share.seat, charge)
   }
 
-  // Each person's day grows by their share, and nothing else does.
+  // Each person's day grows by what their share uses, and nothing else does.
   claim every seat: Seat, category: Name {
     @spent(seat, category).units
       == (old self).spent(seat, category).units
-        + if category == charge.category { total_at(seat, result) } else { 0 }
+        + if category == charge.category { used_at(seat, result, :day) } else { 0 }
   }
 
   claim every seat: Seat, other: Charge {
     is_joined = other.category == charge.category and other.merchant == charge.merchant
     @spent_in_purchase(seat, other).units
       == (old self).spent_in_purchase(seat, other).units
-        + if is_joined { total_at(seat, result) } else { 0 }
+        + if is_joined { used_at(seat, result, :purchase) } else { 0 }
   }
 
   // The next piece of the same purchase starts where this one ended.
@@ -71,24 +102,24 @@ pub fn Ledger.spend(edit self, charge: Charge, amount: Money) -> List<Share> {
     @dealt(other) == (old self).dealt(other) + if other == charge { amount } else { 0 }
   }
 
-  shares = @shares_of(charge, amount)
+  shares = @shares_of(charge, amount, terms)
   @by_charge.add(charge, amount)
   for at, share in shares {
     invariant every seat: Seat, other: Charge {
       is_joined = other.category == charge.category and other.merchant == charge.merchant
       @spent_in_purchase(seat, other).units
         == (old self).spent_in_purchase(seat, other).units
-          + if is_joined { total_at(seat, shares[..at]) } else { 0 }
+          + if is_joined { used_at(seat, shares[..at], :purchase) } else { 0 }
     }
 
-    @by_day.add((share.seat, charge.category), share.amount)
-    @by_purchase.add((share.seat, charge.category, charge.merchant), share.amount)
+    @by_day.add((share.seat, charge.category), share.use_of(:day))
+    @by_purchase.add((share.seat, charge.category, charge.merchant), share.use_of(:purchase))
   }
 
   shares
 }
 
-fn Ledger.shares_of(self, charge: Charge, amount: Money) -> List<Share> {
+fn Ledger.shares_of(self, charge: Charge, amount: Money, terms: [Terms]) -> List<Share> {
   portions = deal(amount, @dealt(charge), charge.seats.size)
   var shares = List<Share>()
   for at, seat in charge.seats {
@@ -97,6 +128,7 @@ fn Ledger.shares_of(self, charge: Charge, amount: Money) -> List<Share> {
     shares.push(Share {
       seat,
       amount: portions[at],
+      terms: terms[at],
       earlier_that_day: @spent(seat, charge.category),
       earlier_in_purchase: @spent_in_purchase(seat, charge),
     })

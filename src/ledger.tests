@@ -1,4 +1,5 @@
 import ./names { City }
+import ./policy { Limit }
 import ./samples { march, people }
 
 fn meal(merchant: Str, diners: Str, day: Int = 1) -> Charge {
@@ -6,13 +7,20 @@ fn meal(merchant: Str, diners: Str, day: Int = 1) -> Charge {
   Charge { category: Name("meals"), merchant, city: City(Name("Leeds")), billed: march(day), seats }
 }
 
+// Spends under a limit for each period.
+fn Ledger.spend_limited(edit self, charge: Charge, amount: Money) -> List<Share> {
+  day = Limit { clause: "1", category: charge.category, amount: 100 }
+  terms = Terms { day, purchase: Limit { ..day, per: :purchase } }
+  @spend(charge, amount, charge.seats.map(_ => terms))
+}
+
 test "a share remembers the day's spending, and the purchase's" {
   var ledger = Ledger()
-  _ = ledger.spend(meal("cafe", "ann bob"), 30)
-  _ = ledger.spend(meal("diner", "bob"), 7)
-  _ = ledger.spend(meal("cafe", "bob", day: 2), 100)
-  _ = ledger.spend(Charge { ..meal("cafe", "bob"), category: Name("taxi") }, 100)
-  shares = ledger.spend(meal("cafe", "bob eve"), 10)
+  _ = ledger.spend_limited(meal("cafe", "ann bob"), 30)
+  _ = ledger.spend_limited(meal("diner", "bob"), 7)
+  _ = ledger.spend_limited(meal("cafe", "bob", day: 2), 100)
+  _ = ledger.spend_limited(Charge { ..meal("cafe", "bob"), category: Name("taxi") }, 100)
+  shares = ledger.spend_limited(meal("cafe", "bob eve"), 10)
   expect shares.map(share => share.amount) == [5, 5]
   expect shares.map(share => share.earlier_that_day) == [22, 0]
   expect shares.map(share => share.earlier_in_purchase) == [15, 0]
@@ -21,6 +29,6 @@ test "a share remembers the day's spending, and the purchase's" {
 test "a meal that's split into single cents is still spread evenly" {
   var ledger = Ledger()
   dinner = meal("cafe", "ann bob eve")
-  for _ in 0..100 { _ = ledger.spend(dinner, 0.01) }
+  for _ in 0..100 { _ = ledger.spend_limited(dinner, 0.01) }
   expect dinner.seats.map(seat => ledger.spent(seat, dinner.category)) == [0.34, 0.33, 0.33]
 }

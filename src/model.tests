@@ -91,21 +91,37 @@ fn Row.lifts(self, limit: Limit) -> Bool {
   limit.approver is some(role) and @receipt.evidence.has(Evidence.approval(role))
 }
 
-data Spent { row: read Row, seat: (Name, Date), cents: Int }
-
-fn Spent.is_excused_from(self, limit: Limit, later: Row) -> Bool {
-  @row.lifts(limit) and @row.charge() == later.charge()
+// One seat's part of a row, and the limits that it has there.
+data Portion {
+  at: Int,
+  row: read Row,
+  seat: (Name, Date),
+  cents: Int,
+  limits: List<Limit>,
+  is_waiting: Bool,
 }
 
-// Returns how many of its cents fit under the limit.
-fn Spent.under(self, limit: Limit, history: [Spent]) -> Int {
-  if @row.lifts(limit) { return @cents }
-  used = history
-    .filter(past => past.seat == @seat and past.row.line.category == @row.line.category)
-    .filter(past => limit.per is :day or past.row.receipt.merchant == @row.receipt.merchant)
-    .filter(past => not past.is_excused_from(limit, @row))
-    .sum(past => past.cents)
-  (limit.amount.units - used).clamp(0, @cents)
+fn Portion.limit(self, per: Period) -> Limit? { @limits.first_where(limit => limit.per == per) }
+
+// Complete lines use a limit first, then those that wait, and last those that it can't stop.
+fn Portion.group(self, per: Period) -> Int {
+  limit = @limit(per) else return 3
+  if @row.lifts(limit) { 3 } else if @is_waiting { 2 } else { 1 }
+}
+
+// Returns how many cents of one of the portions, which are in order, fit under a limit.
+fn under(per: Period, portions: [Portion], at: Int) -> Int {
+  own = portions[at]
+  limit = own.limit(per) else return own.cents
+  if own.row.lifts(limit) { return own.cents }
+  var used = 0
+  for other_at, other in portions {
+    if other.seat != own.seat or other.row.line.category != own.row.line.category { continue }
+    if per is :purchase and other.row.receipt.merchant != own.row.receipt.merchant { continue }
+    if (other.group(per), other_at) < (own.group(per), at) { used += other.cents }
+  }
+
+  (limit.amount.units - used).clamp(0, own.cents)
 }
 
 // Returns an outcome for each line, in the order that they're listed.
@@ -150,41 +166,49 @@ fn outcomes_of(rules: Rules, rows: [Row]) -> List<Outcome> {
     (row.charge(), not unmet[at].is_empty(), -row.papers().size, row.papers(), row.payer)
   })
 
-  var outcomes = Map<Int, Outcome>(), history = List<Spent>()
+  var portions = List<Portion>()
   for at in order {
-    outcomes[at] = take_turn(rules, rows[at], unmet[at], edit history)
+    row = rows[at]
+    dealt = portions.filter(past => past.row.charge() == row.charge()).sum(past => past.cents)
+    var hands = List.filled(row.seats.size, 0)
+    for cent in dealt..dealt + row.line.amount.units { hands[cent % hands.size] += 1 }
+    for hand, seat in row.seats {
+      limits = limits_of(rules, seat.0, row)
+      is_waiting = not unmet[at].is_empty()
+      portions.push(Portion { at, row, seat, cents: hands[hand], limits, is_waiting })
+    }
   }
 
-  List.filled_by(rows.size, at => outcomes[at])
+  List.filled_by(rows.size, at => outcome_of(rules, rows[at], at, unmet[at], portions))
 }
 
-fn take_turn(rules: Rules, row: Row, unmet: [Threshold], edit history: List<Spent>) -> Outcome {
-  from row
-
-  dealt = history.filter(past => past.row.charge() == row.charge()).sum(past => past.cents)
-  var hands = List.filled(row.seats.size, 0)
-  for cent in dealt..dealt + row.line.amount.units { hands[cent % hands.size] += 1 }
-
+fn outcome_of(
+  rules: Rules,
+  row: Row,
+  row_at: Int,
+  unmet: [Threshold],
+  portions: [Portion],
+) -> Outcome {
   ban = rules.forbidden.first_where(ban => ban.category == row.line.category)
   var shares = List<JudgedShare>(), consulted = Set<Clause>()
   var broken = Set.of(unmet.map(threshold => threshold.clause))
   var needs: List<Evidence?> = unmet.map(threshold => threshold.needs)
-  for at, (person, day) in row.seats {
-    spent = Spent { row, seat: (person, day), cents: hands[at] }
-    var covered = if ban is none { spent.cents } else { 0 }
-    for limit in limits_of(rules, person, row) {
-      fits = spent.under(limit, history)
+  for at, portion in portions {
+    if portion.at != row_at { continue }
+    var covered = if ban is none { portion.cents } else { 0 }
+    for limit in portion.limits {
+      fits = under(limit.per, portions, at)
       covered = min(covered, fits)
       consulted.add(limit.clause)
-      if fits < spent.cents {
+      if fits < portion.cents {
         broken.add(limit.clause)
         needs.push(limit.approver.map(role => Evidence.approval(role)))
       }
     }
 
-    amount = Amount.units(spent.cents)
+    (person, day) = portion.seat
+    amount = Amount.units(portion.cents)
     shares.push(JudgedShare { person, day, amount, covered: Amount.units(covered) })
-    history.push(spent)
   }
 
   covered = shares.sum(share => share.covered)

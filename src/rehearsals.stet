@@ -3,17 +3,17 @@
 // afresh. So this plays their turns again as they would then be.
 import ./judging { Judged }
 import ./ledger { Ledger, Share }
-import ./money { Tally }
 import ./policy { Evidence, Policy }
 import ./report { Report }
+import ./terms { terms_for }
 import ./turns { Position, Turn }
-import ./verdicts { Case, Excused, Finding, FullLimit, LineVerdict, excuse, overages }
+import ./verdicts { Finding, FullLimit, LineVerdict, overages }
 
 // One receipt's lines in one category, with the evidence that some of them ask for.
 data Rehearsal {
   askers: Set<Position>,
   evidence: List<Evidence>,
-  moved: List<Turn>,  // in their new order
+  moved: List<Turn>,  // in their new order, without any that would still wait, and so come later
   start: Size,        // how many of the real turns come before them
 }
 
@@ -25,37 +25,31 @@ pub fn findings_ahead(
   judged: Judged,
   asking: Set<Position>,
 ) -> Map<Position, List<Finding>> {
-  var found = Map<Position, List<Finding>>()
-  var ledger = Ledger(), excused: Excused = Tally.new(), played = 0
+  var found = Map<Position, List<Finding>>(), ledger = Ledger(), played = 0
   for rehearsal in rehearsals(reports, turns, judged, asking) {
-    for at in played..rehearsal.start {
-      turn = turns[at]
-      shares = ledger.spend(turn.rank.charge, turn.amount)
-      excuse(edit excused, policy, turn.rank.charge, evidence_for(reports, turn.at), shares)
-      if turns.get(at + 1)?.rank.charge != turn.rank.charge { excused = Tally.new() }
+    for turn in turns[played..rehearsal.start] {
+      _ = play(edit ledger, policy, turn, evidence_for(reports, turn.at))
     }
 
     played = rehearsal.start
     cast = rehearsal.cast(turns)
     has_odd_cents = cast.any(turn => turn.amount.units % turn.rank.charge.seats.size != 0)
-    var trial = ledger.excerpt(cast.map(turn => turn.rank.charge)), spared = copy excused
-    for at, turn in cast {
-      charge = turn.rank.charge
+    var trial = ledger.excerpt(cast.map(turn => turn.rank.charge))
+    for turn in cast {
       is_moved = turn.at.is_beside(rehearsal.moved[0].at)
       evidence = if is_moved { rehearsal.evidence[..] } else { evidence_for(reports, turn.at) }
-      shares = trial.spend(charge, turn.amount)
-      if rehearsal.askers.has(turn.at) {
-        case = Case { description: "", charge, evidence, demands: [], excused: spared }
-        findings = new_findings(policy, case, shares, judged[turn.at], has_odd_cents)
-        if not findings.is_empty() { found[turn.at] = findings }
-      }
-
-      excuse(edit spared, policy, charge, evidence, shares)
-      if cast.get(at + 1)?.rank.charge != charge { spared = Tally.new() }
+      shares = play(edit trial, policy, turn, evidence)
+      if not rehearsal.askers.has(turn.at) { continue }
+      findings = new_findings(shares, judged[turn.at], has_odd_cents)
+      if not findings.is_empty() { found[turn.at] = findings }
     }
   }
 
   found
+}
+
+fn play(edit ledger: Ledger, policy: Policy, turn: Turn, evidence: [Evidence]) -> List<Share> {
+  ledger.spend(turn.rank.charge, turn.amount, terms_for(policy, turn.rank.charge, evidence))
 }
 
 fn evidence_for(reports: [Report], at: Position) -> [Evidence] {
@@ -80,7 +74,8 @@ fn rehearsals(
     for needs, askers in lines.group_by(at => copy judged[at].cleared_by) {
       if needs.is_empty() { continue }
       evidence = needs + evidence_for(reports, askers[0])
-      var moved = group.map(at => turns[at].given(evidence))
+      var moved =
+        group.map(at => turns[at].given(evidence)).filter(turn => not turn.rank.is_waiting)
       moved.sort_with((a, b) => a.goes_before(b))
       start = turns.partition_point(turn => turn.goes_before(moved[0]))
       planned.push(Rehearsal { askers: Set.of(askers), evidence, moved, start })
@@ -104,17 +99,11 @@ fn Rehearsal.cast(self, turns: [Turn]) -> List<Turn> {
   cast
 }
 
-fn new_findings(
-  policy: Policy,
-  case: Case,
-  shares: [Share],
-  now: LineVerdict,
-  has_odd_cents: Bool,
-) -> List<Finding> {
+fn new_findings(shares: [Share], now: LineVerdict, has_odd_cents: Bool) -> List<Finding> {
   var findings = List<Finding>()
   for at, share in shares {
     fits_now = now.shares[at].covered == now.shares[at].amount
-    for over in overages(policy, case, share) {
+    for over in overages(share) {
       findings.push(
         if fits_now and has_odd_cents {
           :no_cent_to_spare(FullLimit { limit: over.limit, person: over.person, day: over.day })

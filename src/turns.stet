@@ -1,4 +1,5 @@
-// Decides the order in which lines use up the limits that they share.
+// Decides the order in which lines use up the limits that they share. A line that a limit can't
+// stop uses it last, which is the same as not using it, so it needs no other place in the order.
 import ./charges { Charge, charge_for }
 import ./money { Money }
 import ./names { Name }
@@ -25,8 +26,8 @@ pub fn Position.is_beside(self, other: Position) -> Bool {
 // decides between lines that are alike in all but their amounts. Otherwise a piece of a purchase
 // could be split off and moved to the front.
 pub data Rank {
-  charge: Charge,
   is_waiting: Bool,
+  charge: Charge,
   // This is minus the evidence's size, so that handing more in never sends a line further back.
   evidence_rank: Int,
   evidence_names: List<Text>,
@@ -231,8 +232,8 @@ fn turn_at(policy: Policy, reports: [Report], at: Position) -> Turn {
   line = receipt.lines[at.line]
   evidence_names = names_of(receipt.evidence)
   rank = Rank {
-    charge: charge_for(policy, payer, receipt, line),
     is_waiting: false,
+    charge: charge_for(policy, payer, receipt, line),
     evidence_rank: -evidence_names.size,
     evidence_names,
     payer,

@@ -2,8 +2,8 @@
 import json { Json }
 import time { Date }
 import ./charges { Charge, Seat }
-import ./ledger { Share, total_at }
-import ./money { Amount, Money, Parts, Tally }
+import ./ledger { Share }
+import ./money { Amount, Money, Parts }
 import ./names { Name }
 import ./policy { Ban, Clause, Evidence, Limit, Period, Policy, Rules }
 import ./purchases { Demand }
@@ -71,62 +71,7 @@ fn Finding.verdict(self) -> Verdict {
 }
 
 // All that a line is judged by, apart from its shares.
-pub data Case {
-  description: Str,
-  charge: Charge,
-  evidence: [Evidence],
-  demands: [Demand],
-  excused: read Excused,
-}
-
-// What earlier pieces of the same charge spent with an approval, by the limit that it lifted.
-// If that counted against the later pieces, approving one would only push its excess onto the next.
-pub type Excused = Tally<(Seat, Period)>
-
-pub fn excuse(
-  edit excused: Excused,
-  policy: Policy,
-  charge: Charge,
-  evidence: [Evidence],
-  shares: [Share],
-) {
-  claim every seat: Seat, per: Period {
-    limit = policy.rules.limit_for(seat.person, charge.category, charge.city, per)
-    is_lifted = limit is some(found) and not binds(found, evidence)
-    excused.get((seat, per)).units
-      == (old excused).get((seat, per)).units + if is_lifted { total_at(seat, shares) } else { 0 }
-  }
-
-  for share in shares { excuse_share(edit excused, policy, charge, evidence, share) }
-}
-
-fn excuse_share(
-  edit excused: Excused,
-  policy: Policy,
-  charge: Charge,
-  evidence: [Evidence],
-  share: Share,
-) {
-  claim every seat: Seat, per: Period {
-    limit = policy.rules.limit_for(seat.person, charge.category, charge.city, per)
-    is_lifted = limit is some(found) and not binds(found, evidence)
-    excused.get((seat, per))
-      == (old excused).get((seat, per))
-        + if is_lifted and seat == share.seat { share.amount } else { 0 }
-  }
-
-  limits = policy.limits_on(share.seat.person, charge.category, charge.city)
-  for at, limit in limits {
-    invariant every seat: Seat, per: Period {
-      is_lifted = any done in limits[..at] { done.per == per and not binds(done, evidence) }
-      excused.get((seat, per))
-        == (old excused).get((seat, per))
-          + if is_lifted and seat == share.seat { share.amount } else { 0 }
-    }
-
-    if is_waived(limit, evidence) { excused.add((share.seat, limit.per), share.amount) }
-  }
-}
+pub data Case { description: Str, charge: Charge, evidence: [Evidence], demands: [Demand] }
 
 pub fn judge_line(policy: Policy, case: Case, shares: [Share]) -> LineVerdict {
   spec is_complete = every demand in case.demands { case.evidence.has(demand.threshold.needs) }
@@ -181,7 +126,7 @@ pub fn judge_line(policy: Policy, case: Case, shares: [Share]) -> LineVerdict {
     amount,
     verdict: worst_verdict(findings),
     parts,
-    clauses: clauses_behind(policy, case, findings),
+    clauses: clauses_behind(shares, findings),
     cleared_by: evidence_to_clear(findings),
     findings,
     shares: judged,
@@ -212,70 +157,27 @@ fn covered_part(policy: Policy, case: Case, share: Share) -> Money {
   claim result.units == payable_part(policy.rules, case, share)
 
   if policy.ban_on(case.charge.category) is not none { return 0 }
-  within_limits(share, limits_for(policy, case, share.seat.person), case)
+  within_limits(share)
 }
 
 // In cents.
 pub spec fn payable_part(rules: Rules, case: Case, share: Share) -> Int {
-  if rules.forbids(case.charge.category) { return 0 }
-  min(part_under(rules, case, share, :day), part_under(rules, case, share, :purchase))
+  if rules.forbids(case.charge.category) { 0 } else { within_limits(share).units }
 }
 
-pub spec fn part_under(rules: Rules, case: Case, share: Share, per: Period) -> Int {
-  limit = rules.limit_for(share.seat.person, case.charge.category, case.charge.city, per)
-    else return share.amount.units
-  if not binds(limit, case.evidence) { return share.amount.units }
-  min(share.amount.units, max(limit.amount.units - spent_before(share, limit, case).units, 0))
-}
-
-fn limits_for(policy: Policy, case: Case, person: Name) -> List<Limit> {
-  policy.limits_on(person, case.charge.category, case.charge.city)
-}
-
-fn within_limits(share: Share, limits: [Limit], case: Case) -> Money {
+fn within_limits(share: Share) -> Money {
   // Nobody is paid past a limit without its approval.
   claim result <= share.amount
-  claim result == 0 or every limit in limits {
-    if binds(limit, case.evidence) { spent_before(share, limit, case) + result <= limit.amount }
+  claim result == 0 or every per: Period {
+    if share.terms.limit(per) is some(limit) { share.earlier(per) + result <= limit.amount }
   }
 
   // Nobody is refused a cent while all of their limits have room for it.
-  claim result == share.amount or any limit in limits {
-    binds(limit, case.evidence) and spent_before(share, limit, case) + result >= limit.amount
+  claim result == share.amount or any per: Period {
+    share.terms.limit(per) is some(limit) and share.earlier(per) + result >= limit.amount
   }
 
-  var within = share.amount
-  for limit in limits {
-    if not is_waived(limit, case.evidence) { within = min(within, room_under(limit, share, case)) }
-  }
-
-  within
-}
-
-spec fn binds(limit: Limit, evidence: [Evidence]) -> Bool {
-  not any given in evidence { given is :approval(role) and limit.approver == role }
-}
-
-spec fn spent_before(share: Share, limit: Limit, case: Case) -> Amount {
-  spent = if limit.per is :day { share.earlier_that_day } else { share.earlier_in_purchase }
-  spent - case.excused.get((share.seat, limit.per))
-}
-
-fn is_waived(limit: Limit, evidence: [Evidence]) -> Bool {
-  limit.approver is some(role) and evidence.has(:approval(role))
-}
-
-fn room_under(limit: Limit, share: Share, case: Case) -> Money {
-  max(limit.amount - used_of(limit, share, case), 0)
-}
-
-fn used_of(limit: Limit, share: Share, case: Case) -> Amount {
-  earlier = match limit.per {
-    :day => share.earlier_that_day
-    :purchase => share.earlier_in_purchase
-  }
-
-  earlier - case.excused.get((share.seat, limit.per))
+  min(share.within(:day), share.within(:purchase))
 }
 
 fn findings_on(policy: Policy, case: Case, shares: [Share], unmet: [Demand]) -> List<Finding> {
@@ -295,7 +197,7 @@ fn findings_on(policy: Policy, case: Case, shares: [Share], unmet: [Demand]) -> 
     invariant findings.is_empty()
       == every done in shares[..at] { payable_part(policy.rules, case, done) == done.amount.units }
 
-    for overage in overages(policy, case, share) { findings.push(:over_limit(overage)) }
+    for overage in overages(share) { findings.push(:over_limit(overage)) }
   }
 
   // These are listed even if the limits leave nothing pending, so that an approval isn't followed
@@ -305,19 +207,17 @@ fn findings_on(policy: Policy, case: Case, shares: [Share], unmet: [Demand]) -> 
   findings
 }
 
-pub fn overages(policy: Policy, case: Case, share: Share) -> List<Overage> {
-  claim if not policy.rules.forbids(case.charge.category) {
-    result.is_empty() == (payable_part(policy.rules, case, share) == share.amount.units)
-  }
+pub fn overages(share: Share) -> List<Overage> {
+  claim result.is_empty() == (within_limits(share) == share.amount)
 
-  limits_for(policy, case, share.seat.person).filter_map(limit => {
-    excess = share.amount - room_under(limit, share, case)
-    if excess <= 0 or is_waived(limit, case.evidence) { return none }
+  Period.all.filter_map(per => {
+    excess = share.amount - share.within(per)
+    if excess == 0 { return none }
     Overage {
-      limit,
+      limit: try share.terms.limit(per),
       person: share.seat.person,
       day: share.seat.day,
-      already_spent: used_of(limit, share, case),
+      already_spent: share.earlier(per),
       excess,
     }
   })
@@ -338,10 +238,9 @@ fn worst_verdict(findings: [Finding]) -> Verdict {
   findings.map(finding => finding.verdict()).max_by(verdict => Int(verdict)) else :allowed
 }
 
-fn clauses_behind(policy: Policy, case: Case, findings: [Finding]) -> List<Clause> {
+fn clauses_behind(shares: [Share], findings: [Finding]) -> List<Clause> {
   if not findings.is_empty() { return clauses_of(findings) }
-  limits = case.charge.seats.flat_map(seat => limits_for(policy, case, seat.person))
-  Set.of(limits.map(limit => limit.clause)).keys()
+  Set.of(shares.flat_map(share => share.terms.clauses)).keys()
 }
 
 fn clauses_of(findings: [Finding]) -> List<Clause> {

@@ -2,6 +2,7 @@ import ./charges { Seat }
 import ./names { City }
 import ./policy { Threshold }
 import ./samples { march, sample_policy }
+import ./terms { terms_for }
 
 const manager = Evidence.approval(Name("manager"))
 const director = Evidence.approval(Name("director"))
@@ -19,9 +20,9 @@ fn judged(category: Str, amount: Money, evidence: [Evidence], earlier: Money = 0
 
   threshold = Threshold { clause: "2.1", above: 0, needs: :receipt }
   demands: List<Demand> = [Demand { threshold, purchase_total: amount }]
-  share = Share { seat, amount, earlier_that_day: earlier, earlier_in_purchase: 0 }
-  excused: Excused = Tally.new()
-  judge_line(sample_policy(), Case { description: "", charge, evidence, demands, excused }, [share])
+  terms = terms_for(sample_policy(), charge, evidence)[0]
+  share = Share { seat, amount, terms, earlier_that_day: earlier, earlier_in_purchase: 0 }
+  judge_line(sample_policy(), Case { description: "", charge, evidence, demands }, [share])
 }
 
 test "a line at its limit is allowed, and cites that limit" {

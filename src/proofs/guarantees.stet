@@ -60,7 +60,7 @@ proof fn covered_is_spent(
   claim turns
       .filter(turn => is_capped(rules, turn, seat, like, per, cap))
       .sum(turn => covered_for(seat, verdicts, turn))
-    <= spent(turns, seat, next, per) - approved(rules, turns, seat, next, per)
+    <= spent(rules, turns, seat, next, per)
 
   if not turns.is_empty() {
     covered_is_spent(verdicts, rules, turns[..turns.size - 1], seat, like, per, cap, next)
@@ -78,8 +78,8 @@ proof fn spent_is_charged(
 ) {
   require is_judged(verdicts, rules, turns)
 
-  claim spent(turns, seat, like, per) == total_charged(verdicts, turns, seat, like, per)
-  claim approved(rules, turns, seat, like, per) >= 0
+  claim spent(rules, turns, seat, like, per)
+    == total_charged(verdicts, rules, turns, seat, like, per)
 
   if not turns.is_empty() {
     spent_is_charged(verdicts, rules, turns[..turns.size - 1], seat, like, per)
@@ -101,9 +101,10 @@ proof fn refusal_has_cause(
   charge = turns[index].rank.charge
   seat_totals(verdicts, rules, turns, index, seat)
   prove every per: Period {
-    approved(rules, turns[..index], seat, charge, per) >= 0
-      and spent(turns[..index], seat, charge, per) + share_of(turns[..index], turns[index], seat)
-        <= total_charged(verdicts, turns, seat, charge, per)
+    if is_bound(rules, turns[index].rank, seat, per) {
+      spent(rules, turns[..index], seat, charge, per) + share_of(turns[..index], turns[index], seat)
+        <= total_charged(verdicts, rules, turns, seat, charge, per)
+    }
   } by {
     spent_is_charged(verdicts, rules, turns[..index], seat, charge, per)
   }

@@ -105,8 +105,7 @@ spec fn are_alike(rules: Rules, a: [Turn], b: [Turn]) -> Bool {
   (every facts: Facts { paid(rules, a, facts) == paid(rules, b, facts) })
     and (every charge: Charge { dealt(a, charge) == dealt(b, charge) })
     and every seat: Seat, charge: Charge, per: Period {
-      spent(a, seat, charge, per) == spent(b, seat, charge, per)
-        and approved(rules, a, seat, charge, per) == approved(rules, b, seat, charge, per)
+      spent(rules, a, seat, charge, per) == spent(rules, b, seat, charge, per)
     }
 }
 
