@@ -49,6 +49,10 @@ SPEC.md is silent on these. Each has the answer that the program gives today.
   So an approved meal's excess falls on it, and a receipt for one line can move an excess onto another.
 - Within each of those groups, lines go by date, merchant and city, across all the reports, and not
   as they're listed. Among pieces of one purchase, those with more evidence go first.
+- A limit for a purchase applies first, and what it refuses uses none of the daily limit. Nor does
+  unlisted spending.
+- A line also cites, and asks for the approval of, any limit that it would meet once its receipt had
+  all that it asks for. So a taxi that's over its limit for a purchase may have nothing to clear it.
 - New evidence can move a line ahead of other pieces of its purchase, and so move its odd cents. If
   they would then pass a limit, the line asks for that limit's approval along with whatever else it
   needs (`no_cent_to_spare`).

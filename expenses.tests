@@ -312,3 +312,15 @@ test "a travel day's line cites the higher limit, and keeps its own city's appro
   expect summaries([paid_by("eve", [snack, meal("2", "Zeta", 150)])])
     == ["5.00/0.00/0.00 [3.4] []", "105.00/45.00/0.00 [3.4] [approval by director]"]
 }
+
+test "a line isn't promised that one approval clears it, if it would then pass the other limit" {
+  expect summaries([paid_by("ann", [spent_on("taxi", 70)])]) == ["40.00/30.00/0.00 [5.1, 5.2] []"]
+}
+
+test "unlisted spending uses none of the day" {
+  policy = with_limits(`{"clause": "8.1", "category": "parking", "city": "York", "amount": 10}`)
+  unlisted = Receipt { ..spent_on("parking", 30), id: "1", merchant: each("Alpha", "Zeta") }
+  listed = Receipt { ..spent_on("parking", 10, "York"), merchant: "Mill" }
+  expect judge(policy, [paid_by("ann", [unlisted, listed])])[0].receipts.map(paid => paid.parts)
+    == [Parts { refused: 30 }, Parts { allowed: 10 }]
+}

@@ -1,6 +1,7 @@
 // What a line is owed, given the policy's rules and the lines whose turns came before it. `judge`
 // is proved to pay exactly this. It has no ledger, and all of its amounts are in cents.
 import ./charges { Charge, Seat }
+import ./names { Name }
 import ./policy { Limit, Period, Rules }
 import ./turns { Rank, Turn }
 
@@ -47,27 +48,57 @@ pub spec fn is_bound(rules: Rules, rank: Rank, seat: Seat, per: Period) -> Bool 
   limit_at(rules, rank.charge, seat, per) is not none and not is_lifted(rules, rank, seat, per)
 }
 
-// What these lines have used of the limit that the charge draws on.
-pub spec fn spent(rules: Rules, turns: [Turn], seat: Seat, charge: Charge, per: Period) -> Int {
+// How much of an amount fits under a limit, of which some has been used.
+spec fn fitting(amount: Int, limit: Int, used: Int) -> Int { min(amount, max(limit - used, 0)) }
+
+// What these lines have used of the limit for the purchase that the charge is part of.
+pub spec fn spent_in_purchase(rules: Rules, turns: [Turn], seat: Seat, charge: Charge) -> Int {
+  claim result >= 0
+
   last = turns.last() else return 0
   earlier = turns[..turns.size - 1]
-  counts = share_a_limit(last.rank.charge, charge, per) and is_bound(rules, last.rank, seat, per)
-  spent(rules, earlier, seat, charge, per) + if counts { share_of(earlier, last, seat) } else { 0 }
+  counts = share_a_limit(last.rank.charge, charge, :purchase)
+    and is_bound(rules, last.rank, seat, :purchase)
+  spent_in_purchase(rules, earlier, seat, charge)
+    + if counts { share_of(earlier, last, seat) } else { 0 }
 }
 
-// How much of a seat's share fits under its limit for one period.
-pub spec fn fitting(rules: Rules, earlier: [Turn], turn: Turn, seat: Seat, per: Period) -> Int {
+// How much of a seat's share gets past the limit for its purchase, and so meets the daily limit.
+pub spec fn within_purchase(rules: Rules, earlier: [Turn], turn: Turn, seat: Seat) -> Int {
+  claim 0 <= result <= share_of(earlier, turn, seat)
+
   charge = turn.rank.charge
   share = share_of(earlier, turn, seat)
-  limit = limit_at(rules, charge, seat, per) else return share
-  if is_lifted(rules, turn.rank, seat, per) { return share }
-  min(share, max(limit.amount.units - spent(rules, earlier, seat, charge, per), 0))
+  limit = limit_at(rules, charge, seat, :purchase) else return share
+  if is_lifted(rules, turn.rank, seat, :purchase) { return share }
+  fitting(share, limit.amount.units, spent_in_purchase(rules, earlier, seat, charge))
+}
+
+// Whether the line uses up the seat's daily limit for the category. Unlisted spending doesn't.
+pub spec fn draws_on_day(rules: Rules, rank: Rank, seat: Seat, category: Name) -> Bool {
+  rank.charge.category == category
+    and rules.lists(seat.person, category, rank.charge.city)
+    and is_bound(rules, rank, seat, :day)
+}
+
+pub spec fn spent_that_day(rules: Rules, turns: [Turn], seat: Seat, category: Name) -> Int {
+  claim result >= 0
+
+  last = turns.last() else return 0
+  earlier = turns[..turns.size - 1]
+  counts = draws_on_day(rules, last.rank, seat, category)
+  spent_that_day(rules, earlier, seat, category)
+    + if counts { within_purchase(rules, earlier, last, seat) } else { 0 }
 }
 
 // How much of a seat's share is payable, once the line's evidence is in.
 pub spec fn owed(rules: Rules, earlier: [Turn], turn: Turn, seat: Seat) -> Int {
-  if rules.forbids(turn.rank.charge.category) { return 0 }
-  min(fitting(rules, earlier, turn, seat, :day), fitting(rules, earlier, turn, seat, :purchase))
+  charge = turn.rank.charge
+  if rules.forbids(charge.category) { return 0 }
+  passed = within_purchase(rules, earlier, turn, seat)
+  limit = limit_at(rules, charge, seat, :day) else return passed
+  if is_lifted(rules, turn.rank, seat, :day) { return passed }
+  fitting(passed, limit.amount.units, spent_that_day(rules, earlier, seat, charge.category))
 }
 
 pub spec fn owed_for_line(rules: Rules, earlier: [Turn], turn: Turn) -> Int {

@@ -3,7 +3,9 @@
 part proofs/guarantees
 
 import ./charges { Charge, Seat, was_for }
-import ./entitlement { is_bound, is_lifted, limit_at, owed, share_a_limit, share_of, spent }
+import ./entitlement {
+  is_bound, is_lifted, limit_at, owed, share_a_limit, share_of, spent_in_purchase, spent_that_day,
+}
 import ../expenses { ReportVerdict, follows_turns, judge, verdict_at }
 import ./judging { is_due }
 import ./money { Money }

@@ -2,7 +2,10 @@
 part proofs/judging
 
 import ./charges { Charge, Seat }
-import ./entitlement { dealt, is_bound, owed, owed_for_line, share_of, spent }
+import ./entitlement {
+  dealt, is_bound, owed, owed_for_line, share_of, spent_in_purchase, spent_that_day, draws_on_day,
+  within_purchase,
+}
 import ./ledger { Ledger, Share, used_at }
 import ./money { Money }
 import ./policy { Evidence, Period, Policy, Rules }
@@ -37,9 +40,10 @@ pub spec fn is_due(verdict: LineVerdict, rules: Rules, earlier: [Turn], turn: Tu
 pub spec fn is_ledger_of(ledger: Ledger, rules: Rules, turns: [Turn]) -> Bool {
   (every charge: Charge { ledger.dealt(charge).units == dealt(turns, charge) })
     and every seat: Seat, charge: Charge {
-      ledger.spent(seat, charge.category).units == spent(rules, turns, seat, charge, :day)
+      ledger.spent(seat, charge.category).units
+          == spent_that_day(rules, turns, seat, charge.category)
         and ledger.spent_in_purchase(seat, charge).units
-          == spent(rules, turns, seat, charge, :purchase)
+          == spent_in_purchase(rules, turns, seat, charge)
     }
 }
 
@@ -48,8 +52,9 @@ spec fn are_shares_of(shares: [Share], rules: Rules, earlier: [Turn], turn: Turn
   shares.size == charge.seats.size and every at, share in shares {
     share.seat == charge.seats[at]
       and share.amount.units == share_of(earlier, turn, share.seat)
-      and share.earlier_that_day.units == spent(rules, earlier, share.seat, charge, :day)
-      and share.earlier_in_purchase.units == spent(rules, earlier, share.seat, charge, :purchase)
+      and share.earlier_that_day.units
+        == spent_that_day(rules, earlier, share.seat, charge.category)
+      and share.earlier_in_purchase.units == spent_in_purchase(rules, earlier, share.seat, charge)
   }
 }
 
@@ -131,13 +136,15 @@ fn take_turn(
   shares = ledger.spend(charge, turn.amount, terms_for(policy, charge, evidence))
   prove every at, seat in charge.seats { charge.seats.find(seat) == at }
   prove are_shares_of(shares, policy.rules, earlier, turn)
-  prove every seat: Seat, per: Period {
-    used_at(seat, shares, per)
-      == if is_bound(policy.rules, turn.rank, seat, per) {
-        share_of(earlier, turn, seat)
-      } else {
-        0
-      }
+  prove every seat: Seat {
+    is_counted = is_bound(policy.rules, turn.rank, seat, :purchase)
+    used_at(seat, shares, :purchase) == if is_counted { share_of(earlier, turn, seat) } else { 0 }
+  }
+
+  prove every seat: Seat {
+    is_counted = draws_on_day(policy.rules, turn.rank, seat, charge.category)
+    used_at(seat, shares, :day)
+      == if is_counted { within_purchase(policy.rules, earlier, turn, seat) } else { 0 }
   }
 
   case = Case { description, charge, evidence, demands: turn.demands }

@@ -27,11 +27,17 @@ pub fn Share.room(self, per: Period) -> Money? {
   max(limit.amount - @earlier(per), 0)
 }
 
-pub fn Share.within(self, per: Period) -> Money { min(@amount, @room(per) else @amount) }
+// The part of the share that meets a limit. The limit for a purchase applies first.
+pub fn Share.meeting(self, per: Period) -> Money {
+  match per {
+    :day => min(@amount, @room(:purchase) else @amount)
+    :purchase => @amount
+  }
+}
 
-// How much this leaves less for the shares that come after it.
+// How much less this leaves for the shares that come after it.
 pub fn Share.use_of(self, per: Period) -> Money {
-  if @terms.limit(per) is none { 0 } else { @amount }
+  if @terms.is_listed and @terms.limit(per) is not none { @meeting(per) } else { 0 }
 }
 
 pub type Ledger {

@@ -10,7 +10,7 @@ fn meal(merchant: Str, diners: Str, day: Int = 1) -> Charge {
 // Spends under a limit for each period.
 fn Ledger.spend_limited(edit self, charge: Charge, amount: Money) -> List<Share> {
   day = Limit { clause: "1", category: charge.category, amount: 100 }
-  terms = Terms { day, purchase: Limit { ..day, per: :purchase } }
+  terms = Terms { day, purchase: Limit { ..day, per: :purchase }, is_listed: true }
   @spend(charge, amount, charge.seats.map(_ => terms))
 }
 

@@ -98,7 +98,10 @@ data Portion {
   seat: (Name, Date),
   cents: Int,
   limits: List<Limit>,
+  is_listed: Bool,
   is_waiting: Bool,
+  cut_by: List<Limit> = [],
+  covered: Int = 0,
 }
 
 fn Portion.limit(self, per: Period) -> Limit? { @limits.first_where(limit => limit.per == per) }
@@ -109,19 +112,21 @@ fn Portion.group(self, per: Period) -> Int {
   if @row.lifts(limit) { 3 } else if @is_waiting { 2 } else { 1 }
 }
 
-// Returns how many cents of one of the portions, which are in order, fit under a limit.
-fn under(per: Period, portions: [Portion], at: Int) -> Int {
+// Returns how many cents of one of the portions, which are in order, fit under a limit. `cents` has
+// what each of them brings to it.
+fn under(per: Period, portions: [Portion], cents: [Int], at: Int) -> Int {
   own = portions[at]
-  limit = own.limit(per) else return own.cents
-  if own.row.lifts(limit) { return own.cents }
+  limit = own.limit(per) else return cents[at]
+  if own.row.lifts(limit) { return cents[at] }
   var used = 0
   for other_at, other in portions {
     if other.seat != own.seat or other.row.line.category != own.row.line.category { continue }
     if per is :purchase and other.row.receipt.merchant != own.row.receipt.merchant { continue }
-    if (other.group(per), other_at) < (own.group(per), at) { used += other.cents }
+    if not other.is_listed { continue }
+    if (other.group(per), other_at) < (own.group(per), at) { used += cents[other_at] }
   }
 
-  (limit.amount.units - used).clamp(0, own.cents)
+  (limit.amount.units - used).clamp(0, cents[at])
 }
 
 // Returns an outcome for each line, in the order that they're listed.
@@ -174,9 +179,21 @@ fn outcomes_of(rules: Rules, rows: [Row]) -> List<Outcome> {
     for cent in dealt..dealt + row.line.amount.units { hands[cent % hands.size] += 1 }
     for hand, seat in row.seats {
       limits = limits_of(rules, seat.0, row)
+      is_listed = limits[0].clause != rules.unlisted.clause
       is_waiting = not unmet[at].is_empty()
-      portions.push(Portion { at, row, seat, cents: hands[hand], limits, is_waiting })
+      portions.push(Portion { at, row, seat, cents: hands[hand], limits, is_listed, is_waiting })
     }
+  }
+
+  var left = portions.map(portion => portion.cents)
+  for per in [Period.purchase, :day] {
+    fits = List.filled_by(left.size, at => under(per, portions, left, at))
+    for at, edit portion in portions {
+      portion.covered = fits[at]
+      if fits[at] < left[at] and portion.limit(per) is some(limit) { portion.cut_by.push(limit) }
+    }
+
+    left = fits
   }
 
   List.filled_by(rows.size, at => outcome_of(rules, rows[at], at, unmet[at], portions))
@@ -193,19 +210,14 @@ fn outcome_of(
   var shares = List<JudgedShare>(), consulted = Set<Clause>()
   var broken = Set.of(unmet.map(threshold => threshold.clause))
   var needs: List<Evidence?> = unmet.map(threshold => threshold.needs)
-  for at, portion in portions {
-    if portion.at != row_at { continue }
-    var covered = if ban is none { portion.cents } else { 0 }
-    for limit in portion.limits {
-      fits = under(limit.per, portions, at)
-      covered = min(covered, fits)
-      consulted.add(limit.clause)
-      if fits < portion.cents {
-        broken.add(limit.clause)
-        needs.push(limit.approver.map(role => Evidence.approval(role)))
-      }
+  for portion in portions.filter(portion => portion.at == row_at) {
+    consulted.extend(portion.limits.map(limit => limit.clause))
+    for limit in portion.cut_by {
+      broken.add(limit.clause)
+      needs.push(limit.approver.map(role => Evidence.approval(role)))
     }
 
+    covered = if ban is none { portion.covered } else { 0 }
     (person, day) = portion.seat
     amount = Amount.units(portion.cents)
     shares.push(JudgedShare { person, day, amount, covered: Amount.units(covered) })

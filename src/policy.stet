@@ -70,12 +70,17 @@ pub spec fn Rules.forbids(self, category: Name) -> Bool {
   any ban in @forbidden { ban.category == category }
 }
 
+// Whether any limit covers this spending.
+pub spec fn Rules.lists(self, person: Name, category: Name, city: City) -> Bool {
+  any limit in @limits { limit.fits(category, city, @grade_of(person)) }
+}
+
 // The limit that a person has for one period: the closest that fits, or zero a day if none does.
 pub spec fn Rules.limit_for(self, person: Name, category: Name, city: City, per: Period) -> Limit? {
   opaque
 
   grade = @grade_of(person)
-  if per is :day and not any limit in @limits { limit.fits(category, city, grade) } {
+  if per is :day and not @lists(person, category, city) {
     return Limit { clause: @unlisted.clause, category, amount: 0, approver: @unlisted.approver }
   }
 
@@ -239,6 +244,13 @@ pub fn Policy.limits_on(self, person: Name, category: Name, city: City) -> List<
       approver: @rules.unlisted.approver,
     },
   ]
+}
+
+internal fn Policy.lists(self, person: Name, category: Name, city: City) -> Bool {
+  claim result == @rules.lists(person, category, city)
+
+  grade = @grades.get(person) else guest_grade
+  Period.all.any(per => @closest_limit(Scope { category, city, grade, per }) is not none)
 }
 
 fn Policy.closest_limit(self, scope: Scope) -> Limit? {

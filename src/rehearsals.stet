@@ -1,6 +1,7 @@
 // Finds the limits that a line would only meet once what it asks for is handed in. New evidence is
 // for a whole receipt. It moves that receipt's lines up the order, which deals their odd cents
-// afresh. So this plays their turns again as they would then be.
+// afresh, and it may let more of each through to a daily limit. So this plays their turns again as
+// they would then be.
 import ./judging { Judged }
 import ./ledger { Ledger, Share }
 import ./policy { Evidence, Policy }

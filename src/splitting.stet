@@ -2,7 +2,7 @@
 part proofs/splitting
 
 import ./charges { Charge, Seat, was_for }
-import ./entitlement { dealt, fitting, owed, owed_for_line, share_of, spent }
+import ./entitlement { dealt, owed, owed_for_line, share_of, spent_in_purchase, spent_that_day }
 import ../expenses { ReportVerdict, follows_turns, judge, verdict_at }
 import ./names { City, Name, merchant_key }
 import ./policy { Evidence, Period, Policy, Rules }

@@ -5,6 +5,7 @@ import ./policy { Clause, Evidence, Limit, Period, Policy, Rules }
 pub data Terms {
   day: Limit? = none,  // none if there's no such limit, or the line has its approval
   purchase: Limit? = none,
+  is_listed: Bool,             // if not, the day's limit is zero
   clauses: List<Clause> = [],  // of every limit, even one that's approved
 }
 
@@ -22,7 +23,7 @@ pub spec fn Terms.are_for(
   evidence: [Evidence],
   seat: Seat,
 ) -> Bool {
-  every per: Period {
+  @is_listed == rules.lists(seat.person, charge.category, charge.city) and every per: Period {
     own = rules.limit_for(seat.person, charge.category, charge.city, per)
     @limit(per) == if own is some(limit) and binds(limit, evidence) { own } else { none }
   }
@@ -45,7 +46,7 @@ pub fn terms_for(policy: Policy, charge: Charge, evidence: [Evidence]) -> List<T
 fn terms_at(policy: Policy, charge: Charge, evidence: [Evidence], seat: Seat) -> Terms {
   claim result.are_for(policy.rules, charge, evidence, seat)
 
-  var terms = Terms {}
+  var terms = Terms { is_listed: policy.lists(seat.person, charge.category, charge.city) }
   for limit in take policy.limits_on(seat.person, charge.category, charge.city) {
     terms.clauses.push(limit.clause)
     if limit.approver is some(role) and evidence.has(:approval(role)) { continue }

@@ -62,6 +62,15 @@ pub fn Finding.cleared_by(self) -> Evidence? {
   }
 }
 
+// A line lists its excesses, by seat and period, then its missing evidence, then its odd cents.
+fn Finding.place(self) -> (Int, List<Seat>, Int) {
+  match self {
+    :over_limit(over) => (0, [Seat { person: over.person, day: over.day }], Int(over.limit.per))
+    :forbidden(_) | :awaiting_evidence(_) => (1, [], 0)
+    :no_cent_to_spare(_) => (2, [], 0)
+  }
+}
+
 fn Finding.verdict(self) -> Verdict {
   match self {
     :forbidden(_) => :forbidden
@@ -136,6 +145,7 @@ pub fn judge_line(policy: Policy, case: Case, shares: [Share]) -> LineVerdict {
 // Adds reasons that don't change what's paid today.
 pub fn LineVerdict.add_findings(edit self, more: [Finding]) {
   @findings.extend(more)
+  @findings.sort_by(finding => finding.place())
   @clauses = clauses_of(@findings)
   @cleared_by = evidence_to_clear(@findings)
 }
@@ -177,7 +187,8 @@ fn within_limits(share: Share) -> Money {
     share.terms.limit(per) is some(limit) and share.earlier(per) + result >= limit.amount
   }
 
-  min(share.within(:day), share.within(:purchase))
+  passed = share.meeting(:day)
+  min(passed, share.room(:day) else passed)
 }
 
 fn findings_on(policy: Policy, case: Case, shares: [Share], unmet: [Demand]) -> List<Finding> {
@@ -211,14 +222,14 @@ pub fn overages(share: Share) -> List<Overage> {
   claim result.is_empty() == (within_limits(share) == share.amount)
 
   Period.all.filter_map(per => {
-    excess = share.amount - share.within(per)
-    if excess == 0 { return none }
+    room = try share.room(per)
+    if share.meeting(per) <= room { return none }
     Overage {
       limit: try share.terms.limit(per),
       person: share.seat.person,
       day: share.seat.day,
       already_spent: share.earlier(per),
-      excess,
+      excess: share.amount - room,
     }
   })
 }

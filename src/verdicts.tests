@@ -54,7 +54,7 @@ test "a line that's over its limit and has no receipt asks for both at once" {
 test "an approval lifts one limit and leaves the other" {
   line = judged("taxi", 70, [:receipt])
   expect line.parts == Parts { allowed: 40, refused: 30 }
-  expect line.clauses == ["5.1", "5.2"] and line.cleared_by == []
+  expect judged("taxi", 70, [:receipt], earlier: 30).clauses == ["5.1", "5.2"]
   expect judged("taxi", 70, [:receipt, manager]).parts == Parts { allowed: 60, refused: 10 }
 }
 

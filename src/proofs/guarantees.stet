@@ -6,6 +6,13 @@ spec fn is_judged(verdicts: [ReportVerdict], rules: Rules, turns: [Turn]) -> Boo
     and every turn in turns { turn.rank.charge.has_ordered_seats() }
 }
 
+spec fn spent(rules: Rules, turns: [Turn], seat: Seat, like: Charge, per: Period) -> Int {
+  match per {
+    :day => spent_that_day(rules, turns, seat, like.category)
+    :purchase => spent_in_purchase(rules, turns, seat, like)
+  }
+}
+
 proof fn seat_totals(
   verdicts: [ReportVerdict],
   rules: Rules,
@@ -79,7 +86,7 @@ proof fn spent_is_charged(
   require is_judged(verdicts, rules, turns)
 
   claim spent(rules, turns, seat, like, per)
-    == total_charged(verdicts, rules, turns, seat, like, per)
+    <= total_charged(verdicts, rules, turns, seat, like, per)
 
   if not turns.is_empty() {
     spent_is_charged(verdicts, rules, turns[..turns.size - 1], seat, like, per)

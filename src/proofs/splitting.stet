@@ -104,8 +104,10 @@ proof fn facts_give_rank(rules: Rules, turns: [Turn], rank: Rank) {
 spec fn are_alike(rules: Rules, a: [Turn], b: [Turn]) -> Bool {
   (every facts: Facts { paid(rules, a, facts) == paid(rules, b, facts) })
     and (every charge: Charge { dealt(a, charge) == dealt(b, charge) })
-    and every seat: Seat, charge: Charge, per: Period {
-      spent(rules, a, seat, charge, per) == spent(rules, b, seat, charge, per)
+    and every seat: Seat, charge: Charge {
+      spent_in_purchase(rules, a, seat, charge) == spent_in_purchase(rules, b, seat, charge)
+        and spent_that_day(rules, a, seat, charge.category)
+          == spent_that_day(rules, b, seat, charge.category)
     }
 }
 
