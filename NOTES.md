@@ -56,8 +56,12 @@ SPEC.md is silent on these. Each has the answer that the program gives today.
 - New evidence can move a line ahead of other pieces of its purchase, and so move its odd cents. If
   they would then pass a limit, the line asks for that limit's approval along with whatever else it
   needs (`no_cent_to_spare`).
-- Someone who eats in two cities on one day has one running total for that day. Each receipt
-  compares it with the limit of its own city.
+- A person has one daily limit for a category: the highest of those in the cities where, that day,
+  they're a diner or spender on a line of that category above 0.00, in any report. A line cites that
+  limit, or on a tie its own city's, or else that of the city that sorts first. It keeps its own
+  city's approver. Spending that's unlisted, or has no daily limit, in its own city stays so.
+- A line of 0.00 cites that one limit too, or its own city's if the amounts are equal or the person
+  has no other.
 - A category that's forbidden stays forbidden even if it has a limit too.
 - The default `meal_categories` or `room_categories` is valid even if it's written out. In a longer
   list, "meals" or "lodging" needs a limit like any other category.

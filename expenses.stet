@@ -85,7 +85,8 @@ internal spec fn verdict_at(verdicts: [ReportVerdict], at: Position) -> LineVerd
 
 internal spec fn follows_turns(verdicts: [ReportVerdict], rules: Rules, turns: [Turn]) -> Bool {
   every index, turn in turns {
-    verdict_at(verdicts, turn.at) is some(verdict) and is_due(verdict, rules, turns[..index], turn)
+    verdict_at(verdicts, turn.at) is some(verdict)
+      and is_due(verdict, rules, turns, turns[..index], turn)
   }
 }
 

@@ -324,3 +324,22 @@ test "unlisted spending uses none of the day" {
   expect judge(policy, [paid_by("ann", [unlisted, listed])])[0].receipts.map(paid => paid.parts)
     == [Parts { refused: 30 }, Parts { allowed: 10 }]
 }
+
+test "on a tie, a line cites its own city's limit, or else that of the city that sorts first" {
+  policy = with_limits(`{"clause": "3.8", "category": "meals", "city": "Ávila", "amount": 75}`)
+  (one, other) = each(("Alpha", "Zeta"), ("Zeta", "Alpha"))
+  receipts = [
+    Receipt { ..spent_on("meals", 5, "London"), id: "1", merchant: one },
+    Receipt { ..spent_on("meals", 5, "Ávila"), id: "2", merchant: other },
+    spent_on("meals", 5),
+  ]
+  expect judge(policy, [paid_by("ann", receipts)])[0].receipts.map(paid => paid.lines[0].clauses)
+    == [["3.3"], ["3.8"], ["3.8"]]
+}
+
+test "spending with no daily limit in its own city gets none by travel, and uses none" {
+  policy = with_limits(`{"clause": "6.3", "category": "equipment", "city": "York", "amount": 10}`)
+  leeds = Receipt { ..spent_on("equipment", 100), id: "1", merchant: each("Alpha", "Zeta") }
+  york = Receipt { ..spent_on("equipment", 10, "York"), merchant: "Mill" }
+  expect judge(policy, [paid_by("ann", [leeds, york])])[0].parts == Parts { allowed: 110 }
+}

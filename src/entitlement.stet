@@ -1,6 +1,7 @@
-// What a line is owed, given the policy's rules and the lines whose turns came before it. `judge`
-// is proved to pay exactly this. It has no ledger, and all of its amounts are in cents.
+// What a line is owed, given the policy's rules, where people were, and the lines whose turns came
+// before it. `judge` is proved to pay exactly this. It has no ledger, and its Ints are cents.
 import ./charges { Charge, Seat }
+import ./money { Money }
 import ./names { Name }
 import ./policy { Limit, Period, Rules }
 import ./turns { Rank, Turn }
@@ -91,16 +92,49 @@ pub spec fn spent_that_day(rules: Rules, turns: [Turn], seat: Seat, category: Na
     + if counts { within_purchase(rules, earlier, last, seat) } else { 0 }
 }
 
+// The daily limit of the line's city, if the line is for the seat and the category, and isn't free.
+pub spec fn limit_visited(rules: Rules, turn: Turn, seat: Seat, category: Name) -> Money? {
+  charge = turn.rank.charge
+  is_there = turn.amount > 0 and charge.category == category and charge.seats.has(seat)
+  if not is_there or not rules.lists(seat.person, category, charge.city) { return none }
+  limit_at(rules, charge, seat, :day)?.amount
+}
+
+pub spec fn highest_limit(rules: Rules, turns: [Turn], seat: Seat, category: Name) -> Money? {
+  claim every turn in turns {
+    if limit_visited(rules, turn, seat, category) is some(limit) {
+      result is some(top) and limit <= top
+    }
+  }
+
+  claim result is none or any turn in turns { limit_visited(rules, turn, seat, category) == result }
+
+  last = turns.last() else return none
+  before = highest_limit(rules, turns[..turns.size - 1], seat, category)
+  limit = limit_visited(rules, last, seat, category) else return before
+  max(limit, before else limit)
+}
+
+// The amount of the limit that a line meets, if its own city has one. `all` is every line's turn.
+pub spec fn ceiling(rules: Rules, all: [Turn], charge: Charge, seat: Seat, per: Period) -> Money? {
+  own = try limit_at(rules, charge, seat, per)
+  if per is :purchase or not rules.lists(seat.person, charge.category, charge.city) {
+    return own.amount
+  }
+
+  highest_limit(rules, all, seat, charge.category) else own.amount
+}
+
 // How much of a seat's share is payable, once the line's evidence is in.
-pub spec fn owed(rules: Rules, earlier: [Turn], turn: Turn, seat: Seat) -> Int {
+pub spec fn owed(rules: Rules, all: [Turn], earlier: [Turn], turn: Turn, seat: Seat) -> Int {
   charge = turn.rank.charge
   if rules.forbids(charge.category) { return 0 }
   passed = within_purchase(rules, earlier, turn, seat)
-  limit = limit_at(rules, charge, seat, :day) else return passed
+  limit = ceiling(rules, all, charge, seat, :day) else return passed
   if is_lifted(rules, turn.rank, seat, :day) { return passed }
-  fitting(passed, limit.amount.units, spent_that_day(rules, earlier, seat, charge.category))
+  fitting(passed, limit.units, spent_that_day(rules, earlier, seat, charge.category))
 }
 
-pub spec fn owed_for_line(rules: Rules, earlier: [Turn], turn: Turn) -> Int {
-  turn.rank.charge.seats.sum(seat => owed(rules, earlier, turn, seat))
+pub spec fn owed_for_line(rules: Rules, all: [Turn], earlier: [Turn], turn: Turn) -> Int {
+  turn.rank.charge.seats.sum(seat => owed(rules, all, earlier, turn, seat))
 }

@@ -4,7 +4,7 @@ part proofs/guarantees
 
 import ./charges { Charge, Seat, was_for }
 import ./entitlement {
-  is_bound, is_lifted, limit_at, owed, share_a_limit, share_of, spent_in_purchase, spent_that_day,
+  is_bound, is_lifted, ceiling, owed, share_a_limit, share_of, spent_in_purchase, spent_that_day,
 }
 import ../expenses { ReportVerdict, follows_turns, judge, verdict_at }
 import ./judging { is_due }
@@ -36,7 +36,7 @@ pub proof fn lines_are_spread_evenly(policy: Policy, reports: [Report], at: Posi
     prove turns.count(turn => turn.at == at) == 1
     index = turns.find_where(turn => turn.at == at) else 0
     if verdict_at(verdicts, at) is some(verdict) {
-      due_shares_are_even(verdict, policy.rules, turns[..index], turns[index], seat)
+      due_shares_are_even(verdict, policy.rules, turns, turns[..index], turns[index], seat)
     }
   }
 }
@@ -66,6 +66,7 @@ spec fn covered_for(seat: Seat, verdicts: [ReportVerdict], turn: Turn) -> Int {
 // approval to pass it.
 spec fn is_capped(
   rules: Rules,
+  all: [Turn],
   turn: Turn,
   seat: Seat,
   like: Charge,
@@ -73,14 +74,14 @@ spec fn is_capped(
   cap: Money,
 ) -> Bool {
   share_a_limit(turn.rank.charge, like, per)
-    and limit_at(rules, turn.rank.charge, seat, per) is some(limit)
-    and limit.amount <= cap
+    and ceiling(rules, all, turn.rank.charge, seat, per) is some(limit)
+    and limit <= cap
     and not is_lifted(rules, turn.rank, seat, per)
 }
 
 // Without an approval, one person's shares for a day, or a purchase, are never covered past their
-// limit, whoever paid and however many reports they're in. If they were in two cities, `cap` is the
-// higher limit.
+// limit, whoever paid and however many reports they're in. On a day in several cities, that's
+// the highest of their limits.
 pub proof fn no_limit_is_passed(
   policy: Policy,
   reports: [Report],
@@ -91,13 +92,13 @@ pub proof fn no_limit_is_passed(
 ) {
   claim if judge(policy, reports) returns verdicts and turns_for(policy, reports) returns turns {
     turns
-        .filter(turn => is_capped(policy.rules, turn, seat, like, per, cap))
+        .filter(turn => is_capped(policy.rules, turns, turn, seat, like, per, cap))
         .sum(turn => covered_for(seat, verdicts, turn))
       <= cap.units
   }
 
   if judge(policy, reports) returns verdicts and turns_for(policy, reports) returns turns {
-    capped_total(verdicts, policy.rules, turns, seat, like, per, cap)
+    capped_total(verdicts, policy.rules, turns, turns.size, seat, like, per, cap)
   }
 }
 
@@ -139,9 +140,9 @@ spec fn is_over(
   seat: Seat,
   per: Period,
 ) -> Bool {
-  limit_at(rules, turn.rank.charge, seat, per) is some(limit)
+  ceiling(rules, turns, turn.rank.charge, seat, per) is some(limit)
     and not is_lifted(rules, turn.rank, seat, per)
-    and total_charged(verdicts, rules, turns, seat, turn.rank.charge, per) > limit.amount.units
+    and total_charged(verdicts, rules, turns, seat, turn.rank.charge, per) > limit.units
 }
 
 spec fn total_charged(

@@ -3,22 +3,30 @@ part proofs/judging
 
 import ./charges { Charge, Seat }
 import ./entitlement {
-  dealt, is_bound, owed, owed_for_line, share_of, spent_in_purchase, spent_that_day, draws_on_day,
-  within_purchase,
+  dealt, highest_limit, is_bound, owed, owed_for_line, share_of, spent_in_purchase, spent_that_day,
+  draws_on_day, within_purchase,
 }
 import ./ledger { Ledger, Share, used_at }
 import ./money { Money }
+import ./names { Name }
 import ./policy { Evidence, Period, Policy, Rules }
 import ./rehearsals { findings_ahead }
 import ./report { Report }
 import ./terms { terms_for }
+import ./travel { Travel }
 import ./turns { Position, Turn, has_each_line_once, turns_for }
 import ./verdicts { Case, LineVerdict, judge_line, payable_part, verdict_for }
 
 // The verdict gives each seat its share, and pays just what's owed.
-pub spec fn is_due(verdict: LineVerdict, rules: Rules, earlier: [Turn], turn: Turn) -> Bool {
+pub spec fn is_due(
+  verdict: LineVerdict,
+  rules: Rules,
+  all: [Turn],
+  earlier: [Turn],
+  turn: Turn,
+) -> Bool {
   seats = turn.rank.charge.seats
-  payable = owed_for_line(rules, earlier, turn)
+  payable = owed_for_line(rules, all, earlier, turn)
   verdict.amount == turn.amount
     and verdict.verdict
       == verdict_for(rules.forbids(turn.rank.charge.category), verdict.parts, turn.rank.is_waiting)
@@ -33,7 +41,7 @@ pub spec fn is_due(verdict: LineVerdict, rules: Rules, earlier: [Turn], turn: Tu
       share.person == seat.person
         and share.day == seat.day
         and share.amount.units == share_of(earlier, turn, seat)
-        and share.covered.units == owed(rules, earlier, turn, seat)
+        and share.covered.units == owed(rules, all, earlier, turn, seat)
     }
 }
 
@@ -62,7 +70,7 @@ pub type Judged = Map<Position, LineVerdict>
 
 pub spec fn are_due(judged: Judged, rules: Rules, turns: [Turn]) -> Bool {
   every index, turn in turns {
-    judged.get(turn.at) is some(verdict) and is_due(verdict, rules, turns[..index], turn)
+    judged.get(turn.at) is some(verdict) and is_due(verdict, rules, turns, turns[..index], turn)
   }
 }
 
@@ -84,56 +92,77 @@ pub fn judge_lines(policy: Policy, reports: [Report]) -> Judged {
 
   turns = turns_for(policy, reports)
   proof positions_differ(turns, reports)
+  travel = Travel(policy, turns)
   var ledger = Ledger(), judged: Judged = Map()
   for index, turn in turns {
     invariant is_ledger_of(ledger, policy.rules, turns[..index])
     invariant every done in 0..index {
       judged.get(turns[done].at) is some(verdict)
-        and is_due(verdict, policy.rules, turns[..done], turns[done])
+        and is_due(verdict, policy.rules, turns, turns[..done], turns[done])
     }
 
     receipt = reports[turn.at.report].receipts[turn.at.receipt]
     description = receipt.lines[turn.at.line].description
     prove turn.is_true_to(policy, reports)
-    judged[turn.at] =
-      take_turn(edit ledger, policy, turns[..index], turn, description, receipt.evidence)
+    judged[turn.at] = take_turn(
+      edit ledger,
+      policy,
+      travel,
+      turns,
+      turns[..index],
+      turn,
+      description,
+      receipt.evidence,
+    )
     prove turns[..index + 1] == turns[..index] + [turn]
   }
 
-  look_ahead(edit judged, policy, reports, turns)
+  look_ahead(edit judged, policy, travel, reports, turns)
   judged
 }
 
 // Has each line ask at once for all that it will need. A line that's tried again has gained an
 // approval to ask for, or else asks for nothing, so this ends.
-fn look_ahead(edit judged: Judged, policy: Policy, reports: [Report], turns: [Turn]) {
+fn look_ahead(
+  edit judged: Judged,
+  policy: Policy,
+  travel: Travel,
+  reports: [Report],
+  turns: [Turn],
+) {
   var asking = Set.of(turns.map(turn => turn.at))
   while not asking.is_empty() {
-    found = findings_ahead(policy, reports, turns, judged, asking)
+    found = findings_ahead(policy, travel, reports, turns, judged, asking)
     for at, findings in found { judged[at].add_findings(findings) }
     asking = Set.of(found.keys())
   }
 }
 
-// Only the claims read `earlier`.
+// Only the claims read `all` and `earlier`.
 fn take_turn(
   edit ledger: Ledger,
   policy: Policy,
+  travel: Travel,
+  all: [Turn],
   earlier: [Turn],
   turn: Turn,
   description: Str,
   evidence: [Evidence],
 ) -> LineVerdict {
   proved require is_ledger_of(ledger, policy.rules, earlier)
+  proved require every seat: Seat, category: Name {
+    travel.highest(seat, category) == highest_limit(policy.rules, all, seat, category)
+  }
+
   proved require turn.rank.charge.has_ordered_seats(),
     turn.rank.is_waiting == turn.has_unmet_demand()
   proved require every given: Evidence { turn.rank.has(given) == evidence.has(given) }
 
-  claim is_due(result, policy.rules, earlier, turn)
+  claim is_due(result, policy.rules, all, earlier, turn)
   claim is_ledger_of(ledger, policy.rules, earlier + [turn])
 
   charge = turn.rank.charge
-  shares = ledger.spend(charge, turn.amount, terms_for(policy, charge, evidence))
+  shares = ledger.spend(charge, turn.amount, terms_for(policy, travel, charge, evidence))
   prove every at, seat in charge.seats { charge.seats.find(seat) == at }
   prove are_shares_of(shares, policy.rules, earlier, turn)
   prove every seat: Seat {
@@ -149,12 +178,12 @@ fn take_turn(
 
   case = Case { description, charge, evidence, demands: turn.demands }
   prove every share in shares {
-    payable_part(policy.rules, case, share) == owed(policy.rules, earlier, turn, share.seat)
+    payable_part(policy.rules, case, share) == owed(policy.rules, all, earlier, turn, share.seat)
   }
 
   verdict = judge_line(policy, case, shares)
   prove every at, seat in charge.seats {
-    verdict.shares[at].covered.units == owed(policy.rules, earlier, turn, seat)
+    verdict.shares[at].covered.units == owed(policy.rules, all, earlier, turn, seat)
   }
 
   verdict

@@ -58,6 +58,28 @@ fn limits_of(rules: Rules, person: Name, row: Row) -> List<Limit> {
   Period.all.filter_map(per => closest_first.first_where(limit => limit.per == per))
 }
 
+// The limits of the row's own city, but with the highest daily limit of the seat's day.
+fn travel_limits(rules: Rules, seat: (Name, Date), row: Row, rows: [Row]) -> List<Limit> {
+  visited = rows
+    .filter(
+      other => other.line.amount > 0
+        and other.line.category == row.line.category
+        and other.seats.has(seat)
+    )
+    .sorted_by(other => other.receipt.city)
+    .flat_map(other => limits_of(rules, seat.0, other))
+    .filter(limit => limit.per is :day and limit.clause != rules.unlisted.clause)
+  highest = visited.map(limit => limit.amount).max()
+  limits_of(rules, seat.0, row).map(own => {
+    if own.per is :purchase or own.clause == rules.unlisted.clause or own.amount == highest {
+      return own
+    }
+
+    cited = visited.first_where(limit => limit.amount == highest) else return own
+    Limit { ..cited, approver: own.approver }
+  })
+}
+
 fn Row.involves(self, person: Name) -> Bool {
   @payer == person or @seats.any(seat => seat.0 == person)
 }
@@ -178,7 +200,7 @@ fn outcomes_of(rules: Rules, rows: [Row]) -> List<Outcome> {
     var hands = List.filled(row.seats.size, 0)
     for cent in dealt..dealt + row.line.amount.units { hands[cent % hands.size] += 1 }
     for hand, seat in row.seats {
-      limits = limits_of(rules, seat.0, row)
+      limits = travel_limits(rules, seat, row, rows)
       is_listed = limits[0].clause != rules.unlisted.clause
       is_waiting = not unmet[at].is_empty()
       portions.push(Portion { at, row, seat, cents: hands[hand], limits, is_listed, is_waiting })

@@ -253,6 +253,18 @@ internal fn Policy.lists(self, person: Name, category: Name, city: City) -> Bool
   Period.all.any(per => @closest_limit(Scope { category, city, grade, per }) is not none)
 }
 
+// Returns none if the city has no daily limit, even if that's because the spending is unlisted.
+internal fn Policy.daily_limit(self, person: Name, category: Name, city: City) -> Limit? {
+  claim result
+    == if @rules.lists(person, category, city) {
+      @rules.limit_for(person, category, city, :day)
+    } else {
+      none
+    }
+
+  @closest_limit(Scope { category, city, grade: @grades.get(person) else guest_grade, per: :day })
+}
+
 fn Policy.closest_limit(self, scope: Scope) -> Limit? {
   claim if scope.city is some(city) and scope.grade is some(grade) {
     every limit in @rules.limits {

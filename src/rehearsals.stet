@@ -7,6 +7,7 @@ import ./ledger { Ledger, Share }
 import ./policy { Evidence, Policy }
 import ./report { Report }
 import ./terms { terms_for }
+import ./travel { Travel }
 import ./turns { Position, Turn }
 import ./verdicts { Finding, FullLimit, LineVerdict, overages }
 
@@ -21,6 +22,7 @@ data Rehearsal {
 // Returns the new findings on those of the `asking` lines that `cleared_by` wouldn't clear.
 pub fn findings_ahead(
   policy: Policy,
+  travel: Travel,
   reports: [Report],
   turns: [Turn],
   judged: Judged,
@@ -29,7 +31,7 @@ pub fn findings_ahead(
   var found = Map<Position, List<Finding>>(), ledger = Ledger(), played = 0
   for rehearsal in rehearsals(reports, turns, judged, asking) {
     for turn in turns[played..rehearsal.start] {
-      _ = play(edit ledger, policy, turn, evidence_for(reports, turn.at))
+      _ = play(edit ledger, policy, travel, turn, evidence_for(reports, turn.at))
     }
 
     played = rehearsal.start
@@ -39,7 +41,7 @@ pub fn findings_ahead(
     for turn in cast {
       is_moved = turn.at.is_beside(rehearsal.moved[0].at)
       evidence = if is_moved { rehearsal.evidence[..] } else { evidence_for(reports, turn.at) }
-      shares = play(edit trial, policy, turn, evidence)
+      shares = play(edit trial, policy, travel, turn, evidence)
       if not rehearsal.askers.has(turn.at) { continue }
       findings = new_findings(shares, judged[turn.at], has_odd_cents)
       if not findings.is_empty() { found[turn.at] = findings }
@@ -49,8 +51,14 @@ pub fn findings_ahead(
   found
 }
 
-fn play(edit ledger: Ledger, policy: Policy, turn: Turn, evidence: [Evidence]) -> List<Share> {
-  ledger.spend(turn.rank.charge, turn.amount, terms_for(policy, turn.rank.charge, evidence))
+fn play(
+  edit ledger: Ledger,
+  policy: Policy,
+  travel: Travel,
+  turn: Turn,
+  evidence: [Evidence],
+) -> List<Share> {
+  ledger.spend(turn.rank.charge, turn.amount, terms_for(policy, travel, turn.rank.charge, evidence))
 }
 
 fn evidence_for(reports: [Report], at: Position) -> [Evidence] {

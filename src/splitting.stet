@@ -2,7 +2,10 @@
 part proofs/splitting
 
 import ./charges { Charge, Seat, was_for }
-import ./entitlement { dealt, owed, owed_for_line, share_of, spent_in_purchase, spent_that_day }
+import ./entitlement {
+  dealt, highest_limit, limit_visited, owed, owed_for_line, share_of, spent_in_purchase,
+  spent_that_day,
+}
 import ../expenses { ReportVerdict, follows_turns, judge, verdict_at }
 import ./names { City, Name, merchant_key }
 import ./policy { Evidence, Period, Policy, Rules }
@@ -83,12 +86,13 @@ pub proof fn splitting_gains_nothing(policy: Policy, whole: [Report], split: [Re
       and turns_for(policy, split) returns pieces
       and every facts: Facts { asked(pieces, facts) == asked(lines, facts) } {
     ranks_have_same_totals(policy.rules, pieces, lines)
-    same_totals_are_alike(policy.rules, pieces, lines)
+    same_facts_travel_alike(policy.rules, lines, pieces)
+    same_totals_are_alike(policy.rules, lines, pieces, lines)
     prove every facts: Facts {
       allowed(split_verdicts, pieces, facts) == allowed(whole_verdicts, lines, facts)
     } by {
-      allowed_is_paid(split_verdicts, policy.rules, pieces, facts)
-      allowed_is_paid(whole_verdicts, policy.rules, lines, facts)
+      allowed_is_paid(split_verdicts, policy.rules, lines, pieces, pieces.size, facts)
+      allowed_is_paid(whole_verdicts, policy.rules, lines, lines, lines.size, facts)
     }
   }
 }

@@ -1,6 +1,7 @@
 // Works out which limits can stop each share of a line.
 import ./charges { Charge, Seat }
 import ./policy { Clause, Evidence, Limit, Period, Policy, Rules }
+import ./travel { Travel }
 
 pub data Terms {
   day: Limit? = none,  // none if there's no such limit, or the line has its approval
@@ -19,14 +20,18 @@ pub fn Terms.limit(self, per: Period) -> read Limit? {
 pub spec fn Terms.are_for(
   self,
   rules: Rules,
+  travel: Travel,
   charge: Charge,
   evidence: [Evidence],
   seat: Seat,
 ) -> Bool {
-  @is_listed == rules.lists(seat.person, charge.category, charge.city) and every per: Period {
-    own = rules.limit_for(seat.person, charge.category, charge.city, per)
-    @limit(per) == if own is some(limit) and binds(limit, evidence) { own } else { none }
-  }
+  day = rules.limit_for(seat.person, charge.category, charge.city, :day)
+  purchase = rules.limit_for(seat.person, charge.category, charge.city, :purchase)
+  highest = if @is_listed { travel.highest(seat, charge.category) } else { none }
+  @is_listed == rules.lists(seat.person, charge.category, charge.city)
+    and @day?.amount
+      == (if day is some(own) and binds(own, evidence) { highest else own.amount } else { none })
+    and @purchase == if purchase is some(own) and binds(own, evidence) { purchase } else { none }
 }
 
 spec fn binds(limit: Limit, evidence: [Evidence]) -> Bool {
@@ -34,20 +39,33 @@ spec fn binds(limit: Limit, evidence: [Evidence]) -> Bool {
 }
 
 // Returns the terms for each of the charge's seats.
-pub fn terms_for(policy: Policy, charge: Charge, evidence: [Evidence]) -> List<Terms> {
+pub fn terms_for(
+  policy: Policy,
+  travel: Travel,
+  charge: Charge,
+  evidence: [Evidence],
+) -> List<Terms> {
   claim result.size == charge.seats.size
   claim every at, terms in result {
-    terms.are_for(policy.rules, charge, evidence, charge.seats[at])
+    terms.are_for(policy.rules, travel, charge, evidence, charge.seats[at])
   }
 
-  charge.seats.map(seat => terms_at(policy, charge, evidence, seat))
+  charge.seats.map(seat => terms_at(policy, travel, charge, evidence, seat))
 }
 
-fn terms_at(policy: Policy, charge: Charge, evidence: [Evidence], seat: Seat) -> Terms {
-  claim result.are_for(policy.rules, charge, evidence, seat)
+fn terms_at(
+  policy: Policy,
+  travel: Travel,
+  charge: Charge,
+  evidence: [Evidence],
+  seat: Seat,
+) -> Terms {
+  claim result.are_for(policy.rules, travel, charge, evidence, seat)
 
   var terms = Terms { is_listed: policy.lists(seat.person, charge.category, charge.city) }
-  for limit in take policy.limits_on(seat.person, charge.category, charge.city) {
+  for own in take policy.limits_on(seat.person, charge.category, charge.city) {
+    is_daily = own.per is :day and terms.is_listed
+    limit = if is_daily { travel.daily_limit(seat, charge.category, own) } else { own }
     terms.clauses.push(limit.clause)
     if limit.approver is some(role) and evidence.has(:approval(role)) { continue }
     match limit.per {

@@ -3,6 +3,7 @@ import ./names { City }
 import ./policy { Threshold }
 import ./samples { march, sample_policy }
 import ./terms { terms_for }
+import ./travel { Travel }
 
 const manager = Evidence.approval(Name("manager"))
 const director = Evidence.approval(Name("director"))
@@ -20,7 +21,7 @@ fn judged(category: Str, amount: Money, evidence: [Evidence], earlier: Money = 0
 
   threshold = Threshold { clause: "2.1", above: 0, needs: :receipt }
   demands: List<Demand> = [Demand { threshold, purchase_total: amount }]
-  terms = terms_for(sample_policy(), charge, evidence)[0]
+  terms = terms_for(sample_policy(), Travel(sample_policy(), []), charge, evidence)[0]
   share = Share { seat, amount, terms, earlier_that_day: earlier, earlier_in_purchase: 0 }
   judge_line(sample_policy(), Case { description: "", charge, evidence, demands }, [share])
 }

@@ -23,55 +23,30 @@ proof fn seat_totals(
   require is_judged(verdicts, rules, turns), 0 <= index < turns.size
 
   claim charged_to(seat, verdicts, turns[index]) == share_of(turns[..index], turns[index], seat)
-  claim covered_for(seat, verdicts, turns[index]) == owed(rules, turns[..index], turns[index], seat)
+  claim covered_for(seat, verdicts, turns[index])
+    == owed(rules, turns, turns[..index], turns[index], seat)
 }
 
 proof fn capped_total(
   verdicts: [ReportVerdict],
   rules: Rules,
   turns: [Turn],
+  count: Int,
   seat: Seat,
   like: Charge,
   per: Period,
   cap: Money,
 ) {
-  require is_judged(verdicts, rules, turns)
+  require is_judged(verdicts, rules, turns), 0 <= count <= turns.size
 
-  claim turns
-      .filter(turn => is_capped(rules, turn, seat, like, per, cap))
-      .sum(turn => covered_for(seat, verdicts, turn))
-    <= cap.units
+  covered = turns[..count]
+    .filter(turn => is_capped(rules, turns, turn, seat, like, per, cap))
+    .sum(turn => covered_for(seat, verdicts, turn))
+  claim covered <= cap.units and covered <= spent(rules, turns[..count], seat, like, per)
 
-  if turns.last() is some(last) {
-    earlier = turns[..turns.size - 1]
-    capped_total(verdicts, rules, earlier, seat, like, per, cap)
-    seat_totals(verdicts, rules, turns, turns.size - 1, seat)
-    if is_capped(rules, last, seat, like, per, cap) {
-      covered_is_spent(verdicts, rules, earlier, seat, like, per, cap, last.rank.charge)
-    }
-  }
-}
-
-proof fn covered_is_spent(
-  verdicts: [ReportVerdict],
-  rules: Rules,
-  turns: [Turn],
-  seat: Seat,
-  like: Charge,
-  per: Period,
-  cap: Money,
-  next: Charge,
-) {
-  require is_judged(verdicts, rules, turns), share_a_limit(next, like, per)
-
-  claim turns
-      .filter(turn => is_capped(rules, turn, seat, like, per, cap))
-      .sum(turn => covered_for(seat, verdicts, turn))
-    <= spent(rules, turns, seat, next, per)
-
-  if not turns.is_empty() {
-    covered_is_spent(verdicts, rules, turns[..turns.size - 1], seat, like, per, cap, next)
-    seat_totals(verdicts, rules, turns, turns.size - 1, seat)
+  if count > 0 {
+    capped_total(verdicts, rules, turns, count - 1, seat, like, per, cap)
+    seat_totals(verdicts, rules, turns, count - 1, seat)
   }
 }
 
@@ -79,18 +54,19 @@ proof fn spent_is_charged(
   verdicts: [ReportVerdict],
   rules: Rules,
   turns: [Turn],
+  count: Int,
   seat: Seat,
   like: Charge,
   per: Period,
 ) {
-  require is_judged(verdicts, rules, turns)
+  require is_judged(verdicts, rules, turns), 0 <= count <= turns.size
 
-  claim spent(rules, turns, seat, like, per)
-    <= total_charged(verdicts, rules, turns, seat, like, per)
+  claim spent(rules, turns[..count], seat, like, per)
+    <= total_charged(verdicts, rules, turns[..count], seat, like, per)
 
-  if not turns.is_empty() {
-    spent_is_charged(verdicts, rules, turns[..turns.size - 1], seat, like, per)
-    seat_totals(verdicts, rules, turns, turns.size - 1, seat)
+  if count > 0 {
+    spent_is_charged(verdicts, rules, turns, count - 1, seat, like, per)
+    seat_totals(verdicts, rules, turns, count - 1, seat)
   }
 }
 
@@ -113,18 +89,19 @@ proof fn refusal_has_cause(
         <= total_charged(verdicts, rules, turns, seat, charge, per)
     }
   } by {
-    spent_is_charged(verdicts, rules, turns[..index], seat, charge, per)
+    spent_is_charged(verdicts, rules, turns, index, seat, charge, per)
   }
 }
 
 proof fn due_shares_are_even(
   verdict: LineVerdict,
   rules: Rules,
+  all: [Turn],
   earlier: [Turn],
   turn: Turn,
   seat: Seat,
 ) {
-  require is_due(verdict, rules, earlier, turn), turn.rank.charge.has_ordered_seats()
+  require is_due(verdict, rules, all, earlier, turn), turn.rank.charge.has_ordered_seats()
 
   claim is_spread_evenly(verdict, turn.amount)
   claim verdict.shares.count(share => is_at(share, seat))

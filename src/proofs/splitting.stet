@@ -32,20 +32,75 @@ spec fn rank_total(turns: [Turn], rank: Rank) -> Int {
 }
 
 // The cents that are owed, and needn't wait, for lines with these facts.
-spec fn paid(rules: Rules, turns: [Turn], facts: Facts) -> Int {
+spec fn paid(rules: Rules, all: [Turn], turns: [Turn], facts: Facts) -> Int {
   last = turns.last() else return 0
   earlier = turns[..turns.size - 1]
   counts = facts_of(last.rank) == facts and not last.rank.is_waiting
-  paid(rules, earlier, facts) + if counts { owed_for_line(rules, earlier, last) } else { 0 }
+  paid(rules, all, earlier, facts)
+    + if counts { owed_for_line(rules, all, earlier, last) } else { 0 }
 }
 
-proof fn allowed_is_paid(verdicts: [ReportVerdict], rules: Rules, turns: [Turn], facts: Facts) {
-  require follows_turns(verdicts, rules, turns)
+// `all` stands in for the turns wherever they decide a travel day's limit.
+proof fn allowed_is_paid(
+  verdicts: [ReportVerdict],
+  rules: Rules,
+  all: [Turn],
+  turns: [Turn],
+  count: Int,
+  facts: Facts,
+) {
+  require follows_turns(verdicts, rules, turns),
+    travel_alike(rules, all, turns),
+    0 <= count <= turns.size
 
-  claim allowed(verdicts, turns, facts) == paid(rules, turns, facts)
+  claim allowed(verdicts, turns[..count], facts) == paid(rules, all, turns[..count], facts)
 
-  if not turns.is_empty() {
-    allowed_is_paid(verdicts, rules, turns[..turns.size - 1], facts)
+  if count > 0 {
+    allowed_is_paid(verdicts, rules, all, turns, count - 1, facts)
+    earlier = turns[..count - 1]
+    last = turns[count - 1]
+    prove every seat: Seat {
+      owed(rules, all, earlier, last, seat) == owed(rules, turns, earlier, last, seat)
+    }
+
+    prove owed_for_line(rules, all, earlier, last) == owed_for_line(rules, turns, earlier, last)
+  }
+}
+
+spec fn travel_alike(rules: Rules, a: [Turn], b: [Turn]) -> Bool {
+  every seat: Seat, category: Name {
+    highest_limit(rules, a, seat, category) == highest_limit(rules, b, seat, category)
+  }
+}
+
+proof fn same_facts_travel_alike(rules: Rules, a: [Turn], b: [Turn]) {
+  require every facts: Facts { asked(a, facts) == asked(b, facts) }
+
+  claim travel_alike(rules, a, b)
+
+  prove every seat: Seat, category: Name {
+    highest_limit(rules, a, seat, category) == highest_limit(rules, b, seat, category)
+  } by {
+    highest_is_met(rules, a, b, seat, category)
+    highest_is_met(rules, b, a, seat, category)
+  }
+}
+
+// Money that's asked for in one list is in the other too, in the same city.
+proof fn highest_is_met(rules: Rules, a: [Turn], b: [Turn], seat: Seat, category: Name) {
+  require every facts: Facts { asked(a, facts) == asked(b, facts) }
+
+  top = highest_limit(rules, a, seat, category)
+  claim if top is some(limit) {
+    highest_limit(rules, b, seat, category) is some(other) and limit <= other
+  }
+
+  if top is not none
+      and a.first_where(turn => limit_visited(rules, turn, seat, category) == top)
+        is some(dearest) {
+    facts = facts_of(dearest.rank)
+    prove asked(a, facts) > 0
+    prove any turn in b { facts_of(turn.rank) == facts and turn.amount > 0 }
   }
 }
 
@@ -101,8 +156,8 @@ proof fn facts_give_rank(rules: Rules, turns: [Turn], rank: Rank) {
 }
 
 // The two lists pay the same, and would leave the same for any line that came after them.
-spec fn are_alike(rules: Rules, a: [Turn], b: [Turn]) -> Bool {
-  (every facts: Facts { paid(rules, a, facts) == paid(rules, b, facts) })
+spec fn are_alike(rules: Rules, all: [Turn], a: [Turn], b: [Turn]) -> Bool {
+  (every facts: Facts { paid(rules, all, a, facts) == paid(rules, all, b, facts) })
     and (every charge: Charge { dealt(a, charge) == dealt(b, charge) })
     and every seat: Seat, charge: Charge {
       spent_in_purchase(rules, a, seat, charge) == spent_in_purchase(rules, b, seat, charge)
@@ -111,22 +166,23 @@ spec fn are_alike(rules: Rules, a: [Turn], b: [Turn]) -> Bool {
     }
 }
 
-proof fn free_turn_changes_nothing(rules: Rules, earlier: [Turn], turn: Turn) {
+proof fn free_turn_changes_nothing(rules: Rules, all: [Turn], earlier: [Turn], turn: Turn) {
   require turn.amount == 0
 
-  claim are_alike(rules, earlier + [turn], earlier)
+  claim are_alike(rules, all, earlier + [turn], earlier)
 }
 
-proof fn same_turn_keeps_alike(rules: Rules, a: [Turn], b: [Turn], x: Turn, y: Turn) {
-  require are_alike(rules, a, b), x.rank == y.rank, x.amount == y.amount
+proof fn same_turn_keeps_alike(rules: Rules, all: [Turn], a: [Turn], b: [Turn], x: Turn, y: Turn) {
+  require are_alike(rules, all, a, b), x.rank == y.rank, x.amount == y.amount
 
-  claim are_alike(rules, a + [x], b + [y])
+  claim are_alike(rules, all, a + [x], b + [y])
 
-  prove every seat: Seat { owed(rules, a, x, seat) == owed(rules, b, y, seat) }
+  prove every seat: Seat { owed(rules, all, a, x, seat) == owed(rules, all, b, y, seat) }
 }
 
 proof fn pieces_are_like_the_whole(
   rules: Rules,
+  all: [Turn],
   earlier: [Turn],
   first: Turn,
   second: Turn,
@@ -136,33 +192,33 @@ proof fn pieces_are_like_the_whole(
     second.rank == whole.rank,
     first.amount + second.amount == whole.amount
 
-  claim are_alike(rules, earlier + [first] + [second], earlier + [whole])
+  claim are_alike(rules, all, earlier + [first] + [second], earlier + [whole])
 
   between = earlier + [first]
 
   prove every seat: Seat {
-    owed(rules, earlier, first, seat) + owed(rules, between, second, seat)
-      == owed(rules, earlier, whole, seat)
+    owed(rules, all, earlier, first, seat) + owed(rules, all, between, second, seat)
+      == owed(rules, all, earlier, whole, seat)
   }
 
-  prove owed_for_line(rules, earlier, first) + owed_for_line(rules, between, second)
-    == owed_for_line(rules, earlier, whole)
+  prove owed_for_line(rules, all, earlier, first) + owed_for_line(rules, all, between, second)
+    == owed_for_line(rules, all, earlier, whole)
 }
 
 // This works back from the end, and cuts whichever last turn is larger to match the other.
-proof fn same_totals_are_alike(rules: Rules, a: [Turn], b: [Turn]) {
+proof fn same_totals_are_alike(rules: Rules, all: [Turn], a: [Turn], b: [Turn]) {
   require are_in_order(a), are_in_order(b)
   require every rank: Rank { rank_total(a, rank) == rank_total(b, rank) }
 
   decreases a.size + b.size
-  claim are_alike(rules, a, b)
+  claim are_alike(rules, all, a, b)
 
   if a.last() is some(x) and x.amount == 0 {
-    same_totals_are_alike(rules, a[..a.size - 1], b)
-    free_turn_changes_nothing(rules, a[..a.size - 1], x)
+    same_totals_are_alike(rules, all, a[..a.size - 1], b)
+    free_turn_changes_nothing(rules, all, a[..a.size - 1], x)
   } else if b.last() is some(y) and y.amount == 0 {
-    same_totals_are_alike(rules, a, b[..b.size - 1])
-    free_turn_changes_nothing(rules, b[..b.size - 1], y)
+    same_totals_are_alike(rules, all, a, b[..b.size - 1])
+    free_turn_changes_nothing(rules, all, b[..b.size - 1], y)
   } else if not a.is_empty() or not b.is_empty() {
     last_ranks_match(a, b)
     x = a[a.size - 1]
@@ -171,12 +227,12 @@ proof fn same_totals_are_alike(rules: Rules, a: [Turn], b: [Turn]) {
     // Take the smaller turn off both lists, compare what's left, and put it back.
     if x.amount >= y.amount {
       shorten_both(a, b)
-      same_totals_are_alike(rules, shortened(a, y), b[..b.size - 1])
-      restore_both(rules, a, b)  // This is where a turn is cut in two.
+      same_totals_are_alike(rules, all, shortened(a, y), b[..b.size - 1])
+      restore_both(rules, all, a, b)  // This is where a turn is cut in two.
     } else {
       shorten_both(b, a)  // The lists swap roles.
-      same_totals_are_alike(rules, shortened(b, x), a[..a.size - 1])
-      restore_both(rules, b, a)
+      same_totals_are_alike(rules, all, shortened(b, x), a[..a.size - 1])
+      restore_both(rules, all, b, a)
     }
   }
 }
@@ -246,14 +302,14 @@ proof fn shorten_both(a: [Turn], b: [Turn]) {
   prove every at in 0..a.size { short[at].rank == a[at].rank }
 }
 
-proof fn restore_both(rules: Rules, a: [Turn], b: [Turn]) {
-  require ends_with_more(a, b), are_alike(rules, shortened(a, b[b.size - 1]), b[..b.size - 1])
+proof fn restore_both(rules: Rules, all: [Turn], a: [Turn], b: [Turn]) {
+  require ends_with_more(a, b), are_alike(rules, all, shortened(a, b[b.size - 1]), b[..b.size - 1])
 
-  claim are_alike(rules, a, b)
+  claim are_alike(rules, all, a, b)
 
   x = a[a.size - 1]
   y = b[b.size - 1]
   prove a[..a.size - 1] + [x] == a and b[..b.size - 1] + [y] == b
-  same_turn_keeps_alike(rules, shortened(a, y), b[..b.size - 1], y, y)
-  pieces_are_like_the_whole(rules, a[..a.size - 1], less(x, y), y, x)
+  same_turn_keeps_alike(rules, all, shortened(a, y), b[..b.size - 1], y, y)
+  pieces_are_like_the_whole(rules, all, a[..a.size - 1], less(x, y), y, x)
 }

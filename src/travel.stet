@@ -1,0 +1,48 @@
+// Gives someone who spends in several cities on one day a single daily limit for each category.
+import ./charges { Charge, Seat }
+import ./entitlement { highest_limit }
+import ./money { Money }
+import ./names { City, Name }
+import ./policy { Limit, Policy }
+import ./turns { Turn }
+
+data Stop { city: City, limit: Limit }
+
+pub type Travel { dearest: Map<(Seat, Name), Stop> }
+
+pub fn Travel.highest(self, seat: Seat, category: Name) -> Money? {
+  @dearest.get((seat, category))?.limit.amount
+}
+
+pub fn Travel.new(policy: Policy, turns: [Turn]) -> Travel {
+  claim every seat: Seat, category: Name {
+    result.highest(seat, category) == highest_limit(policy.rules, turns, seat, category)
+  }
+
+  var travel = Travel { dearest: Map() }
+  for turn in turns {
+    if turn.amount == 0 { continue }
+    for seat in turn.rank.charge.seats { travel.visit(policy, seat, turn.rank.charge) }
+  }
+
+  travel
+}
+
+fn Travel.visit(edit self, policy: Policy, seat: Seat, charge: Charge) {
+  limit = policy.daily_limit(seat.person, charge.category, charge.city) else return
+  key = (seat, charge.category)
+  if @dearest.get(key) is some(best) {
+    if limit.amount < best.limit.amount { return }
+    if limit.amount == best.limit.amount and best.city <= charge.city { return }
+  }
+
+  @dearest[key] = Stop { city: charge.city, limit }
+}
+
+// Returns what stands in for the daily limit of a line's own city.
+pub fn Travel.daily_limit(self, seat: Seat, category: Name, take own: Limit) -> Limit {
+  claim result.amount == (@highest(seat, category) else (old own).amount)
+
+  best = @dearest.get((seat, category)) else return own
+  if best.limit.amount == own.amount { own } else { Limit { ..best.limit, approver: own.approver } }
+}
