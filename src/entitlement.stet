@@ -92,12 +92,21 @@ pub spec fn spent_that_day(rules: Rules, turns: [Turn], seat: Seat, category: Na
     + if counts { within_purchase(rules, earlier, last, seat) } else { 0 }
 }
 
-// The daily limit of the line's city, if the line is for the seat and the category, and isn't free.
+// The daily limit that the policy lists for the charge's city.
+pub spec fn city_limit(rules: Rules, charge: Charge, seat: Seat) -> Money? {
+  if not rules.lists(seat.person, charge.category, charge.city) { return none }
+  limit_at(rules, charge, seat, :day)?.amount
+}
+
+// The same, if the line is for the seat and the category, and isn't free.
 pub spec fn limit_visited(rules: Rules, turn: Turn, seat: Seat, category: Name) -> Money? {
   charge = turn.rank.charge
   is_there = turn.amount > 0 and charge.category == category and charge.seats.has(seat)
-  if not is_there or not rules.lists(seat.person, category, charge.city) { return none }
-  limit_at(rules, charge, seat, :day)?.amount
+  if is_there { city_limit(rules, charge, seat) } else { none }
+}
+
+pub spec fn higher(a: Money?, b: Money?) -> Money? {
+  if a is some(first) and b is some(second) { max(first, second) } else { a else b }
 }
 
 pub spec fn highest_limit(rules: Rules, turns: [Turn], seat: Seat, category: Name) -> Money? {
@@ -111,8 +120,7 @@ pub spec fn highest_limit(rules: Rules, turns: [Turn], seat: Seat, category: Nam
 
   last = turns.last() else return none
   before = highest_limit(rules, turns[..turns.size - 1], seat, category)
-  limit = limit_visited(rules, last, seat, category) else return before
-  max(limit, before else limit)
+  higher(before, limit_visited(rules, last, seat, category))
 }
 
 // The amount of the limit that a line meets, if its own city has one. `all` is every line's turn.

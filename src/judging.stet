@@ -130,10 +130,19 @@ fn look_ahead(
   reports: [Report],
   turns: [Turn],
 ) {
+  claim every at: Position { judged.get(at)?.payment() == (old judged).get(at)?.payment() }
+
   var asking = Set.of(turns.map(turn => turn.at))
   while not asking.is_empty() {
+    invariant every at: Position { judged.get(at)?.payment() == (old judged).get(at)?.payment() }
+
     found = findings_ahead(policy, travel, reports, turns, judged, asking)
-    for at, findings in found { judged[at].add_findings(findings) }
+    for line, findings in found {
+      invariant every at: Position { judged.get(at)?.payment() == (old judged).get(at)?.payment() }
+
+      judged[line].add_findings(findings)
+    }
+
     asking = Set.of(found.keys())
   }
 }
@@ -168,6 +177,20 @@ fn take_turn(
   prove every seat: Seat {
     is_counted = is_bound(policy.rules, turn.rank, seat, :purchase)
     used_at(seat, shares, :purchase) == if is_counted { share_of(earlier, turn, seat) } else { 0 }
+  }
+
+  prove every share in shares {
+    share.meeting(:day).units == within_purchase(policy.rules, earlier, turn, share.seat)
+  }
+
+  prove every share in shares {
+    is_counted = draws_on_day(policy.rules, turn.rank, share.seat, charge.category)
+    share.use_of(:day).units
+      == if is_counted { within_purchase(policy.rules, earlier, turn, share.seat) } else { 0 }
+  }
+
+  prove every share in shares {
+    used_at(share.seat, shares, :day) == share.use_of(:day).units
   }
 
   prove every seat: Seat {

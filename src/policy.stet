@@ -72,6 +72,8 @@ pub spec fn Rules.forbids(self, category: Name) -> Bool {
 
 // Whether any limit covers this spending.
 pub spec fn Rules.lists(self, person: Name, category: Name, city: City) -> Bool {
+  opaque
+
   any limit in @limits { limit.fits(category, city, @grade_of(person)) }
 }
 
@@ -233,8 +235,7 @@ pub fn Policy.limits_on(self, person: Name, category: Name, city: City) -> List<
 
   claim result.all_distinct(limit => limit.per)
 
-  grade = @grades.get(person) else guest_grade
-  found = Period.all.filter_map(per => @closest_limit(Scope { category, city, grade, per }))
+  found = Period.all.filter_map(per => @listed_limit(person, category, city, per))
   if not found.is_empty() { return found }
   [
     Limit {
@@ -249,20 +250,40 @@ pub fn Policy.limits_on(self, person: Name, category: Name, city: City) -> List<
 internal fn Policy.lists(self, person: Name, category: Name, city: City) -> Bool {
   claim result == @rules.lists(person, category, city)
 
-  grade = @grades.get(person) else guest_grade
-  Period.all.any(per => @closest_limit(Scope { category, city, grade, per }) is not none)
+  @listed_limit(person, category, city, :day) is not none
+    or @listed_limit(person, category, city, :purchase) is not none
 }
 
-// Returns none if the city has no daily limit, even if that's because the spending is unlisted.
-internal fn Policy.daily_limit(self, person: Name, category: Name, city: City) -> Limit? {
+// Returns none if there's no limit for the period, even if that's because the spending is unlisted.
+internal fn Policy.listed_limit(
+  self,
+  person: Name,
+  category: Name,
+  city: City,
+  per: Period,
+) -> Limit? {
   claim result
     == if @rules.lists(person, category, city) {
-      @rules.limit_for(person, category, city, :day)
+      @rules.limit_for(person, category, city, per)
     } else {
       none
     }
 
-  @closest_limit(Scope { category, city, grade: @grades.get(person) else guest_grade, per: :day })
+  claim if result is some(limit) { limit.per == per }
+  claim every limit in @rules.limits {
+    if limit.per == per and limit.fits(category, city, @rules.grade_of(person)) {
+      result is not none
+    }
+  }
+
+  grade = @grades.get(person) else guest_grade
+  prove grade == @rules.grade_of(person)
+  closest = @closest_limit(Scope { category, city, grade, per })
+  prove closest == @rules.limits.first_where(
+    limit => limit.per == per and @rules.is_closest(limit, category, city, grade)
+  )
+  prove if closest is not none { @rules.lists(person, category, city) }
+  closest
 }
 
 fn Policy.closest_limit(self, scope: Scope) -> Limit? {

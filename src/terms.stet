@@ -62,17 +62,27 @@ fn terms_at(
 ) -> Terms {
   claim result.are_for(policy.rules, travel, charge, evidence, seat)
 
-  var terms = Terms { is_listed: policy.lists(seat.person, charge.category, charge.city) }
-  for own in take policy.limits_on(seat.person, charge.category, charge.city) {
-    is_daily = own.per is :day and terms.is_listed
-    limit = if is_daily { travel.daily_limit(seat, charge.category, own) } else { own }
-    terms.clauses.push(limit.clause)
-    if limit.approver is some(role) and evidence.has(:approval(role)) { continue }
-    match limit.per {
-      :day => terms.day = limit
-      :purchase => terms.purchase = limit
-    }
+  limits = policy.limits_on(seat.person, charge.category, charge.city)
+  is_listed = policy.lists(seat.person, charge.category, charge.city)
+  var day = limits.first_where(limit => limit.per is :day)
+  purchase = limits.first_where(limit => limit.per is :purchase)
+  prove day == policy.rules.limit_for(seat.person, charge.category, charge.city, :day)
+  prove purchase == policy.rules.limit_for(seat.person, charge.category, charge.city, :purchase)
+  if is_listed and day is some(own) { day = travel.daily_limit(seat, charge.category, own) }
+  var clauses = List<Clause>()
+  if day is some(limit) { clauses.push(limit.clause) }
+  if purchase is some(limit) { clauses.push(limit.clause) }
+  Terms {
+    day: unless_approved(day, evidence),
+    purchase: unless_approved(purchase, evidence),
+    is_listed,
+    clauses,
   }
+}
 
-  terms
+fn unless_approved(take limit: Limit?, evidence: [Evidence]) -> Limit? {
+  claim result
+    == if (old limit) is some(found) and binds(found, evidence) { old limit } else { none }
+
+  if limit?.approver is some(role) and evidence.has(:approval(role)) { none } else { limit }
 }

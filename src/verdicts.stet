@@ -142,8 +142,14 @@ pub fn judge_line(policy: Policy, case: Case, shares: [Share]) -> LineVerdict {
   }
 }
 
+pub spec fn LineVerdict.payment(self) -> (Money, Verdict, Parts, List<JudgedShare>) {
+  (@amount, @verdict, @parts, @shares)
+}
+
 // Adds reasons that don't change what's paid today.
 pub fn LineVerdict.add_findings(edit self, more: [Finding]) {
+  claim @payment() == (old self).payment()
+
   @findings.extend(more)
   @findings.sort_by(finding => finding.place())
   @clauses = clauses_of(@findings)
