@@ -1,36 +1,7 @@
 # Notes
 
 ## Open questions
-SPEC.md is silent on these. Each has the answer that the program gives today.
-
-- **Who loses when several receipts share one limit?** Lines take their turns by date, merchant and
-  city, across all the reports, and not as they're listed. Otherwise moving a piece of a purchase
-  would get more of it allowed. So a new report can change the verdict on one that was already
-  paid, and the program doesn't track payments.
-- **Is it "splitting" if the pieces name other diners, days, cities, categories or evidence?** No.
-  Those are different facts, and they're believed. So a hotel's deposit and its balance, paid on
-  different days, share the nightly limits, but each meets a threshold by itself. A limit for a
-  purchase goes by each line's own date, so one hotel bill gets it once for each date that it names.
-- **Is it one purchase if two employees each pay half?** Only if it's a meal with a diner in common.
-- **Can one receipt be claimed twice?** Only an employee's own repeat of the very same id is
-  refused. If two diners both hand in the bill, both are paid, as far as their limits go.
-- **What if a name is misspelled?** An unknown payer or attendee is refused, as is an unknown
-  category in a threshold, `meal_categories` or `room_categories`. Nothing else is checked. "Zuerich" doesn't get the limit for "Zürich", "wine"
-  isn't the forbidden "alcohol", and "Acme Ltd" isn't "Acme". If `meal_categories` leaves out the
-  policy's word for meals, attendees are ignored and the payer bears the whole meal.
-- **How much does an approval cover?** Any amount, on every line of its receipt.
-- **Can a room be shared, or booked for a colleague?** No. It counts against the payer, and its
-  attendees are ignored.
-- **How long can a stay be?** 366 nights, unless the policy sets `max_nights`.
-- **What about spending that no limit covers?** Its limit is zero, under the policy's `unlisted`
-  clause.
-- **What limit does a client at a meal have?** A daily limit of their own, at the grade `guest`.
-  Guests with one name are one person in all the reports, even if that name is just "client".
-- **Does money that's refused or pending use up a limit?** Yes, since it was spent. So does an
-  approved line, except against pieces of its own purchase with the same city, and diners or nights.
-- **Tax, tips, discounts, refunds and currencies?** Tax and tips are lines in the category that they
-  were charged on. No amount may be negative, so a line is given net of its discount. Everything
-  is in one currency.
+None. The owner has decided those that SPEC.md left open, and the answers are under Decided.
 
 ## Rules that must always hold
 1. The allowed, refused and pending parts of a receipt add up to its total, to the cent.
@@ -39,18 +10,52 @@ SPEC.md is silent on these. Each has the answer that the program gives today.
 4. Nobody is paid beyond a limit without the approval that the limit names.
 5. Nothing forbidden is paid, and nothing is paid while evidence for it is missing.
 6. If I hand in what a line is said to need, that line is allowed.
+7. Renaming merchants, so long as the same ones match, never changes the total allowed, refused or
+   pending over all the reports.
+
+## Decided
+- **Who loses when several receipts share one limit?** First to use it are the lines whose evidence
+  is complete, then those awaiting evidence. Last come those that it can't stop, because they have
+  its approval or their own city has no such limit. So an approved meal counts in each attendee's
+  day, but the excess falls on it. Within each group, lines go by date, merchant and city, across
+  all the reports, and not as they're listed. So names may still settle which line bears an excess,
+  even between two payers. New evidence or a new report can change the verdict on a line that was
+  already paid, and the program doesn't track payments.
+- **Is it "splitting" if the pieces name other diners, days, cities, categories or evidence?** No.
+  Those are different facts, and they're believed. So a hotel's deposit and its balance, paid on
+  different days, share the nightly limits, but each meets a threshold by itself. A limit for a
+  purchase goes by each line's own date, so one hotel bill gets it once for each date that it names.
+- **Is it one purchase if two employees each pay half?** Only if it's a meal with a diner in common.
+- **Can one receipt be claimed twice?** Only an employee's own repeat of the very same id is
+  refused. If two diners both hand in the bill, both are paid, as far as their limits go.
+- **What if a name is misspelled?** An unknown payer or attendee is refused, as is an unknown
+  category in a threshold, `meal_categories` or `room_categories`. Nothing else is checked.
+  "Zuerich" doesn't get the limit for "Zürich", "wine" isn't the forbidden "alcohol", and "Acme Ltd"
+  isn't "Acme". If `meal_categories` leaves out the policy's word for meals, attendees are ignored
+  and the payer bears the whole meal.
+- **How much does an approval cover?** Any amount, on every line of its receipt.
+- **Can a room be shared, or booked for a colleague?** No. It counts against the payer, and its
+  attendees are ignored.
+- **How long can a stay be?** 366 nights, unless the policy sets `max_nights`.
+- **What about spending that no limit covers?** Its limit is zero, under the policy's `unlisted`
+  clause.
+- **What limit does a client at a meal have?** A daily limit of their own, at the grade `guest`.
+  Guests with one name are one person in all the reports, even if that name is just "client".
+- **Does money that's refused or pending use up a limit?** Yes, since it was spent. But a limit for
+  a purchase applies first, and what it refuses uses none of the daily limit. Nor does unlisted
+  spending.
+- **Tax, tips, discounts, refunds and currencies?** Tax and tips are lines in the category that they
+  were charged on. No amount may be negative, so a line is given net of its discount. Everything
+  is in one currency.
 
 ## Other rules
 - An amount that equals a limit is within it, and one that equals a threshold needs no evidence.
 - Odd cents go to the earliest nights, and to the diners whose names sort first. The next line of
   the same purchase carries on where the last one stopped.
-- First to use a limit are the lines whose evidence is complete, then those awaiting evidence. Last
-  come those that it can't stop, because they have its approval or their own city has no such limit.
-  So an approved meal's excess falls on it, and a receipt for one line can move an excess onto another.
-- Within each of those groups, lines go by date, merchant and city, across all the reports, and not
-  as they're listed. Among pieces of one purchase, those with more evidence go first.
-- A limit for a purchase applies first, and what it refuses uses none of the daily limit. Nor does
-  unlisted spending.
+- Among pieces of one purchase with the same city, and diners or nights, those with more evidence
+  go first in their group.
+- A line that's over a limit asks for its approval, even if other evidence would move the line to
+  where it fits.
 - A line also cites, and asks for the approval of, any limit that it would meet once its receipt had
   all that it asks for. So a taxi that's over its limit for a purchase may have nothing to clear it.
 - New evidence can move a line ahead of other pieces of its purchase, and so move its odd cents. If

@@ -39,7 +39,7 @@ a `category`, an `amount` and perhaps a `description`. A receipt may also have:
 |-|-|
 | `evidence` | What's on file for this receipt: `"receipt"`, and any `{"approval": ROLE}`. |
 | `attendees` | Every employee who ate, including the payer if they did. By default, just the payer. |
-| `guests` | The names of the other diners. |
+| `guests` | The names of the other diners. Give their real names, since guests with one name are one person in all the reports, with one daily limit. |
 | `stay` | A hotel's `check_in` and `check_out`. Its lines may have their own `date`, `attendees` and `guests`. With no date, a room is spread over all the nights, and an extra counts on the bill's date. |
 
 Names ignore case, extra spaces and invisible characters. A merchant's or a city's name also ignores
@@ -62,7 +62,8 @@ pub fn print_verdicts(policy_json: Str, report_json: Str) {
 A line's `parts` say how much is allowed, refused (forbidden or over a limit) and pending (within
 the limits, but awaiting evidence). Its `verdict` is the worst that applies to any part, and its
 `findings` give every reason. `cleared_by` lists what would get all of it allowed. It's empty if
-the line is allowed, forbidden, or over a limit that has no approver. expenses.stet lists the types.
+the line is allowed, forbidden, or over a limit that has no approver, either now or once its other
+needs are met. expenses.stet lists the types.
 
 ## What's proved, and what's tested
 These are proved of what `judge` returns, for every policy and any reports:
@@ -76,16 +77,17 @@ These are proved of what `judge` returns, for every policy and any reports:
   or nights (src/splitting.stet).
 - **A meal counts against each diner, whoever paid.** A line has one share for each diner or night,
   within a cent of an even one, and no others. Each share is covered up to the room that the same
-  person's earlier shares have left under their limits, in any report. An approved line doesn't
-  count against others with the same date, merchant, city, and diners or nights
+  person's earlier shares have left under their limits, in any report. A share takes no room under
+  a limit that can't stop it, and what a limit for a purchase refuses takes none of the day
   (src/entitlement.stet has the exact amount).
-- **No limit is passed without its approval.** On lines that lack it, what's covered for one person
-  never comes to more than their limit for a day or a purchase. That's the closest limit in the
-  policy, or zero a day if no limit of either kind applies. For a day in two cities, it's the higher
-  of the two. On a hotel bill, each date has its own limit for a purchase (src/guarantees.stet, as
-  are the next two).
-- **Nothing is refused without cause.** A share is only cut if it's forbidden, or if that person's
-  shares together pass a limit that the line has no approval for.
+- **No limit is passed without its approval.** On lines that have a limit and lack its approval,
+  what's covered for one person never comes to more than their limit for a day or a purchase. That's
+  the closest limit in the policy, or zero a day if no limit of either kind applies. A day in several
+  cities has the highest of their daily limits. A purchase in two cities is only proved to stay
+  within the higher of theirs. On a hotel bill, each date has its own limit for a purchase
+  (src/guarantees.stet, as are the next two).
+- **Nothing is refused without cause.** A share is only cut if it's forbidden, or if it and that
+  person's other shares that a limit can stop together pass that limit.
 - **Bans and thresholds hold.** A forbidden line is refused in full. None of a line is allowed while
   its purchase, joined across all the reports, is above a threshold whose evidence its receipt
   lacks. Otherwise none of it is pending. Lines are only joined if they share a payer or a diner.
@@ -97,14 +99,16 @@ So these are only tested:
 
 - Reading and printing, which policies and reports are accepted or refused, and that nothing panics.
 - Which spellings are the same name, merchant or city.
-- That the evidence in `cleared_by` clears its line.
+- That renaming merchants changes no total.
+- That the evidence in `cleared_by` clears its line, and has no needless approval for an odd cent.
 - The clauses and findings that are shown.
 - That the order in which lines use a limit is the one in NOTES.md.
 
 That a receipt's lines add up to its total is checked at run time, as it's read or built.
 
 The tests generate reports and policies, with amounts on and beside each limit and threshold. They
-compare `judge` with a plain model, split the lines, and hand in the evidence that's asked for.
+compare `judge` with a plain model, split the lines, rename the merchants, respell the cities, and
+hand in the evidence that's asked for.
 A script runs 40,000 receipts, which the program judges in about a second. Another runs the
 example above from a new project.
-NOTES.md has the choices that were made where the specification is silent.
+NOTES.md has what was decided where the specification is silent.
