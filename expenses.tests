@@ -343,3 +343,19 @@ test "spending with no daily limit in its own city gets none by travel, and uses
   york = Receipt { ..spent_on("equipment", 10, "York"), merchant: "Mill" }
   expect judge(policy, [paid_by("ann", [leeds, york])])[0].parts == Parts { allowed: 110 }
 }
+
+test "a line allows for another on its bill that the same approval would move ahead of it" {
+  var rules = copy sample_policy().rules
+  rules.thresholds = [Threshold { clause: "2.3", above: 400, needs: manager }]
+
+  // Only the lunch waits, because Bob's own bill takes his purchase over the threshold.
+  lunch = Line { ..item("meals", 60), attendees: people("ann bob eve") }
+  dinner = Line { ..item("meals", 120), attendees: people("ann eve") }
+  reports = [
+    paid_by("ann", [hotel_bill("H", [lunch, dinner])]),
+    paid_by("bob", [hotel_bill("H", [item("lodging", 450)])]),
+  ]
+  line = judge(Policy(rules), reports)[0].receipts[0].lines[1]
+  expect line.parts == Parts { allowed: 110, refused: 10 }
+  expect line.cleared_by == [manager, :approval(Name("director"))]
+}

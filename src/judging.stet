@@ -10,7 +10,7 @@ import ./ledger { Ledger, Share, used_at }
 import ./money { Money }
 import ./names { Name }
 import ./policy { Evidence, Period, Policy, Rules }
-import ./rehearsals { findings_ahead }
+import ./rehearsals { findings_ahead, unsettled_receipts }
 import ./report { Report }
 import ./terms { terms_for }
 import ./travel { Travel }
@@ -121,8 +121,8 @@ pub fn judge_lines(policy: Policy, reports: [Report]) -> Judged {
   judged
 }
 
-// Has each line ask at once for all that it will need. A line that's tried again has gained an
-// approval to ask for, or else asks for nothing, so this ends.
+// Has each line ask at once for all that it will need. A line with a new finding asks for one
+// more approval, or else for nothing, so this ends.
 fn look_ahead(
   edit judged: Judged,
   policy: Policy,
@@ -132,18 +132,18 @@ fn look_ahead(
 ) {
   claim every at: Position { judged.get(at)?.payment() == (old judged).get(at)?.payment() }
 
-  var asking = Set.of(turns.map(turn => turn.at))
-  while not asking.is_empty() {
+  var receipts = unsettled_receipts(turns, judged)
+  while not receipts.is_empty() {
     invariant every at: Position { judged.get(at)?.payment() == (old judged).get(at)?.payment() }
 
-    found = findings_ahead(policy, travel, reports, turns, judged, asking)
+    found = findings_ahead(policy, travel, reports, turns, judged, receipts)
     for line, findings in found {
       invariant every at: Position { judged.get(at)?.payment() == (old judged).get(at)?.payment() }
 
       judged[line].add_findings(findings)
     }
 
-    asking = Set.of(found.keys())
+    receipts = Set.of(found.keys().map(at => at.receipt_at()))
   }
 }
 

@@ -17,10 +17,9 @@ pub spec fn Position.is_in(self, reports: [Report]) -> Bool {
 
 Position is Ordered
 
-// Whether two lines are on one receipt.
-pub fn Position.is_beside(self, other: Position) -> Bool {
-  @report == other.report and @receipt == other.receipt
-}
+pub data ReceiptAt { report: Size, receipt: Size }
+
+pub fn Position.receipt_at(self) -> ReceiptAt { ReceiptAt { report: @report, receipt: @receipt } }
 
 // Turns are sorted by these fields, in this order. Where a line is listed comes last, and only
 // decides between lines that are alike in all but their amounts. Otherwise a piece of a purchase
@@ -61,6 +60,8 @@ spec fn spelling(evidence: Evidence) -> [u8] {
 }
 
 pub data Turn { at: Position, amount: Money, rank: Rank, demands: List<Demand> }
+
+pub fn Turn.has_odd_cents(self) -> Bool { @amount.units % @rank.charge.seats.size != 0 }
 
 pub fn Turn.goes_before(self, other: Turn) -> Bool {
   if @rank == other.rank { @at < other.at } else { @rank < other.rank }
