@@ -85,7 +85,10 @@ These are proved of what `judge` returns, for every policy and any reports:
   the closest limit in the policy, or zero a day if no limit of either kind applies. A day in several
   cities has the highest of their daily limits. A purchase in two cities is only proved to stay
   within the higher of theirs. On a hotel bill, each date has its own limit for a purchase
-  (src/guarantees.stet, as are the next two).
+  (src/guarantees.stet, as are the next three).
+- **A day is filled in any order.** Unless the category is forbidden, the lines that one person's
+  daily limit can stop are together covered for all that gets past their limits for a purchase, up
+  to that daily limit. Unlisted spending isn't counted.
 - **Nothing is refused without cause.** A share is only cut if it's forbidden, or if it and that
   person's other shares that a limit can stop together pass that limit.
 - **Bans and thresholds hold.** A forbidden line is refused in full. None of a line is allowed while
@@ -99,7 +102,7 @@ So these are only tested:
 
 - Reading and printing, which policies and reports are accepted or refused, and that nothing panics.
 - Which spellings are the same name, merchant or city.
-- That renaming merchants changes no total.
+- That renaming merchants changes no total allowed, refused or pending.
 - That the evidence in `cleared_by` clears its line, and has no needless approval for an odd cent.
 - The clauses and findings that are shown.
 - That the order in which lines use a limit is the one in NOTES.md.
@@ -110,5 +113,6 @@ The tests generate reports and policies, with amounts on and beside each limit a
 compare `judge` with a plain model, split the lines, rename the merchants, respell the cities, and
 hand in the evidence that's asked for.
 A script runs 40,000 receipts, which the program judges in about a second. Another runs the
-example above from a new project.
+example above from a new project. Time can grow with the square of the number of hotel bills that one
+person has from one hotel on one day, if their lines differ in diners or nights: 2,000 take about 4 s.
 NOTES.md has what was decided where the specification is silent.

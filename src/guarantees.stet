@@ -4,11 +4,13 @@ part proofs/guarantees
 
 import ./charges { Charge, Seat, was_for }
 import ./entitlement {
-  is_bound, is_lifted, ceiling, owed, share_a_limit, share_of, spent_in_purchase, spent_that_day,
+  is_bound, is_lifted, ceiling, draws_on_day, highest_limit, limit_visited, owed, share_a_limit,
+  share_of, spent_in_purchase, spent_that_day,
 }
 import ../expenses { ReportVerdict, follows_turns, judge, verdict_at }
 import ./judging { is_due }
 import ./money { Money }
+import ./names { Name }
 import ./policy { Period, Policy, Rules }
 import ./report { Report }
 import ./turns { Position, Turn, lacks_evidence, turns_for }
@@ -100,6 +102,42 @@ pub proof fn no_limit_is_passed(
   if judge(policy, reports) returns verdicts and turns_for(policy, reports) returns turns {
     capped_total(verdicts, policy.rules, turns, turns.size, seat, like, per, cap)
   }
+}
+
+// The lines that draw on one person's daily limit are covered for all that gets past their limits
+// for a purchase, up to that limit. So their order only decides which of them bears the excess.
+pub proof fn a_day_is_filled_in_any_order(
+  policy: Policy,
+  reports: [Report],
+  seat: Seat,
+  category: Name,
+) {
+  require not policy.rules.forbids(category)
+
+  claim if judge(policy, reports) returns verdicts and turns_for(policy, reports) returns turns {
+    covered_that_day(verdicts, policy.rules, turns, seat, category) == min(
+      spent_that_day(policy.rules, turns, seat, category),
+      (highest_limit(policy.rules, turns, seat, category) else 0).units,
+    )
+  }
+
+  if judge(policy, reports) returns verdicts and turns_for(policy, reports) returns turns {
+    day_is_filled(verdicts, policy.rules, turns, turns.size, seat, category)
+  }
+}
+
+spec fn covered_that_day(
+  verdicts: [ReportVerdict],
+  rules: Rules,
+  turns: [Turn],
+  seat: Seat,
+  category: Name,
+) -> Int {
+  turns.sum(turn => if draws_on_day(rules, turn.rank, seat, category) {
+    covered_for(seat, verdicts, turn)
+  } else {
+    0
+  })
 }
 
 // A share that isn't forbidden is covered in full, unless the shares that a limit can stop, of

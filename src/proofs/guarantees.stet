@@ -50,6 +50,32 @@ proof fn capped_total(
   }
 }
 
+proof fn day_is_filled(
+  verdicts: [ReportVerdict],
+  rules: Rules,
+  turns: [Turn],
+  count: Int,
+  seat: Seat,
+  category: Name,
+) {
+  require is_judged(verdicts, rules, turns), 0 <= count <= turns.size, not rules.forbids(category)
+
+  limit = (highest_limit(rules, turns, seat, category) else 0).units
+  claim covered_that_day(verdicts, rules, turns[..count], seat, category)
+    == min(spent_that_day(rules, turns[..count], seat, category), limit)
+
+  if count > 0 {
+    day_is_filled(verdicts, rules, turns, count - 1, seat, category)
+    seat_totals(verdicts, rules, turns, count - 1, seat)
+    last = turns[count - 1]
+    if draws_on_day(rules, last.rank, seat, category)
+        and share_of(turns[..count - 1], last, seat) > 0 {
+      prove limit_visited(rules, last, seat, category) is not none
+      prove ceiling(rules, turns, last.rank.charge, seat, :day)?.units == limit
+    }
+  }
+}
+
 proof fn spent_is_charged(
   verdicts: [ReportVerdict],
   rules: Rules,
