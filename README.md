@@ -111,8 +111,8 @@ That a receipt's lines add up to its total is checked at run time, as it's read 
 
 The tests generate reports and policies, with amounts on and beside each limit and threshold. They
 compare `judge` with a plain model, split the lines, rename the merchants, respell the cities, and
-hand in the evidence that's asked for.
-A script runs 40,000 receipts, which the program judges in about a second. Another runs the
-example above from a new project. Time can grow with the square of the number of hotel bills that one
-person has from one hotel on one day, if their lines differ in diners or nights: 2,000 take about 4 s.
+hand in the evidence that's asked for. A script runs 40,000 receipts, which the program judges in
+about a second. Another runs the example above from a new project. Time can grow with the square of
+the number of hotel bills that one person has from one hotel on one day, if their lines differ in
+diners or nights: 2,000 take about 4 s.
 NOTES.md has what was decided where the specification is silent.

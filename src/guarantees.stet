@@ -4,8 +4,8 @@ part proofs/guarantees
 
 import ./charges { Charge, Seat, was_for }
 import ./entitlement {
-  is_bound, is_lifted, ceiling, draws_on_day, highest_limit, limit_visited, owed, share_a_limit,
-  share_of, spent_in_purchase, spent_that_day,
+  ceiling, draws_on_day, highest_limit, is_bound, is_lifted, owed, share_a_limit, share_of,
+  spent_in_purchase, spent_that_day,
 }
 import ../expenses { ReportVerdict, follows_turns, judge, verdict_at }
 import ./judging { is_due }

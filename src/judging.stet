@@ -3,8 +3,8 @@ part proofs/judging
 
 import ./charges { Charge, Seat }
 import ./entitlement {
-  dealt, highest_limit, is_bound, owed, owed_for_line, share_of, spent_in_purchase, spent_that_day,
-  draws_on_day, within_purchase,
+  dealt, draws_on_day, highest_limit, is_bound, owed, owed_for_line, share_of, spent_in_purchase,
+  spent_that_day, within_purchase,
 }
 import ./ledger { Ledger, Share, used_at }
 import ./money { Money }
@@ -200,6 +200,8 @@ fn take_turn(
   }
 
   case = Case { description, charge, evidence, demands: turn.demands }
+
+  // This is where the ledger's answer meets the entitlement's.
   prove every share in shares {
     payable_part(policy.rules, case, share) == owed(policy.rules, all, earlier, turn, share.seat)
   }

@@ -3,9 +3,10 @@ import ./charges { Charge, Seat }
 import ./policy { Clause, Evidence, Limit, Period, Policy, Rules }
 import ./travel { Travel }
 
+// A limit is none if the line's city has no such limit, or the line has its approval.
 pub data Terms {
-  day: Limit? = none,  // none if there's no such limit, or the line has its approval
-  purchase: Limit? = none,
+  day: Limit?,
+  purchase: Limit?,
   is_listed: Bool,             // if not, the day's limit is zero
   clauses: List<Clause> = [],  // of every limit, even one that's approved
 }
@@ -66,8 +67,6 @@ fn terms_at(
   is_listed = policy.lists(seat.person, charge.category, charge.city)
   var day = limits.first_where(limit => limit.per is :day)
   purchase = limits.first_where(limit => limit.per is :purchase)
-  prove day == policy.rules.limit_for(seat.person, charge.category, charge.city, :day)
-  prove purchase == policy.rules.limit_for(seat.person, charge.category, charge.city, :purchase)
   if is_listed and day is some(own) { day = travel.daily_limit(seat, charge.category, own) }
   var clauses = List<Clause>()
   if day is some(limit) { clauses.push(limit.clause) }

@@ -154,6 +154,7 @@ pub fn turns_for(policy: Policy, reports: [Report]) -> List<Turn> {
     turn.rank.is_waiting = turn.demands.any(demand => not evidence.has(demand.threshold.needs))
   }
 
+  // Adding the demands has changed no line's facts or amount.
   prove has_each_line_once(turns, reports)
   prove every turn in turns { turn.is_true_to(policy, reports) }
   prove every purchase: Purchase {
@@ -195,6 +196,7 @@ fn listed_turns(policy: Policy, reports: [Report]) -> List<Turn> {
 
   var turns = List<Turn>()
   for report_at, report in reports {
+    // Without the outer two invariants, this is only proved by a long search.
     invariant has_lines_before(turns, reports, report_at, 0, 0)
 
     for receipt_at, receipt in report.receipts {

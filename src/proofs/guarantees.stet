@@ -67,12 +67,6 @@ proof fn day_is_filled(
   if count > 0 {
     day_is_filled(verdicts, rules, turns, count - 1, seat, category)
     seat_totals(verdicts, rules, turns, count - 1, seat)
-    last = turns[count - 1]
-    if draws_on_day(rules, last.rank, seat, category)
-        and share_of(turns[..count - 1], last, seat) > 0 {
-      prove limit_visited(rules, last, seat, category) is not none
-      prove ceiling(rules, turns, last.rank.charge, seat, :day)?.units == limit
-    }
   }
 }
 

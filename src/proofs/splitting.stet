@@ -62,8 +62,6 @@ proof fn allowed_is_paid(
     prove every seat: Seat {
       owed(rules, all, earlier, last, seat) == owed(rules, turns, earlier, last, seat)
     }
-
-    prove owed_for_line(rules, all, earlier, last) == owed_for_line(rules, turns, earlier, last)
   }
 }
 
@@ -99,7 +97,6 @@ proof fn highest_is_met(rules: Rules, a: [Turn], b: [Turn], seat: Seat, category
       and a.first_where(turn => limit_visited(rules, turn, seat, category) == top)
         is some(dearest) {
     facts = facts_of(dearest.rank)
-    prove asked(a, facts) > 0
     prove any turn in b { facts_of(turn.rank) == facts and turn.amount > 0 }
   }
 }
@@ -142,7 +139,6 @@ proof fn ranks_have_same_totals(rules: Rules, a: [Turn], b: [Turn]) {
   }
 
   prove every rank: Rank { rank_total(a, rank) == rank_total(b, rank) } by {
-    prove is_ranked(rules, a, rank) == is_ranked(rules, b, rank)
     facts_give_rank(rules, a, rank)
     facts_give_rank(rules, b, rank)  // The same goes for both lists.
   }
@@ -237,18 +233,6 @@ proof fn same_totals_are_alike(rules: Rules, all: [Turn], a: [Turn], b: [Turn]) 
   }
 }
 
-proof fn drop_last(turns: [Turn]) {
-  require are_in_order(turns), not turns.is_empty()
-
-  last = turns[turns.size - 1]
-  earlier = turns[..turns.size - 1]
-  claim are_in_order(earlier) and earlier + [last] == turns
-  claim every rank: Rank {
-    rank_total(earlier, rank)
-      == rank_total(turns, rank) - if rank == last.rank { last.amount.units } else { 0 }
-  }
-}
-
 proof fn last_ranks_match(a: [Turn], b: [Turn]) {
   require are_in_order(a), are_in_order(b), not a.is_empty() or not b.is_empty()
   require every rank: Rank { rank_total(a, rank) == rank_total(b, rank) }
@@ -263,7 +247,6 @@ proof fn last_ranks_match(a: [Turn], b: [Turn]) {
   }
 
   if b.last() is some(y) {
-    prove rank_total(b, y.rank) > 0
     is_at_most_last(a, y.rank)  // This gives the other direction.
   }
 }
@@ -297,9 +280,6 @@ proof fn shorten_both(a: [Turn], b: [Turn]) {
   short = shortened(a, b[b.size - 1])
   claim are_in_order(short) and are_in_order(b[..b.size - 1])
   claim every rank: Rank { rank_total(short, rank) == rank_total(b[..b.size - 1], rank) }
-
-  drop_last(b)
-  prove every at in 0..a.size { short[at].rank == a[at].rank }
 }
 
 proof fn restore_both(rules: Rules, all: [Turn], a: [Turn], b: [Turn]) {
@@ -309,7 +289,6 @@ proof fn restore_both(rules: Rules, all: [Turn], a: [Turn], b: [Turn]) {
 
   x = a[a.size - 1]
   y = b[b.size - 1]
-  prove a[..a.size - 1] + [x] == a and b[..b.size - 1] + [y] == b
   same_turn_keeps_alike(rules, all, shortened(a, y), b[..b.size - 1], y, y)
   pieces_are_like_the_whole(rules, all, a[..a.size - 1], less(x, y), y, x)
 }
