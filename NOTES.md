@@ -1,17 +1,30 @@
 # Notes
 
 ## Open questions
-None. The owner has decided those that SPEC.md left open, and the answers are under Decided.
+The ticket for pay runs left these open. Each has the answer that the program gives for now.
+- **Can a withdrawn id be used again?** Only with its old date and merchant, since the empty receipt
+  stays in the books. So to correct a date, withdraw the receipt and hand it in under a new id.
+- **Which piece of a purchase bears its excess, if they differ only in their amounts?** The one that
+  first reached the books last. A receipt that's replaced keeps its place. No employee's pay depends
+  on this, but which receipts a run lists does.
+- **When are two runs' names the same?** When they match as employees' names do.
 
 ## Rules that must always hold
 1. The allowed, refused and pending parts of a receipt add up to its total, to the cent.
-2. Splitting a purchase into several lines, or several receipts, never gets more of it allowed.
-3. A meal counts against each attendee's daily limit, whoever paid.
+2. Splitting a purchase into several lines, receipts or pay runs never gets more of it allowed.
+3. A meal counts against each attendee's daily limit, whoever paid, and in whichever run it comes.
 4. Nobody is paid beyond a limit without the approval that the limit names.
 5. Nothing forbidden is paid, and nothing is paid while evidence for it is missing.
 6. If I hand in what a line is said to need, that line is allowed.
 7. Renaming merchants, so long as the same ones match, never changes the total allowed, refused or
    pending over all the reports.
+8. However receipts are divided among runs, and in whatever order, what an employee has been paid,
+   less what they owe, is what one check of everyone's latest receipts allows them. So if a later
+   run finds that a payment went against rules 2 to 5, it's owed back.
+9. No cent is paid twice, even if reports are handed in again or two runs start at once.
+10. A preview, or any exit but 0, leaves the books as they were. A crash leaves them whole.
+11. A policy never changes what a receipt in the books is allowed without `--rejudge`, and one that
+    makes such a receipt invalid is always refused.
 
 ## Decided
 - **Who loses when several receipts share one limit?** First to use it are the lines whose evidence
@@ -20,14 +33,15 @@ None. The owner has decided those that SPEC.md left open, and the answers are un
   day, but the excess falls on it. Within each group, lines go by date, merchant and city, across
   all the reports, and not as they're listed. So names may still settle which line bears an excess,
   even between two payers. New evidence or a new report can change the verdict on a line that was
-  already paid, and the program doesn't track payments.
+  already paid, and a pay run settles the difference.
 - **Is it "splitting" if the pieces name other diners, days, cities, categories or evidence?** No.
   Those are different facts, and they're believed. So a hotel's deposit and its balance, paid on
   different days, share the nightly limits, but each meets a threshold by itself. A limit for a
   purchase goes by each line's own date, so one hotel bill gets it once for each date that it names.
 - **Is it one purchase if two employees each pay half?** Only if it's a meal with a diner in common.
-- **Can one receipt be claimed twice?** Only an employee's own repeat of the very same id is
-  refused. If two diners both hand in the bill, both are paid, as far as their limits go.
+- **Can one receipt be claimed twice?** An employee's own repeat of an id is refused in one check
+  or run, and in a later run it replaces the first. Ids match as employees' names do. If two
+  diners both hand in the bill, both are paid, as far as their limits go.
 - **What if a name is misspelled?** An unknown payer or attendee is refused, as is an unknown
   category in a threshold, `meal_categories` or `room_categories`. Nothing else is checked.
   "Zuerich" doesn't get the limit for "Zürich", "wine" isn't the forbidden "alcohol", and "Acme Ltd"
@@ -76,3 +90,13 @@ None. The owner has decided those that SPEC.md left open, and the answers are un
 - Merchants whose names are blank, or only symbols, all count as one. So do cities whose names are
   only symbols.
 - The Turkish İ and ı both count as i in a name, and are printed as i.
+- An id is shown as it was last written, and sorted as it's matched. Blank ids all count as one.
+- A guest mustn't be an employee on the day of any meal that they share. One who shares none goes by
+  the date of the line or receipt that names them.
+- A limit that's outside its dates still makes its category a known one, for a threshold,
+  `meal_categories` or `room_categories`.
+- A policy is tried on the books before the run's reports go in. So a change is refused even if the
+  same run replaces or withdraws the receipt that it affects.
+- `--new` without `--pay` is a preview, and makes no file.
+- A recorded run uses up its name even if it pays nobody. A blank name is a wrong command line.
+- Books whose payments, debts and allowed amounts don't agree are damaged.
