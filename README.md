@@ -42,8 +42,8 @@ a `category`, an `amount` and perhaps a `description`. A receipt may also have:
 | `guests` | The names of the other diners. Give their real names, since guests with one name are one person in all the reports, with one daily limit. |
 | `stay` | A hotel's `check_in` and `check_out`. Its lines may have their own `date`, `attendees` and `guests`. With no date, a room is spread over all the nights, and an extra counts on the bill's date. |
 
-Names ignore case, extra spaces and invisible characters. A merchant's or a city's name also ignores
-accents, spaces and punctuation.
+Names and ids ignore case, extra spaces and invisible characters. A merchant's or a city's name also
+ignores accents, spaces and punctuation.
 
 ## The library
 Add it to your project with `stet add DIR finance/expenses`, where DIR is this folder.

@@ -15,9 +15,14 @@ pub Name is FromText {
   misfit = "must be a name that isn't blank"
 
   fn read(text: Str) -> Name? {
-    key = unicode.words(unicode.name_key(with_plain_i(visible(text)))).join(" ")
+    key = name_key(text)
     if key.is_empty() { none } else { Name { key } }
   }
+}
+
+// Texts are the same name if their keys are equal. A blank one's is empty.
+pub fn name_key(text: Str) -> Text {
+  unicode.words(unicode.name_key(with_plain_i(visible(text)))).join(" ")
 }
 
 // Pasted text can hold soft hyphens and direction marks, which nobody who checks it would see.

@@ -1,6 +1,6 @@
 // Refuses reports that don't fit the policy or one another.
 import ./money { Amount }
-import ./names { Name }
+import ./names { Name, name_key }
 import ./policy { Policy }
 import ./report { Receipt, Report }
 
@@ -40,7 +40,7 @@ pub fn validate(policy: Policy, reports: [Report]) {
 
     for receipt in report.receipts {
       {
-        if not seen.add((report.employee, receipt.id)) { fail Problem.repeated_receipt }
+        if not seen.add((report.employee, name_key(receipt.id))) { fail Problem.repeated_receipt }
 
         // Every sum that's made while judging is part of this one, so none of them can overflow.
         total = total.checked_add(receipt.total) else fail Problem.too_much_money

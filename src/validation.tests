@@ -32,6 +32,15 @@ test "a receipt can't be handed in twice" {
     == "1: receipt L: this employee has already used that id"
 }
 
+test "ids match as employees' names do" {
+  first = Receipt { ..lunch(), id: "É 1" }
+  id = each("é 1", " É  1 ", "E\u{301} 1", "É\u{200b} 1")
+  expect refusal([paid_by("ann", [first, Receipt { ..first, id }])])
+    == "0: receipt {id}: this employee has already used that id"
+  expect refusal([paid_by("ann", [first, Receipt { ..first, id: each("E 1", "É1", "É-1", "") }])])
+    == "accepted"
+}
+
 test "a hotel's lines fall within the stay" {
   outside = "0: receipt H: line 1 is dated outside the stay"
   eve_of_stay = march(1).plus_days(-1)
