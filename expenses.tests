@@ -1,7 +1,8 @@
 import ./src/policy { Evidence }
 import ./src/report { Line, Stay }
 import ./src/samples {
-  bill, hotel_bill, item, march, paid_by, people, policy_json, sample_policy, sample_policy_with,
+  bill, hotel_bill, item, march, on, paid_by, people, policy_json, sample_policy,
+  sample_policy_with,
 }
 import ./src/statement { statement }
 import ./src/validation { InvalidReport }
@@ -358,4 +359,22 @@ test "a line allows for another on its bill that the same approval would move ah
   line = judge(Policy(rules), reports)[0].receipts[0].lines[1]
   expect line.parts == Parts { allowed: 110, refused: 10 }
   expect line.cleared_by == [manager, :approval(Name("director"))]
+}
+
+// 4.1 ends with 2026, and 4.4 takes its place.
+fn with_new_rate(from: Str) -> Policy {
+  new_rate = `{"clause": "4.4", "category": "lodging", "amount": 180, "approver": "director", "from": "FROM"}`
+  Policy.from_json(
+    policy_json
+      .replace(`"4.1",`, `"4.1", "until": "2026-12-31",`)
+      .replace(`{"clause": "4.3"`, new_rate.replace("FROM", from) + `, {"clause": "4.3"`)
+  )
+}
+
+test "each night of a stay has the rate of its own date" {
+  stay = Stay { check_in: on("2026-12-31"), check_out: on("2027-01-02") }
+  hotel = Receipt { ..spent_on("lodging", 400), date: on("2027-01-02"), stay }
+  line = judge(with_new_rate("2027-01-01"), [paid_by("ann", [hotel])])[0].receipts[0].lines[0]
+  expect line.parts == Parts { allowed: 330, refused: 70 } and line.clauses == ["4.1", "4.4"]
+  expect with_new_rate("2026-12-31") fails InvalidPolicy.clashing_limits("4.1", "4.4")
 }

@@ -35,7 +35,7 @@ pub spec fn share_a_limit(a: Charge, b: Charge, per: Period) -> Bool {
 }
 
 pub spec fn limit_at(rules: Rules, charge: Charge, seat: Seat, per: Period) -> Limit? {
-  rules.limit_for(seat.person, charge.category, charge.city, per)
+  rules.limit_for(seat.person, seat.day, charge.category, charge.city, per)
 }
 
 pub spec fn is_lifted(rules: Rules, rank: Rank, seat: Seat, per: Period) -> Bool {
@@ -78,7 +78,7 @@ pub spec fn within_purchase(rules: Rules, earlier: [Turn], turn: Turn, seat: Sea
 // Whether the line uses up the seat's daily limit for the category. Unlisted spending doesn't.
 pub spec fn draws_on_day(rules: Rules, rank: Rank, seat: Seat, category: Name) -> Bool {
   rank.charge.category == category
-    and rules.lists(seat.person, category, rank.charge.city)
+    and rules.lists(seat.person, seat.day, category, rank.charge.city)
     and is_bound(rules, rank, seat, :day)
 }
 
@@ -94,7 +94,7 @@ pub spec fn spent_that_day(rules: Rules, turns: [Turn], seat: Seat, category: Na
 
 // The daily limit that the policy lists for the charge's city.
 pub spec fn city_limit(rules: Rules, charge: Charge, seat: Seat) -> Money? {
-  if not rules.lists(seat.person, charge.category, charge.city) { return none }
+  if not rules.lists(seat.person, seat.day, charge.category, charge.city) { return none }
   limit_at(rules, charge, seat, :day)?.amount
 }
 
@@ -126,7 +126,7 @@ pub spec fn highest_limit(rules: Rules, turns: [Turn], seat: Seat, category: Nam
 // The amount of the limit that a line meets, if its own city has one. `all` is every line's turn.
 pub spec fn ceiling(rules: Rules, all: [Turn], charge: Charge, seat: Seat, per: Period) -> Money? {
   own = try limit_at(rules, charge, seat, per)
-  if per is :purchase or not rules.lists(seat.person, charge.category, charge.city) {
+  if per is :purchase or not rules.lists(seat.person, seat.day, charge.category, charge.city) {
     return own.amount
   }
 

@@ -7,6 +7,7 @@ import ./names { Name }
 import ./policy { Ban, Employee, Evidence, Limit, Period, Rules, Threshold, Unlisted }
 import ./report { Line, Receipt, Report, Stay }
 import ./samples { item, march, paid_by, people, policy_json }
+import ./spans { Span }
 
 type Person = ann | bob | eve
 type Category = meals | lodging | taxi | equipment | minibar | flowers
@@ -85,8 +86,16 @@ fn drawn_rules(seed: u64) -> Rules {
   var limits = List<Limit>()
   for scope in some_of(every_scope(categories), 0.3, edit rng) {
     if scope.per is :purchase and room_categories.has(scope.category) { continue }
-    amount = Amount.units(rng.below(20))
-    limits.push(Limit { ..scope, amount, approver: maybe(roles, edit rng) })
+    for span in drawn_spans(edit rng) {
+      limits.push(Limit {
+        ..scope,
+        clause: "limit {limits.size}",
+        amount: Amount.units(rng.below(20)),
+        approver: maybe(roles, edit rng),
+        from: span.from,
+        until: span.until,
+      })
+    }
   }
 
   limited = limits.map(limit => limit.category)
@@ -112,6 +121,17 @@ fn drawn_rules(seed: u64) -> Rules {
   }
 }
 
+// Half the time that's every day. Otherwise the spans change, or leave a gap, during a stay.
+fn drawn_spans(edit rng: random.Rng) -> List<Span> {
+  if rng.chance(0.5) { return [Span { from: none, until: none }] }
+  spans = [
+    Span { from: none, until: march(1) },
+    Span { from: march(2), until: march(2) },
+    Span { from: march(3), until: none },
+  ]
+  some_of(spans, 0.7, edit rng)
+}
+
 fn every_scope(categories: [Name]) -> List<Limit> {
   cities: List<Name?> = [none, Name("London"), Name("Leeds")]
   grades: List<Name?> = [none, Name("staff"), Name("executive"), Name("guest")]
@@ -120,14 +140,7 @@ fn every_scope(categories: [Name]) -> List<Limit> {
     for city in cities {
       for grade in grades {
         for per in Period.all {
-          scopes.push(Limit {
-            clause: "limit {scopes.size}",
-            category,
-            city,
-            grade,
-            amount: 0,
-            per,
-          })
+          scopes.push(Limit { clause: "limit", category, city, grade, amount: 0, per })
         }
       }
     }

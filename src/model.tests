@@ -42,12 +42,14 @@ fn seats_of(rules: Rules, payer: Name, receipt: Receipt, line: Line) -> List<(Na
   seats.sorted()
 }
 
-fn limits_of(rules: Rules, person: Name, row: Row) -> List<Limit> {
+fn limits_of(rules: Rules, seat: (Name, Date), row: Row) -> List<Limit> {
+  (person, day) = seat
   grade = rules.employees.first_where(employee => employee.name == person)?.grade else Name("guest")
   fitting = rules.limits.filter(
     limit => limit.category == row.line.category
       and (limit.city else row.receipt.city) == row.receipt.city
       and (limit.grade else grade) == grade
+      and (limit.from else day) <= day <= (limit.until else day)
   )
   if fitting.is_empty() {
     (clause, approver) = (rules.unlisted.clause, rules.unlisted.approver)
@@ -67,10 +69,10 @@ fn travel_limits(rules: Rules, seat: (Name, Date), row: Row, rows: [Row]) -> Lis
         and other.seats.has(seat)
     )
     .sorted_by(other => other.receipt.city)
-    .flat_map(other => limits_of(rules, seat.0, other))
+    .flat_map(other => limits_of(rules, seat, other))
     .filter(limit => limit.per is :day and limit.clause != rules.unlisted.clause)
   highest = visited.map(limit => limit.amount).max()
-  limits_of(rules, seat.0, row).map(own => {
+  limits_of(rules, seat, row).map(own => {
     if own.per is :purchase or own.clause == rules.unlisted.clause or own.amount == highest {
       return own
     }

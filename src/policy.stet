@@ -1,7 +1,9 @@
 // A company's policy, and which of its clauses apply to an expense.
 import json { Json }
+import time { Date }
 import ./money { Money }
 import ./names { City, Name }
+import ./spans { Span, is_within }
 
 pub type Clause = Text where not it.is_blank(), "can't be blank"
 
@@ -17,7 +19,11 @@ pub data Limit {
   amount: Money,
   per: Period = :day,
   approver: Name? = none,  // who may approve spending more, if anyone
+  from: Date? = none,      // the first and last days on which the limit exists
+  until: Date? = none,
 }
+
+fn Limit.span(self) -> Span { Span { from: @from, until: @until } }
 
 fn Limit.place(self) -> City? { City(try @city) }
 
@@ -71,34 +77,51 @@ pub spec fn Rules.forbids(self, category: Name) -> Bool {
 }
 
 // Whether any limit covers this spending.
-pub spec fn Rules.lists(self, person: Name, category: Name, city: City) -> Bool {
+pub spec fn Rules.lists(self, person: Name, day: Date, category: Name, city: City) -> Bool {
   opaque
 
-  any limit in @limits { limit.fits(category, city, @grade_of(person)) }
+  any limit in @limits { limit.fits(day, category, city, @grade_of(person)) }
 }
 
 // The limit that a person has for one period: the closest that fits, or zero a day if none does.
-pub spec fn Rules.limit_for(self, person: Name, category: Name, city: City, per: Period) -> Limit? {
+pub spec fn Rules.limit_for(
+  self,
+  person: Name,
+  day: Date,
+  category: Name,
+  city: City,
+  per: Period,
+) -> Limit? {
   opaque
 
   grade = @grade_of(person)
-  if per is :day and not @lists(person, category, city) {
+  if per is :day and not @lists(person, day, category, city) {
     return Limit { clause: @unlisted.clause, category, amount: 0, approver: @unlisted.approver }
   }
 
-  @limits.first_where(limit => limit.per == per and @is_closest(limit, category, city, grade))
+  @limits.first_where(limit => limit.per == per and @is_closest(limit, day, category, city, grade))
 }
 
-spec fn Rules.is_closest(self, limit: Limit, category: Name, city: City, grade: Name) -> Bool {
-  limit.fits(category, city, grade) and every other in @limits {
-    if other.per == limit.per and other.fits(category, city, grade) {
+spec fn Rules.is_closest(
+  self,
+  limit: Limit,
+  day: Date,
+  category: Name,
+  city: City,
+  grade: Name,
+) -> Bool {
+  limit.fits(day, category, city, grade) and every other in @limits {
+    if other.per == limit.per and other.fits(day, category, city, grade) {
       other.closeness() <= limit.closeness()
     }
   }
 }
 
-spec fn Limit.fits(self, category: Name, city: City, grade: Name) -> Bool {
-  @category == category and (@place() else city) == city and (@grade else grade) == grade
+spec fn Limit.fits(self, day: Date, category: Name, city: City, grade: Name) -> Bool {
+  @category == category
+    and (@place() else city) == city
+    and (@grade else grade) == grade
+    and is_within(day, @from, @until)
 }
 
 // Naming the city counts for more than naming the grade.
@@ -111,6 +134,7 @@ pub spec fn Threshold.covers(self, category: Name) -> Bool { (@category else cat
 pub type InvalidPolicy =
   | repeated_employee(Name)
   | clashing_limits(Clause, Clause)
+  | backward_limit(Clause)
   | room_limit_per_purchase(Clause)
   | unknown_category(Clause)
   | unknown_spread_category(field: Text, category: Name)
@@ -120,6 +144,7 @@ InvalidPolicy is Shown {
     match self {
       :repeated_employee(name) => "employee {name} is listed twice"
       :clashing_limits(first, second) => "clauses {first} and {second} limit the same spending"
+      :backward_limit(clause) => "clause {clause} has its until before its from"
       :room_limit_per_purchase(clause) => "clause {clause} limits rooms, so it must be per day"
       :unknown_category(clause) => "clause {clause} names a category that has no limit"
       :unknown_spread_category(field, category) => "{field} has {category}, which no limit names"
@@ -134,24 +159,40 @@ spec fn Limit.scope(self) -> Scope {
 }
 
 // Rules that have been checked, so that each question about them has one answer.
-pub type Policy { pub readonly rules: Rules, grades: Map<Name, Name>, limits: Map<Scope, Limit> }
+pub type Policy {
+  pub readonly rules: Rules,
+  grades: Map<Name, Name>,
+  limits: Map<Scope, List<Limit>>,
+}
   // The maps hold what the rules say, and nothing else.
   claim every person: Name {
     @grades.get(person) == @rules.employees.first_where(employee => employee.name == person)?.grade
   }
-  claim every limit in @rules.limits { @limits.get(limit.scope()) == limit }
-  claim every scope, limit in @limits { limit.scope() == scope and @rules.limits.has(limit) }
+  claim is_index_of(@limits, @rules.limits)
+
+spec fn is_index_of(index: Map<Scope, List<Limit>>, limits: [Limit]) -> Bool {
+  every scope: Scope, day: Date, limit: Limit {
+    (limit_in(index, scope, day) == limit)
+      == (limits.has(limit) and limit.scope() == scope and is_within(day, limit.from, limit.until))
+  }
+}
+
+fn limit_in(index: Map<Scope, List<Limit>>, scope: Scope, day: Date) -> Limit? {
+  (try index.get(scope)).first_where(limit => limit.span().has(day))
+}
 
 pub fn Policy.new(take rules: Rules) -> Policy fails InvalidPolicy {
   claim if succeeds { result.rules == old rules }
 
-  var grades = Map<Name, Name>(), limits = Map<Scope, Limit>()
+  var grades = Map<Name, Name>(), limits = Map<Scope, List<Limit>>()
   for employee in rules.employees {
     if grades.has(employee.name) { fail InvalidPolicy.repeated_employee(employee.name) }
     grades[employee.name] = employee.grade
   }
 
   for limit in rules.limits {
+    if limit.span().is_backward() { fail InvalidPolicy.backward_limit(limit.clause) }
+
     // Each night is judged by itself, so a limit that was meant for a stay would be given nightly.
     if limit.per is :purchase and rules.room_categories.has(limit.category) {
       fail InvalidPolicy.room_limit_per_purchase(limit.clause)
@@ -164,11 +205,12 @@ pub fn Policy.new(take rules: Rules) -> Policy fails InvalidPolicy {
       per: limit.per,
     }
 
-    if limits.get(scope) is some(first) {
+    edit rivals = limits.get_or_insert(scope, [])
+    if rivals.first_where(rival => rival.span().overlaps(limit.span())) is some(first) {
       fail InvalidPolicy.clashing_limits(first.clause, limit.clause)
     }
 
-    limits[scope] = limit
+    rivals.push(limit)
   }
 
   // A threshold with a misspelled category would never ask for its evidence.
@@ -223,19 +265,22 @@ pub fn Policy.thresholds_on(self, category: Name) -> List<Threshold> {
 const guest_grade = Name("guest")
 
 // Returns the closest limit for each period that has one, or else a limit of zero.
-pub fn Policy.limits_on(self, person: Name, category: Name, city: City) -> List<Limit> {
+pub fn Policy.limits_on(self, person: Name, day: Date, category: Name, city: City) -> List<Limit> {
   // No spending goes unlimited because the policy forgot it.
   claim not result.is_empty()
-  claim every limit in result { @rules.limit_for(person, category, city, limit.per) == limit }
+  claim every limit in result {
+    @rules.limit_for(person, day, category, city, limit.per) == limit
+  }
+
   claim every per: Period {
-    if @rules.limit_for(person, category, city, per) is some(limit) {
+    if @rules.limit_for(person, day, category, city, per) is some(limit) {
       limit.per == per and result.has(limit)
     }
   }
 
   claim result.all_distinct(limit => limit.per)
 
-  found = Period.all.filter_map(per => @listed_limit(person, category, city, per))
+  found = Period.all.filter_map(per => @listed_limit(person, day, category, city, per))
   if not found.is_empty() { return found }
   [
     Limit {
@@ -247,63 +292,66 @@ pub fn Policy.limits_on(self, person: Name, category: Name, city: City) -> List<
   ]
 }
 
-internal fn Policy.lists(self, person: Name, category: Name, city: City) -> Bool {
-  claim result == @rules.lists(person, category, city)
+internal fn Policy.lists(self, person: Name, day: Date, category: Name, city: City) -> Bool {
+  claim result == @rules.lists(person, day, category, city)
 
-  @listed_limit(person, category, city, :day) is not none
-    or @listed_limit(person, category, city, :purchase) is not none
+  @listed_limit(person, day, category, city, :day) is not none
+    or @listed_limit(person, day, category, city, :purchase) is not none
 }
 
 // Returns none if there's no limit for the period, even if that's because the spending is unlisted.
 internal fn Policy.listed_limit(
   self,
   person: Name,
+  day: Date,
   category: Name,
   city: City,
   per: Period,
 ) -> Limit? {
   claim result
-    == if @rules.lists(person, category, city) {
-      @rules.limit_for(person, category, city, per)
+    == if @rules.lists(person, day, category, city) {
+      @rules.limit_for(person, day, category, city, per)
     } else {
       none
     }
 
   claim if result is some(limit) { limit.per == per }
   claim every limit in @rules.limits {
-    if limit.per == per and limit.fits(category, city, @rules.grade_of(person)) {
+    if limit.per == per and limit.fits(day, category, city, @rules.grade_of(person)) {
       result is not none
     }
   }
 
   grade = @grades.get(person) else guest_grade
   prove grade == @rules.grade_of(person)
-  closest = @closest_limit(Scope { category, city, grade, per })
+  closest = @closest_limit(Scope { category, city, grade, per }, day)
   prove closest == @rules.limits.first_where(
-    limit => limit.per == per and @rules.is_closest(limit, category, city, grade)
+    limit => limit.per == per and @rules.is_closest(limit, day, category, city, grade)
   )
-  prove if closest is not none { @rules.lists(person, category, city) }
+  prove if closest is not none { @rules.lists(person, day, category, city) }
   closest
 }
 
-fn Policy.closest_limit(self, scope: Scope) -> Limit? {
+fn Policy.closest_limit(self, scope: Scope, day: Date) -> Limit? {
   claim if scope.city is some(city) and scope.grade is some(grade) {
     every limit in @rules.limits {
       (result == limit)
-        == (limit.per == scope.per and @rules.is_closest(limit, scope.category, city, grade))
+        == (limit.per == scope.per and @rules.is_closest(limit, day, scope.category, city, grade))
     }
   }
 
   claim if scope.city is some(city) and scope.grade is some(grade) {
     every limit in @rules.limits {
-      if limit.per == scope.per and limit.fits(scope.category, city, grade) { result is not none }
+      if limit.per == scope.per and limit.fits(day, scope.category, city, grade) {
+        result is not none
+      }
     }
   }
 
   claim if result is some(limit) { @rules.limits.has(limit) }
 
-  @limits.get(scope)
-    else @limits.get(Scope { ..scope, grade: none })
-    else @limits.get(Scope { ..scope, city: none })
-    else @limits.get(Scope { ..scope, city: none, grade: none })
+  limit_in(@limits, scope, day)
+    else limit_in(@limits, Scope { ..scope, grade: none }, day)
+    else limit_in(@limits, Scope { ..scope, city: none }, day)
+    else limit_in(@limits, Scope { ..scope, city: none, grade: none }, day)
 }

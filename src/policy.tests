@@ -1,7 +1,7 @@
-import ./samples { policy_json, sample_policy, sample_policy_with }
+import ./samples { march, policy_json, sample_policy, sample_policy_with }
 
 fn clauses(person: Str, category: Str, city: Str) -> Text {
-  limits = sample_policy().limits_on(Name(person), Name(category), City(Name(city)))
+  limits = sample_policy().limits_on(Name(person), march(1), Name(category), City(Name(city)))
   limits.map(limit => "{limit.clause}={limit.amount}").join(" ")
 }
 
@@ -74,4 +74,45 @@ test "a policy spreads only categories that it limits, or else the usual ones" (
   } else {
     expect Policy(rules) fails
   }
+}
+
+// Each end is open, or one of three days.
+fn any_span() -> Span {
+  ends: List<Date?> = [none, march(1), march(2), march(3)]
+  Span { from: each(ends), until: each(ends) }
+}
+
+fn days_of(span: Span) -> Set<Int> {
+  Set.of([1, 2, 3].filter(day => (span.from?.day else 1) <= day <= (span.until?.day else 3)))
+}
+
+fn meal_limit(clause: Str, span: Span) -> Limit {
+  Limit { clause, category: Name("meals"), amount: 1, from: span.from, until: span.until }
+}
+
+test "two limits clash just when they share a day, and neither may end before it begins" {
+  (first, second) = (any_span(), any_span())
+  limits: List<Limit> = [meal_limit("1", first), meal_limit("2", second)]
+  rules = Rules { employees: [], limits, unlisted: Unlisted { clause: "3" } }
+  if days_of(first).is_empty() {
+    expect Policy(rules) fails InvalidPolicy.backward_limit("1")
+  } else if days_of(second).is_empty() {
+    expect Policy(rules) fails InvalidPolicy.backward_limit("2")
+  } else if days_of(first).has_any(days_of(second)) {
+    expect Policy(rules) fails InvalidPolicy.clashing_limits("1", "2")
+  } else {
+    expect Policy(rules) succeeds
+  }
+}
+
+test "outside its dates, a limit gives way to the next closest, or to none" {
+  policy = edited(`"London"`, `"London", "from": "2026-03-02", "until": "2026-03-03"`)
+  london = City(Name("London"))
+  expect [1, 2, 3, 4].map(
+    day => policy.limits_on(Name("ann"), march(day), Name("meals"), london)[0].clause
+  ) == ["3.1", "3.3", "3.3", "3.1"]
+  ended = edited(`"laundry"`, `"laundry", "until": "2026-03-01"`)
+  expect [1, 2].map(
+    day => ended.limits_on(Name("ann"), march(day), Name("laundry"), london)[0].clause
+  ) == ["4.3", "1.2"]
 }

@@ -32,6 +32,8 @@ pub fn spreading(meals: Str, rooms: Str) -> Policy {
 
 pub fn march(day: Int) -> Date { Date.of(2026, 3, day) else panic("not a day in March") }
 
+pub fn on(date: Str) -> Date { Date.parse(date) else panic("not a date") }
+
 pub fn people(names: Str) -> List<Name> { names.words().map(name => Name(name)) }
 
 pub fn item(category: Str, amount: Money) -> Line { Line { category: Name(category), amount } }

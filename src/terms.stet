@@ -26,10 +26,10 @@ pub spec fn Terms.are_for(
   evidence: [Evidence],
   seat: Seat,
 ) -> Bool {
-  day = rules.limit_for(seat.person, charge.category, charge.city, :day)
-  purchase = rules.limit_for(seat.person, charge.category, charge.city, :purchase)
+  day = rules.limit_for(seat.person, seat.day, charge.category, charge.city, :day)
+  purchase = rules.limit_for(seat.person, seat.day, charge.category, charge.city, :purchase)
   highest = if @is_listed { travel.highest(seat, charge.category) } else { none }
-  @is_listed == rules.lists(seat.person, charge.category, charge.city)
+  @is_listed == rules.lists(seat.person, seat.day, charge.category, charge.city)
     and @day?.amount
       == (if day is some(own) and binds(own, evidence) { highest else own.amount } else { none })
     and @purchase == if purchase is some(own) and binds(own, evidence) { purchase } else { none }
@@ -63,8 +63,8 @@ fn terms_at(
 ) -> Terms {
   claim result.are_for(policy.rules, travel, charge, evidence, seat)
 
-  limits = policy.limits_on(seat.person, charge.category, charge.city)
-  is_listed = policy.lists(seat.person, charge.category, charge.city)
+  limits = policy.limits_on(seat.person, seat.day, charge.category, charge.city)
+  is_listed = policy.lists(seat.person, seat.day, charge.category, charge.city)
   var day = limits.first_where(limit => limit.per is :day)
   purchase = limits.first_where(limit => limit.per is :purchase)
   if is_listed and day is some(own) { day = travel.daily_limit(seat, charge.category, own) }

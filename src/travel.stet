@@ -59,7 +59,7 @@ fn Travel.visit(edit self, policy: Policy, seat: Seat, charge: Charge) {
       == if is_here { higher(before, city_limit(policy.rules, charge, seat)) } else { before }
   }
 
-  limit = policy.listed_limit(seat.person, charge.category, charge.city, :day) else return
+  limit = policy.listed_limit(seat.person, seat.day, charge.category, charge.city, :day) else return
   key = (seat, charge.category)
   if @dearest.get(key) is some(best) {
     if limit.amount < best.limit.amount { return }
