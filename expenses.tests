@@ -1,7 +1,7 @@
 import ./src/policy { Evidence }
 import ./src/report { Line, Stay }
 import ./src/samples {
-  bill, hotel_bill, item, march, on, paid_by, people, policy_json, sample_policy,
+  bill, hotel_bill, item, march, on, paid_by, people, policy_json, policy_with_kim, sample_policy,
   sample_policy_with,
 }
 import ./src/statement { statement }
@@ -377,4 +377,18 @@ test "each night of a stay has the rate of its own date" {
   line = judge(with_new_rate("2027-01-01"), [paid_by("ann", [hotel])])[0].receipts[0].lines[0]
   expect line.parts == Parts { allowed: 330, refused: 70 } and line.clauses == ["4.1", "4.4"]
   expect with_new_rate("2026-12-31") fails InvalidPolicy.clashing_limits("4.1", "4.4")
+}
+
+test "outside their dates, an employee has a guest's limit, as a payer or an attendee" {
+  (payer, attendees) = each(("kim", ""), ("ann", "kim"))
+  meals =
+    [1, 2, 3, 4].map(day => Receipt { ..meal("{day}", "Cafe", 80, attendees), date: march(day) })
+  verdicts = judge(policy_with_kim(), [paid_by(payer, meals)])
+  expect verdicts[0].receipts.map(receipt => receipt.parts.allowed) == [30, 50, 50, 30]
+}
+
+test "a leaver who pays, and is named as a guest too, has one share" {
+  dinner = Receipt { ..meal("1", "Cafe", 80), guests: people("kim") }
+  expect judge(policy_with_kim(), [paid_by("kim", [dinner])])[0].parts
+    == Parts { allowed: 30, refused: 50 }
 }

@@ -107,10 +107,7 @@ fn drawn_rules(seed: u64) -> Rules {
   })
 
   Rules {
-    employees: Person.all.map(person => Employee {
-      name: Name(person.name),
-      grade: Name(if rng.chance(0.5) { "staff" } else { "executive" }),
-    }),
+    employees: Person.all.flat_map(person => drawn_career(person, edit rng)),
     limits,
     unlisted: Unlisted { clause: "unlisted", approver: maybe(roles, edit rng) },
     forbidden: some_of(categories, 0.1, edit rng)
@@ -119,6 +116,21 @@ fn drawn_rules(seed: u64) -> Rules {
     meal_categories: meal_categories.filter(category => limited.has(category)),
     room_categories: room_categories.filter(category => limited.has(category)),
   }
+}
+
+// Everyone is in the policy, if only as someone who has left.
+fn drawn_career(person: Person, edit rng: random.Rng) -> List<Employee> {
+  var spans = drawn_spans(edit rng)
+  if spans.is_empty() {
+    spans.push(Span { from: none, until: march(1).plus_days(-1) })
+  }
+
+  spans.map(span => Employee {
+    name: Name(person.name),
+    grade: Name(if rng.chance(0.5) { "staff" } else { "executive" }),
+    from: span.from,
+    until: span.until,
+  })
 }
 
 // Half the time that's every day. Otherwise the spans change, or leave a gap, during a stay.

@@ -26,7 +26,7 @@ fn seats_of(rules: Rules, payer: Name, receipt: Receipt, line: Line) -> List<(Na
     }
 
     for person in attendees + guests { seats.push_unique((person, day)) }
-    if attendees.is_empty() { seats.push((payer, day)) }
+    if attendees.is_empty() { seats.push_unique((payer, day)) }
   } else if rules.room_categories.has(line.category)
       and line.date is none
       and receipt.stay is some(stay) {
@@ -44,7 +44,10 @@ fn seats_of(rules: Rules, payer: Name, receipt: Receipt, line: Line) -> List<(Na
 
 fn limits_of(rules: Rules, seat: (Name, Date), row: Row) -> List<Limit> {
   (person, day) = seat
-  grade = rules.employees.first_where(employee => employee.name == person)?.grade else Name("guest")
+  entry = rules.employees.first_where(
+    entry => entry.name == person and (entry.from else day) <= day <= (entry.until else day)
+  )
+  grade = entry?.grade else Name("guest")
   fitting = rules.limits.filter(
     limit => limit.category == row.line.category
       and (limit.city else row.receipt.city) == row.receipt.city

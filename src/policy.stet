@@ -49,7 +49,11 @@ pub data Threshold { clause: Clause, category: Name? = none, above: Money, needs
 
 // The clause for spending that no limit covers.
 pub data Unlisted { clause: Clause, approver: Name? = none }
-pub data Employee { name: Name, grade: Name }
+
+// Someone has an entry for each grade that they've had. Outside those dates, they're a guest.
+pub data Employee { name: Name, grade: Name, from: Date? = none, until: Date? = none }
+
+fn Employee.span(self) -> Span { Span { from: @from, until: @until } }
 
 const usual_meals: List<Name> = [Name("meals")]
 const usual_rooms: List<Name> = [Name("lodging")]
@@ -68,8 +72,12 @@ pub data Rules {
 
 pub Rules is Json
 
-pub spec fn Rules.grade_of(self, person: Name) -> Name {
-  @employees.first_where(employee => employee.name == person)?.grade else guest_grade
+pub spec fn Rules.grade_of(self, person: Name, day: Date) -> Name {
+  @entry_for(person, day)?.grade else guest_grade
+}
+
+spec fn Rules.entry_for(self, person: Name, day: Date) -> Employee? {
+  @employees.first_where(entry => entry.name == person and is_within(day, entry.from, entry.until))
 }
 
 pub spec fn Rules.forbids(self, category: Name) -> Bool {
@@ -80,7 +88,7 @@ pub spec fn Rules.forbids(self, category: Name) -> Bool {
 pub spec fn Rules.lists(self, person: Name, day: Date, category: Name, city: City) -> Bool {
   opaque
 
-  any limit in @limits { limit.fits(day, category, city, @grade_of(person)) }
+  any limit in @limits { limit.fits(day, category, city, @grade_of(person, day)) }
 }
 
 // The limit that a person has for one period: the closest that fits, or zero a day if none does.
@@ -94,7 +102,7 @@ pub spec fn Rules.limit_for(
 ) -> Limit? {
   opaque
 
-  grade = @grade_of(person)
+  grade = @grade_of(person, day)
   if per is :day and not @lists(person, day, category, city) {
     return Limit { clause: @unlisted.clause, category, amount: 0, approver: @unlisted.approver }
   }
@@ -133,6 +141,7 @@ pub spec fn Threshold.covers(self, category: Name) -> Bool { (@category else cat
 
 pub type InvalidPolicy =
   | repeated_employee(Name)
+  | backward_employee(Name)
   | clashing_limits(Clause, Clause)
   | backward_limit(Clause)
   | room_limit_per_purchase(Clause)
@@ -143,6 +152,7 @@ InvalidPolicy is Shown {
   fn text(self) -> Text {
     match self {
       :repeated_employee(name) => "employee {name} is listed twice"
+      :backward_employee(name) => "employee {name} has an until before its from"
       :clashing_limits(first, second) => "clauses {first} and {second} limit the same spending"
       :backward_limit(clause) => "clause {clause} has its until before its from"
       :room_limit_per_purchase(clause) => "clause {clause} limits rooms, so it must be per day"
@@ -161,12 +171,12 @@ spec fn Limit.scope(self) -> Scope {
 // Rules that have been checked, so that each question about them has one answer.
 pub type Policy {
   pub readonly rules: Rules,
-  grades: Map<Name, Name>,
+  entries: Map<Name, List<Employee>>,
   limits: Map<Scope, List<Limit>>,
 }
   // The maps hold what the rules say, and nothing else.
   claim every person: Name {
-    @grades.get(person) == @rules.employees.first_where(employee => employee.name == person)?.grade
+    (@entries.get(person) else []) == @rules.employees.filter(employee => employee.name == person)
   }
   claim is_index_of(@limits, @rules.limits)
 
@@ -184,10 +194,15 @@ fn limit_in(index: Map<Scope, List<Limit>>, scope: Scope, day: Date) -> Limit? {
 pub fn Policy.new(take rules: Rules) -> Policy fails InvalidPolicy {
   claim if succeeds { result.rules == old rules }
 
-  var grades = Map<Name, Name>(), limits = Map<Scope, List<Limit>>()
+  var entries = Map<Name, List<Employee>>(), limits = Map<Scope, List<Limit>>()
   for employee in rules.employees {
-    if grades.has(employee.name) { fail InvalidPolicy.repeated_employee(employee.name) }
-    grades[employee.name] = employee.grade
+    if employee.span().is_backward() { fail InvalidPolicy.backward_employee(employee.name) }
+    edit others = entries.get_or_insert(employee.name, [])
+    if others.any(other => other.span().overlaps(employee.span())) {
+      fail InvalidPolicy.repeated_employee(employee.name)
+    }
+
+    others.push(employee)
   }
 
   for limit in rules.limits {
@@ -221,7 +236,7 @@ pub fn Policy.new(take rules: Rules) -> Policy fails InvalidPolicy {
 
   rules.check_spread("meal_categories", rules.meal_categories, usual_meals)
   rules.check_spread("room_categories", rules.room_categories, usual_rooms)
-  Policy { rules, grades, limits }
+  Policy { rules, entries, limits }
 }
 
 fn Rules.has_limit_on(self, category: Name) -> Bool {
@@ -241,7 +256,15 @@ pub fn Policy.from_json(source: [u8]) -> Policy fails InvalidPolicy | json.Error
   Policy(json.decode_strict<Rules>(source))
 }
 
-pub fn Policy.is_employee(self, person: Name) -> Bool { @grades.has(person) }
+// Whether the policy names this person, for any dates.
+pub fn Policy.is_employee(self, person: Name) -> Bool { @entries.has(person) }
+
+// Returns none if the person isn't an employee on that day.
+internal fn Policy.grade_on(self, person: Name, day: Date) -> Name? {
+  claim result == @rules.entry_for(person, day)?.grade
+
+  (try @entries.get(person)).first_where(entry => entry.span().has(day))?.grade
+}
 
 pub fn Policy.is_meal(self, category: Name) -> Bool { @rules.meal_categories.has(category) }
 
@@ -317,13 +340,13 @@ internal fn Policy.listed_limit(
 
   claim if result is some(limit) { limit.per == per }
   claim every limit in @rules.limits {
-    if limit.per == per and limit.fits(day, category, city, @rules.grade_of(person)) {
+    if limit.per == per and limit.fits(day, category, city, @rules.grade_of(person, day)) {
       result is not none
     }
   }
 
-  grade = @grades.get(person) else guest_grade
-  prove grade == @rules.grade_of(person)
+  grade = @grade_on(person, day) else guest_grade
+  prove grade == @rules.grade_of(person, day)
   closest = @closest_limit(Scope { category, city, grade, per }, day)
   prove closest == @rules.limits.first_where(
     limit => limit.per == per and @rules.is_closest(limit, day, category, city, grade)

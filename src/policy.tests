@@ -105,6 +105,23 @@ test "two limits clash just when they share a day, and neither may end before it
   }
 }
 
+fn staff(name: Str, span: Span) -> Employee {
+  Employee { name: Name(name), grade: Name("staff"), from: span.from, until: span.until }
+}
+
+test "the same goes for two entries for one employee" {
+  (first, second) = (any_span(), any_span())
+  employees: List<Employee> = [staff("ann", first), staff("Ann", second)]
+  rules = Rules { employees, limits: [], unlisted: Unlisted { clause: "3" } }
+  if days_of(first).is_empty() or days_of(second).is_empty() {
+    expect Policy(rules) fails InvalidPolicy.backward_employee(_)
+  } else if days_of(first).has_any(days_of(second)) {
+    expect Policy(rules) fails InvalidPolicy.repeated_employee(_)
+  } else {
+    expect Policy(rules) succeeds
+  }
+}
+
 test "outside its dates, a limit gives way to the next closest, or to none" {
   policy = edited(`"London"`, `"London", "from": "2026-03-02", "until": "2026-03-03"`)
   london = City(Name("London"))

@@ -17,6 +17,12 @@ pub fn sample_policy_with(fields: Str) -> Policy {
   )
 }
 
+// The sample policy, with Kim as staff on March 2 and 3.
+pub fn policy_with_kim() -> Policy {
+  kim = `{"name": "kim", "grade": "staff", "from": "2026-03-02", "until": "2026-03-03"}`
+  Policy.from_json(policy_json.replace(`"employees": [`, "\"employees\": [{kim},"))
+}
+
 // The sample policy with these categories for meals and rooms, and a limit on each.
 pub fn spreading(meals: Str, rooms: Str) -> Policy {
   var rules = copy sample_policy().rules

@@ -1,4 +1,5 @@
 // Refuses reports that don't fit the policy or one another.
+import time { Date }
 import ./money { Amount }
 import ./names { Name, name_key }
 import ./policy { Policy }
@@ -58,9 +59,9 @@ fn validate_receipt(policy: Policy, receipt: Receipt) {
     fail Problem.stay_too_long(policy.rules.max_nights)
   }
 
-  validate_diners(policy, receipt.attendees, receipt.guests)
+  validate_diners(policy, receipt.attendees, receipt.guests, dining_days(policy, receipt))
   for at, line in receipt.lines {
-    validate_diners(policy, line.attendees, line.guests)
+    validate_diners(policy, line.attendees, line.guests, [line.date else receipt.date])
     if receipt.stay is some(stay) and line.date is some(day) {
       // The day of check-out has a breakfast, but no night.
       is_extra_night = day == stay.check_out and policy.is_room(line.category)
@@ -71,13 +72,28 @@ fn validate_receipt(policy: Policy, receipt: Receipt) {
   }
 }
 
+// The days of the meals that the receipt's own diners share, or else its date.
+fn dining_days(policy: Policy, receipt: Receipt) -> List<Date> {
+  days = receipt.lines.filter_map(line => {
+    if policy.is_meal(line.category) and not line.names_diners() {
+      line.date else receipt.date
+    } else {
+      none
+    }
+  })
+
+  if days.is_empty() { [receipt.date] } else { days }
+}
+
 // Taking a misspelled attendee for a guest would keep the meal off the real one's limit.
-fn validate_diners(policy: Policy, attendees: [Name], guests: [Name]) {
+fn validate_diners(policy: Policy, attendees: [Name], guests: [Name], days: [Date]) {
   for name in attendees {
     if not policy.is_employee(name) { fail Problem.unknown_employee(name) }
   }
 
   for name in guests {
-    if policy.is_employee(name) { fail Problem.guest_is_employee(name) }
+    if days.any(day => policy.grade_on(name, day) is not none) {
+      fail Problem.guest_is_employee(name)
+    }
   }
 }

@@ -1,7 +1,8 @@
 import time { Date }
 import ./report { Line, Stay }
 import ./samples {
-  bill, hotel_bill, item, march, paid_by, people, sample_policy, sample_policy_with, spreading,
+  bill, hotel_bill, item, march, paid_by, people, policy_with_kim, sample_policy,
+  sample_policy_with, spreading,
 }
 
 fn refusal(reports: [Report]) -> Text {
@@ -24,6 +25,28 @@ test "payers and attendees are employees, and guests aren't" {
     == "0: receipt L: bobb isn't one of the policy's employees"
   expect refusal_of(hotel_bill("H", [Line { ..item("meals", 10), guests: people("BOB") }]))
     == "0: receipt H: bob is an employee, and belongs among the attendees"
+}
+
+test "an employee may be a guest only outside their dates, by the day of the meal" {
+  (day, billed) = (each(1..=4), march(each(1..=4)))
+  kim = people("kim")
+  dinner = Line { ..item("meals", 10), date: march(day) }
+  room = item("lodging", 90)
+  receipt = each(
+    Receipt { ..lunch(), date: march(day), guests: kim },
+    Receipt { ..bill("T", "Cabs", [item("taxi", 9)]), date: march(day), guests: kim },
+    Receipt { ..hotel_bill("H", [room, dinner]), date: billed, guests: kim },
+    Receipt { ..hotel_bill("H", [room, Line { ..dinner, guests: kim }]), date: billed },
+  )
+  reports = [paid_by("ann", [receipt])]
+  if day is 2 | 3 {
+    expect validate(policy_with_kim(), reports) fails InvalidReport {
+      problem: :guest_is_employee(_),
+      ..,
+    }
+  } else {
+    expect validate(policy_with_kim(), reports) succeeds
+  }
 }
 
 test "a receipt can't be handed in twice" {
