@@ -22,6 +22,23 @@ pub Name is FromText {
 
 // Texts are the same name if their keys are equal. A blank one's is empty.
 pub fn name_key(text: Str) -> Text {
+  key = folded(text)
+
+  // A name is saved as its key, which has to read back as itself. An i can still have a dot above
+  // it here, if it had two or was part of a ligature.
+  if key.contains("i\u{307}") { folded(without_dots_on_i(key)) } else { key }
+}
+
+fn without_dots_on_i(text: Str) -> Text {
+  var plain = ""
+  for c in text.chars {
+    if c != '\u{307}' or not plain.ends_with("i") { plain.push_char(c) }
+  }
+
+  plain
+}
+
+fn folded(text: Str) -> Text {
   unicode.words(unicode.name_key(with_plain_i(visible(text)))).join(" ")
 }
 

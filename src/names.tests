@@ -54,3 +54,20 @@ test "what can't be seen never tells names apart, and isn't a name" {
   expect invisible.filter(c => Name("{c}zoe{c}\u{308} {c} li{c}") != Name("Zoë Li")) == []
   expect invisible.filter(c => Name.read("{c}") is not none) == []
 }
+
+fn unstable_keys(texts: [Text]) -> List<Text> {
+  texts.map(text => name_key(text)).filter(key => name_key(key) != key)
+}
+
+test "any letter or mark in a name that's saved reads back as the same name" {
+  chars = chars_with(each("Cased", "Mark", "White_Space"))
+  (before, after) = each(("", ""), ("i", "\u{307}"), ("", "\u{307}"), ("İ", ""), ("ı", "\u{301}"))
+  expect unstable_keys(chars.map(c => "{before}{c}{after}")) == []
+}
+
+test "so does any short run of the letters and marks that folding changes" {
+  chars = "iIıİﬁßΣǰ \u{307}\u{301}\u{323}\u{345}\u{34f}".char_list()
+  var texts: List<Text> = [""]
+  for _ in 0..4 { texts = texts.flat_map(text => chars.map(c => "{text}{c}")) }
+  expect unstable_keys(texts) == []
+}
