@@ -174,6 +174,15 @@ fn take_turn(
   shares = ledger.spend(charge, turn.amount, terms_for(policy, travel, charge, evidence))
   prove every at, seat in charge.seats { charge.seats.find(seat) == at }
   prove are_shares_of(shares, policy.rules, earlier, turn)
+  prove every share in shares {
+    is_counted = is_bound(policy.rules, turn.rank, share.seat, :purchase)
+    share.use_of(:purchase).units == if is_counted { share.amount.units } else { 0 }
+  }
+
+  prove every share in shares {
+    used_at(share.seat, shares, :purchase) == share.use_of(:purchase).units
+  }
+
   prove every seat: Seat {
     is_counted = is_bound(policy.rules, turn.rank, seat, :purchase)
     used_at(seat, shares, :purchase) == if is_counted { share_of(earlier, turn, seat) } else { 0 }
