@@ -1,8 +1,10 @@
-// The library's entry: judges expense reports against a policy.
+// The library's entry: judges expense reports against a policy, and keeps books of what's paid.
 pub module
 
 import json { Json }
 import time { Date }
+import ./src/accounts
+import ./src/books
 import ./src/judging { Judged, is_due, judge_lines, lines_add_up }
 import ./src/money
 import ./src/names
@@ -46,6 +48,15 @@ pub type JudgedShare = verdicts.JudgedShare
 pub type LineVerdict = verdicts.LineVerdict
 pub type Overage = verdicts.Overage
 pub type Verdict = verdicts.Verdict
+
+// Pay runs.
+pub type ListedReceipt = accounts.ListedReceipt
+pub type Payslip = accounts.Payslip
+pub type Books = books.Books
+pub type Payment = books.Payment
+pub type RefusedRun = books.RefusedRun
+pub type Run = books.Run
+pub type RunName = books.RunName
 
 pub data ReportVerdict { employee: Name, parts: Parts, receipts: List<ReceiptVerdict> }
 

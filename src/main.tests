@@ -1,8 +1,7 @@
 import server/scenarios { CommandResult, run_command, write_file }
 import ../expenses { ReportVerdict }
-import ./samples { ann_json, policy_json, sample_policy }
+import ./samples { ann_json, bob_json, policy_json, sample_policy }
 
-const bob_json: [u8] = embed "../examples/bob.json"
 const expected_statement: [u8] = embed "../examples/statement.txt"
 
 fn with_examples(scene: fn()) {

@@ -7,6 +7,7 @@ import ./report { Line, Receipt, Report, Stay }
 
 pub const policy_json: [u8] = embed "../examples/policy.json"
 pub const ann_json: [u8] = embed "../examples/ann.json"
+pub const bob_json: [u8] = embed "../examples/bob.json"
 
 pub fn sample_policy() -> Policy { Policy.from_json(policy_json) }
 

@@ -14,22 +14,26 @@ pub type Problem =
   | outside_stay(line_number: Int)
   | stay_too_long(max_nights: Size)
   | repeated_receipt
+  | reused_id(date: Date, merchant: Text)
   | too_much_money
 
 InvalidReport is Shown {
-  fn text(self) -> Text {
-    reason: Text = match @problem {
-      :unknown_employee(name) => "{name} isn't one of the policy's employees"
-      :guest_is_employee(name) => "{name} is an employee, and belongs among the attendees"
-      :outside_stay(line_number) => "line {line_number} is dated outside the stay"
-      :stay_too_long(max_nights) =>
-        "the stay is longer than the policy's max_nights, which is {max_nights}"
-      :repeated_receipt => "this employee has already used that id"
-      :too_much_money => "the receipts add up to more than can be counted"
-    }
+  fn text(self) -> Text { @problem.explain(@receipt) }
+}
 
-    if @receipt is some(id) { "receipt {id}: {reason}" } else { reason }
+internal fn Problem.explain(self, receipt: Text?) -> Text {
+  reason: Text = match self {
+    :unknown_employee(name) => "{name} isn't one of the policy's employees"
+    :guest_is_employee(name) => "{name} is an employee, and belongs among the attendees"
+    :outside_stay(line_number) => "line {line_number} is dated outside the stay"
+    :stay_too_long(max_nights) =>
+      "the stay is longer than the policy's max_nights, which is {max_nights}"
+    :repeated_receipt => "this employee has already used that id"
+    :reused_id(date, merchant) => "the books have that id for a receipt from {merchant} on {date}"
+    :too_much_money => "the receipts add up to more than can be counted"
   }
+
+  if receipt is some(id) { "receipt {id}: {reason}" } else { reason }
 }
 
 pub fn validate(policy: Policy, reports: [Report]) {

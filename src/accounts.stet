@@ -1,0 +1,52 @@
+// What one employee has handed in and been paid, and how a pay run settles the two.
+import format { Flat }
+import json { Json }
+import ../expenses { ReceiptVerdict, ReportVerdict }
+import ./money { Money }
+import ./names { Name, name_key }
+import ./report { Receipt, Report }
+
+// The receipts are in the order that they first came. Among pieces of a purchase that differ only
+// in their amounts, that leaves an excess on the newest.
+pub data Account { employee: Name, paid: Money, owes: Money, receipts: List<Entry> }
+
+// `allowed` is what the last recorded run allowed.
+pub data Entry { allowed: Money, receipt: Receipt }
+
+// What a run means for one employee.
+pub data Payslip { employee: Name, pay: Money, owes: Money, receipts: List<ListedReceipt> }
+
+// `allowed_before` is 0 for a receipt that's new.
+pub data ListedReceipt { verdict: Flat<ReceiptVerdict>, allowed_before: Money }
+
+pub Payslip is Json
+
+// An employee, and the key of one of their ids.
+pub type ReceiptKey = (Name, Text)
+
+pub fn receipt_key(employee: Name, id: Str) -> ReceiptKey { (employee, name_key(id)) }
+
+pub fn Account.report(self) -> Report {
+  Report { employee: @employee, receipts: @receipts.map(entry => entry.receipt) }
+}
+
+// Pays what's due by the verdict on this account's report.
+pub fn Account.settle(edit self, verdict: ReportVerdict, handed_in: Set<ReceiptKey>) -> Payslip {
+  var listed = List<ListedReceipt>()
+  for at, edit entry in @receipts {
+    judged = verdict.receipts[at]
+    if judged.parts.allowed != entry.allowed or handed_in.has(receipt_key(@employee, judged.id)) {
+      listed.push(ListedReceipt { verdict: Flat(judged), allowed_before: entry.allowed })
+    }
+
+    entry.allowed = judged.parts.allowed
+  }
+
+  listed.sort_by(receipt => (receipt.verdict.value.date, name_key(receipt.verdict.value.id)))
+  pay = max(verdict.parts.allowed - @paid, 0)
+  @paid += pay
+  @owes = @paid - verdict.parts.allowed
+  Payslip { employee: @employee, pay, owes: @owes, receipts: listed }
+}
+
+pub fn Payslip.is_blank(self) -> Bool { @pay == 0 and @owes == 0 and @receipts.is_empty() }

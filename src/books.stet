@@ -1,0 +1,125 @@
+// Remembers what was handed in and what was paid, so that each run pays only what's still due.
+import ../expenses { ReportVerdict, judge }
+import ./accounts { Account, Entry, Payslip, ReceiptKey, receipt_key }
+import ./money { Money }
+import ./names { Name, merchant_key, name_key }
+import ./policy { Policy }
+import ./report { Receipt, Report }
+import ./validation { InvalidReport, Problem, validate }
+
+pub type RunName = Text where not name_key(it).is_empty(), "can't be blank"
+
+pub data Run { name: RunName, payments: List<Payment> }
+pub data Payment { employee: Name, amount: Money }
+
+pub type Books { pub readonly runs: List<Run>, accounts: List<Account> }
+
+pub type RefusedRun =
+  | name_is_used(Text)
+  | invalid_books(employee: Name, receipt: Text?, problem: Problem)
+
+RefusedRun is Shown {
+  fn text(self) -> Text {
+    match self {
+      :name_is_used(name) => "there's already a run called {name}"
+      :invalid_books(employee, receipt, problem) =>
+        "the books would be invalid for {employee}: {problem.explain(receipt)}"
+    }
+  }
+}
+
+pub fn Books.new() -> Books { Books { runs: [], accounts: [] } }
+
+// Everyone's latest receipts, with one report for each employee.
+pub fn Books.reports(self) -> List<Report> { reports_of(@accounts) }
+
+fn reports_of(accounts: [Account]) -> List<Report> { accounts.map(account => account.report()) }
+
+// Returns what `pay` would, and records nothing.
+pub fn Books.preview(self, policy: Policy, reports: [Report]) -> List<Payslip>
+    fails InvalidReport | RefusedRun {
+  @settled(policy, reports).payslips
+}
+
+// Records the reports' receipts, and the payments that are now due. If it fails, it records
+// nothing.
+pub fn Books.pay(edit self, name: RunName, policy: Policy, reports: [Report]) -> List<Payslip>
+    fails InvalidReport | RefusedRun {
+  if @runs.first_where(run => name_key(run.name) == name_key(name)) is some(used) {
+    fail RefusedRun.name_is_used(used.name)
+  }
+
+  Settlement { accounts, payslips } = @settled(policy, reports)
+  payments = payslips
+    .filter(slip => slip.pay > 0)
+    .map(slip => Payment { employee: slip.employee, amount: slip.pay })
+  @accounts = accounts
+  @runs.push(Run { name, payments })
+  payslips
+}
+
+data Settlement { accounts: List<Account>, payslips: List<Payslip> }
+
+fn Books.settled(self, policy: Policy, reports: [Report]) -> Settlement {
+  validate(policy, reports)
+  var accounts = copy @accounts
+  handed_in = hand_in(edit accounts, reports)
+  verdicts = judge_accounts(policy, accounts)
+  var payslips = List<Payslip>()
+  for at, edit account in accounts { payslips.push(account.settle(verdicts[at], handed_in)) }
+  payslips.retain(slip => not slip.is_blank())
+  payslips.sort_by(slip => slip.employee)
+  Settlement { accounts, payslips }
+}
+
+fn judge_accounts(policy: Policy, accounts: [Account]) -> List<ReportVerdict> {
+  judge(policy, reports_of(accounts)) catch e {
+    account = accounts[e.report]
+    receipt = e.receipt else account.receipts.first()?.receipt.id
+    fail RefusedRun.invalid_books(account.employee, receipt, e.problem)
+  }
+}
+
+// Puts each receipt in its employee's account, in place of any that has its id.
+fn hand_in(edit accounts: List<Account>, reports: [Report]) -> Set<ReceiptKey> {
+  var account_at = Map<Name, Size>(), entry_at = Map<ReceiptKey, Size>()
+  for at, account in accounts {
+    account_at[account.employee] = at
+    for place, entry in account.receipts {
+      entry_at[receipt_key(account.employee, entry.receipt.id)] = place
+    }
+  }
+
+  var handed_in = Set<ReceiptKey>()
+  for report_at, report in reports {
+    if report.receipts.is_empty() { continue }
+    if not account_at.has(report.employee) {
+      account_at[report.employee] = accounts.size
+      accounts.push(Account { employee: report.employee, paid: 0, owes: 0, receipts: [] })
+    }
+
+    edit entries = accounts[account_at[report.employee]].receipts
+    for receipt in report.receipts {
+      key = receipt_key(report.employee, receipt.id)
+      if entry_at.get(key) is some(at) {
+        if mismatch(entries[at].receipt, receipt) is some(problem) {
+          fail InvalidReport { report: report_at, receipt: receipt.id, problem }
+        }
+
+        entries[at].receipt = receipt
+      } else {
+        entries.push(Entry { allowed: 0, receipt })
+      }
+
+      handed_in.add(key)
+    }
+  }
+
+  handed_in
+}
+
+// If an id was reused, replacing its receipt would take back what was rightly paid for another.
+fn mismatch(kept: Receipt, given: Receipt) -> Problem? {
+  is_same = kept.date == given.date and merchant_key(kept.merchant) == merchant_key(given.merchant)
+  if is_same { none } else { :reused_id(kept.date, kept.merchant) }
+}

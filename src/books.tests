@@ -1,0 +1,122 @@
+import ./policy { Evidence }
+import ./samples { ann_json, bill, bob_json, item, on, paid_by, sample_policy }
+
+const manager = Evidence.approval(Name("manager"))
+
+// A receipt from Cafe in Leeds, with its paper.
+fn bought(id: Str, category: Str, amount: Money, date: Str = "2026-11-02") -> Receipt {
+  Receipt { ..bill(id, "Cafe", [item(category, amount)]), date: on(date), evidence: [:receipt] }
+}
+
+fn anns(take receipts: List<Receipt>) -> List<Report> { [paid_by("ann", receipts)] }
+
+fn bobs(take receipts: List<Receipt>) -> List<Report> { [paid_by("bob", receipts)] }
+
+// Each payslip, with what each of its receipts was allowed before and is allowed now.
+fn summaries(payslips: [Payslip]) -> List<Text> {
+  payslips.map(slip => {
+    receipts = slip.receipts.map(listed => {
+      "{listed.verdict.value.id} {listed.allowed_before}>{listed.verdict.value.parts.allowed}"
+    })
+
+    "{slip.employee}: pay {slip.pay}, owes {slip.owes} [{receipts.join(", ")}]"
+  })
+}
+
+fn Books.record(edit self, reports: [Report], policy: Policy = sample_policy()) -> List<Text> {
+  summaries(@pay("week {@runs.size + 1}", policy, reports))
+}
+
+test "a late report takes back what was overpaid, out of later pay" {
+  (ann, bob) = (Report.from_json(ann_json), Report.from_json(bob_json))
+  var books = Books()
+  expect books.record([bob])
+    == ["bob: pay 164.00, owes 0.00 [B1 0.00>24.00, B2 0.00>140.00, B3 0.00>0.00]"]
+  late: List<Text> = [
+    "ann: pay 120.00, owes 0.00 [A1 0.00>120.00, A2 0.00>0.00]",
+    "bob: pay 0.00, owes 9.00 [B1 24.00>15.00]",
+  ]
+  expect summaries(books.preview(sample_policy(), [ann])) == late
+  expect books.record([ann]) == late
+  expect books.record([bob, ann]) == [
+    "ann: pay 0.00, owes 0.00 [A1 120.00>120.00, A2 0.00>0.00]",
+    "bob: pay 0.00, owes 9.00 [B1 15.00>15.00, B2 140.00>140.00, B3 0.00>0.00]",
+  ]
+  expect books.record([]) == ["bob: pay 0.00, owes 9.00 []"]
+
+  expect books.record(bobs([bought("T1", "taxi", 5, "2026-11-09")]))
+    == ["bob: pay 0.00, owes 4.00 [T1 0.00>5.00]"]
+  expect books.record(bobs([bought("T2", "taxi", 20, "2026-11-10")]))
+    == ["bob: pay 16.00, owes 0.00 [T2 0.00>20.00]"]
+  expect books.record(bobs([Receipt { ..bob.receipts[0], evidence: [manager] }]))
+    == ["bob: pay 9.00, owes 0.00 [B1 15.00>24.00]"]
+  expect books.record([]) == []
+  expect books.runs.map(run => run.payments.map(paid => "{paid.employee} {paid.amount}").join(" "))
+    == ["bob 164.00", "ann 120.00", "", "", "", "bob 16.00", "bob 9.00", ""]
+}
+
+test "a purchase that's split across runs meets the threshold and the limit of the whole" {
+  (first, second) = (bought("E1", "equipment", 140), bought("E2", "equipment", 140))
+  var books = Books()
+  expect books.record(anns([first])) == ["ann: pay 140.00, owes 0.00 [E1 0.00>140.00]"]
+  expect books.record(anns([second]))
+    == ["ann: pay 0.00, owes 140.00 [E1 140.00>0.00, E2 0.00>0.00]"]
+  evidence: List<Evidence> = [:receipt, :approval(Name("it desk"))]
+  expect books.record(anns([Receipt { ..second, evidence }, Receipt { ..first, evidence }]))
+    == ["ann: pay 60.00, owes 0.00 [E1 0.00>140.00, E2 0.00>60.00]"]
+}
+
+test "a receipt is corrected or withdrawn by its id, which can't be reused" {
+  var books = Books()
+  expect books.record(anns([bought("X", "meals", 40)]))
+    == ["ann: pay 40.00, owes 0.00 [X 0.00>40.00]"]
+  corrected = Receipt { ..bought("x", "meals", 30), merchant: "CAFÉ" }
+  expect books.record(anns([corrected])) == ["ann: pay 0.00, owes 10.00 [x 40.00>30.00]"]
+
+  before = copy books
+  reused =
+    each(bought("X", "meals", 30, "2026-12-02"), Receipt { ..corrected, id: "X", merchant: "Inn" })
+  expect books.record(bobs([reused]) + anns([reused])) fails InvalidReport {
+    report: 1,
+    receipt: "X",
+    problem: :reused_id(_, "CAFÉ"),
+  }
+
+  expect books.record(anns([bought("X", "meals", 1), corrected])) fails InvalidReport {
+    problem: :repeated_receipt,
+    ..,
+  }
+
+  expect books == before
+
+  withdrawn = Receipt { ..bought("X", "meals", 0), lines: [] }
+  expect books.record(anns([withdrawn])) == ["ann: pay 0.00, owes 40.00 [X 30.00>0.00]"]
+  expect books.record(anns([reused])) fails InvalidReport { problem: :reused_id(_, _), .. }
+}
+
+test "receipts are listed by date and id, and a like piece leaves an older one alone" {
+  var books = Books()
+  _ = books.record(anns([bought("Z", "meals", 40)]))
+  later =
+    anns([bought("C", "meals", 1), bought("b", "meals", 40), bought("D", "taxi", 1, "2026-11-01")])
+  expect books.record(later + [paid_by("eve", [])])
+    == ["ann: pay 11.00, owes 0.00 [D 0.00>1.00, b 0.00>9.00, C 0.00>1.00]"]
+}
+
+test "a run's name is used once, even if it paid nobody" {
+  var books = Books()
+  _ = books.record([])
+  expect books.pay(each("week 1", " Week  1"), sample_policy(), []) fails RefusedRun.name_is_used(
+    "week 1"
+  )
+}
+
+test "books whose total would overflow are refused" {
+  var books = Books()
+  _ = books.record(anns([bought("M", "meals", 92233720368547758.07)]))
+  expect books.record(bobs([bought("L", "meals", 0.01)])) fails RefusedRun.invalid_books(
+    _,
+    "L",
+    :too_much_money,
+  )
+}
