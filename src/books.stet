@@ -16,12 +16,15 @@ pub type Books { pub readonly runs: List<Run>, accounts: List<Account> }
 
 pub type RefusedRun =
   | name_is_used(Text)
+  | changed_by_policy(employee: Name, receipt: Text, before: Money, now: Money)
   | invalid_books(employee: Name, receipt: Text?, problem: Problem)
 
 RefusedRun is Shown {
   fn text(self) -> Text {
     match self {
       :name_is_used(name) => "there's already a run called {name}"
+      :changed_by_policy(employee, receipt, before, now) =>
+        "the policy would allow {now} of {employee}'s receipt {receipt}, which was allowed {before}"
       :invalid_books(employee, receipt, problem) =>
         "the books would be invalid for {employee}: {problem.explain(receipt)}"
     }
@@ -36,20 +39,29 @@ pub fn Books.reports(self) -> List<Report> { reports_of(@accounts) }
 fn reports_of(accounts: [Account]) -> List<Report> { accounts.map(account => account.report()) }
 
 // Returns what `pay` would, and records nothing.
-pub fn Books.preview(self, policy: Policy, reports: [Report]) -> List<Payslip>
-    fails InvalidReport | RefusedRun {
-  @settled(policy, reports).payslips
+pub fn Books.preview(
+  self,
+  policy: Policy,
+  reports: [Report],
+  rejudge: Bool = false,
+) -> List<Payslip> fails InvalidReport | RefusedRun {
+  @settled(policy, reports, rejudge).payslips
 }
 
 // Records the reports' receipts, and the payments that are now due. If it fails, it records
-// nothing.
-pub fn Books.pay(edit self, name: RunName, policy: Policy, reports: [Report]) -> List<Payslip>
-    fails InvalidReport | RefusedRun {
+// nothing. `rejudge` accepts a policy that changes what's allowed of a receipt in the books.
+pub fn Books.pay(
+  edit self,
+  name: RunName,
+  policy: Policy,
+  reports: [Report],
+  rejudge: Bool = false,
+) -> List<Payslip> fails InvalidReport | RefusedRun {
   if @runs.first_where(run => name_key(run.name) == name_key(name)) is some(used) {
     fail RefusedRun.name_is_used(used.name)
   }
 
-  Settlement { accounts, payslips } = @settled(policy, reports)
+  Settlement { accounts, payslips } = @settled(policy, reports, rejudge)
   payments = payslips
     .filter(slip => slip.pay > 0)
     .map(slip => Payment { employee: slip.employee, amount: slip.pay })
@@ -60,7 +72,8 @@ pub fn Books.pay(edit self, name: RunName, policy: Policy, reports: [Report]) ->
 
 data Settlement { accounts: List<Account>, payslips: List<Payslip> }
 
-fn Books.settled(self, policy: Policy, reports: [Report]) -> Settlement {
+fn Books.settled(self, policy: Policy, reports: [Report], rejudge: Bool) -> Settlement {
+  @check_policy(policy, rejudge)
   validate(policy, reports)
   var accounts = copy @accounts
   handed_in = hand_in(edit accounts, reports)
@@ -70,6 +83,21 @@ fn Books.settled(self, policy: Policy, reports: [Report]) -> Settlement {
   payslips.retain(slip => not slip.is_blank())
   payslips.sort_by(slip => slip.employee)
   Settlement { accounts, payslips }
+}
+
+// The books are judged by themselves, so that a new report is never taken for a change of policy,
+// and can't hide one.
+fn Books.check_policy(self, policy: Policy, rejudge: Bool) {
+  verdicts = judge_accounts(policy, @accounts)
+  if rejudge { return }
+  for at, account in @accounts {
+    for place, entry in account.receipts {
+      now = verdicts[at].receipts[place].parts.allowed
+      if now != entry.allowed {
+        fail RefusedRun.changed_by_policy(account.employee, entry.receipt.id, entry.allowed, now)
+      }
+    }
+  }
 }
 
 fn judge_accounts(policy: Policy, accounts: [Account]) -> List<ReportVerdict> {

@@ -1,5 +1,5 @@
 import ./policy { Evidence }
-import ./samples { ann_json, bill, bob_json, item, on, paid_by, sample_policy }
+import ./samples { ann_json, bill, bob_json, item, on, paid_by, people, policy_json, sample_policy }
 
 const manager = Evidence.approval(Name("manager"))
 
@@ -118,5 +118,75 @@ test "books whose total would overflow are refused" {
     _,
     "L",
     :too_much_money,
+  )
+}
+
+// The sample policy, with these entries in place of Ann's.
+fn with_staff(entries: Str) -> Policy {
+  Policy.from_json(policy_json.replace(`{"name": "ann", "grade": "staff"},`, entries))
+}
+
+test "a policy that changes what was allowed has to be accepted" {
+  meal = bought("M1", "meals", 80)
+  var books = Books()
+  expect books.record(anns([meal])) == ["ann: pay 50.00, owes 0.00 [M1 0.00>50.00]"]
+  promoted = with_staff(`{"name": "ann", "grade": "executive"},`)
+  reports = each(List<Report>(), anns([meal]), anns([bought("M1", "meals", 50)]))
+  expect books.record(reports, promoted) fails RefusedRun.changed_by_policy(_, "M1", _, _)
+
+  raised: List<Text> = ["ann: pay 20.00, owes 0.00 [M1 50.00>70.00]"]
+  expect summaries(books.preview(promoted, [], rejudge: true)) == raised
+  expect summaries(books.pay("raise", promoted, [], rejudge: true)) == raised
+  expect books.record([], promoted) == []
+  expect books.record([]) fails RefusedRun.changed_by_policy(_, "M1", _, _)
+  expect summaries(books.pay("cut", sample_policy(), [], rejudge: true))
+    == ["ann: pay 0.00, owes 20.00 [M1 70.00>50.00]"]
+}
+
+test "a policy that only moves money between receipts has to be accepted too" {
+  var books = Books()
+  _ = books.record(anns([bought("M", "meals", 80), bought("L", "laundry", 80)]))
+  swapped =
+    policy_json.replace(`"amount": 50,`, `"amount": 40,`).replace(`"amount": 15}`, `"amount": 25}`)
+  expect books.record([], Policy.from_json(swapped)) fails RefusedRun.changed_by_policy(
+    _,
+    "M",
+    _,
+    _,
+  )
+}
+
+test "a promotion with a date leaves earlier receipts alone" {
+  var books = Books()
+  _ = books.record(anns([bought("M1", "meals", 80)]))
+  promoted = with_staff(
+    `{"name": "ann", "grade": "staff", "until": "2026-11-30"},`
+      + `{"name": "ann", "grade": "executive", "from": "2026-12-01"},`
+  )
+  meals = anns([bought("M2", "meals", 80, "2026-11-30"), bought("M3", "meals", 80, "2026-12-01")])
+  expect books.record(meals, promoted)
+    == ["ann: pay 120.00, owes 0.00 [M2 0.00>50.00, M3 0.00>70.00]"]
+}
+
+test "a guest can be hired from a date, but no policy may make a receipt in the books invalid" {
+  var books = Books()
+  dinner = Receipt { ..bought("M", "meals", 80), guests: people("kim") }
+  expect books.record(anns([dinner])) == ["ann: pay 70.00, owes 0.00 [M 0.00>70.00]"]
+  ann = `{"name": "ann", "grade": "staff"},`
+  kim = `{"name": "kim", "grade": "staff", "from": "2026-12-01"},`
+  expect books.record([], with_staff(ann + kim)) == []
+
+  rejudge = each(false, true)
+  mended = anns([Receipt { ..dinner, guests: [], attendees: people("ann kim") }])
+  hired = with_staff(ann + `{"name": "kim", "grade": "staff"},`)
+  expect books.preview(hired, each(List<Report>(), mended), rejudge) fails RefusedRun.invalid_books(
+    _,
+    "M",
+    :guest_is_employee(_),
+  )
+  expect books.preview(with_staff(""), [], rejudge) fails RefusedRun.invalid_books(
+    _,
+    "M",
+    :unknown_employee(_),
   )
 }
