@@ -1,0 +1,135 @@
+// Hands in generated receipts over several runs, and compares each run with one plain check.
+import ../expenses { ReceiptVerdict, judge }
+import ./accounts { Payslip }
+import ./books { Books, RefusedRun }
+import ./generated { Scene, Setting }
+import ./money { Amount }
+import ./names { Name }
+import ./policy { Policy }
+import ./report { Receipt, Report }
+import ./samples { sample_policy }
+
+type Version = as_drawn | bare | approved | shortened | withdrawn
+
+data Pick { receipt: u8, version: Version, has_padded_id: Bool }
+data Week { picks: List<Pick>, has_sample_policy: Bool } where picks.size <= 8
+type Weeks = List<Week> where it.size <= 6
+
+fn Pick.apply(self, drawn: Receipt) -> Receipt {
+  lines = match @version {
+    :shortened => copy drawn.lines.first_items(1)
+    :withdrawn => []
+    :as_drawn | :bare | :approved => copy drawn.lines
+  }
+
+  var receipt = Receipt { ..drawn, total: lines.sum(line => line.amount), lines }
+  if @version is :bare { receipt.evidence = [] }
+  if @version is :approved {
+    receipt.evidence.extend([:receipt, :approval(Name("manager"))])
+  }
+
+  if @has_padded_id { receipt.id += " " }
+  receipt
+}
+
+// Receipts by their employee and id, in the order that they first came.
+type Pile = Map<(Name, Text), Receipt>
+
+fn Week.pile(self, drawn: [Report]) -> Pile {
+  all = drawn.flat_map(report => report.receipts.map(receipt => (report.employee, receipt)))
+  var pile: Pile = Map()
+  if all.is_empty() { return pile }
+  for pick in @picks {
+    (employee, receipt) = all[Int(pick.receipt) % all.size]
+    pile[(employee, receipt.id)] = pick.apply(receipt)
+  }
+
+  pile
+}
+
+fn reports_in(pile: Pile) -> List<Report> {
+  pile.map((key, receipt) => Report { employee: key.0, receipts: [receipt] })
+}
+
+type Check = Map<(Name, Text), ReceiptVerdict>
+
+fn plain_check(policy: Policy, pile: Pile) -> Check {
+  var check: Check = Map()
+  for report in judge(policy, reports_in(pile)) {
+    check[(report.employee, copy report.receipts[0].id.trim())] = report.receipts[0]
+  }
+
+  check
+}
+
+data Slip { employee: Name, pay: Amount, owes: Amount, receipts: List<(ReceiptVerdict, Amount)> }
+
+fn slips_of(payslips: [Payslip]) -> List<Slip> {
+  payslips.map(slip => Slip {
+    employee: slip.employee,
+    pay: slip.pay,
+    owes: slip.owes,
+    receipts: slip.receipts.map(listed => (listed.verdict.value, listed.allowed_before)),
+  })
+}
+
+// What a clerk would keep, by the words of README.md.
+data Clerk { latest: Pile = Map(), last_check: Check = Map(), paid: Map<Name, Amount> = Map() }
+
+fn Clerk.objects_to(self, policy: Policy) -> Bool {
+  plain_check(policy, @latest)
+    .any((key, now) => now.parts.allowed != @last_check[key].parts.allowed)
+}
+
+fn Clerk.run(edit self, policy: Policy, handed_in: Pile) -> List<Slip> {
+  for key, receipt in handed_in { @latest[key] = receipt }
+  check = plain_check(policy, @latest)
+
+  // The totals come from a check in another order, since they mustn't depend on it.
+  totals = judge(policy, reports_in(@latest).reversed())
+  var slips = List<Slip>()
+  for employee in Set.of(@latest.keys().map(key => key.0)).keys().sorted() {
+    allowed =
+      totals.filter(report => report.employee == employee).sum(report => report.parts.allowed)
+    due: Amount = allowed - (@paid.get(employee) else 0)
+    var receipts = List<(ReceiptVerdict, Amount)>()
+    for key, now in check {
+      before: Amount = @last_check.get(key)?.parts.allowed else 0
+      if key.0 == employee and (handed_in.has(key) or before != now.parts.allowed) {
+        receipts.push((now, before))
+      }
+    }
+
+    receipts.sort_by(((now, _)) => (now.date, now.id.trim()))
+    if due > 0 { @paid.get_or_insert(employee, 0) += due }
+    if due < 0 or not receipts.is_empty() {
+      slips.push(Slip { employee, pay: max(due, 0), owes: max(-due, 0), receipts })
+    }
+  }
+
+  @last_check = check
+  slips
+}
+
+test "every run pays what one check of the latest receipts leaves due" (
+  scene: Scene,
+  weeks: Weeks,
+) {
+  (rules, drawn) = scene.under(each(Setting.all))
+  policies = [Policy(rules), sample_policy()]
+  var books = Books(), clerk = Clerk {}
+  for at, week in weeks {
+    policy = policies[if week.has_sample_policy { 1 } else { 0 }]
+    pile = week.pile(drawn)
+    reports = reports_in(pile)
+    rejudge = clerk.objects_to(policy)
+    if rejudge {
+      expect books.pay("{at}", policy, reports) fails RefusedRun.changed_by_policy(_, _, _, _)
+    }
+
+    expected = clerk.run(policy, pile)
+    expect slips_of(books.preview(policy, reports, rejudge)) == expected
+    expect slips_of(books.pay("{at}", policy, reports, rejudge)) == expected
+    expect books.preview(policy, reports).all(slip => slip.pay == 0)
+  }
+}
