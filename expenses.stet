@@ -53,6 +53,7 @@ pub type Verdict = verdicts.Verdict
 pub type ListedReceipt = accounts.ListedReceipt
 pub type Payslip = accounts.Payslip
 pub type Books = books.Books
+pub type DamagedBooks = books.DamagedBooks
 pub type Payment = books.Payment
 pub type RefusedRun = books.RefusedRun
 pub type Run = books.Run

@@ -30,6 +30,17 @@ pub fn Account.report(self) -> Report {
   Report { employee: @employee, receipts: @receipts.map(entry => entry.receipt) }
 }
 
+// Whether it could have been left by `settle`.
+pub fn Account.is_sound(self) -> Bool {
+  var left = @paid - @owes, ids = Set<Text>()
+  for entry in @receipts {
+    left = left.checked_sub(entry.allowed) else return false
+    if not ids.add(name_key(entry.receipt.id)) { return false }
+  }
+
+  left == 0
+}
+
 // Pays what's due by the verdict on this account's report.
 pub fn Account.settle(edit self, verdict: ReportVerdict, handed_in: Set<ReceiptKey>) -> Payslip {
   var listed = List<ListedReceipt>()

@@ -1,7 +1,8 @@
 // Remembers what was handed in and what was paid, so that each run pays only what's still due.
+import json { Json }
 import ../expenses { ReportVerdict, judge }
 import ./accounts { Account, Entry, Payslip, ReceiptKey, receipt_key }
-import ./money { Money }
+import ./money { Amount, Money }
 import ./names { Name, merchant_key, name_key }
 import ./policy { Policy }
 import ./report { Receipt, Report }
@@ -13,6 +14,15 @@ pub data Run { name: RunName, payments: List<Payment> }
 pub data Payment { employee: Name, amount: Money }
 
 pub type Books { pub readonly runs: List<Run>, accounts: List<Account> }
+
+Books is Json { is_saved = true }
+
+// An employee whose figures in the saved books don't agree, or who is there twice.
+pub data DamagedBooks { employee: Name }
+
+DamagedBooks is Shown {
+  fn text(self) -> Text { "the entries for {@employee} don't agree" }
+}
 
 pub type RefusedRun =
   | name_is_used(Text)
@@ -32,6 +42,35 @@ RefusedRun is Shown {
 }
 
 pub fn Books.new() -> Books { Books { runs: [], accounts: [] } }
+
+pub fn Books.to_json(self) -> Text { json.pretty(json.encode(self)) + "\n" }
+
+// Each sum is saved beside its parts, so a lost or altered figure can't get anyone paid again.
+pub fn Books.from_json(source: [u8]) -> Books fails DamagedBooks | json.Error {
+  books = json.decode_saved<Books>(source)
+  var unexplained = Map<Name, Amount>()
+  for account in books.accounts {
+    if unexplained.has(account.employee) or not account.is_sound() {
+      fail DamagedBooks { employee: account.employee }
+    }
+
+    unexplained[account.employee] = account.paid
+  }
+
+  for run in books.runs {
+    for payment in run.payments {
+      damage = DamagedBooks { employee: payment.employee }
+      edit left = unexplained.get(payment.employee) else fail damage
+      left = left.checked_sub(payment.amount) else fail damage
+    }
+  }
+
+  for employee, left in unexplained {
+    if left != 0 { fail DamagedBooks { employee } }
+  }
+
+  books
+}
 
 // Everyone's latest receipts, with one report for each employee.
 pub fn Books.reports(self) -> List<Report> { reports_of(@accounts) }

@@ -190,3 +190,45 @@ test "a guest can be hired from a date, but no policy may make a receipt in the 
     :unknown_employee(_),
   )
 }
+
+// Bob has been paid 164.00 and owes 9.00, and Ann has been paid 120.00.
+fn two_weeks() -> Books {
+  var books = Books()
+  _ = books.record([Report.from_json(bob_json)])
+  _ = books.record([Report.from_json(ann_json)])
+  books
+}
+
+test "books that have lost or gained a figure are damaged" {
+  var books = two_weeks()
+  match each(0..9) {
+    0 => books.accounts[0].paid += 0.01
+    1 => books.accounts[0].owes -= 0.01
+    2 => books.accounts[0].receipts[0].allowed += 0.01
+    3 => books.runs[0].payments[0].amount -= 0.01
+    4 => _ = books.runs.remove(0)
+    5 => _ = books.accounts.remove(0)
+    6 => _ = books.accounts[0].receipts.remove(0)
+    7 => books.accounts.push(books.accounts[0])
+    else => books.accounts[0].receipts[2].receipt.id = "b1"
+  }
+
+  expect Books.from_json(books.to_json()) fails DamagedBooks { employee: _ }
+}
+
+test "books that are cut short, or aren't books, are refused" {
+  saved = two_weeks().to_json().trim()
+  for size in 0..saved.size {
+    expect Books.from_json(saved[..size]) fails json.Error { .. }
+  }
+
+  expect Books.from_json(each("\{}", "[]", "null", `{"runs": []}`)) fails json.Error { .. }
+  expect Books.from_json(ann_json) fails json.Error { .. }
+}
+
+test "no damaged byte in the books gets anyone paid" (position: u16, byte: u8) {
+  var damaged = two_weeks().to_json().into_bytes()
+  damaged[Int(position) % damaged.size] = each(byte, '0' + byte % 10)
+  payslips = Books.from_json(damaged).preview(sample_policy(), []) catch _ { return }
+  expect summaries(payslips) == ["bob: pay 0.00, owes 9.00 []"]
+}

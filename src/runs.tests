@@ -130,6 +130,7 @@ test "every run pays what one check of the latest receipts leaves due" (
     expected = clerk.run(policy, pile)
     expect slips_of(books.preview(policy, reports, rejudge)) == expected
     expect slips_of(books.pay("{at}", policy, reports, rejudge)) == expected
+    expect Books.from_json(books.to_json()) == books
     expect books.preview(policy, reports).all(slip => slip.pay == 0)
   }
 }
