@@ -1,56 +1,83 @@
-// expense-check [--json] POLICY REPORT...
+// expense-check [--json] [--books FILE [--new] [--rejudge]] POLICY REPORT...
 import cli
 import io
-import json
+import json { Json }
 import system
 import ../expenses { judge }
+import ./accounts { Payslip }
+import ./books { RefusedRun }
+import ./books_file
+import ./exits { Failure, invalid, invalid_input, lost_output, unreadable_input }
 import ./policy { Policy }
 import ./report { Report }
-import ./statement { statement }
-
-const invalid_input: u8 = 1
-const unreadable_input: u8 = 2
-const lost_output: u8 = 3
-
-type Files = List<cli.File> where it.size > 0
+import ./statement { pay_statement, statement }
+import ./validation { InvalidReport }
 
 // Judges each line of the expense reports against the policy.
 data Options {
   policy: cli.File,
-  reports: Files,  // every report that covers the same days
-  json: Bool,      // print JSON instead of a statement
+  reports: List<cli.File>,  // every report that covers the same days, unless it's in the books
+  json: Bool,               // print JSON instead of a statement
+  books: cli.File?,         // preview a pay run, with the receipts and payments in these books
+  new: Bool,                // start empty books
+  rejudge: Bool,            // accept a policy that changes what a receipt in the books is allowed
 }
+  where books is not none or not (new or rejudge), "--new and --rejudge need --books",
+    books is not none or not reports.is_empty(), "without --books, there has to be a REPORT"
 
-Options is cli.Cli { policy as "POLICY", reports as "REPORT" }
-
-data Failure { exit_code: u8, message: Text }
+Options is cli.Cli {
+  policy as "POLICY", reports as "REPORT", books as "--books FILE"
+}
 
 fn contents(file: cli.File) -> List<u8> {
   io.read(file.path()) catch e { fail Failure { exit_code: unreadable_input, message: "{e}" } }
 }
 
-fn invalid(file: cli.File, reason: Str) -> Failure {
-  Failure { exit_code: invalid_input, message: "{file.path()}: {reason}" }
-}
-
-fn run(options: Options) {
-  policy_json = contents(options.policy)
-  policy = Policy.from_json(policy_json) catch e { fail invalid(options.policy, "{e}") }
-  reports = options.reports.map(file => {
-    report_json = contents(file)
-    Report.from_json(report_json) catch e { fail invalid(file, "{e}") }
-  })
-
-  verdicts = judge(policy, reports) catch e { fail invalid(options.reports[e.report], "{e}") }
-  output = if options.json {
-    json.pretty(json.encode(verdicts)) + "\n"
-  } else {
-    statement(verdicts)
-  }
-
+fn print(output: Str) {
   io.write_stdout(output) catch e {
     fail Failure { exit_code: lost_output, message: "the output is incomplete: {e}" }
   }
+}
+
+fn as_json<T: Json>(value: T) -> Text { json.pretty(json.encode(value)) + "\n" }
+
+fn Options.format(self, payslips: List<Payslip>) -> Text {
+  if @json { as_json(payslips) } else { pay_statement(payslips) }
+}
+
+fn check(options: Options, policy: Policy, reports: [Report]) {
+  verdicts = judge(policy, reports)
+  print(if options.json { as_json(verdicts) } else { statement(verdicts) })
+}
+
+fn preview(options: Options, path: Path, policy: Policy, reports: [Report]) {
+  books = books_file.parse(path, books_file.read(path, options.new))
+  print(options.format(books.preview(policy, reports, options.rejudge)))
+}
+
+fn run(options: Options) fails Failure {
+  policy_json = contents(options.policy)
+  policy = Policy.from_json(policy_json) catch e { fail invalid(options.policy.path(), "{e}") }
+  reports = options.reports.map(file => {
+    report_json = contents(file)
+    Report.from_json(report_json) catch e { fail invalid(file.path(), "{e}") }
+  })
+
+  {
+    books = options.books else return check(options, policy, reports)
+    preview(options, books.path(), policy, reports)
+  } catch e {
+    fail match e {
+      InvalidReport(report) => invalid(options.reports[report.report].path(), "{report}")
+      RefusedRun(refusal) => refused(refusal)
+      Failure(failure) => failure
+    }
+  }
+}
+
+fn refused(refusal: RefusedRun) -> Failure {
+  hint = if refusal is :changed_by_policy(_, _, _, _) { " (--rejudge accepts that)" } else { "" }
+  Failure { exit_code: invalid_input, message: "{refusal}{hint}" }
 }
 
 fn main() -> u8 {

@@ -1,6 +1,7 @@
-// Writes verdicts for a person to read.
+// Writes verdicts and payslips for a person to read.
 import printf
-import ../expenses { ReportVerdict }
+import ../expenses { ReceiptVerdict, ReportVerdict }
+import ./accounts { Payslip }
 import ./money { Parts }
 import ./policy { Limit }
 import ./verdicts { Finding, LineVerdict }
@@ -10,15 +11,34 @@ pub fn statement(reports: [ReportVerdict]) -> Text {
   for report in reports {
     if not rows.is_empty() { rows.push("") }
     rows.push("{report.employee}: {describe_parts(report.parts)}")
-    for receipt in report.receipts {
-      heading = "{receipt.id} {receipt.date} {receipt.merchant} {receipt.total}"
-      rows.push("  {heading}: {describe_parts(receipt.parts)}")
-      for line in receipt.lines { add_line(edit rows, line) }
+    for receipt in report.receipts { add_receipt(edit rows, receipt) }
+  }
+
+  printable(rows)
+}
+
+pub fn pay_statement(payslips: [Payslip]) -> Text {
+  var rows = List<Text>()
+  for slip in payslips {
+    if not rows.is_empty() { rows.push("") }
+    rows.push("{slip.employee}: pay {slip.pay}, owes {slip.owes}")
+    for listed in slip.receipts {
+      add_receipt(edit rows, listed.verdict.value, ", {listed.allowed_before} allowed before")
     }
   }
 
-  // A line break in a description could otherwise forge a verdict.
+  printable(rows)
+}
+
+// A line break in a description could otherwise forge a verdict.
+fn printable(rows: [Text]) -> Text {
   rows.map(row => "{printf.replace_control_chars(row)}\n").join("")
+}
+
+fn add_receipt(edit rows: List<Text>, receipt: ReceiptVerdict, remark: Str = "") {
+  heading = "{receipt.id} {receipt.date} {receipt.merchant} {receipt.total}"
+  rows.push("  {heading}: {describe_parts(receipt.parts)}{remark}")
+  for line in receipt.lines { add_line(edit rows, line) }
 }
 
 fn describe_parts(parts: Parts) -> Text {
