@@ -1,11 +1,11 @@
-// expense-check [--json] [--books FILE [--new] [--rejudge]] POLICY REPORT...
+// expense-check [--json] [--books FILE [--new] [--pay NAME] [--rejudge]] POLICY REPORT...
 import cli
 import io
 import json { Json }
 import system
 import ../expenses { judge }
 import ./accounts { Payslip }
-import ./books { RefusedRun }
+import ./books { RefusedRun, RunName }
 import ./books_file
 import ./exits { Failure, invalid, invalid_input, lost_output, unreadable_input }
 import ./policy { Policy }
@@ -19,14 +19,16 @@ data Options {
   reports: List<cli.File>,  // every report that covers the same days, unless it's in the books
   json: Bool,               // print JSON instead of a statement
   books: cli.File?,         // preview a pay run, with the receipts and payments in these books
+  pay: RunName?,            // record the run in the books, under this name
   new: Bool,                // start empty books
   rejudge: Bool,            // accept a policy that changes what a receipt in the books is allowed
 }
-  where books is not none or not (new or rejudge), "--new and --rejudge need --books",
+  where books is not none or not (new or rejudge or pay is not none),
+    "--pay, --new and --rejudge need --books",
     books is not none or not reports.is_empty(), "without --books, there has to be a REPORT"
 
 Options is cli.Cli {
-  policy as "POLICY", reports as "REPORT", books as "--books FILE"
+  policy as "POLICY", reports as "REPORT", books as "--books FILE", pay as "--pay NAME"
 }
 
 fn contents(file: cli.File) -> List<u8> {
@@ -55,6 +57,13 @@ fn preview(options: Options, path: Path, policy: Policy, reports: [Report]) {
   print(options.format(books.preview(policy, reports, options.rejudge)))
 }
 
+fn record(options: Options, path: Path, name: RunName, policy: Policy, reports: [Report]) {
+  held = books_file.hold(path, options.new)
+  var books = books_file.parse(path, held.saved)
+  output = options.format(books.pay(name, policy, reports, options.rejudge))
+  held.save(path, books.to_json(), () => print(output))
+}
+
 fn run(options: Options) fails Failure {
   policy_json = contents(options.policy)
   policy = Policy.from_json(policy_json) catch e { fail invalid(options.policy.path(), "{e}") }
@@ -65,7 +74,8 @@ fn run(options: Options) fails Failure {
 
   {
     books = options.books else return check(options, policy, reports)
-    preview(options, books.path(), policy, reports)
+    name = options.pay else return preview(options, books.path(), policy, reports)
+    record(options, books.path(), name, policy, reports)
   } catch e {
     fail match e {
       InvalidReport(report) => invalid(options.reports[report.report].path(), "{report}")

@@ -1,4 +1,7 @@
-import server/scenarios { CommandResult, read_file, run_command, write_file }
+import tasks
+import server/scenarios {
+  CommandResult, check_concurrent, main_host, read_file, run_command, start_command, write_file,
+}
 import ../expenses { ReportVerdict }
 import ./books { Books }
 import ./samples { ann_json, bob_json, policy_json, sample_policy }
@@ -132,6 +135,99 @@ test "a refused run says why, and names the receipt" with scenarios {
 }
 
 test "an option for pay runs needs the books" with scenarios {
-  option = each("--new", "--rejudge")
+  option = each("--new", "--rejudge", "--pay one")
   with_examples(() => expect run_command("{option} policy ann").exit_code == 2)
+}
+
+fn headings(result: CommandResult) -> List<Text> {
+  expect result.exit_code == 0 and result.stderr == ""
+  result.stdout.lines().filter(row => row.contains(": pay ")).map(row => copy row)
+}
+
+test "a recorded run prints what its preview did, and is never paid again" with scenarios {
+  with_examples(() => {
+    expect headings(run_command("--books books --new --pay one policy bob"))
+      == ["bob: pay 164.00, owes 0.00"]
+    expect read_file("books") == bobs_books()
+    expect run_command("--books books --pay two policy ann")
+      == CommandResult { stdout: expected_pay_run.utf8_lossy() }
+    expect headings(run_command("--books books --pay three policy ann bob"))
+      == ["ann: pay 0.00, owes 0.00", "bob: pay 0.00, owes 9.00"]
+  })
+}
+
+test "a run that fails prints no payment, and leaves the books as they were" with scenarios {
+  (arguments, exit_code) = each(
+    ("--pay one policy ann", 1),
+    ("--pay two policy ann ann", 1),
+    ("--pay two lower ann", 1),
+    ("--pay two --new policy ann", 2),
+    ("--new policy ann", 2),
+    ("--pay ' ' policy ann", 2),
+    ("--pay two policy gone", 2),
+  )
+  with_books(() => {
+    write_file("lower", policy_json.replace(`"amount": 75`, `"amount": 20`))
+    result = run_command("--books books {arguments}")
+    expect result.exit_code == exit_code and result.stdout == ""
+    expect read_file("books") == bobs_books()
+  })
+}
+
+test "damaged or missing books are never taken for empty ones" with scenarios {
+  pay = each("", "--pay two")
+  whole = bobs_books()
+  cut = whole[..each(0, whole.size / 2)]
+  with_examples(() => {
+    expect run_command("--books books {pay} policy ann")
+      == refusal(2, `"books": no such file or folder (--new starts empty books)`)
+    expect read_file("books") is none
+    write_file("books", cut)
+    result = run_command("--books books {pay} policy ann")
+    expect result.exit_code == 1 and result.stderr.contains("books: the books are damaged")
+    expect read_file("books") == cut
+  })
+}
+
+test "a run whose output is lost isn't recorded" with scenarios {
+  with_books(() => {
+    process = start_command(
+      "--books {each("books", "other --new")} --pay two policy ann",
+      has_piped_output: true,
+    )
+    process.close_output()
+    expect process.wait_for_exit(10s) == 3
+    expect read_file("books") == bobs_books() and read_file("other") is none
+  })
+}
+
+test "a run whose books can't be written prints no payment" with scenarios {
+  with_books(() => {
+    main_host().edit_disk(disk => disk.free_bytes = 100)
+    result = run_command("--books {each("books", "nowhere/books --new")} --pay two policy ann")
+    expect result.exit_code == 3 and result.stdout == ""
+    expect read_file("books") == bobs_books()
+  })
+}
+
+test "two runs at once come out as one after the other" with scenarios {
+  name = each("two", "three")
+  with_books(
+    () => check_concurrent(
+      "--books books --pay two policy ann",
+      "--books books --pay {name} policy ann",
+    )
+  )
+}
+
+test "of several runs that start together, just one pays for a report" with scenarios {
+  (books, exit_codes) = each(("books", [0, 0, 0]), ("other --new", [0, 2, 2]))
+  with_books(() => simulate(only: [], () => {
+    results =
+      tasks.map(["a", "b", "c"], name => run_command("--books {books} --pay {name} policy ann"))
+    expect results.map(result => result.exit_code).sorted() == exit_codes
+    expect results.count(
+      result => result.exit_code == 0 and result.stdout.contains("ann: pay 120.00")
+    ) == 1
+  }))
 }
