@@ -47,9 +47,9 @@ fn locked(path: Path) -> io.File {
 // Saves the books only if `announce` succeeds, since a payment that nobody was told of would never
 // be made. It's called as late as possible, so that an unsaved run is seldom announced.
 pub fn Held.save(self, path: Path, contents: [u8], announce: fn() fails Failure) fails Failure {
+  if @saved is none { try_folder(path) }
   {
     if @saved is none {
-      try_folder(path)
       announce()
       io.save_new(path, contents)
     } else {
@@ -60,16 +60,32 @@ pub fn Held.save(self, path: Path, contents: [u8], announce: fn() fails Failure)
       })
     }
   } catch io.Error(e) {
-    fail if e.reason is :exists { already_there(path) } else { unsaved(e) }
+    if e.reason is :exists { fail already_there(path) }
+    if e.reason is :other and not (@take_back(path, contents) catch _ { false }) {
+      message = "don't pay this run, and look whether the books have recorded it: {e}"
+      fail Failure { exit_code: lost_output, message }
+    }
+
+    fail unsaved(e)
   }
+}
+
+// A save whose last sync fails has replaced the file, but a power cut could undo that, and get the
+// run paid again. Returns whether the books are now as they were.
+fn Held.take_back(self, path: Path, contents: [u8]) -> Bool fails io.Error {
+  if file_changes.snapshot(path).bytes == @saved { return true }
+  _lock = locked(path)
+  if io.read(path) != contents { return false }
+  if @saved is some(before) { io.save(path, before) } else { io.remove(path) }
+  true
 }
 
 data Abandoned {}
 
 // Fails if no file can be made at the path, and makes none.
-fn try_folder(path: Path) fails io.Error {
+fn try_folder(path: Path) fails Failure {
   io.save_with(path, _ => fail Abandoned {}) catch e {
-    if e is io.Error(error) and error.reason is not :busy { fail error }
+    if e is io.Error(error) and error.reason is not :busy { fail unsaved(error) }
   }
 }
 

@@ -1,6 +1,7 @@
 import tasks
 import server/scenarios {
-  CommandResult, check_concurrent, main_host, read_file, run_command, start_command, write_file,
+  CommandResult, check_all_or_nothing, check_concurrent, main_host, read_file, run_command,
+  start_command, write_file,
 }
 import ../expenses { ReportVerdict }
 import ./books { Books }
@@ -230,4 +231,44 @@ test "of several runs that start together, just one pays for a report" with scen
       result => result.exit_code == 0 and result.stdout.contains("ann: pay 120.00")
     ) == 1
   }))
+}
+
+test "a kill, a power cut or a failing disk leaves a run whole or absent" with scenarios {
+  books = each("books", "other --new")
+  with_books(() => check_all_or_nothing("--books {books} --pay two policy ann"))
+}
+
+// Ann's report is in the books if the run exited with 0, and otherwise they're as they were.
+fn expect_books_to_agree(result: CommandResult, file: Str) {
+  if result.exit_code == 0 {
+    expect result.stdout.starts_with("ann: pay 120.00")
+    expect Books.from_json(read_file(file) else "").runs.last()?.name == "two"
+  } else {
+    expect result.exit_code is 2 | 3
+    expect read_file("books") == bobs_books() and read_file("other") is none
+  }
+}
+
+test "whichever write or sync fails, a run is in the books just if it exits with 0" with scenarios {
+  (file, new) = each(("books", ""), ("other", "--new"))
+  failing = each(0..16)
+  with_books(() => {
+    main_host().edit_disk(disk => disk.failing_changes = [failing])
+    expect_books_to_agree(run_command("--books {file} {new} --pay two policy ann"), file)
+  })
+}
+
+test "if the disk fails again as a run is taken back, the run says so" with scenarios {
+  (file, new) = each(("books", ""), ("other", "--new"))
+  with_books(() => {
+    result = simulate(
+      only: [:error, :cut_short],
+      () => run_command("--books {file} {new} --pay two policy ann"),
+    )
+    if result.stderr.contains("don't pay this run, and look whether the books have recorded it") {
+      expect result.exit_code == 3
+    } else {
+      expect_books_to_agree(result, file)
+    }
+  })
 }
