@@ -41,8 +41,23 @@ pub fn Account.is_sound(self) -> Bool {
   left == 0
 }
 
+pub spec fn Account.agrees_with(self, verdict: ReportVerdict) -> Bool {
+  every at, entry in @receipts { verdict.receipts.get(at)?.parts.allowed == entry.allowed }
+}
+
+pub spec fn Account.is_settled(self, verdict: ReportVerdict, paid_before: Money) -> Bool {
+  allowed = verdict.parts.allowed
+
+  // What's been paid, less what's owed, is what's allowed. No payment is forgotten, and a new one
+  // never takes the total past what's allowed, so no cent is paid twice.
+  @paid - @owes == allowed and @paid == max(paid_before, allowed) and @agrees_with(verdict)
+}
+
 // Pays what's due by the verdict on this account's report.
 pub fn Account.settle(edit self, verdict: ReportVerdict, handed_in: Set<ReceiptKey>) -> Payslip {
+  claim @is_settled(verdict, old @paid) and @report() == (old self).report()
+  claim result.employee == @employee and result.pay == @paid - old @paid and result.owes == @owes
+
   var listed = List<ListedReceipt>()
   for at, edit entry in @receipts {
     judged = verdict.receipts[at]

@@ -96,6 +96,24 @@ pub fn Books.pay(
   reports: [Report],
   rejudge: Bool = false,
 ) -> List<Payslip> fails InvalidReport | RefusedRun {
+  claim if fails { identical(self, old self) }
+  claim if succeeds {
+    @runs.size == (old @runs).size + 1 and @runs[@runs.size - 1].name == old name
+  }
+
+  // Every account is settled by one check of all the receipts that are now in the books.
+  claim if succeeds {
+    judge(policy, @reports()) returns verdicts and are_settled(@accounts, verdicts, old @accounts)
+  }
+
+  claim if succeeds { tell_of(result, old @accounts, @accounts) }
+
+  // The policy takes every receipt that was there, and without `rejudge` allows the same of each.
+  claim if succeeds {
+    judge(policy, (old self).reports()) returns verdicts
+      and (rejudge or agree(old @accounts, verdicts))
+  }
+
   if @runs.first_where(run => name_key(run.name) == name_key(name)) is some(used) {
     fail RefusedRun.name_is_used(used.name)
   }
@@ -109,24 +127,91 @@ pub fn Books.pay(
   payslips
 }
 
+spec fn paid_at(accounts: [Account], at: Int) -> Money { accounts.get(at)?.paid else 0 }
+
+// Each account keeps its place, its employee and what it was paid. Any new one has been paid
+// nothing.
+spec fn carry_on(accounts: [Account], before: [Account]) -> Bool {
+  keep_places(accounts, before)
+    and every at, account in accounts { account.paid == paid_at(before, at) }
+}
+
+spec fn keep_places(accounts: [Account], before: [Account]) -> Bool {
+  before.size <= accounts.size
+    and every at, account in before { accounts[at].employee == account.employee }
+}
+
+spec fn are_settled(accounts: [Account], verdicts: [ReportVerdict], before: [Account]) -> Bool {
+  keep_places(accounts, before)
+    and verdicts.size == accounts.size
+    and every at, account in accounts { account.is_settled(verdicts[at], paid_at(before, at)) }
+}
+
+spec fn agree(accounts: [Account], verdicts: [ReportVerdict]) -> Bool {
+  verdicts.size == accounts.size
+    and every at, account in accounts { account.agrees_with(verdicts[at]) }
+}
+
+// The payslips show each employee just what their account gained, and what it now owes.
+spec fn tell_of(payslips: [Payslip], before: [Account], after: [Account]) -> Bool {
+  every employee: Name {
+    payslips.sum(slip => if slip.employee == employee { slip.pay.units } else { 0 })
+        == paid_to(employee, after) - paid_to(employee, before)
+      and payslips.sum(slip => if slip.employee == employee { slip.owes.units } else { 0 })
+        == after.sum(account => if account.employee == employee { account.owes.units } else { 0 })
+  }
+}
+
+spec fn paid_to(employee: Name, accounts: [Account]) -> Int {
+  accounts.sum(account => if account.employee == employee { account.paid.units } else { 0 })
+}
+
 data Settlement { accounts: List<Account>, payslips: List<Payslip> }
 
 fn Books.settled(self, policy: Policy, reports: [Report], rejudge: Bool) -> Settlement {
+  claim if succeeds {
+    judge(policy, reports_of(result.accounts)) returns verdicts
+      and are_settled(result.accounts, verdicts, @accounts)
+  }
+
+  claim if succeeds { tell_of(result.payslips, @accounts, result.accounts) }
+  claim if succeeds {
+    judge(policy, @reports()) returns verdicts and (rejudge or agree(@accounts, verdicts))
+  }
+
   @check_policy(policy, rejudge)
   validate(policy, reports)
   var accounts = copy @accounts
   handed_in = hand_in(edit accounts, reports)
   verdicts = judge_accounts(policy, accounts)
+  payslips = settle_all(edit accounts, verdicts, handed_in)
+  Settlement { accounts, payslips }
+}
+
+fn settle_all(
+  edit accounts: [Account],
+  verdicts: [ReportVerdict],
+  handed_in: Set<ReceiptKey>,
+) -> List<Payslip> {
+  require verdicts.size == accounts.size
+
+  claim are_settled(accounts, verdicts, old accounts) and tell_of(result, old accounts, accounts)
+  claim reports_of(accounts) == reports_of(old accounts)
+
   var payslips = List<Payslip>()
   for at, edit account in accounts { payslips.push(account.settle(verdicts[at], handed_in)) }
   payslips.retain(slip => not slip.is_blank())
   payslips.sort_by(slip => slip.employee)
-  Settlement { accounts, payslips }
+  payslips
 }
 
 // The books are judged by themselves, so that a new report is never taken for a change of policy,
 // and can't hide one.
 fn Books.check_policy(self, policy: Policy, rejudge: Bool) {
+  claim if succeeds {
+    judge(policy, @reports()) returns verdicts and (rejudge or agree(@accounts, verdicts))
+  }
+
   verdicts = judge_accounts(policy, @accounts)
   if rejudge { return }
   for at, account in @accounts {
@@ -149,6 +234,11 @@ fn judge_accounts(policy: Policy, accounts: [Account]) -> List<ReportVerdict> {
 
 // Puts each receipt in its employee's account, in place of any that has its id.
 fn hand_in(edit accounts: List<Account>, reports: [Report]) -> Set<ReceiptKey> {
+  claim carry_on(accounts, old accounts)
+  claim every employee: Name {
+    paid_to(employee, accounts) == paid_to(employee, old accounts)
+  }
+
   var account_at = Map<Name, Size>(), entry_at = Map<ReceiptKey, Size>()
   for at, account in accounts {
     account_at[account.employee] = at
