@@ -4,9 +4,12 @@
 The ticket for pay runs left these open. Each has the answer that the program gives for now.
 - **Can a withdrawn id be used again?** Only with its old date and merchant, since the empty receipt
   stays in the books. So to correct a date, withdraw the receipt and hand it in under a new id.
-- **Which piece of a purchase bears its excess, if they differ only in their amounts?** The one that
-  first reached the books last. A receipt that's replaced keeps its place. No employee's pay depends
+- **Which piece of a purchase bears its excess, if they differ only in their amounts?** The newest in
+  the books. A receipt that's replaced keeps its place. No employee's pay depends
   on this, but which receipts a run lists does.
+- **What if the disk fails in the last step of a save, and again as that's undone?** The run exits
+  with 3, and says that the books may have it. That breaks rule 10 to keep rule 9, since after an
+  exit with 0 a power cut could lose a run that was paid.
 - **When are two runs' names the same?** When they match as employees' names do.
 
 ## Rules that must always hold

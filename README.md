@@ -3,7 +3,8 @@
 A library, and a small command, that judges each line of an expense report against company policy.
 It breaks hotel bills into nights and extras, spreads meals across those who ate, and joins same-day
 purchases from one merchant. Each line comes back as allowed, over the limit, forbidden or awaiting
-evidence, with its clause and the receipt or approval that would clear it.
+evidence, with its clause and the receipt or approval that would clear it. With books, it also
+remembers what was handed in and paid, and says what's still due.
 
     stet build
     tmp/main examples/policy.json examples/ann.json examples/bob.json
@@ -13,9 +14,56 @@ That prints [this statement](examples/statement.txt). Here, Bob's lunch meets a 
     Lunch (meals) 24.00: over the limit [3.3]
       [3.3] bob is 9.00 over 75.00 a day on 2026-11-02, with 60.00 already spent: needs approval by manager
 
-Pass every report that covers the same days, since nothing is remembered between runs. Add `--json`
-for JSON. The exit code is 0 whatever the verdicts, 1 for an invalid policy or report, 2 for a wrong
-command line or an unreadable file, and 3 if output was lost.
+That's a plain check, which remembers nothing, so pass every report that covers the same days. Add
+`--json` for JSON. The exit code is 0 whatever the verdicts, 1 for an invalid policy or report, 2 for
+a wrong command line or an unreadable file, and 3 if output was lost.
+
+## Pay runs
+    tmp/main --books books.json --new --pay "week 45" examples/policy.json examples/bob.json
+    tmp/main --books books.json --pay "week 46" examples/policy.json examples/ann.json
+
+The first run pays Bob 164.00. Ann's dinner then uses up his limit, so the second prints
+[this](examples/pay_run.txt), which includes:
+
+    bob: pay 0.00, owes 9.00
+      B1 2026-11-02 Noodle Bar 24.00: 15.00 allowed, 9.00 refused, 0.00 pending, 24.00 allowed before
+
+| Option | Meaning |
+|-|-|
+| `--books FILE` | Judge the receipts in the books together with those in the reports, if any. By itself it's a preview. |
+| `--pay NAME` | Record the receipts, and the payments under a name that hasn't been used. |
+| `--new` | Start empty books. |
+| `--rejudge` | Accept a policy that changes what a receipt in the books is allowed, and settle the differences. |
+
+An employee's `pay` is all that they're now allowed, less all that they've been paid. If that's
+negative, they owe it, and it comes out of later pay. A run lists the receipts that were just handed
+in, the older ones whose allowed amount changed, and anyone who owes. With `--json` it's a list of
+objects with `employee`, `pay`, `owes` and `receipts`, and each receipt also has `allowed_before`.
+
+**To add evidence or correct an amount,** hand the whole receipt in again, with the same id, date and
+merchant. It replaces the old one. With no lines and a total of 0.00, it withdraws it. With another
+date or merchant the report is invalid, since the id was probably reused.
+
+**To change the policy,** give a new rate or a promotion its dates, so that older receipts stay as
+they were. Thresholds and bans have no dates, so a change to one applies to everything in the books.
+Any change to what a receipt there is allowed is refused without `--rejudge`, and a policy that makes
+one invalid is always refused. So keep leavers in the policy, with an `until`, and give a `from` to a
+new employee who was once a guest.
+
+**Pay only from a run that has `--pay` and exits with 0.** The output is written just before the
+books are saved, so a run that fails can have printed it, as when two runs both try to start `--new`
+books. On books that exist, recorded runs take turns.
+
+| Exit code | Also means |
+|-|-|
+| 1 | The run is refused, the books are damaged, or NAME has been used. |
+| 2 | The books are missing without `--new` or exist with it, or an option lacks `--books`. |
+| 3 | The output or the books can't be written. |
+
+Any exit but 0 leaves the books as they were, unless the disk fails in the last step of a save and
+again as that's undone. The message then says to look whether they have the run. A crash leaves them
+whole, with the run or without it. They're JSON, with each run's payments under `runs` and everyone's
+receipts under `accounts`. Don't edit them, since books whose figures don't agree count as damaged.
 
 ## The policy
 See [examples/policy.json](examples/policy.json). The first three fields are required.
@@ -29,6 +77,11 @@ See [examples/policy.json](examples/policy.json). The first three fields are req
 | `thresholds` | A `clause` by which a purchase `above` an amount `needs` `"receipt"` or `{"approval": ROLE}`. It may be for one `category`. |
 | `meal_categories`, `room_categories` | What's spread over diners, and over nights. By default, `["meals"]` and `["lodging"]`. Any other list may only have categories that a limit names. |
 | `max_nights` | The longest stay on one bill. A report with a longer one is invalid. By default, 366. |
+
+A limit or an employee may have `from` and `until` dates, both inclusive, which go by each share's
+day or night. Two entries for the same thing clash only if their dates overlap. Outside its dates a
+limit doesn't exist. Outside theirs, an employee has the grade `guest`, and may be a payer, an
+attendee or a guest.
 
 ## A report
 See [examples/ann.json](examples/ann.json). It has the `employee` who paid, and their `receipts`.
@@ -48,7 +101,7 @@ ignores accents, spaces and punctuation.
 ## The library
 Add it to your project with `stet add DIR finance/expenses`, where DIR is this folder.
 ```stet
-import finance/expenses { Policy, Report, judge }
+import finance/expenses { Books, Policy, Report, RunName, judge }
 
 pub fn print_verdicts(policy_json: Str, report_json: Str) {
   verdicts = judge(Policy.from_json(policy_json), [Report.from_json(report_json)])
@@ -64,6 +117,19 @@ the limits, but awaiting evidence). Its `verdict` is the worst that applies to a
 `findings` give every reason. `cleared_by` lists what would get all of it allowed. It's empty if
 the line is allowed, forbidden, or over a limit that has no approver, either now or once its other
 needs are met. expenses.stet lists the types.
+
+Pay runs need no files. Start with `Books()`, and keep the JSON wherever you like. `preview` is like
+`pay`, but takes no name and records nothing. Both take `rejudge: true`.
+```stet
+pub fn pay_week(saved: Str, name: RunName, policy: Policy, reports: [Report]) -> Text {
+  var books = Books.from_json(saved)
+  for slip in books.pay(name, policy, reports) {
+    Console.print("{slip.employee}: pay {slip.pay}, owes {slip.owes}")
+  }
+
+  books.to_json()
+}
+```
 
 ## What's proved, and what's tested
 These are proved of what `judge` returns, for every policy and any reports:
@@ -82,10 +148,10 @@ These are proved of what `judge` returns, for every policy and any reports:
   (src/entitlement.stet has the exact amount).
 - **No limit is passed without its approval.** On lines that have a limit and lack its approval,
   what's covered for one person never comes to more than their limit for a day or a purchase. That's
-  the closest limit in the policy, or zero a day if no limit of either kind applies. A day in several
-  cities has the highest of their daily limits. A purchase in two cities is only proved to stay
-  within the higher of theirs. On a hotel bill, each date has its own limit for a purchase
-  (src/guarantees.stet, as are the next three).
+  the closest limit that the policy has on that day, for their grade on that day, or zero a day if no
+  limit of either kind applies. A day in several cities has the highest of their daily limits. A
+  purchase in two cities is only proved to stay within the higher of theirs. On a hotel bill, each
+  date has its own limit for a purchase (src/guarantees.stet, as are the next three).
 - **A day is filled in any order.** Unless the category is forbidden, the lines that one person's
   daily limit can stop are together covered for all that gets past their limits for a purchase, up
   to that daily limit. Unlisted spending isn't counted.
@@ -97,6 +163,17 @@ These are proved of what `judge` returns, for every policy and any reports:
 - **The verdict fits.** It's forbidden if the category is, or else over the limit if any is refused,
   or else awaiting evidence if some is missing, or else allowed (src/judging.stet).
 
+These are proved of `Books.pay` (src/books.stet):
+
+- **A run settles every account.** What it has been paid, less what it owes, is what one call of
+  `judge` allows it, on all the receipts that are now in the books. So the rules above hold across
+  runs too.
+- **No cent is paid twice.** No account loses a payment, and a new payment only brings its total up to
+  what's allowed. The payslips show each employee just what was added, and what they owe.
+- **A policy can't slip a change in.** A run succeeds only if its policy takes the receipts that were
+  in the books, and, without `rejudge`, allows each just what it was allowed before.
+- **A run that fails changes nothing** in the Books.
+
 The proofs are about calls that return, and start from a policy and reports that have been read.
 So these are only tested:
 
@@ -106,13 +183,20 @@ So these are only tested:
 - That the evidence in `cleared_by` clears its line, and has no needless approval for an odd cent.
 - The clauses and findings that are shown.
 - That the order in which lines use a limit is the one in NOTES.md.
+- That the books have one account for each employee, with just the latest of each of their receipts.
+- Which runs are refused and which receipts are listed, that a preview agrees with its run, and the
+  list of payments under a run's name.
+- All that concerns the file: that it reads back, damage, runs at once, crashes and failing disks.
 
 That a receipt's lines add up to its total is checked at run time, as it's read or built.
 
 The tests generate reports and policies, with amounts on and beside each limit and threshold. They
 compare `judge` with a plain model, split the lines, rename the merchants, respell the cities, and
-hand in the evidence that's asked for. A script runs 40,000 receipts, which the program judges in
-about a second. Another runs the example above from a new project. Time can grow with the square of
-the number of hotel bills that one person has from one hotel on one day, if their lines differ in
-diners or nights: 2,000 take about 4 s.
+hand in the evidence that's asked for. They also divide the receipts among runs, replace and withdraw
+them, change the policy, and compare each run with a plain check. A script runs 40,000 receipts, which
+the program judges in about a second. Another keeps books of 100,000, where a run takes about 4 s, or
+12 s and 1 GB if they have several lines and many findings. A third runs the examples above from a new
+project. Time can grow with the square of the number of hotel bills that one person has from one hotel
+on one day, if their lines differ in diners or nights: 2,000 take about 4 s to judge, and a pay run
+judges the books twice.
 NOTES.md has what was decided where the specification is silent.
