@@ -1,16 +1,14 @@
 # Notes
 
 ## Open questions
-The ticket for pay runs left these open. Each has the answer that the program gives for now.
-- **Can a withdrawn id be used again?** Only with its old date and merchant, since the empty receipt
-  stays in the books. So to correct a date, withdraw the receipt and hand it in under a new id.
-- **Which piece of a purchase bears its excess, if they differ only in their amounts?** The newest in
-  the books. A receipt that's replaced keeps its place. No employee's pay depends
-  on this, but which receipts a run lists does.
-- **What if the disk fails in the last step of a save, and again as that's undone?** The run exits
-  with 3, and says that the books may have it. That breaks rule 10 to keep rule 9, since after an
-  exit with 0 a power cut could lose a run that was paid.
-- **When are two runs' names the same?** When they match as employees' names do.
+- **What if an employee has several receipts for one meal,** with the same date, merchant, diners and
+  day? The ticket for `duplicates` compares single receipts, which clashes with rule 2: Bob could
+  free his copy of Ann's 48.00 by handing it in as 24.00 and 24.00. Rule 2 wins, so the program
+  compares each employee's total for the meal, and holds all three receipts. **The price is that
+  Ann's 48.00 isn't matched with Bob's 48.00 and 10.00,** though the ticket would hold two of those.
+  Matching single receipts as well would break rule 2 again. Bob could free them as 24.00, 24.00 and
+  10.00. And if Ann's 100.00 left no room for his 110.00, he could get 10.00 allowed by cutting it
+  into 100.00 and 10.00. Should rule 2 give way to catch such copies?
 
 ## Rules that must always hold
 1. The allowed, refused and pending parts of a receipt add up to its total, to the cent.
@@ -25,9 +23,13 @@ The ticket for pay runs left these open. Each has the answer that the program gi
    less what they owe, is what one check of everyone's latest receipts allows them. So if a later
    run finds that a payment went against rules 2 to 5, it's owed back.
 9. No cent is paid twice, even if reports are handed in again or two runs start at once.
-10. A preview, or any exit but 0, leaves the books as they were. A crash leaves them whole.
+10. A preview, or any exit but 0, leaves the books as they were, unless a failed save can't be
+    undone (see below). A crash leaves them whole.
 11. A policy never changes what a receipt in the books is allowed without `--rejudge`, and one that
     makes such a receipt invalid is always refused.
+12. With `duplicates`, a meal that two employees claim for the same amount is allowed on no receipt
+    that lacks the approval. Without `duplicates`, no meal is held for that.
+13. Which employee hands a meal in first makes no difference to what each is allowed in the end.
 
 ## Decided
 - **Who loses when several receipts share one limit?** First to use it are the lines whose evidence
@@ -44,7 +46,18 @@ The ticket for pay runs left these open. Each has the answer that the program gi
 - **Is it one purchase if two employees each pay half?** Only if it's a meal with a diner in common.
 - **Can one receipt be claimed twice?** An employee's own repeat of an id is refused in one check
   or run, and in a later run it replaces the first. Ids match as employees' names do. If two
-  diners both hand in the bill, both are paid, as far as their limits go.
+  diners both hand in the bill, both are paid, as far as their limits go. With `duplicates`, each
+  first needs its approval for the meal lines.
+- **Can a withdrawn id be used again?** Only with its old date and merchant, since the empty receipt
+  stays in the books. So to correct a date, withdraw the receipt and hand it in under a new id.
+- **Which piece of a purchase bears its excess, if they differ only in their amounts?** The newest in
+  the books. A receipt that's replaced keeps its place. No employee's pay depends
+  on this, but which receipts a run lists does.
+- **What if the disk fails in the last step of a save, and again as that's undone?** The run exits
+  with 3, and says that the books may have it. That keeps rule 9, since after an exit with 0 a power
+  cut could lose a run that was paid.
+- **May a run that fails have printed its output?** Yes.
+- **When are two runs' names the same?** When they match as employees' names do.
 - **What if a name is misspelled?** An unknown payer or attendee is refused, as is an unknown
   category in a threshold, `meal_categories` or `room_categories`. Nothing else is checked.
   "Zuerich" doesn't get the limit for "Zürich", "wine" isn't the forbidden "alcohol", and "Acme Ltd"
@@ -103,3 +116,6 @@ The ticket for pay runs left these open. Each has the answer that the program gi
 - `--new` without `--pay` is a preview, and makes no file.
 - A recorded run uses up its name even if it pays nobody. A blank name is a wrong command line.
 - Books whose payments, debts and allowed amounts don't agree are damaged.
+- A meal is compared by what's claimed for it, even if some of that is over a limit or forbidden.
+- A meal line of 0.00 waits with the rest of its employee's lines for a meal that's claimed twice.
+- A line lists a meal that's claimed twice after its thresholds, and not at all if it's forbidden.
