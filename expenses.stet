@@ -5,6 +5,7 @@ import json { Json }
 import time { Date }
 import ./src/accounts
 import ./src/books
+import ./src/duplicates
 import ./src/judging { Judged, is_due, judge_lines, lines_add_up }
 import ./src/money
 import ./src/names
@@ -24,6 +25,7 @@ pub type Name = names.Name
 // What a caller hands in.
 pub type Ban = policy.Ban
 pub type Clause = policy.Clause
+pub type Duplicates = policy.Duplicates
 pub type Employee = policy.Employee
 pub type Evidence = policy.Evidence
 pub type Limit = policy.Limit
@@ -38,6 +40,7 @@ pub type Report = report.Report
 pub type Stay = report.Stay
 
 // What comes back.
+pub type Duplicate = duplicates.Duplicate
 pub type InvalidPolicy = policy.InvalidPolicy
 pub type Demand = purchases.Demand
 pub type InvalidReport = validation.InvalidReport

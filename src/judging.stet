@@ -163,8 +163,7 @@ fn take_turn(
     travel.highest(seat, category) == highest_limit(policy.rules, all, seat, category)
   }
 
-  proved require turn.rank.charge.has_ordered_seats(),
-    turn.rank.is_waiting == turn.has_unmet_demand()
+  proved require turn.rank.charge.has_ordered_seats(), turn.rank.is_waiting == turn.is_held()
   proved require every given: Evidence { turn.rank.has(given) == evidence.has(given) }
 
   claim is_due(result, policy.rules, all, earlier, turn)
@@ -208,7 +207,7 @@ fn take_turn(
       == if is_counted { within_purchase(policy.rules, earlier, turn, seat) } else { 0 }
   }
 
-  case = Case { description, charge, evidence, demands: turn.demands }
+  case = Case { description, charge, evidence, holds: turn.holds }
 
   // This is where the ledger's answer meets the entitlement's.
   prove every share in shares {

@@ -74,6 +74,8 @@ pub fn Tally.new() -> Tally<K> { Tally { totals: Map() } }
 
 pub fn Tally.get(self, key: K) -> Money { @totals.get(key) else 0 }
 
+pub fn Tally.keys(self) -> List<K> { @totals.keys() }
+
 pub fn Tally.add(edit self, key: K, amount: Money) {
   claim every other: K {
     @get(other) == (old self).get(other) + if other == key { amount } else { 0 }

@@ -50,6 +50,9 @@ pub data Threshold { clause: Clause, category: Name? = none, above: Money, needs
 // The clause for spending that no limit covers.
 pub data Unlisted { clause: Clause, approver: Name? = none }
 
+// The clause by which a meal that two employees both claim needs an approval.
+pub data Duplicates { clause: Clause, approver: Name }
+
 // Someone has an entry for each grade that they've had. Outside those dates, they're a guest.
 pub data Employee { name: Name, grade: Name, from: Date? = none, until: Date? = none }
 
@@ -65,6 +68,7 @@ pub data Rules {
   unlisted: Unlisted,
   forbidden: List<Ban> = [],
   thresholds: List<Threshold> = [],
+  duplicates: Duplicates? = none,
   meal_categories: List<Name> = usual_meals,  // shared among those who ate
   room_categories: List<Name> = usual_rooms,  // spread over a stay's nights
   max_nights: Size = 366,                     // the longest stay on one bill

@@ -40,6 +40,18 @@ test "a slip in a policy is refused" {
   expect edited(`"London"`, `" "`) fails json.Error { path: "limits[2].city", .. }
 }
 
+test "duplicates needs both its clause and its approver" {
+  expect sample_policy_with(`"duplicates": {"clause": "8.1"}`) fails json.Error {
+    path: "duplicates.approver",
+    ..,
+  }
+
+  expect sample_policy_with(`"duplicates": {"approver": "manager"}`) fails json.Error {
+    path: "duplicates.clause",
+    ..,
+  }
+}
+
 test "a room is limited by the night" {
   expect edited(`"equipment"`, `"lodging"`) fails InvalidPolicy.room_limit_per_purchase("6.1")
   expect sample_policy_with(

@@ -78,6 +78,8 @@ fn explain(finding: Finding) -> Text {
       "the purchase comes to {demand.purchase_total}, which is above {demand.threshold.above}"
     :no_cent_to_spare(full) =>
       "an odd cent could take {full.person} over {describe_limit(full.limit)} on {full.day}"
+    :duplicate(duplicate) =>
+      "{duplicate.also_claimed_by} also claims {duplicate.amount} for this meal"
   }
 }
 

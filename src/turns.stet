@@ -1,10 +1,12 @@
 // Decides the order in which lines use up the limits that they share. A line that a limit can't
 // stop uses it last, which is the same as not using it, so it needs no other place in the order.
 import ./charges { Charge, charge_for }
-import ./money { Money }
+import ./duplicates { Tab, Tabs, tab_for }
+import ./holds { Hold, holds_on }
+import ./money { Money, Tally }
 import ./names { Name }
 import ./policy { Evidence, Policy, Rules }
-import ./purchases { Demand, Purchase, Purchases, has_passed }
+import ./purchases { Purchase, Purchases, has_passed }
 import ./report { Report }
 
 pub data Position { report: Size, receipt: Size, line: Size }
@@ -59,7 +61,7 @@ spec fn spelling(evidence: Evidence) -> [u8] {
   }
 }
 
-pub data Turn { at: Position, amount: Money, rank: Rank, demands: List<Demand> }
+pub data Turn { at: Position, amount: Money, rank: Rank, holds: List<Hold> }
 
 pub fn Turn.has_odd_cents(self) -> Bool { @amount.units % @rank.charge.seats.size != 0 }
 
@@ -70,7 +72,7 @@ pub fn Turn.goes_before(self, other: Turn) -> Bool {
 // The turn that this line would have if its receipt had this evidence.
 pub fn Turn.given(self, evidence: [Evidence]) -> Turn {
   evidence_names = names_of(evidence)
-  is_waiting = @demands.any(demand => not evidence.has(demand.threshold.needs))
+  is_waiting = @holds.any(hold => not evidence.has(hold.needs()))
   Turn {
     ..self,
     rank: Rank { ..@rank, is_waiting, evidence_rank: -evidence_names.size, evidence_names },
@@ -114,8 +116,8 @@ pub spec fn lacks_evidence(rules: Rules, turns: [Turn], rank: Rank) -> Bool {
   }
 }
 
-pub spec fn Turn.has_unmet_demand(self) -> Bool {
-  any demand in @demands { not @rank.has(demand.threshold.needs) }
+pub spec fn Turn.is_held(self) -> Bool {
+  any hold in @holds { not @rank.has(hold.needs()) }
 }
 
 pub spec fn has_each_line_once(turns: [Turn], reports: [Report]) -> Bool {
@@ -130,19 +132,20 @@ pub fn turns_for(policy: Policy, reports: [Report]) -> List<Turn> {
 
   // A line waits just when a purchase that it's part of, in any report, needs evidence that it
   // lacks.
-  claim every turn in result { turn.rank.is_waiting == turn.has_unmet_demand() }
+  claim every turn in result { turn.rank.is_waiting == turn.is_held() }
   claim every turn in result {
     turn.rank.is_waiting == lacks_evidence(policy.rules, result, turn.rank)
   }
 
   var turns = listed_turns(policy, reports)
   purchases = purchases_of(turns)
+  tabs = tabs_of(policy, turns)
   spec listed = turns
   for at, edit turn in turns {
     invariant every i in 0..at {
       turns[i].at == listed[i].at
         and turns[i].amount == listed[i].amount
-        and turns[i].rank == Rank { ..listed[i].rank, is_waiting: turns[i].has_unmet_demand() }
+        and turns[i].rank == Rank { ..listed[i].rank, is_waiting: turns[i].is_held() }
     }
 
     invariant every i in 0..at {
@@ -150,11 +153,11 @@ pub fn turns_for(policy: Policy, reports: [Report]) -> List<Turn> {
     }
 
     evidence = reports[turn.at.report].receipts[turn.at.receipt].evidence
-    turn.demands = purchases.demands(policy, turn.rank.payer, turn.rank.charge)
-    turn.rank.is_waiting = turn.demands.any(demand => not evidence.has(demand.threshold.needs))
+    turn.holds = holds_on(policy, purchases, tabs, turn.rank.payer, turn.rank.charge)
+    turn.rank.is_waiting = turn.holds.any(hold => not evidence.has(hold.needs()))
   }
 
-  // Adding the demands has changed no line's facts or amount.
+  // Adding the holds has changed no line's facts or amount.
   prove has_each_line_once(turns, reports)
   prove every turn in turns { turn.is_true_to(policy, reports) }
   prove every purchase: Purchase {
@@ -189,7 +192,18 @@ fn purchases_of(turns: [Turn]) -> Purchases {
   purchases
 }
 
-// These have no demands yet, since those depend on the lines that come later.
+fn tabs_of(policy: Policy, turns: [Turn]) -> Tabs {
+  var totals = Tally<Tab>.new()
+  for turn in turns {
+    if tab_for(policy, turn.rank.payer, turn.rank.charge) is some(tab) {
+      totals.add(tab, turn.amount)
+    }
+  }
+
+  Tabs(totals)
+}
+
+// These have no holds yet, since those depend on the lines that come later.
 fn listed_turns(policy: Policy, reports: [Report]) -> List<Turn> {
   claim has_each_line_once(result, reports)
   claim every turn in result { turn.is_true_to(policy, reports) }
@@ -242,7 +256,7 @@ fn turn_at(policy: Policy, reports: [Report], at: Position) -> Turn {
     payer,
   }
 
-  Turn { at, amount: line.amount, rank, demands: [] }
+  Turn { at, amount: line.amount, rank, holds: [] }
 }
 
 fn names_of(evidence: [Evidence]) -> List<Text> {

@@ -2,6 +2,8 @@
 import json { Json }
 import time { Date }
 import ./charges { Charge, Seat }
+import ./duplicates { Duplicate }
+import ./holds { Hold }
 import ./ledger { Share }
 import ./money { Amount, Money, Parts }
 import ./names { Name }
@@ -36,6 +38,7 @@ pub type Finding =
   | over_limit(Overage)
   | awaiting_evidence(Demand)
   | no_cent_to_spare(FullLimit)
+  | duplicate(Duplicate)
 
 pub data Overage { limit: Limit, person: Name, day: Date, already_spent: Amount, excess: Money }
 
@@ -50,6 +53,7 @@ pub fn Finding.clause(self) -> Clause {
     :over_limit(overage) => overage.limit.clause
     :awaiting_evidence(demand) => demand.threshold.clause
     :no_cent_to_spare(full) => full.limit.clause
+    :duplicate(duplicate) => duplicate.clause
   }
 }
 
@@ -59,6 +63,7 @@ pub fn Finding.cleared_by(self) -> Evidence? {
     :over_limit(overage) => :approval(try overage.limit.approver)
     :awaiting_evidence(demand) => demand.threshold.needs
     :no_cent_to_spare(full) => :approval(try full.limit.approver)
+    :duplicate(duplicate) => :approval(duplicate.approver)
   }
 }
 
@@ -66,7 +71,7 @@ pub fn Finding.cleared_by(self) -> Evidence? {
 fn Finding.place(self) -> (Int, List<Seat>, Int) {
   match self {
     :over_limit(over) => (0, [Seat { person: over.person, day: over.day }], Int(over.limit.per))
-    :forbidden(_) | :awaiting_evidence(_) => (1, [], 0)
+    :forbidden(_) | :awaiting_evidence(_) | :duplicate(_) => (1, [], 0)
     :no_cent_to_spare(_) => (2, [], 0)
   }
 }
@@ -75,15 +80,15 @@ fn Finding.verdict(self) -> Verdict {
   match self {
     :forbidden(_) => :forbidden
     :over_limit(_) => :over_limit
-    :awaiting_evidence(_) | :no_cent_to_spare(_) => :awaiting_evidence
+    :awaiting_evidence(_) | :no_cent_to_spare(_) | :duplicate(_) => :awaiting_evidence
   }
 }
 
 // All that a line is judged by, apart from its shares.
-pub data Case { description: Str, charge: Charge, evidence: [Evidence], demands: [Demand] }
+pub data Case { description: Str, charge: Charge, evidence: [Evidence], holds: [Hold] }
 
 pub fn judge_line(policy: Policy, case: Case, shares: [Share]) -> LineVerdict {
-  spec is_complete = every demand in case.demands { case.evidence.has(demand.threshold.needs) }
+  spec is_complete = every hold in case.holds { case.evidence.has(hold.needs()) }
 
   claim result.amount == shares.sum(share => share.amount) and result.parts.add_up_to(result.amount)
 
@@ -114,7 +119,7 @@ pub fn judge_line(policy: Policy, case: Case, shares: [Share]) -> LineVerdict {
 
   amount = shares.sum(share => share.amount)
   covered = judged.sum(share => share.covered)
-  unmet = case.demands.filter(demand => not case.evidence.has(demand.threshold.needs))
+  unmet = case.holds.filter(hold => not case.evidence.has(hold.needs()))
   parts = if unmet.is_empty() {
     Parts { allowed: covered, refused: amount - covered }
   } else {
@@ -197,7 +202,7 @@ fn within_limits(share: Share) -> Money {
   min(passed, share.room(:day) else passed)
 }
 
-fn findings_on(policy: Policy, case: Case, shares: [Share], unmet: [Demand]) -> List<Finding> {
+fn findings_on(policy: Policy, case: Case, shares: [Share], unmet: [Hold]) -> List<Finding> {
   spec is_forbidden = policy.rules.forbids(case.charge.category)
   spec is_over = any share in shares {
     payable_part(policy.rules, case, share) < share.amount.units
@@ -219,9 +224,16 @@ fn findings_on(policy: Policy, case: Case, shares: [Share], unmet: [Demand]) -> 
 
   // These are listed even if the limits leave nothing pending, so that an approval isn't followed
   // by a new request.
-  findings.append(unmet.map(demand => Finding.awaiting_evidence(demand)))
+  findings.append(unmet.map(hold => finding_for(hold)))
   prove findings.any(finding => finding is :over_limit(_)) == is_over
   findings
+}
+
+fn finding_for(hold: Hold) -> Finding {
+  match hold {
+    :above_threshold(demand) => :awaiting_evidence(demand)
+    :duplicate(duplicate) => :duplicate(duplicate)
+  }
 }
 
 pub fn overages(share: Share) -> List<Overage> {

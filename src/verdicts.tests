@@ -20,10 +20,10 @@ fn judged(category: Str, amount: Money, evidence: [Evidence], earlier: Money = 0
   }
 
   threshold = Threshold { clause: "2.1", above: 0, needs: :receipt }
-  demands: List<Demand> = [Demand { threshold, purchase_total: amount }]
+  holds: List<Hold> = [:above_threshold(Demand { threshold, purchase_total: amount })]
   terms = terms_for(sample_policy(), Travel(sample_policy(), []), charge, evidence)[0]
   share = Share { seat, amount, terms, earlier_that_day: earlier, earlier_in_purchase: 0 }
-  judge_line(sample_policy(), Case { description: "", charge, evidence, demands }, [share])
+  judge_line(sample_policy(), Case { description: "", charge, evidence, holds }, [share])
 }
 
 test "a line at its limit is allowed, and cites that limit" {
