@@ -4,7 +4,7 @@ import json
 import random
 import ./money { Amount, Money }
 import ./names { Name }
-import ./policy { Ban, Employee, Evidence, Limit, Period, Rules, Threshold, Unlisted }
+import ./policy { Ban, Duplicates, Employee, Evidence, Limit, Period, Rules, Threshold, Unlisted }
 import ./report { Line, Receipt, Report, Stay }
 import ./samples { item, march, paid_by, people, policy_json }
 import ./spans { Span }
@@ -49,21 +49,27 @@ data Draft {
 
 data Filing { payer: Person, drafts: List<Draft> } where drafts.size <= 4
 
-pub type Scene { policy_seed: u64, filings: List<Filing> } where filings.size <= 3
+// One of the filings' receipts, which is handed in again for the same diners.
+data Reprint { receipt: u8, payer: Person, papers: Papers, is_in_london: Bool, is_partial: Bool }
+
+pub type Scene { policy_seed: u64, filings: List<Filing>, reprints: List<Reprint> }
+  where filings.size <= 3, reprints.size <= 3
 
 // The sample policy, or one that's drawn from the scene's seed. In a crowded scene, every line is a
-// meal, so that many meet at one limit.
-pub type Setting = sample | drawn | crowded
+// meal, so that many meet at one limit. A doubled scene is a crowded one with `duplicates`, in
+// which a colleague also hands in each filing's receipts.
+pub type Setting = sample | drawn | crowded | doubled
 
 pub fn Scene.under(self, setting: Setting) -> (Rules, List<Report>) {
-  (rules, step) = match setting {
+  var (rules, step) = match setting {
     :sample => (json.decode<Rules>(policy_json), 10_00)
     :drawn => (drawn_rules(@policy_seed), 1)
-    :crowded => (Rules { ..drawn_rules(@policy_seed), meal_categories: [Name("meals")] }, 0)
+    :crowded | :doubled =>
+      (Rules { ..drawn_rules(@policy_seed), meal_categories: [Name("meals")] }, 0)
   }
 
   var filings = copy @filings
-  if setting is :crowded {
+  if setting is :crowded | :doubled {
     for edit filing in filings {
       for edit draft in filing.drafts {
         for edit bought in draft.items { bought.category = :meals }
@@ -72,7 +78,23 @@ pub fn Scene.under(self, setting: Setting) -> (Rules, List<Report>) {
   }
 
   prices = Prices { rules, step }
-  (copy rules, List.filled_by(filings.size, at => filings[at].report("{at}", prices)))
+  var reports = List.filled_by(filings.size, at => filings[at].report("{at}", prices))
+  filed = reports.flat_map(report => report.receipts.map(receipt => (report.employee, receipt)))
+  for at, reprint in @reprints {
+    if filed.is_empty() { break }
+    (payer, receipt) = filed[Int(reprint.receipt) % filed.size]
+    reports.push(reprint.report("reprint {at}", payer, receipt))
+  }
+
+  if setting is :doubled {
+    rules.duplicates = Duplicates { clause: "twice", approver: Name("manager") }
+    for (payer, receipt) in filed {
+      colleague = if payer == Name("bob") { "ann" } else { "bob" }
+      reports.push(paid_by(colleague, [for_same_diners("{receipt.id} again", payer, receipt)]))
+    }
+  }
+
+  (rules, reports)
 }
 
 // Its amounts are a few cents, so that ties and odd cents are common.
@@ -115,6 +137,7 @@ fn drawn_rules(seed: u64) -> Rules {
     thresholds,
     meal_categories: meal_categories.filter(category => limited.has(category)),
     room_categories: room_categories.filter(category => limited.has(category)),
+    duplicates: maybe(roles, edit rng).map(approver => Duplicates { clause: "twice", approver }),
   }
 }
 
@@ -208,8 +231,6 @@ fn Draft.with_repeats(self) -> List<Draft> {
 
 fn Draft.receipt(self, id: Str, prices: Prices) -> Receipt {
   lines = @items.map(bought => bought.line(@is_stay, prices))
-  var evidence = @papers.approvals.map(role => Evidence.approval(Name(role.title)))
-  if @papers.has_receipt { evidence.push(:receipt) }
   Receipt {
     id,
     date: march(if @is_second_day { 2 } else { 1 }),
@@ -217,11 +238,40 @@ fn Draft.receipt(self, id: Str, prices: Prices) -> Receipt {
     city: Name(if @is_in_london { "London" } else { "Leeds" }),
     total: lines.sum(line => line.amount),
     lines,
-    evidence,
+    evidence: @papers.evidence(),
     attendees: @diners.employees(),
     guests: @diners.guests(),
     stay: if @is_stay { Stay { check_in: march(1), check_out: march(4) } } else { none },
   }
+}
+
+fn Reprint.report(self, id: Str, first_payer: Name, original: Receipt) -> Report {
+  lines = copy original.lines.first_items(if @is_partial { 1 } else { original.lines.size })
+  receipt = Receipt {
+    ..for_same_diners(id, first_payer, original),
+    city: Name(if @is_in_london { "London" } else { "Leeds" }),
+    total: lines.sum(line => line.amount),
+    lines,
+    evidence: @papers.evidence(),
+  }
+
+  paid_by(@payer.name, [receipt])
+}
+
+fn for_same_diners(id: Str, first_payer: Name, original: Receipt) -> Receipt {
+  attendees: List<Name> = if original.attendees.is_empty() {
+    [first_payer]
+  } else {
+    original.attendees
+  }
+
+  Receipt { ..original, id, attendees }
+}
+
+fn Papers.evidence(self) -> List<Evidence> {
+  var evidence = @approvals.map(role => Evidence.approval(Name(role.title)))
+  if @has_receipt { evidence.push(:receipt) }
+  evidence
 }
 
 fn Item.line(self, is_stay: Bool, prices: Prices) -> Line {

@@ -108,6 +108,30 @@ fn Row.unmet(self, rules: Rules, rows: [Row]) -> List<Threshold> {
   })
 }
 
+// What an employee claims, on all their receipts, for the meal that the row is part of.
+fn Row.claimed_by(self, employee: Name, rules: Rules, rows: [Row]) -> Amount {
+  rows
+    .filter(
+      row => row.payer == employee
+        and rules.meal_categories.has(row.line.category)
+        and row.receipt.date == @receipt.date
+        and row.receipt.merchant == @receipt.merchant
+        and row.seats == @seats
+    )
+    .sum(row => row.line.amount)
+}
+
+// A meal that another employee claims is treated as if it were above a threshold.
+fn Row.unmet_as_duplicate(self, rules: Rules, rows: [Row]) -> List<Threshold> {
+  rule = rules.duplicates else return []
+  needs = Evidence.approval(rule.approver)
+  if not rules.meal_categories.has(@line.category) or @receipt.evidence.has(needs) { return [] }
+  own = @claimed_by(@payer, rules, rows)
+  others = rules.employees.filter(employee => employee.name != @payer)
+  if own == 0 or others.all(other => @claimed_by(other.name, rules, rows) != own) { return [] }
+  [Threshold { clause: rule.clause, above: 0, needs }]
+}
+
 fn Row.charge(self) -> (Date, Text, Name, Name, List<(Name, Date)>) {
   (@receipt.date, @receipt.merchant, @receipt.city, @line.category, @seats)
 }
@@ -192,7 +216,7 @@ fn with_later_needs(take outcome: Outcome, rules: Rules, rows: [Row], at: Int) -
 }
 
 fn outcomes_of(rules: Rules, rows: [Row]) -> List<Outcome> {
-  unmet = rows.map(row => row.unmet(rules, rows))
+  unmet = rows.map(row => row.unmet(rules, rows) + row.unmet_as_duplicate(rules, rows))
   order = List.filled_by(rows.size, at => at).sorted_by(at => {
     row = rows[at]
     (row.charge(), not unmet[at].is_empty(), -row.papers().size, row.papers(), row.payer)

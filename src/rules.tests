@@ -36,7 +36,8 @@ test "a verdict matches its amounts, and cites a clause" (scene: Scene) {
   (rules, reports) = scene.under(each(Setting.all))
   for line in judged_lines(rules, reports) {
     // A line that costs nothing is still part of its purchase, and waits for the same evidence.
-    is_waiting = line.amount == 0 and line.findings.any(finding => finding is :awaiting_evidence(_))
+    is_waiting = line.amount == 0
+      and line.findings.any(finding => finding is :awaiting_evidence(_) | :duplicate(_))
     expected: Verdict = if rules.forbidden.any(ban => ban.category == line.category) {
       :forbidden
     } else if line.parts.refused > 0 {
@@ -103,7 +104,7 @@ fn expect_lines_to_clear(policy: Policy, reports: [Report]) {
 
         // A line that's within its limits asks for more than its thresholds do only if it must.
         missing = line.findings
-          .filter(finding => finding is :awaiting_evidence(_))
+          .filter(finding => finding is :awaiting_evidence(_) | :duplicate(_))
           .filter_map(finding => finding.cleared_by())
         if line.parts.refused == 0 and Set.of(line.cleared_by) != Set.of(missing) {
           expect handed_in(missing, at, policy, reports).verdict == :over_limit
