@@ -272,3 +272,80 @@ test "if the disk fails again as a run is taken back, the run says so" with scen
     }
   })
 }
+
+const dinner_json = """
+  \{"employee": "PAYER", "receipts": [\{
+    "id": "1", "date": "2026-11-02", "merchant": "Cafe", "city": "Leeds", "total": 48.00,
+    "attendees": ["ann", "bob"], "evidence": ["receipt"],
+    "lines": [\{"category": "meals", "amount": 48.00}]
+  }]}
+  """
+
+// Ann and Bob each have a report with the same dinner, and the policy "wary" looks for that.
+fn with_one_dinner_twice(scene: fn()) {
+  with_examples(() => {
+    rule = `"duplicates": {"clause": "8.1", "approver": "manager"}, "unlisted"`
+    write_file("wary", policy_json.replace(`"unlisted"`, rule))
+    for payer in ["ann", "bob"] { write_file(payer, dinner_json.replace("PAYER", payer)) }
+    scene()
+  })
+}
+
+test "a duplicate has the same facts in the statement and in the JSON" with scenarios {
+  with_one_dinner_twice(() => {
+    expect run_command("wary ann bob").stdout.lines().filter(row => row.contains("8.1")) == [
+      "    (meals) 48.00: awaiting evidence [8.1]",
+      "      [8.1] bob also claims 48.00 for this meal: needs approval by manager",
+      "    (meals) 48.00: awaiting evidence [8.1]",
+      "      [8.1] ann also claims 48.00 for this meal: needs approval by manager",
+    ]
+    output = json.parse(run_command("--json wary ann bob").stdout)
+    line = output.root().item(0).at("receipts").item(0).at("lines").item(0)
+    expect line.at("findings").decode<json.Tree>() == json.decode<json.Tree>(
+      `[{"kind": "duplicate", "clause": "8.1", "approver": "manager",`
+        + `"also_claimed_by": "bob", "amount": 48.00}]`
+    )
+  })
+}
+
+test "a policy whose duplicates has no approver is invalid" with scenarios {
+  with_examples(() => {
+    write_file(
+      "slip",
+      policy_json.replace(`"unlisted"`, `"duplicates": {"clause": "8.1"}, "unlisted"`),
+    )
+    expect run_command("slip ann") == refusal(1, `slip: "duplicates.approver": is needed`)
+  })
+}
+
+test "a later copy takes back the first one's pay, until it's withdrawn" with scenarios {
+  (first, second) = each(("ann", "bob"), ("bob", "ann"))
+  withdrawn = dinner_json.replace(`{"category": "meals", "amount": 48.00}`, "").replace("48", "0")
+  with_one_dinner_twice(() => {
+    expect headings(run_command("--books books --new --pay one wary {first}"))
+      == ["{first}: pay 48.00, owes 0.00"]
+    expect headings(run_command("--books books --pay two wary {second}"))
+      == ["{first}: pay 0.00, owes 48.00", "{second}: pay 0.00, owes 0.00"].sorted()
+
+    write_file(second, withdrawn.replace("PAYER", second))
+    last = run_command("--books books --pay three wary {second}")
+    expect headings(last) == ["ann: pay 0.00, owes 0.00", "bob: pay 0.00, owes 0.00"]
+    expect last.stdout.contains(
+      "{first}: pay 0.00, owes 0.00\n"
+        + "  1 2026-11-02 Cafe 48.00: 48.00 allowed, 0.00 refused, 0.00 pending, 0.00 allowed before"
+    )
+  })
+}
+
+test "adding duplicates to the policy needs --rejudge if both copies were paid" with scenarios {
+  with_one_dinner_twice(() => {
+    expect headings(run_command("--books books --new --pay one policy ann bob"))
+      == ["ann: pay 48.00, owes 0.00", "bob: pay 48.00, owes 0.00"]
+    expect run_command("--books books --pay two wary") == refusal(
+      1,
+      "the policy would allow 0.00 of ann's receipt 1, which was allowed 48.00 (--rejudge accepts that)",
+    )
+    expect headings(run_command("--books books --pay two --rejudge wary"))
+      == ["ann: pay 0.00, owes 48.00", "bob: pay 0.00, owes 48.00"]
+  })
+}

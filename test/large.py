@@ -24,11 +24,12 @@ def meal(day, merchant, amounts, attendees):
     }
 
 
-files = [save("policy.json", {
+policy = {
     "employees": [{"name": name, "grade": "staff"} for name in PEOPLE],
     "limits": [{"clause": "3.1", "category": "meals", "amount": 50}],
     "unlisted": {"clause": "1.2"},
-})]
+}
+files = [save("policy.json", policy)]
 
 # Each day, everyone buys their own lunch, and a dinner for themselves and the next two people.
 for at, name in enumerate(PEOPLE):
@@ -46,3 +47,20 @@ assert len(receipts) == 2 * person_days
 assert all(sum(receipt["parts"].values()) == receipt["total"] for receipt in receipts)
 assert sum(report["parts"]["allowed"] for report in reports) == 50 * person_days
 assert sum(report["parts"]["refused"] for report in reports) == 15 * person_days
+
+# Now each pair of people both hand in their lunch, and everyone hands in the first pair's dinner.
+save("policy.json", {**policy, "duplicates": {"clause": "8.1", "approver": "manager"}})
+for at, name in enumerate(PEOPLE):
+    receipts = [meal(day, "Cafe", [20], [name, PEOPLE[at ^ 1]]) for day in DAYS]
+    receipts += [meal(day, "Diner", [30.25, 14.75], PEOPLE[:2]) for day in DAYS]
+    save(f"{at}.json", {"employee": name, "receipts": receipts})
+
+output = subprocess.check_output([os.environ["PROGRAM"], "--json", *files])
+reports = json.loads(output, parse_float=Decimal)
+
+assert [report["parts"]["allowed"] for report in reports] == [0] * len(PEOPLE)
+for at, report in enumerate(reports):
+    others = {"Cafe": PEOPLE[at ^ 1], "Diner": PEOPLE[1 if at == 0 else 0]}
+    for receipt in report["receipts"]:
+        for line in receipt["lines"]:
+            assert line["findings"][-1]["also_claimed_by"] == others[receipt["merchant"]]
