@@ -3,6 +3,7 @@
 part proofs/guarantees
 
 import ./charges { Charge, Seat, was_for }
+import ./duplicates { Tab }
 import ./entitlement {
   ceiling, draws_on_day, highest_limit, is_bound, is_lifted, owed, share_a_limit, share_of,
   spent_in_purchase, spent_that_day,
@@ -13,7 +14,7 @@ import ./money { Money }
 import ./names { Name }
 import ./policy { Period, Policy, Rules }
 import ./report { Report }
-import ./turns { Position, Turn, lacks_evidence, turns_for }
+import ./turns { Position, Turn, lacks_evidence, tab_total, turns_for }
 import ./verdicts { JudgedShare, LineVerdict }
 
 spec fn is_at(share: JudgedShare, seat: Seat) -> Bool {
@@ -214,6 +215,24 @@ pub proof fn bans_and_evidence_hold(policy: Policy, reports: [Report]) {
         } else {
           verdict.parts.pending == 0
         }
+    }
+  }
+}
+
+// If two employees ask for the same amount for one meal, neither gets a cent of it on a receipt
+// that the approver hasn't seen.
+pub proof fn no_meal_is_paid_twice_unseen(policy: Policy, reports: [Report], one: Tab, other: Tab) {
+  require one.meal == other.meal, one.payer != other.payer
+
+  claim if judge(policy, reports) returns verdicts
+      and turns_for(policy, reports) returns turns
+      and policy.rules.duplicates is some(rule)
+      and tab_total(policy.rules, turns, one) == tab_total(policy.rules, turns, other) {
+    every turn in turns {
+      if one.includes(policy.rules, turn.rank.payer, turn.rank.charge) {
+        reports[turn.at.report].receipts[turn.at.receipt].evidence.has(:approval(rule.approver))
+          or verdict_at(verdicts, turn.at)?.parts.allowed == 0
+      }
     }
   }
 }

@@ -2,6 +2,7 @@
 part proofs/splitting
 
 import ./charges { Charge, Seat, was_for }
+import ./duplicates { Tab }
 import ./entitlement {
   dealt, highest_limit, limit_visited, owed, owed_for_line, share_of, spent_in_purchase,
   spent_that_day,
@@ -11,7 +12,9 @@ import ./names { City, Name, merchant_key }
 import ./policy { Evidence, Period, Policy, Rules }
 import ./purchases { Purchase }
 import ./report { Report }
-import ./turns { Rank, Turn, are_in_order, are_names_of, lacks_evidence, purchase_total, turns_for }
+import ./turns {
+  Rank, Turn, are_in_order, are_names_of, lacks_evidence, purchase_total, tab_total, turns_for,
+}
 
 // What the pieces of a split line have in common, on whichever receipts and reports they are.
 pub spec data Facts { payer: Name, charge: Charge, evidence_names: List<Text> }

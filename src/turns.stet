@@ -1,7 +1,7 @@
 // Decides the order in which lines use up the limits that they share. A line that a limit can't
 // stop uses it last, which is the same as not using it, so it needs no other place in the order.
 import ./charges { Charge, charge_for }
-import ./duplicates { Tab, Tabs, tab_for }
+import ./duplicates { Tab, Tabs, is_claimed_twice, tab_for }
 import ./holds { Hold, holds_on }
 import ./money { Money, Tally }
 import ./names { Name }
@@ -104,7 +104,26 @@ pub spec fn purchase_total(turns: [Turn], purchase: Purchase) -> Int {
   })
 }
 
+// What one employee claims for a meal, in cents.
+pub spec fn tab_total(rules: Rules, turns: [Turn], tab: Tab) -> Int {
+  turns.sum(turn => if tab.includes(rules, turn.rank.payer, turn.rank.charge) {
+    turn.amount.units
+  } else {
+    0
+  })
+}
+
 pub spec fn lacks_evidence(rules: Rules, turns: [Turn], rank: Rank) -> Bool {
+  has_unmet_threshold(rules, turns, rank) or is_unapproved_duplicate(rules, turns, rank)
+}
+
+spec fn is_unapproved_duplicate(rules: Rules, turns: [Turn], rank: Rank) -> Bool {
+  rules.duplicates is some(rule)
+    and not rank.has(:approval(rule.approver))
+    and is_claimed_twice(rules, rank.payer, rank.charge, tab => tab_total(rules, turns, tab))
+}
+
+spec fn has_unmet_threshold(rules: Rules, turns: [Turn], rank: Rank) -> Bool {
   any threshold in rules.thresholds {
     not rank.has(threshold.needs)
       and has_passed(
@@ -130,8 +149,8 @@ pub fn turns_for(policy: Policy, reports: [Report]) -> List<Turn> {
   claim has_each_line_once(result, reports) and are_in_order(result)
   claim every turn in result { turn.is_true_to(policy, reports) }
 
-  // A line waits just when a purchase that it's part of, in any report, needs evidence that it
-  // lacks.
+  // A line waits just when a purchase or a meal that it's part of, in any report, needs evidence
+  // that it lacks.
   claim every turn in result { turn.rank.is_waiting == turn.is_held() }
   claim every turn in result {
     turn.rank.is_waiting == lacks_evidence(policy.rules, result, turn.rank)
@@ -164,9 +183,17 @@ pub fn turns_for(policy: Policy, reports: [Report]) -> List<Turn> {
     purchase_total(turns, purchase) == purchase_total(listed, purchase)
   }
 
+  prove every tab: Tab {
+    tab_total(policy.rules, turns, tab) == tab_total(policy.rules, listed, tab)
+  }
+
   sort_by_rank(edit turns)
   prove every purchase: Purchase {
     purchase_total(turns, purchase) == purchase_total(listed, purchase)
+  }
+
+  prove every tab: Tab {
+    tab_total(policy.rules, turns, tab) == tab_total(policy.rules, listed, tab)
   }
 
   turns
@@ -193,6 +220,12 @@ fn purchases_of(turns: [Turn]) -> Purchases {
 }
 
 fn tabs_of(policy: Policy, turns: [Turn]) -> Tabs {
+  claim if policy.rules.duplicates is not none {
+    every tab: Tab {
+      result.total(tab).units == tab_total(policy.rules, turns, tab)
+    }
+  }
+
   var totals = Tally<Tab>.new()
   for turn in turns {
     if tab_for(policy, turn.rank.payer, turn.rank.charge) is some(tab) {

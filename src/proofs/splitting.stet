@@ -116,6 +116,10 @@ proof fn purchases_have_same_totals(a: [Turn], b: [Turn], purchase: Purchase) {
 }
 
 spec fn all_but(turns: [Turn], facts: Facts) -> [Turn] {
+  claim every other: Facts {
+    asked(result, other) == if other == facts { 0 } else { asked(turns, other) }
+  }
+
   turns.filter(turn => facts_of(turn.rank) != facts)
 }
 
@@ -123,9 +127,26 @@ proof fn set_aside(turns: [Turn], facts: Facts, purchase: Purchase) {
   claim purchase_total(turns, purchase)
     == purchase_total(all_but(turns, facts), purchase)
       + if purchase.includes(facts.payer, facts.charge) { asked(turns, facts) } else { 0 }
-  claim every other: Facts {
-    asked(all_but(turns, facts), other) == if other == facts { 0 } else { asked(turns, other) }
+}
+
+proof fn tabs_have_same_totals(rules: Rules, a: [Turn], b: [Turn], tab: Tab) {
+  require every facts: Facts { asked(a, facts) == asked(b, facts) }
+
+  decreases a.size + b.size
+  claim tab_total(rules, a, tab) == tab_total(rules, b, tab)
+
+  if (a.first() else b.first()) is some(first) {
+    facts = facts_of(first.rank)
+    take_off_tab(rules, a, facts, tab)
+    take_off_tab(rules, b, facts, tab)
+    tabs_have_same_totals(rules, all_but(a, facts), all_but(b, facts), tab)
   }
+}
+
+proof fn take_off_tab(rules: Rules, turns: [Turn], facts: Facts, tab: Tab) {
+  claim tab_total(rules, turns, tab)
+    == tab_total(rules, all_but(turns, facts), tab)
+      + if tab.includes(rules, facts.payer, facts.charge) { asked(turns, facts) } else { 0 }
 }
 
 proof fn ranks_have_same_totals(rules: Rules, a: [Turn], b: [Turn]) {
@@ -136,6 +157,10 @@ proof fn ranks_have_same_totals(rules: Rules, a: [Turn], b: [Turn]) {
 
   prove every purchase: Purchase { purchase_total(a, purchase) == purchase_total(b, purchase) } by {
     purchases_have_same_totals(a, b, purchase)
+  }
+
+  prove every tab: Tab { tab_total(rules, a, tab) == tab_total(rules, b, tab) } by {
+    tabs_have_same_totals(rules, a, b, tab)
   }
 
   prove every rank: Rank { rank_total(a, rank) == rank_total(b, rank) } by {
