@@ -45,10 +45,10 @@ merchant. It replaces the old one. With no lines and a total of 0.00, it withdra
 date or merchant the report is invalid, since the id was probably reused.
 
 **To change the policy,** give a new rate or a promotion its dates, so that older receipts stay as
-they were. Thresholds and bans have no dates, so a change to one applies to everything in the books.
-Any change to what a receipt there is allowed is refused without `--rejudge`, and a policy that makes
-one invalid is always refused. So keep leavers in the policy, with an `until`, and give a `from` to a
-new employee who was once a guest.
+they were. Thresholds, bans and `duplicates` have no dates, so a change to one applies to everything
+in the books. Any change to what a receipt there is allowed is refused without `--rejudge`, and a
+policy that makes one invalid is always refused. So keep leavers in the policy, with an `until`, and
+give a `from` to a new employee who was once a guest.
 
 **Pay only from a run that has `--pay` and exits with 0.** The output is written just before the
 books are saved, so a run that fails can have printed it, as when two runs both try to start `--new`
@@ -75,6 +75,7 @@ See [examples/policy.json](examples/policy.json). The first three fields are req
 | `unlisted` | The `clause`, and any `approver`, for spending that no limit covers. Its limit is zero. |
 | `forbidden` | A `clause` and a `category` that's never paid. |
 | `thresholds` | A `clause` by which a purchase `above` an amount `needs` `"receipt"` or `{"approval": ROLE}`. It may be for one `category`. |
+| `duplicates` | The `clause` and the `approver`, both required, for a meal that two employees both claim (see below). |
 | `meal_categories`, `room_categories` | What's spread over diners, and over nights. By default, `["meals"]` and `["lodging"]`. Any other list may only have categories that a limit names. |
 | `max_nights` | The longest stay on one bill. A report with a longer one is invalid. By default, 366. |
 
@@ -97,6 +98,27 @@ a `category`, an `amount` and perhaps a `description`. A receipt may also have:
 
 Names and ids ignore case, extra spaces and invisible characters. A merchant's or a city's name also
 ignores accents, spaces and punctuation.
+
+## A meal that's claimed twice
+With `"duplicates": {"clause": "8.1", "approver": "manager"}`, a meal that two employees both claim
+waits as if it were above a threshold:
+
+    [8.1] bob also claims 48.00 for this meal: needs approval by manager
+
+They claim the same meal if their receipts' dates and merchants match, and their lines in the
+`meal_categories`, for the same diners on the same day, come to the same amount above 0.00. Diners
+include guests. Both employees' meal lines wait, and an approval clears only the receipt that it's
+on. So in a pay run, a late copy makes the first employee owe what they were paid for the meal, until
+their receipt is approved or the copy is withdrawn. In `--json` and the library, the finding's kind is
+`duplicate`, with a `clause`, `approver`, `amount` and `also_claimed_by`, the other employee who
+sorts first.
+
+It has these limits:
+- Two people who each paid exactly half will need the approval too.
+- Copies that name different diners aren't caught. A receipt that names none is for its payer alone.
+- An employee's receipts for one meal are added up first, so that splitting a copy gains nothing. So
+  48.00 matches 24.00 and 24.00, but **a copy isn't caught if just one of the two also has another
+  meal receipt** with the same date, merchant and diners. NOTES.md says why.
 
 ## The library
 Add it to your project with `stet add DIR finance/expenses`, where DIR is this folder.
@@ -157,9 +179,11 @@ These are proved of what `judge` returns, for every policy and any reports:
   to that daily limit. Unlisted spending isn't counted.
 - **Nothing is refused without cause.** A share is only cut if it's forbidden, or if it and that
   person's other shares that a limit can stop together pass that limit.
-- **Bans and thresholds hold.** A forbidden line is refused in full. None of a line is allowed while
-  its purchase, joined across all the reports, is above a threshold whose evidence its receipt
-  lacks. Otherwise none of it is pending. Lines are only joined if they share a payer or a diner.
+- **Bans, thresholds and `duplicates` hold.** A forbidden line is refused in full. None of a line is
+  allowed while its purchase, joined across all the reports, is above a threshold whose evidence its
+  receipt lacks. Lines are only joined if they share a payer or a diner. With `duplicates`, none of a
+  meal line is allowed while its receipt lacks that approval, and another employee's total for the
+  meal equals its payer's. Otherwise none of a line is pending.
 - **The verdict fits.** It's forbidden if the category is, or else over the limit if any is refused,
   or else awaiting evidence if some is missing, or else allowed (src/judging.stet).
 
@@ -181,7 +205,7 @@ So these are only tested:
 - Which spellings are the same name, merchant or city.
 - That renaming merchants changes no total allowed, refused or pending.
 - That the evidence in `cleared_by` clears its line, and has no needless approval for an odd cent.
-- The clauses and findings that are shown.
+- The clauses and findings that are shown, including whom a duplicate names, and its amount.
 - That the order in which lines use a limit is the one in NOTES.md.
 - That the books have one account for each employee, with just the latest of each of their receipts.
 - Which runs are refused and which receipts are listed, that a preview agrees with its run, and the
@@ -190,13 +214,13 @@ So these are only tested:
 
 That a receipt's lines add up to its total is checked at run time, as it's read or built.
 
-The tests generate reports and policies, with amounts on and beside each limit and threshold. They
-compare `judge` with a plain model, split the lines, rename the merchants, respell the cities, and
-hand in the evidence that's asked for. They also divide the receipts among runs, replace and withdraw
-them, change the policy, and compare each run with a plain check. A script runs 40,000 receipts, which
-the program judges in about a second. Another keeps books of 100,000, where a run takes about 4 s, or
-12 s and 1 GB if they have several lines and many findings. A third runs the examples above from a new
-project. Time can grow with the square of the number of hotel bills that one person has from one hotel
-on one day, if their lines differ in diners or nights: 2,000 take about 4 s to judge, and a pay run
-judges the books twice.
+The tests generate reports and policies, with amounts on and beside each limit and threshold, and
+receipts that several employees hand in. They compare `judge` with a plain model, split the lines,
+rename the merchants, respell the cities, and hand in the evidence that's asked for. They also divide
+the receipts among runs, replace and withdraw them, change the policy, and compare each run with a
+plain check. A script runs 40,000 receipts, which the program judges in about a second. Another keeps
+books of 100,000, where a run takes about 4 s, or 12 s and 1 GB if they have several lines and many
+findings. A third runs the examples above from a new project. Time can grow with the square of the
+number of hotel bills that one person has from one hotel on one day, if their lines differ in diners
+or nights: 2,000 take about 4 s to judge, and a pay run judges the books twice.
 NOTES.md has what was decided where the specification is silent.
