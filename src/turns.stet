@@ -196,6 +196,11 @@ pub fn turns_for(policy: Policy, reports: [Report]) -> List<Turn> {
     tab_total(policy.rules, turns, tab) == tab_total(policy.rules, listed, tab)
   }
 
+  // Without this step, the last claim is only proved by a long search.
+  prove every rank: Rank {
+    lacks_evidence(policy.rules, turns, rank) == lacks_evidence(policy.rules, listed, rank)
+  }
+
   turns
 }
 
