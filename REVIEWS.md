@@ -1,0 +1,65 @@
+# Reviews
+
+## 2027-01-06, at fa2505e (after `duplicates`)
+**No bug found.** But some gaps can get a bill paid twice without a word, and the first goes against
+the ticket.
+
+### For the owner to decide, worst first
+Each was seen with examples/policy.json and the ticket's `duplicates`. Unless it says otherwise, a
+receipt is for meals at Cafe in Leeds on 2026-11-02, with the evidence "receipt".
+
+1. **One more receipt frees both copies of a meal.** Ann and Bob each hand in 48.00, with the
+   attendees ann and bob, and both are held. In the next run Bob adds a receipt of 0.01 for the same
+   diners. Ann is paid 48.00 and Bob 48.01, with no finding. It takes no cheating: a coffee of 4.00
+   does it too. And if Ann hands in a bill of 30.00 once and Bob twice, all 90.00 is allowed. The
+   ticket would hold every one of those copies. This is the open question in NOTES.md. Should the
+   rule on splitting give way?
+2. **An old report undoes a correction.** Ann is paid 48.00 for receipt A. She corrects its date as
+   NOTES.md says, by withdrawing A and handing it in as A2 on 2026-11-03. A third run is given her
+   first report again, and pays her another 48.00. That follows from "the latest receipt wins", but
+   rule 9 says that no cent is paid twice "even if reports are handed in again". Should a withdrawn
+   receipt come back without a warning?
+3. **An employee's own copy isn't held.** Ann hands in the 48.00 for ann and bob as A, and in the
+   next run as A2. She's paid 48.00 both times. Should `duplicates` cover that?
+4. **Copies that differ a little aren't held,** as the ticket asks. Ann's 48.00 and Bob's 48.00 with
+   a tip of 2.00 are allowed 98.00. With no attendees, two copies are allowed 96.00. A room of 700.00
+   for ten nights that both hand in is allowed twice, since it isn't a meal.
+5. **The books can miss a recorded run if they're linked or replaced.** README.md warns of neither.
+   Should such a run be refused?
+   - After `ln b.json h.json`, `--pay w2` with examples/ann.json on each name pays Ann 120.00 both
+     times. The first save parts the two names. A symbolic link is safe.
+   - While a run was printing, I moved a newer copy of the books onto their path, as a tool that
+     syncs folders might. That copy had a run that paid Eve 20.00. The first run exited with 0, and
+     Eve's was gone from the books.
+6. **A new policy can take money back without `--rejudge`,** if it comes with a report. Ann is paid
+   48.00 without `duplicates`. A run that adds both `duplicates` and Bob's copy succeeds, and she owes
+   48.00. The ticket for pay runs only refuses what a policy changes "by itself". Rule 11 lacks
+   those words.
+
+NOTES.md has already decided these. Here is what they cost:
+- An approved meal leaves its diners' whole daily limits for other meals. Ann's half of 48.00 and her
+  lunch of 50.00 at Inn lose 24.00, but lose nothing once the manager approves the 48.00. The sample's
+  approver for `duplicates` is the manager too, so clearing a duplicate now has that effect.
+- Equipment of 280.00 has 80.00 refused and the rest held. If Ann and Bob each pay half, it's all
+  allowed. On a hotel bill with the it desk's approval, two dates get 400.00 past the limit of 200.00.
+- A stay of 1,400.00 needs the director. As a deposit and a balance on different days, it doesn't.
+- A meal of 0.01 in London raises a day in Leeds from 50.00 to 75.00.
+- "wine" is paid with the director's approval, though "alcohol" is forbidden.
+- Two different guests who are both called "client" share a limit, which cost Bob 30.00.
+- An employee who left in 2020 is still allowed a room and equipment in 2026.
+
+### What I tried
+- About 19,500 generated policies and sets of reports, with copied receipts, hotel bills, dated limits
+  and odd cents, through the built program. Duplicate findings matched a separate model of README.md's
+  rule. Each `cleared_by` cleared its line, and renaming merchants changed no total. Splitting every
+  line and shuffling the pieces over three runs settled as one check does, and a repeat paid nothing.
+- Merchants in several scripts, ids that differ in punctuation, and 200,000 odd Unicode names saved
+  in the books and read back. The largest amounts, exponents, the years 1 and 9999, repeated JSON
+  keys, two reports in one file, and the output piped back in.
+- Books that were empty, cut short, another kind of file or behind a link. Closed and full output, a
+  kill during a save, and 20 runs at once, on both old and new books.
+- Books of 100,000 receipts, all duplicates, were rejudged in 6.4 s. A conference with 8,000 hotel
+  bills took 2.3 s. A receipt of 50,000 lines, 300 meals of 1,000 diners, and 1,000 stays of a year
+  took about 1 s each.
+
+I reached the library only through the command, and didn't try a failing disk.
