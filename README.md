@@ -154,48 +154,53 @@ pub fn pay_week(saved: Str, name: RunName, policy: Policy, reports: [Report]) ->
 ```
 
 ## What's proved, and what's tested
-These are proved of what `judge` returns, for every policy and any reports:
+These are proved of what `judge` returns, for every policy and any reports. A *share* is one diner's
+or one night's part of a line. What's *covered* is allowed, or pending until its evidence comes.
 
 - **Everything adds up.** Every receipt and line comes back, and its allowed, refused and pending
   parts add up to its total. A receipt's parts are the sums of its lines', and a report's of its
   receipts' (expenses.stet).
-- **Splitting gains nothing.** If two sets of reports ask for the same amounts on the same facts,
-  they're allowed the same, however those amounts are cut into lines, receipts and reports. A line's
-  facts are its payer, its receipt's date, merchant, city and evidence, its category, and its diners
-  or nights (src/splitting.stet).
-- **A meal counts against each diner, whoever paid.** A line has one share for each diner or night,
-  within a cent of an even one, and no others. Each share is covered up to the room that the same
-  person's earlier shares have left under their limits, in any report. A share takes no room under
-  a limit that can't stop it, and what a limit for a purchase refuses takes none of the day
-  (src/entitlement.stet has the exact amount).
+- **Splitting gains nothing.** The same amount is allowed however a line is cut into lines, receipts
+  and reports. The pieces must keep its payer, date, merchant, city, evidence, category, and diners
+  or nights. Pieces that differ in those, as when two employees each pay half, can be allowed more
+  (src/splitting.stet).
+- **A meal counts against each diner, whoever paid.** A line is divided evenly, to within a cent,
+  among its diners or nights. Each share is covered up to what that person has left of their limits,
+  across all the reports. A line uses none of a limit if it has that limit's approval, or its own
+  city has no such limit. So an approved dinner leaves the whole daily limit for other meals. What a
+  limit for a purchase refuses uses none of the daily limit (src/entitlement.stet).
 - **No limit is passed without its approval.** On lines that have a limit and lack its approval,
   what's covered for one person never comes to more than their limit for a day or a purchase. That's
   the closest limit that the policy has on that day, for their grade on that day, or zero a day if no
   limit of either kind applies. A day in several cities has the highest of their daily limits. A
   purchase in two cities is only proved to stay within the higher of theirs. On a hotel bill, each
-  date has its own limit for a purchase (src/guarantees.stet, as are the next three).
-- **A day is filled in any order.** Unless the category is forbidden, the lines that one person's
-  daily limit can stop are together covered for all that gets past their limits for a purchase, up
-  to that daily limit. Unlisted spending isn't counted.
-- **Nothing is refused without cause.** A share is only cut if it's forbidden, or if it and that
-  person's other shares that a limit can stop together pass that limit.
-- **Bans, thresholds and `duplicates` hold.** A forbidden line is refused in full. None of a line is
-  allowed while its purchase, joined across all the reports, is above a threshold whose evidence its
-  receipt lacks. Lines are only joined if they share a payer or a diner. With `duplicates`, none of a
-  meal line is allowed while its receipt lacks that approval, and another employee's total for the
-  meal equals its payer's. Otherwise none of a line is pending.
+  date has its own limit for a purchase (src/guarantees.stet, as are the next four).
+- **None of a daily limit is wasted.** The shares that use one person's daily limit are together
+  covered up to that limit, apart from what a ban or a limit for a purchase refuses.
+- **Nothing is refused without cause.** A share is only cut if it's forbidden, or if that person's
+  shares under one of its limits together pass that limit. Those with its approval aren't counted.
+- **Bans and thresholds hold.** A forbidden line is refused in full. None of a line is allowed while
+  its purchase is above a threshold whose evidence its receipt lacks. A purchase is all the lines,
+  in any report, that one person paid for or shared in, on receipts with one date and merchant.
+- **A meal that's claimed twice waits.** With `duplicates`, if two employees' totals for a meal are
+  equal, none of it is allowed on a receipt of theirs that lacks the approval. Copies aren't held if
+  the totals differ (see the limits above). Nothing is pending except for this or a threshold.
 - **The verdict fits.** It's forbidden if the category is, or else over the limit if any is refused,
   or else awaiting evidence if some is missing, or else allowed (src/judging.stet).
 
 These are proved of `Books.pay` (src/books.stet):
 
 - **A run settles every account.** What it has been paid, less what it owes, is what one call of
-  `judge` allows it, on all the receipts that are now in the books. So the rules above hold across
-  runs too.
-- **No cent is paid twice.** No account loses a payment, and a new payment only brings its total up to
-  what's allowed. The payslips show each employee just what was added, and what they owe.
-- **A policy can't slip a change in.** A run succeeds only if its policy takes the receipts that were
-  in the books, and, without `rejudge`, allows each just what it was allowed before.
+  `judge` allows it, on all the receipts that are now in the books. So if a later report shows that
+  a payment broke a rule above, it's owed back.
+- **No cent is paid twice for one receipt in the books.** No account loses a payment, and a new
+  payment only brings its total up to what's allowed. The payslips show each employee just what was
+  added, and what they owe. But a bill that an employee hands in again under a new id is another
+  receipt, and can be paid again, even with `duplicates`. And an old report that's handed in again
+  brings back any of its receipts that were since corrected or withdrawn.
+- **A policy can't slip a change in by itself.** A run first judges the books without its reports. It
+  succeeds only if the policy accepts those receipts, and, without `rejudge`, allows each just what it
+  was allowed before. Together with the run's reports, a new policy can still change them.
 - **A run that fails changes nothing** in the Books.
 
 The proofs are about calls that return, and start from a policy and reports that have been read.
@@ -208,8 +213,8 @@ So these are only tested:
 - The clauses and findings that are shown, including whom a duplicate names, and its amount.
 - That the order in which lines use a limit is the one in NOTES.md.
 - That the books have one account for each employee, with just the latest of each of their receipts.
-- Which runs are refused and which receipts are listed, that a preview agrees with its run, and the
-  list of payments under a run's name.
+- Which runs are refused, which receipts a payslip lists and what it shows for them, that a preview
+  agrees with its run, and the list of payments under a run's name.
 - All that concerns the file: that it reads back, damage, runs at once, crashes and failing disks.
 
 That a receipt's lines add up to its total is checked at run time, as it's read or built.
