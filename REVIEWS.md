@@ -63,3 +63,13 @@ NOTES.md has already decided these. Here is what they cost:
   took about 1 s each.
 
 I reached the library only through the command, and didn't try a failing disk.
+
+## 2027-01-06, at 23e5410 (a second look)
+**No bug found.**
+
+### What I tried
+- A failing disk: 96 runs under strace, with eight kinds of error at each sync of a save, once or
+  from then on, on old and new books. The exit code and the message always agreed with the books.
+- Books that were a pipe, a folder, in a missing folder, under a name of 250 letters, or JSON without
+  `runs` or `accounts`. Private books stayed private. Output appended to the books, all three standard
+  streams closed, repeated options, and a run's name that was missing or wasn't UTF-8.
