@@ -65,7 +65,36 @@ NOTES.md has already decided these. Here is what they cost:
 I reached the library only through the command, and didn't try a failing disk.
 
 ## 2027-01-06, at 23e5410 (a second look)
-**No bug found.**
+**No bug found.** These gaps are new. Each follows from README.md or NOTES.md, but could hurt a user.
+
+### For the owner to decide, worst first
+Each was seen with examples/policy.json, and receipts as in the review above.
+
+1. **The alphabet decides what a purchase in two cities is allowed.** Add a limit of 400.00 a
+   purchase for equipment in London. Ann buys 200.00 there and 200.00 in Leeds, from one merchant on
+   one day, with the it desk's approval. She's allowed 400.00. With York for Leeds she's allowed
+   200.00, though both have the same limit. Should a purchase get the higher limit, as a day does?
+2. **"Nothing clears it" can be untrue.** Ann has two meals with the guest kim: 60.00 at Alpha with no
+   evidence, and 20.00 at Zeta. The first is 10.00 over 3.5, and "nothing clears it". Yet with its
+   receipt it's allowed in full, and the 10.00 moves to the second. SPEC.md promises the receipt that
+   would clear a line, but README.md makes an exception for a limit with no approver.
+3. **A slip in a name loosens the policy without a word.** With a ban on "taxis", a taxi of 30.00 is
+   allowed. With a limit of 20.00 for the grade "staf", Ann is allowed meals of 50.00. And when her
+   meal of 60.00 names the guest "Bob.", Bob is still allowed another 50.00 that day.
+4. **Damage to an id in the books isn't noticed.** Ann is paid 20.00 for A1. I changed one bit of the
+   books, so that it read A3. They opened, and the same report paid her 20.00 again.
+5. **A new employee who was listed as a guest stops everyone's runs.** Ann is paid 70.00 for a meal
+   of 80.00 with the guest kim. Then kim is added to the policy, from 2026-11-01. The run is refused,
+   even with `--rejudge` and the corrected receipt, and the old policy refuses that receipt too. The
+   way out is to withdraw it under the old policy, so that Ann owes 70.00, and hand it in under the
+   new one. Neither the message nor README.md says so.
+6. **A blank id replaces another receipt.** Ann is paid 20.00 for a receipt with the id "". In the
+   next run, a coffee of 5.00 with that id, date and merchant makes her owe 15.00.
+7. **A date far in the future is paid at once,** such as 2062-11-02 for 2026-11-02.
+8. **A hotel's extras aren't spread over the stay.** Five nights' breakfasts, as one line of 100.00
+   with no date, have 50.00 refused.
+9. **In the sample policy, a guest in London gets 75.00,** and not the guests' 30.00, since a city
+   counts for more than a grade.
 
 ### What I tried
 - A failing disk: 96 runs under strace, with eight kinds of error at each sync of a save, once or
@@ -73,3 +102,10 @@ I reached the library only through the command, and didn't try a failing disk.
 - Books that were a pipe, a folder, in a missing folder, under a name of 250 letters, or JSON without
   `runs` or `accounts`. Private books stayed private. Output appended to the books, all three standard
   streams closed, repeated options, and a run's name that was missing or wasn't UTF-8.
+- An id with a line separator, a direction mark and a terminal escape, and the year 0, printed, saved
+  and read back.
+- A policy of 100,000 employees and 100,000 dated limits judged 20,000 receipts in 0.5 s. 50,000
+  taxis, each over its limit for a purchase, took 0.9 s.
+
+I ran out of time before calling the library directly, so neither review has done that. The only disk
+faults that I tried were in syncs, and not in writes or renames.
