@@ -1,4 +1,5 @@
 import ./policy { Evidence }
+import ./report { Line }
 import ./samples { ann_json, bill, bob_json, item, on, paid_by, people, policy_json, sample_policy }
 
 const manager = Evidence.approval(Name("manager"))
@@ -89,9 +90,49 @@ test "a receipt is corrected or withdrawn by its id, which can't be reused" {
 
   expect books == before
 
-  withdrawn = Receipt { ..bought("X", "meals", 0), lines: [] }
-  expect books.record(anns([withdrawn])) == ["ann: pay 0.00, owes 40.00 [X 30.00>0.00]"]
+  expect books.record(anns([withdrawal("X")])) == ["ann: pay 0.00, owes 40.00 [X 30.00>0.00]"]
   expect books.record(anns([reused])) fails InvalidReport { problem: :reused_id(_, _), .. }
+}
+
+fn withdrawal(id: Str) -> Receipt { Receipt { ..bought(id, "meals", 0), lines: [] } }
+
+// Ann was paid for A, and then withdrew it for A2. These books keep no replaced versions.
+const withdrawn_books: [u8] = embed "golden/withdrawn.json"
+
+test "an old report doesn't bring back a receipt that was withdrawn" {
+  first = anns([bought("A", "meals", 48)])
+  second = anns([withdrawal("A"), bought("A2", "meals", 48, "2026-11-03")])
+  var books = Books()
+  expect books.record(first) == ["ann: pay 48.00, owes 0.00 [A 0.00>48.00]"]
+  expect books.record(second) == ["ann: pay 0.00, owes 0.00 [A 48.00>0.00, A2 0.00>48.00]"]
+
+  books = Books.from_json(each(books.to_json().into_bytes(), copy withdrawn_books))
+  before = copy books
+  stale = each(first, anns([bought("A", "meals", 20)]))
+  rejudge = each(false, true)
+  expect books.preview(sample_policy(), stale, rejudge) fails InvalidReport { receipt: "A", .. }
+  expect books.pay("3", sample_policy(), stale, rejudge) fails InvalidReport { receipt: "A", .. }
+  expect books == before
+  expect books.record(second) == ["ann: pay 0.00, owes 0.00 [A 0.00>0.00, A2 48.00>48.00]"]
+}
+
+test "an old report doesn't take back evidence, unless a description is changed" {
+  shown = bought("B", "meals", 48)
+  bare = Receipt { ..shown, evidence: [] }
+  var books = Books()
+  expect books.record(anns([bare])) == ["ann: pay 0.00, owes 0.00 [B 0.00>0.00]"]
+  expect books.record(anns([bare])) == ["ann: pay 0.00, owes 0.00 [B 0.00>0.00]"]
+  expect books.record(anns([shown])) == ["ann: pay 48.00, owes 0.00 [B 0.00>48.00]"]
+
+  books = Books.from_json(books.to_json())
+  reordered = Report.from_json(
+    `{"receipts": [{"lines": [{"amount": 48, "category": "meals"}], "total": 48.0,`
+      + `"city": "Leeds", "merchant": "Cafe", "date": "2026-11-02", "id": "B"}], "employee": "ann"}`
+  )
+  expect books.record(each(anns([bare]), [reordered])) fails InvalidReport { receipt: "B", .. }
+  expect books.record(anns([shown])) == ["ann: pay 0.00, owes 0.00 [B 48.00>48.00]"]
+  lunch = Receipt { ..bare, lines: [Line { ..bare.lines[0], description: "Lunch" }] }
+  expect books.record(anns([lunch])) == ["ann: pay 0.00, owes 48.00 [B 48.00>0.00]"]
 }
 
 test "receipts are listed by date and id, and a like piece leaves an older one alone" {
