@@ -8,6 +8,7 @@ import ./names { Name }
 import ./policy { Policy }
 import ./report { Receipt, Report }
 import ./samples { sample_policy }
+import ./validation { InvalidReport }
 
 type Version = as_drawn | bare | approved | shortened | withdrawn
 
@@ -74,7 +75,20 @@ fn slips_of(payslips: [Payslip]) -> List<Slip> {
 }
 
 // What a clerk would keep, by the words of README.md.
-data Clerk { latest: Pile = Map(), last_check: Check = Map(), paid: Map<Name, Amount> = Map() }
+data Clerk {
+  latest: Pile = Map(),
+  seen: List<(Name, Receipt)> = [],
+  last_check: Check = Map(),
+  paid: Map<Name, Amount> = Map(),
+}
+
+fn Clerk.turns_away(self, key: (Name, Text), receipt: Receipt) -> Bool {
+  latest = @latest.get(key) else return false
+  if receipt.lines.is_empty() or unpadded(receipt) == unpadded(latest) { return false }
+  latest.lines.is_empty() or @seen.has((key.0, unpadded(receipt)))
+}
+
+fn unpadded(receipt: Receipt) -> Receipt { Receipt { ..receipt, id: receipt.id.trim() } }
 
 fn Clerk.objects_to(self, policy: Policy) -> Bool {
   plain_check(policy, @latest)
@@ -82,7 +96,11 @@ fn Clerk.objects_to(self, policy: Policy) -> Bool {
 }
 
 fn Clerk.run(edit self, policy: Policy, handed_in: Pile) -> List<Slip> {
-  for key, receipt in handed_in { @latest[key] = receipt }
+  for key, receipt in handed_in {
+    @latest[key] = receipt
+    @seen.push((key.0, unpadded(receipt)))
+  }
+
   check = plain_check(policy, @latest)
 
   // The totals come from a check in another order, since they mustn't depend on it.
@@ -120,9 +138,16 @@ test "every run pays what one check of the latest receipts leaves due" (
   var books = Books(), clerk = Clerk {}
   for at, week in weeks {
     policy = policies[if week.has_sample_policy { 1 } else { 0 }]
-    pile = week.pile(drawn)
-    reports = reports_in(pile)
     rejudge = clerk.objects_to(policy)
+    var pile = week.pile(drawn)
+    for key, receipt in pile {
+      if not clerk.turns_away(key, receipt) { continue }
+      stale = Report { employee: key.0, receipts: [receipt] }
+      expect books.pay("{at}", policy, [stale], rejudge) fails InvalidReport { .. }
+    }
+
+    pile.retain((key, receipt) => not clerk.turns_away(key, receipt))
+    reports = reports_in(pile)
     if rejudge {
       expect books.pay("{at}", policy, reports) fails RefusedRun.changed_by_policy(_, _, _, _)
     }
@@ -132,5 +157,36 @@ test "every run pays what one check of the latest receipts leaves due" (
     expect slips_of(books.pay("{at}", policy, reports, rejudge)) == expected
     expect Books.from_json(books.to_json()) == books
     expect books.preview(policy, reports).all(slip => slip.pay == 0)
+  }
+}
+
+// What's being claimed, which leaves out withdrawn receipts.
+fn claims_in(books: Books) -> List<Receipt> {
+  books.reports()
+    .flat_map(report => report.receipts)
+    .filter(receipt => not receipt.lines.is_empty())
+    .map(receipt => unpadded(receipt))
+}
+
+test "no report that was recorded before pays anyone or changes a claim" (
+  scene: Scene,
+  weeks: Weeks,
+) {
+  (rules, drawn) = scene.under(each(Setting.all))
+  policy = Policy(rules)
+  var books = Books(), recorded = List<Report>()
+  for report in weeks.flat_map(week => reports_in(week.pile(drawn))) {
+    _ = books.pay("{recorded.size}", policy, [report]) catch InvalidReport(_) { continue }
+    recorded.push(report)
+  }
+
+  saved = Books.from_json(books.to_json())
+  for report in recorded {
+    var later = copy saved
+    payslips = later.pay("again", policy, [report], rejudge: true) catch InvalidReport(_) {
+      continue
+    }
+
+    expect payslips.all(slip => slip.pay == 0) and claims_in(later) == claims_in(books)
   }
 }
