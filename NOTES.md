@@ -22,7 +22,8 @@
 8. However receipts are divided among runs, and in whatever order, what an employee has been paid,
    less what they owe, is what one check of everyone's latest receipts allows them. So if a later
    run finds that a payment went against rules 2 to 5, it's owed back.
-9. No cent is paid twice, even if reports are handed in again or two runs start at once.
+9. No cent is paid twice, even if reports are handed in again or two runs start at once. An old
+   report undoes no correction.
 10. A preview, or any exit but 0, leaves the books as they were, unless a failed save can't be
     undone (see below). A crash leaves them whole.
 11. A policy never changes what a receipt in the books is allowed without `--rejudge`, and one that
@@ -48,8 +49,9 @@
   or run, and in a later run it replaces the first. Ids match as employees' names do. If two
   diners both hand in the bill, both are paid, as far as their limits go. With `duplicates`, each
   first needs its approval for the meal lines.
-- **Can a withdrawn id be used again?** Only with its old date and merchant, since the empty receipt
-  stays in the books. So to correct a date, withdraw the receipt and hand it in under a new id.
+- **When are two versions of a receipt the same?** When every field reads the same, apart from how
+  the id is spelled. So the layout of the JSON doesn't count, nor does a default that's written out,
+  or the case of a name. The order of a list does, and so does a merchant's spelling.
 - **Which piece of a purchase bears its excess, if they differ only in their amounts?** The newest in
   the books. A receipt that's replaced keeps its place. No employee's pay depends
   on this, but which receipts a run lists does.

@@ -42,7 +42,15 @@ objects with `employee`, `pay`, `owes` and `receipts`, and each receipt also has
 
 **To add evidence or correct an amount,** hand the whole receipt in again, with the same id, date and
 merchant. It replaces the old one. With no lines and a total of 0.00, it withdraws it. With another
-date or merchant the report is invalid, since the id was probably reused.
+date or merchant the report is invalid, since the id was probably reused. So to correct one of those,
+withdraw the receipt and hand it in under a new id.
+
+**An old report can't undo that.** A report is invalid if it gives lines to an id that's in the books
+with none, or repeats, field for field, a version of a receipt that has since been replaced. Use a
+new id for a new claim or, to go back to a replaced version on purpose, change a description. The
+current version, or a withdrawal, can always be handed in again. Versions that were replaced before
+the books began to keep them, in January 2027, aren't known, so an old report can still bring one of
+those back.
 
 **To change the policy,** give a new rate or a promotion its dates, so that older receipts stay as
 they were. Thresholds, bans and `duplicates` have no dates, so a change to one applies to everything
@@ -196,8 +204,7 @@ These are proved of `Books.pay` (src/books.stet):
 - **No cent is paid twice for one receipt in the books.** No account loses a payment, and a new
   payment only brings its total up to what's allowed. The payslips show each employee just what was
   added, and what they owe. But a bill that an employee hands in again under a new id is another
-  receipt, and can be paid again, even with `duplicates`. And an old report that's handed in again
-  brings back any of its receipts that were since corrected or withdrawn.
+  receipt, and can be paid again, even with `duplicates`.
 - **A policy can't slip a change in by itself.** A run first judges the books without its reports. It
   succeeds only if the policy accepts those receipts, and, without `rejudge`, allows each just what it
   was allowed before. Together with the run's reports, a new policy can still change them.

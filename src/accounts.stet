@@ -3,15 +3,16 @@ import format { Flat }
 import json { Json }
 import ../expenses { ReceiptVerdict, ReportVerdict }
 import ./money { Money }
-import ./names { Name, name_key }
+import ./names { Name, merchant_key, name_key }
 import ./report { Receipt, Report }
+import ./validation { Problem }
 
 // The receipts are in the order that they first came. Among pieces of a purchase that differ only
 // in their amounts, that leaves an excess on the newest.
 pub data Account { employee: Name, paid: Money, owes: Money, receipts: List<Entry> }
 
-// `allowed` is what the last recorded run allowed.
-pub data Entry { allowed: Money, receipt: Receipt }
+// `allowed` is what the last recorded run allowed. `replaced` has the receipt's earlier versions.
+pub data Entry { allowed: Money, receipt: Receipt, replaced: List<Receipt> = [] }
 
 // What a run means for one employee.
 pub data Payslip { employee: Name, pay: Money, owes: Money, receipts: List<ListedReceipt> }
@@ -25,6 +26,26 @@ pub Payslip is Json
 pub type ReceiptKey = (Name, Text)
 
 pub fn receipt_key(employee: Name, id: Str) -> ReceiptKey { (employee, name_key(id)) }
+
+// Takes a receipt that has this entry's id as its latest version.
+pub fn Entry.replace(edit self, given: Receipt) fails Problem {
+  kept = @receipt
+  if not given.is_withdrawal() {
+    if kept.is_withdrawal() { fail Problem.withdrawn_id }
+    if @replaced.any(version => is_same_version(version, given)) { fail Problem.replaced_version }
+  }
+
+  // If an id was reused, replacing its receipt would take back what was rightly paid for another.
+  if kept.date != given.date or merchant_key(kept.merchant) != merchant_key(given.merchant) {
+    fail Problem.reused_id(kept.date, kept.merchant)
+  }
+
+  if not is_same_version(kept, given) { @replaced.push(kept) }
+  @receipt = given
+}
+
+// Their ids are known to match, and it doesn't matter how those are spelled.
+fn is_same_version(a: Receipt, b: Receipt) -> Bool { Receipt { ..a, id: b.id } == b }
 
 pub fn Account.report(self) -> Report {
   Report { employee: @employee, receipts: @receipts.map(entry => entry.receipt) }

@@ -3,9 +3,9 @@ import json { Json }
 import ../expenses { ReportVerdict, judge }
 import ./accounts { Account, Entry, Payslip, ReceiptKey, receipt_key }
 import ./money { Amount, Money }
-import ./names { Name, merchant_key, name_key }
+import ./names { Name, name_key }
 import ./policy { Policy }
-import ./report { Receipt, Report }
+import ./report { Report }
 import ./validation { InvalidReport, Problem, validate }
 
 pub type RunName = Text where not name_key(it).is_empty(), "can't be blank"
@@ -259,11 +259,9 @@ fn hand_in(edit accounts: List<Account>, reports: [Report]) -> Set<ReceiptKey> {
     for receipt in report.receipts {
       key = receipt_key(report.employee, receipt.id)
       if entry_at.get(key) is some(at) {
-        if mismatch(entries[at].receipt, receipt) is some(problem) {
+        entries[at].replace(receipt) catch problem {
           fail InvalidReport { report: report_at, receipt: receipt.id, problem }
         }
-
-        entries[at].receipt = receipt
       } else {
         entries.push(Entry { allowed: 0, receipt })
       }
@@ -273,10 +271,4 @@ fn hand_in(edit accounts: List<Account>, reports: [Report]) -> Set<ReceiptKey> {
   }
 
   handed_in
-}
-
-// If an id was reused, replacing its receipt would take back what was rightly paid for another.
-fn mismatch(kept: Receipt, given: Receipt) -> Problem? {
-  is_same = kept.date == given.date and merchant_key(kept.merchant) == merchant_key(given.merchant)
-  if is_same { none } else { :reused_id(kept.date, kept.merchant) }
 }

@@ -1,5 +1,5 @@
 import ./policy { Evidence }
-import ./report { Line }
+import ./report { Line, Receipt }
 import ./samples { ann_json, bill, bob_json, item, on, paid_by, people, policy_json, sample_policy }
 
 const manager = Evidence.approval(Name("manager"))
@@ -91,7 +91,11 @@ test "a receipt is corrected or withdrawn by its id, which can't be reused" {
   expect books == before
 
   expect books.record(anns([withdrawal("X")])) == ["ann: pay 0.00, owes 40.00 [X 30.00>0.00]"]
-  expect books.record(anns([reused])) fails InvalidReport { problem: :reused_id(_, _), .. }
+  expect books.record(anns([reused])) fails InvalidReport { problem: :withdrawn_id, .. }
+  expect books.record(anns([Receipt { ..reused, total: 0, lines: [] }])) fails InvalidReport {
+    problem: :reused_id(_, _),
+    ..,
+  }
 }
 
 fn withdrawal(id: Str) -> Receipt { Receipt { ..bought(id, "meals", 0), lines: [] } }
@@ -133,6 +137,22 @@ test "an old report doesn't take back evidence, unless a description is changed"
   expect books.record(anns([shown])) == ["ann: pay 0.00, owes 0.00 [B 48.00>48.00]"]
   lunch = Receipt { ..bare, lines: [Line { ..bare.lines[0], description: "Lunch" }] }
   expect books.record(anns([lunch])) == ["ann: pay 0.00, owes 48.00 [B 48.00>0.00]"]
+}
+
+test "how an id is spelled makes no new version, and any withdrawal can be repeated" {
+  var books = Books()
+  for (id, amount) in [("X", 40), ("x", 40), ("X", 40), ("X", 30)] {
+    _ = books.record(anns([bought(id, "meals", Amount.units(amount * 100))]))
+  }
+
+  expect books.record(anns([bought(" x", "meals", 40)])) fails InvalidReport {
+    problem: :replaced_version,
+    ..,
+  }
+
+  _ = books.record(anns([withdrawal("X")]))
+  _ = books.record(anns([Receipt { ..withdrawal("X"), evidence: [] }]))
+  expect books.record(anns([withdrawal("X")])) == ["ann: pay 0.00, owes 40.00 [X 0.00>0.00]"]
 }
 
 test "receipts are listed by date and id, and a like piece leaves an older one alone" {

@@ -349,3 +349,28 @@ test "adding duplicates to the policy needs --rejudge if both copies were paid" 
       == ["ann: pay 0.00, owes 48.00", "bob: pay 0.00, owes 48.00"]
   })
 }
+
+test "an old report is refused, with what to do if it's meant" with scenarios {
+  options = each("", "--pay three", "--pay three --rejudge")
+  (lines, total, advice) = each(
+    ("", "0", "it was withdrawn, so this may be an old report. If it's a new claim, use a new id"),
+    (
+      `{"category": "meals", "amount": 40.00}`,
+      "40",
+      "this version has been replaced, so this may be an old report. If it's a new claim, use a "
+        + "new id. To go back to this version on purpose, change a description",
+    ),
+  )
+  first = dinner_json.replace("PAYER", "ann")
+  second = first.replace(`{"category": "meals", "amount": 48.00}`, lines).replace("48", total)
+  with_examples(() => {
+    write_file("first", first)
+    write_file("second", second)
+    _ = headings(run_command("--books books --new --pay one policy first"))
+    _ = headings(run_command("--books books --pay two policy second"))
+    before = read_file("books")
+    expect run_command("--books books {options} policy first")
+      == refusal(1, "first: receipt 1: {advice}")
+    expect read_file("books") == before
+  })
+}

@@ -46,6 +46,8 @@ pub fn Report.from_json(source: [u8]) -> Report fails json.Error {
   json.decode_strict<Report>(source)
 }
 
+pub fn Receipt.is_withdrawal(self) -> Bool { @lines.is_empty() }
+
 pub fn Line.names_diners(self) -> Bool { not @attendees.is_empty() or not @guests.is_empty() }
 
 fn is_plain(line: Line) -> Bool { line.date is none and not line.names_diners() }

@@ -15,6 +15,8 @@ pub type Problem =
   | stay_too_long(max_nights: Size)
   | repeated_receipt
   | reused_id(date: Date, merchant: Text)
+  | withdrawn_id
+  | replaced_version
   | too_much_money
 
 InvalidReport is Shown {
@@ -30,6 +32,11 @@ internal fn Problem.explain(self, receipt: Text?) -> Text {
       "the stay is longer than the policy's max_nights, which is {max_nights}"
     :repeated_receipt => "this employee has already used that id"
     :reused_id(date, merchant) => "the books have that id for a receipt from {merchant} on {date}"
+    :withdrawn_id =>
+      "it was withdrawn, so this may be an old report. If it's a new claim, use a new id"
+    :replaced_version =>
+      "this version has been replaced, so this may be an old report. If it's a new claim, use a "
+        + "new id. To go back to this version on purpose, change a description"
     :too_much_money => "the receipts add up to more than can be counted"
   }
 
