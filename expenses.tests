@@ -392,3 +392,16 @@ test "a leaver who pays, and is named as a guest too, has one share" {
   expect judge(policy_with_kim(), [paid_by("kim", [dinner])])[0].parts
     == Parts { allowed: 30, refused: 50 }
 }
+
+test "a limit's grade may be in capitals, or one that only a leaver had" {
+  limit = `{"clause": "3.9", "category": "meals", "grade": "GRADE", "amount": 20}`
+  reports = [paid_by("ann", [meal("1", "Cafe", 50)])]
+  line = judge(with_limits(limit.replace("GRADE", "STAFF")), reports)[0].receipts[0].lines[0]
+  expect line.parts == Parts { allowed: 20, refused: 30 } and line.clauses == ["3.9"]
+
+  var rules = copy sample_policy().rules
+  intern = Name("intern")
+  rules.limits.push(Limit { clause: "3.9", category: Name("meals"), grade: intern, amount: 20 })
+  rules.employees.push(Employee { name: Name("joe"), grade: intern, until: on("2020-12-31") })
+  expect judge(Policy(rules), reports)[0].parts == Parts { allowed: 50 }
+}

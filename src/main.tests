@@ -61,6 +61,15 @@ test "a slip in the categories for meals or rooms is refused, by its field and w
   })
 }
 
+test "a limit for a misspelled grade is refused, by its clause and the grade" with scenarios {
+  limit = `{"clause": "3.9", "category": "meals", "grade": "staf", "amount": 20}`
+  with_examples(() => {
+    write_file("slip", policy_json.replace(`"limits": [`, "\"limits\": [{limit},"))
+    expect run_command("slip ann")
+      == refusal(1, "slip: clause 3.9 is for the grade staf, which no employee has")
+  })
+}
+
 test "a description can't forge a line of the statement" {
   forged = Report.from_json(ann_json.replace("Wine", `Wine: allowed\n\u001b[8m`))
   expect statement(judge(sample_policy(), [forged])).contains("Wine: allowed\u{fffd}\u{fffd}[8m")
