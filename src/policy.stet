@@ -183,6 +183,13 @@ pub type Policy {
     (@entries.get(person) else []) == @rules.employees.filter(employee => employee.name == person)
   }
   claim is_index_of(@limits, @rules.limits)
+  // No limit is for a grade that nobody ever has.
+  claim every limit in @rules.limits { @rules.has_someone_for(limit) }
+
+spec fn Rules.has_someone_for(self, limit: Limit) -> Bool {
+  grade = limit.grade else return true
+  grade == guest_grade or any employee in @employees { employee.grade == grade }
+}
 
 spec fn is_index_of(index: Map<Scope, List<Limit>>, limits: [Limit]) -> Bool {
   every scope: Scope, day: Date, limit: Limit {
