@@ -60,8 +60,9 @@
   cut could lose a run that was paid.
 - **May a run that fails have printed its output?** Yes.
 - **When are two runs' names the same?** When they match as employees' names do.
-- **What if a name is misspelled?** An unknown payer or attendee is refused, as is an unknown
-  category in a threshold, `meal_categories` or `room_categories`. Nothing else is checked.
+- **What if a name is misspelled?** An unknown payer or attendee is refused, as is a limit's
+  unknown grade, or an unknown category in a threshold, `meal_categories` or `room_categories`.
+  Nothing else is checked.
   "Zuerich" doesn't get the limit for "Zürich", "wine" isn't the forbidden "alcohol", and "Acme Ltd"
   isn't "Acme". If `meal_categories` leaves out the policy's word for meals, attendees are ignored
   and the payer bears the whole meal.

@@ -92,6 +92,10 @@ day or night. Two entries for the same thing clash only if their dates overlap. 
 limit doesn't exist. Outside theirs, an employee has the grade `guest`, and may be a payer, an
 attendee or a guest.
 
+A policy is invalid if a limit's grade is neither `guest` nor that of any employee, whatever their
+dates. But **a misspelled ban, city or guest isn't caught.** A ban on "taxis" doesn't forbid "taxi",
+a limit for "Londn" doesn't apply in London, and the guest "Bob." has a limit apart from Bob's.
+
 ## A report
 See [examples/ann.json](examples/ann.json). It has the `employee` who paid, and their `receipts`.
 Each has an `id`, `date`, `merchant`, `city` and `total`, and `lines` that add up to it. A line has

@@ -128,8 +128,15 @@ fn drawn_rules(seed: u64) -> Rules {
     needs: maybe(roles, edit rng).map(role => Evidence.approval(role)) else :receipt,
   })
 
+  // These let a limit be for a grade that none of the others has.
+  leavers = ["staff", "executive"].map(grade => Employee {
+    name: Name("former {grade}"),
+    grade: Name(grade),
+    until: march(1).plus_days(-1),
+  })
+
   Rules {
-    employees: Person.all.flat_map(person => drawn_career(person, edit rng)),
+    employees: Person.all.flat_map(person => drawn_career(person, edit rng)) + leavers,
     limits,
     unlisted: Unlisted { clause: "unlisted", approver: maybe(roles, edit rng) },
     forbidden: some_of(categories, 0.1, edit rng)

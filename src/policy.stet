@@ -149,6 +149,7 @@ pub type InvalidPolicy =
   | clashing_limits(Clause, Clause)
   | backward_limit(Clause)
   | room_limit_per_purchase(Clause)
+  | unknown_grade(clause: Clause, grade: Name)
   | unknown_category(Clause)
   | unknown_spread_category(field: Text, category: Name)
 
@@ -160,6 +161,8 @@ InvalidPolicy is Shown {
       :clashing_limits(first, second) => "clauses {first} and {second} limit the same spending"
       :backward_limit(clause) => "clause {clause} has its until before its from"
       :room_limit_per_purchase(clause) => "clause {clause} limits rooms, so it must be per day"
+      :unknown_grade(clause, grade) =>
+        "clause {clause} is for the grade {grade}, which no employee has"
       :unknown_category(clause) => "clause {clause} names a category that has no limit"
       :unknown_spread_category(field, category) => "{field} has {category}, which no limit names"
     }
@@ -247,7 +250,20 @@ pub fn Policy.new(take rules: Rules) -> Policy fails InvalidPolicy {
 
   rules.check_spread("meal_categories", rules.meal_categories, usual_meals)
   rules.check_spread("room_categories", rules.room_categories, usual_rooms)
+  rules.check_grades()
   Policy { rules, entries, limits }
+}
+
+// A limit for a misspelled grade would apply to nobody, and leave a looser one in its place.
+fn Rules.check_grades(self) {
+  claim succeeds == every limit in @limits { @has_someone_for(limit) }
+
+  grades = Set.of(@employees.map(employee => employee.grade))
+  for limit in @limits {
+    if limit.grade is some(grade) and grade != guest_grade and not grades.has(grade) {
+      fail InvalidPolicy.unknown_grade(limit.clause, grade)
+    }
+  }
 }
 
 fn Rules.has_limit_on(self, category: Name) -> Bool {
