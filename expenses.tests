@@ -2,7 +2,7 @@ import ./src/policy { Evidence }
 import ./src/report { Line, Stay }
 import ./src/samples {
   bill, hotel_bill, item, march, on, paid_by, people, policy_json, policy_with_kim, sample_policy,
-  sample_policy_with,
+  sample_policy_with, london_equipment, with_limits,
 }
 import ./src/statement { statement }
 import ./src/validation { InvalidReport }
@@ -15,10 +15,8 @@ fn parts_of(reports: [Report]) -> List<Parts> {
   judge(sample_policy(), reports).map(report => report.parts)
 }
 
-fn lines_of(reports: [Report]) -> List<LineVerdict> {
-  judge(sample_policy(), reports)
-    .flat_map(report => report.receipts)
-    .flat_map(receipt => receipt.lines)
+fn lines_of(reports: [Report], policy: Policy = sample_policy()) -> List<LineVerdict> {
+  judge(policy, reports).flat_map(report => report.receipts).flat_map(receipt => receipt.lines)
 }
 
 fn meal(id: Str, merchant: Str, amount: Money, attendees: Str = "") -> Receipt {
@@ -139,10 +137,6 @@ test "a Turkish city has its limit in capitals too" {
 
 const zurich_limit = `{"clause": "3.9", "category": "meals", "city": "Zürich", "amount": 90}`
 
-fn with_limits(limits: Str) -> Policy {
-  Policy.from_json(policy_json.replace(`"limits": [`, "\"limits\": [{limits},"))
-}
-
 test "a city has its limit without its accent too" {
   dinner = Receipt { ..meal("1", "Bistro", 80), city: Name("Zurich") }
   line = judge(with_limits(zurich_limit), [paid_by("ann", [dinner])])[0].receipts[0].lines[0]
@@ -258,8 +252,8 @@ fn under_either_name(first: Receipt, second: Receipt) -> List<Text> {
 }
 
 // For each line: allowed/refused/pending, its clauses, and what clears it.
-fn summaries(reports: [Report]) -> List<Text> {
-  lines_of(reports).map(line => {
+fn summaries(reports: [Report], policy: Policy = sample_policy()) -> List<Text> {
+  lines_of(reports, policy).map(line => {
     parts = "{line.parts.allowed}/{line.parts.refused}/{line.parts.pending}"
     "{parts} [{line.clauses.join(", ")}] {line.cleared_by}"
   })
@@ -404,4 +398,48 @@ test "a limit's grade may be in capitals, or one that only a leaver had" {
   rules.limits.push(Limit { clause: "3.9", category: Name("meals"), grade: intern, amount: 20 })
   rules.employees.push(Employee { name: Name("joe"), grade: intern, until: on("2020-12-31") })
   expect judge(Policy(rules), reports)[0].parts == Parts { allowed: 50 }
+}
+
+// Equipment from Cafe, with all the evidence that its thresholds ask for.
+fn equipment(amount: Money, city: Str) -> Receipt {
+  evidence: List<Evidence> = [:receipt, :approval(Name("it desk"))]
+  Receipt { ..bill(city, "Cafe", [item("equipment", amount)]), city: Name(city), evidence }
+}
+
+fn anns_lines(take receipts: List<Receipt>, limits: Str = london_equipment) -> List<Text> {
+  summaries([paid_by("ann", receipts)], with_limits(limits))
+}
+
+test "a purchase in two cities has the higher limit, however their names sort" {
+  expect anns_lines([equipment(200, "London"), equipment(200, each("Leeds", "York"))])
+    == ["200.00/0.00/0.00 [6.3] []", "200.00/0.00/0.00 [6.3] []"]
+}
+
+test "a purchase's line cites the higher limit, and keeps its own city's approver" {
+  var york = equipment(200, "York")
+  expect anns_lines([equipment(250, "London"), york])
+    == ["250.00/0.00/0.00 [6.3] []", "150.00/50.00/0.00 [6.3] [approval by manager]"]
+  york.evidence.push(manager)
+  expect anns_lines([equipment(250, "London"), york])[1] == "200.00/0.00/0.00 [6.3] []"
+}
+
+test "a line of nothing, or from another merchant, doesn't raise a purchase's limit" {
+  london = each(equipment(0, "London"), Receipt { ..equipment(200, "London"), merchant: "Inn" })
+  expect anns_lines([london, equipment(300, "York")])[1]
+    == "200.00/100.00/0.00 [6.1] [approval by manager]"
+}
+
+test "on a tie, a purchase's line cites its own city's limit, or else the first city's" {
+  avila = london_equipment.replace("6.3", "6.4").replace("London", "Ávila")
+  receipts: List<Receipt> = [equipment(5, "London"), equipment(5, "Ávila"), equipment(5, "York")]
+  expect anns_lines(receipts, "{london_equipment}, {avila}")
+    == ["5.00/0.00/0.00 [6.3] []", "5.00/0.00/0.00 [6.4] []", "5.00/0.00/0.00 [6.4] []"]
+}
+
+test "spending with no limit for a purchase in its own city gets none, and uses none" {
+  limit =
+    `{"clause": "3.9", "category": "meals", "city": "London", "amount": 10, "per": "purchase"}`
+  elsewhere = Receipt { ..meal("2", "Cafe", 40), city: Name(each("Leeds", "York")) }
+  expect anns_lines([Receipt { ..meal("1", "Cafe", 10), city: Name("London") }, elsewhere], limit)
+    == ["10.00/0.00/0.00 [3.3, 3.9] []", "40.00/0.00/0.00 [3.3] []"]
 }

@@ -1,6 +1,9 @@
 import ./policy { Evidence }
 import ./report { Line, Receipt }
-import ./samples { ann_json, bill, bob_json, item, on, paid_by, people, policy_json, sample_policy }
+import ./samples {
+  ann_json, bill, bob_json, item, on, paid_by, people, policy_json, sample_policy, london_equipment,
+  with_limits,
+}
 
 const manager = Evidence.approval(Name("manager"))
 
@@ -215,6 +218,17 @@ test "a policy that only moves money between receipts has to be accepted too" {
     _,
     _,
   )
+}
+
+// Ann bought 200.00 in London and 200.00 in York, and was paid by York's lower limit.
+const two_cities_books: [u8] = embed "golden/two_cities.json"
+
+test "a purchase in two cities that was paid too little is settled by rejudging" {
+  var books = Books.from_json(two_cities_books)
+  policy = with_limits(london_equipment)
+  expect books.record([], policy) fails RefusedRun.changed_by_policy(_, "Y", _, _)
+  expect summaries(books.pay("two", policy, [], rejudge: true))
+    == ["ann: pay 200.00, owes 0.00 [Y 0.00>200.00]"]
 }
 
 test "a promotion with a date leaves earlier receipts alone" {

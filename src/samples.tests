@@ -18,6 +18,16 @@ pub fn sample_policy_with(fields: Str) -> Policy {
   )
 }
 
+// The sample policy, with more limits.
+pub fn with_limits(limits: Str) -> Policy {
+  Policy.from_json(policy_json.replace(`"limits": [`, "\"limits\": [{limits},"))
+}
+
+pub const london_equipment = """
+  \{"clause": "6.3", "category": "equipment", "city": "London", "amount": 400, "per": "purchase",
+    "approver": "director"}
+  """
+
 // The sample policy, with Kim as staff on March 2 and 3.
 pub fn policy_with_kim() -> Policy {
   kim = `{"name": "kim", "grade": "staff", "from": "2026-03-02", "until": "2026-03-03"}`
