@@ -63,23 +63,21 @@ fn limits_of(rules: Rules, seat: (Name, Date), row: Row) -> List<Limit> {
   Period.all.filter_map(per => closest_first.first_where(limit => limit.per == per))
 }
 
-// The limits of the row's own city, but with the highest daily limit of the seat's day.
+// The limits of the row's own city, but with the highest limit of the seat's day, or its purchase.
 fn travel_limits(rules: Rules, seat: (Name, Date), row: Row, rows: [Row]) -> List<Limit> {
-  visited = rows
-    .filter(
-      other => other.line.amount > 0
-        and other.line.category == row.line.category
-        and other.seats.has(seat)
-    )
-    .sorted_by(other => other.receipt.city)
-    .flat_map(other => limits_of(rules, seat, other))
-    .filter(limit => limit.per is :day and limit.clause != rules.unlisted.clause)
-  highest = visited.map(limit => limit.amount).max()
   limits_of(rules, seat, row).map(own => {
-    if own.per is :purchase or own.clause == rules.unlisted.clause or own.amount == highest {
-      return own
-    }
-
+    visited = rows
+      .filter(
+        other => other.line.amount > 0
+          and other.line.category == row.line.category
+          and other.seats.has(seat)
+          and (own.per is :day or other.receipt.merchant == row.receipt.merchant)
+      )
+      .sorted_by(other => other.receipt.city)
+      .flat_map(other => limits_of(rules, seat, other))
+      .filter(limit => limit.per == own.per and limit.clause != rules.unlisted.clause)
+    highest = visited.map(limit => limit.amount).max()
+    if own.clause == rules.unlisted.clause or own.amount == highest { return own }
     cited = visited.first_where(limit => limit.amount == highest) else return own
     Limit { ..cited, approver: own.approver }
   })

@@ -6,7 +6,7 @@ import ./generated { Scene, Setting }
 import ./model { Outcome, model }
 import ./money { Amount, Parts }
 import ./names { Name }
-import ./policy { Evidence, Policy, Rules }
+import ./policy { Evidence, Period, Policy, Rules }
 import ./report { Line, Receipt, Report }
 import ./samples { bill, item, paid_by, people }
 import ./turns { Position }
@@ -231,4 +231,25 @@ test "renaming merchants changes no total" (scene: Scene) {
   }
 
   expect total_parts(policy, renamed) == total_parts(policy, reports)
+}
+
+fn leeds_as_york(city: Name) -> Name {
+  if city == Name("Leeds") { Name("York") } else { city }
+}
+
+// York sorts after London, and Leeds before it. Each category has limits for just one period here,
+// since otherwise it can matter which line bears a purchase's excess (see NOTES.md).
+test "renaming a city changes no total" (scene: Scene) {
+  var (rules, reports) = scene.under(each(Setting.all))
+  per = each(Period.all)
+  limited = Set.of(rules.limits.filter(limit => limit.per == per).map(limit => limit.category))
+  rules.limits.retain(limit => limit.per == per or not limited.has(limit.category))
+  before = total_parts(Policy(rules), reports)
+
+  for edit limit in rules.limits { limit.city = limit.city.map(city => leeds_as_york(city)) }
+  for edit report in reports {
+    for edit receipt in report.receipts { receipt.city = leeds_as_york(receipt.city) }
+  }
+
+  expect total_parts(Policy(rules), reports) == before
 }
