@@ -100,6 +100,8 @@
   city's approver. Spending that's unlisted, or has no daily limit, in its own city stays so.
 - A line of 0.00 cites that one limit too, or its own city's if the amounts are equal or the person
   has no other.
+- A person has one limit for a purchase in a category in just the same way, going by the cities of
+  that purchase's lines.
 - A category that's forbidden stays forbidden even if it has a limit too.
 - The default `meal_categories` or `room_categories` is valid even if it's written out. In a longer
   list, "meals" or "lodging" needs a limit like any other category.

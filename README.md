@@ -184,9 +184,9 @@ or one night's part of a line. What's *covered* is allowed, or pending until its
 - **No limit is passed without its approval.** On lines that have a limit and lack its approval,
   what's covered for one person never comes to more than their limit for a day or a purchase. That's
   the closest limit that the policy has on that day, for their grade on that day, or zero a day if no
-  limit of either kind applies. A day in several cities has the highest of their daily limits. A
-  purchase in two cities is only proved to stay within the higher of theirs. On a hotel bill, each
-  date has its own limit for a purchase (src/guarantees.stet, as are the next four).
+  limit of either kind applies. A day or a purchase in several cities has the highest of their
+  limits, among those where that person's lines of that category are above 0.00. On a hotel bill,
+  each date has its own limit for a purchase (src/guarantees.stet, as are the next four).
 - **None of a daily limit is wasted.** The shares that use one person's daily limit are together
   covered up to that limit, apart from what a ban or a limit for a purchase refuses.
 - **Nothing is refused without cause.** A share is only cut if it's forbidden, or if that person's

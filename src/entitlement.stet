@@ -65,14 +65,20 @@ pub spec fn spent_in_purchase(rules: Rules, turns: [Turn], seat: Seat, charge: C
 }
 
 // How much of a seat's share gets past the limit for its purchase, and so meets the daily limit.
-pub spec fn within_purchase(rules: Rules, earlier: [Turn], turn: Turn, seat: Seat) -> Int {
+pub spec fn within_purchase(
+  rules: Rules,
+  all: [Turn],
+  earlier: [Turn],
+  turn: Turn,
+  seat: Seat,
+) -> Int {
   claim 0 <= result <= share_of(earlier, turn, seat)
 
   charge = turn.rank.charge
   share = share_of(earlier, turn, seat)
-  limit = limit_at(rules, charge, seat, :purchase) else return share
+  limit = ceiling(rules, all, charge, seat, :purchase) else return share
   if is_lifted(rules, turn.rank, seat, :purchase) { return share }
-  fitting(share, limit.amount.units, spent_in_purchase(rules, earlier, seat, charge))
+  fitting(share, limit.units, spent_in_purchase(rules, earlier, seat, charge))
 }
 
 // Whether the line uses up the seat's daily limit for the category. Unlisted spending doesn't.
@@ -82,65 +88,76 @@ pub spec fn draws_on_day(rules: Rules, rank: Rank, seat: Seat, category: Name) -
     and is_bound(rules, rank, seat, :day)
 }
 
-pub spec fn spent_that_day(rules: Rules, turns: [Turn], seat: Seat, category: Name) -> Int {
+pub spec fn spent_that_day(
+  rules: Rules,
+  all: [Turn],
+  turns: [Turn],
+  seat: Seat,
+  category: Name,
+) -> Int {
   claim result >= 0
 
   last = turns.last() else return 0
   earlier = turns[..turns.size - 1]
   counts = draws_on_day(rules, last.rank, seat, category)
-  spent_that_day(rules, earlier, seat, category)
-    + if counts { within_purchase(rules, earlier, last, seat) } else { 0 }
+  spent_that_day(rules, all, earlier, seat, category)
+    + if counts { within_purchase(rules, all, earlier, last, seat) } else { 0 }
 }
 
-// The daily limit that the policy lists for the charge's city.
-pub spec fn city_limit(rules: Rules, charge: Charge, seat: Seat) -> Money? {
+// The spending that has one limit, in whichever cities it was: a seat's purchase from a merchant
+// or, with no merchant, its whole day.
+pub data Pool { seat: Seat, category: Name, merchant: Text? }
+
+pub spec fn pool_of(charge: Charge, seat: Seat, per: Period) -> Pool {
+  merchant: Text? = if per is :purchase { charge.merchant } else { none }
+  Pool { seat, category: charge.category, merchant }
+}
+
+// The limit that the policy lists for the pool in the charge's city, if the charge is of its kind.
+pub spec fn limit_towards(rules: Rules, charge: Charge, pool: Pool) -> Money? {
+  seat = pool.seat
+  per: Period = if pool.merchant is none { :day } else { :purchase }
+  if pool != pool_of(charge, seat, per) { return none }
   if not rules.lists(seat.person, seat.day, charge.category, charge.city) { return none }
-  limit_at(rules, charge, seat, :day)?.amount
+  limit_at(rules, charge, seat, per)?.amount
 }
 
-// The same, if the line is for the seat and the category, and isn't free.
-pub spec fn limit_visited(rules: Rules, turn: Turn, seat: Seat, category: Name) -> Money? {
-  charge = turn.rank.charge
-  is_there = turn.amount > 0 and charge.category == category and charge.seats.has(seat)
-  if is_there { city_limit(rules, charge, seat) } else { none }
+// The same, if the line is for the pool's seat, and isn't free.
+pub spec fn limit_visited(rules: Rules, turn: Turn, pool: Pool) -> Money? {
+  is_there = turn.amount > 0 and turn.rank.charge.seats.has(pool.seat)
+  if is_there { limit_towards(rules, turn.rank.charge, pool) } else { none }
 }
 
 pub spec fn higher(a: Money?, b: Money?) -> Money? {
   if a is some(first) and b is some(second) { max(first, second) } else { a else b }
 }
 
-pub spec fn highest_limit(rules: Rules, turns: [Turn], seat: Seat, category: Name) -> Money? {
+pub spec fn highest_limit(rules: Rules, turns: [Turn], pool: Pool) -> Money? {
   claim every turn in turns {
-    if limit_visited(rules, turn, seat, category) is some(limit) {
-      result is some(top) and limit <= top
-    }
+    if limit_visited(rules, turn, pool) is some(limit) { result is some(top) and limit <= top }
   }
 
-  claim result is none or any turn in turns { limit_visited(rules, turn, seat, category) == result }
+  claim result is none or any turn in turns { limit_visited(rules, turn, pool) == result }
 
   last = turns.last() else return none
-  before = highest_limit(rules, turns[..turns.size - 1], seat, category)
-  higher(before, limit_visited(rules, last, seat, category))
+  higher(highest_limit(rules, turns[..turns.size - 1], pool), limit_visited(rules, last, pool))
 }
 
 // The amount of the limit that a line meets, if its own city has one. `all` is every line's turn.
 pub spec fn ceiling(rules: Rules, all: [Turn], charge: Charge, seat: Seat, per: Period) -> Money? {
   own = try limit_at(rules, charge, seat, per)
-  if per is :purchase or not rules.lists(seat.person, seat.day, charge.category, charge.city) {
-    return own.amount
-  }
-
-  highest_limit(rules, all, seat, charge.category) else own.amount
+  if not rules.lists(seat.person, seat.day, charge.category, charge.city) { return own.amount }
+  highest_limit(rules, all, pool_of(charge, seat, per)) else own.amount
 }
 
 // How much of a seat's share is payable, once the line's evidence is in.
 pub spec fn owed(rules: Rules, all: [Turn], earlier: [Turn], turn: Turn, seat: Seat) -> Int {
   charge = turn.rank.charge
   if rules.forbids(charge.category) { return 0 }
-  passed = within_purchase(rules, earlier, turn, seat)
+  passed = within_purchase(rules, all, earlier, turn, seat)
   limit = ceiling(rules, all, charge, seat, :day) else return passed
   if is_lifted(rules, turn.rank, seat, :day) { return passed }
-  fitting(passed, limit.units, spent_that_day(rules, earlier, seat, charge.category))
+  fitting(passed, limit.units, spent_that_day(rules, all, earlier, seat, charge.category))
 }
 
 pub spec fn owed_for_line(rules: Rules, all: [Turn], earlier: [Turn], turn: Turn) -> Int {

@@ -5,7 +5,7 @@ part proofs/guarantees
 import ./charges { Charge, Seat, was_for }
 import ./duplicates { Tab }
 import ./entitlement {
-  ceiling, draws_on_day, highest_limit, is_bound, is_lifted, owed, share_a_limit, share_of,
+  Pool, ceiling, draws_on_day, highest_limit, is_bound, is_lifted, owed, share_a_limit, share_of,
   spent_in_purchase, spent_that_day,
 }
 import ../expenses { ReportVerdict, follows_turns, judge, verdict_at }
@@ -83,8 +83,8 @@ spec fn is_capped(
 }
 
 // Without an approval, one person's shares for a day, or a purchase, are never covered past their
-// limit, whoever paid and however many reports they're in. On a day in several cities, that's
-// the highest of their limits.
+// limit, whoever paid and however many reports they're in. For a day or a purchase in several
+// cities, that's the highest of their limits.
 pub proof fn no_limit_is_passed(
   policy: Policy,
   reports: [Report],
@@ -117,8 +117,8 @@ pub proof fn a_day_is_filled_in_any_order(
 
   claim if judge(policy, reports) returns verdicts and turns_for(policy, reports) returns turns {
     covered_that_day(verdicts, policy.rules, turns, seat, category) == min(
-      spent_that_day(policy.rules, turns, seat, category),
-      (highest_limit(policy.rules, turns, seat, category) else 0).units,
+      spent_that_day(policy.rules, turns, turns, seat, category),
+      (highest_limit(policy.rules, turns, Pool { seat, category, merchant: none }) else 0).units,
     )
   }
 

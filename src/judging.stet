@@ -3,12 +3,11 @@ part proofs/judging
 
 import ./charges { Charge, Seat }
 import ./entitlement {
-  dealt, draws_on_day, highest_limit, is_bound, owed, owed_for_line, share_of, spent_in_purchase,
-  spent_that_day, within_purchase,
+  Pool, dealt, draws_on_day, highest_limit, is_bound, owed, owed_for_line, share_of,
+  spent_in_purchase, spent_that_day, within_purchase,
 }
 import ./ledger { Ledger, Share, used_at }
 import ./money { Money }
-import ./names { Name }
 import ./policy { Evidence, Period, Policy, Rules }
 import ./rehearsals { findings_ahead, unsettled_receipts }
 import ./report { Report }
@@ -45,23 +44,29 @@ pub spec fn is_due(
     }
 }
 
-pub spec fn is_ledger_of(ledger: Ledger, rules: Rules, turns: [Turn]) -> Bool {
+pub spec fn is_ledger_of(ledger: Ledger, rules: Rules, all: [Turn], turns: [Turn]) -> Bool {
   (every charge: Charge { ledger.dealt(charge).units == dealt(turns, charge) })
     and every seat: Seat, charge: Charge {
       ledger.spent(seat, charge.category).units
-          == spent_that_day(rules, turns, seat, charge.category)
+          == spent_that_day(rules, all, turns, seat, charge.category)
         and ledger.spent_in_purchase(seat, charge).units
           == spent_in_purchase(rules, turns, seat, charge)
     }
 }
 
-spec fn are_shares_of(shares: [Share], rules: Rules, earlier: [Turn], turn: Turn) -> Bool {
+spec fn are_shares_of(
+  shares: [Share],
+  rules: Rules,
+  all: [Turn],
+  earlier: [Turn],
+  turn: Turn,
+) -> Bool {
   charge = turn.rank.charge
   shares.size == charge.seats.size and every at, share in shares {
     share.seat == charge.seats[at]
       and share.amount.units == share_of(earlier, turn, share.seat)
       and share.earlier_that_day.units
-        == spent_that_day(rules, earlier, share.seat, charge.category)
+        == spent_that_day(rules, all, earlier, share.seat, charge.category)
       and share.earlier_in_purchase.units == spent_in_purchase(rules, earlier, share.seat, charge)
   }
 }
@@ -95,7 +100,7 @@ pub fn judge_lines(policy: Policy, reports: [Report]) -> Judged {
   travel = Travel(policy, turns)
   var ledger = Ledger(), judged: Judged = Map()
   for index, turn in turns {
-    invariant is_ledger_of(ledger, policy.rules, turns[..index])
+    invariant is_ledger_of(ledger, policy.rules, turns, turns[..index])
     invariant every done in 0..index {
       judged.get(turns[done].at) is some(verdict)
         and is_due(verdict, policy.rules, turns, turns[..done], turns[done])
@@ -158,21 +163,21 @@ fn take_turn(
   description: Str,
   evidence: [Evidence],
 ) -> LineVerdict {
-  proved require is_ledger_of(ledger, policy.rules, earlier)
-  proved require every seat: Seat, category: Name {
-    travel.highest(seat, category) == highest_limit(policy.rules, all, seat, category)
+  proved require is_ledger_of(ledger, policy.rules, all, earlier)
+  proved require every pool: Pool {
+    travel.highest(pool) == highest_limit(policy.rules, all, pool)
   }
 
   proved require turn.rank.charge.has_ordered_seats(), turn.rank.is_waiting == turn.is_held()
   proved require every given: Evidence { turn.rank.has(given) == evidence.has(given) }
 
   claim is_due(result, policy.rules, all, earlier, turn)
-  claim is_ledger_of(ledger, policy.rules, earlier + [turn])
+  claim is_ledger_of(ledger, policy.rules, all, earlier + [turn])
 
   charge = turn.rank.charge
   shares = ledger.spend(charge, turn.amount, terms_for(policy, travel, charge, evidence))
   prove every at, seat in charge.seats { charge.seats.find(seat) == at }
-  prove are_shares_of(shares, policy.rules, earlier, turn)
+  prove are_shares_of(shares, policy.rules, all, earlier, turn)
   prove every share in shares {
     is_counted = is_bound(policy.rules, turn.rank, share.seat, :purchase)
     share.use_of(:purchase).units == if is_counted { share.amount.units } else { 0 }
@@ -188,13 +193,17 @@ fn take_turn(
   }
 
   prove every share in shares {
-    share.meeting(:day).units == within_purchase(policy.rules, earlier, turn, share.seat)
+    share.meeting(:day).units == within_purchase(policy.rules, all, earlier, turn, share.seat)
   }
 
   prove every share in shares {
     is_counted = draws_on_day(policy.rules, turn.rank, share.seat, charge.category)
     share.use_of(:day).units
-      == if is_counted { within_purchase(policy.rules, earlier, turn, share.seat) } else { 0 }
+      == if is_counted {
+        within_purchase(policy.rules, all, earlier, turn, share.seat)
+      } else {
+        0
+      }
   }
 
   prove every share in shares {
@@ -204,7 +213,7 @@ fn take_turn(
   prove every seat: Seat {
     is_counted = draws_on_day(policy.rules, turn.rank, seat, charge.category)
     used_at(seat, shares, :day)
-      == if is_counted { within_purchase(policy.rules, earlier, turn, seat) } else { 0 }
+      == if is_counted { within_purchase(policy.rules, all, earlier, turn, seat) } else { 0 }
   }
 
   case = Case { description, charge, evidence, holds: turn.holds }

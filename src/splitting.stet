@@ -4,7 +4,7 @@ part proofs/splitting
 import ./charges { Charge, Seat, was_for }
 import ./duplicates { Tab }
 import ./entitlement {
-  dealt, highest_limit, limit_visited, owed, owed_for_line, share_of, spent_in_purchase,
+  Pool, dealt, highest_limit, limit_visited, owed, owed_for_line, share_of, spent_in_purchase,
   spent_that_day,
 }
 import ../expenses { ReportVerdict, follows_turns, judge, verdict_at }

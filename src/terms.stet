@@ -1,5 +1,6 @@
 // Works out which limits can stop each share of a line.
 import ./charges { Charge, Seat }
+import ./entitlement { pool_of }
 import ./policy { Clause, Evidence, Limit, Period, Policy, Rules }
 import ./travel { Travel }
 
@@ -26,13 +27,13 @@ pub spec fn Terms.are_for(
   evidence: [Evidence],
   seat: Seat,
 ) -> Bool {
-  day = rules.limit_for(seat.person, seat.day, charge.category, charge.city, :day)
-  purchase = rules.limit_for(seat.person, seat.day, charge.category, charge.city, :purchase)
-  highest = if @is_listed { travel.highest(seat, charge.category) } else { none }
   @is_listed == rules.lists(seat.person, seat.day, charge.category, charge.city)
-    and @day?.amount
-      == (if day is some(own) and binds(own, evidence) { highest else own.amount } else { none })
-    and @purchase == if purchase is some(own) and binds(own, evidence) { purchase } else { none }
+    and every per: Period {
+      limit = rules.limit_for(seat.person, seat.day, charge.category, charge.city, per)
+      highest = if @is_listed { travel.highest(pool_of(charge, seat, per)) } else { none }
+      @limit(per)?.amount
+        == if limit is some(own) and binds(own, evidence) { highest else own.amount } else { none }
+    }
 }
 
 spec fn binds(limit: Limit, evidence: [Evidence]) -> Bool {
@@ -66,8 +67,9 @@ fn terms_at(
   limits = policy.limits_on(seat.person, seat.day, charge.category, charge.city)
   is_listed = policy.lists(seat.person, seat.day, charge.category, charge.city)
   var day = limits.first_where(limit => limit.per is :day)
-  purchase = limits.first_where(limit => limit.per is :purchase)
-  if is_listed and day is some(own) { day = travel.daily_limit(seat, charge.category, own) }
+  var purchase = limits.first_where(limit => limit.per is :purchase)
+  if is_listed and day is some(own) { day = travel.limit_for(charge, seat, own) }
+  if purchase is some(own) { purchase = travel.limit_for(charge, seat, own) }
   var clauses = List<Clause>()
   if day is some(limit) { clauses.push(limit.clause) }
   if purchase is some(limit) { clauses.push(limit.clause) }

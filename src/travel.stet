@@ -1,28 +1,27 @@
-// Gives someone who spends in several cities on one day a single daily limit for each category.
+// Gives someone who spends in several cities a single limit for a day, or a purchase, in each
+// category.
 import ./charges { Charge, Seat }
-import ./entitlement { city_limit, higher, highest_limit }
+import ./entitlement { Pool, higher, highest_limit, limit_towards, pool_of }
 import ./money { Money }
-import ./names { City, Name }
-import ./policy { Limit, Policy }
+import ./names { City }
+import ./policy { Limit, Period, Policy }
 import ./turns { Turn }
 
 data Stop { city: City, limit: Limit }
 
-pub type Travel { dearest: Map<(Seat, Name), Stop> }
+pub type Travel { dearest: Map<Pool, Stop> }
 
-pub fn Travel.highest(self, seat: Seat, category: Name) -> Money? {
-  @dearest.get((seat, category))?.limit.amount
-}
+pub fn Travel.highest(self, pool: Pool) -> Money? { @dearest.get(pool)?.limit.amount }
 
 pub fn Travel.new(policy: Policy, turns: [Turn]) -> Travel {
-  claim every seat: Seat, category: Name {
-    result.highest(seat, category) == highest_limit(policy.rules, turns, seat, category)
+  claim every pool: Pool {
+    result.highest(pool) == highest_limit(policy.rules, turns, pool)
   }
 
   var travel = Travel { dearest: Map() }
   for at, turn in turns {
-    invariant every seat: Seat, category: Name {
-      travel.highest(seat, category) == highest_limit(policy.rules, turns[..at], seat, category)
+    invariant every pool: Pool {
+      travel.highest(pool) == highest_limit(policy.rules, turns[..at], pool)
     }
 
     if turn.amount > 0 { travel.add(policy, turn.rank.charge) }
@@ -32,35 +31,36 @@ pub fn Travel.new(policy: Policy, turns: [Turn]) -> Travel {
 }
 
 fn Travel.add(edit self, policy: Policy, charge: Charge) {
-  claim every seat: Seat, category: Name {
-    before = (old self).highest(seat, category)
-    is_here = charge.seats.has(seat) and category == charge.category
-    @highest(seat, category)
-      == if is_here { higher(before, city_limit(policy.rules, charge, seat)) } else { before }
+  claim every pool: Pool {
+    before = (old self).highest(pool)
+    is_here = charge.seats.has(pool.seat)
+    @highest(pool)
+      == if is_here { higher(before, limit_towards(policy.rules, charge, pool)) } else { before }
   }
 
   for at, visitor in charge.seats {
-    invariant every seat: Seat, category: Name {
-      before = (old self).highest(seat, category)
-      is_here = charge.seats[..at].has(seat) and category == charge.category
-      @highest(seat, category)
-        == if is_here { higher(before, city_limit(policy.rules, charge, seat)) } else { before }
+    invariant every pool: Pool {
+      before = (old self).highest(pool)
+      is_here = charge.seats[..at].has(pool.seat)
+      @highest(pool)
+        == if is_here { higher(before, limit_towards(policy.rules, charge, pool)) } else { before }
     }
 
-    @visit(policy, visitor, charge)
+    @visit(policy, visitor, charge, :day)
+    @visit(policy, visitor, charge, :purchase)
   }
 }
 
-fn Travel.visit(edit self, policy: Policy, seat: Seat, charge: Charge) {
-  claim every other: Seat, category: Name {
-    before = (old self).highest(other, category)
-    is_here = other == seat and category == charge.category
-    @highest(other, category)
-      == if is_here { higher(before, city_limit(policy.rules, charge, seat)) } else { before }
+fn Travel.visit(edit self, policy: Policy, seat: Seat, charge: Charge, per: Period) {
+  claim every pool: Pool {
+    before = (old self).highest(pool)
+    is_here = pool == pool_of(charge, seat, per)
+    @highest(pool)
+      == if is_here { higher(before, limit_towards(policy.rules, charge, pool)) } else { before }
   }
 
-  limit = policy.listed_limit(seat.person, seat.day, charge.category, charge.city, :day) else return
-  key = (seat, charge.category)
+  limit = policy.listed_limit(seat.person, seat.day, charge.category, charge.city, per) else return
+  key = key_for(charge, seat, per)
   if @dearest.get(key) is some(best) {
     if limit.amount < best.limit.amount { return }
     if limit.amount == best.limit.amount and best.city <= charge.city { return }
@@ -69,11 +69,18 @@ fn Travel.visit(edit self, policy: Policy, seat: Seat, charge: Charge) {
   @dearest[key] = Stop { city: charge.city, limit }
 }
 
-// Returns what stands in for the daily limit of a line's own city.
-pub fn Travel.daily_limit(self, seat: Seat, category: Name, take own: Limit) -> Limit {
-  claim result.amount == (@highest(seat, category) else (old own).amount)
+// Returns what stands in for a limit of the charge's own city.
+pub fn Travel.limit_for(self, charge: Charge, seat: Seat, take own: Limit) -> Limit {
+  claim result.amount == (@highest(pool_of(charge, seat, (old own).per)) else (old own).amount)
   claim result.approver == (old own).approver
 
-  best = @dearest.get((seat, category)) else return own
+  best = @dearest.get(key_for(charge, seat, own.per)) else return own
   if best.limit.amount == own.amount { own } else { Limit { ..best.limit, approver: own.approver } }
+}
+
+fn key_for(charge: Charge, seat: Seat, per: Period) -> Pool {
+  match per {
+    :day => Pool { seat, category: charge.category, merchant: none }
+    :purchase => Pool { seat, category: charge.category, merchant: charge.merchant }
+  }
 }

@@ -6,9 +6,16 @@ spec fn is_judged(verdicts: [ReportVerdict], rules: Rules, turns: [Turn]) -> Boo
     and every turn in turns { turn.rank.charge.has_ordered_seats() }
 }
 
-spec fn spent(rules: Rules, turns: [Turn], seat: Seat, like: Charge, per: Period) -> Int {
+spec fn spent(
+  rules: Rules,
+  all: [Turn],
+  turns: [Turn],
+  seat: Seat,
+  like: Charge,
+  per: Period,
+) -> Int {
   match per {
-    :day => spent_that_day(rules, turns, seat, like.category)
+    :day => spent_that_day(rules, all, turns, seat, like.category)
     :purchase => spent_in_purchase(rules, turns, seat, like)
   }
 }
@@ -42,7 +49,7 @@ proof fn capped_total(
   covered = turns[..count]
     .filter(turn => is_capped(rules, turns, turn, seat, like, per, cap))
     .sum(turn => covered_for(seat, verdicts, turn))
-  claim covered <= cap.units and covered <= spent(rules, turns[..count], seat, like, per)
+  claim covered <= cap.units and covered <= spent(rules, turns, turns[..count], seat, like, per)
 
   if count > 0 {
     capped_total(verdicts, rules, turns, count - 1, seat, like, per, cap)
@@ -60,9 +67,9 @@ proof fn day_is_filled(
 ) {
   require is_judged(verdicts, rules, turns), 0 <= count <= turns.size, not rules.forbids(category)
 
-  limit = (highest_limit(rules, turns, seat, category) else 0).units
+  limit = (highest_limit(rules, turns, Pool { seat, category, merchant: none }) else 0).units
   claim covered_that_day(verdicts, rules, turns[..count], seat, category)
-    == min(spent_that_day(rules, turns[..count], seat, category), limit)
+    == min(spent_that_day(rules, turns, turns[..count], seat, category), limit)
 
   if count > 0 {
     day_is_filled(verdicts, rules, turns, count - 1, seat, category)
@@ -81,7 +88,7 @@ proof fn spent_is_charged(
 ) {
   require is_judged(verdicts, rules, turns), 0 <= count <= turns.size
 
-  claim spent(rules, turns[..count], seat, like, per)
+  claim spent(rules, turns, turns[..count], seat, like, per)
     <= total_charged(verdicts, rules, turns[..count], seat, like, per)
 
   if count > 0 {
@@ -105,7 +112,8 @@ proof fn refusal_has_cause(
   seat_totals(verdicts, rules, turns, index, seat)
   prove every per: Period {
     if is_bound(rules, turns[index].rank, seat, per) {
-      spent(rules, turns[..index], seat, charge, per) + share_of(turns[..index], turns[index], seat)
+      spent(rules, turns, turns[..index], seat, charge, per)
+          + share_of(turns[..index], turns[index], seat)
         <= total_charged(verdicts, rules, turns, seat, charge, per)
     }
   } by {

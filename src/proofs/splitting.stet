@@ -40,7 +40,7 @@ spec fn paid(rules: Rules, all: [Turn], turns: [Turn], facts: Facts) -> Int {
     + if counts { owed_for_line(rules, all, earlier, last) } else { 0 }
 }
 
-// `all` stands in for the turns wherever they decide a travel day's limit.
+// `all` stands in for the turns wherever they decide a limit for several cities.
 proof fn allowed_is_paid(
   verdicts: [ReportVerdict],
   rules: Rules,
@@ -59,6 +59,7 @@ proof fn allowed_is_paid(
     allowed_is_paid(verdicts, rules, all, turns, count - 1, facts)
     earlier = turns[..count - 1]
     last = turns[count - 1]
+    days_fill_alike(rules, all, turns, earlier)
     prove every seat: Seat {
       owed(rules, all, earlier, last, seat) == owed(rules, turns, earlier, last, seat)
     }
@@ -66,9 +67,21 @@ proof fn allowed_is_paid(
 }
 
 spec fn travel_alike(rules: Rules, a: [Turn], b: [Turn]) -> Bool {
-  every seat: Seat, category: Name {
-    highest_limit(rules, a, seat, category) == highest_limit(rules, b, seat, category)
+  every pool: Pool {
+    highest_limit(rules, a, pool) == highest_limit(rules, b, pool)
   }
+}
+
+proof fn days_fill_alike(rules: Rules, a: [Turn], b: [Turn], turns: [Turn]) {
+  require travel_alike(rules, a, b)
+
+  decreases turns.size
+  claim every seat: Seat, category: Name {
+    spent_that_day(rules, a, turns, seat, category)
+      == spent_that_day(rules, b, turns, seat, category)
+  }
+
+  if not turns.is_empty() { days_fill_alike(rules, a, b, turns[..turns.size - 1]) }
 }
 
 proof fn same_facts_travel_alike(rules: Rules, a: [Turn], b: [Turn]) {
@@ -76,26 +89,25 @@ proof fn same_facts_travel_alike(rules: Rules, a: [Turn], b: [Turn]) {
 
   claim travel_alike(rules, a, b)
 
-  prove every seat: Seat, category: Name {
-    highest_limit(rules, a, seat, category) == highest_limit(rules, b, seat, category)
+  prove every pool: Pool {
+    highest_limit(rules, a, pool) == highest_limit(rules, b, pool)
   } by {
-    highest_is_met(rules, a, b, seat, category)
-    highest_is_met(rules, b, a, seat, category)
+    highest_is_met(rules, a, b, pool)
+    highest_is_met(rules, b, a, pool)
   }
 }
 
 // Money that's asked for in one list is in the other too, in the same city.
-proof fn highest_is_met(rules: Rules, a: [Turn], b: [Turn], seat: Seat, category: Name) {
+proof fn highest_is_met(rules: Rules, a: [Turn], b: [Turn], pool: Pool) {
   require every facts: Facts { asked(a, facts) == asked(b, facts) }
 
-  top = highest_limit(rules, a, seat, category)
+  top = highest_limit(rules, a, pool)
   claim if top is some(limit) {
-    highest_limit(rules, b, seat, category) is some(other) and limit <= other
+    highest_limit(rules, b, pool) is some(other) and limit <= other
   }
 
   if top is not none
-      and a.first_where(turn => limit_visited(rules, turn, seat, category) == top)
-        is some(dearest) {
+      and a.first_where(turn => limit_visited(rules, turn, pool) == top) is some(dearest) {
     facts = facts_of(dearest.rank)
     prove any turn in b { facts_of(turn.rank) == facts and turn.amount > 0 }
   }
@@ -182,8 +194,8 @@ spec fn are_alike(rules: Rules, all: [Turn], a: [Turn], b: [Turn]) -> Bool {
     and (every charge: Charge { dealt(a, charge) == dealt(b, charge) })
     and every seat: Seat, charge: Charge {
       spent_in_purchase(rules, a, seat, charge) == spent_in_purchase(rules, b, seat, charge)
-        and spent_that_day(rules, a, seat, charge.category)
-          == spent_that_day(rules, b, seat, charge.category)
+        and spent_that_day(rules, all, a, seat, charge.category)
+          == spent_that_day(rules, all, b, seat, charge.category)
     }
 }
 
