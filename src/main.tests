@@ -383,3 +383,41 @@ test "an old report is refused, with what to do if it's meant" with scenarios {
     expect read_file("books") == before
   })
 }
+
+const lunch_json = """
+  \{"employee": "ann", "receipts": [\{
+    "id": "A1", "date": "2026-11-02", "merchant": "Cafe", "city": "Leeds", "total": 20.00,
+    "evidence": ["receipt"], "lines": [\{"category": "meals", "amount": 20.00}]
+  }]}
+  """
+
+// Ann is paid for her lunch, and then a text in the books is replaced.
+fn with_altered_books(from: Str, to: Str, scene: fn()) {
+  with_examples(() => {
+    write_file("lunch", lunch_json)
+    expect headings(run_command("--books books --new --pay one policy lunch"))
+      == ["ann: pay 20.00, owes 0.00"]
+    write_file("books", (read_file("books") else "").replace(from, to))
+    scene()
+  })
+}
+
+test "altered books are damaged, even if their figures agree" with scenarios {
+  (from, to) =
+    each((`"A1"`, `"A3"`), ("Cafe", "Cafg"), ("2026-11-02", "2026-11-03"), (`"one"`, `"six"`))
+  pay = each("", "--pay two")
+  with_altered_books(from, to, () => {
+    before = read_file("books")
+    result = run_command("--books books {pay} policy lunch")
+    expect result.exit_code == 1 and result.stderr.contains("books: the books are damaged")
+    expect result.stdout == "" and read_file("books") == before
+  })
+}
+
+test "the books' line endings and indentation don't matter" with scenarios {
+  (from, to) = each(("\n", "\r\n"), ("  ", "\t"), ("\n", ""))
+  with_altered_books(from, to, () => {
+    expect headings(run_command("--books books --pay two policy lunch"))
+      == ["ann: pay 0.00, owes 0.00"]
+  })
+}
