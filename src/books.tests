@@ -1,8 +1,8 @@
 import ./policy { Evidence }
 import ./report { Line, Receipt }
 import ./samples {
-  ann_json, bill, bob_json, item, on, paid_by, people, policy_json, sample_policy, london_equipment,
-  with_limits,
+  ann_json, bill, bob_json, hotel_bill, item, on, paid_by, people, policy_json, sample_policy,
+  london_equipment, with_limits,
 }
 
 const manager = Evidence.approval(Name("manager"))
@@ -306,4 +306,41 @@ test "no damaged byte in the books gets anyone paid" (position: u16, byte: u8) {
   damaged[Int(position) % damaged.size] = each(byte, '0' + byte % 10)
   payslips = Books.from_json(damaged).preview(sample_policy(), []) catch _ { return }
   expect summaries(payslips) == ["bob: pay 0.00, owes 9.00 []"]
+}
+
+// These have every part of the format, including a stay, a guest and a replaced version.
+fn saved_books() -> Text {
+  var books = Books()
+  dinner = Receipt { ..bought("M", "meals", 80), guests: people("kim") }
+  hotel = Receipt { ..hotel_bill("H", [item("lodging", 90)]), evidence: [manager] }
+  _ = books.record(anns([dinner]))
+  _ = books.record(anns([Receipt { ..dinner, merchant: "Café" }, hotel]))
+  books.to_json()
+}
+
+fn expect_to_open_only_if_intact(damaged: [u8], saved: Str) {
+  _ = Books.from_json(damaged) catch _ { return }
+  expect json.normalize(damaged) == json.normalize(saved)
+}
+
+test "whichever bit of the books changes, they only open if they still say the same" {
+  saved = saved_books()
+  expect Books.from_json(saved).to_json() == saved
+  for at in 0..saved.size {
+    if saved[at] == ' ' and saved[at - 1] == ' ' { continue }  // One space of an indent will do.
+    for bit in 0..8 {
+      var damaged = copy saved.bytes
+      damaged[at] ^= u8(1) << bit
+      expect_to_open_only_if_intact(damaged, saved)
+    }
+  }
+}
+
+test "the same goes for whichever line is lost or repeated" {
+  saved = saved_books()
+  lines = saved.lines()
+  for at in 0..lines.size {
+    expect_to_open_only_if_intact((lines[..at] + lines[at + 1..]).join("\n"), saved)
+    expect_to_open_only_if_intact((lines[..at + 1] + lines[at..]).join("\n"), saved)
+  }
 }
