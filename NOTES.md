@@ -120,7 +120,9 @@
   same run replaces or withdraws the receipt that it affects.
 - `--new` without `--pay` is a preview, and makes no file.
 - A recorded run uses up its name even if it pays nobody. A blank name is a wrong command line.
-- Books whose payments, debts and allowed amounts don't agree are damaged.
+- Books whose payments, debts and allowed amounts don't agree are damaged, even with no checksum.
+- The checksum goes by the value of the books' JSON, so the order of fields doesn't matter either,
+  and nor does writing 20.00 as 20.0.
 - A meal is compared by what's claimed for it, even if some of that is over a limit or forbidden.
 - A meal line of 0.00 waits with the rest of its employee's lines for a meal that's claimed twice.
 - A line lists a meal that's claimed twice after its thresholds, and not at all if it's forbidden.

@@ -49,7 +49,7 @@ withdraw the receipt and hand it in under a new id.
 with none, or repeats, field for field, a version of a receipt that has since been replaced. Use a
 new id for a new claim or, to go back to a replaced version on purpose, change a description. The
 current version, or a withdrawal, can always be handed in again. Versions that were replaced before
-the books began to keep them, in January 2027, aren't known, so an old report can still bring one of
+the books began to keep them (under `replaced`) aren't known, so an old report can still bring one of
 those back.
 
 **To change the policy,** give a new rate or a promotion its dates, so that older receipts stay as
@@ -71,7 +71,14 @@ books. On books that exist, recorded runs take turns.
 Any exit but 0 leaves the books as they were, unless the disk fails in the last step of a save and
 again as that's undone. The message then says to look whether they have the run. A crash leaves them
 whole, with the run or without it. They're JSON, with each run's payments under `runs` and everyone's
-receipts under `accounts`. Don't edit them, since books whose figures don't agree count as damaged.
+receipts under `accounts`. Don't edit them, since they have a `checksum`, and count as damaged if
+anything that they say has been altered. Their indentation and line endings don't matter. The checksum
+doesn't stop deliberate forgery. Older books, which have none, gain it at their next recorded run,
+and until then only their figures are checked. After that, an earlier program can't open them.
+
+**Keep one file of books.** A copy or a hard link is separate books, so a run on each pays the same
+report twice. A symbolic link is safe. Nothing else may replace the books during a run, as a tool
+that syncs folders might, or recorded runs can be lost and paid again.
 
 ## The policy
 See [examples/policy.json](examples/policy.json). The first three fields are required.

@@ -288,7 +288,7 @@ test "books that have lost or gained a figure are damaged" {
     else => books.accounts[0].receipts[2].receipt.id = "b1"
   }
 
-  expect Books.from_json(books.to_json()) fails DamagedBooks { employee: _ }
+  expect Books.from_json(books.to_json()) fails DamagedBooks { employee: some(_) }
 }
 
 test "books that are cut short, or aren't books, are refused" {
@@ -302,7 +302,10 @@ test "books that are cut short, or aren't books, are refused" {
 }
 
 test "no damaged byte in the books gets anyone paid" (position: u16, byte: u8) {
-  var damaged = two_weeks().to_json().into_bytes()
+  saved = two_weeks().to_json()
+  without_checksum = "\{" + saved.lines()[3..].join("\n")
+  expect Books.from_json(without_checksum) == two_weeks()
+  var damaged = each(saved, without_checksum).into_bytes()
   damaged[Int(position) % damaged.size] = each(byte, '0' + byte % 10)
   payslips = Books.from_json(damaged).preview(sample_policy(), []) catch _ { return }
   expect summaries(payslips) == ["bob: pay 0.00, owes 9.00 []"]
@@ -318,9 +321,9 @@ fn saved_books() -> Text {
   books.to_json()
 }
 
-fn expect_to_open_only_if_intact(damaged: [u8], saved: Str) {
-  _ = Books.from_json(damaged) catch _ { return }
-  expect json.normalize(damaged) == json.normalize(saved)
+fn is_refused_or_intact(damaged: [u8], saved: Str) -> Bool {
+  _ = Books.from_json(damaged) catch _ { return true }
+  json.normalize(damaged) == json.normalize(saved)
 }
 
 test "whichever bit of the books changes, they only open if they still say the same" {
@@ -331,7 +334,7 @@ test "whichever bit of the books changes, they only open if they still say the s
     for bit in 0..8 {
       var damaged = copy saved.bytes
       damaged[at] ^= u8(1) << bit
-      expect_to_open_only_if_intact(damaged, saved)
+      expect is_refused_or_intact(damaged, saved)
     }
   }
 }
@@ -340,7 +343,23 @@ test "the same goes for whichever line is lost or repeated" {
   saved = saved_books()
   lines = saved.lines()
   for at in 0..lines.size {
-    expect_to_open_only_if_intact((lines[..at] + lines[at + 1..]).join("\n"), saved)
-    expect_to_open_only_if_intact((lines[..at + 1] + lines[at..]).join("\n"), saved)
+    expect is_refused_or_intact((lines[..at] + lines[at + 1..]).join("\n"), saved)
+    expect is_refused_or_intact((lines[..at + 1] + lines[at..]).join("\n"), saved)
   }
+}
+
+test "books with no checksum gain one at their next run" {
+  var books = Books.from_json(withdrawn_books)
+  _ = books.pay("three", sample_policy(), [])
+  saved = books.to_json()
+  (from, to) = each(("A2", "A3"), (`"format": 2`, `"format": 1`))
+  expect Books.from_json(saved.replace(from, to)) fails DamagedBooks { employee: none }
+}
+
+const checked_books: [u8] = embed "golden/with_checksum.json"
+
+// If this fails, the checksum has changed, and so everyone's books would count as damaged.
+test "books that were saved with a checksum still open" {
+  books = Books.from_json(checked_books)
+  expect books.runs.map(run => run.name) == ["one", "two", "three"]
 }
