@@ -421,3 +421,39 @@ test "the books' line endings and indentation don't matter" with scenarios {
       == ["ann: pay 0.00, owes 0.00"]
   })
 }
+
+test "a receipt that a new policy makes invalid can be replaced or withdrawn by rejudging"
+    with scenarios {
+  dinner =
+    lunch_json.replace("20.00", "80.00").replace(`"evidence"`, `"guests": ["kim"], "evidence"`)
+  (mended, outcome) = each(
+    (dinner.replace(`"guests": [`, `"attendees": ["ann", `), "ann: pay 10.00, owes 0.00"),
+    (
+      lunch_json.replace(`{"category": "meals", "amount": 20.00}`, "").replace("20.00", "0"),
+      "ann: pay 0.00, owes 70.00",
+    ),
+  )
+  kim = `{"name": "kim", "grade": "staff", "from": "2026-11-01"}`
+  with_examples(() => {
+    write_file("dinner", dinner)
+    write_file("mended", mended)
+    write_file("hired", policy_json.replace(`"employees": [`, "\"employees\": [{kim},"))
+    expect headings(run_command("--books books --new --pay one policy dinner"))
+      == ["ann: pay 70.00, owes 0.00"]
+
+    before = read_file("books")
+    refusals = ["hired", "hired --rejudge", "hired mended"].map(
+      arguments => run_command("--books books --pay two {arguments}")
+    )
+    expect read_file("books") == before
+    expect headings(run_command("--books books --pay two --rejudge hired mended")) == [outcome]
+    expect run_command("--books books --pay three hired").exit_code == 0
+    for result in refusals {
+      expect result == refusal(
+        1,
+        "the books would be invalid for ann: receipt A1: kim is an employee, and belongs among the "
+          + "attendees. Replace or withdraw it in a run that rejudges (--rejudge)",
+      )
+    }
+  })
+}
