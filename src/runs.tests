@@ -5,9 +5,9 @@ import ./books { Books, RefusedRun }
 import ./generated { Scene, Setting }
 import ./money { Amount }
 import ./names { Name }
-import ./policy { Policy }
+import ./policy { Employee, Policy, Rules }
 import ./report { Receipt, Report }
-import ./samples { sample_policy }
+import ./samples { bill, item, sample_policy }
 import ./validation { InvalidReport }
 
 type Version = as_drawn | bare | approved | shortened | withdrawn
@@ -189,4 +189,66 @@ test "no report that was recorded before pays anyone or changes a claim" (
 
     expect payslips.all(slip => slip.pay == 0) and claims_in(later) == claims_in(books)
   }
+}
+
+// Each of these can make receipts invalid.
+type Change = kim_is_hired | eve_is_dropped | stays_are_shorter
+
+fn Change.apply(self, take rules: Rules) -> Rules {
+  match self {
+    :kim_is_hired => rules.employees.push(Employee { name: Name("kim"), grade: Name("staff") })
+    :eve_is_dropped => for edit employee in rules.employees {
+      if employee.name == Name("eve") { employee.name = Name("eva") }
+    }
+    :stays_are_shorter => rules.max_nights = 2
+  }
+
+  rules
+}
+
+fn accepts(policy: Policy, pile: Pile) -> Bool {
+  _ = judge(policy, reports_in(pile)) catch _ { return false }
+  true
+}
+
+test "a run that rejudges succeeds just when one check of the latest receipts does" (
+  scene: Scene,
+  is_mended: [Bool; 3],
+  is_withdrawn: Bool,
+) {
+  (rules, drawn) = scene.under(each(Setting.all))
+  var books = Books(), clerk = Clerk {}, first: Pile = Map()
+  for report in drawn {
+    for receipt in report.receipts { first[(report.employee, receipt.id)] = receipt }
+  }
+
+  _ = books.pay("one", Policy(rules), reports_in(first))
+  _ = clerk.run(Policy(rules), first)
+
+  policy = Policy(each(Change.all).apply(rules))
+  mends_all = each(true, false)
+  var mended: Pile = Map(), latest = copy first
+  for at, key in first.keys() {
+    if not mends_all and not is_mended[at % 3] { continue }
+    mended[key] = without_extras(first[key], is_withdrawn)
+    latest[key] = mended[key]
+  }
+
+  reports = reports_in(mended)
+  if not accepts(policy, first) {
+    expect books.preview(policy, reports) fails RefusedRun.invalid_books(_, _, _)
+  }
+
+  if accepts(policy, latest) {
+    expect slips_of(books.pay("two", policy, reports, rejudge: true)) == clerk.run(policy, mended)
+  } else {
+    expect books.pay("two", policy, reports, rejudge: true) fails
+  }
+}
+
+// The receipt with no stay, and no diner but its payer.
+fn without_extras(receipt: Receipt, is_withdrawn: Bool) -> Receipt {
+  var lines = receipt.lines.map(line => item(line.category.key, line.amount))
+  if is_withdrawn { lines.clear() }
+  Receipt { ..bill(receipt.id, receipt.merchant, lines), date: receipt.date }
 }
