@@ -26,8 +26,8 @@
    report undoes no correction.
 10. A preview, or any exit but 0, leaves the books as they were, unless a failed save can't be
     undone (see below). A crash leaves them whole.
-11. A policy never changes what a receipt in the books is allowed without `--rejudge`, and one that
-    makes such a receipt invalid is always refused.
+11. A policy never changes what a receipt in the books is allowed without `--rejudge`. One that
+    makes such a receipt invalid is refused, unless a run with `--rejudge` replaces or withdraws it.
 12. With `duplicates`, a meal that two employees claim for the same amount is allowed on no receipt
     that lacks the approval. Without `duplicates`, no meal is held for that.
 13. Which employee hands a meal in first makes no difference to what each is allowed in the end.
@@ -116,8 +116,10 @@
   the date of the line or receipt that names them.
 - A limit that's outside its dates still makes its category a known one, for a threshold,
   `meal_categories` or `room_categories`.
-- A policy is tried on the books before the run's reports go in. So a change is refused even if the
-  same run replaces or withdraws the receipt that it affects.
+- Without `--rejudge`, a policy is tried on the books before the run's reports go in. So a change is
+  refused even if the same run replaces or withdraws the receipt that it affects.
+- A withdrawal has to be valid like any other receipt, even with `--rejudge`. So it can't name an
+  employee as a guest, or come from someone who isn't in the policy.
 - `--new` without `--pay` is a preview, and makes no file.
 - A recorded run uses up its name even if it pays nobody. A blank name is a wrong command line.
 - Books whose payments, debts and allowed amounts don't agree are damaged, even with no checksum.

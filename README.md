@@ -33,7 +33,7 @@ The first run pays Bob 164.00. Ann's dinner then uses up his limit, so the secon
 | `--books FILE` | Judge the receipts in the books together with those in the reports, if any. By itself it's a preview. |
 | `--pay NAME` | Record the receipts, and the payments under a name that hasn't been used. |
 | `--new` | Start empty books. |
-| `--rejudge` | Accept a policy that changes what a receipt in the books is allowed, and settle the differences. |
+| `--rejudge` | Accept a policy that changes what a receipt in the books is allowed, and settle the differences. It also lets a run replace or withdraw one that the policy makes invalid. |
 
 An employee's `pay` is all that they're now allowed, less all that they've been paid. If that's
 negative, they owe it, and it comes out of later pay. A run lists the receipts that were just handed
@@ -54,9 +54,10 @@ those back.
 
 **To change the policy,** give a new rate or a promotion its dates, so that older receipts stay as
 they were. Thresholds, bans and `duplicates` have no dates, so a change to one applies to everything
-in the books. Any change to what a receipt there is allowed is refused without `--rejudge`, and a
-policy that makes one invalid is always refused. So keep leavers in the policy, with an `until`, and
-give a `from` to a new employee who was once a guest.
+in the books. Any change to what a receipt there is allowed is refused without `--rejudge`. A policy
+that makes one invalid is refused, unless a run with `--rejudge` replaces or withdraws that receipt.
+That's the way on if a new employee was listed as a guest after their `from` date. Keep leavers in
+the policy, with an `until`, since nobody else can withdraw their receipts.
 
 **Pay only from a run that has `--pay` and exits with 0.** The output is written just before the
 books are saved, so a run that fails can have printed it, as when two runs both try to start `--new`
@@ -216,9 +217,9 @@ These are proved of `Books.pay` (src/books.stet):
   payment only brings its total up to what's allowed. The payslips show each employee just what was
   added, and what they owe. But a bill that an employee hands in again under a new id is another
   receipt, and can be paid again, even with `duplicates`.
-- **A policy can't slip a change in by itself.** A run first judges the books without its reports. It
-  succeeds only if the policy accepts those receipts, and, without `rejudge`, allows each just what it
-  was allowed before. Together with the run's reports, a new policy can still change them.
+- **A policy can't slip a change in by itself.** Without `rejudge`, a run first judges the books
+  without its reports. It succeeds only if the policy accepts those receipts, and allows each just
+  what it was allowed before. Together with the run's reports, a new policy can still change them.
 - **A run that fails changes nothing** in the Books.
 
 The proofs are about calls that return, and start from a policy and reports that have been read.

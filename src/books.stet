@@ -44,9 +44,21 @@ RefusedRun is Shown {
       :name_is_used(name) => "there's already a run called {name}"
       :changed_by_policy(employee, receipt, before, now) =>
         "the policy would allow {now} of {employee}'s receipt {receipt}, which was allowed {before}"
-      :invalid_books(employee, receipt, problem) =>
-        "the books would be invalid for {employee}: {problem.explain(receipt)}"
+      :invalid_books(employee, receipt, problem) => {
+        advice = way_out(employee, problem)
+        "the books would be invalid for {employee}: {problem.explain(receipt)}{advice}"
+      }
     }
+  }
+}
+
+// Someone who isn't in the policy can't hand in a report, so they can't withdraw a receipt either.
+fn way_out(employee: Name, problem: Problem) -> Str {
+  match problem {
+    :too_much_money => ""
+    :unknown_employee(name) if name == employee =>
+      ". Keep a leaver in the policy, with an until, even in a run that rejudges"
+    else => ". Replace or withdraw it in a run that rejudges"
   }
 }
 
@@ -112,7 +124,8 @@ pub fn Books.preview(
 }
 
 // Records the reports' receipts, and the payments that are now due. If it fails, it records
-// nothing. `rejudge` accepts a policy that changes what's allowed of a receipt in the books.
+// nothing. `rejudge` accepts a policy that changes what's allowed of a receipt in the books, or
+// that makes one invalid which the reports replace or withdraw.
 pub fn Books.pay(
   edit self,
   name: RunName,
@@ -132,10 +145,9 @@ pub fn Books.pay(
 
   claim if succeeds { tell_of(result, old @accounts, @accounts) }
 
-  // The policy takes every receipt that was there, and without `rejudge` allows the same of each.
-  claim if succeeds {
-    judge(policy, (old self).reports()) returns verdicts
-      and (rejudge or agree(old @accounts, verdicts))
+  // Without `rejudge`, the policy takes every receipt that was there, and allows the same of each.
+  claim if succeeds and not rejudge {
+    judge(policy, (old self).reports()) returns verdicts and agree(old @accounts, verdicts)
   }
 
   if @runs.first_where(run => name_key(run.name) == name_key(name)) is some(used) {
@@ -199,11 +211,11 @@ fn Books.settled(self, policy: Policy, reports: [Report], rejudge: Bool) -> Sett
   }
 
   claim if succeeds { tell_of(result.payslips, @accounts, result.accounts) }
-  claim if succeeds {
-    judge(policy, @reports()) returns verdicts and (rejudge or agree(@accounts, verdicts))
+  claim if succeeds and not rejudge {
+    judge(policy, @reports()) returns verdicts and agree(@accounts, verdicts)
   }
 
-  @check_policy(policy, rejudge)
+  if not rejudge { @check_policy(policy) }
   validate(policy, reports)
   var accounts = copy @accounts
   handed_in = hand_in(edit accounts, reports)
@@ -231,13 +243,12 @@ fn settle_all(
 
 // The books are judged by themselves, so that a new report is never taken for a change of policy,
 // and can't hide one.
-fn Books.check_policy(self, policy: Policy, rejudge: Bool) {
+fn Books.check_policy(self, policy: Policy) {
   claim if succeeds {
-    judge(policy, @reports()) returns verdicts and (rejudge or agree(@accounts, verdicts))
+    judge(policy, @reports()) returns verdicts and agree(@accounts, verdicts)
   }
 
   verdicts = judge_accounts(policy, @accounts)
-  if rejudge { return }
   for at, account in @accounts {
     for place, entry in account.receipts {
       now = verdicts[at].receipts[place].parts.allowed

@@ -243,7 +243,7 @@ test "a promotion with a date leaves earlier receipts alone" {
     == ["ann: pay 120.00, owes 0.00 [M2 0.00>50.00, M3 0.00>70.00]"]
 }
 
-test "a guest can be hired from a date, but no policy may make a receipt in the books invalid" {
+test "a guest can be hired from a date, but no receipt in the books may be left invalid" {
   var books = Books()
   dinner = Receipt { ..bought("M", "meals", 80), guests: people("kim") }
   expect books.record(anns([dinner])) == ["ann: pay 70.00, owes 0.00 [M 0.00>70.00]"]
@@ -254,11 +254,14 @@ test "a guest can be hired from a date, but no policy may make a receipt in the 
   rejudge = each(false, true)
   mended = anns([Receipt { ..dinner, guests: [], attendees: people("ann kim") }])
   hired = with_staff(ann + `{"name": "kim", "grade": "staff"},`)
-  expect books.preview(hired, each(List<Report>(), mended), rejudge) fails RefusedRun.invalid_books(
+  expect books.preview(hired, [], rejudge) fails RefusedRun.invalid_books(
     _,
     "M",
     :guest_is_employee(_),
   )
+  expect books.preview(hired, mended) fails RefusedRun.invalid_books(_, "M", :guest_is_employee(_))
+  expect summaries(books.preview(hired, mended, rejudge: true))
+    == ["ann: pay 10.00, owes 0.00 [M 70.00>80.00]"]
   expect books.preview(with_staff(""), [], rejudge) fails RefusedRun.invalid_books(
     _,
     "M",

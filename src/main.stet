@@ -21,7 +21,7 @@ data Options {
   books: cli.File?,         // preview a pay run, with the receipts and payments in these books
   pay: RunName?,            // record the run in the books, under this name
   new: Bool,                // start empty books
-  rejudge: Bool,            // accept a policy that changes what a receipt in the books is allowed
+  rejudge: Bool,            // accept a policy that changes the verdict on a receipt in the books
 }
   where books is not none or not (new or rejudge or pay is not none),
     "--pay, --new and --rejudge need --books",
@@ -86,7 +86,12 @@ fn run(options: Options) fails Failure {
 }
 
 fn refused(refusal: RefusedRun) -> Failure {
-  hint = if refusal is :changed_by_policy(_, _, _, _) { " (--rejudge accepts that)" } else { "" }
+  hint = match refusal {
+    :name_is_used(_) | :invalid_books(_, _, :too_much_money) => ""
+    :changed_by_policy(_, _, _, _) => " (--rejudge accepts that)"
+    :invalid_books(_, _, _) => " (--rejudge)"
+  }
+
   Failure { exit_code: invalid_input, message: "{refusal}{hint}" }
 }
 

@@ -139,7 +139,8 @@ test "a refused run says why, and names the receipt" with scenarios {
       .starts_with("bob: pay 0.00, owes 4.00\n")
     expect run_command("--books books --rejudge left") == refusal(
       1,
-      "the books would be invalid for bob: receipt B1: bob isn't one of the policy's employees",
+      "the books would be invalid for bob: receipt B1: bob isn't one of the policy's employees. "
+        + "Keep a leaver in the policy, with an until, even in a run that rejudges (--rejudge)",
     )
   })
 }
