@@ -32,6 +32,12 @@ proof fn seat_totals(
   claim charged_to(seat, verdicts, turns[index]) == share_of(turns[..index], turns[index], seat)
   claim covered_for(seat, verdicts, turns[index])
     == owed(rules, turns, turns[..index], turns[index], seat)
+
+  // Without these steps, the second claim is only proved by a long search.
+  turn = turns[index]
+  seats = turn.rank.charge.seats
+  prove seats.has(seat) or owed(rules, turns, turns[..index], turn, seat) == 0
+  prove every at, other in seats { (other == seat) == (seats.find(seat) == at) }
 }
 
 proof fn capped_total(
