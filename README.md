@@ -217,6 +217,10 @@ These are proved of `Books.pay` (src/books.stet):
   payment only brings its total up to what's allowed. The payslips show each employee just what was
   added, and what they owe. But a bill that an employee hands in again under a new id is another
   receipt, and can be paid again, even with `duplicates`.
+- **No correction is undone.** A run never gives lines back to a receipt in the books that has none,
+  or takes one back to a version that the books have as replaced, unless that's a withdrawal. Every
+  version that it replaces is kept. That a report's receipt is matched with the one in the books that
+  has its id is only tested.
 - **A policy can't slip a change in by itself.** Without `rejudge`, a run first judges the books
   without its reports. It succeeds only if the policy accepts those receipts, and allows each just
   what it was allowed before. Together with the run's reports, a new policy can still change them.

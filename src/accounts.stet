@@ -27,12 +27,57 @@ pub type ReceiptKey = (Name, Text)
 
 pub fn receipt_key(employee: Name, id: Str) -> ReceiptKey { (employee, name_key(id)) }
 
-// Takes a receipt that has this entry's id as its latest version.
-pub fn Entry.replace(edit self, given: Receipt) fails Problem {
+spec fn version(receipt: Receipt) -> Receipt { Receipt { ..receipt, id: "" } }
+
+spec fn Entry.has_replaced(self, receipt: Receipt) -> Bool {
+  any earlier in @replaced { version(earlier) == version(receipt) }
+}
+
+// The entry remembers every version that it had, and has undone no correction or withdrawal.
+spec fn Entry.follows(self, before: Entry) -> Bool {
+  is_unchanged = version(@receipt) == version(before.receipt)
+  (every earlier in before.replaced { @replaced.has(earlier) })
+    and (is_unchanged or @has_replaced(before.receipt))
+    and (is_unchanged
+      or @receipt.lines.is_empty()
+      or not (before.receipt.lines.is_empty() or before.has_replaced(@receipt)))
+}
+
+pub spec fn Account.follows(self, before: Account) -> Bool {
+  before.receipts.size <= @receipts.size
+    and every at, entry in before.receipts { @receipts[at].follows(entry) }
+}
+
+pub spec fn Account.has_versions_of(self, other: Account) -> Bool {
+  @receipts.size == other.receipts.size and every at, entry in @receipts {
+    entry.receipt == other.receipts[at].receipt and entry.replaced == other.receipts[at].replaced
+  }
+}
+
+// Adds a receipt or, if its id already has a place, makes it the latest version there.
+pub fn Account.put(edit self, place: Size?, receipt: Receipt) fails Problem {
+  claim @employee == old @employee and @paid == old @paid
+  claim every before: Account {
+    if (old self).follows(before) { @follows(before) }
+  }
+
+  if place is some(at) {
+    @receipts[at].replace(receipt)
+  } else {
+    @receipts.push(Entry { allowed: 0, receipt })
+  }
+}
+
+fn Entry.replace(edit self, given: Receipt) fails Problem {
+  claim if succeeds { @receipt == given }
+  claim every before: Entry {
+    if (old self).follows(before) { @follows(before) }
+  }
+
   kept = @receipt
   if not given.is_withdrawal() {
     if kept.is_withdrawal() { fail Problem.withdrawn_id }
-    if @replaced.any(version => is_same_version(version, given)) { fail Problem.replaced_version }
+    if @replaced.any(earlier => is_same_version(earlier, given)) { fail Problem.replaced_version }
   }
 
   // If an id was reused, replacing its receipt would take back what was rightly paid for another.
@@ -78,6 +123,7 @@ pub spec fn Account.is_settled(self, verdict: ReportVerdict, paid_before: Money)
 pub fn Account.settle(edit self, verdict: ReportVerdict, handed_in: Set<ReceiptKey>) -> Payslip {
   claim @is_settled(verdict, old @paid) and @report() == (old self).report()
   claim result.employee == @employee and result.pay == @paid - old @paid and result.owes == @owes
+  claim @has_versions_of(old self)
 
   var listed = List<ListedReceipt>()
   for at, edit entry in @receipts {

@@ -1,7 +1,7 @@
 // Remembers what was handed in and what was paid, so that each run pays only what's still due.
 import json { Json }
 import ../expenses { ReportVerdict, judge }
-import ./accounts { Account, Entry, Payslip, ReceiptKey, receipt_key }
+import ./accounts { Account, Payslip, ReceiptKey, receipt_key }
 import ./checksum { checksum_of }
 import ./money { Amount, Money }
 import ./names { Name, name_key }
@@ -144,6 +144,7 @@ pub fn Books.pay(
   }
 
   claim if succeeds { tell_of(result, old @accounts, @accounts) }
+  claim if succeeds { undo_nothing(@accounts, old @accounts) }
 
   // Without `rejudge`, the policy takes every receipt that was there, and allows the same of each.
   claim if succeeds and not rejudge {
@@ -175,6 +176,11 @@ spec fn carry_on(accounts: [Account], before: [Account]) -> Bool {
 spec fn keep_places(accounts: [Account], before: [Account]) -> Bool {
   before.size <= accounts.size
     and every at, account in before { accounts[at].employee == account.employee }
+}
+
+// No receipt has gone back to a version that was replaced, or come back from being withdrawn.
+spec fn undo_nothing(accounts: [Account], before: [Account]) -> Bool {
+  before.size <= accounts.size and every at, account in before { accounts[at].follows(account) }
 }
 
 spec fn are_settled(accounts: [Account], verdicts: [ReportVerdict], before: [Account]) -> Bool {
@@ -211,6 +217,7 @@ fn Books.settled(self, policy: Policy, reports: [Report], rejudge: Bool) -> Sett
   }
 
   claim if succeeds { tell_of(result.payslips, @accounts, result.accounts) }
+  claim if succeeds { undo_nothing(result.accounts, @accounts) }
   claim if succeeds and not rejudge {
     judge(policy, @reports()) returns verdicts and agree(@accounts, verdicts)
   }
@@ -233,6 +240,7 @@ fn settle_all(
 
   claim are_settled(accounts, verdicts, old accounts) and tell_of(result, old accounts, accounts)
   claim reports_of(accounts) == reports_of(old accounts)
+  claim every at, account in accounts { account.has_versions_of((old accounts)[at]) }
 
   var payslips = List<Payslip>()
   for at, edit account in accounts { payslips.push(account.settle(verdicts[at], handed_in)) }
@@ -270,6 +278,7 @@ fn judge_accounts(policy: Policy, accounts: [Account]) -> List<ReportVerdict> {
 // Puts each receipt in its employee's account, in place of any that has its id.
 fn hand_in(edit accounts: List<Account>, reports: [Report]) -> Set<ReceiptKey> {
   claim carry_on(accounts, old accounts)
+  claim if succeeds { undo_nothing(accounts, old accounts) }
   claim every employee: Name {
     paid_to(employee, accounts) == paid_to(employee, old accounts)
   }
@@ -284,21 +293,20 @@ fn hand_in(edit accounts: List<Account>, reports: [Report]) -> Set<ReceiptKey> {
 
   var handed_in = Set<ReceiptKey>()
   for report_at, report in reports {
+    invariant undo_nothing(accounts, old accounts)
+
     if report.receipts.is_empty() { continue }
     if not account_at.has(report.employee) {
       account_at[report.employee] = accounts.size
       accounts.push(Account { employee: report.employee, paid: 0, owes: 0, receipts: [] })
     }
 
-    edit entries = accounts[account_at[report.employee]].receipts
     for receipt in report.receipts {
+      invariant undo_nothing(accounts, old accounts)
+
       key = receipt_key(report.employee, receipt.id)
-      if entry_at.get(key) is some(at) {
-        entries[at].replace(receipt) catch problem {
-          fail InvalidReport { report: report_at, receipt: receipt.id, problem }
-        }
-      } else {
-        entries.push(Entry { allowed: 0, receipt })
+      accounts[account_at[report.employee]].put(entry_at.get(key), receipt) catch problem {
+        fail InvalidReport { report: report_at, receipt: receipt.id, problem }
       }
 
       handed_in.add(key)
