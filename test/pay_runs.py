@@ -24,7 +24,7 @@ def report(at, merchant, amount, diners):
         "total": amount, "attendees": attendees,
         "lines": [{"category": "meals", "amount": amount}],
     } for day in DAYS]
-    return save(f"{merchant} {at}.json", {"employee": PEOPLE[at], "receipts": receipts})
+    return save(f"{merchant} {amount} {at}.json", {"employee": PEOPLE[at], "receipts": receipts})
 
 
 def start(books, *arguments, output):
@@ -57,6 +57,13 @@ assert start("books", "--pay", "dinners", *dinners, output="out").wait() == 0
 assert totals("out") == (30 * PERSON_DAYS, 0, 2 * PERSON_DAYS)
 assert start("books", "--pay", "again", *dinners, *lunches, output="out").wait() == 0
 assert totals("out") == (0, 0, 2 * PERSON_DAYS)
+
+# Every receipt is corrected, so that the books keep two versions of each, and know an old report.
+corrected = [report(at, "Noodle Bar", 2, 1) for at in range(len(PEOPLE))]
+corrected += [report(at, "Diner", 48, 3) for at in range(len(PEOPLE))]
+assert start("books", "--pay", "corrected", *corrected, output="out").wait() == 0
+assert totals("out") == (0, 0, 2 * PERSON_DAYS)
+assert start("books", "--pay", "old", lunches[-1], output="out").wait() == 1
 
 # Eight runs hand in the same report at once, half of them through a link in another folder.
 assert start("small", "--new", "--pay", "empty", output="out").wait() == 0
