@@ -1,14 +1,14 @@
 # Notes
 
 ## Open questions
-- **What if an employee has several receipts for one meal,** with the same date, merchant, diners and
-  day? The ticket for `duplicates` compares single receipts, which clashes with rule 2: Bob could
-  free his copy of Ann's 48.00 by handing it in as 24.00 and 24.00. Rule 2 wins, so the program
-  compares each employee's total for the meal, and holds all three receipts. **The price is that
-  Ann's 48.00 isn't matched with Bob's 48.00 and 10.00,** though the ticket would hold two of those.
-  Matching single receipts as well would break rule 2 again. Bob could free them as 24.00, 24.00 and
-  10.00. And if Ann's 100.00 left no room for his 110.00, he could get 10.00 allowed by cutting it
-  into 100.00 and 10.00. Should rule 2 give way to catch such copies?
+- **Should cities' names decide which line bears a purchase's excess?** Lines use a limit in the
+  order of their cities' names. That can still change the total if a category has both kinds of
+  limit, and only some of a purchase's lines meet the daily one. Add 100.00 a day for equipment in
+  London to the sample policy. Then 200.00 there and 200.00 in Leeds are allowed 200.00, but with
+  York for Leeds they're allowed 100.00.
+- **Should `--rejudge` take a withdrawal that's invalid itself?** It doesn't. So a withdrawal can't
+  still name a new employee as a guest, and someone who was dropped from the policy can't withdraw
+  anything until they're put back, with an `until`.
 
 ## Rules that must always hold
 1. The allowed, refused and pending parts of a receipt add up to its total, to the cent.
@@ -49,6 +49,12 @@
   or run, and in a later run it replaces the first. Ids match as employees' names do. If two
   diners both hand in the bill, both are paid, as far as their limits go. With `duplicates`, each
   first needs its approval for the meal lines.
+- **What if an employee has several receipts for one meal?** The owner has settled that rule 2 wins,
+  so `duplicates` compares each employee's total for the meal. Otherwise Bob could free his copy of
+  Ann's 48.00 by handing it in as 24.00 and 24.00. The price is that her 48.00 isn't matched with his
+  48.00 and 10.00.
+- **What if a line needs evidence that an earlier version of its receipt had?** Putting it back can
+  repeat that version, which looks just like an old report. So it takes a new description too.
 - **When are two versions of a receipt the same?** When every field reads the same, apart from how
   the id is spelled. So the layout of the JSON doesn't count, nor does a default that's written out,
   or the case of a name. The order of a list does, and so does a merchant's spelling.
@@ -62,10 +68,9 @@
 - **When are two runs' names the same?** When they match as employees' names do.
 - **What if a name is misspelled?** An unknown payer or attendee is refused, as is a limit's
   unknown grade, or an unknown category in a threshold, `meal_categories` or `room_categories`.
-  Nothing else is checked.
-  "Zuerich" doesn't get the limit for "Zürich", "wine" isn't the forbidden "alcohol", and "Acme Ltd"
-  isn't "Acme". If `meal_categories` leaves out the policy's word for meals, attendees are ignored
-  and the payer bears the whole meal.
+  Nothing else is checked. "Zuerich" doesn't get the limit for "Zürich", "wine" isn't the forbidden
+  "alcohol", and "Acme Ltd" isn't "Acme". If `meal_categories` leaves out the policy's word for
+  meals, attendees are ignored and the payer bears the whole meal.
 - **How much does an approval cover?** Any amount, on every line of its receipt.
 - **Can a room be shared, or booked for a colleague?** No. It counts against the payer, and its
   attendees are ignored.
@@ -118,8 +123,6 @@
   `meal_categories` or `room_categories`.
 - Without `--rejudge`, a policy is tried on the books before the run's reports go in. So a change is
   refused even if the same run replaces or withdraws the receipt that it affects.
-- A withdrawal has to be valid like any other receipt, even with `--rejudge`. So it can't name an
-  employee as a guest, or come from someone who isn't in the policy.
 - `--new` without `--pay` is a preview, and makes no file.
 - A recorded run uses up its name even if it pays nobody. A blank name is a wrong command line.
 - Books whose payments, debts and allowed amounts don't agree are damaged, even with no checksum.

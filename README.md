@@ -182,8 +182,8 @@ or one night's part of a line. What's *covered* is allowed, or pending until its
   receipts' (expenses.stet).
 - **Splitting gains nothing.** The same amount is allowed however a line is cut into lines, receipts
   and reports. The pieces must keep its payer, date, merchant, city, evidence, category, and diners
-  or nights. Pieces that differ in those, as when two employees each pay half, can be allowed more
-  (src/splitting.stet).
+  or nights. Pieces that differ in those, as when two employees each pay half or one piece is in a
+  dearer city, can be allowed more (src/splitting.stet).
 - **A meal counts against each diner, whoever paid.** A line is divided evenly, to within a cent,
   among its diners or nights. Each share is covered up to what that person has left of their limits,
   across all the reports. A line uses none of a limit if it has that limit's approval, or its own
@@ -208,6 +208,9 @@ or one night's part of a line. What's *covered* is allowed, or pending until its
 - **The verdict fits.** It's forbidden if the category is, or else over the limit if any is refused,
   or else awaiting evidence if some is missing, or else allowed (src/judging.stet).
 
+It's also proved that no policy is accepted with a limit for a grade that's neither `guest` nor an
+employee's (src/policy.stet).
+
 These are proved of `Books.pay` (src/books.stet):
 
 - **A run settles every account.** What it has been paid, less what it owes, is what one call of
@@ -229,9 +232,11 @@ These are proved of `Books.pay` (src/books.stet):
 The proofs are about calls that return, and start from a policy and reports that have been read.
 So these are only tested:
 
-- Reading and printing, which policies and reports are accepted or refused, and that nothing panics.
+- Reading and printing, which other policies and reports are accepted or refused, and that nothing
+  panics.
 - Which spellings are the same name, merchant or city.
-- That renaming merchants changes no total allowed, refused or pending.
+- That renaming merchants changes no total allowed, refused or pending. Nor does renaming a city,
+  unless a category has limits for both a day and a purchase (see NOTES.md).
 - That the evidence in `cleared_by` clears its line, and has no needless approval for an odd cent.
 - The clauses and findings that are shown, including whom a duplicate names, and its amount.
 - That the order in which lines use a limit is the one in NOTES.md.
@@ -244,11 +249,13 @@ That a receipt's lines add up to its total is checked at run time, as it's read 
 
 The tests generate reports and policies, with amounts on and beside each limit and threshold, and
 receipts that several employees hand in. They compare `judge` with a plain model, split the lines,
-rename the merchants, respell the cities, and hand in the evidence that's asked for. They also divide
-the receipts among runs, replace and withdraw them, change the policy, and compare each run with a
-plain check. A script runs 40,000 receipts, which the program judges in about a second. Another keeps
-books of 100,000, where a run takes about 4 s, or 12 s and 1 GB if they have several lines and many
-findings. A third runs the examples above from a new project. Time can grow with the square of the
-number of hotel bills that one person has from one hotel on one day, if their lines differ in diners
-or nights: 2,000 take about 4 s to judge, and a pay run judges the books twice.
+rename the merchants and cities, and hand in the evidence that's asked for. They also divide the
+receipts among runs, replace and withdraw them, hand old reports in again, change the policy, and
+compare each run with a plain check. They damage saved books a bit or a line at a time. A script
+runs 40,000 receipts, which the program judges in about a second. Another keeps books of 100,000,
+where a run takes about 5 s, or 17 s and 1.6 GB if each has three lines with several findings. Each
+time that all of those are replaced adds about 1 s, and 60 MB to the file. A third runs the examples
+above from a new project. Time can grow with the square of the number of hotel bills that one person
+has from one hotel on one day, if their lines differ in diners or nights: 2,000 take about 4 s to
+judge, and a pay run without `--rejudge` judges the books twice.
 NOTES.md has what was decided where the specification is silent.
