@@ -31,8 +31,13 @@ pub spec fn Terms.are_for(
     and every per: Period {
       limit = rules.limit_for(seat.person, seat.day, charge.category, charge.city, per)
       highest = if @is_listed { travel.highest(pool_of(charge, seat, per)) } else { none }
-      @limit(per)?.amount
-        == if limit is some(own) and binds(own, evidence) { highest else own.amount } else { none }
+      if limit is some(own) and binds(own, evidence) {
+        @limit(per) is some(met)
+          and met.amount == (highest else own.amount)
+          and met.approver == own.approver
+      } else {
+        @limit(per) is none
+      }
     }
 }
 
