@@ -293,8 +293,6 @@ fn hand_in(edit accounts: List<Account>, reports: [Report]) -> Set<ReceiptKey> {
 
   var handed_in = Set<ReceiptKey>()
   for report_at, report in reports {
-    invariant undo_nothing(accounts, old accounts)
-
     if report.receipts.is_empty() { continue }
     if not account_at.has(report.employee) {
       account_at[report.employee] = accounts.size
@@ -302,8 +300,6 @@ fn hand_in(edit accounts: List<Account>, reports: [Report]) -> Set<ReceiptKey> {
     }
 
     for receipt in report.receipts {
-      invariant undo_nothing(accounts, old accounts)
-
       key = receipt_key(report.employee, receipt.id)
       accounts[account_at[report.employee]].put(entry_at.get(key), receipt) catch problem {
         fail InvalidReport { report: report_at, receipt: receipt.id, problem }

@@ -59,7 +59,6 @@ proof fn allowed_is_paid(
     allowed_is_paid(verdicts, rules, all, turns, count - 1, facts)
     earlier = turns[..count - 1]
     last = turns[count - 1]
-    days_fill_alike(rules, all, turns, earlier)
     prove every seat: Seat {
       owed(rules, all, earlier, last, seat) == owed(rules, turns, earlier, last, seat)
     }
@@ -70,18 +69,6 @@ spec fn travel_alike(rules: Rules, a: [Turn], b: [Turn]) -> Bool {
   every pool: Pool {
     highest_limit(rules, a, pool) == highest_limit(rules, b, pool)
   }
-}
-
-proof fn days_fill_alike(rules: Rules, a: [Turn], b: [Turn], turns: [Turn]) {
-  require travel_alike(rules, a, b)
-
-  decreases turns.size
-  claim every seat: Seat, category: Name {
-    spent_that_day(rules, a, turns, seat, category)
-      == spent_that_day(rules, b, turns, seat, category)
-  }
-
-  if not turns.is_empty() { days_fill_alike(rules, a, b, turns[..turns.size - 1]) }
 }
 
 proof fn same_facts_travel_alike(rules: Rules, a: [Turn], b: [Turn]) {
