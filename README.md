@@ -73,9 +73,10 @@ Any exit but 0 leaves the books as they were, unless the disk fails in the last 
 again as that's undone. The message then says to look whether they have the run. A crash leaves them
 whole, with the run or without it. They're JSON, with each run's payments under `runs` and everyone's
 receipts under `accounts`. Don't edit them, since they have a `checksum`, and count as damaged if
-anything that they say has been altered. Their indentation and line endings don't matter. The checksum
-doesn't stop deliberate forgery. Older books, which have none, gain it at their next recorded run,
-and until then only their figures are checked. After that, an earlier program can't open them.
+anything that they say has been altered. Their indentation and line endings don't matter. The
+checksum doesn't stop deliberate forgery. Older books, which have none, gain it at their next
+recorded run, and until then only their figures are checked. Once they have it, a program from
+before the checksum can't open them.
 
 **Keep one file of books.** A copy or a hard link is separate books, so a run on each pays the same
 report twice. A symbolic link is safe. Nothing else may replace the books during a run, as a tool
