@@ -1,15 +1,5 @@
 # Notes
 
-## Open questions
-- **Should cities' names decide which line bears a purchase's excess?** Lines use a limit in the
-  order of their cities' names. That can still change the total if a category has both kinds of
-  limit, and only some of a purchase's lines meet the daily one. Add 100.00 a day for equipment in
-  London to the sample policy. Then 200.00 there and 200.00 in Leeds are allowed 200.00, but with
-  York for Leeds they're allowed 100.00.
-- **Should `--rejudge` take a withdrawal that's invalid itself?** It doesn't. So a withdrawal can't
-  still name a new employee as a guest, and someone who was dropped from the policy can't withdraw
-  anything until they're put back, with an `until`.
-
 ## Rules that must always hold
 1. The allowed, refused and pending parts of a receipt add up to its total, to the cent.
 2. Splitting a purchase into several lines, receipts or pay runs never gets more of it allowed.
@@ -40,6 +30,12 @@
   all the reports, and not as they're listed. So names may still settle which line bears an excess,
   even between two payers. New evidence or a new report can change the verdict on a line that was
   already paid, and a pay run settles the difference.
+- **Can cities' names change a total?** Yes. They may decide which line bears a purchase's excess,
+  and that changes the total if the category has a daily limit too, which only some of the
+  purchase's lines meet.
+- **Does `--rejudge` take a withdrawal that's invalid itself?** No. So a withdrawal can't still name
+  a new employee as a guest, and someone who was dropped from the policy can't withdraw anything
+  until they're put back, with an `until`.
 - **Is it "splitting" if the pieces name other diners, days, cities, categories or evidence?** No.
   Those are different facts, and they're believed. So a hotel's deposit and its balance, paid on
   different days, share the nightly limits, but each meets a threshold by itself. A limit for a
