@@ -443,3 +443,62 @@ test "spending with no limit for a purchase in its own city gets none, and uses 
   expect anns_lines([Receipt { ..meal("1", "Cafe", 10), city: Name("London") }, elsewhere], limit)
     == ["10.00/0.00/0.00 [3.3, 3.9] []", "40.00/0.00/0.00 [3.3] []"]
 }
+
+test "guests with one name are one person, in all the reports" {
+  anns = Receipt { ..meal("1", "Alpha", 80), guests: people("client") }
+  bobs = Receipt { ..meal("1", "Zeta", 80), guests: people("Client") }
+  expect summaries([paid_by("ann", [anns]), paid_by("bob", [bobs])])
+    == ["70.00/10.00/0.00 [3.5] []", "40.00/40.00/0.00 [3.5] []"]
+}
+
+test "a deposit and a balance share the nightly limits, but each meets a threshold by itself" {
+  stay = Stay { check_in: on("2026-11-02"), check_out: on("2026-11-08") }
+  bills = ["2026-10-01", "2026-11-08"].map(date => Receipt {
+    ..spent_on("lodging", 600),
+    id: date,
+    date: on(date),
+    stay,
+  })
+
+  expect summaries([paid_by("ann", bills)])
+    == ["600.00/0.00/0.00 [4.1] []", "300.00/300.00/0.00 [4.1] [approval by director]"]
+}
+
+test "merchants whose names are blank, or only symbols, are one" {
+  blank = Receipt { ..spent_on("equipment", 140), id: "A", merchant: "" }
+  expect summaries([paid_by("ann", [blank, Receipt { ..blank, id: "B", merchant: "***" }])]) == [
+    "0.00/0.00/140.00 [6.2] [approval by it desk]",
+    "0.00/80.00/60.00 [6.1, 6.2] [approval by manager, approval by it desk]",
+  ]
+}
+
+test "a forbidden category stays forbidden with a limit, and with that limit's approval" {
+  policy =
+    with_limits(`{"clause": "7.3", "category": "alcohol", "amount": 100, "approver": "director"}`)
+  wine = Receipt { ..spent_on("alcohol", 18), evidence: [:receipt, :approval(Name("director"))] }
+  line = lines_of([paid_by("ann", [wine])], policy)[0]
+  expect line.verdict == :forbidden and line.parts == Parts { refused: 18 }
+  expect line.clauses == ["7.1"]
+}
+
+test "a category whose limit has ended is unlisted, but can still have a threshold" {
+  limit = `{"clause": "5.3", "category": "parking", "amount": 20, "until": "2020-12-31"}`
+  var rules = copy with_limits(limit).rules
+  rules.thresholds.push(Threshold {
+    clause: "5.4",
+    category: Name("parking"),
+    above: 5,
+    needs: manager,
+  })
+
+  expect summaries([paid_by("ann", [spent_on("parking", 10)])], Policy(rules))
+    == ["0.00/10.00/0.00 [1.2, 5.4] [approval by director, approval by manager]"]
+}
+
+test "cities' names decide which line bears a purchase's excess, even if that changes the total" {
+  limit = `{"clause": "6.4", "category": "equipment", "city": "London", "amount": 100}`
+  (city, allowed) = each(("Leeds", "0.00 200.00"), ("York", "100.00 0.00"))
+  reports = [paid_by("ann", [equipment(200, "London"), equipment(200, city)])]
+  expect lines_of(reports, with_limits(limit)).map(line => "{line.parts.allowed}").join(" ")
+    == allowed
+}

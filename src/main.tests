@@ -458,3 +458,33 @@ test "a receipt that a new policy makes invalid can be replaced or withdrawn by 
     }
   })
 }
+
+test "a withdrawal has to be valid itself, even with --rejudge" with scenarios {
+  dinner =
+    lunch_json.replace("20.00", "80.00").replace(`"evidence"`, `"guests": ["kim"], "evidence"`)
+  withdrawn = dinner.replace(`{"category": "meals", "amount": 80.00}`, "").replace("80.00", "0")
+  kim = `{"name": "kim", "grade": "staff", "from": "2026-11-01"}`
+  with_examples(() => {
+    write_file("dinner", dinner)
+    write_file("withdrawn", withdrawn)
+    write_file("hired", policy_json.replace(`"employees": [`, "\"employees\": [{kim},"))
+    expect headings(run_command("--books books --new --pay one policy dinner"))
+      == ["ann: pay 70.00, owes 0.00"]
+
+    before = read_file("books")
+    expect run_command("--books books --pay two --rejudge hired withdrawn")
+      == refusal(1, "withdrawn: receipt A1: kim is an employee, and belongs among the attendees")
+    expect read_file("books") == before
+  })
+}
+
+test "nor does the order of the books' fields, or how an amount is written" with scenarios {
+  with_altered_books("20.00", "20.0", () => {
+    var sorted = ""
+    json.parse(read_file("books") else "").root().write_sorted_json(edit sorted)
+    expect sorted.starts_with(`{"accounts":[{"employee":"ann","owes":0.00,"paid":20.0,`)
+    write_file("books", sorted)
+    expect headings(run_command("--books books --pay two policy lunch"))
+      == ["ann: pay 0.00, owes 0.00"]
+  })
+}
