@@ -11,6 +11,7 @@ import ./src/money
 import ./src/names
 import ./src/policy
 import ./src/purchases
+import ./src/refusals
 import ./src/report
 import ./src/turns { Position, Turn, turns_for }
 import ./src/validation { validate }
@@ -43,8 +44,8 @@ pub type Stay = report.Stay
 pub type Duplicate = duplicates.Duplicate
 pub type InvalidPolicy = policy.InvalidPolicy
 pub type Demand = purchases.Demand
-pub type InvalidReport = validation.InvalidReport
-pub type Problem = validation.Problem
+pub type InvalidReport = refusals.InvalidReport
+pub type Problem = refusals.Problem
 pub type Finding = verdicts.Finding
 pub type FullLimit = verdicts.FullLimit
 pub type JudgedShare = verdicts.JudgedShare
@@ -58,7 +59,7 @@ pub type Payslip = accounts.Payslip
 pub type Books = books.Books
 pub type DamagedBooks = books.DamagedBooks
 pub type Payment = books.Payment
-pub type RefusedRun = books.RefusedRun
+pub type RefusedRun = refusals.RefusedRun
 pub type Run = books.Run
 pub type RunName = books.RunName
 

@@ -5,7 +5,6 @@ import ./src/samples {
   sample_policy_with, london_equipment, with_limits,
 }
 import ./src/statement { statement }
-import ./src/validation { InvalidReport }
 
 const manager = Evidence.approval(Name("manager"))
 

@@ -4,8 +4,8 @@ import json { Json }
 import ../expenses { ReceiptVerdict, ReportVerdict }
 import ./money { Money }
 import ./names { Name, merchant_key, name_key }
+import ./refusals { Problem }
 import ./report { Receipt, Report }
-import ./validation { Problem }
 
 // The receipts are in the order that they first came. Among pieces of a purchase that differ only
 // in their amounts, that leaves an excess on the newest.

@@ -6,8 +6,9 @@ import ./checksum { checksum_of }
 import ./money { Amount, Money }
 import ./names { Name, name_key }
 import ./policy { Policy }
+import ./refusals { InvalidReport, RefusedRun }
 import ./report { Report }
-import ./validation { InvalidReport, Problem, validate }
+import ./validation { validate }
 
 pub type RunName = Text where not name_key(it).is_empty(), "can't be blank"
 
@@ -30,35 +31,6 @@ DamagedBooks is Shown {
   fn text(self) -> Text {
     employee = @employee else return "what they say doesn't match their checksum"
     "the entries for {employee} don't agree"
-  }
-}
-
-pub type RefusedRun =
-  | name_is_used(Text)
-  | changed_by_policy(employee: Name, receipt: Text, before: Money, now: Money)
-  | invalid_books(employee: Name, receipt: Text?, problem: Problem)
-
-RefusedRun is Shown {
-  fn text(self) -> Text {
-    match self {
-      :name_is_used(name) => "there's already a run called {name}"
-      :changed_by_policy(employee, receipt, before, now) =>
-        "the policy would allow {now} of {employee}'s receipt {receipt}, which was allowed {before}"
-      :invalid_books(employee, receipt, problem) => {
-        advice = way_out(employee, problem)
-        "the books would be invalid for {employee}: {problem.explain(receipt)}{advice}"
-      }
-    }
-  }
-}
-
-// Someone who isn't in the policy can't hand in a report, so they can't withdraw a receipt either.
-fn way_out(employee: Name, problem: Problem) -> Str {
-  match problem {
-    :too_much_money => ""
-    :unknown_employee(name) if name == employee =>
-      ". Keep a leaver in the policy, with an until, even in a run that rejudges"
-    else => ". Replace or withdraw it in a run that rejudges"
   }
 }
 

@@ -5,13 +5,13 @@ import json { Json }
 import system
 import ../expenses { judge }
 import ./accounts { Payslip }
-import ./books { RefusedRun, RunName }
+import ./books { RunName }
 import ./books_file
 import ./exits { Failure, invalid, invalid_input, lost_output, unreadable_input }
 import ./policy { Policy }
+import ./refusals { InvalidReport, RefusedRun }
 import ./report { Report }
 import ./statement { pay_statement, statement }
-import ./validation { InvalidReport }
 
 // Judges each line of the expense reports against the policy.
 data Options {
@@ -79,20 +79,13 @@ fn run(options: Options) fails Failure {
   } catch e {
     fail match e {
       InvalidReport(report) => invalid(options.reports[report.report].path(), "{report}")
-      RefusedRun(refusal) => refused(refusal)
+      RefusedRun(refusal) => Failure {
+        exit_code: invalid_input,
+        message: refusal.text_for_command(),
+      }
       Failure(failure) => failure
     }
   }
-}
-
-fn refused(refusal: RefusedRun) -> Failure {
-  hint = match refusal {
-    :name_is_used(_) | :invalid_books(_, _, :too_much_money) => ""
-    :changed_by_policy(_, _, _, _) => " (--rejudge accepts that)"
-    :invalid_books(_, _, _) => " (--rejudge)"
-  }
-
-  Failure { exit_code: invalid_input, message: "{refusal}{hint}" }
 }
 
 fn main() -> u8 {

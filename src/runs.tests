@@ -1,14 +1,14 @@
 // Hands in generated receipts over several runs, and compares each run with one plain check.
 import ../expenses { ReceiptVerdict, judge }
 import ./accounts { Payslip }
-import ./books { Books, RefusedRun }
+import ./books { Books }
 import ./generated { Scene, Setting }
 import ./money { Amount }
 import ./names { Name }
 import ./policy { Employee, Policy, Rules }
+import ./refusals { InvalidReport, RefusedRun }
 import ./report { Receipt, Report }
 import ./samples { bill, item, sample_policy }
-import ./validation { InvalidReport }
 
 type Version = as_drawn | bare | approved | shortened | withdrawn
 

@@ -3,45 +3,8 @@ import time { Date }
 import ./money { Amount }
 import ./names { Name, name_key }
 import ./policy { Policy }
+import ./refusals { InvalidReport, Problem }
 import ./report { Receipt, Report }
-
-// `report` is a position in the list of reports, from 0.
-pub data InvalidReport { report: Size, receipt: Text?, problem: Problem }
-
-pub type Problem =
-  | unknown_employee(Name)
-  | guest_is_employee(Name)
-  | outside_stay(line_number: Int)
-  | stay_too_long(max_nights: Size)
-  | repeated_receipt
-  | reused_id(date: Date, merchant: Text)
-  | withdrawn_id
-  | replaced_version
-  | too_much_money
-
-InvalidReport is Shown {
-  fn text(self) -> Text { @problem.explain(@receipt) }
-}
-
-internal fn Problem.explain(self, receipt: Text?) -> Text {
-  reason: Text = match self {
-    :unknown_employee(name) => "{name} isn't one of the policy's employees"
-    :guest_is_employee(name) => "{name} is an employee, and belongs among the attendees"
-    :outside_stay(line_number) => "line {line_number} is dated outside the stay"
-    :stay_too_long(max_nights) =>
-      "the stay is longer than the policy's max_nights, which is {max_nights}"
-    :repeated_receipt => "this employee has already used that id"
-    :reused_id(date, merchant) => "the books have that id for a receipt from {merchant} on {date}"
-    :withdrawn_id =>
-      "it was withdrawn, so this may be an old report. If it's a new claim, use a new id"
-    :replaced_version =>
-      "this version has been replaced, so this may be an old report. If it's a new claim, use a "
-        + "new id. To go back to this version on purpose, change a description"
-    :too_much_money => "the receipts add up to more than can be counted"
-  }
-
-  if receipt is some(id) { "receipt {id}: {reason}" } else { reason }
-}
 
 pub fn validate(policy: Policy, reports: [Report]) {
   var seen = Set<(Name, Text)>(), total: Amount = 0
