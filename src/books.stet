@@ -1,8 +1,10 @@
 // Remembers what was handed in and what was paid, so that each run pays only what's still due.
-import json { Json }
+part books/damage, books/saving
+
+import crc
+import json { Json, RawJson }
 import ../expenses { ReportVerdict, judge }
 import ./accounts { Account, Payslip, ReceiptKey, receipt_key }
-import ./checksum { checksum_of }
 import ./money { Amount, Money }
 import ./names { Name, name_key }
 import ./policy { Policy }
@@ -17,68 +19,7 @@ pub data Payment { employee: Name, amount: Money }
 
 pub type Books { pub readonly runs: List<Run>, accounts: List<Account> }
 
-// Books of format 1 have neither of the first two fields. Later ones have both, so that they can't
-// pass for those by losing one.
-data SavedBooks { format: Int = 1, checksum: Text = "", runs: List<Run>, accounts: List<Account> }
-
-SavedBooks is Json { is_saved = true }
-
-// An employee whose figures in the saved books don't agree, or who is there twice. It's none if
-// only the checksum shows the damage.
-pub data DamagedBooks { employee: Name? }
-
-DamagedBooks is Shown {
-  fn text(self) -> Text {
-    employee = @employee else return "what they say doesn't match their checksum"
-    "the entries for {employee} don't agree"
-  }
-}
-
 pub fn Books.new() -> Books { Books { runs: [], accounts: [] } }
-
-pub fn Books.to_json(self) -> Text {
-  var saved = SavedBooks { format: 2, runs: @runs, accounts: @accounts }
-  saved.checksum = checksum_of(json.encode(saved)) catch _ { panic("an account is under 1 GiB") }
-  json.pretty(json.encode(saved)) + "\n"
-}
-
-pub fn Books.from_json(source: [u8]) -> Books fails DamagedBooks | json.Error {
-  SavedBooks { format, checksum, runs, accounts } = json.decode_saved<SavedBooks>(source)
-  books = Books { runs, accounts }
-  books.check_figures()
-  is_intact = if format == 1 {
-    checksum == ""
-  } else {
-    format == 2 and checksum == checksum_of(source)
-  }
-
-  if not is_intact { fail DamagedBooks { employee: none } }
-  books
-}
-
-// Each sum is saved beside its parts, so a lost or altered figure shows even with no checksum.
-fn Books.check_figures(self) {
-  var unexplained = Map<Name, Amount>()
-  for account in @accounts {
-    if unexplained.has(account.employee) or not account.is_sound() {
-      fail DamagedBooks { employee: account.employee }
-    }
-
-    unexplained[account.employee] = account.paid
-  }
-
-  for run in @runs {
-    for payment in run.payments {
-      damage = DamagedBooks { employee: payment.employee }
-      edit left = unexplained.get(payment.employee) else fail damage
-      left = left.checked_sub(payment.amount) else fail damage
-    }
-  }
-
-  for employee, left in unexplained {
-    if left != 0 { fail DamagedBooks { employee } }
-  }
-}
 
 // Everyone's latest receipts, with one report for each employee.
 pub fn Books.reports(self) -> List<Report> { reports_of(@accounts) }
