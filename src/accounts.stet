@@ -3,9 +3,8 @@ import format { Flat }
 import json { Json }
 import ../expenses { ReceiptVerdict, ReportVerdict }
 import ./money { Money }
-import ./names { Name, merchant_key, name_key }
-import ./refusals { Problem }
-import ./report { Receipt, Report }
+import ./names { Name, name_key }
+import ./report { Receipt, ReceiptKey, Report, receipt_key }
 
 // The receipts are in the order that they first came. Among pieces of a purchase that differ only
 // in their amounts, that leaves an excess on the newest.
@@ -22,75 +21,11 @@ pub data ListedReceipt { verdict: Flat<ReceiptVerdict>, allowed_before: Money }
 
 pub Payslip is Json
 
-// An employee, and the key of one of their ids.
-pub type ReceiptKey = (Name, Text)
-
-pub fn receipt_key(employee: Name, id: Str) -> ReceiptKey { (employee, name_key(id)) }
-
-spec fn version(receipt: Receipt) -> Receipt { Receipt { ..receipt, id: "" } }
-
-spec fn Entry.has_replaced(self, receipt: Receipt) -> Bool {
-  any earlier in @replaced { version(earlier) == version(receipt) }
-}
-
-// The entry remembers every version that it had, and has undone no correction or withdrawal.
-spec fn Entry.follows(self, before: Entry) -> Bool {
-  is_unchanged = version(@receipt) == version(before.receipt)
-  (every earlier in before.replaced { @replaced.has(earlier) })
-    and (is_unchanged or @has_replaced(before.receipt))
-    and (is_unchanged
-      or @receipt.lines.is_empty()
-      or not (before.receipt.lines.is_empty() or before.has_replaced(@receipt)))
-}
-
-pub spec fn Account.follows(self, before: Account) -> Bool {
-  before.receipts.size <= @receipts.size
-    and every at, entry in before.receipts { @receipts[at].follows(entry) }
-}
-
 pub spec fn Account.has_versions_of(self, other: Account) -> Bool {
   @receipts.size == other.receipts.size and every at, entry in @receipts {
     entry.receipt == other.receipts[at].receipt and entry.replaced == other.receipts[at].replaced
   }
 }
-
-// Adds a receipt or, if its id already has a place, makes it the latest version there.
-pub fn Account.put(edit self, place: Size?, receipt: Receipt) fails Problem {
-  claim @employee == old @employee and @paid == old @paid
-  claim every before: Account {
-    if (old self).follows(before) { @follows(before) }
-  }
-
-  if place is some(at) {
-    @receipts[at].replace(receipt)
-  } else {
-    @receipts.push(Entry { allowed: 0, receipt })
-  }
-}
-
-fn Entry.replace(edit self, given: Receipt) fails Problem {
-  claim if succeeds { @receipt == given }
-  claim every before: Entry {
-    if (old self).follows(before) { @follows(before) }
-  }
-
-  kept = @receipt
-  if not given.is_withdrawal() {
-    if kept.is_withdrawal() { fail Problem.withdrawn_id }
-    if @replaced.any(earlier => is_same_version(earlier, given)) { fail Problem.replaced_version }
-  }
-
-  // If an id was reused, replacing its receipt would take back what was rightly paid for another.
-  if kept.date != given.date or merchant_key(kept.merchant) != merchant_key(given.merchant) {
-    fail Problem.reused_id(kept.date, kept.merchant)
-  }
-
-  if not is_same_version(kept, given) { @replaced.push(kept) }
-  @receipt = given
-}
-
-// Their ids are known to match, and it doesn't matter how those are spelled.
-fn is_same_version(a: Receipt, b: Receipt) -> Bool { Receipt { ..a, id: b.id } == b }
 
 pub fn Account.report(self) -> Report {
   Report { employee: @employee, receipts: @receipts.map(entry => entry.receipt) }
@@ -143,3 +78,14 @@ pub fn Account.settle(edit self, verdict: ReportVerdict, handed_in: Set<ReceiptK
 }
 
 pub fn Payslip.is_blank(self) -> Bool { @pay == 0 and @owes == 0 and @receipts.is_empty() }
+
+pub spec fn paid_at(accounts: [Account], at: Int) -> Money { accounts.get(at)?.paid else 0 }
+
+pub spec fn paid_to(employee: Name, accounts: [Account]) -> Int {
+  accounts.sum(account => if account.employee == employee { account.paid.units } else { 0 })
+}
+
+pub spec fn keep_places(accounts: [Account], before: [Account]) -> Bool {
+  before.size <= accounts.size
+    and every at, account in before { accounts[at].employee == account.employee }
+}

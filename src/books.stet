@@ -4,12 +4,13 @@ part books/damage, books/saving
 import crc
 import json { Json, RawJson }
 import ../expenses { ReportVerdict, judge }
-import ./accounts { Account, Payslip, ReceiptKey, receipt_key }
+import ./accounts { Account, Payslip, keep_places, paid_at, paid_to }
+import ./handing_in { hand_in, undo_nothing }
 import ./money { Amount, Money }
 import ./names { Name, name_key }
 import ./policy { Policy }
 import ./refusals { InvalidReport, RefusedRun }
-import ./report { Report }
+import ./report { ReceiptKey, Report }
 import ./validation { validate }
 
 pub type RunName = Text where not name_key(it).is_empty(), "can't be blank"
@@ -77,25 +78,6 @@ pub fn Books.pay(
   payslips
 }
 
-spec fn paid_at(accounts: [Account], at: Int) -> Money { accounts.get(at)?.paid else 0 }
-
-// Each account keeps its place, its employee and what it was paid. Any new one has been paid
-// nothing.
-spec fn carry_on(accounts: [Account], before: [Account]) -> Bool {
-  keep_places(accounts, before)
-    and every at, account in accounts { account.paid == paid_at(before, at) }
-}
-
-spec fn keep_places(accounts: [Account], before: [Account]) -> Bool {
-  before.size <= accounts.size
-    and every at, account in before { accounts[at].employee == account.employee }
-}
-
-// No receipt has gone back to a version that was replaced, or come back from being withdrawn.
-spec fn undo_nothing(accounts: [Account], before: [Account]) -> Bool {
-  before.size <= accounts.size and every at, account in before { accounts[at].follows(account) }
-}
-
 spec fn are_settled(accounts: [Account], verdicts: [ReportVerdict], before: [Account]) -> Bool {
   keep_places(accounts, before)
     and verdicts.size == accounts.size
@@ -115,10 +97,6 @@ spec fn tell_of(payslips: [Payslip], before: [Account], after: [Account]) -> Boo
       and payslips.sum(slip => if slip.employee == employee { slip.owes.units } else { 0 })
         == after.sum(account => if account.employee == employee { account.owes.units } else { 0 })
   }
-}
-
-spec fn paid_to(employee: Name, accounts: [Account]) -> Int {
-  accounts.sum(account => if account.employee == employee { account.paid.units } else { 0 })
 }
 
 data Settlement { accounts: List<Account>, payslips: List<Payslip> }
@@ -186,41 +164,4 @@ fn judge_accounts(policy: Policy, accounts: [Account]) -> List<ReportVerdict> {
     receipt = e.receipt else account.receipts.first()?.receipt.id
     fail RefusedRun.invalid_books(account.employee, receipt, e.problem)
   }
-}
-
-// Puts each receipt in its employee's account, in place of any that has its id.
-fn hand_in(edit accounts: List<Account>, reports: [Report]) -> Set<ReceiptKey> {
-  claim carry_on(accounts, old accounts)
-  claim if succeeds { undo_nothing(accounts, old accounts) }
-  claim every employee: Name {
-    paid_to(employee, accounts) == paid_to(employee, old accounts)
-  }
-
-  var account_at = Map<Name, Size>(), entry_at = Map<ReceiptKey, Size>()
-  for at, account in accounts {
-    account_at[account.employee] = at
-    for place, entry in account.receipts {
-      entry_at[receipt_key(account.employee, entry.receipt.id)] = place
-    }
-  }
-
-  var handed_in = Set<ReceiptKey>()
-  for report_at, report in reports {
-    if report.receipts.is_empty() { continue }
-    if not account_at.has(report.employee) {
-      account_at[report.employee] = accounts.size
-      accounts.push(Account { employee: report.employee, paid: 0, owes: 0, receipts: [] })
-    }
-
-    for receipt in report.receipts {
-      key = receipt_key(report.employee, receipt.id)
-      accounts[account_at[report.employee]].put(entry_at.get(key), receipt) catch problem {
-        fail InvalidReport { report: report_at, receipt: receipt.id, problem }
-      }
-
-      handed_in.add(key)
-    }
-  }
-
-  handed_in
 }

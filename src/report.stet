@@ -2,7 +2,7 @@
 import json { Json }
 import time { Date }
 import ./money { Amount, Money }
-import ./names { Name }
+import ./names { Name, name_key }
 import ./policy { Evidence }
 
 // The employee is the one who paid.
@@ -33,6 +33,11 @@ pub data Line {
   attendees: List<Name> = [],
   guests: List<Name> = [],
 }
+
+// An employee, and the key of one of their ids.
+pub type ReceiptKey = (Name, Text)
+
+pub fn receipt_key(employee: Name, id: Str) -> ReceiptKey { (employee, name_key(id)) }
 
 pub data Stay { check_in: Date, check_out: Date }
   where check_in < check_out, "must end after it begins"

@@ -1,13 +1,13 @@
 // Refuses reports that don't fit the policy or one another.
 import time { Date }
 import ./money { Amount }
-import ./names { Name, name_key }
+import ./names { Name }
 import ./policy { Policy }
 import ./refusals { InvalidReport, Problem }
-import ./report { Receipt, Report }
+import ./report { Receipt, ReceiptKey, Report, receipt_key }
 
 pub fn validate(policy: Policy, reports: [Report]) {
-  var seen = Set<(Name, Text)>(), total: Amount = 0
+  var seen = Set<ReceiptKey>(), total: Amount = 0
   for at, report in reports {
     if not policy.is_employee(report.employee) {
       fail InvalidReport { report: at, receipt: none, problem: :unknown_employee(report.employee) }
@@ -15,7 +15,7 @@ pub fn validate(policy: Policy, reports: [Report]) {
 
     for receipt in report.receipts {
       {
-        if not seen.add((report.employee, name_key(receipt.id))) { fail Problem.repeated_receipt }
+        if not seen.add(receipt_key(report.employee, receipt.id)) { fail Problem.repeated_receipt }
 
         // Every sum that's made while judging is part of this one, so none of them can overflow.
         total = total.checked_add(receipt.total) else fail Problem.too_much_money
