@@ -21,38 +21,11 @@ pub data ListedReceipt { verdict: Flat<ReceiptVerdict>, allowed_before: Money }
 
 pub Payslip is Json
 
-pub spec fn Account.has_versions_of(self, other: Account) -> Bool {
-  @receipts.size == other.receipts.size and every at, entry in @receipts {
-    entry.receipt == other.receipts[at].receipt and entry.replaced == other.receipts[at].replaced
-  }
-}
-
 pub fn Account.report(self) -> Report {
   Report { employee: @employee, receipts: @receipts.map(entry => entry.receipt) }
 }
 
-// Whether it could have been left by `settle`.
-pub fn Account.is_sound(self) -> Bool {
-  var left = @paid - @owes, ids = Set<Text>()
-  for entry in @receipts {
-    left = left.checked_sub(entry.allowed) else return false
-    if not ids.add(name_key(entry.receipt.id)) { return false }
-  }
-
-  left == 0
-}
-
-pub spec fn Account.agrees_with(self, verdict: ReportVerdict) -> Bool {
-  every at, entry in @receipts { verdict.receipts.get(at)?.parts.allowed == entry.allowed }
-}
-
-pub spec fn Account.is_settled(self, verdict: ReportVerdict, paid_before: Money) -> Bool {
-  allowed = verdict.parts.allowed
-
-  // What's been paid, less what's owed, is what's allowed. No payment is forgotten, and a new one
-  // never takes the total past what's allowed, so no cent is paid twice.
-  @paid - @owes == allowed and @paid == max(paid_before, allowed) and @agrees_with(verdict)
-}
+pub fn reports_of(accounts: [Account]) -> List<Report> { accounts.map(account => account.report()) }
 
 // Pays what's due by the verdict on this account's report.
 pub fn Account.settle(edit self, verdict: ReportVerdict, handed_in: Set<ReceiptKey>) -> Payslip {
@@ -78,6 +51,24 @@ pub fn Account.settle(edit self, verdict: ReportVerdict, handed_in: Set<ReceiptK
 }
 
 pub fn Payslip.is_blank(self) -> Bool { @pay == 0 and @owes == 0 and @receipts.is_empty() }
+
+pub spec fn Account.agrees_with(self, verdict: ReportVerdict) -> Bool {
+  every at, entry in @receipts { verdict.receipts.get(at)?.parts.allowed == entry.allowed }
+}
+
+pub spec fn Account.is_settled(self, verdict: ReportVerdict, paid_before: Money) -> Bool {
+  allowed = verdict.parts.allowed
+
+  // What's been paid, less what's owed, is what's allowed. No payment is forgotten, and a new one
+  // never takes the total past what's allowed, so no cent is paid twice.
+  @paid - @owes == allowed and @paid == max(paid_before, allowed) and @agrees_with(verdict)
+}
+
+pub spec fn Account.has_versions_of(self, other: Account) -> Bool {
+  @receipts.size == other.receipts.size and every at, entry in @receipts {
+    entry.receipt == other.receipts[at].receipt and entry.replaced == other.receipts[at].replaced
+  }
+}
 
 pub spec fn paid_at(accounts: [Account], at: Int) -> Money { accounts.get(at)?.paid else 0 }
 

@@ -16,7 +16,7 @@ DamagedBooks is Shown {
 fn Books.check_figures(self) {
   var unexplained = Map<Name, Amount>()
   for account in @accounts {
-    if unexplained.has(account.employee) or not account.is_sound() {
+    if unexplained.has(account.employee) or not is_sound(account) {
       fail DamagedBooks { employee: account.employee }
     }
 
@@ -34,4 +34,15 @@ fn Books.check_figures(self) {
   for employee, left in unexplained {
     if left != 0 { fail DamagedBooks { employee } }
   }
+}
+
+// Whether the account could have been left by a run.
+fn is_sound(account: Account) -> Bool {
+  var left = account.paid - account.owes, ids = Set<Text>()
+  for entry in account.receipts {
+    left = left.checked_sub(entry.allowed) else return false
+    if not ids.add(name_key(entry.receipt.id)) { return false }
+  }
+
+  left == 0
 }
