@@ -1,22 +1,13 @@
 import ./src/policy { Evidence }
 import ./src/report { Line, Stay }
 import ./src/samples {
-  bill, hotel_bill, item, march, on, paid_by, people, policy_json, policy_with_kim, sample_policy,
-  sample_policy_with, london_equipment, with_limits,
+  bill, director, hotel_bill, it_desk, item, lines_of, london_equipment, manager, march, on,
+  paid_by, parts_of, people, policy_json, policy_with_kim, sample_policy, sample_policy_with,
+  with_limits,
 }
 import ./src/statement { statement }
 
-const manager = Evidence.approval(Name("manager"))
-
 fn with_receipt(receipt: Receipt) -> Receipt { Receipt { ..receipt, evidence: [:receipt] } }
-
-fn parts_of(reports: [Report]) -> List<Parts> {
-  judge(sample_policy(), reports).map(report => report.parts)
-}
-
-fn lines_of(reports: [Report], policy: Policy = sample_policy()) -> List<LineVerdict> {
-  judge(policy, reports).flat_map(report => report.receipts).flat_map(receipt => receipt.lines)
-}
 
 fn meal(id: Str, merchant: Str, amount: Money, attendees: Str = "") -> Receipt {
   with_receipt(Receipt {
@@ -84,8 +75,7 @@ test "a purchase in two receipts meets the limit and the thresholds of the whole
   verdicts = judge(sample_policy(), [paid_by("ann", [first]), paid_by("ann", [second])])
   expect verdicts.map(report => report.parts)
     == [Parts { pending: 140 }, Parts { pending: 60, refused: 80 }]
-  expect verdicts[0].receipts[0].lines[0].cleared_by
-    == [:receipt, Evidence.approval(Name("it desk"))]
+  expect verdicts[0].receipts[0].lines[0].cleared_by == [:receipt, it_desk]
 }
 
 // Ann buys equipment for 140.00 from each, on one day. One purchase may only come to 200.00.
@@ -114,7 +104,7 @@ test "merchants whose names differ by a vowel or a consonant aren't joined" {
 }
 
 test "a character that can't be seen doesn't get around a ban" {
-  evidence: List<Evidence> = [:receipt, :approval(Name("director"))]
+  evidence: List<Evidence> = [:receipt, director]
   wine = Receipt { ..bill("1", "Bar", [item("alco\u{ad}hol", 60)]), evidence }
   expect parts_of([paid_by("ann", [wine])]) == [Parts { refused: 60 }]
 }
@@ -181,7 +171,7 @@ test "the piece that has its receipt goes first, wherever it's listed" {
 }
 
 test "an approved piece spares the rest of its purchase, and of the day" {
-  approved = Receipt { ..meal("2", "Bistro", 30), evidence: [:receipt, :approval(Name("manager"))] }
+  approved = Receipt { ..meal("2", "Bistro", 30), evidence: [:receipt, manager] }
   report = paid_by("ann", [meal("1", "Bistro", 40), approved, meal("3", "Cafe", 5)])
   expect judge(sample_policy(), [report])[0].receipts.map(receipt => receipt.parts.allowed)
     == [40, 30, 5]
@@ -189,10 +179,7 @@ test "an approved piece spares the rest of its purchase, and of the day" {
 
 // The second of two pieces of a dinner for Ann and Eve. The first has only a manager's approval.
 fn after_approved_piece(amount: Money, evidence: [Evidence]) -> ReportVerdict {
-  approved = Receipt {
-    ..meal("1", "Cafe", 10.01, "ann eve"),
-    evidence: [:approval(Name("manager"))],
-  }
+  approved = Receipt { ..meal("1", "Cafe", 10.01, "ann eve"), evidence: [manager] }
 
   rest = Receipt { ..meal("2", "Cafe", amount, "ann eve"), evidence }
   judge(sample_policy(), [paid_by("ann", [approved, rest])])[0]
@@ -247,11 +234,11 @@ fn under_either_name(first: Receipt, second: Receipt) -> List<Text> {
     Receipt { ..first, id: "1", merchant: one },
     Receipt { ..second, id: "2", merchant: other },
   ]
-  summaries([paid_by("ann", receipts)])
+  line_summaries([paid_by("ann", receipts)])
 }
 
 // For each line: allowed/refused/pending, its clauses, and what clears it.
-fn summaries(reports: [Report], policy: Policy = sample_policy()) -> List<Text> {
+fn line_summaries(reports: [Report], policy: Policy = sample_policy()) -> List<Text> {
   lines_of(reports, policy).map(line => {
     parts = "{line.parts.allowed}/{line.parts.refused}/{line.parts.pending}"
     "{parts} [{line.clauses.join(", ")}] {line.cleared_by}"
@@ -279,7 +266,7 @@ test "what a limit for a purchase refuses uses none of the day" {
 
 test "a line allows for the daily limit that its whole receipt would meet once approved" {
   rides = with_receipt(bill("1", "Cabs", [item("taxi", 50), item("taxi", 15)]))
-  expect summaries([paid_by("ann", [rides])])
+  expect line_summaries([paid_by("ann", [rides])])
     == ["40.00/10.00/0.00 [5.2] [approval by manager]", "0.00/15.00/0.00 [5.1, 5.2] []"]
 }
 
@@ -297,18 +284,19 @@ test "a diner's travel raises their own limit, from any report" {
   (one, other) = each(("Alpha", "Zeta"), ("Zeta", "Alpha"))
   dinner = paid_by("ann", [meal("1", one, 140, "ann bob")])
   snack = paid_by("bob", [Receipt { ..meal("1", other, 5), city: Name("London") }])
-  expect summaries([dinner, snack])
+  expect line_summaries([dinner, snack])
     == ["120.00/20.00/0.00 [3.1] [approval by manager]", "5.00/0.00/0.00 [3.3] []"]
 }
 
 test "a travel day's line cites the higher limit, and keeps its own city's approver" {
   snack = Receipt { ..meal("1", "Alpha", 5), city: Name("London") }
-  expect summaries([paid_by("eve", [snack, meal("2", "Zeta", 150)])])
+  expect line_summaries([paid_by("eve", [snack, meal("2", "Zeta", 150)])])
     == ["5.00/0.00/0.00 [3.4] []", "105.00/45.00/0.00 [3.4] [approval by director]"]
 }
 
 test "a line isn't promised that one approval clears it, if it would then pass the other limit" {
-  expect summaries([paid_by("ann", [spent_on("taxi", 70)])]) == ["40.00/30.00/0.00 [5.1, 5.2] []"]
+  expect line_summaries([paid_by("ann", [spent_on("taxi", 70)])])
+    == ["40.00/30.00/0.00 [5.1, 5.2] []"]
 }
 
 test "unlisted spending uses none of the day" {
@@ -351,7 +339,7 @@ test "a line allows for another on its bill that the same approval would move ah
   ]
   line = judge(Policy(rules), reports)[0].receipts[0].lines[1]
   expect line.parts == Parts { allowed: 110, refused: 10 }
-  expect line.cleared_by == [manager, :approval(Name("director"))]
+  expect line.cleared_by == [manager, director]
 }
 
 // 4.1 ends with 2026, and 4.4 takes its place.
@@ -401,12 +389,12 @@ test "a limit's grade may be in capitals, or one that only a leaver had" {
 
 // Equipment from Cafe, with all the evidence that its thresholds ask for.
 fn equipment(amount: Money, city: Str) -> Receipt {
-  evidence: List<Evidence> = [:receipt, :approval(Name("it desk"))]
+  evidence: List<Evidence> = [:receipt, it_desk]
   Receipt { ..bill(city, "Cafe", [item("equipment", amount)]), city: Name(city), evidence }
 }
 
 fn anns_lines(take receipts: List<Receipt>, limits: Str = london_equipment) -> List<Text> {
-  summaries([paid_by("ann", receipts)], with_limits(limits))
+  line_summaries([paid_by("ann", receipts)], with_limits(limits))
 }
 
 test "a purchase in two cities has the higher limit, however their names sort" {
@@ -446,7 +434,7 @@ test "spending with no limit for a purchase in its own city gets none, and uses 
 test "guests with one name are one person, in all the reports" {
   anns = Receipt { ..meal("1", "Alpha", 80), guests: people("client") }
   bobs = Receipt { ..meal("1", "Zeta", 80), guests: people("Client") }
-  expect summaries([paid_by("ann", [anns]), paid_by("bob", [bobs])])
+  expect line_summaries([paid_by("ann", [anns]), paid_by("bob", [bobs])])
     == ["70.00/10.00/0.00 [3.5] []", "40.00/40.00/0.00 [3.5] []"]
 }
 
@@ -459,22 +447,23 @@ test "a deposit and a balance share the nightly limits, but each meets a thresho
     stay,
   })
 
-  expect summaries([paid_by("ann", bills)])
+  expect line_summaries([paid_by("ann", bills)])
     == ["600.00/0.00/0.00 [4.1] []", "300.00/300.00/0.00 [4.1] [approval by director]"]
 }
 
 test "merchants whose names are blank, or only symbols, are one" {
   blank = Receipt { ..spent_on("equipment", 140), id: "A", merchant: "" }
-  expect summaries([paid_by("ann", [blank, Receipt { ..blank, id: "B", merchant: "***" }])]) == [
-    "0.00/0.00/140.00 [6.2] [approval by it desk]",
-    "0.00/80.00/60.00 [6.1, 6.2] [approval by manager, approval by it desk]",
-  ]
+  expect line_summaries([paid_by("ann", [blank, Receipt { ..blank, id: "B", merchant: "***" }])])
+    == [
+      "0.00/0.00/140.00 [6.2] [approval by it desk]",
+      "0.00/80.00/60.00 [6.1, 6.2] [approval by manager, approval by it desk]",
+    ]
 }
 
 test "a forbidden category stays forbidden with a limit, and with that limit's approval" {
   policy =
     with_limits(`{"clause": "7.3", "category": "alcohol", "amount": 100, "approver": "director"}`)
-  wine = Receipt { ..spent_on("alcohol", 18), evidence: [:receipt, :approval(Name("director"))] }
+  wine = Receipt { ..spent_on("alcohol", 18), evidence: [:receipt, director] }
   line = lines_of([paid_by("ann", [wine])], policy)[0]
   expect line.verdict == :forbidden and line.parts == Parts { refused: 18 }
   expect line.clauses == ["7.1"]
@@ -490,7 +479,7 @@ test "a category whose limit has ended is unlisted, but can still have a thresho
     needs: manager,
   })
 
-  expect summaries([paid_by("ann", [spent_on("parking", 10)])], Policy(rules))
+  expect line_summaries([paid_by("ann", [spent_on("parking", 10)])], Policy(rules))
     == ["0.00/10.00/0.00 [1.2, 5.4] [approval by director, approval by manager]"]
 }
 

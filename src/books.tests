@@ -1,11 +1,9 @@
 import ./policy { Evidence }
 import ./report { Line, Receipt }
 import ./samples {
-  ann_json, bill, bob_json, hotel_bill, item, on, paid_by, people, policy_json, sample_policy,
-  london_equipment, with_limits,
+  ann_json, bill, bob_json, hotel_bill, it_desk, item, london_equipment, manager, on, paid_by,
+  people, policy_json, sample_policy, with_limits,
 }
-
-const manager = Evidence.approval(Name("manager"))
 
 // A receipt from Cafe in Leeds, with its paper.
 fn bought(id: Str, category: Str, amount: Money, date: Str = "2026-11-02") -> Receipt {
@@ -17,7 +15,7 @@ fn anns(take receipts: List<Receipt>) -> List<Report> { [paid_by("ann", receipts
 fn bobs(take receipts: List<Receipt>) -> List<Report> { [paid_by("bob", receipts)] }
 
 // Each payslip, with what each of its receipts was allowed before and is allowed now.
-fn summaries(payslips: [Payslip]) -> List<Text> {
+fn slip_summaries(payslips: [Payslip]) -> List<Text> {
   payslips.map(slip => {
     receipts = slip.receipts.map(listed => {
       "{listed.verdict.value.id} {listed.allowed_before}>{listed.verdict.value.parts.allowed}"
@@ -28,7 +26,7 @@ fn summaries(payslips: [Payslip]) -> List<Text> {
 }
 
 fn Books.record(edit self, reports: [Report], policy: Policy = sample_policy()) -> List<Text> {
-  summaries(@pay("week {@runs.size + 1}", policy, reports))
+  slip_summaries(@pay("week {@runs.size + 1}", policy, reports))
 }
 
 test "a late report takes back what was overpaid, out of later pay" {
@@ -40,7 +38,7 @@ test "a late report takes back what was overpaid, out of later pay" {
     "ann: pay 120.00, owes 0.00 [A1 0.00>120.00, A2 0.00>0.00]",
     "bob: pay 0.00, owes 9.00 [B1 24.00>15.00]",
   ]
-  expect summaries(books.preview(sample_policy(), [ann])) == late
+  expect slip_summaries(books.preview(sample_policy(), [ann])) == late
   expect books.record([ann]) == late
   expect books.record([bob, ann]) == [
     "ann: pay 0.00, owes 0.00 [A1 120.00>120.00, A2 0.00>0.00]",
@@ -65,7 +63,7 @@ test "a purchase that's split across runs meets the threshold and the limit of t
   expect books.record(anns([first])) == ["ann: pay 140.00, owes 0.00 [E1 0.00>140.00]"]
   expect books.record(anns([second]))
     == ["ann: pay 0.00, owes 140.00 [E1 140.00>0.00, E2 0.00>0.00]"]
-  evidence: List<Evidence> = [:receipt, :approval(Name("it desk"))]
+  evidence: List<Evidence> = [:receipt, it_desk]
   expect books.record(anns([Receipt { ..second, evidence }, Receipt { ..first, evidence }]))
     == ["ann: pay 60.00, owes 0.00 [E1 0.00>140.00, E2 0.00>60.00]"]
 }
@@ -199,11 +197,11 @@ test "a policy that changes what was allowed has to be accepted" {
   expect books.record(reports, promoted) fails RefusedRun.changed_by_policy(_, "M1", _, _)
 
   raised: List<Text> = ["ann: pay 20.00, owes 0.00 [M1 50.00>70.00]"]
-  expect summaries(books.preview(promoted, [], rejudge: true)) == raised
-  expect summaries(books.pay("raise", promoted, [], rejudge: true)) == raised
+  expect slip_summaries(books.preview(promoted, [], rejudge: true)) == raised
+  expect slip_summaries(books.pay("raise", promoted, [], rejudge: true)) == raised
   expect books.record([], promoted) == []
   expect books.record([]) fails RefusedRun.changed_by_policy(_, "M1", _, _)
-  expect summaries(books.pay("cut", sample_policy(), [], rejudge: true))
+  expect slip_summaries(books.pay("cut", sample_policy(), [], rejudge: true))
     == ["ann: pay 0.00, owes 20.00 [M1 70.00>50.00]"]
 }
 
@@ -227,7 +225,7 @@ test "a purchase in two cities that was paid too little is settled by rejudging"
   var books = Books.from_json(two_cities_books)
   policy = with_limits(london_equipment)
   expect books.record([], policy) fails RefusedRun.changed_by_policy(_, "Y", _, _)
-  expect summaries(books.pay("two", policy, [], rejudge: true))
+  expect slip_summaries(books.pay("two", policy, [], rejudge: true))
     == ["ann: pay 200.00, owes 0.00 [Y 0.00>200.00]"]
 }
 
@@ -260,7 +258,7 @@ test "a guest can be hired from a date, but no receipt in the books may be left 
     :guest_is_employee(_),
   )
   expect books.preview(hired, mended) fails RefusedRun.invalid_books(_, "M", :guest_is_employee(_))
-  expect summaries(books.preview(hired, mended, rejudge: true))
+  expect slip_summaries(books.preview(hired, mended, rejudge: true))
     == ["ann: pay 10.00, owes 0.00 [M 70.00>80.00]"]
   expect books.preview(with_staff(""), [], rejudge) fails RefusedRun.invalid_books(
     _,
@@ -311,7 +309,7 @@ test "no damaged byte in the books gets anyone paid" (position: u16, byte: u8) {
   var damaged = each(saved, without_checksum).into_bytes()
   damaged[Int(position) % damaged.size] = each(byte, '0' + byte % 10)
   payslips = Books.from_json(damaged).preview(sample_policy(), []) catch _ { return }
-  expect summaries(payslips) == ["bob: pay 0.00, owes 9.00 []"]
+  expect slip_summaries(payslips) == ["bob: pay 0.00, owes 9.00 []"]
 }
 
 // These have every part of the format, including a stay, a guest and a replaced version.

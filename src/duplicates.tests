@@ -1,13 +1,10 @@
-import ../expenses { judge }
 import ./money { Parts }
 import ./policy { Evidence, Rules }
 import ./report { Line, Receipt, Report }
 import ./samples {
-  bill, hotel_bill, item, march, on, paid_by, people, sample_policy, sample_policy_with, spreading,
+  bill, hotel_bill, item, lines_of, manager, march, on, paid_by, parts_of, people, sample_policy,
+  sample_policy_with, spreading,
 }
-import ./verdicts { LineVerdict }
-
-const manager = Evidence.approval(Name("manager"))
 
 fn wary_policy() -> Policy {
   sample_policy_with(`"duplicates": {"clause": "8.1", "approver": "manager"}`)
@@ -26,17 +23,13 @@ fn dinner(amount: Money, id: Str = "1") -> Receipt { shared_bill([item("meals", 
 
 fn approved(receipt: Receipt) -> Receipt { Receipt { ..receipt, evidence: [:receipt, manager] } }
 
-fn lines_of(reports: [Report], policy: Policy = wary_policy()) -> List<LineVerdict> {
-  judge(policy, reports).flat_map(report => report.receipts).flat_map(receipt => receipt.lines)
-}
-
 // Returns Ann's parts, and Bob's.
-fn parts_of(
+fn both_parts(
   take anns: List<Receipt>,
   take bobs: List<Receipt>,
   policy: Policy = wary_policy(),
 ) -> List<Parts> {
-  judge(policy, [paid_by("ann", anns), paid_by("bob", bobs)]).map(report => report.parts)
+  parts_of([paid_by("ann", anns), paid_by("bob", bobs)], policy)
 }
 
 fn also_claimed(other: Str, amount: Money) -> Duplicate {
@@ -50,7 +43,7 @@ test "both copies of a meal wait, and each names the other's employee" {
     Receipt { ..dinner(48, "other id"), city: Name("London") },
     shared_bill([Line { ..item("meals", 48), description: "Supper" }]),
   )
-  lines = lines_of([paid_by("ann", [dinner(48)]), paid_by("bob", [bobs])])
+  lines = lines_of([paid_by("ann", [dinner(48)]), paid_by("bob", [bobs])], wary_policy())
   for at, other in ["bob", "ann"] {
     expect lines[at].verdict == :awaiting_evidence and lines[at].parts == Parts { pending: 48 }
     expect lines[at].clauses == ["8.1"] and lines[at].cleared_by == [manager]
@@ -59,14 +52,14 @@ test "both copies of a meal wait, and each names the other's employee" {
 }
 
 test "a policy without duplicates pays both copies" {
-  expect parts_of([dinner(48)], [dinner(48)], sample_policy())
+  expect both_parts([dinner(48)], [dinner(48)], sample_policy())
     == [Parts { allowed: 48 }, Parts { allowed: 48 }]
 }
 
 test "an approval clears only the copy that it's on" {
   cleared = approved(dinner(48))
-  expect parts_of([cleared], [dinner(48)]) == [Parts { allowed: 48 }, Parts { pending: 48 }]
-  expect parts_of([cleared], [cleared]) == [Parts { allowed: 48 }, Parts { allowed: 48 }]
+  expect both_parts([cleared], [dinner(48)]) == [Parts { allowed: 48 }, Parts { pending: 48 }]
+  expect both_parts([cleared], [cleared]) == [Parts { allowed: 48 }, Parts { allowed: 48 }]
 }
 
 test "another amount, date, merchant or party is another meal" {
@@ -78,24 +71,24 @@ test "another amount, date, merchant or party is another meal" {
     (dinner(48), Receipt { ..dinner(48), guests: people("kim") }),
     (alone, alone),
   )
-  expect parts_of([anns], [bobs]) == [Parts { allowed: 48 }, Parts { allowed: bobs.total }]
+  expect both_parts([anns], [bobs]) == [Parts { allowed: 48 }, Parts { allowed: bobs.total }]
 }
 
 test "a free meal isn't a duplicate, and nor is an employee's own second receipt" {
-  free = lines_of([paid_by("ann", [dinner(0)]), paid_by("bob", [dinner(0)])])
-  own = lines_of([paid_by("ann", [dinner(48)]), paid_by("ann", [dinner(48, "2")])])
+  free = lines_of([paid_by("ann", [dinner(0)]), paid_by("bob", [dinner(0)])], wary_policy())
+  own = lines_of([paid_by("ann", [dinner(48)]), paid_by("ann", [dinner(48, "2")])], wary_policy())
   expect (free + own).all(line => line.verdict == :allowed)
 }
 
 test "other lines are neither compared nor held" {
   anns = shared_bill([item("meals", 48), item("alcohol", 18)])
   bobs = shared_bill([item("meals", 48), item("taxi", 10)])
-  expect parts_of([anns], [bobs])
+  expect both_parts([anns], [bobs])
     == [Parts { refused: 18, pending: 48 }, Parts { allowed: 10, pending: 48 }]
 }
 
 test "a copy that's over the limit too asks for the manager once" {
-  lines = lines_of([paid_by("ann", [dinner(80)]), paid_by("bob", [dinner(80)])])
+  lines = lines_of([paid_by("ann", [dinner(80)]), paid_by("bob", [dinner(80)])], wary_policy())
   expect lines[0].parts == Parts { pending: 80 }
   expect lines[1].verdict == :over_limit and lines[1].parts == Parts { refused: 60, pending: 20 }
   expect lines[1].clauses == ["3.1", "8.1"] and lines[1].cleared_by == [manager]
@@ -103,13 +96,13 @@ test "a copy that's over the limit too asks for the manager once" {
 
 test "a copy without its receipt asks for that too" {
   bare = Receipt { ..dinner(48), evidence: [] }
-  line = lines_of([paid_by("ann", [bare]), paid_by("bob", [dinner(48)])])[0]
+  line = lines_of([paid_by("ann", [bare]), paid_by("bob", [dinner(48)])], wary_policy())[0]
   expect line.clauses == ["2.1", "8.1"] and line.cleared_by == [:receipt, manager]
 }
 
 test "of several others, a finding names the one who sorts first" {
   payers = each(["ann", "bob", "eve"], ["eve", "bob", "ann"])
-  for at, line in lines_of(payers.map(payer => paid_by(payer, [dinner(30)]))) {
+  for at, line in lines_of(payers.map(payer => paid_by(payer, [dinner(30)])), wary_policy()) {
     other = if payers[at] == "ann" { "bob" } else { "ann" }
     expect line.parts == Parts { pending: 30 }
     expect line.findings == [:duplicate(also_claimed(other, 30))]
@@ -123,7 +116,7 @@ test "lines in all the meal categories are added up" {
   })
 
   itemized = shared_bill([item("meals", 30), item("meals", 16), item("tips", 2)])
-  expect parts_of([dinner(48)], [itemized], policy)
+  expect both_parts([dinner(48)], [itemized], policy)
     == [Parts { pending: 48 }, Parts { pending: 48 }]
 }
 
@@ -132,22 +125,22 @@ test "on a hotel bill, only the meal with the same day and diners is held" {
   anns = hotel_bill("1", [supper, Line { ..supper, date: march(1) }, item("lodging", 300)])
   bobs =
     hotel_bill("1", [supper, Line { ..supper, attendees: people("bob") }, item("lodging", 300)])
-  expect parts_of(
+  expect both_parts(
     [Receipt { ..anns, evidence: [:receipt] }],
     [Receipt { ..bobs, evidence: [:receipt] }],
   ) == [Parts { allowed: 320, pending: 20 }, Parts { allowed: 320, pending: 20 }]
 }
 
 test "a copy that's cut into two receipts is still held, and each needs its approval" {
-  expect parts_of([dinner(48)], [dinner(30), dinner(18, "2")])
+  expect both_parts([dinner(48)], [dinner(30), dinner(18, "2")])
     == [Parts { pending: 48 }, Parts { pending: 48 }]
-  expect parts_of([dinner(48)], [approved(dinner(30)), dinner(18, "2")])
+  expect both_parts([dinner(48)], [approved(dinner(30)), dinner(18, "2")])
     == [Parts { pending: 48 }, Parts { allowed: 30, pending: 18 }]
 }
 
 // If the two receipts for 100.00 were held, Bob's 10.00 would go ahead of them and be allowed.
 test "cutting off a piece that matches another's meal gains nothing" {
-  whole = parts_of([dinner(100)], [dinner(110)])
+  whole = both_parts([dinner(100)], [dinner(110)])
   expect whole == [Parts { allowed: 100 }, Parts { refused: 110 }]
-  expect parts_of([dinner(100)], [dinner(100), dinner(10, "2")]) == whole
+  expect both_parts([dinner(100)], [dinner(100), dinner(10, "2")]) == whole
 }

@@ -2,7 +2,7 @@ import ./names { City }
 import ./policy { Limit }
 import ./samples { march, people }
 
-fn meal(merchant: Str, diners: Str, day: Int = 1) -> Charge {
+fn meal_charge(merchant: Str, diners: Str, day: Int = 1) -> Charge {
   seats = people(diners).map(person => Seat { person, day: march(day) })
   Charge { category: Name("meals"), merchant, city: City(Name("Leeds")), billed: march(day), seats }
 }
@@ -16,11 +16,11 @@ fn Ledger.spend_limited(edit self, charge: Charge, amount: Money) -> List<Share>
 
 test "a share remembers the day's spending, and the purchase's" {
   var ledger = Ledger()
-  _ = ledger.spend_limited(meal("cafe", "ann bob"), 30)
-  _ = ledger.spend_limited(meal("diner", "bob"), 7)
-  _ = ledger.spend_limited(meal("cafe", "bob", day: 2), 100)
-  _ = ledger.spend_limited(Charge { ..meal("cafe", "bob"), category: Name("taxi") }, 100)
-  shares = ledger.spend_limited(meal("cafe", "bob eve"), 10)
+  _ = ledger.spend_limited(meal_charge("cafe", "ann bob"), 30)
+  _ = ledger.spend_limited(meal_charge("diner", "bob"), 7)
+  _ = ledger.spend_limited(meal_charge("cafe", "bob", day: 2), 100)
+  _ = ledger.spend_limited(Charge { ..meal_charge("cafe", "bob"), category: Name("taxi") }, 100)
+  shares = ledger.spend_limited(meal_charge("cafe", "bob eve"), 10)
   expect shares.map(share => share.amount) == [5, 5]
   expect shares.map(share => share.earlier_that_day) == [22, 0]
   expect shares.map(share => share.earlier_in_purchase) == [15, 0]
@@ -28,7 +28,7 @@ test "a share remembers the day's spending, and the purchase's" {
 
 test "a meal that's split into single cents is still spread evenly" {
   var ledger = Ledger()
-  dinner = meal("cafe", "ann bob eve")
+  dinner = meal_charge("cafe", "ann bob eve")
   for _ in 0..100 { _ = ledger.spend_limited(dinner, 0.01) }
   expect dinner.seats.map(seat => ledger.spent(seat, dinner.category)) == [0.34, 0.33, 0.33]
 }

@@ -19,7 +19,7 @@ fn with_examples(scene: fn()) {
   })
 }
 
-fn refusal(exit_code: u8, message: Str) -> CommandResult {
+fn exit_with(exit_code: u8, message: Str) -> CommandResult {
   CommandResult { exit_code, stderr: "expense-check: {message}\n" }
 }
 
@@ -43,11 +43,11 @@ test "an error names its file, and no verdict is printed" with scenarios {
   with_examples(() => {
     write_file("twice", policy_json.replace("bob", "ann"))
     write_file("blank", "\{}")
-    expect run_command("twice ann") == refusal(1, "twice: employee ann is listed twice")
-    expect run_command("policy ann blank") == refusal(1, `blank: "employee": is needed`)
+    expect run_command("twice ann") == exit_with(1, "twice: employee ann is listed twice")
+    expect run_command("policy ann blank") == exit_with(1, `blank: "employee": is needed`)
     expect run_command("policy ann bob bob")
-      == refusal(1, "bob: receipt B1: this employee has already used that id")
-    expect run_command("policy gone") == refusal(2, `"gone": no such file or folder`)
+      == exit_with(1, "bob: receipt B1: this employee has already used that id")
+    expect run_command("policy gone") == exit_with(2, `"gone": no such file or folder`)
     expect run_command("policy").exit_code == 2
   })
 }
@@ -57,7 +57,7 @@ test "a slip in the categories for meals or rooms is refused, by its field and w
   (field, word) = each(("meal_categories", "meal"), ("room_categories", "hotel"))
   with_examples(() => {
     write_file("slip", policy_json.replace(`"unlisted"`, "\"{field}\": [\"{word}\"], \"unlisted\""))
-    expect run_command("slip ann") == refusal(1, "slip: {field} has {word}, which no limit names")
+    expect run_command("slip ann") == exit_with(1, "slip: {field} has {word}, which no limit names")
   })
 }
 
@@ -66,7 +66,7 @@ test "a limit for a misspelled grade is refused, by its clause and the grade" wi
   with_examples(() => {
     write_file("slip", policy_json.replace(`"limits": [`, "\"limits\": [{limit},"))
     expect run_command("slip ann")
-      == refusal(1, "slip: clause 3.9 is for the grade staf, which no employee has")
+      == exit_with(1, "slip: clause 3.9 is for the grade staf, which no employee has")
   })
 }
 
@@ -127,17 +127,17 @@ test "a refused run says why, and names the receipt" with scenarios {
     write_file("moved", bob_json.replace("2026-11-02", "2026-12-02"))
     write_file("lower", policy_json.replace(`"amount": 75`, `"amount": 20`))
     write_file("left", policy_json.replace("bob", "rob"))
-    expect run_command("--books books policy ann moved") == refusal(
+    expect run_command("--books books policy ann moved") == exit_with(
       1,
       "moved: receipt B1: the books have that id for a receipt from Noodle Bar on 2026-11-02",
     )
-    expect run_command("--books books lower") == refusal(
+    expect run_command("--books books lower") == exit_with(
       1,
       "the policy would allow 20.00 of bob's receipt B1, which was allowed 24.00 (--rejudge accepts that)",
     )
     expect run_command("--books books --rejudge lower").stdout
       .starts_with("bob: pay 0.00, owes 4.00\n")
-    expect run_command("--books books --rejudge left") == refusal(
+    expect run_command("--books books --rejudge left") == exit_with(
       1,
       "the books would be invalid for bob: receipt B1: bob isn't one of the policy's employees. "
         + "Keep a leaver in the policy, with an until, even in a run that rejudges (--rejudge)",
@@ -191,7 +191,7 @@ test "damaged or missing books are never taken for empty ones" with scenarios {
   cut = whole[..each(0, whole.size / 2)]
   with_examples(() => {
     expect run_command("--books books {pay} policy ann")
-      == refusal(2, `"books": no such file or folder (--new starts empty books)`)
+      == exit_with(2, `"books": no such file or folder (--new starts empty books)`)
     expect read_file("books") is none
     write_file("books", cut)
     result = run_command("--books books {pay} policy ann")
@@ -324,7 +324,7 @@ test "a policy whose duplicates has no approver is invalid" with scenarios {
       "slip",
       policy_json.replace(`"unlisted"`, `"duplicates": {"clause": "8.1"}, "unlisted"`),
     )
-    expect run_command("slip ann") == refusal(1, `slip: "duplicates.approver": is needed`)
+    expect run_command("slip ann") == exit_with(1, `slip: "duplicates.approver": is needed`)
   })
 }
 
@@ -351,7 +351,7 @@ test "adding duplicates to the policy needs --rejudge if both copies were paid" 
   with_one_dinner_twice(() => {
     expect headings(run_command("--books books --new --pay one policy ann bob"))
       == ["ann: pay 48.00, owes 0.00", "bob: pay 48.00, owes 0.00"]
-    expect run_command("--books books --pay two wary") == refusal(
+    expect run_command("--books books --pay two wary") == exit_with(
       1,
       "the policy would allow 0.00 of ann's receipt 1, which was allowed 48.00 (--rejudge accepts that)",
     )
@@ -380,7 +380,7 @@ test "an old report is refused, with what to do if it's meant" with scenarios {
     _ = headings(run_command("--books books --pay two policy second"))
     before = read_file("books")
     expect run_command("--books books {options} policy first")
-      == refusal(1, "first: receipt 1: {advice}")
+      == exit_with(1, "first: receipt 1: {advice}")
     expect read_file("books") == before
   })
 }
@@ -450,7 +450,7 @@ test "a receipt that a new policy makes invalid can be replaced or withdrawn by 
     expect headings(run_command("--books books --pay two --rejudge hired mended")) == [outcome]
     expect run_command("--books books --pay three hired").exit_code == 0
     for result in refusals {
-      expect result == refusal(
+      expect result == exit_with(
         1,
         "the books would be invalid for ann: receipt A1: kim is an employee, and belongs among the "
           + "attendees. Replace or withdraw it in a run that rejudges (--rejudge)",
@@ -473,7 +473,7 @@ test "a withdrawal has to be valid itself, even with --rejudge" with scenarios {
 
     before = read_file("books")
     expect run_command("--books books --pay two --rejudge hired withdrawn")
-      == refusal(1, "withdrawn: receipt A1: kim is an employee, and belongs among the attendees")
+      == exit_with(1, "withdrawn: receipt A1: kim is an employee, and belongs among the attendees")
     expect read_file("books") == before
   })
 }

@@ -8,18 +8,12 @@ import ./money { Amount, Parts }
 import ./names { Name }
 import ./policy { Evidence, Period, Policy, Rules }
 import ./report { Line, Receipt, Report }
-import ./samples { bill, item, paid_by, people }
+import ./samples { bill, director, item, lines_of, manager, paid_by, people }
 import ./turns { Position }
 import ./verdicts { LineVerdict, Verdict }
 
-fn judged_lines(rules: Rules, reports: [Report]) -> List<LineVerdict> {
-  judge(Policy(rules), reports)
-    .flat_map(report => report.receipts)
-    .flat_map(receipt => receipt.lines)
-}
-
 fn outcomes(rules: Rules, reports: [Report]) -> List<Outcome> {
-  judged_lines(rules, reports).map(line => Outcome {
+  lines_of(reports, Policy(rules)).map(line => Outcome {
     parts: line.parts,
     shares: line.shares,
     clauses: Set.of(line.clauses),
@@ -34,7 +28,7 @@ test "every line agrees with the model" (scene: Scene) {
 
 test "a verdict matches its amounts, and cites a clause" (scene: Scene) {
   (rules, reports) = scene.under(each(Setting.all))
-  for line in judged_lines(rules, reports) {
+  for line in lines_of(reports, Policy(rules)) {
     // A line that costs nothing is still part of its purchase, and waits for the same evidence.
     is_waiting = line.amount == 0
       and line.findings.any(finding => finding is :awaiting_evidence(_) | :duplicate(_))
@@ -73,7 +67,7 @@ const policy_in_cents = """
 // Returns a receipt for every amount up to six cents, with every choice of evidence.
 fn small_dinners(id: Str) -> List<Receipt> {
   var choices: List<List<Evidence>> = [[]]
-  for given in [Evidence.receipt, :approval(Name("manager")), :approval(Name("director"))] {
+  for given in [Evidence.receipt, manager, director] {
     choices += choices.map(others => others + [given])
   }
 

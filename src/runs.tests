@@ -8,7 +8,7 @@ import ./names { Name }
 import ./policy { Employee, Policy, Rules }
 import ./refusals { InvalidReport, RefusedRun }
 import ./report { Receipt, Report }
-import ./samples { bill, item, sample_policy }
+import ./samples { bill, item, manager, sample_policy }
 
 type Version = as_drawn | bare | approved | shortened | withdrawn
 
@@ -25,9 +25,7 @@ fn Pick.apply(self, drawn: Receipt) -> Receipt {
 
   var receipt = Receipt { ..drawn, total: lines.sum(line => line.amount), lines }
   if @version is :bare { receipt.evidence = [] }
-  if @version is :approved {
-    receipt.evidence.extend([:receipt, :approval(Name("manager"))])
-  }
+  if @version is :approved { receipt.evidence.extend([:receipt, manager]) }
 
   if @has_padded_id { receipt.id += " " }
   receipt

@@ -1,13 +1,19 @@
 // What the tests share.
 import time { Date }
-import ./money { Money }
+import ../expenses { judge }
+import ./money { Money, Parts }
 import ./names { Name }
-import ./policy { Limit, Policy }
+import ./policy { Evidence, Limit, Policy }
 import ./report { Line, Receipt, Report, Stay }
+import ./verdicts { LineVerdict }
 
 pub const policy_json: [u8] = embed "../examples/policy.json"
 pub const ann_json: [u8] = embed "../examples/ann.json"
 pub const bob_json: [u8] = embed "../examples/bob.json"
+
+pub const manager = Evidence.approval(Name("manager"))
+pub const director = Evidence.approval(Name("director"))
+pub const it_desk = Evidence.approval(Name("it desk"))
 
 pub fn sample_policy() -> Policy { Policy.from_json(policy_json) }
 
@@ -70,4 +76,13 @@ pub fn hotel_bill(id: Str, take lines: List<Line>) -> Receipt {
 
 pub fn paid_by(employee: Str, take receipts: List<Receipt>) -> Report {
   Report { employee: Name(employee), receipts }
+}
+
+// Each report's parts.
+pub fn parts_of(reports: [Report], policy: Policy = sample_policy()) -> List<Parts> {
+  judge(policy, reports).map(report => report.parts)
+}
+
+pub fn lines_of(reports: [Report], policy: Policy = sample_policy()) -> List<LineVerdict> {
+  judge(policy, reports).flat_map(report => report.receipts).flat_map(receipt => receipt.lines)
 }

@@ -1,12 +1,9 @@
 import ./charges { Seat }
 import ./names { City }
 import ./policy { Threshold }
-import ./samples { march, sample_policy }
+import ./samples { director, manager, march, sample_policy }
 import ./terms { terms_for }
 import ./travel { Travel }
-
-const manager = Evidence.approval(Name("manager"))
-const director = Evidence.approval(Name("director"))
 
 // Judges a line of Ann's in Leeds that needs a receipt, after she spent `earlier` somewhere else.
 fn judged(category: Str, amount: Money, evidence: [Evidence], earlier: Money = 0) -> LineVerdict {
