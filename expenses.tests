@@ -1,7 +1,7 @@
 import ./src/policy { Evidence }
 import ./src/report { Line, Stay }
 import ./src/samples {
-  bill, director, hotel_bill, it_desk, item, lines_of, london_equipment, manager, march, on,
+  bill, bought, director, hotel_bill, it_desk, item, lines_of, london_equipment, manager, march, on,
   paid_by, parts_of, people, policy_json, policy_with_kim, sample_policy, sample_policy_with,
   with_limits,
 }
@@ -9,22 +9,15 @@ import ./src/statement { statement }
 
 fn with_receipt(receipt: Receipt) -> Receipt { Receipt { ..receipt, evidence: [:receipt] } }
 
-fn meal(id: Str, merchant: Str, amount: Money, attendees: Str = "") -> Receipt {
-  with_receipt(Receipt {
-    ..bill(id, merchant, [item("meals", amount)]),
-    attendees: people(attendees),
-  })
-}
-
 test "a dinner that Ann paid for uses up Bob's limit" {
-  dinner = paid_by("ann", [meal("1", "Bistro", 80, "ann bob")])
-  lunch = paid_by("bob", [meal("1", "Cafe", 25)])
+  dinner = paid_by("ann", [bought("meals", 80, merchant: "Bistro", attendees: "ann bob")])
+  lunch = paid_by("bob", [bought("meals", 25)])
   expect parts_of([dinner, lunch]) == [Parts { allowed: 80 }, Parts { allowed: 10, refused: 15 }]
   expect parts_of([lunch, dinner]) == [Parts { allowed: 10, refused: 15 }, Parts { allowed: 80 }]
 }
 
 test "each diner has the limit of their own grade, and can't lend it" {
-  dinner = Receipt { ..meal("1", "Bistro", 180, "ann eve"), guests: people("kim") }
+  dinner = bought("meals", 180, merchant: "Bistro", attendees: "ann eve", guests: "kim")
   line =
     judge(sample_policy(), [paid_by(each("ann", "bob", "eve"), [dinner])])[0].receipts[0].lines[0]
   expect line.shares.map(share => share.covered) == [50, 60, 30]
@@ -35,7 +28,7 @@ test "a hotel bill is judged by its nights and its extras" {
   breakfast = Line { ..item("meals", 20), date: march(2) }
   hotel = with_receipt(hotel_bill("H", [item("lodging", 480), item("minibar", 12), breakfast]))
   verdicts = judge(sample_policy(), [
-    paid_by("ann", [hotel, Receipt { ..meal("D", "Bistro", 45), date: march(2) }]),
+    paid_by("ann", [hotel, bought("meals", 45, id: "D", merchant: "Bistro", date: march(2))]),
   ])
   expect verdicts[0].receipts.map(receipt => receipt.id) == ["H", "D"]
   expect verdicts[0].receipts[0].lines.map(line => line.parts) == [
@@ -70,8 +63,8 @@ test "a cheap night doesn't pay for a dear one" {
 }
 
 test "a purchase in two receipts meets the limit and the thresholds of the whole" {
-  first = bill("1", "Gadget Barn", [item("equipment", 140)])
-  second = bill("2", "GADGET-BARN", [item("equipment", 140)])
+  first = bought("equipment", 140, merchant: "Gadget Barn", evidence: [])
+  second = bought("equipment", 140, id: "2", merchant: "GADGET-BARN", evidence: [])
   verdicts = judge(sample_policy(), [paid_by("ann", [first]), paid_by("ann", [second])])
   expect verdicts.map(report => report.parts)
     == [Parts { pending: 140 }, Parts { pending: 60, refused: 80 }]
@@ -81,10 +74,10 @@ test "a purchase in two receipts meets the limit and the thresholds of the whole
 // Ann buys equipment for 140.00 from each, on one day. One purchase may only come to 200.00.
 fn two_shops(first: Str, second: Str) -> Parts {
   receipts = [
-    bill("1", first, [item("equipment", 140)]),
-    bill("2", second, [item("equipment", 140)]),
+    bought("equipment", 140, merchant: first),
+    bought("equipment", 140, id: "2", merchant: second),
   ]
-  parts_of([paid_by("ann", receipts.map(receipt => with_receipt(receipt)))])[0]
+  parts_of([paid_by("ann", receipts)])[0]
 }
 
 test "a till that prints plain capitals doesn't split a purchase" {
@@ -104,13 +97,12 @@ test "merchants whose names differ by a vowel or a consonant aren't joined" {
 }
 
 test "a character that can't be seen doesn't get around a ban" {
-  evidence: List<Evidence> = [:receipt, director]
-  wine = Receipt { ..bill("1", "Bar", [item("alco\u{ad}hol", 60)]), evidence }
+  wine = bought("alco\u{ad}hol", 60, merchant: "Bar", evidence: [:receipt, director])
   expect parts_of([paid_by("ann", [wine])]) == [Parts { refused: 60 }]
 }
 
 test "a character that can't be seen doesn't make an employee a guest" {
-  dinner = Receipt { ..meal("1", "Bistro", 60), guests: people("bob\u{200b}") }
+  dinner = bought("meals", 60, merchant: "Bistro", guests: "bob\u{200b}")
   expect parts_of([paid_by("ann", [dinner])]) fails InvalidReport {
     problem: :guest_is_employee(_),
     ..,
@@ -120,14 +112,14 @@ test "a character that can't be seen doesn't make an employee a guest" {
 test "a Turkish city has its limit in capitals too" {
   (listed, printed) = each(("İzmir", "İZMİR"), ("İzmir", "izmir"), ("Diyarbakır", "DİYARBAKIR"))
   policy = Policy.from_json(policy_json.replace("London", listed))
-  dinner = Receipt { ..meal("1", "Bistro", 75), city: Name(printed) }
+  dinner = bought("meals", 75, merchant: "Bistro", city: printed)
   expect judge(policy, [paid_by("ann", [dinner])])[0].parts == Parts { allowed: 75 }
 }
 
 const zurich_limit = `{"clause": "3.9", "category": "meals", "city": "Zürich", "amount": 90}`
 
 test "a city has its limit without its accent too" {
-  dinner = Receipt { ..meal("1", "Bistro", 80), city: Name("Zurich") }
+  dinner = bought("meals", 80, merchant: "Bistro", city: "Zurich")
   line = judge(with_limits(zurich_limit), [paid_by("ann", [dinner])])[0].receipts[0].lines[0]
   expect line.parts == Parts { allowed: 80 } and line.clauses == ["3.9"]
 }
@@ -141,47 +133,47 @@ test "limits for two spellings of one city clash" {
 }
 
 test "a piece that's moved to the top of a report doesn't jump the queue" {
-  lunch = meal("L", "Bistro", 40)
-  verdicts =
-    judge(sample_policy(), [paid_by("ann", [meal("1", "Cafe", 30), lunch, meal("2", "Cafe", 5)])])
+  lunch = bought("meals", 40, id: "L", merchant: "Bistro")
+  verdicts = judge(sample_policy(), [
+    paid_by("ann", [bought("meals", 30), lunch, bought("meals", 5, id: "2")]),
+  ])
   expect verdicts[0].receipts.map(receipt => "{receipt.id}={receipt.parts.allowed}")
     == ["1=10.00", "L=40.00", "2=0.00"]
 }
 
 test "holding a cent back for a later report frees no room" {
-  london =
-    with_receipt(Receipt { ..bill("L", "Inn", [item("lodging", 40.01)]), city: Name("London") })
+  london = bought("lodging", 40.01, id: "L", merchant: "Inn", city: "London")
   whole = parts_of([
-    paid_by("ann", [bill("1", "Inn", [item("lodging", 180.01)])]),
+    paid_by("ann", [bought("lodging", 180.01, merchant: "Inn", evidence: [])]),
     paid_by("ann", [london]),
   ])
   split = parts_of([
-    paid_by("ann", [bill("1", "Inn", [item("lodging", 180)])]),
+    paid_by("ann", [bought("lodging", 180, merchant: "Inn", evidence: [])]),
     paid_by("ann", [london]),
-    paid_by("ann", [bill("2", "Inn", [item("lodging", 0.01)])]),
+    paid_by("ann", [bought("lodging", 0.01, id: "2", merchant: "Inn", evidence: [])]),
   ])
   expect split.sum(parts => parts.allowed) == whole.sum(parts => parts.allowed)
 }
 
 test "the piece that has its receipt goes first, wherever it's listed" {
-  bare = paid_by("ann", [bill("1", "Cafe", [item("meals", 40)])])
-  shown = paid_by("ann", [meal("2", "Cafe", 40)])
+  bare = paid_by("ann", [bought("meals", 40, evidence: [])])
+  shown = paid_by("ann", [bought("meals", 40, id: "2")])
   expect parts_of([bare, shown]) == [Parts { pending: 10, refused: 30 }, Parts { allowed: 40 }]
   expect parts_of([shown, bare]) == parts_of([bare, shown]).reversed()
 }
 
 test "an approved piece spares the rest of its purchase, and of the day" {
-  approved = Receipt { ..meal("2", "Bistro", 30), evidence: [:receipt, manager] }
-  report = paid_by("ann", [meal("1", "Bistro", 40), approved, meal("3", "Cafe", 5)])
+  approved = bought("meals", 30, id: "2", merchant: "Bistro", evidence: [:receipt, manager])
+  report =
+    paid_by("ann", [bought("meals", 40, merchant: "Bistro"), approved, bought("meals", 5, id: "3")])
   expect judge(sample_policy(), [report])[0].receipts.map(receipt => receipt.parts.allowed)
     == [40, 30, 5]
 }
 
 // The second of two pieces of a dinner for Ann and Eve. The first has only a manager's approval.
 fn after_approved_piece(amount: Money, evidence: [Evidence]) -> ReportVerdict {
-  approved = Receipt { ..meal("1", "Cafe", 10.01, "ann eve"), evidence: [manager] }
-
-  rest = Receipt { ..meal("2", "Cafe", amount, "ann eve"), evidence }
+  approved = bought("meals", 10.01, attendees: "ann eve", evidence: [manager])
+  rest = bought("meals", amount, id: "2", attendees: "ann eve", evidence: evidence)
   judge(sample_policy(), [paid_by("ann", [approved, rest])])[0]
 }
 
@@ -190,7 +182,7 @@ test "a line is told of the approval that its odd cent will need once its receip
   line = before.receipts[1].lines[0]
   expect line.verdict == :awaiting_evidence and line.parts == Parts { pending: 100.01 }
   expect statement([before]).contains(
-    "[3.1] an odd cent could take ann over 50.00 a day on 2026-03-01: needs approval by manager"
+    "[3.1] an odd cent could take ann over 50.00 a day on 2026-11-02: needs approval by manager"
   )
   expect after_approved_piece(100.01, [:receipt]).receipts[1].parts.refused == 0.01
   expect after_approved_piece(100.01, line.cleared_by).receipts[1].parts
@@ -203,8 +195,8 @@ test "a line with a cent to spare needs only its receipt" {
 }
 
 test "a purchase that divides evenly needs no approval for an odd cent" {
-  approved = Receipt { ..meal("1", "Cafe", 20, "ann bob"), evidence: [:receipt, manager] }
-  bare = Receipt { ..meal("2", "Cafe", 100, "ann bob"), evidence: [] }
+  approved = bought("meals", 20, attendees: "ann bob", evidence: [:receipt, manager])
+  bare = bought("meals", 100, id: "2", attendees: "ann bob", evidence: [])
   [first, second] = lines_of([paid_by("ann", [approved, bare])]) else panic("there are two lines")
   expect first.verdict == :allowed and second.parts == Parts { pending: 100 }
   expect second.clauses == ["2.1"] and second.cleared_by == [:receipt]
@@ -217,14 +209,9 @@ test "empty reports and receipts are judged" {
 }
 
 test "the largest amount is judged to the cent" {
-  feast = meal("1", "Bistro", 92233720368547758.07, "ann bob")
+  feast = bought("meals", 92233720368547758.07, merchant: "Bistro", attendees: "ann bob")
   expect parts_of([paid_by("ann", [feast])])
     == [Parts { pending: 100, refused: 92233720368547658.07 }]
-}
-
-// A receipt of Ann's, with its paper, from a merchant that `under_either_name` will choose.
-fn spent_on(category: Str, amount: Money, city: Str = "Leeds") -> Receipt {
-  with_receipt(Receipt { ..bill("", "", [item(category, amount)]), city: Name(city) })
 }
 
 // Judges two receipts of one line each, with either from Alpha and the other from Zeta.
@@ -246,21 +233,21 @@ fn line_summaries(reports: [Report], policy: Policy = sample_policy()) -> List<T
 }
 
 test "an approved dinner's excess doesn't fall on lunch" {
-  dinner = Receipt { ..spent_on("meals", 100), evidence: [:receipt, manager] }
-  expect under_either_name(dinner, spent_on("meals", 20))
+  dinner = bought("meals", 100, evidence: [:receipt, manager])
+  expect under_either_name(dinner, bought("meals", 20))
     == ["100.00/0.00/0.00 [3.1] []", "20.00/0.00/0.00 [3.1] []"]
 }
 
 test "the meal that has its receipt goes first, at any merchant" {
-  bare = Receipt { ..spent_on("meals", 40), evidence: [] }
-  expect under_either_name(bare, spent_on("meals", 40)) == [
+  bare = bought("meals", 40, evidence: [])
+  expect under_either_name(bare, bought("meals", 40)) == [
     "0.00/30.00/10.00 [3.1, 2.1] [approval by manager, the receipt]",
     "40.00/0.00/0.00 [3.1] []",
   ]
 }
 
 test "what a limit for a purchase refuses uses none of the day" {
-  expect under_either_name(spent_on("taxi", 100), spent_on("taxi", 20))
+  expect under_either_name(bought("taxi", 100), bought("taxi", 20))
     == ["40.00/60.00/0.00 [5.1, 5.2] []", "20.00/0.00/0.00 [5.1, 5.2] []"]
 }
 
@@ -271,38 +258,38 @@ test "a line allows for the daily limit that its whole receipt would meet once a
 }
 
 test "a day in two cities has the higher limit" {
-  expect under_either_name(spent_on("meals", 55, "London"), spent_on("meals", 15))
+  expect under_either_name(bought("meals", 55, city: "London"), bought("meals", 15))
     == ["55.00/0.00/0.00 [3.3] []", "15.00/0.00/0.00 [3.3] []"]
 }
 
 test "a line of nothing doesn't make a travel day" {
-  expect under_either_name(spent_on("meals", 0, "London"), spent_on("meals", 70))
+  expect under_either_name(bought("meals", 0, city: "London"), bought("meals", 70))
     == ["0.00/0.00/0.00 [3.1] []", "50.00/20.00/0.00 [3.1] [approval by manager]"]
 }
 
 test "a diner's travel raises their own limit, from any report" {
   (one, other) = each(("Alpha", "Zeta"), ("Zeta", "Alpha"))
-  dinner = paid_by("ann", [meal("1", one, 140, "ann bob")])
-  snack = paid_by("bob", [Receipt { ..meal("1", other, 5), city: Name("London") }])
+  dinner = paid_by("ann", [bought("meals", 140, merchant: one, attendees: "ann bob")])
+  snack = paid_by("bob", [bought("meals", 5, merchant: other, city: "London")])
   expect line_summaries([dinner, snack])
     == ["120.00/20.00/0.00 [3.1] [approval by manager]", "5.00/0.00/0.00 [3.3] []"]
 }
 
 test "a travel day's line cites the higher limit, and keeps its own city's approver" {
-  snack = Receipt { ..meal("1", "Alpha", 5), city: Name("London") }
-  expect line_summaries([paid_by("eve", [snack, meal("2", "Zeta", 150)])])
+  snack = bought("meals", 5, merchant: "Alpha", city: "London")
+  expect line_summaries([paid_by("eve", [snack, bought("meals", 150, id: "2", merchant: "Zeta")])])
     == ["5.00/0.00/0.00 [3.4] []", "105.00/45.00/0.00 [3.4] [approval by director]"]
 }
 
 test "a line isn't promised that one approval clears it, if it would then pass the other limit" {
-  expect line_summaries([paid_by("ann", [spent_on("taxi", 70)])])
+  expect line_summaries([paid_by("ann", [bought("taxi", 70)])])
     == ["40.00/30.00/0.00 [5.1, 5.2] []"]
 }
 
 test "unlisted spending uses none of the day" {
   policy = with_limits(`{"clause": "8.1", "category": "parking", "city": "York", "amount": 10}`)
-  unlisted = Receipt { ..spent_on("parking", 30), id: "1", merchant: each("Alpha", "Zeta") }
-  listed = Receipt { ..spent_on("parking", 10, "York"), merchant: "Mill" }
+  unlisted = bought("parking", 30, merchant: each("Alpha", "Zeta"))
+  listed = bought("parking", 10, id: "2", merchant: "Mill", city: "York")
   expect judge(policy, [paid_by("ann", [unlisted, listed])])[0].receipts.map(paid => paid.parts)
     == [Parts { refused: 30 }, Parts { allowed: 10 }]
 }
@@ -311,9 +298,9 @@ test "on a tie, a line cites its own city's limit, or else that of the city that
   policy = with_limits(`{"clause": "3.8", "category": "meals", "city": "Ávila", "amount": 75}`)
   (one, other) = each(("Alpha", "Zeta"), ("Zeta", "Alpha"))
   receipts = [
-    Receipt { ..spent_on("meals", 5, "London"), id: "1", merchant: one },
-    Receipt { ..spent_on("meals", 5, "Ávila"), id: "2", merchant: other },
-    spent_on("meals", 5),
+    bought("meals", 5, merchant: one, city: "London"),
+    bought("meals", 5, id: "2", merchant: other, city: "Ávila"),
+    bought("meals", 5, id: "3"),
   ]
   expect judge(policy, [paid_by("ann", receipts)])[0].receipts.map(paid => paid.lines[0].clauses)
     == [["3.3"], ["3.8"], ["3.8"]]
@@ -321,8 +308,8 @@ test "on a tie, a line cites its own city's limit, or else that of the city that
 
 test "spending with no daily limit in its own city gets none by travel, and uses none" {
   policy = with_limits(`{"clause": "6.3", "category": "equipment", "city": "York", "amount": 10}`)
-  leeds = Receipt { ..spent_on("equipment", 100), id: "1", merchant: each("Alpha", "Zeta") }
-  york = Receipt { ..spent_on("equipment", 10, "York"), merchant: "Mill" }
+  leeds = bought("equipment", 100, merchant: each("Alpha", "Zeta"))
+  york = bought("equipment", 10, id: "2", merchant: "Mill", city: "York")
   expect judge(policy, [paid_by("ann", [leeds, york])])[0].parts == Parts { allowed: 110 }
 }
 
@@ -354,7 +341,7 @@ fn with_new_rate(from: Str) -> Policy {
 
 test "each night of a stay has the rate of its own date" {
   stay = Stay { check_in: on("2026-12-31"), check_out: on("2027-01-02") }
-  hotel = Receipt { ..spent_on("lodging", 400), date: on("2027-01-02"), stay }
+  hotel = Receipt { ..bought("lodging", 400, date: on("2027-01-02")), stay }
   line = judge(with_new_rate("2027-01-01"), [paid_by("ann", [hotel])])[0].receipts[0].lines[0]
   expect line.parts == Parts { allowed: 330, refused: 70 } and line.clauses == ["4.1", "4.4"]
   expect with_new_rate("2026-12-31") fails InvalidPolicy.clashing_limits("4.1", "4.4")
@@ -362,21 +349,22 @@ test "each night of a stay has the rate of its own date" {
 
 test "outside their dates, an employee has a guest's limit, as a payer or an attendee" {
   (payer, attendees) = each(("kim", ""), ("ann", "kim"))
-  meals =
-    [1, 2, 3, 4].map(day => Receipt { ..meal("{day}", "Cafe", 80, attendees), date: march(day) })
+  meals = [1, 2, 3, 4].map(
+    day => bought("meals", 80, id: "{day}", date: march(day), attendees: attendees)
+  )
   verdicts = judge(policy_with_kim(), [paid_by(payer, meals)])
   expect verdicts[0].receipts.map(receipt => receipt.parts.allowed) == [30, 50, 50, 30]
 }
 
 test "a leaver who pays, and is named as a guest too, has one share" {
-  dinner = Receipt { ..meal("1", "Cafe", 80), guests: people("kim") }
+  dinner = bought("meals", 80, date: march(1), guests: "kim")
   expect judge(policy_with_kim(), [paid_by("kim", [dinner])])[0].parts
     == Parts { allowed: 30, refused: 50 }
 }
 
 test "a limit's grade may be in capitals, or one that only a leaver had" {
   limit = `{"clause": "3.9", "category": "meals", "grade": "GRADE", "amount": 20}`
-  reports = [paid_by("ann", [meal("1", "Cafe", 50)])]
+  reports = [paid_by("ann", [bought("meals", 50)])]
   line = judge(with_limits(limit.replace("GRADE", "STAFF")), reports)[0].receipts[0].lines[0]
   expect line.parts == Parts { allowed: 20, refused: 30 } and line.clauses == ["3.9"]
 
@@ -387,38 +375,44 @@ test "a limit's grade may be in capitals, or one that only a leaver had" {
   expect judge(Policy(rules), reports)[0].parts == Parts { allowed: 50 }
 }
 
-// Equipment from Cafe, with all the evidence that its thresholds ask for.
-fn equipment(amount: Money, city: Str) -> Receipt {
-  evidence: List<Evidence> = [:receipt, it_desk]
-  Receipt { ..bill(city, "Cafe", [item("equipment", amount)]), city: Name(city), evidence }
-}
+// All the evidence that the thresholds on equipment ask for.
+const for_equipment: List<Evidence> = [:receipt, it_desk]
 
 fn anns_lines(take receipts: List<Receipt>, limits: Str = london_equipment) -> List<Text> {
   line_summaries([paid_by("ann", receipts)], with_limits(limits))
 }
 
 test "a purchase in two cities has the higher limit, however their names sort" {
-  expect anns_lines([equipment(200, "London"), equipment(200, each("Leeds", "York"))])
-    == ["200.00/0.00/0.00 [6.3] []", "200.00/0.00/0.00 [6.3] []"]
+  london = bought("equipment", 200, city: "London", evidence: for_equipment)
+  other = bought("equipment", 200, id: "2", city: each("Leeds", "York"), evidence: for_equipment)
+  expect anns_lines([london, other]) == ["200.00/0.00/0.00 [6.3] []", "200.00/0.00/0.00 [6.3] []"]
 }
 
 test "a purchase's line cites the higher limit, and keeps its own city's approver" {
-  var york = equipment(200, "York")
-  expect anns_lines([equipment(250, "London"), york])
+  london = bought("equipment", 250, city: "London", evidence: for_equipment)
+  var york = bought("equipment", 200, id: "2", city: "York", evidence: for_equipment)
+  expect anns_lines([london, york])
     == ["250.00/0.00/0.00 [6.3] []", "150.00/50.00/0.00 [6.3] [approval by manager]"]
   york.evidence.push(manager)
-  expect anns_lines([equipment(250, "London"), york])[1] == "200.00/0.00/0.00 [6.3] []"
+  expect anns_lines([london, york])[1] == "200.00/0.00/0.00 [6.3] []"
 }
 
 test "a line of nothing, or from another merchant, doesn't raise a purchase's limit" {
-  london = each(equipment(0, "London"), Receipt { ..equipment(200, "London"), merchant: "Inn" })
-  expect anns_lines([london, equipment(300, "York")])[1]
-    == "200.00/100.00/0.00 [6.1] [approval by manager]"
+  london = each(
+    bought("equipment", 0, city: "London", evidence: for_equipment),
+    bought("equipment", 200, merchant: "Inn", city: "London", evidence: for_equipment),
+  )
+  york = bought("equipment", 300, id: "2", city: "York", evidence: for_equipment)
+  expect anns_lines([london, york])[1] == "200.00/100.00/0.00 [6.1] [approval by manager]"
 }
 
 test "on a tie, a purchase's line cites its own city's limit, or else the first city's" {
   avila = london_equipment.replace("6.3", "6.4").replace("London", "Ávila")
-  receipts: List<Receipt> = [equipment(5, "London"), equipment(5, "Ávila"), equipment(5, "York")]
+  receipts: List<Receipt> = [
+    bought("equipment", 5, city: "London", evidence: for_equipment),
+    bought("equipment", 5, id: "2", city: "Ávila", evidence: for_equipment),
+    bought("equipment", 5, id: "3", city: "York", evidence: for_equipment),
+  ]
   expect anns_lines(receipts, "{london_equipment}, {avila}")
     == ["5.00/0.00/0.00 [6.3] []", "5.00/0.00/0.00 [6.4] []", "5.00/0.00/0.00 [6.4] []"]
 }
@@ -426,14 +420,14 @@ test "on a tie, a purchase's line cites its own city's limit, or else the first 
 test "spending with no limit for a purchase in its own city gets none, and uses none" {
   limit =
     `{"clause": "3.9", "category": "meals", "city": "London", "amount": 10, "per": "purchase"}`
-  elsewhere = Receipt { ..meal("2", "Cafe", 40), city: Name(each("Leeds", "York")) }
-  expect anns_lines([Receipt { ..meal("1", "Cafe", 10), city: Name("London") }, elsewhere], limit)
+  elsewhere = bought("meals", 40, id: "2", city: each("Leeds", "York"))
+  expect anns_lines([bought("meals", 10, city: "London"), elsewhere], limit)
     == ["10.00/0.00/0.00 [3.3, 3.9] []", "40.00/0.00/0.00 [3.3] []"]
 }
 
 test "guests with one name are one person, in all the reports" {
-  anns = Receipt { ..meal("1", "Alpha", 80), guests: people("client") }
-  bobs = Receipt { ..meal("1", "Zeta", 80), guests: people("Client") }
+  anns = bought("meals", 80, merchant: "Alpha", guests: "client")
+  bobs = bought("meals", 80, merchant: "Zeta", guests: "Client")
   expect line_summaries([paid_by("ann", [anns]), paid_by("bob", [bobs])])
     == ["70.00/10.00/0.00 [3.5] []", "40.00/40.00/0.00 [3.5] []"]
 }
@@ -441,9 +435,7 @@ test "guests with one name are one person, in all the reports" {
 test "a deposit and a balance share the nightly limits, but each meets a threshold by itself" {
   stay = Stay { check_in: on("2026-11-02"), check_out: on("2026-11-08") }
   bills = ["2026-10-01", "2026-11-08"].map(date => Receipt {
-    ..spent_on("lodging", 600),
-    id: date,
-    date: on(date),
+    ..bought("lodging", 600, id: date, date: on(date)),
     stay,
   })
 
@@ -452,7 +444,7 @@ test "a deposit and a balance share the nightly limits, but each meets a thresho
 }
 
 test "merchants whose names are blank, or only symbols, are one" {
-  blank = Receipt { ..spent_on("equipment", 140), id: "A", merchant: "" }
+  blank = bought("equipment", 140, id: "A", merchant: "")
   expect line_summaries([paid_by("ann", [blank, Receipt { ..blank, id: "B", merchant: "***" }])])
     == [
       "0.00/0.00/140.00 [6.2] [approval by it desk]",
@@ -463,7 +455,7 @@ test "merchants whose names are blank, or only symbols, are one" {
 test "a forbidden category stays forbidden with a limit, and with that limit's approval" {
   policy =
     with_limits(`{"clause": "7.3", "category": "alcohol", "amount": 100, "approver": "director"}`)
-  wine = Receipt { ..spent_on("alcohol", 18), evidence: [:receipt, director] }
+  wine = bought("alcohol", 18, evidence: [:receipt, director])
   line = lines_of([paid_by("ann", [wine])], policy)[0]
   expect line.verdict == :forbidden and line.parts == Parts { refused: 18 }
   expect line.clauses == ["7.1"]
@@ -479,14 +471,15 @@ test "a category whose limit has ended is unlisted, but can still have a thresho
     needs: manager,
   })
 
-  expect line_summaries([paid_by("ann", [spent_on("parking", 10)])], Policy(rules))
+  expect line_summaries([paid_by("ann", [bought("parking", 10)])], Policy(rules))
     == ["0.00/10.00/0.00 [1.2, 5.4] [approval by director, approval by manager]"]
 }
 
 test "cities' names decide which line bears a purchase's excess, even if that changes the total" {
   limit = `{"clause": "6.4", "category": "equipment", "city": "London", "amount": 100}`
   (city, allowed) = each(("Leeds", "0.00 200.00"), ("York", "100.00 0.00"))
-  reports = [paid_by("ann", [equipment(200, "London"), equipment(200, city)])]
-  expect lines_of(reports, with_limits(limit)).map(line => "{line.parts.allowed}").join(" ")
-    == allowed
+  london = bought("equipment", 200, city: "London", evidence: for_equipment)
+  other = bought("equipment", 200, id: "2", city: city, evidence: for_equipment)
+  lines = lines_of([paid_by("ann", [london, other])], with_limits(limit))
+  expect lines.map(line => "{line.parts.allowed}").join(" ") == allowed
 }

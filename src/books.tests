@@ -1,13 +1,8 @@
 import ./policy { Evidence }
 import ./report { Line, Receipt }
 import ./samples {
-  ann_json, bill, bob_json, hotel_bill, it_desk, item, london_equipment, manager, on, paid_by,
-  people, policy_json, sample_policy, with_limits,
-}
-
-// A receipt from Cafe in Leeds, with its paper.
-fn bought(id: Str, category: Str, amount: Money, date: Str = "2026-11-02") -> Receipt {
-  Receipt { ..bill(id, "Cafe", [item(category, amount)]), date: on(date), evidence: [:receipt] }
+  ann_json, bob_json, bought, hotel_bill, it_desk, item, london_equipment, manager, on, paid_by,
+  people, policy_json, sample_policy, with_limits, withdrawal,
 }
 
 fn anns(take receipts: List<Receipt>) -> List<Report> { [paid_by("ann", receipts)] }
@@ -46,9 +41,9 @@ test "a late report takes back what was overpaid, out of later pay" {
   ]
   expect books.record([]) == ["bob: pay 0.00, owes 9.00 []"]
 
-  expect books.record(bobs([bought("T1", "taxi", 5, "2026-11-09")]))
+  expect books.record(bobs([bought("taxi", 5, id: "T1", date: on("2026-11-09"))]))
     == ["bob: pay 0.00, owes 4.00 [T1 0.00>5.00]"]
-  expect books.record(bobs([bought("T2", "taxi", 20, "2026-11-10")]))
+  expect books.record(bobs([bought("taxi", 20, id: "T2", date: on("2026-11-10"))]))
     == ["bob: pay 16.00, owes 0.00 [T2 0.00>20.00]"]
   expect books.record(bobs([Receipt { ..bob.receipts[0], evidence: [manager] }]))
     == ["bob: pay 9.00, owes 0.00 [B1 15.00>24.00]"]
@@ -58,7 +53,7 @@ test "a late report takes back what was overpaid, out of later pay" {
 }
 
 test "a purchase that's split across runs meets the threshold and the limit of the whole" {
-  (first, second) = (bought("E1", "equipment", 140), bought("E2", "equipment", 140))
+  (first, second) = (bought("equipment", 140, id: "E1"), bought("equipment", 140, id: "E2"))
   var books = Books()
   expect books.record(anns([first])) == ["ann: pay 140.00, owes 0.00 [E1 0.00>140.00]"]
   expect books.record(anns([second]))
@@ -69,51 +64,52 @@ test "a purchase that's split across runs meets the threshold and the limit of t
 }
 
 test "a receipt is corrected or withdrawn by its id, which can't be reused" {
+  first = bought("meals", 40, id: "X")
   var books = Books()
-  expect books.record(anns([bought("X", "meals", 40)]))
-    == ["ann: pay 40.00, owes 0.00 [X 0.00>40.00]"]
-  corrected = Receipt { ..bought("x", "meals", 30), merchant: "CAFÉ" }
+  expect books.record(anns([first])) == ["ann: pay 40.00, owes 0.00 [X 0.00>40.00]"]
+  corrected = bought("meals", 30, id: "x", merchant: "CAFÉ")
   expect books.record(anns([corrected])) == ["ann: pay 0.00, owes 10.00 [x 40.00>30.00]"]
 
   before = copy books
-  reused =
-    each(bought("X", "meals", 30, "2026-12-02"), Receipt { ..corrected, id: "X", merchant: "Inn" })
+  reused = each(
+    bought("meals", 30, id: "X", date: on("2026-12-02")),
+    bought("meals", 30, id: "X", merchant: "Inn"),
+  )
   expect books.record(bobs([reused]) + anns([reused])) fails InvalidReport {
     report: 1,
     receipt: "X",
     problem: :reused_id(_, "CAFÉ"),
   }
 
-  expect books.record(anns([bought("X", "meals", 1), corrected])) fails InvalidReport {
+  expect books.record(anns([bought("meals", 1, id: "X"), corrected])) fails InvalidReport {
     problem: :repeated_receipt,
     ..,
   }
 
   expect books == before
 
-  expect books.record(anns([withdrawal("X")])) == ["ann: pay 0.00, owes 40.00 [X 30.00>0.00]"]
+  expect books.record(anns([withdrawal(first)])) == ["ann: pay 0.00, owes 40.00 [X 30.00>0.00]"]
   expect books.record(anns([reused])) fails InvalidReport { problem: :withdrawn_id, .. }
-  expect books.record(anns([Receipt { ..reused, total: 0, lines: [] }])) fails InvalidReport {
+  expect books.record(anns([withdrawal(reused)])) fails InvalidReport {
     problem: :reused_id(_, _),
     ..,
   }
 }
 
-fn withdrawal(id: Str) -> Receipt { Receipt { ..bought(id, "meals", 0), lines: [] } }
-
 // Ann was paid for A, and then withdrew it for A2. These books keep no replaced versions.
 const withdrawn_books: [u8] = embed "golden/withdrawn.json"
 
 test "an old report doesn't bring back a receipt that was withdrawn" {
-  first = anns([bought("A", "meals", 48)])
-  second = anns([withdrawal("A"), bought("A2", "meals", 48, "2026-11-03")])
+  first = anns([bought("meals", 48, id: "A")])
+  second =
+    anns([withdrawal(first[0].receipts[0]), bought("meals", 48, id: "A2", date: on("2026-11-03"))])
   var books = Books()
   expect books.record(first) == ["ann: pay 48.00, owes 0.00 [A 0.00>48.00]"]
   expect books.record(second) == ["ann: pay 0.00, owes 0.00 [A 48.00>0.00, A2 0.00>48.00]"]
 
   books = Books.from_json(each(books.to_json().into_bytes(), copy withdrawn_books))
   before = copy books
-  stale = each(first, anns([bought("A", "meals", 20)]))
+  stale = each(first, anns([bought("meals", 20, id: "A")]))
   rejudge = each(false, true)
   expect books.preview(sample_policy(), stale, rejudge) fails InvalidReport { receipt: "A", .. }
   expect books.pay("3", sample_policy(), stale, rejudge) fails InvalidReport { receipt: "A", .. }
@@ -122,7 +118,7 @@ test "an old report doesn't bring back a receipt that was withdrawn" {
 }
 
 test "an old report doesn't take back evidence, unless a description is changed" {
-  shown = bought("B", "meals", 48)
+  shown = bought("meals", 48, id: "B")
   bare = Receipt { ..shown, evidence: [] }
   var books = Books()
   expect books.record(anns([bare])) == ["ann: pay 0.00, owes 0.00 [B 0.00>0.00]"]
@@ -143,24 +139,28 @@ test "an old report doesn't take back evidence, unless a description is changed"
 test "how an id is spelled makes no new version, and any withdrawal can be repeated" {
   var books = Books()
   for (id, amount) in [("X", 40), ("x", 40), ("X", 40), ("X", 30)] {
-    _ = books.record(anns([bought(id, "meals", Amount.units(amount * 100))]))
+    _ = books.record(anns([bought("meals", Amount.units(amount * 100), id)]))
   }
 
-  expect books.record(anns([bought(" x", "meals", 40)])) fails InvalidReport {
+  expect books.record(anns([bought("meals", 40, id: " x")])) fails InvalidReport {
     problem: :replaced_version,
     ..,
   }
 
-  _ = books.record(anns([withdrawal("X")]))
-  _ = books.record(anns([Receipt { ..withdrawal("X"), evidence: [] }]))
-  expect books.record(anns([withdrawal("X")])) == ["ann: pay 0.00, owes 40.00 [X 0.00>0.00]"]
+  withdrawn = withdrawal(bought("meals", 30, id: "X"))
+  _ = books.record(anns([withdrawn]))
+  _ = books.record(anns([Receipt { ..withdrawn, evidence: [] }]))
+  expect books.record(anns([withdrawn])) == ["ann: pay 0.00, owes 40.00 [X 0.00>0.00]"]
 }
 
 test "receipts are listed by date and id, and a like piece leaves an older one alone" {
   var books = Books()
-  _ = books.record(anns([bought("Z", "meals", 40)]))
-  later =
-    anns([bought("C", "meals", 1), bought("b", "meals", 40), bought("D", "taxi", 1, "2026-11-01")])
+  _ = books.record(anns([bought("meals", 40, id: "Z")]))
+  later = anns([
+    bought("meals", 1, id: "C"),
+    bought("meals", 40, id: "b"),
+    bought("taxi", 1, id: "D", date: on("2026-11-01")),
+  ])
   expect books.record(later + [paid_by("eve", [])])
     == ["ann: pay 11.00, owes 0.00 [D 0.00>1.00, b 0.00>9.00, C 0.00>1.00]"]
 }
@@ -175,8 +175,8 @@ test "a run's name is used once, even if it paid nobody" {
 
 test "books whose total would overflow are refused" {
   var books = Books()
-  _ = books.record(anns([bought("M", "meals", 92233720368547758.07)]))
-  expect books.record(bobs([bought("L", "meals", 0.01)])) fails RefusedRun.invalid_books(
+  _ = books.record(anns([bought("meals", 92233720368547758.07, id: "M")]))
+  expect books.record(bobs([bought("meals", 0.01, id: "L")])) fails RefusedRun.invalid_books(
     _,
     "L",
     :too_much_money,
@@ -189,11 +189,11 @@ fn with_staff(entries: Str) -> Policy {
 }
 
 test "a policy that changes what was allowed has to be accepted" {
-  meal = bought("M1", "meals", 80)
+  meal = bought("meals", 80, id: "M1")
   var books = Books()
   expect books.record(anns([meal])) == ["ann: pay 50.00, owes 0.00 [M1 0.00>50.00]"]
   promoted = with_staff(`{"name": "ann", "grade": "executive"},`)
-  reports = each(List<Report>(), anns([meal]), anns([bought("M1", "meals", 50)]))
+  reports = each(List<Report>(), anns([meal]), anns([bought("meals", 50, id: "M1")]))
   expect books.record(reports, promoted) fails RefusedRun.changed_by_policy(_, "M1", _, _)
 
   raised: List<Text> = ["ann: pay 20.00, owes 0.00 [M1 50.00>70.00]"]
@@ -207,7 +207,7 @@ test "a policy that changes what was allowed has to be accepted" {
 
 test "a policy that only moves money between receipts has to be accepted too" {
   var books = Books()
-  _ = books.record(anns([bought("M", "meals", 80), bought("L", "laundry", 80)]))
+  _ = books.record(anns([bought("meals", 80, id: "M"), bought("laundry", 80, id: "L")]))
   swapped =
     policy_json.replace(`"amount": 50,`, `"amount": 40,`).replace(`"amount": 15}`, `"amount": 25}`)
   expect books.record([], Policy.from_json(swapped)) fails RefusedRun.changed_by_policy(
@@ -231,19 +231,22 @@ test "a purchase in two cities that was paid too little is settled by rejudging"
 
 test "a promotion with a date leaves earlier receipts alone" {
   var books = Books()
-  _ = books.record(anns([bought("M1", "meals", 80)]))
+  _ = books.record(anns([bought("meals", 80, id: "M1")]))
   promoted = with_staff(
     `{"name": "ann", "grade": "staff", "until": "2026-11-30"},`
       + `{"name": "ann", "grade": "executive", "from": "2026-12-01"},`
   )
-  meals = anns([bought("M2", "meals", 80, "2026-11-30"), bought("M3", "meals", 80, "2026-12-01")])
+  meals = anns([
+    bought("meals", 80, id: "M2", date: on("2026-11-30")),
+    bought("meals", 80, id: "M3", date: on("2026-12-01")),
+  ])
   expect books.record(meals, promoted)
     == ["ann: pay 120.00, owes 0.00 [M2 0.00>50.00, M3 0.00>70.00]"]
 }
 
 test "a guest can be hired from a date, but no receipt in the books may be left invalid" {
   var books = Books()
-  dinner = Receipt { ..bought("M", "meals", 80), guests: people("kim") }
+  dinner = bought("meals", 80, id: "M", guests: "kim")
   expect books.record(anns([dinner])) == ["ann: pay 70.00, owes 0.00 [M 0.00>70.00]"]
   ann = `{"name": "ann", "grade": "staff"},`
   kim = `{"name": "kim", "grade": "staff", "from": "2026-12-01"},`
@@ -315,7 +318,7 @@ test "no damaged byte in the books gets anyone paid" (position: u16, byte: u8) {
 // These have every part of the format, including a stay, a guest and a replaced version.
 fn saved_books() -> Text {
   var books = Books()
-  dinner = Receipt { ..bought("M", "meals", 80), guests: people("kim") }
+  dinner = bought("meals", 80, id: "M", guests: "kim")
   hotel = Receipt { ..hotel_bill("H", [item("lodging", 90)]), evidence: [manager] }
   _ = books.record(anns([dinner]))
   _ = books.record(anns([Receipt { ..dinner, merchant: "Café" }, hotel]))

@@ -1,5 +1,5 @@
 import ./samples {
-  bill, hotel_bill, item, march, people, sample_policy, sample_policy_with, spreading,
+  bill, bought, hotel_bill, item, march, people, sample_policy, sample_policy_with, spreading,
 }
 
 // Lists the seats of the receipt's first line, if Ann paid.
@@ -11,15 +11,15 @@ fn seats_under(policy: Policy, receipt: Receipt) -> Text {
 }
 
 test "a meal is for those who ate" {
-  lunch = bill("1", "Cafe", [item("meals", 30)])
+  lunch = bought("meals", 30, date: march(1))
   expect seats(lunch) == "ann/1"
   expect seats(Receipt { ..lunch, attendees: people("eve Bob bob") }) == "bob/1 eve/1"
   expect seats(Receipt { ..lunch, guests: people("kim") }) == "ann/1 kim/1"
 }
 
 test "naming attendees doesn't thin out anything but a meal" {
-  receipt = bill("1", "Shop", [item(each("equipment", "lodging"), 300)])
-  expect seats(Receipt { ..receipt, attendees: people("ann bob") }) == "ann/1"
+  receipt = bought(each("equipment", "lodging"), 300, date: march(1), attendees: "ann bob")
+  expect seats(receipt) == "ann/1"
 }
 
 test "a room is for each night of the stay, or for the one that it names" {

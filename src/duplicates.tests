@@ -2,24 +2,19 @@ import ./money { Parts }
 import ./policy { Evidence, Rules }
 import ./report { Line, Receipt, Report }
 import ./samples {
-  bill, hotel_bill, item, lines_of, manager, march, on, paid_by, parts_of, people, sample_policy,
-  sample_policy_with, spreading,
+  bill, bought, hotel_bill, item, lines_of, manager, march, on, paid_by, parts_of, people,
+  sample_policy, sample_policy_with, spreading,
 }
 
 fn wary_policy() -> Policy {
   sample_policy_with(`"duplicates": {"clause": "8.1", "approver": "manager"}`)
 }
 
-fn shared_bill(take lines: List<Line>, id: Str = "1") -> Receipt {
-  Receipt {
-    ..bill(id, "Cafe", lines),
-    date: on("2026-11-02"),
-    attendees: people("ann bob"),
-    evidence: [:receipt],
-  }
+fn shared_bill(take lines: List<Line>) -> Receipt {
+  Receipt { ..bill("1", "Cafe", lines), attendees: people("ann bob"), evidence: [:receipt] }
 }
 
-fn dinner(amount: Money, id: Str = "1") -> Receipt { shared_bill([item("meals", amount)], id) }
+const dinner = bought("meals", 48, attendees: "ann bob")
 
 fn approved(receipt: Receipt) -> Receipt { Receipt { ..receipt, evidence: [:receipt, manager] } }
 
@@ -38,12 +33,12 @@ fn also_claimed(other: Str, amount: Money) -> Duplicate {
 
 test "both copies of a meal wait, and each names the other's employee" {
   bobs = each(
-    dinner(48),
-    Receipt { ..dinner(48), merchant: "CAFÉ", attendees: people("bob ann") },
-    Receipt { ..dinner(48, "other id"), city: Name("London") },
+    dinner,
+    Receipt { ..dinner, merchant: "CAFÉ", attendees: people("bob ann") },
+    Receipt { ..dinner, id: "other id", city: Name("London") },
     shared_bill([Line { ..item("meals", 48), description: "Supper" }]),
   )
-  lines = lines_of([paid_by("ann", [dinner(48)]), paid_by("bob", [bobs])], wary_policy())
+  lines = lines_of([paid_by("ann", [dinner]), paid_by("bob", [bobs])], wary_policy())
   for at, other in ["bob", "ann"] {
     expect lines[at].verdict == :awaiting_evidence and lines[at].parts == Parts { pending: 48 }
     expect lines[at].clauses == ["8.1"] and lines[at].cleared_by == [manager]
@@ -52,31 +47,33 @@ test "both copies of a meal wait, and each names the other's employee" {
 }
 
 test "a policy without duplicates pays both copies" {
-  expect both_parts([dinner(48)], [dinner(48)], sample_policy())
+  expect both_parts([dinner], [dinner], sample_policy())
     == [Parts { allowed: 48 }, Parts { allowed: 48 }]
 }
 
 test "an approval clears only the copy that it's on" {
-  cleared = approved(dinner(48))
-  expect both_parts([cleared], [dinner(48)]) == [Parts { allowed: 48 }, Parts { pending: 48 }]
+  cleared = approved(dinner)
+  expect both_parts([cleared], [dinner]) == [Parts { allowed: 48 }, Parts { pending: 48 }]
   expect both_parts([cleared], [cleared]) == [Parts { allowed: 48 }, Parts { allowed: 48 }]
 }
 
 test "another amount, date, merchant or party is another meal" {
-  alone = Receipt { ..dinner(48), attendees: [] }
+  alone = Receipt { ..dinner, attendees: [] }
   (anns, bobs) = each(
-    (dinner(48), dinner(47)),
-    (dinner(48), Receipt { ..dinner(48), date: on("2026-11-03") }),
-    (dinner(48), Receipt { ..dinner(48), merchant: "Inn" }),
-    (dinner(48), Receipt { ..dinner(48), guests: people("kim") }),
+    (dinner, bought("meals", 47, attendees: "ann bob")),
+    (dinner, Receipt { ..dinner, date: on("2026-11-03") }),
+    (dinner, Receipt { ..dinner, merchant: "Inn" }),
+    (dinner, Receipt { ..dinner, guests: people("kim") }),
     (alone, alone),
   )
   expect both_parts([anns], [bobs]) == [Parts { allowed: 48 }, Parts { allowed: bobs.total }]
 }
 
 test "a free meal isn't a duplicate, and nor is an employee's own second receipt" {
-  free = lines_of([paid_by("ann", [dinner(0)]), paid_by("bob", [dinner(0)])], wary_policy())
-  own = lines_of([paid_by("ann", [dinner(48)]), paid_by("ann", [dinner(48, "2")])], wary_policy())
+  nothing = bought("meals", 0, attendees: "ann bob")
+  again = Receipt { ..dinner, id: "2" }
+  free = lines_of([paid_by("ann", [nothing]), paid_by("bob", [nothing])], wary_policy())
+  own = lines_of([paid_by("ann", [dinner]), paid_by("ann", [again])], wary_policy())
   expect (free + own).all(line => line.verdict == :allowed)
 }
 
@@ -88,21 +85,23 @@ test "other lines are neither compared nor held" {
 }
 
 test "a copy that's over the limit too asks for the manager once" {
-  lines = lines_of([paid_by("ann", [dinner(80)]), paid_by("bob", [dinner(80)])], wary_policy())
+  feast = bought("meals", 80, attendees: "ann bob")
+  lines = lines_of([paid_by("ann", [feast]), paid_by("bob", [feast])], wary_policy())
   expect lines[0].parts == Parts { pending: 80 }
   expect lines[1].verdict == :over_limit and lines[1].parts == Parts { refused: 60, pending: 20 }
   expect lines[1].clauses == ["3.1", "8.1"] and lines[1].cleared_by == [manager]
 }
 
 test "a copy without its receipt asks for that too" {
-  bare = Receipt { ..dinner(48), evidence: [] }
-  line = lines_of([paid_by("ann", [bare]), paid_by("bob", [dinner(48)])], wary_policy())[0]
+  bare = Receipt { ..dinner, evidence: [] }
+  line = lines_of([paid_by("ann", [bare]), paid_by("bob", [dinner])], wary_policy())[0]
   expect line.clauses == ["2.1", "8.1"] and line.cleared_by == [:receipt, manager]
 }
 
 test "of several others, a finding names the one who sorts first" {
   payers = each(["ann", "bob", "eve"], ["eve", "bob", "ann"])
-  for at, line in lines_of(payers.map(payer => paid_by(payer, [dinner(30)])), wary_policy()) {
+  reports = payers.map(payer => paid_by(payer, [bought("meals", 30, attendees: "ann bob")]))
+  for at, line in lines_of(reports, wary_policy()) {
     other = if payers[at] == "ann" { "bob" } else { "ann" }
     expect line.parts == Parts { pending: 30 }
     expect line.findings == [:duplicate(also_claimed(other, 30))]
@@ -116,8 +115,7 @@ test "lines in all the meal categories are added up" {
   })
 
   itemized = shared_bill([item("meals", 30), item("meals", 16), item("tips", 2)])
-  expect both_parts([dinner(48)], [itemized], policy)
-    == [Parts { pending: 48 }, Parts { pending: 48 }]
+  expect both_parts([dinner], [itemized], policy) == [Parts { pending: 48 }, Parts { pending: 48 }]
 }
 
 test "on a hotel bill, only the meal with the same day and diners is held" {
@@ -132,15 +130,18 @@ test "on a hotel bill, only the meal with the same day and diners is held" {
 }
 
 test "a copy that's cut into two receipts is still held, and each needs its approval" {
-  expect both_parts([dinner(48)], [dinner(30), dinner(18, "2")])
-    == [Parts { pending: 48 }, Parts { pending: 48 }]
-  expect both_parts([dinner(48)], [approved(dinner(30)), dinner(18, "2")])
+  first = bought("meals", 30, attendees: "ann bob")
+  second = bought("meals", 18, id: "2", attendees: "ann bob")
+  expect both_parts([dinner], [first, second]) == [Parts { pending: 48 }, Parts { pending: 48 }]
+  expect both_parts([dinner], [approved(first), second])
     == [Parts { pending: 48 }, Parts { allowed: 30, pending: 18 }]
 }
 
 // If the two receipts for 100.00 were held, Bob's 10.00 would go ahead of them and be allowed.
 test "cutting off a piece that matches another's meal gains nothing" {
-  whole = both_parts([dinner(100)], [dinner(110)])
+  hundred = bought("meals", 100, attendees: "ann bob")
+  rest = bought("meals", 10, id: "2", attendees: "ann bob")
+  whole = both_parts([hundred], [bought("meals", 110, attendees: "ann bob")])
   expect whole == [Parts { allowed: 100 }, Parts { refused: 110 }]
-  expect both_parts([dinner(100)], [dinner(100), dinner(10, "2")]) == whole
+  expect both_parts([hundred], [hundred, rest]) == whole
 }

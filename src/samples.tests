@@ -61,11 +61,37 @@ pub fn people(names: Str) -> List<Name> { names.words().map(name => Name(name)) 
 
 pub fn item(category: Str, amount: Money) -> Line { Line { category: Name(category), amount } }
 
-// A receipt from Leeds on March 1.
+const usual_day = on("2026-11-02")
+
+// A receipt of one line.
+pub fn bought(
+  category: Str,
+  amount: Money,
+  id: Str = "1",
+  merchant: Str = "Cafe",
+  city: Str = "Leeds",
+  date: Date = usual_day,
+  attendees: Str = "",
+  guests: Str = "",
+  evidence: [Evidence] = [:receipt],
+) -> Receipt {
+  Receipt {
+    ..bill(id, merchant, [item(category, amount)]),
+    city: Name(city),
+    date,
+    attendees: people(attendees),
+    guests: people(guests),
+    evidence,
+  }
+}
+
+// A receipt from Leeds on the usual day, with no evidence.
 pub fn bill(id: Str, merchant: Str, take lines: List<Line>) -> Receipt {
   total = lines.sum(line => line.amount)
-  Receipt { id, date: march(1), merchant, city: Name("Leeds"), total, lines }
+  Receipt { id, date: usual_day, merchant, city: Name("Leeds"), total, lines }
 }
+
+pub fn withdrawal(receipt: Receipt) -> Receipt { Receipt { ..receipt, total: 0, lines: [] } }
 
 // A bill for three nights from March 1.
 pub fn hotel_bill(id: Str, take lines: List<Line>) -> Receipt {

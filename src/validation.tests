@@ -1,8 +1,7 @@
 import time { Date }
 import ./report { Line, Stay }
 import ./samples {
-  bill, hotel_bill, item, march, paid_by, people, policy_with_kim, sample_policy,
-  sample_policy_with, spreading,
+  bill, bought, hotel_bill, item, march, paid_by, people, policy_with_kim, sample_policy, spreading,
 }
 
 fn refusal(reports: [Report]) -> Text {
@@ -13,7 +12,7 @@ fn refusal(reports: [Report]) -> Text {
 
 fn refusal_of(receipt: Receipt) -> Text { refusal([paid_by("ann", [receipt])]) }
 
-fn lunch() -> Receipt { bill("L", "Cafe", [item("meals", 10)]) }
+const lunch = bought("meals", 10, id: "L")
 
 fn on_check_out(category: Str) -> List<Report> {
   [paid_by("ann", [hotel_bill("H", [Line { ..item(category, 1), date: march(4) }])])]
@@ -21,7 +20,7 @@ fn on_check_out(category: Str) -> List<Report> {
 
 test "payers and attendees are employees, and guests aren't" {
   expect refusal([paid_by("kim", [])]) == "0: kim isn't one of the policy's employees"
-  expect refusal_of(Receipt { ..lunch(), attendees: people("ann bobb") })
+  expect refusal_of(Receipt { ..lunch, attendees: people("ann bobb") })
     == "0: receipt L: bobb isn't one of the policy's employees"
   expect refusal_of(hotel_bill("H", [Line { ..item("meals", 10), guests: people("BOB") }]))
     == "0: receipt H: bob is an employee, and belongs among the attendees"
@@ -33,7 +32,7 @@ test "an employee may be a guest only outside their dates, by the day of the mea
   dinner = Line { ..item("meals", 10), date: march(day) }
   room = item("lodging", 90)
   receipt = each(
-    Receipt { ..lunch(), date: march(day), guests: kim },
+    Receipt { ..lunch, date: march(day), guests: kim },
     Receipt { ..bill("T", "Cabs", [item("taxi", 9)]), date: march(day), guests: kim },
     Receipt { ..hotel_bill("H", [room, dinner]), date: billed, guests: kim },
     Receipt { ..hotel_bill("H", [room, Line { ..dinner, guests: kim }]), date: billed },
@@ -50,13 +49,13 @@ test "an employee may be a guest only outside their dates, by the day of the mea
 }
 
 test "a receipt can't be handed in twice" {
-  expect refusal([paid_by("ann", [lunch()]), paid_by("bob", [lunch()])]) == "accepted"
-  expect refusal([paid_by("ann", [lunch()]), paid_by("ann", [lunch()])])
+  expect refusal([paid_by("ann", [lunch]), paid_by("bob", [lunch])]) == "accepted"
+  expect refusal([paid_by("ann", [lunch]), paid_by("ann", [lunch])])
     == "1: receipt L: this employee has already used that id"
 }
 
 test "ids match as employees' names do" {
-  first = Receipt { ..lunch(), id: "É 1" }
+  first = Receipt { ..lunch, id: "É 1" }
   id = each("é 1", " É  1 ", "E\u{301} 1", "É\u{200b} 1")
   expect refusal([paid_by("ann", [first, Receipt { ..first, id }])])
     == "0: receipt {id}: this employee has already used that id"
@@ -94,6 +93,6 @@ test "the day of check-out has no night in any of the policy's room categories" 
 test "a total that would overflow is refused" {
   most = bill("M", "Cafe", [item("meals", Amount.units(Int.max_value()))])
   expect refusal_of(most) == "accepted"
-  expect refusal([paid_by("ann", [most]), paid_by("bob", [lunch()])])
+  expect refusal([paid_by("ann", [most]), paid_by("bob", [lunch])])
     == "1: receipt L: the receipts add up to more than can be counted"
 }
