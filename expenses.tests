@@ -1,9 +1,8 @@
 import ./src/policy { Evidence }
 import ./src/report { Line, Stay }
 import ./src/samples {
-  bill, bought, director, hotel_bill, it_desk, item, lines_of, london_equipment, manager, march, on,
-  paid_by, parts_of, people, policy_json, policy_with_kim, sample_policy, sample_policy_with,
-  with_limits,
+  bill, bought, director, hotel_bill, it_desk, item, kim_for_two_days, lines_of, london_equipment,
+  manager, march, on, paid_by, parts_of, people, sample_policy,
 }
 import ./src/statement { statement }
 
@@ -47,7 +46,7 @@ test "a room is spread over as many nights as the policy takes, and never more" 
   nights = each(drawn, max_nights, max_nights + 1)
   stay = Stay { check_in: march(1), check_out: march(1).plus_days(nights) else panic("too late") }
   reports = [paid_by("ann", [Receipt { ..hotel_bill("H", [item("lodging", 900)]), stay }])]
-  policy = sample_policy_with("\"max_nights\": {max_nights}")
+  policy = sample_policy(fields: "\"max_nights\": {max_nights}")
   if nights <= max_nights {
     expect judge(policy, reports)[0].receipts[0].lines[0].shares.size == nights
   } else {
@@ -111,7 +110,7 @@ test "a character that can't be seen doesn't make an employee a guest" {
 
 test "a Turkish city has its limit in capitals too" {
   (listed, printed) = each(("İzmir", "İZMİR"), ("İzmir", "izmir"), ("Diyarbakır", "DİYARBAKIR"))
-  policy = Policy.from_json(policy_json.replace("London", listed))
+  policy = sample_policy(replacing: [("London", listed)])
   dinner = bought("meals", 75, merchant: "Bistro", city: printed)
   expect judge(policy, [paid_by("ann", [dinner])])[0].parts == Parts { allowed: 75 }
 }
@@ -120,13 +119,13 @@ const zurich_limit = `{"clause": "3.9", "category": "meals", "city": "Zürich", 
 
 test "a city has its limit without its accent too" {
   dinner = bought("meals", 80, merchant: "Bistro", city: "Zurich")
-  line = judge(with_limits(zurich_limit), [paid_by("ann", [dinner])])[0].receipts[0].lines[0]
+  line = lines_of([paid_by("ann", [dinner])], sample_policy(limits: zurich_limit))[0]
   expect line.parts == Parts { allowed: 80 } and line.clauses == ["3.9"]
 }
 
 test "limits for two spellings of one city clash" {
   repeated = zurich_limit.replace("3.9", "3.10").replace("Zürich", "ZURICH")
-  expect with_limits("{zurich_limit}, {repeated}") fails InvalidPolicy.clashing_limits(
+  expect sample_policy(limits: "{zurich_limit}, {repeated}") fails InvalidPolicy.clashing_limits(
     "3.9",
     "3.10",
   )
@@ -287,7 +286,8 @@ test "a line isn't promised that one approval clears it, if it would then pass t
 }
 
 test "unlisted spending uses none of the day" {
-  policy = with_limits(`{"clause": "8.1", "category": "parking", "city": "York", "amount": 10}`)
+  policy =
+    sample_policy(limits: `{"clause": "8.1", "category": "parking", "city": "York", "amount": 10}`)
   unlisted = bought("parking", 30, merchant: each("Alpha", "Zeta"))
   listed = bought("parking", 10, id: "2", merchant: "Mill", city: "York")
   expect judge(policy, [paid_by("ann", [unlisted, listed])])[0].receipts.map(paid => paid.parts)
@@ -295,7 +295,8 @@ test "unlisted spending uses none of the day" {
 }
 
 test "on a tie, a line cites its own city's limit, or else that of the city that sorts first" {
-  policy = with_limits(`{"clause": "3.8", "category": "meals", "city": "Ávila", "amount": 75}`)
+  policy =
+    sample_policy(limits: `{"clause": "3.8", "category": "meals", "city": "Ávila", "amount": 75}`)
   (one, other) = each(("Alpha", "Zeta"), ("Zeta", "Alpha"))
   receipts = [
     bought("meals", 5, merchant: one, city: "London"),
@@ -307,7 +308,9 @@ test "on a tie, a line cites its own city's limit, or else that of the city that
 }
 
 test "spending with no daily limit in its own city gets none by travel, and uses none" {
-  policy = with_limits(`{"clause": "6.3", "category": "equipment", "city": "York", "amount": 10}`)
+  policy = sample_policy(
+    limits: `{"clause": "6.3", "category": "equipment", "city": "York", "amount": 10}`
+  )
   leeds = bought("equipment", 100, merchant: each("Alpha", "Zeta"))
   york = bought("equipment", 10, id: "2", merchant: "Mill", city: "York")
   expect judge(policy, [paid_by("ann", [leeds, york])])[0].parts == Parts { allowed: 110 }
@@ -329,22 +332,23 @@ test "a line allows for another on its bill that the same approval would move ah
   expect line.cleared_by == [manager, director]
 }
 
-// 4.1 ends with 2026, and 4.4 takes its place.
-fn with_new_rate(from: Str) -> Policy {
-  new_rate = `{"clause": "4.4", "category": "lodging", "amount": 180, "approver": "director", "from": "FROM"}`
-  Policy.from_json(
-    policy_json
-      .replace(`"4.1",`, `"4.1", "until": "2026-12-31",`)
-      .replace(`{"clause": "4.3"`, new_rate.replace("FROM", from) + `, {"clause": "4.3"`)
-  )
-}
-
 test "each night of a stay has the rate of its own date" {
+  ending = [(`"4.1",`, `"4.1", "until": "2026-12-31",`)]
+  new_rate = """
+    \{"clause": "4.4", "category": "lodging", "amount": 180, "approver": "director",
+      "from": "2027-01-01"}
+    """
+  policy = sample_policy(limits: new_rate, replacing: ending)
   stay = Stay { check_in: on("2026-12-31"), check_out: on("2027-01-02") }
   hotel = Receipt { ..bought("lodging", 400, date: on("2027-01-02")), stay }
-  line = judge(with_new_rate("2027-01-01"), [paid_by("ann", [hotel])])[0].receipts[0].lines[0]
+  line = judge(policy, [paid_by("ann", [hotel])])[0].receipts[0].lines[0]
   expect line.parts == Parts { allowed: 330, refused: 70 } and line.clauses == ["4.1", "4.4"]
-  expect with_new_rate("2026-12-31") fails InvalidPolicy.clashing_limits("4.1", "4.4")
+
+  too_early = new_rate.replace("2027-01-01", "2026-12-31")
+  expect sample_policy(limits: too_early, replacing: ending) fails InvalidPolicy.clashing_limits(
+    "4.1",
+    "4.4",
+  )
 }
 
 test "outside their dates, an employee has a guest's limit, as a payer or an attendee" {
@@ -352,20 +356,20 @@ test "outside their dates, an employee has a guest's limit, as a payer or an att
   meals = [1, 2, 3, 4].map(
     day => bought("meals", 80, id: "{day}", date: march(day), attendees: attendees)
   )
-  verdicts = judge(policy_with_kim(), [paid_by(payer, meals)])
+  verdicts = judge(sample_policy(employees: kim_for_two_days), [paid_by(payer, meals)])
   expect verdicts[0].receipts.map(receipt => receipt.parts.allowed) == [30, 50, 50, 30]
 }
 
 test "a leaver who pays, and is named as a guest too, has one share" {
   dinner = bought("meals", 80, date: march(1), guests: "kim")
-  expect judge(policy_with_kim(), [paid_by("kim", [dinner])])[0].parts
+  expect judge(sample_policy(employees: kim_for_two_days), [paid_by("kim", [dinner])])[0].parts
     == Parts { allowed: 30, refused: 50 }
 }
 
 test "a limit's grade may be in capitals, or one that only a leaver had" {
   limit = `{"clause": "3.9", "category": "meals", "grade": "GRADE", "amount": 20}`
   reports = [paid_by("ann", [bought("meals", 50)])]
-  line = judge(with_limits(limit.replace("GRADE", "STAFF")), reports)[0].receipts[0].lines[0]
+  line = lines_of(reports, sample_policy(limits: limit.replace("GRADE", "STAFF")))[0]
   expect line.parts == Parts { allowed: 20, refused: 30 } and line.clauses == ["3.9"]
 
   var rules = copy sample_policy().rules
@@ -379,7 +383,7 @@ test "a limit's grade may be in capitals, or one that only a leaver had" {
 const for_equipment: List<Evidence> = [:receipt, it_desk]
 
 fn anns_lines(take receipts: List<Receipt>, limits: Str = london_equipment) -> List<Text> {
-  line_summaries([paid_by("ann", receipts)], with_limits(limits))
+  line_summaries([paid_by("ann", receipts)], sample_policy(limits: limits))
 }
 
 test "a purchase in two cities has the higher limit, however their names sort" {
@@ -453,8 +457,9 @@ test "merchants whose names are blank, or only symbols, are one" {
 }
 
 test "a forbidden category stays forbidden with a limit, and with that limit's approval" {
-  policy =
-    with_limits(`{"clause": "7.3", "category": "alcohol", "amount": 100, "approver": "director"}`)
+  policy = sample_policy(
+    limits: `{"clause": "7.3", "category": "alcohol", "amount": 100, "approver": "director"}`
+  )
   wine = bought("alcohol", 18, evidence: [:receipt, director])
   line = lines_of([paid_by("ann", [wine])], policy)[0]
   expect line.verdict == :forbidden and line.parts == Parts { refused: 18 }
@@ -463,15 +468,10 @@ test "a forbidden category stays forbidden with a limit, and with that limit's a
 
 test "a category whose limit has ended is unlisted, but can still have a threshold" {
   limit = `{"clause": "5.3", "category": "parking", "amount": 20, "until": "2020-12-31"}`
-  var rules = copy with_limits(limit).rules
-  rules.thresholds.push(Threshold {
-    clause: "5.4",
-    category: Name("parking"),
-    above: 5,
-    needs: manager,
-  })
-
-  expect line_summaries([paid_by("ann", [bought("parking", 10)])], Policy(rules))
+  threshold =
+    `{"clause": "5.4", "category": "parking", "above": 5, "needs": {"approval": "manager"}}`
+  policy = sample_policy(limits: limit, thresholds: threshold)
+  expect line_summaries([paid_by("ann", [bought("parking", 10)])], policy)
     == ["0.00/10.00/0.00 [1.2, 5.4] [approval by director, approval by manager]"]
 }
 
@@ -480,6 +480,6 @@ test "cities' names decide which line bears a purchase's excess, even if that ch
   (city, allowed) = each(("Leeds", "0.00 200.00"), ("York", "100.00 0.00"))
   london = bought("equipment", 200, city: "London", evidence: for_equipment)
   other = bought("equipment", 200, id: "2", city: city, evidence: for_equipment)
-  lines = lines_of([paid_by("ann", [london, other])], with_limits(limit))
+  lines = lines_of([paid_by("ann", [london, other])], sample_policy(limits: limit))
   expect lines.map(line => "{line.parts.allowed}").join(" ") == allowed
 }

@@ -2,7 +2,7 @@ import ./policy { Evidence }
 import ./report { Line, Receipt }
 import ./samples {
   ann_json, bob_json, bought, hotel_bill, it_desk, item, london_equipment, manager, on, paid_by,
-  people, policy_json, sample_policy, with_limits, withdrawal,
+  people, sample_policy, withdrawal,
 }
 
 fn anns(take receipts: List<Receipt>) -> List<Report> { [paid_by("ann", receipts)] }
@@ -183,16 +183,11 @@ test "books whose total would overflow are refused" {
   )
 }
 
-// The sample policy, with these entries in place of Ann's.
-fn with_staff(entries: Str) -> Policy {
-  Policy.from_json(policy_json.replace(`{"name": "ann", "grade": "staff"},`, entries))
-}
-
 test "a policy that changes what was allowed has to be accepted" {
   meal = bought("meals", 80, id: "M1")
   var books = Books()
   expect books.record(anns([meal])) == ["ann: pay 50.00, owes 0.00 [M1 0.00>50.00]"]
-  promoted = with_staff(`{"name": "ann", "grade": "executive"},`)
+  promoted = sample_policy(replacing: [(`"ann", "grade": "staff"`, `"ann", "grade": "executive"`)])
   reports = each(List<Report>(), anns([meal]), anns([bought("meals", 50, id: "M1")]))
   expect books.record(reports, promoted) fails RefusedRun.changed_by_policy(_, "M1", _, _)
 
@@ -208,14 +203,11 @@ test "a policy that changes what was allowed has to be accepted" {
 test "a policy that only moves money between receipts has to be accepted too" {
   var books = Books()
   _ = books.record(anns([bought("meals", 80, id: "M"), bought("laundry", 80, id: "L")]))
-  swapped =
-    policy_json.replace(`"amount": 50,`, `"amount": 40,`).replace(`"amount": 15}`, `"amount": 25}`)
-  expect books.record([], Policy.from_json(swapped)) fails RefusedRun.changed_by_policy(
-    _,
-    "M",
-    _,
-    _,
-  )
+  swapped = sample_policy(replacing: [
+    (`"amount": 50,`, `"amount": 40,`),
+    (`"amount": 15}`, `"amount": 25}`),
+  ])
+  expect books.record([], swapped) fails RefusedRun.changed_by_policy(_, "M", _, _)
 }
 
 // Ann bought 200.00 in London and 200.00 in York, and was paid by York's lower limit.
@@ -223,7 +215,7 @@ const two_cities_books: [u8] = embed "golden/two_cities.json"
 
 test "a purchase in two cities that was paid too little is settled by rejudging" {
   var books = Books.from_json(two_cities_books)
-  policy = with_limits(london_equipment)
+  policy = sample_policy(limits: london_equipment)
   expect books.record([], policy) fails RefusedRun.changed_by_policy(_, "Y", _, _)
   expect slip_summaries(books.pay("two", policy, [], rejudge: true))
     == ["ann: pay 200.00, owes 0.00 [Y 0.00>200.00]"]
@@ -232,9 +224,9 @@ test "a purchase in two cities that was paid too little is settled by rejudging"
 test "a promotion with a date leaves earlier receipts alone" {
   var books = Books()
   _ = books.record(anns([bought("meals", 80, id: "M1")]))
-  promoted = with_staff(
-    `{"name": "ann", "grade": "staff", "until": "2026-11-30"},`
-      + `{"name": "ann", "grade": "executive", "from": "2026-12-01"},`
+  promoted = sample_policy(
+    employees: `{"name": "ann", "grade": "executive", "from": "2026-12-01"}`,
+    replacing: [(`"ann",`, `"ann", "until": "2026-11-30",`)],
   )
   meals = anns([
     bought("meals", 80, id: "M2", date: on("2026-11-30")),
@@ -248,13 +240,12 @@ test "a guest can be hired from a date, but no receipt in the books may be left 
   var books = Books()
   dinner = bought("meals", 80, id: "M", guests: "kim")
   expect books.record(anns([dinner])) == ["ann: pay 70.00, owes 0.00 [M 0.00>70.00]"]
-  ann = `{"name": "ann", "grade": "staff"},`
-  kim = `{"name": "kim", "grade": "staff", "from": "2026-12-01"},`
-  expect books.record([], with_staff(ann + kim)) == []
+  kim = `{"name": "kim", "grade": "staff", "from": "2026-12-01"}`
+  expect books.record([], sample_policy(employees: kim)) == []
 
   rejudge = each(false, true)
   mended = anns([Receipt { ..dinner, guests: [], attendees: people("ann kim") }])
-  hired = with_staff(ann + `{"name": "kim", "grade": "staff"},`)
+  hired = sample_policy(employees: `{"name": "kim", "grade": "staff"}`)
   expect books.preview(hired, [], rejudge) fails RefusedRun.invalid_books(
     _,
     "M",
@@ -263,7 +254,8 @@ test "a guest can be hired from a date, but no receipt in the books may be left 
   expect books.preview(hired, mended) fails RefusedRun.invalid_books(_, "M", :guest_is_employee(_))
   expect slip_summaries(books.preview(hired, mended, rejudge: true))
     == ["ann: pay 10.00, owes 0.00 [M 70.00>80.00]"]
-  expect books.preview(with_staff(""), [], rejudge) fails RefusedRun.invalid_books(
+  dropped = sample_policy(replacing: [(`{"name": "ann", "grade": "staff"},`, "")])
+  expect books.preview(dropped, [], rejudge) fails RefusedRun.invalid_books(
     _,
     "M",
     :unknown_employee(_),

@@ -1,6 +1,4 @@
-import ./samples {
-  bill, bought, hotel_bill, item, march, people, sample_policy, sample_policy_with, spreading,
-}
+import ./samples { bill, bought, hotel_bill, item, march, people, sample_policy, spreading }
 
 // Lists the seats of the receipt's first line, if Ann paid.
 fn seats(receipt: Receipt) -> Text { seats_under(sample_policy(), receipt) }
@@ -48,7 +46,7 @@ test "the policy's own categories replace the usual ones for meals and rooms" {
 }
 
 test "a policy may spread nothing" {
-  policy = sample_policy_with(`"meal_categories": [], "room_categories": []`)
+  policy = sample_policy(fields: `"meal_categories": [], "room_categories": []`)
   expect seats_under(policy, shared_stay(each("meals", "lodging"))) == "ann/4"
 }
 

@@ -2,13 +2,11 @@ import ./money { Parts }
 import ./policy { Evidence, Rules }
 import ./report { Line, Receipt, Report }
 import ./samples {
-  bill, bought, hotel_bill, item, lines_of, manager, march, on, paid_by, parts_of, people,
-  sample_policy, sample_policy_with, spreading,
+  bill, bought, duplicates_field, hotel_bill, item, lines_of, manager, march, on, paid_by, parts_of,
+  people, sample_policy, spreading,
 }
 
-fn wary_policy() -> Policy {
-  sample_policy_with(`"duplicates": {"clause": "8.1", "approver": "manager"}`)
-}
+fn wary_policy() -> Policy { sample_policy(fields: duplicates_field) }
 
 fn shared_bill(take lines: List<Line>) -> Receipt {
   Receipt { ..bill("1", "Cafe", lines), attendees: people("ann bob"), evidence: [:receipt] }

@@ -6,7 +6,7 @@ import ./money { Amount, Money }
 import ./names { Name }
 import ./policy { Ban, Duplicates, Employee, Evidence, Limit, Period, Rules, Threshold, Unlisted }
 import ./report { Line, Receipt, Report, Stay }
-import ./samples { item, march, paid_by, people, policy_json }
+import ./samples { item, march, paid_by, people, policy_text }
 import ./spans { Span }
 
 type Person = ann | bob | eve
@@ -62,7 +62,7 @@ pub type Setting = sample | drawn | crowded | doubled
 
 pub fn Scene.under(self, setting: Setting) -> (Rules, List<Report>) {
   var (rules, step) = match setting {
-    :sample => (json.decode<Rules>(policy_json), 10_00)
+    :sample => (json.decode<Rules>(policy_text()), 10_00)
     :drawn => (drawn_rules(@policy_seed), 1)
     :crowded | :doubled =>
       (Rules { ..drawn_rules(@policy_seed), meal_categories: [Name("meals")] }, 0)

@@ -5,14 +5,14 @@ import server/scenarios {
 }
 import ../expenses { ReportVerdict }
 import ./books { Books }
-import ./samples { ann_json, bob_json, policy_json, sample_policy }
+import ./samples { ann_json, bob_json, duplicates_field, policy_text, sample_policy }
 
 const expected_statement: [u8] = embed "../examples/statement.txt"
 const expected_pay_run: [u8] = embed "../examples/pay_run.txt"
 
 fn with_examples(scene: fn()) {
   scenarios.run(main, autostart: false, () => {
-    write_file("policy", policy_json)
+    write_file("policy", policy_text())
     write_file("ann", ann_json)
     write_file("bob", bob_json)
     scene()
@@ -41,7 +41,7 @@ test "the JSON holds all that the library returns" with scenarios {
 
 test "an error names its file, and no verdict is printed" with scenarios {
   with_examples(() => {
-    write_file("twice", policy_json.replace("bob", "ann"))
+    write_file("twice", policy_text(replacing: [("bob", "ann")]))
     write_file("blank", "\{}")
     expect run_command("twice ann") == exit_with(1, "twice: employee ann is listed twice")
     expect run_command("policy ann blank") == exit_with(1, `blank: "employee": is needed`)
@@ -56,7 +56,7 @@ test "a slip in the categories for meals or rooms is refused, by its field and w
     with scenarios {
   (field, word) = each(("meal_categories", "meal"), ("room_categories", "hotel"))
   with_examples(() => {
-    write_file("slip", policy_json.replace(`"unlisted"`, "\"{field}\": [\"{word}\"], \"unlisted\""))
+    write_file("slip", policy_text(fields: "\"{field}\": [\"{word}\"]"))
     expect run_command("slip ann") == exit_with(1, "slip: {field} has {word}, which no limit names")
   })
 }
@@ -64,7 +64,7 @@ test "a slip in the categories for meals or rooms is refused, by its field and w
 test "a limit for a misspelled grade is refused, by its clause and the grade" with scenarios {
   limit = `{"clause": "3.9", "category": "meals", "grade": "staf", "amount": 20}`
   with_examples(() => {
-    write_file("slip", policy_json.replace(`"limits": [`, "\"limits\": [{limit},"))
+    write_file("slip", policy_text(limits: limit))
     expect run_command("slip ann")
       == exit_with(1, "slip: clause 3.9 is for the grade staf, which no employee has")
   })
@@ -125,8 +125,8 @@ test "a run's JSON has each receipt as a plain check does, with what it was allo
 test "a refused run says why, and names the receipt" with scenarios {
   with_books(() => {
     write_file("moved", bob_json.replace("2026-11-02", "2026-12-02"))
-    write_file("lower", policy_json.replace(`"amount": 75`, `"amount": 20`))
-    write_file("left", policy_json.replace("bob", "rob"))
+    write_file("lower", policy_text(replacing: [(`"amount": 75`, `"amount": 20`)]))
+    write_file("left", policy_text(replacing: [("bob", "rob")]))
     expect run_command("--books books policy ann moved") == exit_with(
       1,
       "moved: receipt B1: the books have that id for a receipt from Noodle Bar on 2026-11-02",
@@ -178,7 +178,7 @@ test "a run that fails prints no payment, and leaves the books as they were" wit
     ("--pay two policy gone", 2),
   )
   with_books(() => {
-    write_file("lower", policy_json.replace(`"amount": 75`, `"amount": 20`))
+    write_file("lower", policy_text(replacing: [(`"amount": 75`, `"amount": 20`)]))
     result = run_command("--books books {arguments}")
     expect result.exit_code == exit_code and result.stdout == ""
     expect read_file("books") == bobs_books()
@@ -294,8 +294,7 @@ const dinner_json = """
 // Ann and Bob each have a report with the same dinner, and the policy "wary" looks for that.
 fn with_one_dinner_twice(scene: fn()) {
   with_examples(() => {
-    rule = `"duplicates": {"clause": "8.1", "approver": "manager"}, "unlisted"`
-    write_file("wary", policy_json.replace(`"unlisted"`, rule))
+    write_file("wary", policy_text(fields: duplicates_field))
     for payer in ["ann", "bob"] { write_file(payer, dinner_json.replace("PAYER", payer)) }
     scene()
   })
@@ -320,10 +319,7 @@ test "a duplicate has the same facts in the statement and in the JSON" with scen
 
 test "a policy whose duplicates has no approver is invalid" with scenarios {
   with_examples(() => {
-    write_file(
-      "slip",
-      policy_json.replace(`"unlisted"`, `"duplicates": {"clause": "8.1"}, "unlisted"`),
-    )
+    write_file("slip", policy_text(fields: `"duplicates": {"clause": "8.1"}`))
     expect run_command("slip ann") == exit_with(1, `slip: "duplicates.approver": is needed`)
   })
 }
@@ -438,7 +434,7 @@ test "a receipt that a new policy makes invalid can be replaced or withdrawn by 
   with_examples(() => {
     write_file("dinner", dinner)
     write_file("mended", mended)
-    write_file("hired", policy_json.replace(`"employees": [`, "\"employees\": [{kim},"))
+    write_file("hired", policy_text(employees: kim))
     expect headings(run_command("--books books --new --pay one policy dinner"))
       == ["ann: pay 70.00, owes 0.00"]
 
@@ -467,7 +463,7 @@ test "a withdrawal has to be valid itself, even with --rejudge" with scenarios {
   with_examples(() => {
     write_file("dinner", dinner)
     write_file("withdrawn", withdrawn)
-    write_file("hired", policy_json.replace(`"employees": [`, "\"employees\": [{kim},"))
+    write_file("hired", policy_text(employees: kim))
     expect headings(run_command("--books books --new --pay one policy dinner"))
       == ["ann: pay 70.00, owes 0.00"]
 

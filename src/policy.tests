@@ -1,11 +1,9 @@
-import ./samples { march, policy_json, sample_policy, sample_policy_with }
+import ./samples { march, sample_policy }
 
 fn clauses(person: Str, category: Str, city: Str) -> Text {
   limits = sample_policy().limits_on(Name(person), march(1), Name(category), City(Name(city)))
   limits.map(limit => "{limit.clause}={limit.amount}").join(" ")
 }
-
-fn edited(from: Str, to: Str) -> Policy { Policy.from_json(policy_json.replace(from, to)) }
 
 test "city and grade together come first, then the city, then the grade" {
   expect clauses("Eve", "Meals", "LONDON") == "3.4=110.00"
@@ -29,41 +27,50 @@ test "a ban is found by its category" {
 }
 
 test "a policy with two answers to one question is refused" {
-  expect edited(`"bob"`, `"Ann"`) fails InvalidPolicy.repeated_employee(_)
-  expect edited(`"purchase"`, `"day"`) fails InvalidPolicy.clashing_limits("5.1", "5.2")
+  expect sample_policy(replacing: [(`"bob"`, `"Ann"`)]) fails InvalidPolicy.repeated_employee(_)
+  expect sample_policy(replacing: [(`"purchase"`, `"day"`)]) fails InvalidPolicy.clashing_limits(
+    "5.1",
+    "5.2",
+  )
 }
 
 test "a slip in a policy is refused" {
-  expect edited(`"city"`, `"town"`) fails json.Error { .. }
-  expect edited(`"amount": 50`, `"amount": -50`) fails json.Error { path: "limits[0].amount", .. }
-  expect edited(`"amount": 50`, `"amount": 50.001`) fails json.Error { .. }
-  expect edited(`"London"`, `" "`) fails json.Error { path: "limits[2].city", .. }
+  expect sample_policy(replacing: [(`"city"`, `"town"`)]) fails json.Error { .. }
+  expect sample_policy(replacing: [(`"amount": 50`, `"amount": -50`)]) fails json.Error {
+    path: "limits[0].amount",
+    ..,
+  }
+
+  expect sample_policy(replacing: [(`"amount": 50`, `"amount": 50.001`)]) fails json.Error { .. }
+  expect sample_policy(replacing: [(`"London"`, `" "`)]) fails json.Error {
+    path: "limits[2].city",
+    ..,
+  }
 }
 
 test "duplicates needs both its clause and its approver" {
-  expect sample_policy_with(`"duplicates": {"clause": "8.1"}`) fails json.Error {
+  expect sample_policy(fields: `"duplicates": {"clause": "8.1"}`) fails json.Error {
     path: "duplicates.approver",
     ..,
   }
 
-  expect sample_policy_with(`"duplicates": {"approver": "manager"}`) fails json.Error {
+  expect sample_policy(fields: `"duplicates": {"approver": "manager"}`) fails json.Error {
     path: "duplicates.clause",
     ..,
   }
 }
 
 test "a room is limited by the night" {
-  expect edited(`"equipment"`, `"lodging"`) fails InvalidPolicy.room_limit_per_purchase("6.1")
-  expect sample_policy_with(
-    `"room_categories": ["suite", "taxi"]`
+  slip = (`"equipment"`, `"lodging"`)
+  expect sample_policy(replacing: [slip]) fails InvalidPolicy.room_limit_per_purchase("6.1")
+  expect sample_policy(
+    fields: `"room_categories": ["suite", "taxi"]`
   ) fails InvalidPolicy.room_limit_per_purchase("5.2")
 }
 
 test "a threshold for a misspelled category is refused" {
-  expect edited(
-    `"equipment", "above"`,
-    `"equipmnet", "above"`,
-  ) fails InvalidPolicy.unknown_category("6.2")
+  slip = (`"equipment", "above"`, `"equipmnet", "above"`)
+  expect sample_policy(replacing: [slip]) fails InvalidPolicy.unknown_category("6.2")
 }
 
 type Word = meals | lodging | meal | hotel
@@ -135,12 +142,14 @@ test "the same goes for two entries for one employee" {
 }
 
 test "outside its dates, a limit gives way to the next closest, or to none" {
-  policy = edited(`"London"`, `"London", "from": "2026-03-02", "until": "2026-03-03"`)
+  policy = sample_policy(replacing: [
+    (`"London"`, `"London", "from": "2026-03-02", "until": "2026-03-03"`),
+  ])
   london = City(Name("London"))
   expect [1, 2, 3, 4].map(
     day => policy.limits_on(Name("ann"), march(day), Name("meals"), london)[0].clause
   ) == ["3.1", "3.3", "3.3", "3.1"]
-  ended = edited(`"laundry"`, `"laundry", "until": "2026-03-01"`)
+  ended = sample_policy(replacing: [(`"laundry"`, `"laundry", "until": "2026-03-01"`)])
   expect [1, 2].map(
     day => ended.limits_on(Name("ann"), march(day), Name("laundry"), london)[0].clause
   ) == ["4.3", "1.2"]

@@ -7,7 +7,7 @@ import ./policy { Evidence, Limit, Policy }
 import ./report { Line, Receipt, Report, Stay }
 import ./verdicts { LineVerdict }
 
-pub const policy_json: [u8] = embed "../examples/policy.json"
+const policy_json: [u8] = embed "../examples/policy.json"
 pub const ann_json: [u8] = embed "../examples/ann.json"
 pub const bob_json: [u8] = embed "../examples/bob.json"
 
@@ -15,18 +15,43 @@ pub const manager = Evidence.approval(Name("manager"))
 pub const director = Evidence.approval(Name("director"))
 pub const it_desk = Evidence.approval(Name("it desk"))
 
-pub fn sample_policy() -> Policy { Policy.from_json(policy_json) }
+// The sample policy's text, with more entries in its lists, and more fields. `replacing` has texts
+// that are in the sample, each with what takes its place everywhere.
+pub fn policy_text(
+  employees: Str = "",
+  limits: Str = "",
+  thresholds: Str = "",
+  fields: Str = "",
+  replacing: [(Str, Str)] = [],
+) -> Text {
+  var text = policy_json.utf8_lossy()
+  for (from, to) in replacing {
+    if not text.contains(from) { panic("the text to replace isn't in the sample policy") }
+    text = text.replace(from, to)
+  }
 
-// The sample policy, with more fields.
-pub fn sample_policy_with(fields: Str) -> Policy {
-  Policy.from_json(
-    policy_json.replace(`"unlisted"`, `FIELDS, "unlisted"`.replace("FIELDS", fields))
-  )
+  add_entries(edit text, "employees", employees)
+  add_entries(edit text, "limits", limits)
+  add_entries(edit text, "thresholds", thresholds)
+  if not fields.is_empty() { text.insert(1, "{fields},") }
+  text
 }
 
-// The sample policy, with more limits.
-pub fn with_limits(limits: Str) -> Policy {
-  Policy.from_json(policy_json.replace(`"limits": [`, "\"limits\": [{limits},"))
+// They go at the first `]`, since none of the sample's lists has another inside it.
+fn add_entries(edit text: Text, list: Str, entries: Str) {
+  if entries.is_empty() { return }
+  start = text.find_bytes("\"{list}\"") else panic("the sample policy has no such list")
+  text.insert(start + text[start..].find_or_end(']'), ", {entries}")
+}
+
+pub fn sample_policy(
+  employees: Str = "",
+  limits: Str = "",
+  thresholds: Str = "",
+  fields: Str = "",
+  replacing: [(Str, Str)] = [],
+) -> Policy {
+  Policy.from_json(policy_text(employees, limits, thresholds, fields, replacing))
 }
 
 pub const london_equipment = """
@@ -34,11 +59,10 @@ pub const london_equipment = """
     "approver": "director"}
   """
 
-// The sample policy, with Kim as staff on March 2 and 3.
-pub fn policy_with_kim() -> Policy {
-  kim = `{"name": "kim", "grade": "staff", "from": "2026-03-02", "until": "2026-03-03"}`
-  Policy.from_json(policy_json.replace(`"employees": [`, "\"employees\": [{kim},"))
-}
+pub const kim_for_two_days =
+  `{"name": "kim", "grade": "staff", "from": "2026-03-02", "until": "2026-03-03"}`
+
+pub const duplicates_field = `"duplicates": {"clause": "8.1", "approver": "manager"}`
 
 // The sample policy with these categories for meals and rooms, and a limit on each.
 pub fn spreading(meals: Str, rooms: Str) -> Policy {

@@ -1,7 +1,8 @@
 import time { Date }
 import ./report { Line, Stay }
 import ./samples {
-  bill, bought, hotel_bill, item, march, paid_by, people, policy_with_kim, sample_policy, spreading,
+  bill, bought, hotel_bill, item, kim_for_two_days, march, paid_by, people, sample_policy,
+  spreading,
 }
 
 fn refusal(reports: [Report]) -> Text {
@@ -39,12 +40,12 @@ test "an employee may be a guest only outside their dates, by the day of the mea
   )
   reports = [paid_by("ann", [receipt])]
   if day is 2 | 3 {
-    expect validate(policy_with_kim(), reports) fails InvalidReport {
+    expect validate(sample_policy(employees: kim_for_two_days), reports) fails InvalidReport {
       problem: :guest_is_employee(_),
       ..,
     }
   } else {
-    expect validate(policy_with_kim(), reports) succeeds
+    expect validate(sample_policy(employees: kim_for_two_days), reports) succeeds
   }
 }
 
