@@ -5,7 +5,10 @@ import server/scenarios {
 }
 import ../expenses { ReportVerdict }
 import ./books { Books }
-import ./samples { ann_json, bob_json, duplicates_field, policy_text, sample_policy }
+import ./report { Receipt }
+import ./samples {
+  ann_json, bob_json, bought, duplicates_field, paid_by, policy_text, sample_policy, withdrawal,
+}
 
 const expected_statement: [u8] = embed "../examples/statement.txt"
 const expected_pay_run: [u8] = embed "../examples/pay_run.txt"
@@ -17,6 +20,10 @@ fn with_examples(scene: fn()) {
     write_file("bob", bob_json)
     scene()
   })
+}
+
+fn write_report(file: Str, payer: Str, receipt: Receipt) {
+  write_file(file, json.encode(paid_by(payer, [receipt])))
 }
 
 fn exit_with(exit_code: u8, message: Str) -> CommandResult {
@@ -283,19 +290,13 @@ test "if the disk fails again as a run is taken back, the run says so" with scen
   })
 }
 
-const dinner_json = """
-  \{"employee": "PAYER", "receipts": [\{
-    "id": "1", "date": "2026-11-02", "merchant": "Cafe", "city": "Leeds", "total": 48.00,
-    "attendees": ["ann", "bob"], "evidence": ["receipt"],
-    "lines": [\{"category": "meals", "amount": 48.00}]
-  }]}
-  """
+const shared_dinner = bought("meals", 48, attendees: "ann bob")
 
 // Ann and Bob each have a report with the same dinner, and the policy "wary" looks for that.
 fn with_one_dinner_twice(scene: fn()) {
   with_examples(() => {
     write_file("wary", policy_text(fields: duplicates_field))
-    for payer in ["ann", "bob"] { write_file(payer, dinner_json.replace("PAYER", payer)) }
+    for payer in ["ann", "bob"] { write_report(payer, payer, shared_dinner) }
     scene()
   })
 }
@@ -326,14 +327,13 @@ test "a policy whose duplicates has no approver is invalid" with scenarios {
 
 test "a later copy takes back the first one's pay, until it's withdrawn" with scenarios {
   (first, second) = each(("ann", "bob"), ("bob", "ann"))
-  withdrawn = dinner_json.replace(`{"category": "meals", "amount": 48.00}`, "").replace("48", "0")
   with_one_dinner_twice(() => {
     expect headings(run_command("--books books --new --pay one wary {first}"))
       == ["{first}: pay 48.00, owes 0.00"]
     expect headings(run_command("--books books --pay two wary {second}"))
       == ["{first}: pay 0.00, owes 48.00", "{second}: pay 0.00, owes 0.00"].sorted()
 
-    write_file(second, withdrawn.replace("PAYER", second))
+    write_report(second, second, withdrawal(shared_dinner))
     last = run_command("--books books --pay three wary {second}")
     expect headings(last) == ["ann: pay 0.00, owes 0.00", "bob: pay 0.00, owes 0.00"]
     expect last.stdout.contains(
@@ -358,20 +358,20 @@ test "adding duplicates to the policy needs --rejudge if both copies were paid" 
 
 test "an old report is refused, with what to do if it's meant" with scenarios {
   options = each("", "--pay three", "--pay three --rejudge")
-  (lines, total, advice) = each(
-    ("", "0", "it was withdrawn, so this may be an old report. If it's a new claim, use a new id"),
+  (second, advice) = each(
     (
-      `{"category": "meals", "amount": 40.00}`,
-      "40",
+      withdrawal(shared_dinner),
+      "it was withdrawn, so this may be an old report. If it's a new claim, use a new id",
+    ),
+    (
+      bought("meals", 40, attendees: "ann bob"),
       "this version has been replaced, so this may be an old report. If it's a new claim, use a "
         + "new id. To go back to this version on purpose, change a description",
     ),
   )
-  first = dinner_json.replace("PAYER", "ann")
-  second = first.replace(`{"category": "meals", "amount": 48.00}`, lines).replace("48", total)
   with_examples(() => {
-    write_file("first", first)
-    write_file("second", second)
+    write_report("first", "ann", shared_dinner)
+    write_report("second", "ann", second)
     _ = headings(run_command("--books books --new --pay one policy first"))
     _ = headings(run_command("--books books --pay two policy second"))
     before = read_file("books")
@@ -381,17 +381,10 @@ test "an old report is refused, with what to do if it's meant" with scenarios {
   })
 }
 
-const lunch_json = """
-  \{"employee": "ann", "receipts": [\{
-    "id": "A1", "date": "2026-11-02", "merchant": "Cafe", "city": "Leeds", "total": 20.00,
-    "evidence": ["receipt"], "lines": [\{"category": "meals", "amount": 20.00}]
-  }]}
-  """
-
 // Ann is paid for her lunch, and then a text in the books is replaced.
 fn with_altered_books(from: Str, to: Str, scene: fn()) {
   with_examples(() => {
-    write_file("lunch", lunch_json)
+    write_report("lunch", "ann", bought("meals", 20, id: "A1"))
     expect headings(run_command("--books books --new --pay one policy lunch"))
       == ["ann: pay 20.00, owes 0.00"]
     write_file("books", (read_file("books") else "").replace(from, to))
@@ -419,25 +412,28 @@ test "the books' line endings and indentation don't matter" with scenarios {
   })
 }
 
-test "a receipt that a new policy makes invalid can be replaced or withdrawn by rejudging"
-    with scenarios {
-  dinner =
-    lunch_json.replace("20.00", "80.00").replace(`"evidence"`, `"guests": ["kim"], "evidence"`)
-  (mended, outcome) = each(
-    (dinner.replace(`"guests": [`, `"attendees": ["ann", `), "ann: pay 10.00, owes 0.00"),
-    (
-      lunch_json.replace(`{"category": "meals", "amount": 20.00}`, "").replace("20.00", "0"),
-      "ann: pay 0.00, owes 70.00",
-    ),
-  )
+const dinner_with_kim = bought("meals", 80, id: "A1", guests: "kim")
+
+// Ann is paid for that dinner. The policy "hired" has her guest as an employee on that day.
+fn with_guest_hired(scene: fn()) {
   kim = `{"name": "kim", "grade": "staff", "from": "2026-11-01"}`
   with_examples(() => {
-    write_file("dinner", dinner)
-    write_file("mended", mended)
+    write_report("dinner", "ann", dinner_with_kim)
     write_file("hired", policy_text(employees: kim))
     expect headings(run_command("--books books --new --pay one policy dinner"))
       == ["ann: pay 70.00, owes 0.00"]
+    scene()
+  })
+}
 
+test "a receipt that a new policy makes invalid can be replaced or withdrawn by rejudging"
+    with scenarios {
+  (mended, outcome) = each(
+    (bought("meals", 80, id: "A1", attendees: "ann kim"), "ann: pay 10.00, owes 0.00"),
+    (withdrawal(bought("meals", 80, id: "A1")), "ann: pay 0.00, owes 70.00"),
+  )
+  with_guest_hired(() => {
+    write_report("mended", "ann", mended)
     before = read_file("books")
     refusals = ["hired", "hired --rejudge", "hired mended"].map(
       arguments => run_command("--books books --pay two {arguments}")
@@ -456,17 +452,8 @@ test "a receipt that a new policy makes invalid can be replaced or withdrawn by 
 }
 
 test "a withdrawal has to be valid itself, even with --rejudge" with scenarios {
-  dinner =
-    lunch_json.replace("20.00", "80.00").replace(`"evidence"`, `"guests": ["kim"], "evidence"`)
-  withdrawn = dinner.replace(`{"category": "meals", "amount": 80.00}`, "").replace("80.00", "0")
-  kim = `{"name": "kim", "grade": "staff", "from": "2026-11-01"}`
-  with_examples(() => {
-    write_file("dinner", dinner)
-    write_file("withdrawn", withdrawn)
-    write_file("hired", policy_text(employees: kim))
-    expect headings(run_command("--books books --new --pay one policy dinner"))
-      == ["ann: pay 70.00, owes 0.00"]
-
+  with_guest_hired(() => {
+    write_report("withdrawn", "ann", withdrawal(dinner_with_kim))
     before = read_file("books")
     expect run_command("--books books --pay two --rejudge hired withdrawn")
       == exit_with(1, "withdrawn: receipt A1: kim is an employee, and belongs among the attendees")
