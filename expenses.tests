@@ -1,3 +1,4 @@
+// Examples of what `judge` returns, by rule. src/rules.tests tries the rules on generated reports.
 import ./src/policy { Evidence }
 import ./src/report { Line, Stay }
 import ./src/samples {
@@ -6,7 +7,44 @@ import ./src/samples {
 }
 import ./src/statement { statement }
 
+// All the evidence that the thresholds on equipment ask for.
+const for_equipment: List<Evidence> = [:receipt, it_desk]
+
 fn with_receipt(receipt: Receipt) -> Receipt { Receipt { ..receipt, evidence: [:receipt] } }
+
+// For each line: allowed/refused/pending, its clauses, and what clears it.
+fn line_summaries(reports: [Report], policy: Policy = sample_policy()) -> List<Text> {
+  lines_of(reports, policy).map(line => {
+    parts = "{line.parts.allowed}/{line.parts.refused}/{line.parts.pending}"
+    "{parts} [{line.clauses.join(", ")}] {line.cleared_by}"
+  })
+}
+
+// Judges two receipts of one line each, with either from Alpha and the other from Zeta.
+fn under_either_name(first: Receipt, second: Receipt) -> List<Text> {
+  (one, other) = each(("Alpha", "Zeta"), ("Zeta", "Alpha"))
+  receipts = [
+    Receipt { ..first, id: "1", merchant: one },
+    Receipt { ..second, id: "2", merchant: other },
+  ]
+  line_summaries([paid_by("ann", receipts)])
+}
+
+// --- Amounts add up ---
+
+test "empty reports and receipts are judged" {
+  expect parts_of([]) == []
+  expect parts_of([paid_by("ann", []), paid_by("bob", [bill("1", "Cafe", [])])])
+    == [Parts {}, Parts {}]
+}
+
+test "the largest amount is judged to the cent" {
+  feast = bought("meals", 92233720368547758.07, merchant: "Bistro", attendees: "ann bob")
+  expect parts_of([paid_by("ann", [feast])])
+    == [Parts { pending: 100, refused: 92233720368547658.07 }]
+}
+
+// --- A meal counts against each diner ---
 
 test "a dinner that Ann paid for uses up Bob's limit" {
   dinner = paid_by("ann", [bought("meals", 80, merchant: "Bistro", attendees: "ann bob")])
@@ -22,6 +60,15 @@ test "each diner has the limit of their own grade, and can't lend it" {
   expect line.shares.map(share => share.covered) == [50, 60, 30]
   expect line.parts == Parts { allowed: 140, refused: 40 } and line.clauses == ["3.1", "3.5"]
 }
+
+test "guests with one name are one person, in all the reports" {
+  anns = bought("meals", 80, merchant: "Alpha", guests: "client")
+  bobs = bought("meals", 80, merchant: "Zeta", guests: "Client")
+  expect line_summaries([paid_by("ann", [anns]), paid_by("bob", [bobs])])
+    == ["70.00/10.00/0.00 [3.5] []", "40.00/40.00/0.00 [3.5] []"]
+}
+
+// --- Hotel bills ---
 
 test "a hotel bill is judged by its nights and its extras" {
   breakfast = Line { ..item("meals", 20), date: march(2) }
@@ -61,6 +108,19 @@ test "a cheap night doesn't pay for a dear one" {
     == [Parts { allowed: 250, refused: 40 }]
 }
 
+test "a deposit and a balance share the nightly limits, but each meets a threshold by itself" {
+  stay = Stay { check_in: on("2026-11-02"), check_out: on("2026-11-08") }
+  bills = ["2026-10-01", "2026-11-08"].map(date => Receipt {
+    ..bought("lodging", 600, id: date, date: on(date)),
+    stay,
+  })
+
+  expect line_summaries([paid_by("ann", bills)])
+    == ["600.00/0.00/0.00 [4.1] []", "300.00/300.00/0.00 [4.1] [approval by director]"]
+}
+
+// --- Splitting gains nothing ---
+
 test "a purchase in two receipts meets the limit and the thresholds of the whole" {
   first = bought("equipment", 140, merchant: "Gadget Barn", evidence: [])
   second = bought("equipment", 140, id: "2", merchant: "GADGET-BARN", evidence: [])
@@ -68,67 +128,6 @@ test "a purchase in two receipts meets the limit and the thresholds of the whole
   expect verdicts.map(report => report.parts)
     == [Parts { pending: 140 }, Parts { pending: 60, refused: 80 }]
   expect verdicts[0].receipts[0].lines[0].cleared_by == [:receipt, it_desk]
-}
-
-// Ann buys equipment for 140.00 from each, on one day. One purchase may only come to 200.00.
-fn two_shops(first: Str, second: Str) -> Parts {
-  receipts = [
-    bought("equipment", 140, merchant: first),
-    bought("equipment", 140, id: "2", merchant: second),
-  ]
-  parts_of([paid_by("ann", receipts)])[0]
-}
-
-test "a till that prints plain capitals doesn't split a purchase" {
-  (typed, printed) = each(
-    ("Føtex", "FOTEX"),
-    ("Łódź Tech", "LODZ TECH"),
-    ("Điện Máy Xanh", "DIEN MAY XANH"),
-    ("Kırtasiye", "KIRTASIYE"),
-    ("Hawaiʻi Audio", "HAWAI'I AUDIO"),
-  )
-  expect two_shops(typed, printed) == Parts { pending: 200, refused: 80 }
-}
-
-test "merchants whose names differ by a vowel or a consonant aren't joined" {
-  (first, second) = each(("काका", "कोको"), ("ร้านปู", "ร้านปี"), ("パンダ", "バンダ"))
-  expect two_shops(first, second) == Parts { allowed: 280 }
-}
-
-test "a character that can't be seen doesn't get around a ban" {
-  wine = bought("alco\u{ad}hol", 60, merchant: "Bar", evidence: [:receipt, director])
-  expect parts_of([paid_by("ann", [wine])]) == [Parts { refused: 60 }]
-}
-
-test "a character that can't be seen doesn't make an employee a guest" {
-  dinner = bought("meals", 60, merchant: "Bistro", guests: "bob\u{200b}")
-  expect parts_of([paid_by("ann", [dinner])]) fails InvalidReport {
-    problem: :guest_is_employee(_),
-    ..,
-  }
-}
-
-test "a Turkish city has its limit in capitals too" {
-  (listed, printed) = each(("İzmir", "İZMİR"), ("İzmir", "izmir"), ("Diyarbakır", "DİYARBAKIR"))
-  policy = sample_policy(replacing: [("London", listed)])
-  dinner = bought("meals", 75, merchant: "Bistro", city: printed)
-  expect judge(policy, [paid_by("ann", [dinner])])[0].parts == Parts { allowed: 75 }
-}
-
-const zurich_limit = `{"clause": "3.9", "category": "meals", "city": "Zürich", "amount": 90}`
-
-test "a city has its limit without its accent too" {
-  dinner = bought("meals", 80, merchant: "Bistro", city: "Zurich")
-  line = lines_of([paid_by("ann", [dinner])], sample_policy(limits: zurich_limit))[0]
-  expect line.parts == Parts { allowed: 80 } and line.clauses == ["3.9"]
-}
-
-test "limits for two spellings of one city clash" {
-  repeated = zurich_limit.replace("3.9", "3.10").replace("Zürich", "ZURICH")
-  expect sample_policy(limits: "{zurich_limit}, {repeated}") fails InvalidPolicy.clashing_limits(
-    "3.9",
-    "3.10",
-  )
 }
 
 test "a piece that's moved to the top of a report doesn't jump the queue" {
@@ -154,11 +153,21 @@ test "holding a cent back for a later report frees no room" {
   expect split.sum(parts => parts.allowed) == whole.sum(parts => parts.allowed)
 }
 
+// --- The order in which lines use a limit ---
+
 test "the piece that has its receipt goes first, wherever it's listed" {
   bare = paid_by("ann", [bought("meals", 40, evidence: [])])
   shown = paid_by("ann", [bought("meals", 40, id: "2")])
   expect parts_of([bare, shown]) == [Parts { pending: 10, refused: 30 }, Parts { allowed: 40 }]
   expect parts_of([shown, bare]) == parts_of([bare, shown]).reversed()
+}
+
+test "the meal that has its receipt goes first, at any merchant" {
+  bare = bought("meals", 40, evidence: [])
+  expect under_either_name(bare, bought("meals", 40)) == [
+    "0.00/30.00/10.00 [3.1, 2.1] [approval by manager, the receipt]",
+    "40.00/0.00/0.00 [3.1] []",
+  ]
 }
 
 test "an approved piece spares the rest of its purchase, and of the day" {
@@ -167,6 +176,55 @@ test "an approved piece spares the rest of its purchase, and of the day" {
     paid_by("ann", [bought("meals", 40, merchant: "Bistro"), approved, bought("meals", 5, id: "3")])
   expect judge(sample_policy(), [report])[0].receipts.map(receipt => receipt.parts.allowed)
     == [40, 30, 5]
+}
+
+test "an approved dinner's excess doesn't fall on lunch" {
+  dinner = bought("meals", 100, evidence: [:receipt, manager])
+  expect under_either_name(dinner, bought("meals", 20))
+    == ["100.00/0.00/0.00 [3.1] []", "20.00/0.00/0.00 [3.1] []"]
+}
+
+test "what a limit for a purchase refuses uses none of the day" {
+  expect under_either_name(bought("taxi", 100), bought("taxi", 20))
+    == ["40.00/60.00/0.00 [5.1, 5.2] []", "20.00/0.00/0.00 [5.1, 5.2] []"]
+}
+
+test "cities' names decide which line bears a purchase's excess, even if that changes the total" {
+  limit = `{"clause": "6.4", "category": "equipment", "city": "London", "amount": 100}`
+  (city, allowed) = each(("Leeds", "0.00 200.00"), ("York", "100.00 0.00"))
+  london = bought("equipment", 200, city: "London", evidence: for_equipment)
+  other = bought("equipment", 200, id: "2", city: city, evidence: for_equipment)
+  lines = lines_of([paid_by("ann", [london, other])], sample_policy(limits: limit))
+  expect lines.map(line => "{line.parts.allowed}").join(" ") == allowed
+}
+
+// --- What clears a line ---
+
+test "a line isn't promised that one approval clears it, if it would then pass the other limit" {
+  expect line_summaries([paid_by("ann", [bought("taxi", 70)])])
+    == ["40.00/30.00/0.00 [5.1, 5.2] []"]
+}
+
+test "a line allows for the daily limit that its whole receipt would meet once approved" {
+  rides = with_receipt(bill("1", "Cabs", [item("taxi", 50), item("taxi", 15)]))
+  expect line_summaries([paid_by("ann", [rides])])
+    == ["40.00/10.00/0.00 [5.2] [approval by manager]", "0.00/15.00/0.00 [5.1, 5.2] []"]
+}
+
+test "a line allows for another on its bill that the same approval would move ahead of it" {
+  var rules = copy sample_policy().rules
+  rules.thresholds = [Threshold { clause: "2.3", above: 400, needs: manager }]
+
+  // Only the lunch waits, because Bob's own bill takes his purchase over the threshold.
+  lunch = Line { ..item("meals", 60), attendees: people("ann bob eve") }
+  dinner = Line { ..item("meals", 120), attendees: people("ann eve") }
+  reports = [
+    paid_by("ann", [hotel_bill("H", [lunch, dinner])]),
+    paid_by("bob", [hotel_bill("H", [item("lodging", 450)])]),
+  ]
+  line = judge(Policy(rules), reports)[0].receipts[0].lines[1]
+  expect line.parts == Parts { allowed: 110, refused: 10 }
+  expect line.cleared_by == [manager, director]
 }
 
 // The second of two pieces of a dinner for Ann and Eve. The first has only a manager's approval.
@@ -201,60 +259,7 @@ test "a purchase that divides evenly needs no approval for an odd cent" {
   expect second.clauses == ["2.1"] and second.cleared_by == [:receipt]
 }
 
-test "empty reports and receipts are judged" {
-  expect parts_of([]) == []
-  expect parts_of([paid_by("ann", []), paid_by("bob", [bill("1", "Cafe", [])])])
-    == [Parts {}, Parts {}]
-}
-
-test "the largest amount is judged to the cent" {
-  feast = bought("meals", 92233720368547758.07, merchant: "Bistro", attendees: "ann bob")
-  expect parts_of([paid_by("ann", [feast])])
-    == [Parts { pending: 100, refused: 92233720368547658.07 }]
-}
-
-// Judges two receipts of one line each, with either from Alpha and the other from Zeta.
-fn under_either_name(first: Receipt, second: Receipt) -> List<Text> {
-  (one, other) = each(("Alpha", "Zeta"), ("Zeta", "Alpha"))
-  receipts = [
-    Receipt { ..first, id: "1", merchant: one },
-    Receipt { ..second, id: "2", merchant: other },
-  ]
-  line_summaries([paid_by("ann", receipts)])
-}
-
-// For each line: allowed/refused/pending, its clauses, and what clears it.
-fn line_summaries(reports: [Report], policy: Policy = sample_policy()) -> List<Text> {
-  lines_of(reports, policy).map(line => {
-    parts = "{line.parts.allowed}/{line.parts.refused}/{line.parts.pending}"
-    "{parts} [{line.clauses.join(", ")}] {line.cleared_by}"
-  })
-}
-
-test "an approved dinner's excess doesn't fall on lunch" {
-  dinner = bought("meals", 100, evidence: [:receipt, manager])
-  expect under_either_name(dinner, bought("meals", 20))
-    == ["100.00/0.00/0.00 [3.1] []", "20.00/0.00/0.00 [3.1] []"]
-}
-
-test "the meal that has its receipt goes first, at any merchant" {
-  bare = bought("meals", 40, evidence: [])
-  expect under_either_name(bare, bought("meals", 40)) == [
-    "0.00/30.00/10.00 [3.1, 2.1] [approval by manager, the receipt]",
-    "40.00/0.00/0.00 [3.1] []",
-  ]
-}
-
-test "what a limit for a purchase refuses uses none of the day" {
-  expect under_either_name(bought("taxi", 100), bought("taxi", 20))
-    == ["40.00/60.00/0.00 [5.1, 5.2] []", "20.00/0.00/0.00 [5.1, 5.2] []"]
-}
-
-test "a line allows for the daily limit that its whole receipt would meet once approved" {
-  rides = with_receipt(bill("1", "Cabs", [item("taxi", 50), item("taxi", 15)]))
-  expect line_summaries([paid_by("ann", [rides])])
-    == ["40.00/10.00/0.00 [5.2] [approval by manager]", "0.00/15.00/0.00 [5.1, 5.2] []"]
-}
+// --- A day in several cities ---
 
 test "a day in two cities has the higher limit" {
   expect under_either_name(bought("meals", 55, city: "London"), bought("meals", 15))
@@ -280,20 +285,6 @@ test "a travel day's line cites the higher limit, and keeps its own city's appro
     == ["5.00/0.00/0.00 [3.4] []", "105.00/45.00/0.00 [3.4] [approval by director]"]
 }
 
-test "a line isn't promised that one approval clears it, if it would then pass the other limit" {
-  expect line_summaries([paid_by("ann", [bought("taxi", 70)])])
-    == ["40.00/30.00/0.00 [5.1, 5.2] []"]
-}
-
-test "unlisted spending uses none of the day" {
-  policy =
-    sample_policy(limits: `{"clause": "8.1", "category": "parking", "city": "York", "amount": 10}`)
-  unlisted = bought("parking", 30, merchant: each("Alpha", "Zeta"))
-  listed = bought("parking", 10, id: "2", merchant: "Mill", city: "York")
-  expect judge(policy, [paid_by("ann", [unlisted, listed])])[0].receipts.map(paid => paid.parts)
-    == [Parts { refused: 30 }, Parts { allowed: 10 }]
-}
-
 test "on a tie, a line cites its own city's limit, or else that of the city that sorts first" {
   policy =
     sample_policy(limits: `{"clause": "3.8", "category": "meals", "city": "Ávila", "amount": 75}`)
@@ -316,71 +307,7 @@ test "spending with no daily limit in its own city gets none by travel, and uses
   expect judge(policy, [paid_by("ann", [leeds, york])])[0].parts == Parts { allowed: 110 }
 }
 
-test "a line allows for another on its bill that the same approval would move ahead of it" {
-  var rules = copy sample_policy().rules
-  rules.thresholds = [Threshold { clause: "2.3", above: 400, needs: manager }]
-
-  // Only the lunch waits, because Bob's own bill takes his purchase over the threshold.
-  lunch = Line { ..item("meals", 60), attendees: people("ann bob eve") }
-  dinner = Line { ..item("meals", 120), attendees: people("ann eve") }
-  reports = [
-    paid_by("ann", [hotel_bill("H", [lunch, dinner])]),
-    paid_by("bob", [hotel_bill("H", [item("lodging", 450)])]),
-  ]
-  line = judge(Policy(rules), reports)[0].receipts[0].lines[1]
-  expect line.parts == Parts { allowed: 110, refused: 10 }
-  expect line.cleared_by == [manager, director]
-}
-
-test "each night of a stay has the rate of its own date" {
-  ending = [(`"4.1",`, `"4.1", "until": "2026-12-31",`)]
-  new_rate = """
-    \{"clause": "4.4", "category": "lodging", "amount": 180, "approver": "director",
-      "from": "2027-01-01"}
-    """
-  policy = sample_policy(limits: new_rate, replacing: ending)
-  stay = Stay { check_in: on("2026-12-31"), check_out: on("2027-01-02") }
-  hotel = Receipt { ..bought("lodging", 400, date: on("2027-01-02")), stay }
-  line = judge(policy, [paid_by("ann", [hotel])])[0].receipts[0].lines[0]
-  expect line.parts == Parts { allowed: 330, refused: 70 } and line.clauses == ["4.1", "4.4"]
-
-  too_early = new_rate.replace("2027-01-01", "2026-12-31")
-  expect sample_policy(limits: too_early, replacing: ending) fails InvalidPolicy.clashing_limits(
-    "4.1",
-    "4.4",
-  )
-}
-
-test "outside their dates, an employee has a guest's limit, as a payer or an attendee" {
-  (payer, attendees) = each(("kim", ""), ("ann", "kim"))
-  meals = [1, 2, 3, 4].map(
-    day => bought("meals", 80, id: "{day}", date: march(day), attendees: attendees)
-  )
-  verdicts = judge(sample_policy(employees: kim_for_two_days), [paid_by(payer, meals)])
-  expect verdicts[0].receipts.map(receipt => receipt.parts.allowed) == [30, 50, 50, 30]
-}
-
-test "a leaver who pays, and is named as a guest too, has one share" {
-  dinner = bought("meals", 80, date: march(1), guests: "kim")
-  expect judge(sample_policy(employees: kim_for_two_days), [paid_by("kim", [dinner])])[0].parts
-    == Parts { allowed: 30, refused: 50 }
-}
-
-test "a limit's grade may be in capitals, or one that only a leaver had" {
-  limit = `{"clause": "3.9", "category": "meals", "grade": "GRADE", "amount": 20}`
-  reports = [paid_by("ann", [bought("meals", 50)])]
-  line = lines_of(reports, sample_policy(limits: limit.replace("GRADE", "STAFF")))[0]
-  expect line.parts == Parts { allowed: 20, refused: 30 } and line.clauses == ["3.9"]
-
-  var rules = copy sample_policy().rules
-  intern = Name("intern")
-  rules.limits.push(Limit { clause: "3.9", category: Name("meals"), grade: intern, amount: 20 })
-  rules.employees.push(Employee { name: Name("joe"), grade: intern, until: on("2020-12-31") })
-  expect judge(Policy(rules), reports)[0].parts == Parts { allowed: 50 }
-}
-
-// All the evidence that the thresholds on equipment ask for.
-const for_equipment: List<Evidence> = [:receipt, it_desk]
+// --- A purchase in several cities ---
 
 fn anns_lines(take receipts: List<Receipt>, limits: Str = london_equipment) -> List<Text> {
   line_summaries([paid_by("ann", receipts)], sample_policy(limits: limits))
@@ -429,32 +356,7 @@ test "spending with no limit for a purchase in its own city gets none, and uses 
     == ["10.00/0.00/0.00 [3.3, 3.9] []", "40.00/0.00/0.00 [3.3] []"]
 }
 
-test "guests with one name are one person, in all the reports" {
-  anns = bought("meals", 80, merchant: "Alpha", guests: "client")
-  bobs = bought("meals", 80, merchant: "Zeta", guests: "Client")
-  expect line_summaries([paid_by("ann", [anns]), paid_by("bob", [bobs])])
-    == ["70.00/10.00/0.00 [3.5] []", "40.00/40.00/0.00 [3.5] []"]
-}
-
-test "a deposit and a balance share the nightly limits, but each meets a threshold by itself" {
-  stay = Stay { check_in: on("2026-11-02"), check_out: on("2026-11-08") }
-  bills = ["2026-10-01", "2026-11-08"].map(date => Receipt {
-    ..bought("lodging", 600, id: date, date: on(date)),
-    stay,
-  })
-
-  expect line_summaries([paid_by("ann", bills)])
-    == ["600.00/0.00/0.00 [4.1] []", "300.00/300.00/0.00 [4.1] [approval by director]"]
-}
-
-test "merchants whose names are blank, or only symbols, are one" {
-  blank = bought("equipment", 140, id: "A", merchant: "")
-  expect line_summaries([paid_by("ann", [blank, Receipt { ..blank, id: "B", merchant: "***" }])])
-    == [
-      "0.00/0.00/140.00 [6.2] [approval by it desk]",
-      "0.00/80.00/60.00 [6.1, 6.2] [approval by manager, approval by it desk]",
-    ]
-}
+// --- Forbidden and unlisted spending ---
 
 test "a forbidden category stays forbidden with a limit, and with that limit's approval" {
   policy = sample_policy(
@@ -466,6 +368,15 @@ test "a forbidden category stays forbidden with a limit, and with that limit's a
   expect line.clauses == ["7.1"]
 }
 
+test "unlisted spending uses none of the day" {
+  policy =
+    sample_policy(limits: `{"clause": "8.1", "category": "parking", "city": "York", "amount": 10}`)
+  unlisted = bought("parking", 30, merchant: each("Alpha", "Zeta"))
+  listed = bought("parking", 10, id: "2", merchant: "Mill", city: "York")
+  expect judge(policy, [paid_by("ann", [unlisted, listed])])[0].receipts.map(paid => paid.parts)
+    == [Parts { refused: 30 }, Parts { allowed: 10 }]
+}
+
 test "a category whose limit has ended is unlisted, but can still have a threshold" {
   limit = `{"clause": "5.3", "category": "parking", "amount": 20, "until": "2020-12-31"}`
   threshold =
@@ -475,11 +386,123 @@ test "a category whose limit has ended is unlisted, but can still have a thresho
     == ["0.00/10.00/0.00 [1.2, 5.4] [approval by director, approval by manager]"]
 }
 
-test "cities' names decide which line bears a purchase's excess, even if that changes the total" {
-  limit = `{"clause": "6.4", "category": "equipment", "city": "London", "amount": 100}`
-  (city, allowed) = each(("Leeds", "0.00 200.00"), ("York", "100.00 0.00"))
-  london = bought("equipment", 200, city: "London", evidence: for_equipment)
-  other = bought("equipment", 200, id: "2", city: city, evidence: for_equipment)
-  lines = lines_of([paid_by("ann", [london, other])], sample_policy(limits: limit))
-  expect lines.map(line => "{line.parts.allowed}").join(" ") == allowed
+// --- Dates and grades ---
+
+test "each night of a stay has the rate of its own date" {
+  ending = [(`"4.1",`, `"4.1", "until": "2026-12-31",`)]
+  new_rate = """
+    \{"clause": "4.4", "category": "lodging", "amount": 180, "approver": "director",
+      "from": "2027-01-01"}
+    """
+  policy = sample_policy(limits: new_rate, replacing: ending)
+  stay = Stay { check_in: on("2026-12-31"), check_out: on("2027-01-02") }
+  hotel = Receipt { ..bought("lodging", 400, date: on("2027-01-02")), stay }
+  line = judge(policy, [paid_by("ann", [hotel])])[0].receipts[0].lines[0]
+  expect line.parts == Parts { allowed: 330, refused: 70 } and line.clauses == ["4.1", "4.4"]
+
+  too_early = new_rate.replace("2027-01-01", "2026-12-31")
+  expect sample_policy(limits: too_early, replacing: ending) fails InvalidPolicy.clashing_limits(
+    "4.1",
+    "4.4",
+  )
+}
+
+test "outside their dates, an employee has a guest's limit, as a payer or an attendee" {
+  (payer, attendees) = each(("kim", ""), ("ann", "kim"))
+  meals = [1, 2, 3, 4].map(
+    day => bought("meals", 80, id: "{day}", date: march(day), attendees: attendees)
+  )
+  verdicts = judge(sample_policy(employees: kim_for_two_days), [paid_by(payer, meals)])
+  expect verdicts[0].receipts.map(receipt => receipt.parts.allowed) == [30, 50, 50, 30]
+}
+
+test "a leaver who pays, and is named as a guest too, has one share" {
+  dinner = bought("meals", 80, date: march(1), guests: "kim")
+  expect judge(sample_policy(employees: kim_for_two_days), [paid_by("kim", [dinner])])[0].parts
+    == Parts { allowed: 30, refused: 50 }
+}
+
+test "a limit's grade may be in capitals, or one that only a leaver had" {
+  limit = `{"clause": "3.9", "category": "meals", "grade": "GRADE", "amount": 20}`
+  reports = [paid_by("ann", [bought("meals", 50)])]
+  line = lines_of(reports, sample_policy(limits: limit.replace("GRADE", "STAFF")))[0]
+  expect line.parts == Parts { allowed: 20, refused: 30 } and line.clauses == ["3.9"]
+
+  var rules = copy sample_policy().rules
+  intern = Name("intern")
+  rules.limits.push(Limit { clause: "3.9", category: Name("meals"), grade: intern, amount: 20 })
+  rules.employees.push(Employee { name: Name("joe"), grade: intern, until: on("2020-12-31") })
+  expect judge(Policy(rules), reports)[0].parts == Parts { allowed: 50 }
+}
+
+// --- Which spellings are one name ---
+
+// Ann buys equipment for 140.00 from each, on one day. One purchase may only come to 200.00.
+fn two_shops(first: Str, second: Str) -> Parts {
+  receipts = [
+    bought("equipment", 140, merchant: first),
+    bought("equipment", 140, id: "2", merchant: second),
+  ]
+  parts_of([paid_by("ann", receipts)])[0]
+}
+
+test "a till that prints plain capitals doesn't split a purchase" {
+  (typed, printed) = each(
+    ("Føtex", "FOTEX"),
+    ("Łódź Tech", "LODZ TECH"),
+    ("Điện Máy Xanh", "DIEN MAY XANH"),
+    ("Kırtasiye", "KIRTASIYE"),
+    ("Hawaiʻi Audio", "HAWAI'I AUDIO"),
+  )
+  expect two_shops(typed, printed) == Parts { pending: 200, refused: 80 }
+}
+
+test "merchants whose names differ by a vowel or a consonant aren't joined" {
+  (first, second) = each(("काका", "कोको"), ("ร้านปู", "ร้านปี"), ("パンダ", "バンダ"))
+  expect two_shops(first, second) == Parts { allowed: 280 }
+}
+
+test "merchants whose names are blank, or only symbols, are one" {
+  blank = bought("equipment", 140, id: "A", merchant: "")
+  expect line_summaries([paid_by("ann", [blank, Receipt { ..blank, id: "B", merchant: "***" }])])
+    == [
+      "0.00/0.00/140.00 [6.2] [approval by it desk]",
+      "0.00/80.00/60.00 [6.1, 6.2] [approval by manager, approval by it desk]",
+    ]
+}
+
+test "a character that can't be seen doesn't get around a ban" {
+  wine = bought("alco\u{ad}hol", 60, merchant: "Bar", evidence: [:receipt, director])
+  expect parts_of([paid_by("ann", [wine])]) == [Parts { refused: 60 }]
+}
+
+test "a character that can't be seen doesn't make an employee a guest" {
+  dinner = bought("meals", 60, merchant: "Bistro", guests: "bob\u{200b}")
+  expect parts_of([paid_by("ann", [dinner])]) fails InvalidReport {
+    problem: :guest_is_employee(_),
+    ..,
+  }
+}
+
+test "a Turkish city has its limit in capitals too" {
+  (listed, printed) = each(("İzmir", "İZMİR"), ("İzmir", "izmir"), ("Diyarbakır", "DİYARBAKIR"))
+  policy = sample_policy(replacing: [("London", listed)])
+  dinner = bought("meals", 75, merchant: "Bistro", city: printed)
+  expect judge(policy, [paid_by("ann", [dinner])])[0].parts == Parts { allowed: 75 }
+}
+
+const zurich_limit = `{"clause": "3.9", "category": "meals", "city": "Zürich", "amount": 90}`
+
+test "a city has its limit without its accent too" {
+  dinner = bought("meals", 80, merchant: "Bistro", city: "Zurich")
+  line = lines_of([paid_by("ann", [dinner])], sample_policy(limits: zurich_limit))[0]
+  expect line.parts == Parts { allowed: 80 } and line.clauses == ["3.9"]
+}
+
+test "limits for two spellings of one city clash" {
+  repeated = zurich_limit.replace("3.9", "3.10").replace("Zürich", "ZURICH")
+  expect sample_policy(limits: "{zurich_limit}, {repeated}") fails InvalidPolicy.clashing_limits(
+    "3.9",
+    "3.10",
+  )
 }
