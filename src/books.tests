@@ -1,9 +1,13 @@
+// Examples of pay runs, by rule. runs.tests tries the rules on generated runs.
 import ./policy { Evidence }
 import ./report { Line, Receipt }
 import ./samples {
   ann_json, bob_json, bought, hotel_bill, it_desk, item, london_equipment, manager, on, paid_by,
   people, sample_policy, withdrawal,
 }
+
+// Ann was paid for A, and then withdrew it for A2. These books keep no replaced versions.
+const withdrawn_books: [u8] = embed "golden/withdrawn.json"
 
 fn anns(take receipts: List<Receipt>) -> List<Report> { [paid_by("ann", receipts)] }
 
@@ -23,6 +27,8 @@ fn slip_summaries(payslips: [Payslip]) -> List<Text> {
 fn Books.record(edit self, reports: [Report], policy: Policy = sample_policy()) -> List<Text> {
   slip_summaries(@pay("week {@runs.size + 1}", policy, reports))
 }
+
+// --- What a run pays and lists ---
 
 test "a late report takes back what was overpaid, out of later pay" {
   (ann, bob) = (Report.from_json(ann_json), Report.from_json(bob_json))
@@ -63,6 +69,20 @@ test "a purchase that's split across runs meets the threshold and the limit of t
     == ["ann: pay 60.00, owes 0.00 [E1 0.00>140.00, E2 0.00>60.00]"]
 }
 
+test "receipts are listed by date and id, and a like piece leaves an older one alone" {
+  var books = Books()
+  _ = books.record(anns([bought("meals", 40, id: "Z")]))
+  later = anns([
+    bought("meals", 1, id: "C"),
+    bought("meals", 40, id: "b"),
+    bought("taxi", 1, id: "D", date: on("2026-11-01")),
+  ])
+  expect books.record(later + [paid_by("eve", [])])
+    == ["ann: pay 11.00, owes 0.00 [D 0.00>1.00, b 0.00>9.00, C 0.00>1.00]"]
+}
+
+// --- Replacing and withdrawing a receipt ---
+
 test "a receipt is corrected or withdrawn by its id, which can't be reused" {
   first = bought("meals", 40, id: "X")
   var books = Books()
@@ -95,9 +115,6 @@ test "a receipt is corrected or withdrawn by its id, which can't be reused" {
     ..,
   }
 }
-
-// Ann was paid for A, and then withdrew it for A2. These books keep no replaced versions.
-const withdrawn_books: [u8] = embed "golden/withdrawn.json"
 
 test "an old report doesn't bring back a receipt that was withdrawn" {
   first = anns([bought("meals", 48, id: "A")])
@@ -153,35 +170,7 @@ test "how an id is spelled makes no new version, and any withdrawal can be repea
   expect books.record(anns([withdrawn])) == ["ann: pay 0.00, owes 40.00 [X 0.00>0.00]"]
 }
 
-test "receipts are listed by date and id, and a like piece leaves an older one alone" {
-  var books = Books()
-  _ = books.record(anns([bought("meals", 40, id: "Z")]))
-  later = anns([
-    bought("meals", 1, id: "C"),
-    bought("meals", 40, id: "b"),
-    bought("taxi", 1, id: "D", date: on("2026-11-01")),
-  ])
-  expect books.record(later + [paid_by("eve", [])])
-    == ["ann: pay 11.00, owes 0.00 [D 0.00>1.00, b 0.00>9.00, C 0.00>1.00]"]
-}
-
-test "a run's name is used once, even if it paid nobody" {
-  var books = Books()
-  _ = books.record([])
-  expect books.pay(each("week 1", " Week  1"), sample_policy(), []) fails RefusedRun.name_is_used(
-    "week 1"
-  )
-}
-
-test "books whose total would overflow are refused" {
-  var books = Books()
-  _ = books.record(anns([bought("meals", 92233720368547758.07, id: "M")]))
-  expect books.record(bobs([bought("meals", 0.01, id: "L")])) fails RefusedRun.invalid_books(
-    _,
-    "L",
-    :too_much_money,
-  )
-}
+// --- A change of policy ---
 
 test "a policy that changes what was allowed has to be accepted" {
   meal = bought("meals", 80, id: "M1")
@@ -210,17 +199,6 @@ test "a policy that only moves money between receipts has to be accepted too" {
   expect books.record([], swapped) fails RefusedRun.changed_by_policy(_, "M", _, _)
 }
 
-// Ann bought 200.00 in London and 200.00 in York, and was paid by York's lower limit.
-const two_cities_books: [u8] = embed "golden/two_cities.json"
-
-test "a purchase in two cities that was paid too little is settled by rejudging" {
-  var books = Books.from_json(two_cities_books)
-  policy = sample_policy(limits: london_equipment)
-  expect books.record([], policy) fails RefusedRun.changed_by_policy(_, "Y", _, _)
-  expect slip_summaries(books.pay("two", policy, [], rejudge: true))
-    == ["ann: pay 200.00, owes 0.00 [Y 0.00>200.00]"]
-}
-
 test "a promotion with a date leaves earlier receipts alone" {
   var books = Books()
   _ = books.record(anns([bought("meals", 80, id: "M1")]))
@@ -234,6 +212,17 @@ test "a promotion with a date leaves earlier receipts alone" {
   ])
   expect books.record(meals, promoted)
     == ["ann: pay 120.00, owes 0.00 [M2 0.00>50.00, M3 0.00>70.00]"]
+}
+
+// Ann bought 200.00 in London and 200.00 in York, and was paid by York's lower limit.
+const two_cities_books: [u8] = embed "golden/two_cities.json"
+
+test "a purchase in two cities that was paid too little is settled by rejudging" {
+  var books = Books.from_json(two_cities_books)
+  policy = sample_policy(limits: london_equipment)
+  expect books.record([], policy) fails RefusedRun.changed_by_policy(_, "Y", _, _)
+  expect slip_summaries(books.pay("two", policy, [], rejudge: true))
+    == ["ann: pay 200.00, owes 0.00 [Y 0.00>200.00]"]
 }
 
 test "a guest can be hired from a date, but no receipt in the books may be left invalid" {
@@ -261,6 +250,46 @@ test "a guest can be hired from a date, but no receipt in the books may be left 
     :unknown_employee(_),
   )
 }
+
+// --- Other runs that are refused ---
+
+test "a run's name is used once, even if it paid nobody" {
+  var books = Books()
+  _ = books.record([])
+  expect books.pay(each("week 1", " Week  1"), sample_policy(), []) fails RefusedRun.name_is_used(
+    "week 1"
+  )
+}
+
+test "books whose total would overflow are refused" {
+  var books = Books()
+  _ = books.record(anns([bought("meals", 92233720368547758.07, id: "M")]))
+  expect books.record(bobs([bought("meals", 0.01, id: "L")])) fails RefusedRun.invalid_books(
+    _,
+    "L",
+    :too_much_money,
+  )
+}
+
+// --- Books that an older program saved ---
+
+test "books with no checksum gain one at their next run" {
+  var books = Books.from_json(withdrawn_books)
+  _ = books.pay("three", sample_policy(), [])
+  saved = books.to_json()
+  (from, to) = each(("A2", "A3"), (`"format": 2`, `"format": 1`))
+  expect Books.from_json(saved.replace(from, to)) fails DamagedBooks { employee: none }
+}
+
+const checked_books: [u8] = embed "golden/with_checksum.json"
+
+// If this fails, the checksum has changed, and so everyone's books would count as damaged.
+test "books that were saved with a checksum still open" {
+  books = Books.from_json(checked_books)
+  expect books.runs.map(run => run.name) == ["one", "two", "three"]
+}
+
+// --- Damaged books ---
 
 // Bob has been paid 164.00 and owes 9.00, and Ann has been paid 120.00.
 fn two_weeks() -> Books {
@@ -342,20 +371,4 @@ test "the same goes for whichever line is lost or repeated" {
     expect is_refused_or_intact((lines[..at] + lines[at + 1..]).join("\n"), saved)
     expect is_refused_or_intact((lines[..at + 1] + lines[at..]).join("\n"), saved)
   }
-}
-
-test "books with no checksum gain one at their next run" {
-  var books = Books.from_json(withdrawn_books)
-  _ = books.pay("three", sample_policy(), [])
-  saved = books.to_json()
-  (from, to) = each(("A2", "A3"), (`"format": 2`, `"format": 1`))
-  expect Books.from_json(saved.replace(from, to)) fails DamagedBooks { employee: none }
-}
-
-const checked_books: [u8] = embed "golden/with_checksum.json"
-
-// If this fails, the checksum has changed, and so everyone's books would count as damaged.
-test "books that were saved with a checksum still open" {
-  books = Books.from_json(checked_books)
-  expect books.runs.map(run => run.name) == ["one", "two", "three"]
 }
