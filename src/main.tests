@@ -1,3 +1,4 @@
+// Runs the command on a simulated disk. The tests are grouped by rule.
 import tasks
 import server/scenarios {
   CommandResult, check_all_or_nothing, check_concurrent, main_host, read_file, run_command,
@@ -13,11 +14,27 @@ import ./samples {
 const expected_statement: [u8] = embed "../examples/statement.txt"
 const expected_pay_run: [u8] = embed "../examples/pay_run.txt"
 
+const shared_dinner = bought("meals", 48, attendees: "ann bob")
+
 fn with_examples(scene: fn()) {
   scenarios.run(main, autostart: false, () => {
     write_file("policy", policy_text())
     write_file("ann", ann_json)
     write_file("bob", bob_json)
+    scene()
+  })
+}
+
+// Books in which Bob has been paid for his report.
+fn bobs_books() -> Text {
+  var books = Books()
+  _ = books.pay("one", sample_policy(), [Report.from_json(bob_json)])
+  books.to_json()
+}
+
+fn with_books(scene: fn()) {
+  with_examples(() => {
+    write_file("books", bobs_books())
     scene()
   })
 }
@@ -29,6 +46,13 @@ fn write_report(file: Str, payer: Str, receipt: Receipt) {
 fn exit_with(exit_code: u8, message: Str) -> CommandResult {
   CommandResult { exit_code, stderr: "expense-check: {message}\n" }
 }
+
+fn headings(result: CommandResult) -> List<Text> {
+  expect result.exit_code == 0 and result.stderr == ""
+  result.stdout.lines().filter(row => row.contains(": pay ")).map(row => copy row)
+}
+
+// --- A plain check ---
 
 test "the examples get their statement" with scenarios {
   with_examples(() => {
@@ -45,6 +69,13 @@ test "the JSON holds all that the library returns" with scenarios {
     expect output.contains(`"verdict": "awaiting_evidence"`)
   })
 }
+
+test "a description can't forge a line of the statement" {
+  forged = Report.from_json(ann_json.replace("Wine", `Wine: allowed\n\u001b[8m`))
+  expect statement(judge(sample_policy(), [forged])).contains("Wine: allowed\u{fffd}\u{fffd}[8m")
+}
+
+// --- Invalid policies and reports ---
 
 test "an error names its file, and no verdict is printed" with scenarios {
   with_examples(() => {
@@ -77,9 +108,11 @@ test "a limit for a misspelled grade is refused, by its clause and the grade" wi
   })
 }
 
-test "a description can't forge a line of the statement" {
-  forged = Report.from_json(ann_json.replace("Wine", `Wine: allowed\n\u001b[8m`))
-  expect statement(judge(sample_policy(), [forged])).contains("Wine: allowed\u{fffd}\u{fffd}[8m")
+test "a policy whose duplicates has no approver is invalid" with scenarios {
+  with_examples(() => {
+    write_file("slip", policy_text(fields: `"duplicates": {"clause": "8.1"}`))
+    expect run_command("slip ann") == exit_with(1, `slip: "duplicates.approver": is needed`)
+  })
 }
 
 test "a damaged report is judged or refused, without a panic" (position: u16, byte: u8) {
@@ -88,19 +121,7 @@ test "a damaged report is judged or refused, without a panic" (position: u16, by
   _ = statement(judge(sample_policy(), [Report.from_json(damaged)])) catch _ { return }
 }
 
-// Books in which Bob has been paid for his report.
-fn bobs_books() -> Text {
-  var books = Books()
-  _ = books.pay("one", sample_policy(), [Report.from_json(bob_json)])
-  books.to_json()
-}
-
-fn with_books(scene: fn()) {
-  with_examples(() => {
-    write_file("books", bobs_books())
-    scene()
-  })
-}
+// --- Previews and recorded runs ---
 
 test "a preview shows what's due, and writes nothing" with scenarios {
   with_books(() => {
@@ -129,6 +150,25 @@ test "a run's JSON has each receipt as a plain check does, with what it was allo
   })
 }
 
+test "a recorded run prints what its preview did, and is never paid again" with scenarios {
+  with_examples(() => {
+    expect headings(run_command("--books books --new --pay one policy bob"))
+      == ["bob: pay 164.00, owes 0.00"]
+    expect read_file("books") == bobs_books()
+    expect run_command("--books books --pay two policy ann")
+      == CommandResult { stdout: expected_pay_run.utf8_lossy() }
+    expect headings(run_command("--books books --pay three policy ann bob"))
+      == ["ann: pay 0.00, owes 0.00", "bob: pay 0.00, owes 9.00"]
+  })
+}
+
+test "an option for pay runs needs the books" with scenarios {
+  option = each("--new", "--rejudge", "--pay one")
+  with_examples(() => expect run_command("{option} policy ann").exit_code == 2)
+}
+
+// --- Runs that are refused ---
+
 test "a refused run says why, and names the receipt" with scenarios {
   with_books(() => {
     write_file("moved", bob_json.replace("2026-11-02", "2026-12-02"))
@@ -152,28 +192,6 @@ test "a refused run says why, and names the receipt" with scenarios {
   })
 }
 
-test "an option for pay runs needs the books" with scenarios {
-  option = each("--new", "--rejudge", "--pay one")
-  with_examples(() => expect run_command("{option} policy ann").exit_code == 2)
-}
-
-fn headings(result: CommandResult) -> List<Text> {
-  expect result.exit_code == 0 and result.stderr == ""
-  result.stdout.lines().filter(row => row.contains(": pay ")).map(row => copy row)
-}
-
-test "a recorded run prints what its preview did, and is never paid again" with scenarios {
-  with_examples(() => {
-    expect headings(run_command("--books books --new --pay one policy bob"))
-      == ["bob: pay 164.00, owes 0.00"]
-    expect read_file("books") == bobs_books()
-    expect run_command("--books books --pay two policy ann")
-      == CommandResult { stdout: expected_pay_run.utf8_lossy() }
-    expect headings(run_command("--books books --pay three policy ann bob"))
-      == ["ann: pay 0.00, owes 0.00", "bob: pay 0.00, owes 9.00"]
-  })
-}
-
 test "a run that fails prints no payment, and leaves the books as they were" with scenarios {
   (arguments, exit_code) = each(
     ("--pay one policy ann", 1),
@@ -189,170 +207,6 @@ test "a run that fails prints no payment, and leaves the books as they were" wit
     result = run_command("--books books {arguments}")
     expect result.exit_code == exit_code and result.stdout == ""
     expect read_file("books") == bobs_books()
-  })
-}
-
-test "damaged or missing books are never taken for empty ones" with scenarios {
-  pay = each("", "--pay two")
-  whole = bobs_books()
-  cut = whole[..each(0, whole.size / 2)]
-  with_examples(() => {
-    expect run_command("--books books {pay} policy ann")
-      == exit_with(2, `"books": no such file or folder (--new starts empty books)`)
-    expect read_file("books") is none
-    write_file("books", cut)
-    result = run_command("--books books {pay} policy ann")
-    expect result.exit_code == 1 and result.stderr.contains("books: the books are damaged")
-    expect read_file("books") == cut
-  })
-}
-
-test "a run whose output is lost isn't recorded" with scenarios {
-  with_books(() => {
-    process = start_command(
-      "--books {each("books", "other --new")} --pay two policy ann",
-      has_piped_output: true,
-    )
-    process.close_output()
-    expect process.wait_for_exit(10s) == 3
-    expect read_file("books") == bobs_books() and read_file("other") is none
-  })
-}
-
-test "a run whose books can't be written prints no payment" with scenarios {
-  with_books(() => {
-    main_host().edit_disk(disk => disk.free_bytes = 100)
-    result = run_command("--books {each("books", "nowhere/books --new")} --pay two policy ann")
-    expect result.exit_code == 3 and result.stdout == ""
-    expect read_file("books") == bobs_books()
-  })
-}
-
-test "two runs at once come out as one after the other" with scenarios {
-  name = each("two", "three")
-  with_books(
-    () => check_concurrent(
-      "--books books --pay two policy ann",
-      "--books books --pay {name} policy ann",
-    )
-  )
-}
-
-test "of several runs that start together, just one pays for a report" with scenarios {
-  (books, exit_codes) = each(("books", [0, 0, 0]), ("other --new", [0, 2, 2]))
-  with_books(() => simulate(only: [], () => {
-    results =
-      tasks.map(["a", "b", "c"], name => run_command("--books {books} --pay {name} policy ann"))
-    expect results.map(result => result.exit_code).sorted() == exit_codes
-    expect results.count(
-      result => result.exit_code == 0 and result.stdout.contains("ann: pay 120.00")
-    ) == 1
-  }))
-}
-
-test "a kill, a power cut or a failing disk leaves a run whole or absent" with scenarios {
-  books = each("books", "other --new")
-  with_books(() => check_all_or_nothing("--books {books} --pay two policy ann"))
-}
-
-// Ann's report is in the books if the run exited with 0, and otherwise they're as they were.
-fn expect_books_to_agree(result: CommandResult, file: Str) {
-  if result.exit_code == 0 {
-    expect result.stdout.starts_with("ann: pay 120.00")
-    expect Books.from_json(read_file(file) else "").runs.last()?.name == "two"
-  } else {
-    expect result.exit_code is 2 | 3
-    expect read_file("books") == bobs_books() and read_file("other") is none
-  }
-}
-
-test "whichever write or sync fails, a run is in the books just if it exits with 0" with scenarios {
-  (file, new) = each(("books", ""), ("other", "--new"))
-  failing = each(0..16)
-  with_books(() => {
-    main_host().edit_disk(disk => disk.failing_changes = [failing])
-    expect_books_to_agree(run_command("--books {file} {new} --pay two policy ann"), file)
-  })
-}
-
-test "if the disk fails again as a run is taken back, the run says so" with scenarios {
-  (file, new) = each(("books", ""), ("other", "--new"))
-  with_books(() => {
-    result = simulate(
-      only: [:error, :cut_short],
-      () => run_command("--books {file} {new} --pay two policy ann"),
-    )
-    if result.stderr.contains("don't pay this run, and look whether the books have recorded it") {
-      expect result.exit_code == 3
-    } else {
-      expect_books_to_agree(result, file)
-    }
-  })
-}
-
-const shared_dinner = bought("meals", 48, attendees: "ann bob")
-
-// Ann and Bob each have a report with the same dinner, and the policy "wary" looks for that.
-fn with_one_dinner_twice(scene: fn()) {
-  with_examples(() => {
-    write_file("wary", policy_text(fields: duplicates_field))
-    for payer in ["ann", "bob"] { write_report(payer, payer, shared_dinner) }
-    scene()
-  })
-}
-
-test "a duplicate has the same facts in the statement and in the JSON" with scenarios {
-  with_one_dinner_twice(() => {
-    expect run_command("wary ann bob").stdout.lines().filter(row => row.contains("8.1")) == [
-      "    (meals) 48.00: awaiting evidence [8.1]",
-      "      [8.1] bob also claims 48.00 for this meal: needs approval by manager",
-      "    (meals) 48.00: awaiting evidence [8.1]",
-      "      [8.1] ann also claims 48.00 for this meal: needs approval by manager",
-    ]
-    output = json.parse(run_command("--json wary ann bob").stdout)
-    line = output.root().item(0).at("receipts").item(0).at("lines").item(0)
-    expect line.at("findings").decode<json.Tree>() == json.decode<json.Tree>(
-      `[{"kind": "duplicate", "clause": "8.1", "approver": "manager",`
-        + `"also_claimed_by": "bob", "amount": 48.00}]`
-    )
-  })
-}
-
-test "a policy whose duplicates has no approver is invalid" with scenarios {
-  with_examples(() => {
-    write_file("slip", policy_text(fields: `"duplicates": {"clause": "8.1"}`))
-    expect run_command("slip ann") == exit_with(1, `slip: "duplicates.approver": is needed`)
-  })
-}
-
-test "a later copy takes back the first one's pay, until it's withdrawn" with scenarios {
-  (first, second) = each(("ann", "bob"), ("bob", "ann"))
-  with_one_dinner_twice(() => {
-    expect headings(run_command("--books books --new --pay one wary {first}"))
-      == ["{first}: pay 48.00, owes 0.00"]
-    expect headings(run_command("--books books --pay two wary {second}"))
-      == ["{first}: pay 0.00, owes 48.00", "{second}: pay 0.00, owes 0.00"].sorted()
-
-    write_report(second, second, withdrawal(shared_dinner))
-    last = run_command("--books books --pay three wary {second}")
-    expect headings(last) == ["ann: pay 0.00, owes 0.00", "bob: pay 0.00, owes 0.00"]
-    expect last.stdout.contains(
-      "{first}: pay 0.00, owes 0.00\n"
-        + "  1 2026-11-02 Cafe 48.00: 48.00 allowed, 0.00 refused, 0.00 pending, 0.00 allowed before"
-    )
-  })
-}
-
-test "adding duplicates to the policy needs --rejudge if both copies were paid" with scenarios {
-  with_one_dinner_twice(() => {
-    expect headings(run_command("--books books --new --pay one policy ann bob"))
-      == ["ann: pay 48.00, owes 0.00", "bob: pay 48.00, owes 0.00"]
-    expect run_command("--books books --pay two wary") == exit_with(
-      1,
-      "the policy would allow 0.00 of ann's receipt 1, which was allowed 48.00 (--rejudge accepts that)",
-    )
-    expect headings(run_command("--books books --pay two --rejudge wary"))
-      == ["ann: pay 0.00, owes 48.00", "bob: pay 0.00, owes 48.00"]
   })
 }
 
@@ -381,36 +235,7 @@ test "an old report is refused, with what to do if it's meant" with scenarios {
   })
 }
 
-// Ann is paid for her lunch, and then a text in the books is replaced.
-fn with_altered_books(from: Str, to: Str, scene: fn()) {
-  with_examples(() => {
-    write_report("lunch", "ann", bought("meals", 20, id: "A1"))
-    expect headings(run_command("--books books --new --pay one policy lunch"))
-      == ["ann: pay 20.00, owes 0.00"]
-    write_file("books", (read_file("books") else "").replace(from, to))
-    scene()
-  })
-}
-
-test "altered books are damaged, even if their figures agree" with scenarios {
-  (from, to) =
-    each((`"A1"`, `"A3"`), ("Cafe", "Cafg"), ("2026-11-02", "2026-11-03"), (`"one"`, `"six"`))
-  pay = each("", "--pay two")
-  with_altered_books(from, to, () => {
-    before = read_file("books")
-    result = run_command("--books books {pay} policy lunch")
-    expect result.exit_code == 1 and result.stderr.contains("books: the books are damaged")
-    expect result.stdout == "" and read_file("books") == before
-  })
-}
-
-test "the books' line endings and indentation don't matter" with scenarios {
-  (from, to) = each(("\n", "\r\n"), ("  ", "\t"), ("\n", ""))
-  with_altered_books(from, to, () => {
-    expect headings(run_command("--books books --pay two policy lunch"))
-      == ["ann: pay 0.00, owes 0.00"]
-  })
-}
+// --- A receipt that a new policy makes invalid ---
 
 const dinner_with_kim = bought("meals", 80, id: "A1", guests: "kim")
 
@@ -461,6 +286,113 @@ test "a withdrawal has to be valid itself, even with --rejudge" with scenarios {
   })
 }
 
+// --- A meal that's claimed twice ---
+
+// Ann and Bob each have a report with the same dinner, and the policy "wary" looks for that.
+fn with_one_dinner_twice(scene: fn()) {
+  with_examples(() => {
+    write_file("wary", policy_text(fields: duplicates_field))
+    for payer in ["ann", "bob"] { write_report(payer, payer, shared_dinner) }
+    scene()
+  })
+}
+
+test "a duplicate has the same facts in the statement and in the JSON" with scenarios {
+  with_one_dinner_twice(() => {
+    expect run_command("wary ann bob").stdout.lines().filter(row => row.contains("8.1")) == [
+      "    (meals) 48.00: awaiting evidence [8.1]",
+      "      [8.1] bob also claims 48.00 for this meal: needs approval by manager",
+      "    (meals) 48.00: awaiting evidence [8.1]",
+      "      [8.1] ann also claims 48.00 for this meal: needs approval by manager",
+    ]
+    output = json.parse(run_command("--json wary ann bob").stdout)
+    line = output.root().item(0).at("receipts").item(0).at("lines").item(0)
+    expect line.at("findings").decode<json.Tree>() == json.decode<json.Tree>(
+      `[{"kind": "duplicate", "clause": "8.1", "approver": "manager",`
+        + `"also_claimed_by": "bob", "amount": 48.00}]`
+    )
+  })
+}
+
+test "a later copy takes back the first one's pay, until it's withdrawn" with scenarios {
+  (first, second) = each(("ann", "bob"), ("bob", "ann"))
+  with_one_dinner_twice(() => {
+    expect headings(run_command("--books books --new --pay one wary {first}"))
+      == ["{first}: pay 48.00, owes 0.00"]
+    expect headings(run_command("--books books --pay two wary {second}"))
+      == ["{first}: pay 0.00, owes 48.00", "{second}: pay 0.00, owes 0.00"].sorted()
+
+    write_report(second, second, withdrawal(shared_dinner))
+    last = run_command("--books books --pay three wary {second}")
+    expect headings(last) == ["ann: pay 0.00, owes 0.00", "bob: pay 0.00, owes 0.00"]
+    expect last.stdout.contains(
+      "{first}: pay 0.00, owes 0.00\n"
+        + "  1 2026-11-02 Cafe 48.00: 48.00 allowed, 0.00 refused, 0.00 pending, 0.00 allowed before"
+    )
+  })
+}
+
+test "adding duplicates to the policy needs --rejudge if both copies were paid" with scenarios {
+  with_one_dinner_twice(() => {
+    expect headings(run_command("--books books --new --pay one policy ann bob"))
+      == ["ann: pay 48.00, owes 0.00", "bob: pay 48.00, owes 0.00"]
+    expect run_command("--books books --pay two wary") == exit_with(
+      1,
+      "the policy would allow 0.00 of ann's receipt 1, which was allowed 48.00 (--rejudge accepts that)",
+    )
+    expect headings(run_command("--books books --pay two --rejudge wary"))
+      == ["ann: pay 0.00, owes 48.00", "bob: pay 0.00, owes 48.00"]
+  })
+}
+
+// --- Missing and damaged books ---
+
+test "damaged or missing books are never taken for empty ones" with scenarios {
+  pay = each("", "--pay two")
+  whole = bobs_books()
+  cut = whole[..each(0, whole.size / 2)]
+  with_examples(() => {
+    expect run_command("--books books {pay} policy ann")
+      == exit_with(2, `"books": no such file or folder (--new starts empty books)`)
+    expect read_file("books") is none
+    write_file("books", cut)
+    result = run_command("--books books {pay} policy ann")
+    expect result.exit_code == 1 and result.stderr.contains("books: the books are damaged")
+    expect read_file("books") == cut
+  })
+}
+
+// Ann is paid for her lunch, and then a text in the books is replaced.
+fn with_altered_books(from: Str, to: Str, scene: fn()) {
+  with_examples(() => {
+    write_report("lunch", "ann", bought("meals", 20, id: "A1"))
+    expect headings(run_command("--books books --new --pay one policy lunch"))
+      == ["ann: pay 20.00, owes 0.00"]
+    write_file("books", (read_file("books") else "").replace(from, to))
+    scene()
+  })
+}
+
+test "altered books are damaged, even if their figures agree" with scenarios {
+  (from, to) =
+    each((`"A1"`, `"A3"`), ("Cafe", "Cafg"), ("2026-11-02", "2026-11-03"), (`"one"`, `"six"`))
+  pay = each("", "--pay two")
+  with_altered_books(from, to, () => {
+    before = read_file("books")
+    result = run_command("--books books {pay} policy lunch")
+    expect result.exit_code == 1 and result.stderr.contains("books: the books are damaged")
+    expect result.stdout == "" and read_file("books") == before
+  })
+}
+
+test "the books' line endings and indentation don't matter" with scenarios {
+  (from, to) = each(("\n", "\r\n"), ("  ", "\t"), ("\n", ""))
+  with_altered_books(from, to, () => {
+    expect headings(run_command("--books books --pay two policy lunch"))
+      == ["ann: pay 0.00, owes 0.00"]
+  })
+}
+
 test "nor does the order of the books' fields, or how an amount is written" with scenarios {
   with_altered_books("20.00", "20.0", () => {
     var sorted = ""
@@ -469,5 +401,92 @@ test "nor does the order of the books' fields, or how an amount is written" with
     write_file("books", sorted)
     expect headings(run_command("--books books --pay two policy lunch"))
       == ["ann: pay 0.00, owes 0.00"]
+  })
+}
+
+// --- Runs at the same time ---
+
+test "two runs at once come out as one after the other" with scenarios {
+  name = each("two", "three")
+  with_books(
+    () => check_concurrent(
+      "--books books --pay two policy ann",
+      "--books books --pay {name} policy ann",
+    )
+  )
+}
+
+test "of several runs that start together, just one pays for a report" with scenarios {
+  (books, exit_codes) = each(("books", [0, 0, 0]), ("other --new", [0, 2, 2]))
+  with_books(() => simulate(only: [], () => {
+    results =
+      tasks.map(["a", "b", "c"], name => run_command("--books {books} --pay {name} policy ann"))
+    expect results.map(result => result.exit_code).sorted() == exit_codes
+    expect results.count(
+      result => result.exit_code == 0 and result.stdout.contains("ann: pay 120.00")
+    ) == 1
+  }))
+}
+
+// --- Lost output, crashes and failing disks ---
+
+test "a run whose output is lost isn't recorded" with scenarios {
+  with_books(() => {
+    process = start_command(
+      "--books {each("books", "other --new")} --pay two policy ann",
+      has_piped_output: true,
+    )
+    process.close_output()
+    expect process.wait_for_exit(10s) == 3
+    expect read_file("books") == bobs_books() and read_file("other") is none
+  })
+}
+
+test "a run whose books can't be written prints no payment" with scenarios {
+  with_books(() => {
+    main_host().edit_disk(disk => disk.free_bytes = 100)
+    result = run_command("--books {each("books", "nowhere/books --new")} --pay two policy ann")
+    expect result.exit_code == 3 and result.stdout == ""
+    expect read_file("books") == bobs_books()
+  })
+}
+
+test "a kill, a power cut or a failing disk leaves a run whole or absent" with scenarios {
+  books = each("books", "other --new")
+  with_books(() => check_all_or_nothing("--books {books} --pay two policy ann"))
+}
+
+// Ann's report is in the books if the run exited with 0, and otherwise they're as they were.
+fn expect_books_to_agree(result: CommandResult, file: Str) {
+  if result.exit_code == 0 {
+    expect result.stdout.starts_with("ann: pay 120.00")
+    expect Books.from_json(read_file(file) else "").runs.last()?.name == "two"
+  } else {
+    expect result.exit_code is 2 | 3
+    expect read_file("books") == bobs_books() and read_file("other") is none
+  }
+}
+
+test "whichever write or sync fails, a run is in the books just if it exits with 0" with scenarios {
+  (file, new) = each(("books", ""), ("other", "--new"))
+  failing = each(0..16)
+  with_books(() => {
+    main_host().edit_disk(disk => disk.failing_changes = [failing])
+    expect_books_to_agree(run_command("--books {file} {new} --pay two policy ann"), file)
+  })
+}
+
+test "if the disk fails again as a run is taken back, the run says so" with scenarios {
+  (file, new) = each(("books", ""), ("other", "--new"))
+  with_books(() => {
+    result = simulate(
+      only: [:error, :cut_short],
+      () => run_command("--books {file} {new} --pay two policy ann"),
+    )
+    if result.stderr.contains("don't pay this run, and look whether the books have recorded it") {
+      expect result.exit_code == 3
+    } else {
+      expect_books_to_agree(result, file)
+    }
   })
 }
