@@ -4,6 +4,7 @@ import ./charges { Charge, Seat }
 import ./money { Money }
 import ./names { Name }
 import ./policy { Limit, Period, Rules }
+import ./pools { Pool }
 import ./turns { Rank, Turn }
 
 // What one seat holds once so many of a charge's cents have been dealt.
@@ -103,10 +104,6 @@ pub spec fn spent_that_day(
   spent_that_day(rules, all, earlier, seat, category)
     + if counts { within_purchase(rules, all, earlier, last, seat) } else { 0 }
 }
-
-// The spending that has one limit, in whichever cities it was: a seat's purchase from a merchant
-// or, with no merchant, its whole day.
-pub data Pool { seat: Seat, category: Name, merchant: Text? }
 
 pub spec fn pool_of(charge: Charge, seat: Seat, per: Period) -> Pool {
   merchant: Text? = if per is :purchase { charge.merchant } else { none }

@@ -5,7 +5,7 @@ part proofs/guarantees
 import ./charges { Charge, Seat, was_for }
 import ./duplicates { Tab }
 import ./entitlement {
-  Pool, ceiling, draws_on_day, highest_limit, is_bound, is_lifted, owed, share_a_limit, share_of,
+  ceiling, draws_on_day, highest_limit, is_bound, is_lifted, owed, share_a_limit, share_of,
   spent_in_purchase, spent_that_day,
 }
 import ../expenses { ReportVerdict, follows_turns, judge, verdict_at }
@@ -13,6 +13,7 @@ import ./judging { is_due }
 import ./money { Money }
 import ./names { Name }
 import ./policy { Period, Policy, Rules }
+import ./pools { Pool }
 import ./report { Report }
 import ./turns { Position, Turn, lacks_evidence, tab_total, turns_for }
 import ./verdicts { JudgedShare, LineVerdict }

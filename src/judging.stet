@@ -3,12 +3,13 @@ part proofs/judging
 
 import ./charges { Charge, Seat }
 import ./entitlement {
-  Pool, dealt, draws_on_day, highest_limit, is_bound, owed, owed_for_line, share_of,
+  dealt, draws_on_day, highest_limit, is_bound, owed, owed_for_line, pool_of, share_of,
   spent_in_purchase, spent_that_day, within_purchase,
 }
 import ./ledger { Ledger, Share, used_at }
 import ./money { Money }
 import ./policy { Evidence, Period, Policy, Rules }
+import ./pools { Pool }
 import ./rehearsals { findings_ahead, unsettled_receipts }
 import ./report { Report }
 import ./terms { terms_for }
@@ -47,9 +48,9 @@ pub spec fn is_due(
 pub spec fn is_ledger_of(ledger: Ledger, rules: Rules, all: [Turn], turns: [Turn]) -> Bool {
   (every charge: Charge { ledger.dealt(charge).units == dealt(turns, charge) })
     and every seat: Seat, charge: Charge {
-      ledger.spent(seat, charge.category).units
+      ledger.spent(pool_of(charge, seat, :day)).units
           == spent_that_day(rules, all, turns, seat, charge.category)
-        and ledger.spent_in_purchase(seat, charge).units
+        and ledger.spent(pool_of(charge, seat, :purchase)).units
           == spent_in_purchase(rules, turns, seat, charge)
     }
 }

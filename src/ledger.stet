@@ -1,8 +1,9 @@
 // Keeps track of how much of their limits each person has used. It's never told who paid.
 import ./charges { Charge, Seat }
+import ./entitlement { pool_of }
 import ./money { Money, Tally, deal, portion }
-import ./names { Name }
 import ./policy { Period }
+import ./pools { Pool }
 import ./terms { Terms }
 
 // One seat's part of a line, and what that seat had already used of its limits in the category.
@@ -40,21 +41,11 @@ pub fn Share.use_of(self, per: Period) -> Money {
   if @terms.is_listed and @terms.limit(per) is not none { @meeting(per) } else { 0 }
 }
 
-pub type Ledger {
-  by_day: Tally<(Seat, Name)>,
-  by_purchase: Tally<(Seat, Name, Text)>,
-  by_charge: Tally<Charge>,
-}
+pub type Ledger { by_pool: Tally<Pool>, by_charge: Tally<Charge> }
 
-pub fn Ledger.new() -> Ledger {
-  Ledger { by_day: Tally.new(), by_purchase: Tally.new(), by_charge: Tally.new() }
-}
+pub fn Ledger.new() -> Ledger { Ledger { by_pool: Tally.new(), by_charge: Tally.new() } }
 
-pub fn Ledger.spent(self, seat: Seat, category: Name) -> Money { @by_day.get((seat, category)) }
-
-pub fn Ledger.spent_in_purchase(self, seat: Seat, charge: Charge) -> Money {
-  @by_purchase.get((seat, charge.category, charge.merchant))
-}
+pub fn Ledger.spent(self, pool: Pool) -> Money { @by_pool.get(pool) }
 
 pub fn Ledger.dealt(self, charge: Charge) -> Money { @by_charge.get(charge) }
 
@@ -64,8 +55,7 @@ pub fn Ledger.excerpt(self, charges: [Charge]) -> Ledger {
   for charge in charges {
     part.by_charge.copy_total(charge, @by_charge)
     for seat in charge.seats {
-      part.by_day.copy_total((seat, charge.category), @by_day)
-      part.by_purchase.copy_total((seat, charge.category, charge.merchant), @by_purchase)
+      for per in Period.all { part.by_pool.copy_total(Pool(charge, seat, per), @by_pool) }
     }
   }
 
@@ -74,6 +64,11 @@ pub fn Ledger.excerpt(self, charges: [Charge]) -> Ledger {
 
 pub spec fn used_at(seat: Seat, shares: [Share], per: Period) -> Int {
   shares.sum(share => if share.seat == seat { share.use_of(per).units } else { 0 })
+}
+
+spec fn used_in(pool: Pool, charge: Charge, shares: [Share]) -> Int {
+  per: Period = if pool.merchant is none { :day } else { :purchase }
+  if pool == pool_of(charge, pool.seat, per) { used_at(pool.seat, shares, per) } else { 0 }
 }
 
 // Spreads an amount evenly over a charge's seats, and adds it to what each has spent.
@@ -85,22 +80,13 @@ pub fn Ledger.spend(edit self, charge: Charge, amount: Money, terms: [Terms]) ->
     share.seat == charge.seats[at]
       and share.amount == portion(amount, (old self).dealt(charge), at, charge.seats.size)
       and share.terms == terms[at]
-      and share.earlier_that_day == (old self).spent(share.seat, charge.category)
-      and share.earlier_in_purchase == (old self).spent_in_purchase(share.seat, charge)
+      and share.earlier_that_day == (old self).spent(pool_of(charge, share.seat, :day))
+      and share.earlier_in_purchase == (old self).spent(pool_of(charge, share.seat, :purchase))
   }
 
-  // Each person's day grows by what their share uses, and nothing else does.
-  claim every seat: Seat, category: Name {
-    @spent(seat, category).units
-      == (old self).spent(seat, category).units
-        + if category == charge.category { used_at(seat, result, :day) } else { 0 }
-  }
-
-  claim every seat: Seat, other: Charge {
-    is_joined = other.category == charge.category and other.merchant == charge.merchant
-    @spent_in_purchase(seat, other).units
-      == (old self).spent_in_purchase(seat, other).units
-        + if is_joined { used_at(seat, result, :purchase) } else { 0 }
+  // Each pool grows by what its seat's share uses, and nothing else does.
+  claim every pool: Pool {
+    @spent(pool).units == (old self).spent(pool).units + used_in(pool, charge, result)
   }
 
   // The next piece of the same purchase starts where this one ended.
@@ -111,15 +97,12 @@ pub fn Ledger.spend(edit self, charge: Charge, amount: Money, terms: [Terms]) ->
   shares = @shares_of(charge, amount, terms)
   @by_charge.add(charge, amount)
   for at, share in shares {
-    invariant every seat: Seat, other: Charge {
-      is_joined = other.category == charge.category and other.merchant == charge.merchant
-      @spent_in_purchase(seat, other).units
-        == (old self).spent_in_purchase(seat, other).units
-          + if is_joined { used_at(seat, shares[..at], :purchase) } else { 0 }
+    invariant every pool: Pool {
+      @spent(pool).units == (old self).spent(pool).units + used_in(pool, charge, shares[..at])
     }
 
-    @by_day.add((share.seat, charge.category), share.use_of(:day))
-    @by_purchase.add((share.seat, charge.category, charge.merchant), share.use_of(:purchase))
+    @by_pool.add(Pool(charge, share.seat, :day), share.use_of(:day))
+    @by_pool.add(Pool(charge, share.seat, :purchase), share.use_of(:purchase))
   }
 
   shares
@@ -135,8 +118,8 @@ fn Ledger.shares_of(self, charge: Charge, amount: Money, terms: [Terms]) -> List
       seat,
       amount: portions[at],
       terms: terms[at],
-      earlier_that_day: @spent(seat, charge.category),
-      earlier_in_purchase: @spent_in_purchase(seat, charge),
+      earlier_that_day: @spent(Pool(charge, seat, :day)),
+      earlier_in_purchase: @spent(Pool(charge, seat, :purchase)),
     })
   }
 

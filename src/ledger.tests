@@ -1,4 +1,4 @@
-import ./names { City }
+import ./names { City, Name }
 import ./policy { Limit }
 import ./samples { march, people }
 
@@ -30,5 +30,5 @@ test "a meal that's split into single cents is still spread evenly" {
   var ledger = Ledger()
   dinner = meal_charge("cafe", "ann bob eve")
   for _ in 0..100 { _ = ledger.spend_limited(dinner, 0.01) }
-  expect dinner.seats.map(seat => ledger.spent(seat, dinner.category)) == [0.34, 0.33, 0.33]
+  expect dinner.seats.map(seat => ledger.spent(Pool(dinner, seat, :day))) == [0.34, 0.33, 0.33]
 }

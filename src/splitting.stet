@@ -4,12 +4,13 @@ part proofs/splitting
 import ./charges { Charge, Seat, was_for }
 import ./duplicates { Tab }
 import ./entitlement {
-  Pool, dealt, highest_limit, limit_visited, owed, owed_for_line, share_of, spent_in_purchase,
+  dealt, highest_limit, limit_visited, owed, owed_for_line, share_of, spent_in_purchase,
   spent_that_day,
 }
 import ../expenses { ReportVerdict, follows_turns, judge, verdict_at }
 import ./names { City, Name, merchant_key }
 import ./policy { Evidence, Period, Policy, Rules }
+import ./pools { Pool }
 import ./purchases { Purchase }
 import ./report { Report }
 import ./turns {

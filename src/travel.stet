@@ -1,10 +1,11 @@
 // Gives someone who spends in several cities a single limit for a day, or a purchase, in each
 // category.
 import ./charges { Charge, Seat }
-import ./entitlement { Pool, higher, highest_limit, limit_towards, pool_of }
+import ./entitlement { higher, highest_limit, limit_towards, pool_of }
 import ./money { Money }
 import ./names { City }
 import ./policy { Limit, Period, Policy }
+import ./pools { Pool }
 import ./turns { Turn }
 
 data Stop { city: City, limit: Limit }
@@ -60,7 +61,7 @@ fn Travel.visit(edit self, policy: Policy, seat: Seat, charge: Charge, per: Peri
   }
 
   limit = policy.listed_limit(seat.person, seat.day, charge.category, charge.city, per) else return
-  key = key_for(charge, seat, per)
+  key = Pool(charge, seat, per)
   if @dearest.get(key) is some(best) {
     if limit.amount < best.limit.amount { return }
     if limit.amount == best.limit.amount and best.city <= charge.city { return }
@@ -74,13 +75,6 @@ pub fn Travel.limit_for(self, charge: Charge, seat: Seat, take own: Limit) -> Li
   claim result.amount == (@highest(pool_of(charge, seat, (old own).per)) else (old own).amount)
   claim result.approver == (old own).approver
 
-  best = @dearest.get(key_for(charge, seat, own.per)) else return own
+  best = @dearest.get(Pool(charge, seat, own.per)) else return own
   if best.limit.amount == own.amount { own } else { Limit { ..best.limit, approver: own.approver } }
-}
-
-fn key_for(charge: Charge, seat: Seat, per: Period) -> Pool {
-  match per {
-    :day => Pool { seat, category: charge.category, merchant: none }
-    :purchase => Pool { seat, category: charge.category, merchant: charge.merchant }
-  }
 }
