@@ -1,5 +1,6 @@
-// What a line is owed, given the policy's rules, where people were, and the lines whose turns came
-// before it. `judge` is proved to pay exactly this. It has no ledger, and its Ints are cents.
+// What a line is owed, given the policy's rules, the cities of all the lines, and the lines whose
+// turns came before it. `judge` is proved to pay exactly this. It has no ledger, and its Ints are
+// cents.
 import ./charges { Charge, Seat }
 import ./money { Money }
 import ./names { Name }
@@ -120,7 +121,7 @@ pub spec fn limit_towards(rules: Rules, charge: Charge, pool: Pool) -> Money? {
 }
 
 // The same, if the line is for the pool's seat, and isn't free.
-pub spec fn limit_visited(rules: Rules, turn: Turn, pool: Pool) -> Money? {
+pub spec fn limit_brought(rules: Rules, turn: Turn, pool: Pool) -> Money? {
   is_there = turn.amount > 0 and turn.rank.charge.seats.has(pool.seat)
   if is_there { limit_towards(rules, turn.rank.charge, pool) } else { none }
 }
@@ -131,13 +132,13 @@ pub spec fn higher(a: Money?, b: Money?) -> Money? {
 
 pub spec fn highest_limit(rules: Rules, turns: [Turn], pool: Pool) -> Money? {
   claim every turn in turns {
-    if limit_visited(rules, turn, pool) is some(limit) { result is some(top) and limit <= top }
+    if limit_brought(rules, turn, pool) is some(limit) { result is some(top) and limit <= top }
   }
 
-  claim result is none or any turn in turns { limit_visited(rules, turn, pool) == result }
+  claim result is none or any turn in turns { limit_brought(rules, turn, pool) == result }
 
   last = turns.last() else return none
-  higher(highest_limit(rules, turns[..turns.size - 1], pool), limit_visited(rules, last, pool))
+  higher(highest_limit(rules, turns[..turns.size - 1], pool), limit_brought(rules, last, pool))
 }
 
 // The amount of the limit that a line meets, if its own city has one. `all` is every line's turn.

@@ -6,6 +6,7 @@ import ./entitlement {
   dealt, draws_on_day, highest_limit, is_bound, owed, owed_for_line, pool_of, share_of,
   spent_in_purchase, spent_that_day, within_purchase,
 }
+import ./highest_limits { HighestLimits }
 import ./ledger { Ledger, Share, used_at }
 import ./money { Money }
 import ./policy { Evidence, Period, Policy, Rules }
@@ -13,7 +14,6 @@ import ./pools { Pool }
 import ./rehearsals { findings_ahead, unsettled_receipts }
 import ./report { Report }
 import ./terms { terms_for }
-import ./travel { Travel }
 import ./turns { Position, Turn, has_each_line_once, turns_for }
 import ./verdicts { Case, LineVerdict, judge_line, payable_part, verdict_for }
 
@@ -98,7 +98,7 @@ pub fn judge_lines(policy: Policy, reports: [Report]) -> Judged {
 
   turns = turns_for(policy, reports)
   proof positions_differ(turns, reports)
-  travel = Travel(policy, turns)
+  highest = HighestLimits(policy, turns)
   var ledger = Ledger(), judged: Judged = Map()
   for index, turn in turns {
     invariant is_ledger_of(ledger, policy.rules, turns, turns[..index])
@@ -113,7 +113,7 @@ pub fn judge_lines(policy: Policy, reports: [Report]) -> Judged {
     judged[turn.at] = take_turn(
       edit ledger,
       policy,
-      travel,
+      highest,
       turns,
       turns[..index],
       turn,
@@ -123,7 +123,7 @@ pub fn judge_lines(policy: Policy, reports: [Report]) -> Judged {
     prove turns[..index + 1] == turns[..index] + [turn]
   }
 
-  look_ahead(edit judged, policy, travel, reports, turns)
+  look_ahead(edit judged, policy, highest, reports, turns)
   judged
 }
 
@@ -132,7 +132,7 @@ pub fn judge_lines(policy: Policy, reports: [Report]) -> Judged {
 fn look_ahead(
   edit judged: Judged,
   policy: Policy,
-  travel: Travel,
+  highest: HighestLimits,
   reports: [Report],
   turns: [Turn],
 ) {
@@ -142,7 +142,7 @@ fn look_ahead(
   while not receipts.is_empty() {
     invariant every at: Position { judged.get(at)?.payment() == (old judged).get(at)?.payment() }
 
-    found = findings_ahead(policy, travel, reports, turns, judged, receipts)
+    found = findings_ahead(policy, highest, reports, turns, judged, receipts)
     for line, findings in found {
       invariant every at: Position { judged.get(at)?.payment() == (old judged).get(at)?.payment() }
 
@@ -157,7 +157,7 @@ fn look_ahead(
 fn take_turn(
   edit ledger: Ledger,
   policy: Policy,
-  travel: Travel,
+  highest: HighestLimits,
   all: [Turn],
   earlier: [Turn],
   turn: Turn,
@@ -166,7 +166,7 @@ fn take_turn(
 ) -> LineVerdict {
   proved require is_ledger_of(ledger, policy.rules, all, earlier)
   proved require every pool: Pool {
-    travel.highest(pool) == highest_limit(policy.rules, all, pool)
+    highest.amount(pool) == highest_limit(policy.rules, all, pool)
   }
 
   proved require turn.rank.charge.has_ordered_seats(), turn.rank.is_waiting == turn.is_held()
@@ -176,7 +176,7 @@ fn take_turn(
   claim is_ledger_of(ledger, policy.rules, all, earlier + [turn])
 
   charge = turn.rank.charge
-  shares = ledger.spend(charge, turn.amount, terms_for(policy, travel, charge, evidence))
+  shares = ledger.spend(charge, turn.amount, terms_for(policy, highest, charge, evidence))
   prove every at, seat in charge.seats { charge.seats.find(seat) == at }
   prove are_shares_of(shares, policy.rules, all, earlier, turn)
   prove every share in shares {

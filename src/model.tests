@@ -64,9 +64,9 @@ fn limits_of(rules: Rules, seat: (Name, Date), row: Row) -> List<Limit> {
 }
 
 // The limits of the row's own city, but with the highest limit of the seat's day, or its purchase.
-fn travel_limits(rules: Rules, seat: (Name, Date), row: Row, rows: [Row]) -> List<Limit> {
+fn highest_limits(rules: Rules, seat: (Name, Date), row: Row, rows: [Row]) -> List<Limit> {
   limits_of(rules, seat, row).map(own => {
-    visited = rows
+    candidates = rows
       .filter(
         other => other.line.amount > 0
           and other.line.category == row.line.category
@@ -76,9 +76,9 @@ fn travel_limits(rules: Rules, seat: (Name, Date), row: Row, rows: [Row]) -> Lis
       .sorted_by(other => other.receipt.city)
       .flat_map(other => limits_of(rules, seat, other))
       .filter(limit => limit.per == own.per and limit.clause != rules.unlisted.clause)
-    highest = visited.map(limit => limit.amount).max()
+    highest = candidates.map(limit => limit.amount).max()
     if own.clause == rules.unlisted.clause or own.amount == highest { return own }
-    cited = visited.first_where(limit => limit.amount == highest) else return own
+    cited = candidates.first_where(limit => limit.amount == highest) else return own
     Limit { ..cited, approver: own.approver }
   })
 }
@@ -227,7 +227,7 @@ fn outcomes_of(rules: Rules, rows: [Row]) -> List<Outcome> {
     var hands = List.filled(row.seats.size, 0)
     for cent in dealt..dealt + row.line.amount.units { hands[cent % hands.size] += 1 }
     for hand, seat in row.seats {
-      limits = travel_limits(rules, seat, row, rows)
+      limits = highest_limits(rules, seat, row, rows)
       is_listed = limits[0].clause != rules.unlisted.clause
       is_waiting = not unmet[at].is_empty()
       portions.push(Portion { at, row, seat, cents: hands[hand], limits, is_listed, is_waiting })

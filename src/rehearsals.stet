@@ -3,12 +3,12 @@
 // afresh, and it may let more of each through to a daily limit. So this plays their turns again as
 // they would then be.
 import ./charges { Charge }
+import ./highest_limits { HighestLimits }
 import ./judging { Judged }
 import ./ledger { Ledger, Share }
 import ./policy { Evidence, Policy }
 import ./report { Report }
 import ./terms { terms_for }
-import ./travel { Travel }
 import ./turns { Position, ReceiptAt, Turn }
 import ./verdicts { Finding, FullLimit, LineVerdict, overages }
 
@@ -46,7 +46,7 @@ pub fn unsettled_receipts(turns: [Turn], judged: Judged) -> Set<ReceiptAt> {
 // Returns the new findings on those lines of the receipts that `cleared_by` wouldn't clear.
 pub fn findings_ahead(
   policy: Policy,
-  travel: Travel,
+  highest: HighestLimits,
   reports: [Report],
   turns: [Turn],
   judged: Judged,
@@ -55,7 +55,7 @@ pub fn findings_ahead(
   var found = Map<Position, List<Finding>>(), ledger = Ledger(), played = 0
   for rehearsal in rehearsals(reports, turns, judged, receipts) {
     for turn in turns[played..rehearsal.start] {
-      _ = play(edit ledger, policy, travel, turn, evidence_for(reports, turn.at))
+      _ = play(edit ledger, policy, highest, turn, evidence_for(reports, turn.at))
     }
 
     played = rehearsal.start
@@ -65,7 +65,7 @@ pub fn findings_ahead(
     for turn in cast {
       is_moved = turn.at.receipt_at() == rehearsal.moved[0].at.receipt_at()
       evidence = if is_moved { rehearsal.evidence[..] } else { evidence_for(reports, turn.at) }
-      shares = play(edit trial, policy, travel, turn, evidence)
+      shares = play(edit trial, policy, highest, turn, evidence)
       if not rehearsal.askers.has(turn.at) { continue }
       findings = new_findings(shares, judged[turn.at], has_odd_cents)
       if not findings.is_empty() { found[turn.at] = findings }
@@ -78,11 +78,15 @@ pub fn findings_ahead(
 fn play(
   edit ledger: Ledger,
   policy: Policy,
-  travel: Travel,
+  highest: HighestLimits,
   turn: Turn,
   evidence: [Evidence],
 ) -> List<Share> {
-  ledger.spend(turn.rank.charge, turn.amount, terms_for(policy, travel, turn.rank.charge, evidence))
+  ledger.spend(
+    turn.rank.charge,
+    turn.amount,
+    terms_for(policy, highest, turn.rank.charge, evidence),
+  )
 }
 
 fn evidence_for(reports: [Report], at: Position) -> [Evidence] {

@@ -4,7 +4,7 @@ part proofs/splitting
 import ./charges { Charge, Seat, was_for }
 import ./duplicates { Tab }
 import ./entitlement {
-  dealt, highest_limit, limit_visited, owed, owed_for_line, share_of, spent_in_purchase,
+  dealt, highest_limit, limit_brought, owed, owed_for_line, share_of, spent_in_purchase,
   spent_that_day,
 }
 import ../expenses { ReportVerdict, follows_turns, judge, verdict_at }
@@ -90,7 +90,7 @@ pub proof fn splitting_gains_nothing(policy: Policy, whole: [Report], split: [Re
       and turns_for(policy, split) returns pieces
       and every facts: Facts { asked(pieces, facts) == asked(lines, facts) } {
     ranks_have_same_totals(policy.rules, pieces, lines)
-    same_facts_travel_alike(policy.rules, lines, pieces)
+    same_facts_give_same_limits(policy.rules, lines, pieces)
     same_totals_are_alike(policy.rules, lines, pieces, lines)
     prove every facts: Facts {
       allowed(split_verdicts, pieces, facts) == allowed(whole_verdicts, lines, facts)

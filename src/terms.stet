@@ -1,8 +1,8 @@
 // Works out which limits can stop each share of a line.
 import ./charges { Charge, Seat }
 import ./entitlement { pool_of }
+import ./highest_limits { HighestLimits }
 import ./policy { Clause, Evidence, Limit, Period, Policy, Rules }
-import ./travel { Travel }
 
 // A limit is none if the line's city has no such limit, or the line has its approval.
 pub data Terms {
@@ -22,7 +22,7 @@ pub fn Terms.limit(self, per: Period) -> read Limit? {
 pub spec fn Terms.are_for(
   self,
   rules: Rules,
-  travel: Travel,
+  highest: HighestLimits,
   charge: Charge,
   evidence: [Evidence],
   seat: Seat,
@@ -30,10 +30,10 @@ pub spec fn Terms.are_for(
   @is_listed == rules.lists(seat.person, seat.day, charge.category, charge.city)
     and every per: Period {
       limit = rules.limit_for(seat.person, seat.day, charge.category, charge.city, per)
-      highest = if @is_listed { travel.highest(pool_of(charge, seat, per)) } else { none }
+      top = if @is_listed { highest.amount(pool_of(charge, seat, per)) } else { none }
       if limit is some(own) and binds(own, evidence) {
         @limit(per) is some(met)
-          and met.amount == (highest else own.amount)
+          and met.amount == (top else own.amount)
           and met.approver == own.approver
       } else {
         @limit(per) is none
@@ -48,33 +48,33 @@ spec fn binds(limit: Limit, evidence: [Evidence]) -> Bool {
 // Returns the terms for each of the charge's seats.
 pub fn terms_for(
   policy: Policy,
-  travel: Travel,
+  highest: HighestLimits,
   charge: Charge,
   evidence: [Evidence],
 ) -> List<Terms> {
   claim result.size == charge.seats.size
   claim every at, terms in result {
-    terms.are_for(policy.rules, travel, charge, evidence, charge.seats[at])
+    terms.are_for(policy.rules, highest, charge, evidence, charge.seats[at])
   }
 
-  charge.seats.map(seat => terms_at(policy, travel, charge, evidence, seat))
+  charge.seats.map(seat => terms_at(policy, highest, charge, evidence, seat))
 }
 
 fn terms_at(
   policy: Policy,
-  travel: Travel,
+  highest: HighestLimits,
   charge: Charge,
   evidence: [Evidence],
   seat: Seat,
 ) -> Terms {
-  claim result.are_for(policy.rules, travel, charge, evidence, seat)
+  claim result.are_for(policy.rules, highest, charge, evidence, seat)
 
   limits = policy.limits_on(seat.person, seat.day, charge.category, charge.city)
   is_listed = policy.lists(seat.person, seat.day, charge.category, charge.city)
   var day = limits.first_where(limit => limit.per is :day)
   var purchase = limits.first_where(limit => limit.per is :purchase)
-  if is_listed and day is some(own) { day = travel.limit_for(charge, seat, own) }
-  if purchase is some(own) { purchase = travel.limit_for(charge, seat, own) }
+  if is_listed and day is some(own) { day = highest.in_place_of(charge, seat, own) }
+  if purchase is some(own) { purchase = highest.in_place_of(charge, seat, own) }
   var clauses = List<Clause>()
   if day is some(limit) { clauses.push(limit.clause) }
   if purchase is some(limit) { clauses.push(limit.clause) }

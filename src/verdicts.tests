@@ -1,9 +1,9 @@
 import ./charges { Seat }
+import ./highest_limits { HighestLimits }
 import ./names { City }
 import ./policy { Threshold }
 import ./samples { director, manager, march, sample_policy }
 import ./terms { terms_for }
-import ./travel { Travel }
 
 // Judges a line of Ann's in Leeds that needs a receipt, after she spent `earlier` somewhere else.
 fn judged(category: Str, amount: Money, evidence: [Evidence], earlier: Money = 0) -> LineVerdict {
@@ -18,7 +18,7 @@ fn judged(category: Str, amount: Money, evidence: [Evidence], earlier: Money = 0
 
   threshold = Threshold { clause: "2.1", above: 0, needs: :receipt }
   holds: List<Hold> = [:above_threshold(Demand { threshold, purchase_total: amount })]
-  terms = terms_for(sample_policy(), Travel(sample_policy(), []), charge, evidence)[0]
+  terms = terms_for(sample_policy(), HighestLimits(sample_policy(), []), charge, evidence)[0]
   share = Share { seat, amount, terms, earlier_that_day: earlier, earlier_in_purchase: 0 }
   judge_line(sample_policy(), Case { description: "", charge, evidence, holds }, [share])
 }

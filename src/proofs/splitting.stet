@@ -50,7 +50,7 @@ proof fn allowed_is_paid(
   facts: Facts,
 ) {
   require follows_turns(verdicts, rules, turns),
-    travel_alike(rules, all, turns),
+    have_same_limits(rules, all, turns),
     0 <= count <= turns.size
 
   claim allowed(verdicts, turns[..count], facts) == paid(rules, all, turns[..count], facts)
@@ -65,16 +65,16 @@ proof fn allowed_is_paid(
   }
 }
 
-spec fn travel_alike(rules: Rules, a: [Turn], b: [Turn]) -> Bool {
+spec fn have_same_limits(rules: Rules, a: [Turn], b: [Turn]) -> Bool {
   every pool: Pool {
     highest_limit(rules, a, pool) == highest_limit(rules, b, pool)
   }
 }
 
-proof fn same_facts_travel_alike(rules: Rules, a: [Turn], b: [Turn]) {
+proof fn same_facts_give_same_limits(rules: Rules, a: [Turn], b: [Turn]) {
   require every facts: Facts { asked(a, facts) == asked(b, facts) }
 
-  claim travel_alike(rules, a, b)
+  claim have_same_limits(rules, a, b)
 
   prove every pool: Pool {
     highest_limit(rules, a, pool) == highest_limit(rules, b, pool)
@@ -94,7 +94,7 @@ proof fn highest_is_met(rules: Rules, a: [Turn], b: [Turn], pool: Pool) {
   }
 
   if top is not none
-      and a.first_where(turn => limit_visited(rules, turn, pool) == top) is some(dearest) {
+      and a.first_where(turn => limit_brought(rules, turn, pool) == top) is some(dearest) {
     facts = facts_of(dearest.rank)
     prove any turn in b { facts_of(turn.rank) == facts and turn.amount > 0 }
   }
