@@ -314,9 +314,9 @@ pub fn Policy.thresholds_on(self, category: Name) -> List<Threshold> {
 
 const guest_grade = Name("guest")
 
-// Returns the closest limit for each period that has one, or else a limit of zero.
+// Returns the closest limit for each period that has one, or else a limit of zero. This is for
+// the library's callers.
 pub fn Policy.limits_on(self, person: Name, day: Date, category: Name, city: City) -> List<Limit> {
-  // No spending goes unlimited because the policy forgot it.
   claim not result.is_empty()
   claim every limit in result {
     @rules.limit_for(person, day, category, city, limit.per) == limit
@@ -330,23 +330,37 @@ pub fn Policy.limits_on(self, person: Name, day: Date, category: Name, city: Cit
 
   claim result.all_distinct(limit => limit.per)
 
-  found = Period.all.filter_map(per => @listed_limit(person, day, category, city, per))
-  if not found.is_empty() { return found }
-  [
-    Limit {
-      clause: @rules.unlisted.clause,
-      category,
-      amount: 0,
-      approver: @rules.unlisted.approver,
-    },
-  ]
+  Limits { day: daily, purchase, .. } = @limits_by_period(person, day, category, city)
+  [daily, purchase].filter_map(limit => limit)
 }
 
-internal fn Policy.lists(self, person: Name, day: Date, category: Name, city: City) -> Bool {
-  claim result == @rules.lists(person, day, category, city)
+// Spending that no limit covers isn't listed, and has a daily limit of zero.
+pub data Limits { day: Limit?, purchase: Limit?, is_listed: Bool }
 
-  @listed_limit(person, day, category, city, :day) is not none
-    or @listed_limit(person, day, category, city, :purchase) is not none
+internal fn Policy.limits_by_period(
+  self,
+  person: Name,
+  day: Date,
+  category: Name,
+  city: City,
+) -> Limits {
+  claim result.is_listed == @rules.lists(person, day, category, city)
+  claim result.day == @rules.limit_for(person, day, category, city, :day)
+  claim result.purchase == @rules.limit_for(person, day, category, city, :purchase)
+  claim if result.day is some(limit) { limit.per == :day }
+  claim if result.purchase is some(limit) { limit.per == :purchase }
+
+  // No spending goes unlimited because the policy forgot it.
+  claim result.day is not none or result.purchase is not none
+
+  daily = @listed_limit(person, day, category, city, :day)
+  purchase = @listed_limit(person, day, category, city, :purchase)
+  if daily is not none or purchase is not none {
+    return Limits { day: daily, purchase, is_listed: true }
+  }
+
+  Unlisted { clause, approver } = @rules.unlisted
+  Limits { day: Limit { clause, category, amount: 0, approver }, purchase: none, is_listed: false }
 }
 
 // Returns none if there's no limit for the period, even if that's because the spending is unlisted.

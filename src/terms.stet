@@ -2,7 +2,7 @@
 import ./charges { Charge, Seat }
 import ./entitlement { pool_of }
 import ./highest_limits { HighestLimits }
-import ./policy { Clause, Evidence, Limit, Period, Policy, Rules }
+import ./policy { Clause, Evidence, Limit, Limits, Period, Policy, Rules }
 
 // A limit is none if the line's city has no such limit, or the line has its approval.
 pub data Terms {
@@ -69,10 +69,8 @@ fn terms_at(
 ) -> Terms {
   claim result.are_for(policy.rules, highest, charge, evidence, seat)
 
-  limits = policy.limits_on(seat.person, seat.day, charge.category, charge.city)
-  is_listed = policy.lists(seat.person, seat.day, charge.category, charge.city)
-  var day = limits.first_where(limit => limit.per is :day)
-  var purchase = limits.first_where(limit => limit.per is :purchase)
+  var Limits { day, purchase, is_listed } =
+    policy.limits_by_period(seat.person, seat.day, charge.category, charge.city)
   if is_listed and day is some(own) { day = highest.in_place_of(charge, seat, own) }
   if purchase is some(own) { purchase = highest.in_place_of(charge, seat, own) }
   var clauses = List<Clause>()
