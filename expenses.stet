@@ -10,10 +10,11 @@ import ./src/judging { Judged, is_due, judge_lines, lines_add_up }
 import ./src/money
 import ./src/names
 import ./src/policy
+import ./src/positions { Position }
 import ./src/purchases
 import ./src/refusals
 import ./src/report
-import ./src/turns { Position, Turn, turns_for }
+import ./src/turns { Turn, turns_for }
 import ./src/validation { validate }
 import ./src/verdicts
 

@@ -9,13 +9,16 @@ import ./entitlement {
   spent_in_purchase, spent_that_day,
 }
 import ../expenses { ReportVerdict, follows_turns, judge, verdict_at }
+import ./holds { lacks_evidence }
 import ./judging { is_due }
 import ./money { Money }
 import ./names { Name }
 import ./policy { Period, Policy, Rules }
 import ./pools { Pool }
+import ./positions { Position }
 import ./report { Report }
-import ./turns { Position, Turn, lacks_evidence, tab_total, turns_for }
+import ./totals { tab_total }
+import ./turns { Turn, turns_for }
 import ./verdicts { JudgedShare, LineVerdict }
 
 spec fn is_at(share: JudgedShare, seat: Seat) -> Bool {

@@ -1,9 +1,11 @@
 // The reasons why a line may have to wait for evidence.
 import ./charges { Charge }
-import ./duplicates { Duplicate, Tabs }
+import ./duplicates { Duplicate, Tabs, is_claimed_twice }
 import ./names { Name }
-import ./policy { Evidence, Policy }
-import ./purchases { Demand, Purchases }
+import ./policy { Evidence, Policy, Rules }
+import ./purchases { Demand, Purchases, has_passed }
+import ./totals { purchase_total, tab_total }
+import ./turns { Rank, Turn }
 
 pub type Hold = above_threshold(Demand) | duplicate(Duplicate)
 
@@ -24,4 +26,26 @@ pub fn holds_on(
   var holds = purchases.demands(policy, payer, charge).map(demand => Hold.above_threshold(demand))
   if tabs.duplicate(policy, payer, charge) is some(duplicate) { holds.push(:duplicate(duplicate)) }
   holds
+}
+
+pub spec fn lacks_evidence(rules: Rules, turns: [Turn], rank: Rank) -> Bool {
+  has_unmet_threshold(rules, turns, rank) or is_unapproved_duplicate(rules, turns, rank)
+}
+
+spec fn is_unapproved_duplicate(rules: Rules, turns: [Turn], rank: Rank) -> Bool {
+  rules.duplicates is some(rule)
+    and not rank.has(:approval(rule.approver))
+    and is_claimed_twice(rules, rank.payer, rank.charge, tab => tab_total(rules, turns, tab))
+}
+
+spec fn has_unmet_threshold(rules: Rules, turns: [Turn], rank: Rank) -> Bool {
+  any threshold in rules.thresholds {
+    not rank.has(threshold.needs)
+      and has_passed(
+        threshold,
+        rank.payer,
+        rank.charge,
+        purchase => purchase_total(turns, purchase),
+      )
+  }
 }

@@ -9,12 +9,13 @@ import ./entitlement {
 import ./highest_limits { HighestLimits }
 import ./ledger { Ledger, Share, used_at }
 import ./money { Money }
-import ./policy { Evidence, Period, Policy, Rules }
+import ./policy { Evidence, Policy, Rules }
 import ./pools { Pool }
+import ./positions { Position }
 import ./rehearsals { findings_ahead, unsettled_receipts }
 import ./report { Report }
 import ./terms { terms_for }
-import ./turns { Position, Turn, has_each_line_once, turns_for }
+import ./turns { Turn, has_each_line_once, turns_for }
 import ./verdicts { Case, LineVerdict, judge_line, payable_part, verdict_for }
 
 // The verdict gives each seat its share, and pays just what's owed.

@@ -7,9 +7,10 @@ import ./highest_limits { HighestLimits }
 import ./judging { Judged }
 import ./ledger { Ledger, Share }
 import ./policy { Evidence, Policy }
+import ./positions { Position, ReceiptAt }
 import ./report { Report }
 import ./terms { terms_for }
-import ./turns { Position, ReceiptAt, Turn }
+import ./turns { Turn }
 import ./verdicts { Finding, FullLimit, LineVerdict, overages }
 
 // One receipt's lines in one category, with the evidence that some of them ask for.

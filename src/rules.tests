@@ -7,9 +7,9 @@ import ./model { Outcome, model }
 import ./money { Amount, Parts }
 import ./names { Name }
 import ./policy { Evidence, Period, Policy, Rules }
+import ./positions { Position }
 import ./report { Line, Receipt, Report }
 import ./samples { bill, director, item, lines_of, manager, paid_by, people }
-import ./turns { Position }
 import ./verdicts { LineVerdict, Verdict }
 
 fn outcomes(rules: Rules, reports: [Report]) -> List<Outcome> {

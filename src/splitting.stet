@@ -4,18 +4,17 @@ part proofs/splitting
 import ./charges { Charge, Seat, was_for }
 import ./duplicates { Tab }
 import ./entitlement {
-  dealt, highest_limit, limit_brought, owed, owed_for_line, share_of, spent_in_purchase,
-  spent_that_day,
+  dealt, highest_limit, limit_brought, owed, owed_for_line, spent_in_purchase, spent_that_day,
 }
 import ../expenses { ReportVerdict, follows_turns, judge, verdict_at }
+import ./holds { lacks_evidence }
 import ./names { City, Name, merchant_key }
-import ./policy { Evidence, Period, Policy, Rules }
+import ./policy { Evidence, Policy, Rules }
 import ./pools { Pool }
 import ./purchases { Purchase }
 import ./report { Report }
-import ./turns {
-  Rank, Turn, are_in_order, are_names_of, lacks_evidence, purchase_total, tab_total, turns_for,
-}
+import ./totals { purchase_total, tab_total }
+import ./turns { Rank, Turn, are_in_order, are_names_of, turns_for }
 
 // What the pieces of a split line have in common, on whichever receipts and reports they are.
 pub spec data Facts { payer: Name, charge: Charge, evidence_names: List<Text> }

@@ -1,27 +1,15 @@
 // Decides the order in which lines use up the limits that they share. A line that a limit can't
 // stop uses it last, which is the same as not using it, so it needs no other place in the order.
 import ./charges { Charge, charge_for }
-import ./duplicates { Tab, Tabs, is_claimed_twice, tab_for }
-import ./holds { Hold, holds_on }
-import ./money { Money, Tally }
+import ./duplicates { Tab }
+import ./holds { Hold, holds_on, lacks_evidence }
+import ./money { Money }
 import ./names { Name }
-import ./policy { Evidence, Policy, Rules }
-import ./purchases { Purchase, Purchases, has_passed }
+import ./policy { Evidence, Policy }
+import ./positions { Position }
+import ./purchases { Purchase }
 import ./report { Report }
-
-pub data Position { report: Size, receipt: Size, line: Size }
-
-pub spec fn Position.is_in(self, reports: [Report]) -> Bool {
-  @report < reports.size
-    and @receipt < reports[@report].receipts.size
-    and @line < reports[@report].receipts[@receipt].lines.size
-}
-
-Position is Ordered
-
-pub data ReceiptAt { report: Size, receipt: Size }
-
-pub fn Position.receipt_at(self) -> ReceiptAt { ReceiptAt { report: @report, receipt: @receipt } }
+import ./totals { purchase_total, purchases_of, tab_total, tabs_of }
 
 // Turns are sorted by these fields, in this order. Where a line is listed comes last, and only
 // decides between lines that are alike in all but their amounts. Otherwise a piece of a purchase
@@ -94,46 +82,6 @@ pub spec fn Turn.is_true_to(self, policy: Policy, reports: [Report]) -> Bool {
 }
 
 pub spec fn are_in_order(turns: [Turn]) -> Bool { turns.sorted((a, b) => a.rank < b.rank) }
-
-// What all the lines of a purchase come to, in cents.
-pub spec fn purchase_total(turns: [Turn], purchase: Purchase) -> Int {
-  turns.sum(turn => if purchase.includes(turn.rank.payer, turn.rank.charge) {
-    turn.amount.units
-  } else {
-    0
-  })
-}
-
-// What one employee claims for a meal, in cents.
-pub spec fn tab_total(rules: Rules, turns: [Turn], tab: Tab) -> Int {
-  turns.sum(turn => if tab.includes(rules, turn.rank.payer, turn.rank.charge) {
-    turn.amount.units
-  } else {
-    0
-  })
-}
-
-pub spec fn lacks_evidence(rules: Rules, turns: [Turn], rank: Rank) -> Bool {
-  has_unmet_threshold(rules, turns, rank) or is_unapproved_duplicate(rules, turns, rank)
-}
-
-spec fn is_unapproved_duplicate(rules: Rules, turns: [Turn], rank: Rank) -> Bool {
-  rules.duplicates is some(rule)
-    and not rank.has(:approval(rule.approver))
-    and is_claimed_twice(rules, rank.payer, rank.charge, tab => tab_total(rules, turns, tab))
-}
-
-spec fn has_unmet_threshold(rules: Rules, turns: [Turn], rank: Rank) -> Bool {
-  any threshold in rules.thresholds {
-    not rank.has(threshold.needs)
-      and has_passed(
-        threshold,
-        rank.payer,
-        rank.charge,
-        purchase => purchase_total(turns, purchase),
-      )
-  }
-}
 
 pub spec fn Turn.is_held(self) -> Bool {
   any hold in @holds { not @rank.has(hold.needs()) }
@@ -209,36 +157,6 @@ fn sort_by_rank(edit turns: [Turn]) {
 
   prove is_strict_weak_order(turns, (a, b) => a.rank < b.rank)
   turns.sort_with((a, b) => a.rank < b.rank)
-}
-
-fn purchases_of(turns: [Turn]) -> Purchases {
-  claim every purchase: Purchase {
-    result.total(purchase).units == purchase_total(turns, purchase)
-  }
-
-  var purchases = Purchases()
-  for turn in turns {
-    purchases.add(turn.rank.payer, turn.rank.charge, turn.amount)
-  }
-
-  purchases
-}
-
-fn tabs_of(policy: Policy, turns: [Turn]) -> Tabs {
-  claim if policy.rules.duplicates is not none {
-    every tab: Tab {
-      result.total(tab).units == tab_total(policy.rules, turns, tab)
-    }
-  }
-
-  var totals = Tally<Tab>.new()
-  for turn in turns {
-    if tab_for(policy, turn.rank.payer, turn.rank.charge) is some(tab) {
-      totals.add(tab, turn.amount)
-    }
-  }
-
-  Tabs(totals)
 }
 
 // These have no holds yet, since those depend on the lines that come later.
