@@ -28,6 +28,13 @@ pub fn holds_on(
   holds
 }
 
+// The holds for which a receipt with this evidence still has to wait.
+pub fn unmet_holds(take holds: List<Hold>, evidence: [Evidence]) -> List<Hold> {
+  holds.retain(hold => not evidence.has(hold.needs()))
+  holds
+}
+
+// Whether a line with this rank has to wait. `turns` has every line.
 pub spec fn lacks_evidence(rules: Rules, turns: [Turn], rank: Rank) -> Bool {
   has_unmet_threshold(rules, turns, rank) or is_unapproved_duplicate(rules, turns, rank)
 }

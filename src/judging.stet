@@ -170,7 +170,7 @@ fn take_turn(
     highest.amount(pool) == highest_limit(policy.rules, all, pool)
   }
 
-  proved require turn.rank.charge.has_ordered_seats(), turn.rank.is_waiting == turn.is_held()
+  proved require turn.rank.charge.has_ordered_seats(), turn.waits_for_its_holds()
   proved require every given: Evidence { turn.rank.has(given) == evidence.has(given) }
 
   claim is_due(result, policy.rules, all, earlier, turn)
@@ -218,7 +218,7 @@ fn take_turn(
       == if is_counted { within_purchase(policy.rules, all, earlier, turn, seat) } else { 0 }
   }
 
-  case = Case { description, charge, evidence, holds: turn.holds }
+  case = Case { description, charge, unmet: turn.unmet }
 
   // This is where the ledger's answer meets the entitlement's.
   prove every share in shares {

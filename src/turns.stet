@@ -2,7 +2,7 @@
 // stop uses it last, which is the same as not using it, so it needs no other place in the order.
 import ./charges { Charge, charge_for }
 import ./duplicates { Tab }
-import ./holds { Hold, holds_on, lacks_evidence }
+import ./holds { Hold, holds_on, lacks_evidence, unmet_holds }
 import ./money { Money }
 import ./names { Name }
 import ./policy { Evidence, Policy }
@@ -49,7 +49,8 @@ spec fn spelling(evidence: Evidence) -> [u8] {
   }
 }
 
-pub data Turn { at: Position, amount: Money, rank: Rank, holds: List<Hold> }
+// One line's place in the order. `unmet` has the holds whose evidence its receipt lacks.
+pub data Turn { at: Position, amount: Money, rank: Rank, unmet: List<Hold> }
 
 pub fn Turn.has_odd_cents(self) -> Bool { @amount.units % @rank.charge.seats.size != 0 }
 
@@ -57,14 +58,14 @@ pub fn Turn.goes_before(self, other: Turn) -> Bool {
   if @rank == other.rank { @at < other.at } else { @rank < other.rank }
 }
 
-// The turn that this line would have if its receipt had this evidence.
+// The turn that this line would have if its receipt had this evidence, which includes all that it
+// has now.
 pub fn Turn.given(self, evidence: [Evidence]) -> Turn {
   evidence_names = names_of(evidence)
-  is_waiting = @holds.any(hold => not evidence.has(hold.needs()))
-  Turn {
-    ..self,
-    rank: Rank { ..@rank, is_waiting, evidence_rank: -evidence_names.size, evidence_names },
-  }
+  unmet = unmet_holds(@unmet, evidence)
+  is_waiting = not unmet.is_empty()
+  rank = Rank { ..@rank, is_waiting, evidence_rank: -evidence_names.size, evidence_names }
+  Turn { at: @at, amount: @amount, rank, unmet }
 }
 
 // The turn has the facts and the amount of the line that it stands for.
@@ -83,8 +84,10 @@ pub spec fn Turn.is_true_to(self, policy: Policy, reports: [Report]) -> Bool {
 
 pub spec fn are_in_order(turns: [Turn]) -> Bool { turns.sorted((a, b) => a.rank < b.rank) }
 
-pub spec fn Turn.is_held(self) -> Bool {
-  any hold in @holds { not @rank.has(hold.needs()) }
+// The turn waits just if it has a hold, and its receipt meets none of those.
+pub spec fn Turn.waits_for_its_holds(self) -> Bool {
+  @rank.is_waiting == (not @unmet.is_empty())
+    and every hold in @unmet { not @rank.has(hold.needs()) }
 }
 
 pub spec fn has_each_line_once(turns: [Turn], reports: [Report]) -> Bool {
@@ -99,7 +102,7 @@ pub fn turns_for(policy: Policy, reports: [Report]) -> List<Turn> {
 
   // A line waits just when a purchase or a meal that it's part of, in any report, needs evidence
   // that it lacks.
-  claim every turn in result { turn.rank.is_waiting == turn.is_held() }
+  claim every turn in result { turn.waits_for_its_holds() }
   claim every turn in result {
     turn.rank.is_waiting == lacks_evidence(policy.rules, result, turn.rank)
   }
@@ -112,7 +115,8 @@ pub fn turns_for(policy: Policy, reports: [Report]) -> List<Turn> {
     invariant every i in 0..at {
       turns[i].at == listed[i].at
         and turns[i].amount == listed[i].amount
-        and turns[i].rank == Rank { ..listed[i].rank, is_waiting: turns[i].is_held() }
+        and turns[i].rank == Rank { ..listed[i].rank, is_waiting: turns[i].rank.is_waiting }
+        and turns[i].waits_for_its_holds()
     }
 
     invariant every i in 0..at {
@@ -120,8 +124,9 @@ pub fn turns_for(policy: Policy, reports: [Report]) -> List<Turn> {
     }
 
     evidence = reports[turn.at.report].receipts[turn.at.receipt].evidence
-    turn.holds = holds_on(policy, purchases, tabs, turn.rank.payer, turn.rank.charge)
-    turn.rank.is_waiting = turn.holds.any(hold => not evidence.has(hold.needs()))
+    holds = holds_on(policy, purchases, tabs, turn.rank.payer, turn.rank.charge)
+    turn.unmet = unmet_holds(holds, evidence)
+    turn.rank.is_waiting = not turn.unmet.is_empty()
   }
 
   // Adding the holds has changed no line's facts or amount.
@@ -212,7 +217,7 @@ fn turn_at(policy: Policy, reports: [Report], at: Position) -> Turn {
     payer,
   }
 
-  Turn { at, amount: line.amount, rank, holds: [] }
+  Turn { at, amount: line.amount, rank, unmet: [] }
 }
 
 fn names_of(evidence: [Evidence]) -> List<Text> {

@@ -85,10 +85,10 @@ fn Finding.verdict(self) -> Verdict {
 }
 
 // All that a line is judged by, apart from its shares.
-pub data Case { description: Str, charge: Charge, evidence: [Evidence], holds: [Hold] }
+pub data Case { description: Str, charge: Charge, unmet: [Hold] }
 
 pub fn judge_line(policy: Policy, case: Case, shares: [Share]) -> LineVerdict {
-  spec is_complete = every hold in case.holds { case.evidence.has(hold.needs()) }
+  spec is_complete = case.unmet.is_empty()
 
   claim result.amount == shares.sum(share => share.amount) and result.parts.add_up_to(result.amount)
 
@@ -119,14 +119,13 @@ pub fn judge_line(policy: Policy, case: Case, shares: [Share]) -> LineVerdict {
 
   amount = shares.sum(share => share.amount)
   covered = judged.sum(share => share.covered)
-  unmet = case.holds.filter(hold => not case.evidence.has(hold.needs()))
-  parts = if unmet.is_empty() {
+  parts = if case.unmet.is_empty() {
     Parts { allowed: covered, refused: amount - covered }
   } else {
     Parts { pending: covered, refused: amount - covered }
   }
 
-  findings = findings_on(policy, case, shares, unmet)
+  findings = findings_on(policy, case, shares)
   prove every at, share in shares {
     judged[at].covered.units == payable_part(policy.rules, case, share)
       and judged[at].covered <= share.amount
@@ -202,7 +201,7 @@ fn within_limits(share: Share) -> Money {
   min(passed, share.room(:day) else passed)
 }
 
-fn findings_on(policy: Policy, case: Case, shares: [Share], unmet: [Hold]) -> List<Finding> {
+fn findings_on(policy: Policy, case: Case, shares: [Share]) -> List<Finding> {
   spec is_forbidden = policy.rules.forbids(case.charge.category)
   spec is_over = any share in shares {
     payable_part(policy.rules, case, share) < share.amount.units
@@ -210,7 +209,7 @@ fn findings_on(policy: Policy, case: Case, shares: [Share], unmet: [Hold]) -> Li
 
   claim result.any(finding => finding is :forbidden(_)) == is_forbidden
   claim is_forbidden or result.any(finding => finding is :over_limit(_)) == is_over
-  claim is_forbidden or result.is_empty() == (unmet.is_empty() and not is_over)
+  claim is_forbidden or result.is_empty() == (case.unmet.is_empty() and not is_over)
 
   if policy.ban_on(case.charge.category) is some(ban) { return [:forbidden(ban)] }
   var findings = List<Finding>()
@@ -224,7 +223,7 @@ fn findings_on(policy: Policy, case: Case, shares: [Share], unmet: [Hold]) -> Li
 
   // These are listed even if the limits leave nothing pending, so that an approval isn't followed
   // by a new request.
-  findings.append(unmet.map(hold => finding_for(hold)))
+  findings.append(case.unmet.map(hold => finding_for(hold)))
   prove findings.any(finding => finding is :over_limit(_)) == is_over
   findings
 }

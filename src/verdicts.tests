@@ -1,5 +1,6 @@
 import ./charges { Seat }
 import ./highest_limits { HighestLimits }
+import ./holds { unmet_holds }
 import ./names { City }
 import ./policy { Threshold }
 import ./samples { director, manager, march, sample_policy }
@@ -20,7 +21,8 @@ fn judged(category: Str, amount: Money, evidence: [Evidence], earlier: Money = 0
   holds: List<Hold> = [:above_threshold(Demand { threshold, purchase_total: amount })]
   terms = terms_for(sample_policy(), HighestLimits(sample_policy(), []), charge, evidence)[0]
   share = Share { seat, amount, terms, earlier_that_day: earlier, earlier_in_purchase: 0 }
-  judge_line(sample_policy(), Case { description: "", charge, evidence, holds }, [share])
+  unmet = unmet_holds(holds, evidence)
+  judge_line(sample_policy(), Case { description: "", charge, unmet }, [share])
 }
 
 test "a line at its limit is allowed, and cites that limit" {
