@@ -14,13 +14,13 @@ import ./pools { Pool }
 import ./purchases { Purchase }
 import ./report { Report }
 import ./totals { purchase_total, tab_total }
-import ./turns { Rank, Turn, are_in_order, are_names_of, turns_for }
+import ./turns { Rank, RankedEvidence, Turn, are_in_order, is_ranking_of, turns_for }
 
 // What the pieces of a split line have in common, on whichever receipts and reports they are.
-pub spec data Facts { payer: Name, charge: Charge, evidence_names: List<Text> }
+pub spec data Facts { payer: Name, charge: Charge, evidence: List<RankedEvidence> }
 
 pub spec fn facts_of(rank: Rank) -> Facts {
-  Facts { payer: rank.payer, charge: rank.charge, evidence_names: rank.evidence_names }
+  Facts { payer: rank.payer, charge: rank.charge, evidence: rank.evidence }
 }
 
 // A line's facts don't depend on its amount or its description, on its receipt's id, total or other
@@ -52,7 +52,7 @@ pub proof fn pieces_have_the_same_facts(
   claim facts_of(b.rank) == facts_of(a.rank)
 
   same_seats(a.rank.charge, b.rank.charge)
-  same_names(a.rank.evidence_names, b.rank.evidence_names, receipt.evidence, other.evidence)
+  same_evidence(a.rank.evidence, b.rank.evidence, receipt.evidence, other.evidence)
 }
 
 // The cents that are asked for in lines with these facts.

@@ -19,33 +19,35 @@ pub data Rank {
   charge: Charge,
   // This is minus the evidence's size, so that handing more in never sends a line further back.
   evidence_rank: Int,
-  evidence_names: List<Text>,
+  evidence: List<RankedEvidence>,
   payer: Name,
 }
 
 Rank is Ordered
 
-pub spec fn Rank.has(self, evidence: Evidence) -> Bool {
-  any name in @evidence_names { name.bytes == spelling(evidence) }
-}
+// Evidence in a form that can be sorted, which a variant can't. Approvals go by their roles, and
+// the receipt comes last. Another order could change what receipts in the books are allowed.
+pub data RankedEvidence { is_receipt: Bool, role: Text }
 
-// The names are sorted and none is repeated, so it doesn't matter how a receipt lists its evidence.
-pub spec fn are_names_of(names: [Text], evidence: [Evidence]) -> Bool {
-  (every later in 0..names.size {
-    every at in 0..later { names[at] < names[later] }
+pub RankedEvidence is Ordered
+
+pub spec fn Rank.has(self, evidence: Evidence) -> Bool { @evidence.has(as_ranked(evidence)) }
+
+// It's sorted and has no repeats, so it doesn't matter how a receipt lists its evidence.
+pub spec fn is_ranking_of(ranked: [RankedEvidence], evidence: [Evidence]) -> Bool {
+  (every later in 0..ranked.size {
+    every at in 0..later { ranked[at] < ranked[later] }
   })
-    and (every name in names {
-      any given in evidence { name.bytes == spelling(given) }
+    and (every item in ranked {
+      any given in evidence { item == as_ranked(given) }
     })
-    and every given in evidence {
-      any name in names { name.bytes == spelling(given) }
-    }
+    and every given in evidence { ranked.has(as_ranked(given)) }
 }
 
-spec fn spelling(evidence: Evidence) -> [u8] {
+spec fn as_ranked(evidence: Evidence) -> RankedEvidence {
   match evidence {
-    :receipt => "the receipt".bytes
-    :approval(role) => "approval by ".bytes + role.key.bytes
+    :receipt => RankedEvidence { is_receipt: true, role: "" }
+    :approval(role) => RankedEvidence { is_receipt: false, role: role.key }
   }
 }
 
@@ -61,10 +63,10 @@ pub fn Turn.goes_before(self, other: Turn) -> Bool {
 // The turn that this line would have if its receipt had this evidence, which includes all that it
 // has now.
 pub fn Turn.given(self, evidence: [Evidence]) -> Turn {
-  evidence_names = names_of(evidence)
+  ranked = ranking_of(evidence)
   unmet = unmet_holds(@unmet, evidence)
   is_waiting = not unmet.is_empty()
-  rank = Rank { ..@rank, is_waiting, evidence_rank: -evidence_names.size, evidence_names }
+  rank = Rank { ..@rank, is_waiting, evidence_rank: -ranked.size, evidence: ranked }
   Turn { at: @at, amount: @amount, rank, unmet }
 }
 
@@ -77,8 +79,8 @@ pub spec fn Turn.is_true_to(self, policy: Policy, reports: [Report]) -> Bool {
   @amount == line.amount
     and @rank.payer == payer
     and @rank.charge.is_for(policy.rules, payer, receipt, line)
-    and are_names_of(@rank.evidence_names, receipt.evidence)
-    and @rank.evidence_rank == -@rank.evidence_names.size
+    and is_ranking_of(@rank.evidence, receipt.evidence)
+    and @rank.evidence_rank == -@rank.evidence.size
     and every evidence: Evidence { @rank.has(evidence) == receipt.evidence.has(evidence) }
 }
 
@@ -208,26 +210,28 @@ fn turn_at(policy: Policy, reports: [Report], at: Position) -> Turn {
   payer = reports[at.report].employee
   receipt = reports[at.report].receipts[at.receipt]
   line = receipt.lines[at.line]
-  evidence_names = names_of(receipt.evidence)
+  ranked = ranking_of(receipt.evidence)
   rank = Rank {
     is_waiting: false,
     charge: charge_for(policy, payer, receipt, line),
-    evidence_rank: -evidence_names.size,
-    evidence_names,
+    evidence_rank: -ranked.size,
+    evidence: ranked,
     payer,
   }
 
   Turn { at, amount: line.amount, rank, unmet: [] }
 }
 
-fn names_of(evidence: [Evidence]) -> List<Text> {
-  claim are_names_of(result, evidence)
-  claim every given: Evidence {
-    result.any(name => name.bytes == spelling(given)) == evidence.has(given)
-  }
+fn ranking_of(evidence: [Evidence]) -> List<RankedEvidence> {
+  claim is_ranking_of(result, evidence)
+  claim every given: Evidence { result.has(as_ranked(given)) == evidence.has(given) }
 
-  var names = evidence.map(given => "{given}")
-  names.sort()
-  names.dedup()
-  names
+  var ranked = evidence.map(given => match given {
+    :receipt => RankedEvidence { is_receipt: true, role: "" }
+    :approval(role) => RankedEvidence { is_receipt: false, role: role.key }
+  })
+
+  ranked.sort()
+  ranked.dedup()
+  ranked
 }

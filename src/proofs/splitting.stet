@@ -11,8 +11,13 @@ proof fn same_seats(a: Charge, b: Charge) {
   same_members_sorted(a.seats, b.seats, (x, y) => x < y)
 }
 
-proof fn same_names(a: [Text], b: [Text], a_evidence: [Evidence], b_evidence: [Evidence]) {
-  require are_names_of(a, a_evidence), are_names_of(b, b_evidence)
+proof fn same_evidence(
+  a: [RankedEvidence],
+  b: [RankedEvidence],
+  a_evidence: [Evidence],
+  b_evidence: [Evidence],
+) {
+  require is_ranking_of(a, a_evidence), is_ranking_of(b, b_evidence)
   require every given: Evidence { a_evidence.has(given) == b_evidence.has(given) }
 
   claim a == b
@@ -23,7 +28,7 @@ spec fn are_ranked(rules: Rules, turns: [Turn]) -> Bool {
 }
 
 spec fn is_ranked(rules: Rules, turns: [Turn], rank: Rank) -> Bool {
-  rank.evidence_rank == -rank.evidence_names.size
+  rank.evidence_rank == -rank.evidence.size
     and rank.is_waiting == lacks_evidence(rules, turns, rank)
 }
 
