@@ -30,6 +30,9 @@ pub fn holds_on(
 
 // The holds for which a receipt with this evidence still has to wait.
 pub fn unmet_holds(take holds: List<Hold>, evidence: [Evidence]) -> List<Hold> {
+  claim result.is_empty() == every hold in old holds { evidence.has(hold.needs()) }
+  claim every hold in result { not evidence.has(hold.needs()) }
+
   holds.retain(hold => not evidence.has(hold.needs()))
   holds
 }

@@ -56,23 +56,6 @@ pub spec fn is_ledger_of(ledger: Ledger, rules: Rules, all: [Turn], turns: [Turn
     }
 }
 
-spec fn are_shares_of(
-  shares: [Share],
-  rules: Rules,
-  all: [Turn],
-  earlier: [Turn],
-  turn: Turn,
-) -> Bool {
-  charge = turn.rank.charge
-  shares.size == charge.seats.size and every at, share in shares {
-    share.seat == charge.seats[at]
-      and share.amount.units == share_of(earlier, turn, share.seat)
-      and share.earlier_that_day.units
-        == spent_that_day(rules, all, earlier, share.seat, charge.category)
-      and share.earlier_in_purchase.units == spent_in_purchase(rules, earlier, share.seat, charge)
-  }
-}
-
 pub type Judged = Map<Position, LineVerdict>
 
 pub spec fn are_due(judged: Judged, rules: Rules, turns: [Turn]) -> Bool {
@@ -179,53 +162,10 @@ fn take_turn(
   charge = turn.rank.charge
   shares = ledger.spend(charge, turn.amount, terms_for(policy, highest, charge, evidence))
   prove every at, seat in charge.seats { charge.seats.find(seat) == at }
-  prove are_shares_of(shares, policy.rules, all, earlier, turn)
-  prove every share in shares {
-    is_counted = is_bound(policy.rules, turn.rank, share.seat, :purchase)
-    share.use_of(:purchase).units == if is_counted { share.amount.units } else { 0 }
-  }
+  proof shares_meet_entitlement(shares, policy.rules, highest, all, earlier, turn, evidence)
+  verdict = judge_line(policy, Case { description, charge, unmet: turn.unmet }, shares)
 
-  prove every share in shares {
-    used_at(share.seat, shares, :purchase) == share.use_of(:purchase).units
-  }
-
-  prove every seat: Seat {
-    is_counted = is_bound(policy.rules, turn.rank, seat, :purchase)
-    used_at(seat, shares, :purchase) == if is_counted { share_of(earlier, turn, seat) } else { 0 }
-  }
-
-  prove every share in shares {
-    share.meeting(:day).units == within_purchase(policy.rules, all, earlier, turn, share.seat)
-  }
-
-  prove every share in shares {
-    is_counted = draws_on_day(policy.rules, turn.rank, share.seat, charge.category)
-    share.use_of(:day).units
-      == if is_counted {
-        within_purchase(policy.rules, all, earlier, turn, share.seat)
-      } else {
-        0
-      }
-  }
-
-  prove every share in shares {
-    used_at(share.seat, shares, :day) == share.use_of(:day).units
-  }
-
-  prove every seat: Seat {
-    is_counted = draws_on_day(policy.rules, turn.rank, seat, charge.category)
-    used_at(seat, shares, :day)
-      == if is_counted { within_purchase(policy.rules, all, earlier, turn, seat) } else { 0 }
-  }
-
-  case = Case { description, charge, unmet: turn.unmet }
-
-  // This is where the ledger's answer meets the entitlement's.
-  prove every share in shares {
-    payable_part(policy.rules, case, share) == owed(policy.rules, all, earlier, turn, share.seat)
-  }
-
-  verdict = judge_line(policy, case, shares)
+  // Without this step, the first claim is only proved by a long search.
   prove every at, seat in charge.seats {
     verdict.shares[at].covered.units == owed(policy.rules, all, earlier, turn, seat)
   }

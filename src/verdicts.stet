@@ -98,7 +98,7 @@ pub fn judge_line(policy: Policy, case: Case, shares: [Share]) -> LineVerdict {
   claim result.shares.size == shares.size
     and result.shares.sum(share => share.amount) == result.amount
   claim every at, share in shares {
-    result.shares[at].covered.units == payable_part(policy.rules, case, share)
+    result.shares[at].covered.units == payable_part(policy.rules, case.charge, share)
       and result.shares[at].amount == share.amount
       and result.shares[at].person == share.seat.person
       and result.shares[at].day == share.seat.day
@@ -127,12 +127,14 @@ pub fn judge_line(policy: Policy, case: Case, shares: [Share]) -> LineVerdict {
 
   findings = findings_on(policy, case, shares)
   prove every at, share in shares {
-    judged[at].covered.units == payable_part(policy.rules, case, share)
+    judged[at].covered.units == payable_part(policy.rules, case.charge, share)
       and judged[at].covered <= share.amount
   }
 
-  prove (covered < amount)
-    == any share in shares { payable_part(policy.rules, case, share) < share.amount.units }
+  prove (covered < amount) == any share in shares {
+    payable_part(policy.rules, case.charge, share) < share.amount.units
+  }
+
   LineVerdict {
     description: case.description,
     category: case.charge.category,
@@ -174,15 +176,15 @@ pub spec fn verdict_for(is_forbidden: Bool, parts: Parts, is_waiting: Bool) -> V
 
 fn covered_part(policy: Policy, case: Case, share: Share) -> Money {
   claim result <= share.amount
-  claim result.units == payable_part(policy.rules, case, share)
+  claim result.units == payable_part(policy.rules, case.charge, share)
 
   if policy.ban_on(case.charge.category) is not none { return 0 }
   within_limits(share)
 }
 
 // In cents.
-pub spec fn payable_part(rules: Rules, case: Case, share: Share) -> Int {
-  if rules.forbids(case.charge.category) { 0 } else { within_limits(share).units }
+pub spec fn payable_part(rules: Rules, charge: Charge, share: Share) -> Int {
+  if rules.forbids(charge.category) { 0 } else { within_limits(share).units }
 }
 
 fn within_limits(share: Share) -> Money {
@@ -204,7 +206,7 @@ fn within_limits(share: Share) -> Money {
 fn findings_on(policy: Policy, case: Case, shares: [Share]) -> List<Finding> {
   spec is_forbidden = policy.rules.forbids(case.charge.category)
   spec is_over = any share in shares {
-    payable_part(policy.rules, case, share) < share.amount.units
+    payable_part(policy.rules, case.charge, share) < share.amount.units
   }
 
   claim result.any(finding => finding is :forbidden(_)) == is_forbidden
@@ -215,8 +217,9 @@ fn findings_on(policy: Policy, case: Case, shares: [Share]) -> List<Finding> {
   var findings = List<Finding>()
   for at, share in shares {
     invariant every finding in findings { finding is :over_limit(_) }
-    invariant findings.is_empty()
-      == every done in shares[..at] { payable_part(policy.rules, case, done) == done.amount.units }
+    invariant findings.is_empty() == every done in shares[..at] {
+      payable_part(policy.rules, case.charge, done) == done.amount.units
+    }
 
     for overage in overages(share) { findings.push(:over_limit(overage)) }
   }
