@@ -2,7 +2,7 @@
 import file_changes
 import io
 import ./books { Books }
-import ./exits { Failure, invalid, lost_output, unreadable_input }
+import ./exits { Failure, failed_write, invalid, unusable_argument }
 
 // Returns the file's bytes, or none for new books. A mistyped name mustn't start new ones, since
 // those would pay everything again.
@@ -24,19 +24,19 @@ pub fn parse(path: Path, saved: List<u8>?) -> Books fails Failure {
 
 // Books that other recorded runs wait for, until this is dropped. New books have no file to lock,
 // but only one run can create them.
-pub type Held { lock: io.File?, pub readonly saved: List<u8>? }
+pub type LockedBooks { file: io.File?, pub readonly saved: List<u8>? }
 
-pub fn hold(path: Path, is_new: Bool) -> Held fails Failure {
-  if is_new { return Held { lock: none, saved: read(path, is_new) } }
-  lock = locked(path) catch e {
+pub fn lock(path: Path, is_new: Bool) -> LockedBooks fails Failure {
+  if is_new { return LockedBooks { file: none, saved: read(path, is_new) } }
+  file = lock_file(path) catch e {
     fail if e.reason is :missing { unreadable(e) } else { unsaved(e) }
   }
 
-  Held { lock, saved: read(path, is_new) }
+  LockedBooks { file, saved: read(path, is_new) }
 }
 
 // A save puts a new file at the path, so a run that has waited may have locked the old one.
-fn locked(path: Path) -> io.File {
+fn lock_file(path: Path) -> io.File {
   loop {
     file = io.open_to_write(path, create: false)
     file.lock()
@@ -46,7 +46,8 @@ fn locked(path: Path) -> io.File {
 
 // Saves the books only if `announce` succeeds, since a payment that nobody was told of would never
 // be made. It's called as late as possible, so that an unsaved run is seldom announced.
-pub fn Held.save(self, path: Path, contents: [u8], announce: fn() fails Failure) fails Failure {
+pub fn LockedBooks.save(self, path: Path, contents: [u8], announce: fn() fails Failure)
+    fails Failure {
   if @saved is none { try_folder(path) }
   {
     if @saved is none {
@@ -61,9 +62,12 @@ pub fn Held.save(self, path: Path, contents: [u8], announce: fn() fails Failure)
     }
   } catch io.Error(e) {
     if e.reason is :exists { fail already_there(path) }
+
+    // Only after :other, as from a failing disk, can a failed save have replaced the file. Any
+    // other failure has left the books as they were, so there's nothing to take back.
     if e.reason is :other and not (@take_back(path, contents) catch _ { false }) {
       message = "don't pay this run, and look whether the books have recorded it: {e}"
-      fail Failure { exit_code: lost_output, message }
+      fail Failure { exit_code: failed_write, message }
     }
 
     fail unsaved(e)
@@ -72,9 +76,9 @@ pub fn Held.save(self, path: Path, contents: [u8], announce: fn() fails Failure)
 
 // A save whose last sync fails has replaced the file, but a power cut could undo that, and get the
 // run paid again. Returns whether the books are now as they were.
-fn Held.take_back(self, path: Path, contents: [u8]) -> Bool fails io.Error {
+fn LockedBooks.take_back(self, path: Path, contents: [u8]) -> Bool fails io.Error {
   if file_changes.snapshot(path).bytes == @saved { return true }
-  _lock = locked(path)
+  _lock = lock_file(path)
   if io.read(path) != contents { return false }
   if @saved is some(before) { io.save(path, before) } else { io.remove(path) }
   true
@@ -82,23 +86,26 @@ fn Held.take_back(self, path: Path, contents: [u8]) -> Bool fails io.Error {
 
 data Abandoned {}
 
-// Fails if no file can be made at the path, and makes none.
+// Fails if no file can be made at the path, and makes none. `save_new` has no draft to try, so
+// without this a run would be announced before a missing folder was noticed.
 fn try_folder(path: Path) fails Failure {
   io.save_with(path, _ => fail Abandoned {}) catch e {
+    // :busy means that another run is creating these books, so the folder is fine. `save_new` will
+    // wait for that run, and then say that they exist.
     if e is io.Error(error) and error.reason is not :busy { fail unsaved(error) }
   }
 }
 
 fn unreadable(error: io.Error) -> Failure {
   hint = if error.reason is :missing { " (--new starts empty books)" } else { "" }
-  Failure { exit_code: unreadable_input, message: "{error}{hint}" }
+  Failure { exit_code: unusable_argument, message: "{error}{hint}" }
 }
 
 fn already_there(path: Path) -> Failure {
   message = "{path}: already exists, so it can't be --new, and nothing is to be paid"
-  Failure { exit_code: unreadable_input, message }
+  Failure { exit_code: unusable_argument, message }
 }
 
 fn unsaved(error: io.Error) -> Failure {
-  Failure { exit_code: lost_output, message: "the run isn't recorded, so don't pay it: {error}" }
+  Failure { exit_code: failed_write, message: "the run isn't recorded, so don't pay it: {error}" }
 }

@@ -7,7 +7,7 @@ import ../expenses { judge }
 import ./accounts { Payslip }
 import ./books { RunName }
 import ./books_file
-import ./exits { Failure, invalid, invalid_input, lost_output, unreadable_input }
+import ./exits { Failure, failed_write, invalid, invalid_input, unusable_argument }
 import ./policy { Policy }
 import ./refusals { InvalidReport, RefusedRun }
 import ./report { Report }
@@ -21,7 +21,8 @@ data Options {
   books: cli.File?,         // preview a pay run, with the receipts and payments in these books
   pay: RunName?,            // record the run in the books, under this name
   new: Bool,                // start empty books
-  rejudge: Bool,            // accept a policy that changes the verdict on a receipt in the books
+  // let the policy change what was allowed, and reports replace receipts that it makes invalid
+  rejudge: Bool,
 }
   where books is not none or not (new or rejudge or pay is not none),
     "--pay, --new and --rejudge need --books",
@@ -32,12 +33,14 @@ Options is cli.Cli {
 }
 
 fn contents(file: cli.File) -> List<u8> {
-  io.read(file.path()) catch e { fail Failure { exit_code: unreadable_input, message: "{e}" } }
+  io.read(file.path()) catch e {
+    fail Failure { exit_code: unusable_argument, message: "{e}" }
+  }
 }
 
 fn print(output: Str) {
   io.write_stdout(output) catch e {
-    fail Failure { exit_code: lost_output, message: "the output is incomplete: {e}" }
+    fail Failure { exit_code: failed_write, message: "the output is incomplete: {e}" }
   }
 }
 
@@ -58,10 +61,10 @@ fn preview(options: Options, path: Path, policy: Policy, reports: [Report]) {
 }
 
 fn record(options: Options, path: Path, name: RunName, policy: Policy, reports: [Report]) {
-  held = books_file.hold(path, options.new)
-  var books = books_file.parse(path, held.saved)
+  locked = books_file.lock(path, options.new)
+  var books = books_file.parse(path, locked.saved)
   output = options.format(books.pay(name, policy, reports, options.rejudge))
-  held.save(path, books.to_json(), () => print(output))
+  locked.save(path, books.to_json(), () => print(output))
 }
 
 fn run(options: Options) fails Failure {
