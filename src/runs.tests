@@ -72,7 +72,7 @@ fn slips_of(payslips: [Payslip]) -> List<Slip> {
   })
 }
 
-// What a clerk would keep, by the words of README.md.
+// What a clerk would keep, by the words of README.md and NOTES.md.
 data Clerk {
   latest: Pile = Map(),
   seen: List<(Name, Receipt)> = [],
