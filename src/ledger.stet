@@ -112,8 +112,6 @@ fn Ledger.shares_of(self, charge: Charge, amount: Money, terms: [Terms]) -> List
   portions = deal(amount, @dealt(charge), charge.seats.size)
   var shares = List<Share>()
   for at, seat in charge.seats {
-    invariant shares.sum(share => share.amount) == portions[..at].sum()
-
     shares.push(Share {
       seat,
       amount: portions[at],

@@ -173,10 +173,11 @@ fn listed_turns(policy: Policy, reports: [Report]) -> List<Turn> {
 
   var turns = List<Turn>()
   for report_at, report in reports {
-    // Without the outer two invariants, this is only proved by a long search.
+    // Without this invariant, the claims are only proved by a long search.
     invariant has_lines_before(turns, reports, report_at, 0, 0)
 
     for receipt_at, receipt in report.receipts {
+      // The same goes for this one.
       invariant has_lines_before(turns, reports, report_at, receipt_at, 0)
 
       for line_at in 0..receipt.lines.size {

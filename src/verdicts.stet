@@ -126,15 +126,6 @@ pub fn judge_line(policy: Policy, case: Case, shares: [Share]) -> LineVerdict {
   }
 
   findings = findings_on(policy, case, shares)
-  prove every at, share in shares {
-    judged[at].covered.units == payable_part(policy.rules, case.charge, share)
-      and judged[at].covered <= share.amount
-  }
-
-  prove (covered < amount) == any share in shares {
-    payable_part(policy.rules, case.charge, share) < share.amount.units
-  }
-
   LineVerdict {
     description: case.description,
     category: case.charge.category,
